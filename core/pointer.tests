@@ -1,0 +1,30 @@
+test "a path is split at its slashes" {
+  expect parse_path("") == List<Text>()
+  expect parse_path("/") is some([""])
+  expect parse_path("/orders/3/*") is some(["orders", "3", "*"])
+  expect parse_path("/a~1b/~01") is some(["a/b", "~1"])
+}
+
+test "a malformed path is refused" {
+  expect parse_path(each("orders", "/a~", "/a~2", "/~/0")) is none
+}
+
+test "any names read back from their path" (steps: List<Text>) {
+  expect parse_path(format_path(steps)) == steps
+}
+
+test "names that look like escapes read back" {
+  steps: List<Text> = [each("~", "/", "") + each("0", "1", "~", "/") + each("0", "1", "")]
+  expect parse_path(format_path(steps)) == steps
+}
+
+test "a star is a wildcard only as a whole step" {
+  expect parse_pattern("/a/*") is some([:named("a"), :wildcard])
+  expect parse_pattern("/~2/~02") is some([:named("*"), :named("~2")])
+  expect parse_pattern(each("/**", "/a*", "*", "/~3")) is none
+}
+
+test "a position is plain digits" {
+  expect position("0") == 0 and position("120") == 120
+  expect position(each("", "-", "-1", "+1", "01", "1.0", "99999999999999999999")) is none
+}
