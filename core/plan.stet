@@ -1,0 +1,83 @@
+// Turns a rule into the form that's evaluated, and refuses one that's malformed.
+
+import decimal { Unbounded }
+import json { Tree }
+import ./document { Kind }
+import ./pointer { PatternStep }
+import ./rules { Check, Limit, Rule }
+
+pub data Plan { name: Text, scope: List<PatternStep>, test: Test }
+
+pub type Test =
+  | required(Field)
+  | kind(Field, Kind)
+  | one_of(Field, Set<Text>)
+  | number(Field, List<Bound>)
+  | length(Field, List<Bound>)
+
+// One value that a rule reads. Its path starts at the place where the rule is evaluated.
+pub data Field { steps: List<Text> }
+
+pub data Bound { limit: Limit, source: BoundSource }
+pub type BoundSource = constant(Unbounded) | field(Field)
+
+pub data BadRule { rule: Text, mistake: Mistake }
+
+pub type Mistake = malformed_pattern(Text) | wildcard_in_path(Text) | malformed_bound(Text)
+
+pub BadRule is Shown {
+  fn text(self) -> Text {
+    reason = match @mistake {
+      :malformed_pattern(text) => "\"{text}\" isn't a path or a pattern, such as /orders/*/id"
+      :wildcard_in_path(text) => "\"{text}\" has to name one value, so move its * into `each`"
+      :malformed_bound(text) => "the bound \"{text}\" is neither a number nor a path"
+    }
+
+    "rule \"{@rule}\": {reason}"
+  }
+}
+
+pub fn compile(rule: Rule) -> Plan fails BadRule {
+  {
+    Plan { name: rule.name, scope: pattern(rule.each), test: test_for(rule.check) }
+  } catch mistake {
+    fail BadRule { rule: rule.name, mistake }
+  }
+}
+
+fn test_for(check: Check) -> Test fails Mistake {
+  match check {
+    :required(path) => :required(field(path))
+    :kind(path, expected) => :kind(field(path), expected)
+    :one_of(path, allowed) => :one_of(field(path), Set.of(allowed.map(value => canonical(value))))
+    :number(path, limits) => :number(field(path), limits.map(limit => bound(limit)))
+    :length(path, limits) => :length(field(path), limits.map(limit => bound(limit)))
+  }
+}
+
+fn pattern(text: Str) -> List<PatternStep> fails Mistake {
+  pointer.parse_pattern(text) else fail :malformed_pattern(text)
+}
+
+fn field(path: Str) -> Field fails Mistake {
+  var steps = List<Text>()
+  for step in pattern(path) {
+    :named(name) = step else fail :wildcard_in_path(path)
+    steps.push(name)
+  }
+
+  Field { steps }
+}
+
+fn bound(limit: Limit) -> Bound fails Mistake {
+  text = limit.bound()
+  if text.starts_with("/") { return Bound { limit, source: :field(field(text)) } }
+
+  Bound { limit, source: :constant(Unbounded.read(text) else fail :malformed_bound(text)) }
+}
+
+// Returns the same text for equal values, however their numbers are spelled and their members are
+// ordered.
+pub fn canonical(value: Tree) -> Text {
+  json.normalize(value.json()) catch _ { panic("a value that's compared is under 1 GiB of JSON") }
+}
