@@ -3,6 +3,7 @@
 import decimal { Unbounded }
 import json { Tree }
 import ./document { Kind }
+import ./numbers
 import ./pointer { PatternStep }
 import ./rules { Check, Limit, Rule }
 
@@ -73,7 +74,7 @@ fn bound(limit: Limit) -> Bound fails Mistake {
   text = limit.bound()
   if text.starts_with("/") { return Bound { limit, source: :field(field(text)) } }
 
-  Bound { limit, source: :constant(Unbounded.read(text) else fail :malformed_bound(text)) }
+  Bound { limit, source: :constant(numbers.read(text) else fail :malformed_bound(text)) }
 }
 
 // Returns the same text for equal values, however their numbers are spelled and their members are

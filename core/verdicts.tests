@@ -1,0 +1,66 @@
+import json { Tree }
+import ./document as documents
+import ./plan { compile }
+import ./rules { Check, Rule }
+
+fn verdict(check: Check, text: Str) -> Text {
+  document = Document.new(Tree.read_json(text) else panic("a test's JSON is valid"))
+  test = compile(Rule { name: "rule", check }).test
+  finding = judge_scope(document, documents.root, test) else return "ok"
+  "{finding.path} {finding.problem}"
+}
+
+test "only `required` minds a missing value" {
+  expect verdict(:required("/a/b"), each(`{}`, `{"a": {}}`, `{"a": 1}`)) == "/a/b is required"
+  expect verdict(:required("/a"), `{"a": null}`) == "ok"
+
+  check: Check = each(:kind("/a", :text), :one_of("/a", []), :number("/a", []), :length("/a", []))
+  expect verdict(check, `{}`) == "ok"
+}
+
+test "a kind or a choice of values" {
+  expect verdict(:kind("/a", :list), `{"a": []}`) == "ok"
+  expect verdict(:kind("/a", :list), `{"a": {}}`) == "/a must be a list"
+  expect verdict(:one_of("/0", [json.from_int(1)]), `[1.0]`) == "ok"
+  expect verdict(:one_of("/0", [json.from_int(1)]), `["1"]`) == "/0 isn't one of the allowed values"
+}
+
+test "each limit, just below, at and just above its bound" {
+  cases: List<(Limit, List<Bool>)> = [
+    (:at_least("0.3"), [false, true, true]),
+    (:at_most("0.3"), [true, true, false]),
+    (:more_than("0.3"), [false, false, true]),
+    (:less_than("0.3"), [true, false, false]),
+    (:exactly("0.3"), [false, true, false]),
+  ]
+
+  for (limit, passes) in cases {
+    for at, number in ["0.29999999999999999999", "30e-2", "0.30000000000000000001"] {
+      expect verdict(:number("", [limit]), number)
+        == if passes[at] { "ok" } else { " must be {limit}" }
+    }
+  }
+}
+
+test "a bound can be another value in the scope" {
+  check: Check = :number("/sold", [:at_least("0"), :at_most("/stock")])
+  expect verdict(check, `{"sold": 3, "stock": 2.50}`) == "/sold must be at most 2.5"
+  expect verdict(check, `{"sold": -1, "stock": -2}`) == "/sold must be at least 0"
+  expect verdict(check, `{"sold": 3}`) == "ok"
+  expect verdict(check, `{"sold": 3, "stock": "2"}`) == "/stock must be a number"
+  expect verdict(check, `{"sold": null, "stock": 2}`) == "/sold must be a number"
+}
+
+test "a number with a huge exponent is compared, or else reported" {
+  check: Check = :number("", [:at_most("5")])
+  expect verdict(check, "1e999999") == " must be at most 5"
+  expect verdict(check, "1e-999999") == "ok"
+  expect verdict(check, each("1e", "1e-") + "9".repeat(30)) == " has too many digits"
+}
+
+test "a length counts characters, items or members" {
+  check: Check = :length("", [:exactly("2")])
+  expect verdict(check, each(`"éé"`, `[[1, 2, 3], 4]`, `{"a": 1, "b": 2}`)) == "ok"
+  expect verdict(check, each(`"é"`, `[]`, `{}`)) == " must have a length of exactly 2"
+  expect verdict(check, each(`12`, `null`)) == " must be text, a list or an object"
+}
