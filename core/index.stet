@@ -1,0 +1,105 @@
+// The index of what each rule depends on. All the patterns are merged into one tree of branches, so
+// that following a path down it leads to just the rules that read the value there.
+
+import ./plan { Bound, Field, Plan }
+import ./pointer { PatternStep }
+
+pub type RuleId = u32
+
+// How much of a value a rule reads, or how much of it an edit changed. Each aspect includes those
+// before it, so an edit to something deep inside a list only matters to rules that read `contents`.
+pub table Aspect | depth: Int {
+  presence       | 0
+  kind           | 1
+  // A scalar's value, or how many items or members there are.
+  surface        | 2
+  contents       | 3
+}
+
+// What a matching value means to a rule.
+pub type Watch =
+  // The rule is evaluated here.
+  | site(RuleId)
+  | input(Input)
+
+// The value is read by the site that's `levels` above it.
+pub data Input { rule: RuleId, levels: Size, aspect: Aspect }
+
+pub type BranchId = index of Index.branches
+
+// A site's watch comes before those of its inputs.
+pub type Branch {
+  pub readonly watches: List<Watch> = [],
+  pub readonly named: Map<Text, BranchId> = Map(),
+  pub readonly wildcard: BranchId? = none,
+}
+
+pub type Index { branches: List<Branch> }
+
+pub fn trunk() -> BranchId { BranchId(0) }
+
+pub fn Input.is_affected_by(self, change: Aspect) -> Bool { change.depth <= @aspect.depth }
+
+pub fn Index.new(plans: [Plan]) -> Index {
+  var index = Index { branches: [Branch {}] }
+  for rule, plan in plans { index.add_rule(u32(rule), plan) }
+  index
+}
+
+pub fn Index.branch(self, id: BranchId) -> read Branch { @branches[id] }
+
+// Given the branches that match a value, returns those that match one of its members or items.
+pub fn Index.step(self, branches: [BranchId], step: Str) -> List<BranchId> {
+  var next = List<BranchId>()
+  for id in branches {
+    if @branches[id].wildcard is some(branch) { next.push(branch) }
+    if @branches[id].named.get(step) is some(branch) { next.push(branch) }
+  }
+
+  next
+}
+
+fn Index.add_rule(edit self, rule: RuleId, plan: Plan) {
+  scope = @grow(trunk(), plan.scope)
+  @branches[scope].watches.push(:site(rule))
+  match plan.test {
+    :required(field) => @watch_field(rule, scope, field, :presence)
+    :kind(field, _) => @watch_field(rule, scope, field, :kind)
+    :one_of(field, _) => @watch_field(rule, scope, field, :contents)
+    :number(field, bounds) | :length(field, bounds) => {
+      @watch_field(rule, scope, field, :surface)
+      @watch_bounds(rule, scope, bounds)
+    }
+  }
+}
+
+fn Index.watch_bounds(edit self, rule: RuleId, scope: BranchId, bounds: [Bound]) {
+  for bound in bounds {
+    if bound.source is :field(field) { @watch_field(rule, scope, field, :surface) }
+  }
+}
+
+fn Index.watch_field(edit self, rule: RuleId, site: BranchId, field: Field, aspect: Aspect) {
+  branch = @grow(site, field.steps.map(name => PatternStep.named(name)))
+  @branches[branch].watches.push(:input(Input { rule, levels: field.steps.size, aspect }))
+}
+
+// Returns the branch that a pattern leads to, and adds any that are missing on the way.
+fn Index.grow(edit self, start: BranchId, pattern: [PatternStep]) -> BranchId {
+  var branch = start
+  for step in pattern {
+    fresh = BranchId(@branches.size)
+    edit parent = @branches[branch]
+    match step {
+      :named(name) => branch = parent.named.get_or_insert(name, fresh)
+      :wildcard => {
+        branch = parent.wildcard else fresh
+        parent.wildcard = branch
+      }
+    }
+
+    if branch == fresh { @branches.push(Branch {}) }
+  }
+
+  branch
+}
