@@ -1,0 +1,119 @@
+// Keeps the errors current. It's told of each value that enters the document, leaves it or changes,
+// and notes which verdicts that makes stale. When the edit is over, it evaluates each of those
+// once.
+
+import ./document { Document, NodeId, Shift }
+import ./index { Aspect, BranchId, Index, Input, RuleId }
+import ./ledger { Entry, ErrorId, Ledger }
+import ./plan { Plan }
+import ./rules { Problem }
+import ./verdicts { Finding }
+
+// An error keeps its id until it clears, wherever it moves. No id is used twice.
+pub data Error { id: ErrorId, rule: Text, path: Text, problem: Problem }
+
+pub Error is Shown {
+  fn text(self) -> Text {
+    "{if @path.is_empty() { "the document" } else { @path }} {@problem} ({@rule})"
+  }
+}
+
+// What one edit did to the errors. Both lists are in order of id.
+pub data Changes {
+  // These have their paths from after the edit.
+  appeared: List<Error> = [],
+  // These have their paths from before it.
+  cleared: List<Error> = [],
+  // How many times a rule was evaluated.
+  evaluations: Size = 0,
+}
+
+// One place where a rule is evaluated. It has at most one error.
+data Site { rule: RuleId, node: NodeId }
+
+pub type Tracker {
+  plans: List<Plan>,
+  pub readonly index: Index,
+  ledger: Ledger<Site, Finding> = Ledger.new(),
+  // These are empty between edits.
+  stale: Set<Site> = Set(),
+  changes: Changes = Changes {},
+}
+
+pub fn Tracker.new(take plans: List<Plan>) -> Tracker { Tracker { index: Index.new(plans), plans } }
+
+// Call this once a value and all that's inside it have come to match a branch.
+pub fn Tracker.enter(edit self, document: Document, node: NodeId, branch: BranchId) {
+  for at in 0..@index.branch(branch).watches.size {
+    match @index.branch(branch).watches[at] {
+      :site(rule) => @stale.add(Site { rule, node })
+      :input(input) => @stale.add(reader(document, node, input))
+    }
+  }
+
+  for (child, next) in @watched_children(document, node, branch) { @enter(document, child, next) }
+}
+
+fn Tracker.watched_children(
+  self,
+  document: Document,
+  node: NodeId,
+  branch: BranchId,
+) -> List<(NodeId, BranchId)> {
+  var children = List<(NodeId, BranchId)>()
+  if @index.branch(branch).wildcard is some(next) {
+    for child in document.children(node) { children.push((child, next)) }
+  }
+
+  for name, next in @index.branch(branch).named {
+    if document.child(node, name) is some(child) { children.push((child, next)) }
+  }
+
+  children
+}
+
+// Returns the site that reads a value.
+fn reader(document: Document, node: NodeId, input: Input) -> Site {
+  Site { rule: input.rule, node: document.ancestor(node, input.levels) }
+}
+
+// Ends an edit. If it moved a list's items, `shift` says how.
+pub fn Tracker.settle(edit self, document: Document, shift: Shift? = none) -> Changes {
+  for site in replace(edit @stale, Set()) {
+    @changes.evaluations += 1
+    verdict = verdicts.judge_scope(document, site.node, @plans[site.rule].test)
+    @record(document, site, verdict, shift)
+  }
+
+  @changes.cleared.sort_by(error => error.id)
+  replace(edit @changes, Changes {})
+}
+
+fn Tracker.record(edit self, document: Document, site: Site, verdict: Finding?, shift: Shift?) {
+  outcome = @ledger.record(site, verdict)
+  if outcome.cleared is some(entry) {
+    @changes.cleared.push(@describe(document.path(site.node, before: shift), site, entry))
+  }
+
+  if outcome.appeared is some(entry) {
+    @changes.appeared.push(@describe(document.path(site.node), site, entry))
+  }
+}
+
+fn Tracker.describe(self, site_path: Str, site: Site, entry: Entry<Finding>) -> Error {
+  Finding { path, problem } = entry.finding
+  Error { id: entry.id, rule: @plans[site.rule].name, path: site_path + path, problem }
+}
+
+pub fn Tracker.error_count(self) -> Size { @ledger.entries.size }
+
+pub fn Tracker.error(self, document: Document, id: ErrorId) -> Error? {
+  site = try @ledger.site_of(id)
+  @describe(document.path(site.node), site, @ledger.entries[site])
+}
+
+pub fn Tracker.errors(self, document: Document) -> List<Error> {
+  var sites = @ledger.entries.map((site, _) => (document.reading_order(site.node), site))
+  sites.sort_with((a, b) => (a.0[..], a.1.rule) < (b.0[..], b.1.rule))
+  sites.map(((_, site)) => @describe(document.path(site.node), site, @ledger.entries[site]))
+}
