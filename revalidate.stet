@@ -6,9 +6,11 @@
 
 pub module
 
+part editing
+
 import json { Tree }
-import ./core/document as documents { Document }
-import ./core/index
+import ./core/document as documents { Document, NodeId, Shift }
+import ./core/index { Aspect, BranchId }
 import ./core/plan
 import ./core/pointer
 import ./core/rules
@@ -34,6 +36,10 @@ pub data Refusal { path: Text, reason: Reason }
 pub table Reason | description: Str {
   malformed_path | "isn't a path, such as /orders/3/total"
   not_found      | "isn't in the document"
+  no_parent      | "isn't directly inside a list or an object of the document"
+  bad_position   | "needs to end with a position from 0 to the list's size, or with -"
+  already_there  | "is already in the document"
+  whole_document | "is the whole document, which can only be replaced"
   too_deep       | "would nest lists and objects more deeply than max_nesting allows"
 }
 

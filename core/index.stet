@@ -59,6 +59,25 @@ pub fn Index.step(self, branches: [BranchId], step: Str) -> List<BranchId> {
   next
 }
 
+// Given the branches that match a list, returns those that name a position from `first` on, such as
+// the last step of /points/*/0. Another item matches each of those when the list is shifted.
+pub fn Index.positions_from(self, branches: [BranchId], first: Size) -> List<(Size, BranchId)> {
+  var found = List<(Size, BranchId)>()
+  for id in branches {
+    for name, branch in @branches[id].named {
+      if pointer.position(name) is some(position) and position >= first {
+        found.push((position, branch))
+      }
+    }
+  }
+
+  found
+}
+
+pub fn Index.wildcards(self, branches: [BranchId]) -> List<BranchId> {
+  branches.filter_map(id => @branches[id].wildcard)
+}
+
 fn Index.add_rule(edit self, rule: RuleId, plan: Plan) {
   scope = @grow(trunk(), plan.scope)
   @branches[scope].watches.push(:site(rule))

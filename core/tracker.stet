@@ -54,6 +54,43 @@ pub fn Tracker.enter(edit self, document: Document, node: NodeId, branch: Branch
   for (child, next) in @watched_children(document, node, branch) { @enter(document, child, next) }
 }
 
+// Call this before a value stops matching a branch, while it still has its path.
+pub fn Tracker.leave(edit self, document: Document, node: NodeId, branch: BranchId) {
+  // This goes in the opposite order to `enter`, so that a site is forgotten only after its inputs
+  // have made it stale for the last time.
+  for (child, next) in @watched_children(document, node, branch) { @leave(document, child, next) }
+
+  for at in reverse 0..@index.branch(branch).watches.size {
+    match @index.branch(branch).watches[at] {
+      :site(rule) => @forget(document, Site { rule, node })
+      :input(input) => @stale.add(reader(document, node, input))
+    }
+  }
+}
+
+// Call this when a value that matches these branches has changed in place.
+pub fn Tracker.touch(
+  edit self,
+  document: Document,
+  node: NodeId,
+  branches: [BranchId],
+  change: Aspect,
+) {
+  for branch in branches {
+    for watch in @index.branch(branch).watches {
+      if watch is :input(input) and input.is_affected_by(change) {
+        @stale.add(reader(document, node, input))
+      }
+    }
+  }
+}
+
+// Nothing may refer to the site afterward, since its node's id will be used again.
+fn Tracker.forget(edit self, document: Document, site: Site) {
+  @stale.swap_remove(site)
+  @record(document, site, none, none)
+}
+
 fn Tracker.watched_children(
   self,
   document: Document,
