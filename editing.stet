@@ -1,5 +1,5 @@
-// The edits. Each checks all that could refuse it, and then changes the document and tells the
-// tracker which values came, went or changed.
+// Insertions and removals. Each checks all that could refuse it, and then changes the document and
+// tells the tracker which values came, went or changed.
 
 part of revalidate
 
@@ -28,7 +28,7 @@ pub fn Validator.insert(edit self, path: Str, value: Tree) -> Changes fails Refu
         fail Refusal { path, reason: :already_there }
       }
 
-      @add_member(parent, last, value)
+      _ = @add_member(parent, last, value)
       @finish(trail, :surface)
     }
     :null | :bool | :number | :text => fail Refusal { path, reason: :no_parent }
@@ -109,11 +109,13 @@ fn Validator.leave_items(edit self, list: NodeId, matches: [(Size, BranchId)]) {
   }
 }
 
-fn Validator.add_member(edit self, object: Place, name: Str, value: Tree) {
+fn Validator.add_member(edit self, object: Place, name: Str, value: Tree) -> NodeId {
   member = @document.add_member(object.node, name, value)
   for branch in @tracker.index.step(object.branches, name) {
     @tracker.enter(@document, member, branch)
   }
+
+  member
 }
 
 fn Validator.remove_member(edit self, object: Place, member: NodeId) {

@@ -6,7 +6,7 @@
 
 pub module
 
-part editing
+part editing, replacing
 
 import json { Tree }
 import ./core/document as documents { Document, NodeId, Shift }

@@ -51,6 +51,10 @@ pub fn Tracker.enter(edit self, document: Document, node: NodeId, branch: Branch
     }
   }
 
+  @enter_children(document, node, branch)
+}
+
+pub fn Tracker.enter_children(edit self, document: Document, node: NodeId, branch: BranchId) {
   for (child, next) in @watched_children(document, node, branch) { @enter(document, child, next) }
 }
 
@@ -58,7 +62,7 @@ pub fn Tracker.enter(edit self, document: Document, node: NodeId, branch: Branch
 pub fn Tracker.leave(edit self, document: Document, node: NodeId, branch: BranchId) {
   // This goes in the opposite order to `enter`, so that a site is forgotten only after its inputs
   // have made it stale for the last time.
-  for (child, next) in @watched_children(document, node, branch) { @leave(document, child, next) }
+  @leave_children(document, node, branch)
 
   for at in reverse 0..@index.branch(branch).watches.size {
     match @index.branch(branch).watches[at] {
@@ -66,6 +70,10 @@ pub fn Tracker.leave(edit self, document: Document, node: NodeId, branch: Branch
       :input(input) => @stale.add(reader(document, node, input))
     }
   }
+}
+
+pub fn Tracker.leave_children(edit self, document: Document, node: NodeId, branch: BranchId) {
+  for (child, next) in @watched_children(document, node, branch) { @leave(document, child, next) }
 }
 
 // Call this when a value that matches these branches has changed in place.
