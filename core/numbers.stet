@@ -1,5 +1,6 @@
 // Exact decimal numbers. Nothing is ever rounded to a float.
 
+import big { Integer }
 import decimal { Unbounded }
 
 // Unbounded.read clamps an exponent at 2^56, which would make different numbers equal. So a number
@@ -15,4 +16,49 @@ pub fn read(text: Str) -> Unbounded? {
 fn has_digits_within(number: Unbounded, limit: Int) -> Bool {
   (whole, fraction) = number.size()
   whole <= limit and fraction <= limit
+}
+
+// Adding writes out every digit, so one term such as 1e999999999 would otherwise fill the memory.
+// This many fit on each side of the point, which is more than any 64-bit float needs.
+pub const max_added_digits = big.max_decimal_digits / 2
+
+// A number that can be added. It stands for units / 10^places.
+pub type Amount { units: Integer, places: Places }
+
+type Places = Int where 0 <= it <= max_added_digits
+
+pub fn Amount.zero() -> Amount { Amount { units: Integer.from_int(0), places: 0 } }
+
+// Returns none if the number has too many digits.
+pub fn Amount.of(number: Unbounded) -> Amount? {
+  if not has_digits_within(number, max_added_digits) { return none }
+
+  text = "{number}"
+  written = decimal.split(text) else panic("a number is shown as it's written")
+  (digits, exponent) = written.significant()
+  if digits.is_empty() { return Amount.zero() }
+
+  units =
+    scaled(Integer.parse_decimal(digits) else panic("the digits were counted"), max(exponent, 0))
+  Amount { units: if written.is_negative { units.neg() } else { units }, places: max(-exponent, 0) }
+}
+
+pub fn Amount.plus(self, other: Amount) -> Amount {
+  places = max(@places, other.places)
+  Amount { units: @units_at(places).add(other.units_at(places)), places }
+}
+
+pub fn Amount.minus(self, other: Amount) -> Amount {
+  places = max(@places, other.places)
+  Amount { units: @units_at(places).sub(other.units_at(places)), places }
+}
+
+pub fn Amount.number(self) -> Unbounded {
+  Unbounded.read("{@units}e-{@places}") else panic("that's how a number is written")
+}
+
+fn Amount.units_at(self, places: Places) -> Integer { scaled(@units, places - @places) }
+
+fn scaled(units: Integer, zeros: Size) -> Integer {
+  if zeros == 0 { units } else { units.mul(Integer.from_int(10).pow(zeros)) }
 }
