@@ -1,10 +1,17 @@
 // The index of what each rule depends on. All the patterns are merged into one tree of branches, so
 // that following a path down it leads to just the rules that read the value there.
 
+import ./document { NodeId }
 import ./plan { Bound, Field, Plan }
 import ./pointer { PatternStep }
 
 pub type RuleId = u32
+
+// One place where a rule is evaluated, which has at most one error. Each term of a sum is a site of
+// its own, so that an edit to one term doesn't read the others.
+pub data Site { rule: RuleId, role: Role, node: NodeId }
+
+pub type Role = scope | item
 
 // How much of a value a rule reads, or how much of it an edit changed. Each aspect includes those
 // before it, so an edit to something deep inside a list only matters to rules that read `contents`.
@@ -19,11 +26,13 @@ pub table Aspect | depth: Int {
 // What a matching value means to a rule.
 pub type Watch =
   // The rule is evaluated here.
-  | site(RuleId)
+  | site(RuleId, Role)
+  // The value adds one to the rule's count.
+  | counted(RuleId)
   | input(Input)
 
 // The value is read by the site that's `levels` above it.
-pub data Input { rule: RuleId, levels: Size, aspect: Aspect }
+pub data Input { rule: RuleId, role: Role, levels: Size, aspect: Aspect }
 
 pub type BranchId = index of Index.branches
 
@@ -80,13 +89,26 @@ pub fn Index.wildcards(self, branches: [BranchId]) -> List<BranchId> {
 
 fn Index.add_rule(edit self, rule: RuleId, plan: Plan) {
   scope = @grow(trunk(), plan.scope)
-  @branches[scope].watches.push(:site(rule))
+  @branches[scope].watches.push(:site(rule, :scope))
   match plan.test {
     :required(field) => @watch_field(rule, scope, field, :presence)
     :kind(field, _) => @watch_field(rule, scope, field, :kind)
     :one_of(field, _) => @watch_field(rule, scope, field, :contents)
     :number(field, bounds) | :length(field, bounds) => {
       @watch_field(rule, scope, field, :surface)
+      @watch_bounds(rule, scope, bounds)
+    }
+    :sum(bounds) => {
+      term = @grow(scope, plan.items)
+      @branches[term].watches.push(:site(rule, :item))
+      @watch(term, Input { rule, role: :item, levels: 0, aspect: :surface })
+      @watch(term, Input { rule, role: :scope, levels: plan.items.size, aspect: :surface })
+      @watch_bounds(rule, scope, bounds)
+    }
+    :count(bounds) => {
+      item = @grow(scope, plan.items)
+      @branches[item].watches.push(:counted(rule))
+      @watch(item, Input { rule, role: :scope, levels: plan.items.size, aspect: :presence })
       @watch_bounds(rule, scope, bounds)
     }
   }
@@ -98,9 +120,13 @@ fn Index.watch_bounds(edit self, rule: RuleId, scope: BranchId, bounds: [Bound])
   }
 }
 
-fn Index.watch_field(edit self, rule: RuleId, site: BranchId, field: Field, aspect: Aspect) {
-  branch = @grow(site, field.steps.map(name => PatternStep.named(name)))
-  @branches[branch].watches.push(:input(Input { rule, levels: field.steps.size, aspect }))
+fn Index.watch_field(edit self, rule: RuleId, scope: BranchId, field: Field, aspect: Aspect) {
+  branch = @grow(scope, field.pattern())
+  @watch(branch, Input { rule, role: :scope, levels: field.steps.size, aspect })
+}
+
+fn Index.watch(edit self, branch: BranchId, input: Input) {
+  @branches[branch].watches.push(:input(input))
 }
 
 // Returns the branch that a pattern leads to, and adds any that are missing on the way.

@@ -7,7 +7,8 @@ import ./numbers
 import ./pointer { PatternStep }
 import ./rules { Check, Limit, Rule }
 
-pub data Plan { name: Text, scope: List<PatternStep>, test: Test }
+// `items` leads from the scope to the values that are tallied, if the test has any.
+pub data Plan { name: Text, scope: List<PatternStep>, items: List<PatternStep>, test: Test }
 
 pub type Test =
   | required(Field)
@@ -15,9 +16,13 @@ pub type Test =
   | one_of(Field, Set<Text>)
   | number(Field, List<Bound>)
   | length(Field, List<Bound>)
+  | sum(List<Bound>)
+  | count(List<Bound>)
 
 // One value that a rule reads. Its path starts at the place where the rule is evaluated.
 pub data Field { steps: List<Text> }
+
+pub fn Field.pattern(self) -> List<PatternStep> { @steps.map(name => PatternStep.named(name)) }
 
 pub data Bound { limit: Limit, source: BoundSource }
 pub type BoundSource = constant(Unbounded) | field(Field)
@@ -39,11 +44,16 @@ pub BadRule is Shown {
 }
 
 pub fn compile(rule: Rule) -> Plan fails BadRule {
-  {
-    Plan { name: rule.name, scope: pattern(rule.each), test: test_for(rule.check) }
-  } catch mistake {
-    fail BadRule { rule: rule.name, mistake }
+  plan_for(rule) catch mistake { fail BadRule { rule: rule.name, mistake } }
+}
+
+fn plan_for(rule: Rule) -> Plan fails Mistake {
+  items = match rule.check {
+    :sum(text, _) | :count(text, _) => pattern(text)
+    :required(_) | :kind(_, _) | :one_of(_, _) | :number(_, _) | :length(_, _) => []
   }
+
+  Plan { name: rule.name, scope: pattern(rule.each), items, test: test_for(rule.check) }
 }
 
 fn test_for(check: Check) -> Test fails Mistake {
@@ -53,6 +63,8 @@ fn test_for(check: Check) -> Test fails Mistake {
     :one_of(path, allowed) => :one_of(field(path), Set.of(allowed.map(value => canonical(value))))
     :number(path, limits) => :number(field(path), limits.map(limit => bound(limit)))
     :length(path, limits) => :length(field(path), limits.map(limit => bound(limit)))
+    :sum(_, limits) => :sum(limits.map(limit => bound(limit)))
+    :count(_, limits) => :count(limits.map(limit => bound(limit)))
   }
 }
 

@@ -16,6 +16,9 @@ pub type Check =
   | number(path: Text, limits: List<Limit>)
   // Counts a text's characters, a list's items or an object's members.
   | length(path: Text, limits: List<Limit>)
+  // These take a pattern, which may reach across many lists.
+  | sum(pattern: Text, limits: List<Limit>)
+  | count(pattern: Text, limits: List<Limit>)
 
 // Each bound is a number, such as "99.95", or the path of one in the scope, such as "/total".
 pub type Limit = at_least(Text) | at_most(Text) | more_than(Text) | less_than(Text) | exactly(Text)
@@ -29,6 +32,8 @@ pub type Problem =
   | wrong_number(Limit)
   | has_no_length
   | wrong_length(Limit)
+  | wrong_sum(sum: Text, limit: Limit)
+  | wrong_count(count: Size, limit: Limit)
 
 pub fn Limit.bound(self) -> Str {
   match self {
@@ -69,6 +74,8 @@ pub Problem is Shown {
       :wrong_number(limit) => "must be {limit}"
       :has_no_length => "must be text, a list or an object"
       :wrong_length(limit) => "must have a length of {limit}"
+      :wrong_sum(sum, limit) => "adds up to {sum}, but must add up to {limit}"
+      :wrong_count(count, limit) => "has {count}, but must have {limit}"
     }
   }
 }

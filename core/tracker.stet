@@ -3,10 +3,11 @@
 // once.
 
 import ./document { Document, NodeId, Shift }
-import ./index { Aspect, BranchId, Index, Input, RuleId }
+import ./index { Aspect, BranchId, Index, Input, RuleId, Site }
 import ./ledger { Entry, ErrorId, Ledger }
 import ./plan { Plan }
 import ./rules { Problem }
+import ./tallies { Tallies }
 import ./verdicts { Finding }
 
 // An error keeps its id until it clears, wherever it moves. No id is used twice.
@@ -28,13 +29,11 @@ pub data Changes {
   evaluations: Size = 0,
 }
 
-// One place where a rule is evaluated. It has at most one error.
-data Site { rule: RuleId, node: NodeId }
-
 pub type Tracker {
   plans: List<Plan>,
   pub readonly index: Index,
   ledger: Ledger<Site, Finding> = Ledger.new(),
+  tallies: Tallies = Tallies.new(),
   // These are empty between edits.
   stale: Set<Site> = Set(),
   changes: Changes = Changes {},
@@ -46,7 +45,8 @@ pub fn Tracker.new(take plans: List<Plan>) -> Tracker { Tracker { index: Index.n
 pub fn Tracker.enter(edit self, document: Document, node: NodeId, branch: BranchId) {
   for at in 0..@index.branch(branch).watches.size {
     match @index.branch(branch).watches[at] {
-      :site(rule) => @stale.add(Site { rule, node })
+      :site(rule, role) => @stale.add(Site { rule, role, node })
+      :counted(rule) => @tallies.count_in(@scope_of(document, rule, node))
       :input(input) => @stale.add(reader(document, node, input))
     }
   }
@@ -66,7 +66,8 @@ pub fn Tracker.leave(edit self, document: Document, node: NodeId, branch: Branch
 
   for at in reverse 0..@index.branch(branch).watches.size {
     match @index.branch(branch).watches[at] {
-      :site(rule) => @forget(document, Site { rule, node })
+      :site(rule, role) => @forget(document, Site { rule, role, node })
+      :counted(rule) => @tallies.count_out(@scope_of(document, rule, node))
       :input(input) => @stale.add(reader(document, node, input))
     }
   }
@@ -96,6 +97,10 @@ pub fn Tracker.touch(
 // Nothing may refer to the site afterward, since its node's id will be used again.
 fn Tracker.forget(edit self, document: Document, site: Site) {
   @stale.swap_remove(site)
+  if site.role == :item {
+    @tallies.remove_term(@scope_of(document, site.rule, site.node), site.node)
+  }
+
   @record(document, site, none, none)
 }
 
@@ -119,19 +124,44 @@ fn Tracker.watched_children(
 
 // Returns the site that reads a value.
 fn reader(document: Document, node: NodeId, input: Input) -> Site {
-  Site { rule: input.rule, node: document.ancestor(node, input.levels) }
+  Site { rule: input.rule, role: input.role, node: document.ancestor(node, input.levels) }
+}
+
+// Returns the site that has the tally that an item belongs to.
+fn Tracker.scope_of(self, document: Document, rule: RuleId, item: NodeId) -> Site {
+  Site { rule, role: :scope, node: document.ancestor(item, @plans[rule].items.size) }
 }
 
 // Ends an edit. If it moved a list's items, `shift` says how.
 pub fn Tracker.settle(edit self, document: Document, shift: Shift? = none) -> Changes {
-  for site in replace(edit @stale, Set()) {
-    @changes.evaluations += 1
-    verdict = verdicts.judge_scope(document, site.node, @plans[site.rule].test)
-    @record(document, site, verdict, shift)
+  stale = replace(edit @stale, Set())
+
+  // Every tally has to be right before any verdict reads one.
+  for site in stale {
+    if site.role == :item { @tally(document, site) }
   }
 
+  for site in stale { @record(document, site, @judge(document, site), shift) }
+  @changes.evaluations = stale.size
   @changes.cleared.sort_by(error => error.id)
   replace(edit @changes, Changes {})
+}
+
+fn Tracker.tally(edit self, document: Document, item: Site) {
+  scope = @scope_of(document, item.rule, item.node)
+  @tallies.put_term(scope, item.node, verdicts.term_at(document, item.node))
+}
+
+fn Tracker.judge(self, document: Document, site: Site) -> Finding? {
+  test = @plans[site.rule].test
+  if site.role == :scope { return verdicts.judge_scope(document, @tallies, site, test) }
+
+  scope = @scope_of(document, site.rule, site.node)
+  if @tallies.is_added(scope, site.node) {
+    none
+  } else {
+    verdicts.unusable_term(document, site.node)
+  }
 }
 
 fn Tracker.record(edit self, document: Document, site: Site, verdict: Finding?, shift: Shift?) {

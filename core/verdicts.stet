@@ -3,21 +3,24 @@
 
 import decimal { Unbounded }
 import ./document { Document, NodeId }
-import ./numbers
+import ./index { Site }
+import ./numbers { Amount }
 import ./plan { Bound, Field, Test, canonical }
 import ./pointer
 import ./rules { Limit, Problem }
+import ./tallies { Tallies }
 
 // The path starts at the node where the rule was evaluated, since a missing value has no node.
 pub data Finding { path: Text = "", problem: Problem }
 
-pub fn judge_scope(document: Document, scope: NodeId, test: Test) -> Finding? {
-  _ = check_scope(document, scope, test) catch finding { return finding }
+pub fn judge_scope(document: Document, tallies: Tallies, site: Site, test: Test) -> Finding? {
+  check_scope(document, tallies, site, test) catch finding { return finding }
   none
 }
 
 // Fails with the first thing that's wrong.
-fn check_scope(document: Document, scope: NodeId, test: Test) fails Finding {
+fn check_scope(document: Document, tallies: Tallies, site: Site, test: Test) fails Finding {
+  scope = site.node
   match test {
     :required(field) => if document.find(scope, field.steps) is none { fail at(field, :missing) }
     :kind(field, expected) => {
@@ -39,7 +42,28 @@ fn check_scope(document: Document, scope: NodeId, test: Test) fails Finding {
       limit = broken_limit(document, scope, Unbounded.of_int(length), bounds) else return
       fail at(field, :wrong_length(limit))
     }
+    :sum(bounds) => {
+      sum = tallies.sum(site) else return  // A term can't be added, and has an error of its own.
+      limit = broken_limit(document, scope, sum, bounds) else return
+      fail Finding { problem: :wrong_sum("{sum}", limit) }
+    }
+    :count(bounds) => {
+      count = tallies.count(site)
+      limit = broken_limit(document, scope, Unbounded.of_int(count), bounds) else return
+      fail Finding { problem: :wrong_count(count, limit) }
+    }
   }
+}
+
+// Returns what a value adds to a sum, or none if it can't be added.
+pub fn term_at(document: Document, node: NodeId) -> Amount? {
+  Amount.of(number_at(document, node) catch _ { return none })
+}
+
+// Says why `term_at` returned none.
+pub fn unusable_term(document: Document, node: NodeId) -> Finding {
+  is_number = document.kind(node) == :number
+  Finding { problem: if is_number { :too_many_digits } else { :wrong_kind(:number) } }
 }
 
 fn at(field: Field, take problem: Problem) -> Finding {

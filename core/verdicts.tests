@@ -6,7 +6,8 @@ import ./rules { Check, Rule }
 fn verdict(check: Check, text: Str) -> Text {
   document = Document.new(Tree.read_json(text) else panic("a test's JSON is valid"))
   test = compile(Rule { name: "rule", check }).test
-  finding = judge_scope(document, documents.root, test) else return "ok"
+  site = Site { rule: 0, role: :scope, node: documents.root }
+  finding = judge_scope(document, Tallies.new(), site, test) else return "ok"
   "{finding.path} {finding.problem}"
 }
 

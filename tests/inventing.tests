@@ -59,12 +59,15 @@ pub fn rules(edit rng: Rng) -> List<Rule> {
 
 fn check(edit rng: Rng) -> Check {
   field = path(edit rng, pick(edit rng, [0, 1, 1, 2]))
-  match rng.below(5) {
+  items = pattern(edit rng, 1 + rng.below(2))
+  match rng.below(8) {
     0 => :required(field)
     1 => :kind(field, pick(edit rng, Kind.all))
     2 => :one_of(field, List.filled_by(4, _ => value(edit rng, 1)))
     3 => :number(field, limits(edit rng))
-    else => :length(field, limits(edit rng))
+    4 => :length(field, limits(edit rng))
+    5 => :count(items, limits(edit rng))
+    else => :sum(items, limits(edit rng))
   }
 }
 

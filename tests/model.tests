@@ -71,7 +71,7 @@ pub fn validate(rules: [Rule], document: Tree) -> List<Verdict> {
 }
 
 fn verdicts_in(rule: Rule, scope: Located) -> List<Verdict> {
-  var verdict = Verdict { rule: rule.name, site: scope.path }
+  var verdict = Verdict { rule: rule.name, site: scope.path }, of_items = List<Verdict>()
   match rule.check {
     :required(path) => if verdict.read(scope, path, _ => "").is_empty() {
       verdict.reject(path, :missing)
@@ -102,9 +102,30 @@ fn verdicts_in(rule: Rule, scope: Located) -> List<Verdict> {
         }
       }
     }
+    :sum(pattern, limits) => {
+      verdict.read_bounds(scope, limits)
+      terms = verdict.read(scope, pattern, surface).map(tenths)
+      of_items = matching(scope, pattern).map(term => term_verdict(rule, term))
+      if not terms.has(none) {
+        sum = terms.filter_map(term => term).sum()
+        verdict.compare(scope, sum, limits, "", limit => :wrong_sum(decimal_text(sum), limit))
+      }
+    }
+    :count(pattern, limits) => {
+      verdict.read_bounds(scope, limits)
+      count = verdict.read(scope, pattern, _ => "").size
+      verdict.compare(scope, count * 10, limits, "", limit => :wrong_count(count, limit))
+    }
   }
 
-  [verdict]
+  of_items + [verdict]
+}
+
+fn term_verdict(rule: Rule, term: Located) -> Verdict {
+  var verdict = Verdict { rule: rule.name, site: term.path }
+  _ = verdict.read(term, "", surface)
+  if term.value is not :number(_) { verdict.reject("", :wrong_kind(:number)) }
+  verdict
 }
 
 fn Verdict.read(edit self, start: Located, pattern: Str, part: fn(Tree) -> Text) -> List<Tree> {

@@ -1,0 +1,56 @@
+import revalidate { Rule, Validator }
+import ./helpers { listed, parsed, summary }
+
+fn invoices(text: Str) -> Validator {
+  rule = Rule { name: "total", each: "/*", check: :sum("/lines/*", [:exactly("/total")]) }
+  Validator.new([rule], parsed(text))
+}
+
+test "a sum follows its terms and its bound, in each scope apart" {
+  var validator = invoices(`[{"lines": [0.1, 0.2], "total": 0.30}, {"lines": [], "total": 0}]`)
+  expect validator.error_count() == 0
+  expect summary(validator.insert("/0/lines/0", parsed("1")))
+    == "+/0 adds up to 1.3, but must add up to exactly 0.3"
+  expect summary(validator.replace("/0/lines/0", parsed("2")))
+    == "-/0 adds up to 1.3, but must add up to exactly 0.3; "
+      + "+/0 adds up to 2.3, but must add up to exactly 0.3"
+  expect validator.replace("/0/total", parsed("2.3")).cleared.size == 1
+  expect validator.error_count() == 0
+}
+
+test "changing one term doesn't read the others" {
+  var validator = invoices(`[{"lines": [` + "1, ".repeat(999) + `1], "total": 1000}]`)
+  expect validator.replace("/0/lines/500", parsed("2")).evaluations == 2  // The term and the sum
+  expect validator.remove("/0/lines/0").evaluations == 1
+  expect validator.error_count() == 0
+}
+
+test "a term that can't be added is the error, and the sum waits for it" {
+  var validator = invoices(`[{"lines": [1, "2", 1e999999999], "total": 4}]`)
+  expect listed(validator.errors()) == "/0/lines/1 must be a number; /0/lines/2 has too many digits"
+  expect summary(validator.remove("/0/lines/2")) == "-/0/lines/2 has too many digits"
+  expect summary(validator.replace("/0/lines/1", parsed("2")))
+    == "-/0/lines/1 must be a number; +/0 adds up to 3, but must add up to exactly 4"
+}
+
+test "a sum or a count can reach across lists" {
+  var validator = Validator.new(
+    [
+      Rule { name: "budget", check: :sum("/*/*/cost", [:at_most("10")]) },
+      Rule { name: "leads", check: :count("/*/*/lead", [:at_least("1")]) },
+    ],
+    parsed(`[[{"cost": 4}, {}], [{"cost": 6, "lead": true}]]`),
+  )
+
+  expect validator.error_count() == 0
+  expect summary(validator.insert("/0", parsed(`[{"cost": 1}]`)))
+    == "+ adds up to 11, but must add up to at most 10"
+  expect summary(validator.remove("/2"))
+    == "- adds up to 11, but must add up to at most 10; + has 0, but must have at least 1"
+}
+
+test "a wrong sum moves with its scope" {
+  var validator = invoices(`[{"lines": [1], "total": 2}]`)
+  expect summary(validator.insert("/0", parsed(`{"lines": [], "total": 0}`))) == ""
+  expect listed(validator.errors()) == "/1 adds up to 1, but must add up to exactly 2"
+}
