@@ -7,8 +7,8 @@ import ./pointer { PatternStep }
 
 pub type RuleId = u32
 
-// One place where a rule is evaluated, which has at most one error. Each term of a sum is a site of
-// its own, so that an edit to one term doesn't read the others.
+// One place where a rule is evaluated, which has at most one error. Each term of a sum, and each
+// item with a unique key, is a site of its own, so that an edit to one doesn't read the others.
 pub data Site { rule: RuleId, role: Role, node: NodeId }
 
 pub type Role = scope | item
@@ -89,7 +89,7 @@ pub fn Index.wildcards(self, branches: [BranchId]) -> List<BranchId> {
 
 fn Index.add_rule(edit self, rule: RuleId, plan: Plan) {
   scope = @grow(trunk(), plan.scope)
-  @branches[scope].watches.push(:site(rule, :scope))
+  if plan.test is not :unique(_) { @branches[scope].watches.push(:site(rule, :scope)) }
   match plan.test {
     :required(field) => @watch_field(rule, scope, field, :presence)
     :kind(field, _) => @watch_field(rule, scope, field, :kind)
@@ -110,6 +110,14 @@ fn Index.add_rule(edit self, rule: RuleId, plan: Plan) {
       @branches[item].watches.push(:counted(rule))
       @watch(item, Input { rule, role: :scope, levels: plan.items.size, aspect: :presence })
       @watch_bounds(rule, scope, bounds)
+    }
+    :unique(key) => {
+      item = @grow(scope, plan.items)
+      @branches[item].watches.push(:site(rule, :item))
+      for field in key {
+        part = @grow(item, field.pattern())
+        @watch(part, Input { rule, role: :item, levels: field.steps.size, aspect: :contents })
+      }
     }
   }
 }

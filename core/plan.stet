@@ -18,6 +18,7 @@ pub type Test =
   | length(Field, List<Bound>)
   | sum(List<Bound>)
   | count(List<Bound>)
+  | unique(List<Field>)
 
 // One value that a rule reads. Its path starts at the place where the rule is evaluated.
 pub data Field { steps: List<Text> }
@@ -29,7 +30,12 @@ pub type BoundSource = constant(Unbounded) | field(Field)
 
 pub data BadRule { rule: Text, mistake: Mistake }
 
-pub type Mistake = malformed_pattern(Text) | wildcard_in_path(Text) | malformed_bound(Text)
+pub type Mistake =
+  | malformed_pattern(Text)
+  | wildcard_in_path(Text)
+  | malformed_bound(Text)
+  | no_wildcard(Text)
+  | empty_key
 
 pub BadRule is Shown {
   fn text(self) -> Text {
@@ -37,6 +43,8 @@ pub BadRule is Shown {
       :malformed_pattern(text) => "\"{text}\" isn't a path or a pattern, such as /orders/*/id"
       :wildcard_in_path(text) => "\"{text}\" has to name one value, so move its * into `each`"
       :malformed_bound(text) => "the bound \"{text}\" is neither a number nor a path"
+      :no_wildcard(text) => "\"{text}\" has no *, so it could never match a duplicate"
+      :empty_key => "the key needs at least one path"
     }
 
     "rule \"{@rule}\": {reason}"
@@ -50,6 +58,7 @@ pub fn compile(rule: Rule) -> Plan fails BadRule {
 fn plan_for(rule: Rule) -> Plan fails Mistake {
   items = match rule.check {
     :sum(text, _) | :count(text, _) => pattern(text)
+    :unique(text) | :unique_by(text, _) => pattern_for_many(text)
     :required(_) | :kind(_, _) | :one_of(_, _) | :number(_, _) | :length(_, _) => []
   }
 
@@ -65,11 +74,20 @@ fn test_for(check: Check) -> Test fails Mistake {
     :length(path, limits) => :length(field(path), limits.map(limit => bound(limit)))
     :sum(_, limits) => :sum(limits.map(limit => bound(limit)))
     :count(_, limits) => :count(limits.map(limit => bound(limit)))
+    :unique(_) => :unique([field("")])
+    :unique_by(_, []) => fail :empty_key
+    :unique_by(_, key) => :unique(key.map(path => field(path)))
   }
 }
 
 fn pattern(text: Str) -> List<PatternStep> fails Mistake {
   pointer.parse_pattern(text) else fail :malformed_pattern(text)
+}
+
+fn pattern_for_many(text: Str) -> List<PatternStep> fails Mistake {
+  steps = pattern(text)
+  if not steps.has(:wildcard) { fail :no_wildcard(text) }
+  steps
 }
 
 fn field(path: Str) -> Field fails Mistake {

@@ -20,6 +20,11 @@ test "a malformed rule is refused, with the text that's at fault" {
   }
 }
 
+test "a uniqueness rule that could never pass or never fail is refused" {
+  expect compile_check(:unique("/id"), "/*") fails BadRule { mistake: :no_wildcard("/id"), .. }
+  expect compile_check(:unique_by("/*", [])) fails BadRule { mistake: :empty_key, .. }
+}
+
 test "equal values have one spelling" {
   spelling = canonical(try Tree.read_json(`{"a": 1, "b": 0}`))
   expect canonical(try Tree.read_json(`{"b": -0, "a": 10e-1}`)) == spelling

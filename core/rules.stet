@@ -19,6 +19,10 @@ pub type Check =
   // These take a pattern, which may reach across many lists.
   | sum(pattern: Text, limits: List<Limit>)
   | count(pattern: Text, limits: List<Limit>)
+  // No two matches may be equal. If some are, each of them has an error.
+  | unique(pattern: Text)
+  // No two matches may be equal at all of these paths. One that lacks any of them is left out.
+  | unique_by(pattern: Text, key: List<Text>)
 
 // Each bound is a number, such as "99.95", or the path of one in the scope, such as "/total".
 pub type Limit = at_least(Text) | at_most(Text) | more_than(Text) | less_than(Text) | exactly(Text)
@@ -34,6 +38,7 @@ pub type Problem =
   | wrong_length(Limit)
   | wrong_sum(sum: Text, limit: Limit)
   | wrong_count(count: Size, limit: Limit)
+  | duplicate
 
 pub fn Limit.bound(self) -> Str {
   match self {
@@ -76,6 +81,7 @@ pub Problem is Shown {
       :wrong_length(limit) => "must have a length of {limit}"
       :wrong_sum(sum, limit) => "adds up to {sum}, but must add up to {limit}"
       :wrong_count(count, limit) => "has {count}, but must have {limit}"
+      :duplicate => "isn't unique"
     }
   }
 }

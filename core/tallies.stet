@@ -1,15 +1,16 @@
-// The running counts and totals, one for each rule in each scope. A tally exists only while it has
-// something in it, so none is left behind when its scope leaves the document.
+// The running counts, totals and keys, one for each rule in each scope. A tally exists only while
+// it has something in it, so none is left behind when its scope leaves the document.
 
 import decimal { Unbounded }
 import ./document { NodeId }
 import ./index { Site }
+import ./keys { Keys }
 import ./numbers { Amount }
 import ./total { Total }
 
-pub type Tallies { counts: Map<Site, Size>, totals: Map<Site, Total> }
+pub type Tallies { counts: Map<Site, Size>, totals: Map<Site, Total>, keys: Map<Site, Keys> }
 
-pub fn Tallies.new() -> Tallies { Tallies { counts: Map(), totals: Map() } }
+pub fn Tallies.new() -> Tallies { Tallies { counts: Map(), totals: Map(), keys: Map() } }
 
 pub fn Tallies.count(self, scope: Site) -> Size { @counts.get(scope) else 0 }
 
@@ -37,4 +38,20 @@ pub fn Tallies.put_term(edit self, scope: Site, node: NodeId, take term: Amount?
 pub fn Tallies.remove_term(edit self, scope: Site, node: NodeId) {
   @totals[scope].remove(node)
   if @totals[scope].terms.is_empty() { @totals.swap_remove(scope) }
+}
+
+pub fn Tallies.is_duplicate(self, scope: Site, item: NodeId) -> Bool {
+  @keys.get(scope) is some(keys) and keys.is_duplicate(item)
+}
+
+// This and `remove_key` return the other item that started or stopped being a duplicate, if any.
+pub fn Tallies.add_key(edit self, scope: Site, item: NodeId, key: Str) -> NodeId? {
+  @keys.get_or_insert_by(scope, () => Keys.new()).add(item, key)
+}
+
+pub fn Tallies.remove_key(edit self, scope: Site, item: NodeId) -> NodeId? {
+  edit keys = try @keys.get(scope)
+  other = keys.remove(item)
+  if keys.key_of.is_empty() { @keys.swap_remove(scope) }
+  other
 }

@@ -36,6 +36,8 @@ pub type Tracker {
   tallies: Tallies = Tallies.new(),
   // These are empty between edits.
   stale: Set<Site> = Set(),
+  // Items that have started or stopped being duplicates, because of a change to another item.
+  flipped: Set<Site> = Set(),
   changes: Changes = Changes {},
 }
 
@@ -97,10 +99,8 @@ pub fn Tracker.touch(
 // Nothing may refer to the site afterward, since its node's id will be used again.
 fn Tracker.forget(edit self, document: Document, site: Site) {
   @stale.swap_remove(site)
-  if site.role == :item {
-    @tallies.remove_term(@scope_of(document, site.rule, site.node), site.node)
-  }
-
+  @flipped.swap_remove(site)
+  if site.role == :item { @remove_from_tally(document, site) }
   @record(document, site, none, none)
 }
 
@@ -134,33 +134,55 @@ fn Tracker.scope_of(self, document: Document, rule: RuleId, item: NodeId) -> Sit
 
 // Ends an edit. If it moved a list's items, `shift` says how.
 pub fn Tracker.settle(edit self, document: Document, shift: Shift? = none) -> Changes {
-  stale = replace(edit @stale, Set())
+  var stale = replace(edit @stale, Set())
 
   // Every tally has to be right before any verdict reads one.
   for site in stale {
     if site.role == :item { @tally(document, site) }
   }
 
+  stale.add_all(replace(edit @flipped, Set()))
   for site in stale { @record(document, site, @judge(document, site), shift) }
   @changes.evaluations = stale.size
   @changes.cleared.sort_by(error => error.id)
   replace(edit @changes, Changes {})
 }
 
+// Reads a new or changed item into its scope's tally.
 fn Tracker.tally(edit self, document: Document, item: Site) {
   scope = @scope_of(document, item.rule, item.node)
-  @tallies.put_term(scope, item.node, verdicts.term_at(document, item.node))
+  if @plans[item.rule].test is :unique(fields) {
+    key = verdicts.key_at(document, item.node, fields)
+    @flip(item.rule, @tallies.remove_key(scope, item.node))
+    if key is some(text) { @flip(item.rule, @tallies.add_key(scope, item.node, text)) }
+  } else {
+    @tallies.put_term(scope, item.node, verdicts.term_at(document, item.node))
+  }
+}
+
+fn Tracker.remove_from_tally(edit self, document: Document, item: Site) {
+  scope = @scope_of(document, item.rule, item.node)
+  if @plans[item.rule].test is :unique(_) {
+    @flip(item.rule, @tallies.remove_key(scope, item.node))
+  } else {
+    @tallies.remove_term(scope, item.node)
+  }
+}
+
+// Two flips in one edit cancel out, as when an item loses one twin and gains another.
+fn Tracker.flip(edit self, rule: RuleId, item: NodeId?) {
+  site = Site { rule, role: :item, node: item else return }
+  if not @flipped.swap_remove(site) { @flipped.add(site) }
 }
 
 fn Tracker.judge(self, document: Document, site: Site) -> Finding? {
   test = @plans[site.rule].test
-  if site.role == :scope { return verdicts.judge_scope(document, @tallies, site, test) }
-
-  scope = @scope_of(document, site.rule, site.node)
-  if @tallies.is_added(scope, site.node) {
-    none
-  } else {
-    verdicts.unusable_term(document, site.node)
+  match site.role {
+    :scope => verdicts.judge_scope(document, @tallies, site, test)
+    :item => {
+      scope = @scope_of(document, site.rule, site.node)
+      verdicts.judge_item(document, @tallies, scope, site.node, test)
+    }
   }
 }
 

@@ -2,6 +2,7 @@
 // edit to it would leave a stale verdict.
 
 import decimal { Unbounded }
+import json { Tree }
 import ./document { Document, NodeId }
 import ./index { Site }
 import ./numbers { Amount }
@@ -52,6 +53,7 @@ fn check_scope(document: Document, tallies: Tallies, site: Site, test: Test) fai
       limit = broken_limit(document, scope, Unbounded.of_int(count), bounds) else return
       fail Finding { problem: :wrong_count(count, limit) }
     }
+    :unique(_) => panic("a uniqueness rule is evaluated at its items")
   }
 }
 
@@ -60,9 +62,30 @@ pub fn term_at(document: Document, node: NodeId) -> Amount? {
   Amount.of(number_at(document, node) catch _ { return none })
 }
 
-// Says why `term_at` returned none.
-pub fn unusable_term(document: Document, node: NodeId) -> Finding {
-  is_number = document.kind(node) == :number
+// Returns none if the item lacks a part of its key.
+pub fn key_at(document: Document, item: NodeId, key: [Field]) -> Text? {
+  var parts = List<Tree>()
+  for field in key {
+    parts.push(document.tree(try document.find(item, field.steps)))
+  }
+
+  canonical(:list(parts))
+}
+
+// An item is judged by what its scope's tally has for it.
+pub fn judge_item(
+  document: Document,
+  tallies: Tallies,
+  scope: Site,
+  item: NodeId,
+  test: Test,
+) -> Finding? {
+  if test is :unique(_) {
+    return if tallies.is_duplicate(scope, item) { Finding { problem: :duplicate } } else { none }
+  }
+
+  if tallies.is_added(scope, item) { return none }
+  is_number = document.kind(item) == :number
   Finding { problem: if is_number { :too_many_digits } else { :wrong_kind(:number) } }
 }
 

@@ -60,13 +60,15 @@ pub fn rules(edit rng: Rng) -> List<Rule> {
 fn check(edit rng: Rng) -> Check {
   field = path(edit rng, pick(edit rng, [0, 1, 1, 2]))
   items = pattern(edit rng, 1 + rng.below(2))
-  match rng.below(8) {
+  match rng.below(11) {
     0 => :required(field)
     1 => :kind(field, pick(edit rng, Kind.all))
     2 => :one_of(field, List.filled_by(4, _ => value(edit rng, 1)))
     3 => :number(field, limits(edit rng))
     4 => :length(field, limits(edit rng))
     5 => :count(items, limits(edit rng))
+    6 | 7 => :unique(pattern_for_many(edit rng))
+    8 => :unique_by(pattern_for_many(edit rng), [field, path(edit rng, rng.below(2))])
     else => :sum(items, limits(edit rng))
   }
 }
@@ -90,4 +92,8 @@ fn path(edit rng: Rng, size: Int) -> Text {
 
 fn pattern(edit rng: Rng, size: Int) -> Text {
   List.filled_by(size, _ => if rng.below(4) == 0 { path(edit rng, 1) } else { "/*" }).join("")
+}
+
+fn pattern_for_many(edit rng: Rng) -> Text {
+  pattern(edit rng, rng.below(2)) + "/*" + pattern(edit rng, rng.below(2))
 }

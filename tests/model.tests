@@ -116,6 +116,8 @@ fn verdicts_in(rule: Rule, scope: Located) -> List<Verdict> {
       count = verdict.read(scope, pattern, _ => "").size
       verdict.compare(scope, count * 10, limits, "", limit => :wrong_count(count, limit))
     }
+    :unique(pattern) => return key_verdicts(rule, matching(scope, pattern), [""])
+    :unique_by(pattern, key) => return key_verdicts(rule, matching(scope, pattern), key)
   }
 
   of_items + [verdict]
@@ -126,6 +128,25 @@ fn term_verdict(rule: Rule, term: Located) -> Verdict {
   _ = verdict.read(term, "", surface)
   if term.value is not :number(_) { verdict.reject("", :wrong_kind(:number)) }
   verdict
+}
+
+fn key_verdicts(rule: Rule, items: [Located], key: [Text]) -> List<Verdict> {
+  items.map(item => {
+    var verdict = Verdict { rule: rule.name, site: item.path }
+    for path in key { _ = verdict.read(item, path, value => value.json()) }
+    if items.any(
+      other => other.path != item.path and key.all(path => agree_at(item, other, path))
+    ) {
+      verdict.inputs.add((item.path, "has a twin"))
+      verdict.reject("", :duplicate)
+    }
+
+    verdict
+  })
+}
+
+fn agree_at(a: Located, b: Located, path: Str) -> Bool {
+  matching(a, path) is [x] and matching(b, path) is [y] and is_same(x.value, y.value)
 }
 
 fn Verdict.read(edit self, start: Located, pattern: Str, part: fn(Tree) -> Text) -> List<Tree> {
