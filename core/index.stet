@@ -98,6 +98,7 @@ fn Index.add_rule(edit self, rule: RuleId, plan: Plan) {
       @watch_field(rule, scope, field, :surface)
       @watch_bounds(rule, scope, bounds)
     }
+    :custom(fields, _) => for field in fields { @watch_field(rule, scope, field, :contents) }
     :sum(bounds) => {
       term = @grow(scope, plan.items)
       @branches[term].watches.push(:site(rule, :item))

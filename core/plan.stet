@@ -19,6 +19,7 @@ pub type Test =
   | sum(List<Bound>)
   | count(List<Bound>)
   | unique(List<Field>)
+  | custom(List<Field>, fn([Tree?]) -> Text?)
 
 // One value that a rule reads. Its path starts at the place where the rule is evaluated.
 pub data Field { steps: List<Text> }
@@ -59,7 +60,7 @@ fn plan_for(rule: Rule) -> Plan fails Mistake {
   items = match rule.check {
     :sum(text, _) | :count(text, _) => pattern(text)
     :unique(text) | :unique_by(text, _) => pattern_for_many(text)
-    :required(_) | :kind(_, _) | :one_of(_, _) | :number(_, _) | :length(_, _) => []
+    :required(_) | :kind(_, _) | :one_of(_, _) | :number(_, _) | :length(_, _) | :custom(_, _) => []
   }
 
   Plan { name: rule.name, scope: pattern(rule.each), items, test: test_for(rule.check) }
@@ -77,6 +78,7 @@ fn test_for(check: Check) -> Test fails Mistake {
     :unique(_) => :unique([field("")])
     :unique_by(_, []) => fail :empty_key
     :unique_by(_, key) => :unique(key.map(path => field(path)))
+    :custom(inputs, judge) => :custom(inputs.map(path => field(path)), judge)
   }
 }
 

@@ -23,6 +23,9 @@ pub type Check =
   | unique(pattern: Text)
   // No two matches may be equal at all of these paths. One that lacks any of them is left out.
   | unique_by(pattern: Text, key: List<Text>)
+  // The function is given the value at each path, or none if it's missing. It returns a message if
+  // something is wrong.
+  | custom(inputs: List<Text>, judge: fn([Tree?]) -> Text?)
 
 // Each bound is a number, such as "99.95", or the path of one in the scope, such as "/total".
 pub type Limit = at_least(Text) | at_most(Text) | more_than(Text) | less_than(Text) | exactly(Text)
@@ -39,6 +42,7 @@ pub type Problem =
   | wrong_sum(sum: Text, limit: Limit)
   | wrong_count(count: Size, limit: Limit)
   | duplicate
+  | custom(message: Text)
 
 pub fn Limit.bound(self) -> Str {
   match self {
@@ -82,6 +86,7 @@ pub Problem is Shown {
       :wrong_sum(sum, limit) => "adds up to {sum}, but must add up to {limit}"
       :wrong_count(count, limit) => "has {count}, but must have {limit}"
       :duplicate => "isn't unique"
+      :custom(message) => message
     }
   }
 }

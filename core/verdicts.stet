@@ -43,6 +43,11 @@ fn check_scope(document: Document, tallies: Tallies, site: Site, test: Test) fai
       limit = broken_limit(document, scope, Unbounded.of_int(length), bounds) else return
       fail at(field, :wrong_length(limit))
     }
+    :custom(fields, judge) => {
+      inputs =
+        fields.map(field => document.find(scope, field.steps).map(node => document.tree(node)))
+      if judge(inputs) is some(message) { fail Finding { problem: :custom(message) } }
+    }
     :sum(bounds) => {
       sum = tallies.sum(site) else return  // A term can't be added, and has an error of its own.
       limit = broken_limit(document, scope, sum, bounds) else return

@@ -102,6 +102,10 @@ fn verdicts_in(rule: Rule, scope: Located) -> List<Verdict> {
         }
       }
     }
+    :custom(paths, judge) => {
+      inputs = paths.map(path => copy verdict.read(scope, path, value => value.json()).first())
+      if judge(inputs) is some(message) { verdict.reject("", :custom(message)) }
+    }
     :sum(pattern, limits) => {
       verdict.read_bounds(scope, limits)
       terms = verdict.read(scope, pattern, surface).map(tenths)
