@@ -16,6 +16,9 @@ pub type Ledger<Site: Key + Owned, Finding: Owned> {
   sites: Map<ErrorId, Site>,
   next_id: ErrorId,
 }
+  // An id leads to the site of its error and no other, and a new id is one that nothing has had.
+  claim every site, entry in @entries { entry.id < @next_id and @sites.get(entry.id) == some(site) }
+  claim every id, site in @sites { @entries.get(site) is some(entry) and entry.id == id }
 
 pub fn Ledger.new() -> Ledger<Site, Finding> { Ledger { entries: Map(), sites: Map(), next_id: 1 } }
 
@@ -28,6 +31,23 @@ pub fn Ledger.record<Site: Key + Copy + Owned, Finding: Equal + Copy + Owned>(
   site: Site,
   verdict: Finding?,
 ) -> Outcome<Finding> {
+  spec before = (old @entries).get(site)
+
+  claim @entries.get(site)?.finding == verdict
+  claim every other: Site {
+    other == site or @entries.get(other) == (old @entries).get(other)
+  }
+
+  // An error that stays isn't reported, and keeps its id. Any other difference is reported.
+  claim if before?.finding == verdict {
+    @entries.get(site) == before and result.cleared is none and result.appeared is none
+  } else {
+    result.cleared == before and result.appeared == @entries.get(site)
+  }
+
+  claim @next_id >= old @next_id
+  claim if result.appeared is some(entry) { entry.id >= old @next_id }
+
   if @entries.get(site) is some(entry) and verdict == some(entry.finding) { return Outcome {} }
 
   cleared = @entries.swap_remove(site)

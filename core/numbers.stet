@@ -27,7 +27,14 @@ pub type Amount { units: Integer, places: Places }
 
 type Places = Int where 0 <= it <= max_added_digits
 
-pub fn Amount.zero() -> Amount { Amount { units: Integer.from_int(0), places: 0 } }
+// The number as a whole count of the smallest fraction that an Amount can hold.
+pub spec fn Amount.value(self) -> Int { @units.value() * big.power(10, max_added_digits - @places) }
+
+pub fn Amount.zero() -> Amount {
+  claim result.value() == 0
+
+  Amount { units: Integer.from_int(0), places: 0 }
+}
 
 // Returns none if the number has too many digits.
 pub fn Amount.of(number: Unbounded) -> Amount? {
@@ -44,11 +51,15 @@ pub fn Amount.of(number: Unbounded) -> Amount? {
 }
 
 pub fn Amount.plus(self, other: Amount) -> Amount {
+  claim result.value() == @value() + other.value()
+
   places = max(@places, other.places)
   Amount { units: @units_at(places).add(other.units_at(places)), places }
 }
 
 pub fn Amount.minus(self, other: Amount) -> Amount {
+  claim result.value() == @value() - other.value()
+
   places = max(@places, other.places)
   Amount { units: @units_at(places).sub(other.units_at(places)), places }
 }
@@ -57,8 +68,24 @@ pub fn Amount.number(self) -> Unbounded {
   Unbounded.read("{@units}e-{@places}") else panic("that's how a number is written")
 }
 
-fn Amount.units_at(self, places: Places) -> Integer { scaled(@units, places - @places) }
+fn Amount.units_at(self, places: Places) -> Integer {
+  require places >= @places
+  claim result.value() * big.power(10, max_added_digits - places) == @value()
+
+  proof powers_multiply(places - @places, max_added_digits - places)
+  scaled(@units, places - @places)
+}
+
+proof fn powers_multiply(a: Int, b: Int) {
+  require a >= 0, b >= 0
+  claim big.power(10, a + b) == big.power(10, a) * big.power(10, b)
+  decreases a
+
+  if a > 0 { powers_multiply(a - 1, b) }
+}
 
 fn scaled(units: Integer, zeros: Size) -> Integer {
+  claim result.value() == units.value() * big.power(10, zeros)
+
   if zeros == 0 { units } else { units.mul(Integer.from_int(10).pow(zeros)) }
 }
