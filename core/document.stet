@@ -138,6 +138,7 @@ pub fn Document.reading_order(self, node: NodeId) -> List<Int> {
   positions
 }
 
+// allow(may-not-terminate): each call goes one level down, and max_nesting limits the levels.
 pub fn Document.tree(self, node: NodeId) -> Tree {
   match @kind(node) {
     :list => :list(@children(node).map(item => @tree(item)))
@@ -226,6 +227,7 @@ fn Document.list_members_if_large(edit self, object: NodeId) {
   @directories[object] = directory
 }
 
+// allow(may-not-terminate): each call goes one level down, and max_nesting limits the levels.
 fn Document.release(edit self, node: NodeId) {
   @release_children(node)
   @nodes[node] = Node {}

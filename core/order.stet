@@ -25,6 +25,8 @@ pub fn Order.new() -> Order { Order {} }
 
 // Makes a sequence of these ids, in linear time.
 pub fn Order.build(edit self, ids: [Id]) -> Sequence {
+  decreases ids.size
+
   if ids.is_empty() { return Sequence {} }
 
   middle = ids.size / 2
@@ -70,6 +72,7 @@ pub fn Order.ids(self, sequence: Sequence) -> List<Id> {
   ids
 }
 
+// allow(may-not-terminate): each call goes one level down a balanced tree.
 fn Order.collect(self, subtree: Id?, edit ids: List<Id>) {
   id = subtree else return
   @collect(@links[id].left, edit ids)
@@ -102,6 +105,7 @@ fn Order.weight(self, subtree: Id?) -> Int { @count(subtree) + 1 }
 
 // The functions below return the root of a subtree, which has no parent until it's joined to one.
 
+// allow(may-not-terminate): each call goes one level down a balanced tree.
 fn Order.with_id(edit self, subtree: Id?, position: Size, id: Id) -> Id {
   top = subtree else return @join(none, id, none)
   Link { left, right, .. } = @links[top]
@@ -116,6 +120,7 @@ fn Order.with_id(edit self, subtree: Id?, position: Size, id: Id) -> Id {
 }
 
 // Returns what's left of the subtree, and the id that was at this position.
+// allow(may-not-terminate): each call goes one level down a balanced tree.
 fn Order.split_out(edit self, subtree: Id?, position: Size) -> (Id?, Id) {
   top = subtree else panic("a position is inside its subtree")
   Link { left, right, .. } = @links[top]

@@ -56,6 +56,7 @@ pub fn Tracker.enter(edit self, document: Document, node: NodeId, branch: Branch
   @enter_children(document, node, branch)
 }
 
+// allow(may-not-terminate): each call takes one more step of a pattern.
 pub fn Tracker.enter_children(edit self, document: Document, node: NodeId, branch: BranchId) {
   for (child, next) in @watched_children(document, node, branch) { @enter(document, child, next) }
 }
@@ -75,6 +76,7 @@ pub fn Tracker.leave(edit self, document: Document, node: NodeId, branch: Branch
   }
 }
 
+// allow(may-not-terminate): each call takes one more step of a pattern.
 pub fn Tracker.leave_children(edit self, document: Document, node: NodeId, branch: BranchId) {
   for (child, next) in @watched_children(document, node, branch) { @leave(document, child, next) }
 }
