@@ -1,6 +1,6 @@
 import json { Sample }
 import revalidate { Changes, Refusal, Rule, Validator, max_nesting }
-import ./helpers { nested_lists, parsed, summary }
+import ./helpers { listed, nested_lists, parsed, summary }
 
 fn scores(text: Str) -> Validator {
   rule = Rule { name: "score", each: "/*", check: :number("/score", [:at_most("10")]) }
@@ -46,4 +46,22 @@ test "only a value that's there can be replaced, and not by one that's too deep"
   expect validator.replace("/1", :null) fails Refusal { reason: :not_found, .. }
   expect validator.replace("/0", nested_lists(max_nesting)) fails Refusal { reason: :too_deep, .. }
   expect validator.replace("", nested_lists(max_nesting)) == Changes {}
+}
+
+// The model's objects are all small, and a large one finds its members another way.
+test "a large object can be replaced by any other" (before: List<u8>, after: List<u8>) {
+  var validator = scores(keyed_scores(List.filled_by(20, at => u8(at)) + before).json())
+  for keys in [after, before, after + List.filled_by(20, at => u8(at))] {
+    document = keyed_scores(keys)
+    _ = validator.replace("", document)
+    expect validator.get("") == document
+    expect keys.all(key => validator.get("/{key}/score") == json.from_int(key))
+    expect listed(validator.errors()) == listed(scores(document.json()).errors())
+  }
+}
+
+fn keyed_scores(keys: [u8]) -> json.Tree {
+  var object = json.from_members([])
+  for key in keys { _ = object.put_at(["{key}", "score"], json.from_int(key)) }
+  object
 }
