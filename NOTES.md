@@ -17,3 +17,26 @@
    as new.
 5. A total is exact, however many edits it has been through.
 6. An edit does just what I asked, and one that's refused changes nothing.
+
+## Other rules
+- A rule has at most one error in each place. Of several broken limits, it reports the first.
+- A limit whose bound is a missing value doesn't apply. If the bound isn't a number, the error is at
+  the bound.
+- Null is a value: it meets `:required`, isn't a number, and can be a duplicate.
+- An item that lacks a part of its `:unique_by` key is never a duplicate.
+- Values are equal whatever the order of their members. Text is compared exactly, and its length is
+  in Unicode code points.
+- A sum with no terms is 0. A term that isn't a number has an error of its own, and the sum isn't
+  judged until that's mended.
+- A term with over 2,500 digits on either side of its point can't be added, and is reported in the
+  same way. A number that's only compared can have up to 10^15.
+- A step such as `0` in a rule names a list's position or an object's member. The rule stays at that
+  position when the list shifts, and takes the item that arrives there as a changed input.
+- A rule is refused if it has a step such as `**` or `a*`, a `*` in a path that has to name one
+  value, a uniqueness pattern with no `*`, or an empty key. No pattern matches at any depth.
+- `insert` refuses a member that's already there, and `replace` refuses one that isn't.
+- Members keep their order. A new one goes last, and a replacement brings its own order.
+- Replacing a list by an object, or the reverse, clears the errors inside it, even if one appears at
+  a path that's spelled the same.
+- An edit's reports are in order of id. Each term of a sum, and each item with a unique key, counts
+  as an evaluation of its own.
