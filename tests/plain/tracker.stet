@@ -1,0 +1,199 @@
+// Keeps the errors current. It's told of each value that enters the document, leaves it or changes,
+// and notes which verdicts that makes stale. When the edit is over, it evaluates each of those
+// once.
+
+import revalidate { Changes, Error }
+import ./document { Document, NodeId, Shift }
+import ./index { Aspect, BranchId, Index, Input, RuleId, Site }
+import /core/ledger { Entry, ErrorId, Ledger }
+import /core/plan { Plan }
+import ./tallies { Tallies }
+import ./verdicts { Finding }
+
+pub type Tracker {
+  plans: List<Plan>,
+  pub readonly index: Index,
+  ledger: Ledger<Site, Finding> = Ledger.new(),
+  tallies: Tallies = Tallies.new(),
+  // These are empty between edits.
+  stale: Set<Site> = Set(),
+  // Items that have started or stopped being duplicates, because of a change to another item.
+  flipped: Set<Site> = Set(),
+  changes: Changes = Changes {},
+}
+
+pub fn Tracker.new(take plans: List<Plan>) -> Tracker { Tracker { index: Index.new(plans), plans } }
+
+// Call this once a value and all that's inside it have come to match a branch.
+pub fn Tracker.enter(edit self, document: Document, node: NodeId, branch: BranchId) {
+  for at in 0..@index.branch(branch).watches.size {
+    match @index.branch(branch).watches[at] {
+      :site(rule, role) => @stale.add(Site { rule, role, node })
+      :counted(rule) => @tallies.count_in(@scope_of(document, rule, node))
+      :input(input) => @stale.add(reader(document, node, input))
+    }
+  }
+
+  @enter_children(document, node, branch)
+}
+
+// allow(may-not-terminate): each call takes one more step of a pattern.
+pub fn Tracker.enter_children(edit self, document: Document, node: NodeId, branch: BranchId) {
+  for (child, next) in @watched_children(document, node, branch) { @enter(document, child, next) }
+}
+
+// Call this before a value stops matching a branch, while it still has its path.
+pub fn Tracker.leave(edit self, document: Document, node: NodeId, branch: BranchId) {
+  // This goes in the opposite order to `enter`, so that a site is forgotten only after its inputs
+  // have made it stale for the last time.
+  @leave_children(document, node, branch)
+
+  for at in reverse 0..@index.branch(branch).watches.size {
+    match @index.branch(branch).watches[at] {
+      :site(rule, role) => @forget(document, Site { rule, role, node })
+      :counted(rule) => @tallies.count_out(@scope_of(document, rule, node))
+      :input(input) => @stale.add(reader(document, node, input))
+    }
+  }
+}
+
+// allow(may-not-terminate): each call takes one more step of a pattern.
+pub fn Tracker.leave_children(edit self, document: Document, node: NodeId, branch: BranchId) {
+  for (child, next) in @watched_children(document, node, branch) { @leave(document, child, next) }
+}
+
+// Call this when a value that matches these branches has changed in place.
+pub fn Tracker.touch(
+  edit self,
+  document: Document,
+  node: NodeId,
+  branches: [BranchId],
+  change: Aspect,
+) {
+  for branch in branches {
+    for watch in @index.branch(branch).watches {
+      if watch is :input(input) and input.is_affected_by(change) {
+        @stale.add(reader(document, node, input))
+      }
+    }
+  }
+}
+
+// Nothing may refer to the site afterward, since its node's id will be used again.
+fn Tracker.forget(edit self, document: Document, site: Site) {
+  @stale.swap_remove(site)
+  @flipped.swap_remove(site)
+  if site.role == :item { @remove_from_tally(document, site) }
+  @record(document, site, none, none)
+}
+
+fn Tracker.watched_children(
+  self,
+  document: Document,
+  node: NodeId,
+  branch: BranchId,
+) -> List<(NodeId, BranchId)> {
+  var children = List<(NodeId, BranchId)>()
+  if @index.branch(branch).wildcard is some(next) {
+    for child in document.children(node) { children.push((child, next)) }
+  }
+
+  for name, next in @index.branch(branch).named {
+    if document.child(node, name) is some(child) { children.push((child, next)) }
+  }
+
+  children
+}
+
+// Returns the site that reads a value.
+fn reader(document: Document, node: NodeId, input: Input) -> Site {
+  Site { rule: input.rule, role: input.role, node: document.ancestor(node, input.levels) }
+}
+
+// Returns the site that has the tally that an item belongs to.
+fn Tracker.scope_of(self, document: Document, rule: RuleId, item: NodeId) -> Site {
+  Site { rule, role: :scope, node: document.ancestor(item, @plans[rule].items.size) }
+}
+
+// Ends an edit. If it moved a list's items, `shift` says how.
+pub fn Tracker.settle(edit self, document: Document, shift: Shift? = none) -> Changes {
+  var stale = replace(edit @stale, Set())
+
+  // Every tally has to be right before any verdict reads one.
+  for site in stale {
+    if site.role == :item { @tally(document, site) }
+  }
+
+  stale.add_all(replace(edit @flipped, Set()))
+  for site in stale { @record(document, site, @judge(document, site), shift) }
+  @changes.evaluations = stale.size
+  @changes.cleared.sort_by(error => error.id)
+  replace(edit @changes, Changes {})
+}
+
+// Reads a new or changed item into its scope's tally.
+fn Tracker.tally(edit self, document: Document, item: Site) {
+  scope = @scope_of(document, item.rule, item.node)
+  if @plans[item.rule].test is :unique(fields) {
+    key = verdicts.key_at(document, item.node, fields)
+    @flip(item.rule, @tallies.remove_key(scope, item.node))
+    if key is some(text) { @flip(item.rule, @tallies.add_key(scope, item.node, text)) }
+  } else {
+    @tallies.put_term(scope, item.node, verdicts.term_at(document, item.node))
+  }
+}
+
+fn Tracker.remove_from_tally(edit self, document: Document, item: Site) {
+  scope = @scope_of(document, item.rule, item.node)
+  if @plans[item.rule].test is :unique(_) {
+    @flip(item.rule, @tallies.remove_key(scope, item.node))
+  } else {
+    @tallies.remove_term(scope, item.node)
+  }
+}
+
+// Two flips in one edit cancel out, as when an item loses one twin and gains another.
+fn Tracker.flip(edit self, rule: RuleId, item: NodeId?) {
+  site = Site { rule, role: :item, node: item else return }
+  if not @flipped.swap_remove(site) { @flipped.add(site) }
+}
+
+fn Tracker.judge(self, document: Document, site: Site) -> Finding? {
+  test = @plans[site.rule].test
+  match site.role {
+    :scope => verdicts.judge_scope(document, @tallies, site, test)
+    :item => {
+      scope = @scope_of(document, site.rule, site.node)
+      verdicts.judge_item(document, @tallies, scope, site.node, test)
+    }
+  }
+}
+
+fn Tracker.record(edit self, document: Document, site: Site, verdict: Finding?, shift: Shift?) {
+  outcome = @ledger.record(site, verdict)
+  if outcome.cleared is some(entry) {
+    @changes.cleared.push(@describe(document.path(site.node, before: shift), site, entry))
+  }
+
+  if outcome.appeared is some(entry) {
+    @changes.appeared.push(@describe(document.path(site.node), site, entry))
+  }
+}
+
+fn Tracker.describe(self, site_path: Str, site: Site, entry: Entry<Finding>) -> Error {
+  Finding { path, problem } = entry.finding
+  Error { id: entry.id, rule: @plans[site.rule].name, path: site_path + path, problem }
+}
+
+pub fn Tracker.error_count(self) -> Size { @ledger.entries.size }
+
+pub fn Tracker.error(self, document: Document, id: ErrorId) -> Error? {
+  site = try @ledger.site_of(id)
+  @describe(document.path(site.node), site, @ledger.entries[site])
+}
+
+pub fn Tracker.errors(self, document: Document) -> List<Error> {
+  var sites = @ledger.entries.map((site, _) => (document.reading_order(site.node), site))
+  sites.sort_with((a, b) => (a.0[..], a.1.rule) < (b.0[..], b.1.rule))
+  sites.map(((_, site)) => @describe(document.path(site.node), site, @ledger.entries[site]))
+}
