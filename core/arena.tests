@@ -1,0 +1,42 @@
+type Step = store(size: u16, byte: u8) | duplicate(u8) | discard(u8)
+
+test "blobs keep their bytes while others come and go" (steps: List<Step>) {
+  var arena = Arena.new(), held = List<(Blob, List<u8>)>()
+  for step in steps {
+    match step {
+      :store(size, byte) => {
+        content = List.filled_by(size % 300, at => byte +% u8.wrap(at))
+        held.push((arena.store(content), content))
+      }
+      :duplicate(at) => if held.get(at % 4) is some((blob, content)) {
+        held.push((arena.duplicate(blob), copy content))
+      }
+      :discard(at) => if at % 4 < held.size { arena.discard(held.remove(at % 4).0) }
+    }
+
+    expect held.all(((blob, content)) => arena.content(blob) == content)
+  }
+
+  for (blob, _) in held { arena.discard(blob) }
+  expect arena.count_live() == 0
+}
+
+test "a freed block is used again, whatever its size" {
+  cells = each(1, 2, max_cells, max_cells + 1, 5000)
+  var arena = Arena.new()
+  block = arena.allocate(cells)
+  expect block != nowhere and arena.count_live() == cells
+  arena.free(block, cells)
+  expect arena.count_live() == 0 and arena.allocate(cells) == block
+  expect arena.allocate(cells) == Int(block) + cells
+}
+
+test "a resized block keeps its start" {
+  var arena = Arena.new()
+  var block = arena.resize(nowhere, 0, 2)
+  arena.bytes.store_le32(offset(block) + 12, 77)
+  block = arena.resize(block, 2, 3)
+  block = arena.resize(block, 3, 1)
+  expect arena.bytes.load_le32(offset(block) + 12) == 77
+  expect arena.resize(block, 1, 0) == nowhere and arena.count_live() == 0
+}
