@@ -1,0 +1,79 @@
+// Numbers the names that the rules use, so that a step of a path is compared with them only once.
+
+import ./pointer
+
+pub type Symbol = u32
+
+// This stands for every name that no rule uses.
+pub const unnamed: Symbol = 0
+
+// A name's size, and its first and last eight bytes. That's all of most names.
+pub data Fingerprint { head: u64, tail: u64, size: Size }
+
+pub const max_printed_size = 16
+
+pub inline fn fingerprint(name: [u8]) -> Fingerprint {
+  if name.size < 8 {
+    return Fingerprint { head: name.load_le64_padded(), tail: 0, size: name.size }
+  }
+
+  Fingerprint { head: name.load_le64(0), tail: name.load_le64(name.size - 8), size: name.size }
+}
+
+pub inline fn Fingerprint.hash(self) -> u32 {
+  u32(((@head +% @tail.rotate_left(29) +% u64(@size)) *% 0x9e37_79b9_7f4a_7c15) >> 32)
+}
+
+// `position` is the list position that it spells, if any.
+type Name { text: Text, position: Size? }
+
+data Slot { print: Fingerprint = fingerprint(""), symbol: Symbol = unnamed }
+
+// `slots` is a hash table that's mostly empty, so a search nearly always ends at once.
+pub type Symbols { names: List<Name>, slots: List<Slot> }
+
+pub fn Symbols.new() -> Symbols {
+  Symbols { names: [Name { text: "", position: none }], slots: List.filled(16, Slot {}) }
+}
+
+// Includes `unnamed`.
+pub inline fn Symbols.count(self) -> Size { @names.size }
+
+pub fn Symbols.text(self, symbol: Symbol) -> Str { @names[symbol].text }
+
+pub inline fn Symbols.position(self, symbol: Symbol) -> Size? { @names[symbol].position }
+
+pub inline fn Symbols.find(self, name: [u8]) -> Symbol { @slots[@slot_for(name)].symbol }
+
+// Returns the name's symbol, which is new unless it has one already.
+pub fn Symbols.add(edit self, name: Str) -> Symbol {
+  if @find(name) != unnamed { return @find(name) }
+
+  @names.push(Name { text: name, position: pointer.position(name) })
+  if @names.size * 8 > @slots.size {
+    @slots = List.filled(@slots.size * 2, Slot {})
+    for symbol in 1..@names.size - 1 { @file(u32(symbol)) }
+  }
+
+  @file(u32(@names.size - 1))
+  u32(@names.size - 1)
+}
+
+fn Symbols.file(edit self, symbol: Symbol) {
+  at = @slot_for(@text(symbol))
+  @slots[at] = Slot { print: fingerprint(@text(symbol)), symbol }
+}
+
+inline fn Symbols.slot_for(self, name: [u8]) -> Size {
+  print = fingerprint(name)
+  var at: Size = (Int(print.hash()) * @slots.size) >> 32
+  loop {
+    slot = @slots[at]
+    if slot.print == print and (name.size <= max_printed_size or @text(slot.symbol).bytes == name) {
+      return at
+    }
+
+    if slot.symbol == unnamed { return at }
+    at = (at + 1) & (@slots.size - 1)
+  }
+}
