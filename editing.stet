@@ -89,7 +89,7 @@ fn Validator.insert_item(edit self, list: Place, position: Size, value: Tree) {
 fn Validator.remove_item(edit self, list: Place, position: Size) {
   named = @tracker.index.positions_from(list.branches, position)
   @leave_items(list.node, named + @wildcards_at(list, position))
-  @document.remove(@document.child_at(list.node, position) else panic("the item is in the list"))
+  @document.remove(list.node, position)
   @enter_items(list.node, named)
 }
 
@@ -123,5 +123,5 @@ fn Validator.remove_member(edit self, object: Place, member: NodeId) {
     @tracker.leave(@document, member, branch)
   }
 
-  @document.remove(member)
+  @document.remove(object.node, @document.position(member))
 }

@@ -17,7 +17,7 @@ pub fn Validator.replace(edit self, path: Str, value: Tree) -> Changes fails Ref
 
 // Makes a place hold a value. Returns how much of it changed, which the caller tells the tracker.
 fn Validator.merge(edit self, place: Place, value: Tree) -> Aspect? {
-  if @document.kind(place.node) != documents.kind_of(value) {
+  if @document.kind(place.node) != nodes.kind_of(value) {
     for branch in place.branches { @tracker.leave_children(@document, place.node, branch) }
     @document.overwrite(place.node, value)
     for branch in place.branches { @tracker.enter_children(@document, place.node, branch) }
@@ -29,7 +29,7 @@ fn Validator.merge(edit self, place: Place, value: Tree) -> Aspect? {
     :list(items) => @merge_items(place, items)
     :object(fields) => @merge_members(place, fields)
     :null | :bool(_) | :number(_) | :text(_) => {
-      if @document.scalar(place.node) == value { return none }
+      if @document.is_same_scalar(place.node, value) { return none }
       @document.overwrite(place.node, value)
       return :surface
     }

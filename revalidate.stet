@@ -9,17 +9,19 @@ pub module
 part editing, replacing
 
 import json { Tree }
-import ./core/document as documents { Document, NodeId, Shift }
+import ./core/document as documents { Document, Shift }
 import ./core/index { Aspect, BranchId }
+import ./core/nodes { NodeId }
 import ./core/plan
 import ./core/pointer
 import ./core/rules
+import ./core/symbols { Symbols }
 import ./core/tracker { Tracker }
 
 pub type Rule = rules.Rule
 pub type Check = rules.Check
 pub type Limit = rules.Limit
-pub type Kind = documents.Kind
+pub type Kind = nodes.Kind
 pub type BadRule = plan.BadRule
 pub type Mistake = plan.Mistake
 
@@ -55,7 +57,8 @@ pub fn Validator.new(declared: [Rule], value: Tree) -> Validator fails BadRule |
   var tracking = Tracker.new(declared.map(rule => plan.compile(rule)))
   if not is_nested_within(value, max_nesting) { fail Refusal { path: "", reason: :too_deep } }
 
-  document = Document.new(value)
+  var document = Document.new(Symbols.new())
+  document.overwrite(documents.root, value)
   tracking.enter(document, documents.root, index.trunk())
   _ = tracking.settle(document)
   Validator { document, tracker: tracking }

@@ -1,38 +1,27 @@
 // A JSON document in which every value has an id. A value keeps its id when its neighbors come and
 // go, and its path is worked out when it's asked for.
 
+part changing
+
 import json { Tree }
-import ./order { Order, Sequence }
+import ./arena { Arena, nowhere, offset }
+import ./nodes { Kind, Layout, NodeId, Value }
 import ./pointer
-
-pub type NodeId = order.Id
-
-pub table Kind | description: Str {
-  null         | "null"
-  bool         | "true or false"
-  number       | "a number"
-  text         | "text"
-  list         | "a list"
-  object       | "an object"
-}
-
-type Node {
-  parent: NodeId? = none,
-  name: Text = "",  // Only an object's members have names.
-  kind: Kind = :null,
-  scalar: Tree = :null,  // This stays null in a list or an object.
-  children: Sequence = Sequence.empty(),
-}
+import ./ropes { Ropes }
+import ./shapes { ShapeId, Shapes, unshaped }
+import ./symbols { Symbol, Symbols }
 
 pub type Document {
-  nodes: List<Node> = [],
-  vacant: List<NodeId> = [],
-  order: Order = Order.new(),
-  // The members of each large object, by name.
+  pub memory: Arena,
+  pub readonly shapes: Shapes,
+  ropes: Ropes = Ropes.new(),
+  // The name of each member of an object that has no shape.
+  names: Map<NodeId, Text> = Map(),
+  // The members of each such object that's large, by name.
   directories: Map<NodeId, Map<Text, NodeId>> = Map(),
 }
 
-pub const root: NodeId = 0
+pub const root: NodeId = 1
 
 // Most objects are small, and searching one costs less than a table for it would.
 const max_searched_members = 8
@@ -41,52 +30,79 @@ const max_searched_members = 8
 // each moved by `distance`.
 pub data Shift { list: NodeId, first: Size, distance: Int }
 
-pub fn kind_of(value: Tree) -> Kind {
-  match value {
-    :null => :null
-    :bool(_) => :bool
-    :number(_) => :number
-    :text(_) => :text
-    :list(_) => :list
-    :object(_) => :object
+// The document starts as null. `known` has the names that `member` will be asked for.
+pub fn Document.new(take known: Symbols) -> Document {
+  var memory = Arena.new()
+  node = memory.allocate(1)
+  nodes.create(edit memory, node, nowhere, Value.null())
+  Document { memory, shapes: Shapes.new(known) }
+}
+
+pub inline fn Document.value(self, node: NodeId) -> Value { nodes.load(@memory, node) }
+
+pub inline fn Document.kind(self, node: NodeId) -> Kind { @value(node).kind() }
+
+// Returns the bytes of a text, or the source of a number that isn't a Fixed.
+pub inline fn Document.spelling(self, node: NodeId) -> [u8] { nodes.spelling(@memory, node) }
+
+// A scalar has no children.
+pub inline fn Document.size(self, node: NodeId) -> Size {
+  value = @value(node)
+  if not value.is_container() { return 0 }
+  if value.layout() == :rope { @ropes.size(value.children()) } else { value.short_size() }
+}
+
+pub fn Document.children(self, node: NodeId) -> List<NodeId> {
+  value = @value(node)
+  if not value.is_container() { return [] }
+  if value.layout() != :rope {
+    return List.filled_by(value.short_size(), at => @short_child(value, at))
   }
+
+  var ids = List<NodeId>()
+  @ropes.collect(value.children(), edit ids)
+  ids
 }
 
-pub fn Document.new(value: Tree) -> Document {
-  var document = Document {}
-  _ = document.add_node(none, "", value)
-  document
+// Returns a child of a list or an object that isn't in a rope.
+pub inline fn Document.short_child(self, parent: Value, position: Size) -> NodeId {
+  if parent.layout() == :run { return u32(parent.children() + position) }
+  @memory.bytes.load_le32(offset(parent.children()) + 4 * position)
 }
 
-pub fn Document.kind(self, node: NodeId) -> Kind { @nodes[node].kind }
-
-// Returns none for a list or an object.
-pub fn Document.scalar(self, node: NodeId) -> read Tree? {
-  if @kind(node) is :list | :object { none } else { @nodes[node].scalar }
+pub inline fn Document.child_at(self, node: NodeId, position: Size) -> NodeId? {
+  value = @value(node)
+  if not value.is_container() { return none }
+  if value.layout() == :rope { return @ropes.get(value.children(), position) }
+  if position < value.short_size() { @short_child(value, position) } else { none }
 }
-
-pub fn Document.name(self, member: NodeId) -> Str { @nodes[member].name }
-
-pub fn Document.size(self, node: NodeId) -> Size { @order.size(@nodes[node].children) }
-
-pub fn Document.children(self, node: NodeId) -> List<NodeId> { @order.ids(@nodes[node].children) }
-
-pub fn Document.child_at(self, node: NodeId, position: Size) -> NodeId? {
-  @order.get(@nodes[node].children, position)
-}
-
-pub fn Document.position(self, child: NodeId) -> Size { @order.position(child) }
 
 // Returns the member or the item that one step of a path leads to.
 pub fn Document.child(self, node: NodeId, step: Str) -> NodeId? {
-  if @kind(node) == :list { return @child_at(node, try pointer.position(step)) }
-  if @size(node) > max_searched_members { return try @directories[node].get(step) }
+  value = @value(node)
+  if value.is_list() { return @child_at(node, try pointer.position(step)) }
+  if not value.is_object() { return none }
+  if value.shape() != unshaped {
+    position = try @shapes.members_of(value.shape()).find_where(member => member.name == step)
+    return @short_child(value, position)
+  }
 
+  if @size(node) > max_searched_members { return try @directories[node].get(step) }
   for position in 0..@size(node) {
-    if @child_at(node, position) is some(member) and @name(member) == step { return member }
+    if @child_at(node, position) is some(member) and @names[member] == step { return member }
   }
 
   none
+}
+
+// Does the same as `child`, for a step that has a symbol.
+pub inline fn Document.member(self, node: NodeId, symbol: Symbol) -> NodeId? {
+  value = @value(node)
+  if not value.is_object() or value.shape() == unshaped {
+    return @child(node, @shapes.symbols.text(symbol))
+  }
+
+  @short_child(value, try @shapes.position_of(value.shape(), symbol))
 }
 
 pub fn Document.find(self, start: NodeId, steps: [Text]) -> NodeId? {
@@ -95,43 +111,79 @@ pub fn Document.find(self, start: NodeId, steps: [Text]) -> NodeId? {
   node
 }
 
+pub inline fn Document.parent(self, child: NodeId) -> NodeId {
+  holder = nodes.holder(@memory, child)
+  if nodes.is_in_rope(@memory, child) { @ropes.owner(holder) } else { holder }
+}
+
 pub fn Document.ancestor(self, node: NodeId, levels: Size) -> NodeId {
   var ancestor = node
-  for _ in 0..levels {
-    ancestor = @nodes[ancestor].parent else panic("the node is that deep")
-  }
-
+  for _ in 0..levels { ancestor = @parent(ancestor) }
   ancestor
+}
+
+pub inline fn Document.position(self, child: NodeId) -> Size {
+  holder = nodes.holder(@memory, child)
+  if nodes.is_in_rope(@memory, child) { return @ropes.position(holder, child) }
+
+  parent = @value(holder)
+  if parent.layout() == :run { return child - parent.children() }
+  var position: Size = 0
+  while @short_child(parent, position) != child { position += 1 }
+  position
+}
+
+pub fn Document.name(self, member: NodeId) -> Str {
+  shape = @value(@parent(member)).shape()
+  if shape == unshaped { @names[member] } else { @shapes.members_of(shape)[@position(member)].name }
 }
 
 // Returns a node's path, or the path that it had before a shift.
 pub fn Document.path(self, node: NodeId, before: Shift? = none) -> Text {
-  var steps = List<Text>(), child = node
-  while @nodes[child].parent is some(parent) {
-    if @kind(parent) == :object {
-      steps.push(@name(child))
-    } else {
-      var position: Int = @position(child)
-      if before is some(shift) and shift.list == parent and position >= shift.first {
-        position -= shift.distance
-      }
+  var path = ""
+  @write_path(edit path, root, node, before)
+  path
+}
 
-      steps.push("{position}")
-    }
+// Adds the steps that lead from a node down to one that's inside it.
+// allow(may-not-terminate): each call goes one level up.
+pub fn Document.write_path(self, edit path: Text, start: NodeId, node: NodeId, before: Shift?) {
+  if node == start { return }
 
-    child = parent
+  parent = @parent(node)
+  @write_path(edit path, start, parent, before)
+  var position: Int = @position(node)
+  if before is some(shift) and shift.list == parent and position >= shift.first {
+    position -= shift.distance
   }
 
-  steps.reverse()
-  pointer.format_path(steps)
+  @write_step(edit path, parent, node, position)
+}
+
+pub inline fn Document.write_step(
+  self,
+  edit path: Text,
+  parent: NodeId,
+  child: NodeId,
+  position: Int,
+) {
+  value = @value(parent)
+  if value.is_list() {
+    path.push('/')
+    path.add_int(position)
+  } else if value.shape() != unshaped {
+    path.add(@shapes.members_of(value.shape())[position].step)
+  } else {
+    path.add(pointer.format_path([@names[child]]))
+  }
 }
 
 // Returns a key that sorts nodes as they'd be written out.
 pub fn Document.reading_order(self, node: NodeId) -> List<Int> {
   var positions = List<Int>(), child = node
-  while @nodes[child].parent is some(parent) {
+  while child != root {
     positions.push(@position(child))
-    child = parent
+    child = @parent(child)
   }
 
   positions.reverse()
@@ -143,98 +195,21 @@ pub fn Document.tree(self, node: NodeId) -> Tree {
   match @kind(node) {
     :list => :list(@children(node).map(item => @tree(item)))
     :object => json.from_members(@children(node).map(member => (@name(member), @tree(member))))
-    :null | :bool | :number | :text => @nodes[node].scalar
+    :null | :bool | :number | :text => nodes.unpack(@memory, node)
   }
 }
 
-pub fn Document.insert_item(edit self, list: NodeId, position: Size, value: Tree) -> NodeId {
-  require @kind(list) == :list
-
-  item = @add_node(list, "", value)
-  @order.insert(edit @nodes[list].children, position, item)
-  item
-}
-
-// Adds a member at the end of an object that doesn't have one by that name.
-pub fn Document.add_member(edit self, object: NodeId, name: Str, value: Tree) -> NodeId {
-  require @kind(object) == :object
-
-  member = @add_node(object, name, value)
-  end = @size(object)
-  @order.insert(edit @nodes[object].children, end, member)
-  if edit @directories.get(object) is some(directory) {
-    directory[name] = member
-  } else {
-    @list_members_if_large(object)
+// Says whether a node is this scalar, spelled the same way.
+pub inline fn Document.is_same_scalar(self, node: NodeId, scalar: Tree) -> Bool {
+  value = @value(node)
+  match scalar {
+    :text(text) if value.form() == nodes.stored_text => @spelling(node) == text.bytes
+    :number(number) if value.form() == nodes.stored_number => @spelling(node) == number.source.bytes
+    else => Value.of_small(scalar) == value
   }
-
-  member
 }
 
-// Removes a member or an item. Its id, and those inside it, will be used again.
-pub fn Document.remove(edit self, child: NodeId) {
-  parent = @ancestor(child, 1)
-  position = @position(child)
-  @order.remove(edit @nodes[parent].children, position)
-  if edit @directories.get(parent) is some(directory) { directory.swap_remove(@nodes[child].name) }
-  @release(child)
-}
-
-// Gives a node a new value. It keeps its id, but nothing inside it does.
-pub fn Document.overwrite(edit self, node: NodeId, value: Tree) {
-  @release_children(node)
-  @fill(node, value)
-}
-
-// Puts all of an object's members in this order.
-pub fn Document.reorder(edit self, object: NodeId, members: [NodeId]) {
-  require members.size == @size(object)
-
-  children = @order.build(members)
-  @nodes[object].children = children
-}
-
-fn Document.add_node(edit self, parent: NodeId?, name: Str, value: Tree) -> NodeId {
-  node = @vacant.pop() else u32(@nodes.size)
-  if node == @nodes.size { @nodes.push(Node {}) }
-  @nodes[node] = Node { parent, name }
-  @fill(node, value)
-  node
-}
-
-fn Document.fill(edit self, node: NodeId, value: Tree) {
-  var children = List<NodeId>(), scalar = Tree.null
-  match value {
-    :list(items) => for item in items { children.push(@add_node(node, "", item)) }
-    :object(fields) => for at, name in fields.names {
-      children.push(@add_node(node, name, fields.values[at]))
-    }
-    :null | :bool(_) | :number(_) | :text(_) => scalar = value
-  }
-
-  sequence = @order.build(children)
-  @nodes[node].kind = kind_of(value)
-  @nodes[node].scalar = scalar
-  @nodes[node].children = sequence
-  if value is :object(_) { @list_members_if_large(node) }
-}
-
-fn Document.list_members_if_large(edit self, object: NodeId) {
-  if @size(object) <= max_searched_members { return }
-
-  var directory = Map<Text, NodeId>()
-  for member in @children(object) { directory[@name(member)] = member }
-  @directories[object] = directory
-}
-
-// allow(may-not-terminate): each call goes one level down, and max_nesting limits the levels.
-fn Document.release(edit self, node: NodeId) {
-  @release_children(node)
-  @nodes[node] = Node {}
-  @vacant.push(node)
-}
-
-fn Document.release_children(edit self, node: NodeId) {
-  for child in @children(node) { @release(child) }
-  if @kind(node) == :object { @directories.swap_remove(node) }
+// Counts all that's allocated, so that a test can see a leak. A document that's null has 1.
+pub fn Document.count_live(self) -> Int {
+  @memory.count_live() + @ropes.count_live() + @names.size + @directories.size
 }

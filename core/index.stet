@@ -1,7 +1,7 @@
 // The index of what each rule depends on. All the patterns are merged into one tree of branches, so
 // that following a path down it leads to just the rules that read the value there.
 
-import ./document { NodeId }
+import ./nodes { NodeId }
 import ./plan { Bound, Field, Plan }
 import ./pointer { PatternStep }
 

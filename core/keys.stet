@@ -1,7 +1,7 @@
 // Which items have which key, for one uniqueness rule in one scope. When an item comes or goes, at
 // most one other starts or stops being a duplicate, however many share its key.
 
-import ./document { NodeId }
+import ./nodes { NodeId }
 
 // Nearly every key has one holder, which doesn't need a Set.
 type Holders = one(NodeId) | several(Set<NodeId>)

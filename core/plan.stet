@@ -2,7 +2,7 @@
 
 import decimal { Unbounded }
 import json { Tree }
-import ./document { Kind }
+import ./nodes { Kind }
 import ./numbers
 import ./pointer { PatternStep }
 import ./rules { Check, Limit, Rule }

@@ -1,7 +1,7 @@
 // What a user declares, and what a rule can find.
 
 import json { Tree }
-import ./document { Kind }
+import ./nodes { Kind }
 
 // A check that's made on each value that matches the pattern `each`, which is called its scope. By
 // default that's the whole document.

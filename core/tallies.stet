@@ -2,7 +2,7 @@
 // it has something in it, so none is left behind when its scope leaves the document.
 
 import decimal { Unbounded }
-import ./document { NodeId }
+import ./nodes { NodeId }
 import ./index { Site }
 import ./keys { Keys }
 import ./numbers { Amount }

@@ -1,6 +1,6 @@
 // The running total of one sum in one scope.
 
-import ./document { NodeId }
+import ./nodes { NodeId }
 import ./numbers { Amount }
 
 // Each term is remembered, so that it can be taken out after its value has gone from the document.

@@ -2,9 +2,10 @@
 // and notes which verdicts that makes stale. When the edit is over, it evaluates each of those
 // once.
 
-import ./document { Document, NodeId, Shift }
+import ./document { Document, Shift }
 import ./index { Aspect, BranchId, Index, Input, RuleId, Site }
 import ./ledger { Entry, ErrorId, Ledger }
+import ./nodes { NodeId }
 import ./plan { Plan }
 import ./rules { Problem }
 import ./tallies { Tallies }

@@ -3,8 +3,9 @@
 
 import decimal { Unbounded }
 import json { Tree }
-import ./document { Document, NodeId }
+import ./document { Document }
 import ./index { Site }
+import ./nodes { NodeId }
 import ./numbers { Amount }
 import ./plan { Bound, Field, Test, canonical }
 import ./pointer
@@ -100,11 +101,12 @@ fn at(field: Field, take problem: Problem) -> Finding {
 
 fn length_of(document: Document, node: NodeId) -> Size? {
   if document.kind(node) is :list | :object { return document.size(node) }
-  (try document.scalar(node)?.as_text()).char_count()
+  (try document.tree(node).as_text()).char_count()
 }
 
 fn number_at(document: Document, node: NodeId) -> Unbounded fails Problem {
-  some(:number(number)) = document.scalar(node) else fail :wrong_kind(:number)
+  if document.kind(node) != :number { fail :wrong_kind(:number) }
+  :number(number) = document.tree(node) else panic("it's a number")
   numbers.read(number.source) else fail :too_many_digits
 }
 

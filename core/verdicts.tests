@@ -2,9 +2,11 @@ import json { Tree }
 import ./document as documents
 import ./plan { compile }
 import ./rules { Check, Rule }
+import ./symbols { Symbols }
 
 fn verdict(check: Check, text: Str) -> Text {
-  document = Document.new(Tree.read_json(text) else panic("a test's JSON is valid"))
+  var document = Document.new(Symbols.new())
+  document.overwrite(documents.root, Tree.read_json(text) else panic("a test's JSON is valid"))
   test = compile(Rule { name: "rule", check }).test
   site = Site { rule: 0, role: :scope, node: documents.root }
   finding = judge_scope(document, Tallies.new(), site, test) else return "ok"

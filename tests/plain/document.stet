@@ -1,7 +1,7 @@
 // A JSON document in which every value has an id that it keeps. Ids are never used again.
 
 import json { Tree }
-import /core/document { Kind, kind_of }
+import /core/nodes { Kind, kind_of }
 import /core/pointer
 
 pub type NodeId = u32

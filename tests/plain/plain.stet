@@ -5,7 +5,7 @@ part editing, replacing
 
 import json { Tree }
 import revalidate { BadRule, Changes, Error, Refusal, Rule, max_nesting }
-import /core/document as fast_document { kind_of }
+import /core/nodes { kind_of }
 import /core/plan
 import /core/pointer
 import ./document as documents { Document, NodeId, Shift }
