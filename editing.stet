@@ -3,33 +3,31 @@
 
 part of revalidate
 
-// A value in the document, and the branches of the index that match its path.
-data Place { node: NodeId, branches: List<BranchId> }
-
 // Inserts an item into a list, or adds a member to an object. A last step of "-" is a list's end.
 pub fn Validator.insert(edit self, path: Str, value: Tree) -> Changes fails Refusal {
-  steps = steps_of(path)
-  last = steps.last() else fail Refusal { path, reason: :whole_document }
-  trail = @trail(steps[..steps.size - 1]) else fail Refusal { path, reason: :no_parent }
-  if not is_nested_within(value, max_nesting - steps.size) {
+  is_escaped = has_escapes(path)
+  (above, some(last)) = path.cut_last('/') else fail Refusal { path, reason: :whole_document }
+  if not @walk(above, is_escaped) { fail Refusal { path, reason: :no_parent } }
+  if not is_nested_within(value, max_nesting - @tracker.trail.end - 1) {
     fail Refusal { path, reason: :too_deep }
   }
 
-  parent = trail[trail.size - 1]
-  match @document.kind(parent.node) {
+  parent = @last_place()
+  match @tracker.document.kind(parent.node) {
     :list => {
-      position = insertion_point(last, @document.size(parent.node))
+      position = insertion_point(last, @tracker.document.size(parent.node))
         else fail Refusal { path, reason: :bad_position }
       @insert_item(parent, position, value)
-      @finish(trail, :surface, Shift { list: parent.node, first: position + 1, distance: 1 })
+      @finish(path, :surface, Shift { list: parent.node, first: position + 1, distance: 1 })
     }
     :object => {
-      if @document.child(parent.node, last) is not none {
+      name = pointer.unescape(last)
+      if @tracker.document.child(parent.node, name) is not none {
         fail Refusal { path, reason: :already_there }
       }
 
-      _ = @add_member(parent, last, value)
-      @finish(trail, :surface)
+      _ = @add_member(parent, name, value)
+      @finish(path, :surface)
     }
     :null | :bool | :number | :text => fail Refusal { path, reason: :no_parent }
   }
@@ -37,19 +35,20 @@ pub fn Validator.insert(edit self, path: Str, value: Tree) -> Changes fails Refu
 
 // Removes a list's item or an object's member.
 pub fn Validator.remove(edit self, path: Str) -> Changes fails Refusal {
-  var trail = @trail(steps_of(path)) else fail Refusal { path, reason: :not_found }
-  if trail.size == 1 { fail Refusal { path, reason: :whole_document } }
+  if not @walk(path, has_escapes(path)) { fail Refusal { path, reason: :not_found } }
+  if @tracker.trail.end == 0 { fail Refusal { path, reason: :whole_document } }
 
-  child = trail.remove(trail.size - 1).node
-  parent = trail[trail.size - 1]
-  if @document.kind(parent.node) == :object {
+  child = @last_place().node
+  @tracker.trail.end -= 1
+  parent = @last_place()
+  if @tracker.document.kind(parent.node) == :object {
     @remove_member(parent, child)
-    return @finish(trail, :surface)
+    return @finish(path, :surface)
   }
 
-  position = @document.position(child)
+  position = pointer.position(path[parent.path_size + 1..]) else panic("it led to an item")
   @remove_item(parent, position)
-  @finish(trail, :surface, Shift { list: parent.node, first: position, distance: -1 })
+  @finish(path, :surface, Shift { list: parent.node, first: position, distance: -1 })
 }
 
 fn insertion_point(step: Str, size: Size) -> Size? {
@@ -58,70 +57,61 @@ fn insertion_point(step: Str, size: Size) -> Size? {
   if position <= size { position } else { none }
 }
 
-// Returns each place from the top of the document down to the end of a path.
-fn Validator.trail(self, steps: [Text]) -> List<Place>? {
-  var trail: List<Place> = [Place { node: documents.root, branches: [index.trunk()] }]
-  for at, step in steps {
-    node = try @document.child(trail[at].node, step)
-    trail.push(Place { node, branches: @tracker.index.step(trail[at].branches, step) })
+// Ends an edit that changed the last place on the trail, and so the contents of all those above it.
+fn Validator.finish(edit self, path: Str, change: Aspect, shift: Shift? = none) -> Changes {
+  for depth in 0..@tracker.trail.end {
+    state = @states.get(@tracker.trail.place(depth).state)
+    if state.reads_contents { @tracker.touch(@book, state, :contents) }
   }
 
-  trail
-}
-
-// Ends an edit that changed the last place on a trail, and so the contents of all those above it.
-fn Validator.finish(edit self, trail: [Place], change: Aspect, shift: Shift? = none) -> Changes {
-  for at, place in trail {
-    aspect: Aspect = if at == trail.size - 1 { change } else { :contents }
-    @tracker.touch(@document, place.node, place.branches, aspect)
-  }
-
-  @tracker.settle(@document, shift)
+  @tracker.touch(@book, @states.get(@last_place().state), change)
+  @tracker.settle(@book, path, shift)
 }
 
 fn Validator.insert_item(edit self, list: Place, position: Size, value: Tree) {
-  named = @tracker.index.positions_from(list.branches, position)
-  @leave_items(list.node, named)
-  _ = @document.insert_item(list.node, position, value)
-  @enter_items(list.node, named + @wildcards_at(list, position))
+  @leave_named_items(list, position)
+  item = @tracker.document.insert_item(list.node, position, value)
+  @enter_named_items(list, position)
+  for branch in @states.get(list.state).wildcards { @tracker.enter(@book, item, branch) }
 }
 
 fn Validator.remove_item(edit self, list: Place, position: Size) {
-  named = @tracker.index.positions_from(list.branches, position)
-  @leave_items(list.node, named + @wildcards_at(list, position))
-  @document.remove(list.node, position)
-  @enter_items(list.node, named)
+  @leave_named_items(list, position)
+  item = @tracker.document.nth_child(list.node, position)
+  for branch in @states.get(list.state).wildcards { @tracker.leave(@book, item, branch) }
+  @tracker.document.remove(list.node, position)
+  @enter_named_items(list, position)
 }
 
-fn Validator.wildcards_at(self, list: Place, position: Size) -> List<(Size, BranchId)> {
-  @tracker.index.wildcards(list.branches).map(branch => (position, branch))
-}
-
-fn Validator.enter_items(edit self, list: NodeId, matches: [(Size, BranchId)]) {
-  for (position, branch) in matches {
-    if @document.child_at(list, position) is some(item) { @tracker.enter(@document, item, branch) }
+// This and the next are for the items from `first` on that a rule names by their positions.
+inline fn Validator.enter_named_items(edit self, list: Place, first: Size) {
+  for named in @states.get(list.state).positions {
+    if named.position >= first
+        and @tracker.document.child_at(list.node, named.position) is some(item) {
+      @tracker.enter(@book, item, named.branch)
+    }
   }
 }
 
-fn Validator.leave_items(edit self, list: NodeId, matches: [(Size, BranchId)]) {
-  for (position, branch) in matches {
-    if @document.child_at(list, position) is some(item) { @tracker.leave(@document, item, branch) }
+inline fn Validator.leave_named_items(edit self, list: Place, first: Size) {
+  for named in @states.get(list.state).positions {
+    if named.position >= first
+        and @tracker.document.child_at(list.node, named.position) is some(item) {
+      @tracker.leave(@book, item, named.branch)
+    }
   }
 }
 
 fn Validator.add_member(edit self, object: Place, name: Str, value: Tree) -> NodeId {
-  member = @document.add_member(object.node, name, value)
-  for branch in @tracker.index.step(object.branches, name) {
-    @tracker.enter(@document, member, branch)
-  }
-
+  member = @tracker.document.add_member(object.node, name, value)
+  state = @state_of_member(object, name)
+  for branch in @states.get(state).branches { @tracker.enter(@book, member, branch) }
   member
 }
 
 fn Validator.remove_member(edit self, object: Place, member: NodeId) {
-  for branch in @tracker.index.step(object.branches, @document.name(member)) {
-    @tracker.leave(@document, member, branch)
-  }
-
-  @document.remove(object.node, @document.position(member))
+  state = @state_of_member(object, copy @tracker.document.name(member))
+  for branch in @states.get(state).branches { @tracker.leave(@book, member, branch) }
+  position = @tracker.document.position(member)
+  @tracker.document.remove(object.node, position)
 }

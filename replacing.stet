@@ -5,37 +5,41 @@ part of revalidate
 
 // Replaces the value at a path. The path "" is the whole document.
 pub fn Validator.replace(edit self, path: Str, value: Tree) -> Changes fails Refusal {
-  steps = steps_of(path)
-  trail = @trail(steps) else fail Refusal { path, reason: :not_found }
-  if not is_nested_within(value, max_nesting - steps.size) {
+  if not @walk(path, has_escapes(path)) { fail Refusal { path, reason: :not_found } }
+  depth = @tracker.trail.end
+  if value is :list(_) | :object(_) and not is_nested_within(value, max_nesting - depth) {
     fail Refusal { path, reason: :too_deep }
   }
 
-  change = @merge(trail[trail.size - 1], value) else return Changes {}
-  @finish(trail, change)
+  change = @merge(depth, value) else return Changes {}
+  @finish(path, change)
 }
 
-// Makes a place hold a value. Returns how much of it changed, which the caller tells the tracker.
-fn Validator.merge(edit self, place: Place, value: Tree) -> Aspect? {
-  if @document.kind(place.node) != nodes.kind_of(value) {
-    for branch in place.branches { @tracker.leave_children(@document, place.node, branch) }
-    @document.overwrite(place.node, value)
-    for branch in place.branches { @tracker.enter_children(@document, place.node, branch) }
+// Makes the place at a depth of the trail hold a value. Returns how much of it changed, which the
+// caller tells the tracker.
+// allow(may-not-terminate): each call goes one level down, and max_nesting limits the levels.
+fn Validator.merge(edit self, depth: Size, value: Tree) -> Aspect? {
+  place = @tracker.trail.place(depth)
+  if @tracker.document.kind(place.node) != nodes.kind_of(value) {
+    state = @states.get(place.state)
+    for branch in state.branches { @tracker.leave_children(@book, place.node, branch) }
+    @tracker.document.overwrite(place.node, value)
+    for branch in state.branches { @tracker.enter_children(@book, place.node, branch) }
     return :kind
   }
 
-  old_size = @document.size(place.node)
+  old_size = @tracker.document.size(place.node)
   is_changed = match value {
-    :list(items) => @merge_items(place, items)
-    :object(fields) => @merge_members(place, fields)
+    :list(items) => @merge_items(depth, items)
+    :object(fields) => @merge_members(depth, fields)
     :null | :bool(_) | :number(_) | :text(_) => {
-      if @document.is_same_scalar(place.node, value) { return none }
-      @document.overwrite(place.node, value)
+      if @tracker.document.is_same_scalar(place.node, value) { return none }
+      @tracker.document.overwrite(place.node, value)
       return :surface
     }
   }
 
-  if @document.size(place.node) != old_size {
+  if @tracker.document.size(place.node) != old_size {
     :surface
   } else if is_changed {
     :contents
@@ -44,44 +48,69 @@ fn Validator.merge(edit self, place: Place, value: Tree) -> Aspect? {
   }
 }
 
-// This and the two below return whether anything changed.
-fn Validator.merge_child(edit self, parent: Place, step: Str, node: NodeId, value: Tree) -> Bool {
-  place = Place { node, branches: @tracker.index.step(parent.branches, step) }
-  change = @merge(place, value) else return false
-  @tracker.touch(@document, node, place.branches, change)
+// This and the three below return whether anything changed.
+inline fn Validator.merge_child(edit self, depth: Size, child: Place, value: Tree) -> Bool {
+  @tracker.trail.set(depth, child)
+  change = @merge(depth, value) else return false
+  @tracker.touch(@book, @states.get(child.state), change)
   true
 }
 
 // Items are added and removed only at the end, so no other item's path changes.
-fn Validator.merge_items(edit self, list: Place, items: [Tree]) -> Bool {
-  old_items = @document.children(list.node)
-  for position in reverse items.size..old_items.size { @remove_item(list, position) }
+fn Validator.merge_items(edit self, depth: Size, items: [Tree]) -> Bool {
+  list = @tracker.trail.place(depth)
+  old_size = @tracker.document.size(list.node)
+  for position in reverse items.size..old_size { @remove_item(list, position) }
 
-  var is_changed = items.size != old_items.size
+  var is_changed = items.size != old_size
   for position, value in items {
-    if position >= old_items.size {
+    if position >= old_size {
       @insert_item(list, position, value)
-    } else if @merge_child(list, "{position}", old_items[position], value) {
-      is_changed = true
+      continue
     }
+
+    node = @tracker.document.nth_child(list.node, position)
+    state = @states.step_to_item(@book.index, list.state, position)
+    if @merge_child(depth + 1, Place { node, state }, value) { is_changed = true }
   }
 
   is_changed
 }
 
-fn Validator.merge_members(edit self, object: Place, fields: json.Fields) -> Bool {
+fn Validator.merge_members(edit self, depth: Size, fields: json.Fields) -> Bool {
+  object = @tracker.trail.place(depth)
+  before = @tracker.document.value(object.node)
+  if not @tracker.document.shapes.has_names(before.shape(), fields.names) {
+    return @merge_other_members(depth, fields)
+  }
+
+  var is_changed = false
+  for position, value in fields.values {
+    node = @tracker.document.short_child(before, position)
+    symbol = @tracker.document.shapes.members_of(before.shape())[position].symbol
+    state = @states.step(@book.index, object.state, symbol)
+    if @merge_child(depth + 1, Place { node, state }, value) { is_changed = true }
+  }
+
+  is_changed
+}
+
+// This is for an object that has no shape, or whose names are changing.
+fn Validator.merge_other_members(edit self, depth: Size, fields: json.Fields) -> Bool {
+  object = @tracker.trail.place(depth)
   var is_changed = false, members = List<NodeId>()
   for at, name in fields.names {
-    if @document.child(object.node, name) is some(member) {
-      members.push(member)
-      if @merge_child(object, name, member, fields.values[at]) { is_changed = true }
+    if @tracker.document.child(object.node, name) is some(node) {
+      members.push(node)
+      state = @state_of_member(object, name)
+      if @merge_child(depth + 1, Place { node, state }, fields.values[at]) { is_changed = true }
     } else {
       members.push(@add_member(object, name, fields.values[at]))
       is_changed = true
     }
   }
 
-  present = @document.children(object.node)
+  present = @tracker.document.children(object.node)
   if present == members { return is_changed }
 
   // Some members are gone, or they've come in another order.
@@ -90,6 +119,6 @@ fn Validator.merge_members(edit self, object: Place, fields: json.Fields) -> Boo
     if not kept.has(member) { @remove_member(object, member) }
   }
 
-  @document.reorder(object.node, members)
+  @tracker.document.reorder(object.node, members)
   true
 }

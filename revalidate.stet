@@ -6,17 +6,19 @@
 
 pub module
 
-part editing, replacing
+part walking, editing, replacing
 
 import json { Tree }
-import ./core/document as documents { Document, Shift }
-import ./core/index { Aspect, BranchId }
+import ./core/document as documents { Shift }
+import ./core/index { Aspect }
 import ./core/nodes { NodeId }
 import ./core/plan
 import ./core/pointer
 import ./core/rules
-import ./core/symbols { Symbols }
-import ./core/tracker { Tracker }
+import ./core/states as matching { StateId, States }
+import ./core/symbols
+import ./core/tracker { Rulebook, Tracker }
+import ./core/trail { Place }
 
 pub type Rule = rules.Rule
 pub type Check = rules.Check
@@ -50,32 +52,32 @@ pub Refusal is Shown {
 }
 
 // A document, its rules and its current errors.
-pub type Validator { document: Document, tracker: Tracker }
+pub type Validator { book: Rulebook, states: States, tracker: Tracker }
 
 // Copies a document in, and validates all of it.
 pub fn Validator.new(declared: [Rule], value: Tree) -> Validator fails BadRule | Refusal {
-  var tracking = Tracker.new(declared.map(rule => plan.compile(rule)))
+  book = Rulebook.new(declared.map(rule => plan.compile(rule)))
   if not is_nested_within(value, max_nesting) { fail Refusal { path: "", reason: :too_deep } }
 
-  var document = Document.new(Symbols.new())
-  document.overwrite(documents.root, value)
-  tracking.enter(document, documents.root, index.trunk())
-  _ = tracking.settle(document)
-  Validator { document, tracker: tracking }
+  var tracking = Tracker.new(book)
+  tracking.document.overwrite(documents.root, value)
+  tracking.enter(book, documents.root, index.trunk())
+  _ = tracking.settle(book, "")
+  Validator { states: States.new(book.index), book, tracker: tracking }
 }
 
 // Returns every current error. They're in the order of the values that were checked, and then of
 // the rules.
-pub fn Validator.errors(self) -> List<Error> { @tracker.errors(@document) }
+pub fn Validator.errors(self) -> List<Error> { @tracker.errors(@book) }
 
 pub fn Validator.error_count(self) -> Size { @tracker.error_count() }
 
 // Returns an error with the path that it has now, or none if it has cleared.
-pub fn Validator.error(self, id: Int) -> Error? { @tracker.error(@document, id) }
+pub fn Validator.error(self, id: Int) -> Error? { @tracker.error(@book, id) }
 
 // Returns a copy of the value at a path. The path "" is the whole document.
 pub fn Validator.get(self, path: Str) -> Tree? fails Refusal {
-  @document.tree(try @document.find(documents.root, steps_of(path)))
+  @tracker.document.tree(try @tracker.document.find(documents.root, steps_of(path)))
 }
 
 // Makes a path from names and positions. Use it for names from data, which may have a / or a ~.

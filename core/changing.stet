@@ -58,7 +58,7 @@ pub fn Document.add_member(edit self, object: NodeId, name: Str, value: Tree) ->
 
 // Removes a member or an item. Its id, and those inside it, will be used again.
 pub fn Document.remove(edit self, parent: NodeId, position: Size) {
-  child = @child_at(parent, position) else panic("the position is in the parent")
+  child = @nth_child(parent, position)
   @remove_cell(parent, position)
   if @kind(parent) == :object {
     if take @shaped_names(parent) is some(names) {

@@ -77,6 +77,15 @@ pub inline fn Document.child_at(self, node: NodeId, position: Size) -> NodeId? {
   if position < value.short_size() { @short_child(value, position) } else { none }
 }
 
+pub inline fn Document.nth_child(self, node: NodeId, position: Size) -> NodeId {
+  @child_at(node, position) else panic("the node has that many children")
+}
+
+// Starts to fetch the cells that follow a node's, which usually hold what's inside it.
+pub inline fn Document.prefetch(self, node: NodeId) {
+  for line in 0..9 { @memory.bytes.prefetch(offset(node) + 64 * line) }
+}
+
 // Returns the member or the item that one step of a path leads to.
 pub fn Document.child(self, node: NodeId, step: Str) -> NodeId? {
   value = @value(node)

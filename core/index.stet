@@ -4,6 +4,7 @@
 import ./nodes { NodeId }
 import ./plan { Bound, Field, Plan }
 import ./pointer { PatternStep }
+import ./symbols { Symbol, Symbols }
 
 pub type RuleId = u32
 
@@ -15,13 +16,12 @@ pub type Role = scope | item
 
 // How much of a value a rule reads, or how much of it an edit changed. Each aspect includes those
 // before it, so an edit to something deep inside a list only matters to rules that read `contents`.
-pub table Aspect | depth: Int {
-  presence       | 0
-  kind           | 1
+pub type Aspect =
+  | presence
+  | kind
   // A scalar's value, or how many items or members there are.
-  surface        | 2
-  contents       | 3
-}
+  | surface
+  | contents
 
 // What a matching value means to a rule.
 pub type Watch =
@@ -31,60 +31,35 @@ pub type Watch =
   | counted(RuleId)
   | input(Input)
 
-// The value is read by the site that's `levels` above it.
-pub data Input { rule: RuleId, role: Role, levels: Size, aspect: Aspect }
+// The value is read by the site above it that's `depth` steps from the top of the document.
+pub data Input { rule: RuleId, role: Role, depth: u32, aspect: Aspect }
 
 pub type BranchId = index of Index.branches
 
 // A site's watch comes before those of its inputs.
 pub type Branch {
+  pub readonly depth: u32 = 0,
   pub readonly watches: List<Watch> = [],
-  pub readonly named: Map<Text, BranchId> = Map(),
+  pub readonly named: List<(Symbol, BranchId)> = [],
   pub readonly wildcard: BranchId? = none,
 }
 
-pub type Index { branches: List<Branch> }
+pub type Index { branches: List<Branch>, pub readonly symbols: Symbols }
 
 pub fn trunk() -> BranchId { BranchId(0) }
 
-pub fn Input.is_affected_by(self, change: Aspect) -> Bool { change.depth <= @aspect.depth }
+pub inline fn Input.is_affected_by(self, change: Aspect) -> Bool { Int(change) <= Int(@aspect) }
 
 pub fn Index.new(plans: [Plan]) -> Index {
-  var index = Index { branches: [Branch {}] }
+  var index = Index { branches: [Branch {}], symbols: Symbols.new() }
   for rule, plan in plans { index.add_rule(u32(rule), plan) }
   index
 }
 
-pub fn Index.branch(self, id: BranchId) -> read Branch { @branches[id] }
+pub inline fn Index.branch(self, id: BranchId) -> read Branch { @branches[id] }
 
-// Given the branches that match a value, returns those that match one of its members or items.
-pub fn Index.step(self, branches: [BranchId], step: Str) -> List<BranchId> {
-  var next = List<BranchId>()
-  for id in branches {
-    if @branches[id].wildcard is some(branch) { next.push(branch) }
-    if @branches[id].named.get(step) is some(branch) { next.push(branch) }
-  }
-
-  next
-}
-
-// Given the branches that match a list, returns those that name a position from `first` on, such as
-// the last step of /points/*/0. Another item matches each of those when the list is shifted.
-pub fn Index.positions_from(self, branches: [BranchId], first: Size) -> List<(Size, BranchId)> {
-  var found = List<(Size, BranchId)>()
-  for id in branches {
-    for name, branch in @branches[id].named {
-      if pointer.position(name) is some(position) and position >= first {
-        found.push((position, branch))
-      }
-    }
-  }
-
-  found
-}
-
-pub fn Index.wildcards(self, branches: [BranchId]) -> List<BranchId> {
-  branches.filter_map(id => @branches[id].wildcard)
+pub fn Branch.branch_for(self, symbol: Symbol) -> BranchId? {
+  @named.first_where(((name, _)) => name == symbol)?.1
 }
 
 fn Index.add_rule(edit self, rule: RuleId, plan: Plan) {
@@ -102,14 +77,14 @@ fn Index.add_rule(edit self, rule: RuleId, plan: Plan) {
     :sum(bounds) => {
       term = @grow(scope, plan.items)
       @branches[term].watches.push(:site(rule, :item))
-      @watch(term, Input { rule, role: :item, levels: 0, aspect: :surface })
-      @watch(term, Input { rule, role: :scope, levels: plan.items.size, aspect: :surface })
+      @watch(term, rule, :item, term, :surface)
+      @watch(term, rule, :scope, scope, :surface)
       @watch_bounds(rule, scope, bounds)
     }
     :count(bounds) => {
       item = @grow(scope, plan.items)
       @branches[item].watches.push(:counted(rule))
-      @watch(item, Input { rule, role: :scope, levels: plan.items.size, aspect: :presence })
+      @watch(item, rule, :scope, scope, :presence)
       @watch_bounds(rule, scope, bounds)
     }
     :unique(key) => {
@@ -117,7 +92,7 @@ fn Index.add_rule(edit self, rule: RuleId, plan: Plan) {
       @branches[item].watches.push(:site(rule, :item))
       for field in key {
         part = @grow(item, field.pattern())
-        @watch(part, Input { rule, role: :item, levels: field.steps.size, aspect: :contents })
+        @watch(part, rule, :item, item, :contents)
       }
     }
   }
@@ -131,10 +106,19 @@ fn Index.watch_bounds(edit self, rule: RuleId, scope: BranchId, bounds: [Bound])
 
 fn Index.watch_field(edit self, rule: RuleId, scope: BranchId, field: Field, aspect: Aspect) {
   branch = @grow(scope, field.pattern())
-  @watch(branch, Input { rule, role: :scope, levels: field.steps.size, aspect })
+  @watch(branch, rule, :scope, scope, aspect)
 }
 
-fn Index.watch(edit self, branch: BranchId, input: Input) {
+// Says that the site at `reader` reads the value at `branch`.
+fn Index.watch(
+  edit self,
+  branch: BranchId,
+  rule: RuleId,
+  role: Role,
+  reader: BranchId,
+  aspect: Aspect,
+) {
+  input = Input { rule, role, depth: @branches[reader].depth, aspect }
   @branches[branch].watches.push(:input(input))
 }
 
@@ -144,15 +128,20 @@ fn Index.grow(edit self, start: BranchId, pattern: [PatternStep]) -> BranchId {
   for step in pattern {
     fresh = BranchId(@branches.size)
     edit parent = @branches[branch]
+    depth = parent.depth + 1
     match step {
-      :named(name) => branch = parent.named.get_or_insert(name, fresh)
+      :named(name) => {
+        symbol = @symbols.add(name)
+        branch = parent.branch_for(symbol) else fresh
+        if branch == fresh { parent.named.push((symbol, fresh)) }
+      }
       :wildcard => {
         branch = parent.wildcard else fresh
         parent.wildcard = branch
       }
     }
 
-    if branch == fresh { @branches.push(Branch {}) }
+    if branch == fresh { @branches.push(Branch { depth }) }
   }
 
   branch

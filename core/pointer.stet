@@ -36,12 +36,29 @@ fn spelled_steps(path: Str, escapes: Str = "01") -> List<Str>? {
   (try path.strip_prefix("/")).split('/').list()
 }
 
-fn unescape(step: Str) -> Text { step.replace("~1", "/").replace("~0", "~") }
+pub fn unescape(step: Str) -> Text { step.replace("~1", "/").replace("~0", "~") }
 
 pub fn format_path(steps: [Text]) -> Text {
   var path = ""
   for step in steps { path.add("/{step.replace("~", "~0").replace("/", "~1")}") }
   path
+}
+
+// Returns where the step that starts here ends. It looks for the slash in eight bytes at a time.
+pub inline fn end_of_step(path: [u8], start: Size) -> Size {
+  require start <= path.size
+
+  if path.size < 8 { return start + path[start..].find_or_end('/') }
+  var at = start
+  while at < path.size {
+    first = min(at, path.size - 8)
+    others = (path.load_le64(first) >> (8 * (at - first))) ^ 0x2f2f_2f2f_2f2f_2f2f
+    slashes = (others -% 0x0101_0101_0101_0101) & ~others & 0x8080_8080_8080_8080
+    if slashes != 0 { return at + slashes.trailing_zeros() / 8 }
+    at += 8
+  }
+
+  path.size
 }
 
 // Returns the list position that a step spells. Each position has one spelling, so "01" isn't one.

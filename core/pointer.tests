@@ -28,3 +28,10 @@ test "a position is plain digits" {
   expect position("0") == 0 and position("120") == 120
   expect position(each("", "-", "-1", "+1", "01", "1.0", "99999999999999999999")) is none
 }
+
+test "a step ends at the next slash, or with the path" (letters: List<u8>) {
+  path = letters.map(letter => "/.0a\u{0}\u{7f}bcdefghijk"[letter % 16] | letter & 0x80)
+  for start in 0..=path.size {
+    expect end_of_step(path, start) == start + path[start..].find_or_end('/')
+  }
+}

@@ -43,11 +43,12 @@ pub fn Symbols.text(self, symbol: Symbol) -> Str { @names[symbol].text }
 
 pub inline fn Symbols.position(self, symbol: Symbol) -> Size? { @names[symbol].position }
 
-pub inline fn Symbols.find(self, name: [u8]) -> Symbol { @slots[@slot_for(name)].symbol }
+pub inline fn Symbols.find(self, name: [u8]) -> Symbol { @slot_for(name).1 }
 
 // Returns the name's symbol, which is new unless it has one already.
 pub fn Symbols.add(edit self, name: Str) -> Symbol {
-  if @find(name) != unnamed { return @find(name) }
+  known = @find(name)
+  if known != unnamed { return known }
 
   @names.push(Name { text: name, position: pointer.position(name) })
   if @names.size * 8 > @slots.size {
@@ -60,20 +61,21 @@ pub fn Symbols.add(edit self, name: Str) -> Symbol {
 }
 
 fn Symbols.file(edit self, symbol: Symbol) {
-  at = @slot_for(@text(symbol))
+  (at, _) = @slot_for(@text(symbol))
   @slots[at] = Slot { print: fingerprint(@text(symbol)), symbol }
 }
 
-inline fn Symbols.slot_for(self, name: [u8]) -> Size {
+// Returns the slot that has a name, or else the empty one where it would go, and its symbol.
+inline fn Symbols.slot_for(self, name: [u8]) -> (Size, Symbol) {
   print = fingerprint(name)
   var at: Size = (Int(print.hash()) * @slots.size) >> 32
   loop {
     slot = @slots[at]
     if slot.print == print and (name.size <= max_printed_size or @text(slot.symbol).bytes == name) {
-      return at
+      return (at, slot.symbol)
     }
 
-    if slot.symbol == unnamed { return at }
+    if slot.symbol == unnamed { return (at, unnamed) }
     at = (at + 1) & (@slots.size - 1)
   }
 }

@@ -3,12 +3,15 @@
 // once.
 
 import ./document { Document, Shift }
-import ./index { Aspect, BranchId, Index, Input, RuleId, Site }
+import ./index { Aspect, BranchId, Index, Input, Role, RuleId, Site }
 import ./ledger { Entry, ErrorId, Ledger }
 import ./nodes { NodeId }
 import ./plan { Plan }
 import ./rules { Problem }
+import ./stale { Pending, Stale }
+import ./states { State }
 import ./tallies { Tallies }
+import ./trail { Place, Trail }
 import ./verdicts { Finding }
 
 // An error keeps its id until it clears, wherever it moves. No id is used twice.
@@ -30,142 +33,170 @@ pub data Changes {
   evaluations: Size = 0,
 }
 
+// What stays the same from one edit to the next.
+pub data Rulebook { plans: List<Plan>, index: Index }
+
+pub fn Rulebook.new(take plans: List<Plan>) -> Rulebook {
+  Rulebook { index: Index.new(plans), plans }
+}
+
 pub type Tracker {
-  plans: List<Plan>,
-  pub readonly index: Index,
+  pub document: Document,
+  pub trail: Trail = Trail.new(),
   ledger: Ledger<Site, Finding> = Ledger.new(),
   tallies: Tallies = Tallies.new(),
   // These are empty between edits.
-  stale: Set<Site> = Set(),
+  stale: Stale,
   // Items that have started or stopped being duplicates, because of a change to another item.
   flipped: Set<Site> = Set(),
   changes: Changes = Changes {},
 }
 
-pub fn Tracker.new(take plans: List<Plan>) -> Tracker { Tracker { index: Index.new(plans), plans } }
+pub fn Tracker.new(book: Rulebook) -> Tracker {
+  Tracker { document: Document.new(book.index.symbols), stale: Stale.new(book.plans.size) }
+}
 
-// Call this once a value and all that's inside it have come to match a branch.
-pub fn Tracker.enter(edit self, document: Document, node: NodeId, branch: BranchId) {
-  for at in 0..@index.branch(branch).watches.size {
-    match @index.branch(branch).watches[at] {
-      :site(rule, role) => @stale.add(Site { rule, role, node })
-      :counted(rule) => @tallies.count_in(@scope_of(document, rule, node))
-      :input(input) => @stale.add(reader(document, node, input))
+// Call this once a value and all that's inside it have come to match a branch. The trail has to
+// lead to its parent.
+pub fn Tracker.enter(edit self, book: Rulebook, node: NodeId, id: BranchId) {
+  branch = book.index.branch(id)
+  @trail.visit(branch.depth, node)
+  for watch in branch.watches {
+    match watch {
+      :site(rule, role) => @mark(book, Site { rule, role, node })
+      :counted(rule) => @tallies.count_in(@scope_of(book, rule))
+      :input(input) => @mark(book, @reader(input))
     }
   }
 
-  @enter_children(document, node, branch)
+  @enter_children(book, node, id)
 }
 
 // allow(may-not-terminate): each call takes one more step of a pattern.
-pub fn Tracker.enter_children(edit self, document: Document, node: NodeId, branch: BranchId) {
-  for (child, next) in @watched_children(document, node, branch) { @enter(document, child, next) }
+pub fn Tracker.enter_children(edit self, book: Rulebook, node: NodeId, id: BranchId) {
+  if not @document.value(node).is_container() { return }
+
+  branch = book.index.branch(id)
+  if branch.wildcard is some(next) {
+    for position in 0..@document.size(node) {
+      @enter(book, @document.nth_child(node, position), next)
+    }
+  }
+
+  for (symbol, next) in branch.named {
+    if @document.member(node, symbol) is some(child) { @enter(book, child, next) }
+  }
 }
 
 // Call this before a value stops matching a branch, while it still has its path.
-pub fn Tracker.leave(edit self, document: Document, node: NodeId, branch: BranchId) {
+pub fn Tracker.leave(edit self, book: Rulebook, node: NodeId, id: BranchId) {
+  branch = book.index.branch(id)
+  @trail.visit(branch.depth, node)
+
   // This goes in the opposite order to `enter`, so that a site is forgotten only after its inputs
   // have made it stale for the last time.
-  @leave_children(document, node, branch)
+  @leave_children(book, node, id)
 
-  for at in reverse 0..@index.branch(branch).watches.size {
-    match @index.branch(branch).watches[at] {
-      :site(rule, role) => @forget(document, Site { rule, role, node })
-      :counted(rule) => @tallies.count_out(@scope_of(document, rule, node))
-      :input(input) => @stale.add(reader(document, node, input))
+  for watch in reverse branch.watches {
+    match watch {
+      :site(rule, role) => @forget(book, Site { rule, role, node })
+      :counted(rule) => @tallies.count_out(@scope_of(book, rule))
+      :input(input) => @mark(book, @reader(input))
     }
   }
 }
 
 // allow(may-not-terminate): each call takes one more step of a pattern.
-pub fn Tracker.leave_children(edit self, document: Document, node: NodeId, branch: BranchId) {
-  for (child, next) in @watched_children(document, node, branch) { @leave(document, child, next) }
+pub fn Tracker.leave_children(edit self, book: Rulebook, node: NodeId, id: BranchId) {
+  if not @document.value(node).is_container() { return }
+
+  branch = book.index.branch(id)
+  if branch.wildcard is some(next) {
+    for position in 0..@document.size(node) {
+      @leave(book, @document.nth_child(node, position), next)
+    }
+  }
+
+  for (symbol, next) in branch.named {
+    if @document.member(node, symbol) is some(child) { @leave(book, child, next) }
+  }
 }
 
-// Call this when a value that matches these branches has changed in place.
-pub fn Tracker.touch(
-  edit self,
-  document: Document,
-  node: NodeId,
-  branches: [BranchId],
-  change: Aspect,
-) {
-  for branch in branches {
-    for watch in @index.branch(branch).watches {
-      if watch is :input(input) and input.is_affected_by(change) {
-        @stale.add(reader(document, node, input))
-      }
-    }
+// Call this when a value on the trail has changed in place.
+pub inline fn Tracker.touch(edit self, book: Rulebook, state: State, change: Aspect) {
+  for input in state.inputs {
+    if input.is_affected_by(change) { @mark(book, @reader(input)) }
+  }
+}
+
+inline fn Tracker.mark(edit self, book: Rulebook, site: Site) {
+  if not @stale.has(site) {
+    @stale.add(Pending { site, scope: @scope_of(book, site.rule).node })
   }
 }
 
 // Nothing may refer to the site afterward, since its node's id will be used again.
-fn Tracker.forget(edit self, document: Document, site: Site) {
-  @stale.swap_remove(site)
+fn Tracker.forget(edit self, book: Rulebook, site: Site) {
+  _ = @stale.remove(site)
   @flipped.swap_remove(site)
-  if site.role == :item { @remove_from_tally(document, site) }
-  @record(document, site, none, none)
-}
-
-fn Tracker.watched_children(
-  self,
-  document: Document,
-  node: NodeId,
-  branch: BranchId,
-) -> List<(NodeId, BranchId)> {
-  var children = List<(NodeId, BranchId)>()
-  if @index.branch(branch).wildcard is some(next) {
-    for child in document.children(node) { children.push((child, next)) }
+  if site.role == :item { @remove_from_tally(book, site) }
+  if @ledger.record(site, none).cleared is some(entry) {
+    @changes.cleared.push(describe(book, @document.path(site.node), site, entry))
   }
-
-  for name, next in @index.branch(branch).named {
-    if document.child(node, name) is some(child) { children.push((child, next)) }
-  }
-
-  children
 }
 
-// Returns the site that reads a value.
-fn reader(document: Document, node: NodeId, input: Input) -> Site {
-  Site { rule: input.rule, role: input.role, node: document.ancestor(node, input.levels) }
+// Returns the site on the trail that reads a value.
+inline fn Tracker.reader(self, input: Input) -> Site {
+  Site { rule: input.rule, role: input.role, node: @trail.node(input.depth) }
 }
 
-// Returns the site that has the tally that an item belongs to.
-fn Tracker.scope_of(self, document: Document, rule: RuleId, item: NodeId) -> Site {
-  Site { rule, role: :scope, node: document.ancestor(item, @plans[rule].items.size) }
+// Returns the site on the trail that has a rule's tally.
+inline fn Tracker.scope_of(self, book: Rulebook, rule: RuleId) -> Site {
+  Site { rule, role: :scope, node: @trail.node(book.plans[rule].scope.size) }
 }
 
-// Ends an edit. If it moved a list's items, `shift` says how.
-pub fn Tracker.settle(edit self, document: Document, shift: Shift? = none) -> Changes {
-  var stale = replace(edit @stale, Set())
-
+// Ends the edit that the trail and `path` lead to. If it moved a list's items, `shift` says how.
+pub fn Tracker.settle(edit self, book: Rulebook, path: Str, shift: Shift? = none) -> Changes {
   // Every tally has to be right before any verdict reads one.
-  for site in stale {
-    if site.role == :item { @tally(document, site) }
+  for at in 0..@stale.pending.size {
+    if @stale.pending[at].site.role == :item { @tally(book, @stale.pending[at]) }
   }
 
-  stale.add_all(replace(edit @flipped, Set()))
-  for site in stale { @record(document, site, @judge(document, site), shift) }
-  @changes.evaluations = stale.size
+  if not @flipped.is_empty() {
+    marked = Set.of(@stale.pending.map(entry => entry.site))
+    for site in replace(edit @flipped, Set()) {
+      scope = @document.ancestor(site.node, book.plans[site.rule].items.size)
+      if not marked.has(site) { @stale.add(Pending { site, scope }) }
+    }
+  }
+
+  for at in 0..@stale.pending.size {
+    entry = @stale.pending[at]
+    @record(book, path, entry.site, @judge(book, entry), shift)
+  }
+
+  @changes.evaluations = @stale.pending.size
+  @stale.clear()
   @changes.cleared.sort_by(error => error.id)
   replace(edit @changes, Changes {})
 }
 
 // Reads a new or changed item into its scope's tally.
-fn Tracker.tally(edit self, document: Document, item: Site) {
-  scope = @scope_of(document, item.rule, item.node)
-  if @plans[item.rule].test is :unique(fields) {
-    key = verdicts.key_at(document, item.node, fields)
+fn Tracker.tally(edit self, book: Rulebook, entry: Pending) {
+  item = entry.site
+  scope = Site { rule: item.rule, role: :scope, node: entry.scope }
+  if book.plans[item.rule].test is :unique(fields) {
+    key = verdicts.key_at(@document, item.node, fields)
     @flip(item.rule, @tallies.remove_key(scope, item.node))
     if key is some(text) { @flip(item.rule, @tallies.add_key(scope, item.node, text)) }
   } else {
-    @tallies.put_term(scope, item.node, verdicts.term_at(document, item.node))
+    @tallies.put_term(scope, item.node, verdicts.term_at(@document, item.node))
   }
 }
 
-fn Tracker.remove_from_tally(edit self, document: Document, item: Site) {
-  scope = @scope_of(document, item.rule, item.node)
-  if @plans[item.rule].test is :unique(_) {
+fn Tracker.remove_from_tally(edit self, book: Rulebook, item: Site) {
+  scope = @scope_of(book, item.rule)
+  if book.plans[item.rule].test is :unique(_) {
     @flip(item.rule, @tallies.remove_key(scope, item.node))
   } else {
     @tallies.remove_term(scope, item.node)
@@ -178,42 +209,56 @@ fn Tracker.flip(edit self, rule: RuleId, item: NodeId?) {
   if not @flipped.swap_remove(site) { @flipped.add(site) }
 }
 
-fn Tracker.judge(self, document: Document, site: Site) -> Finding? {
-  test = @plans[site.rule].test
+fn Tracker.judge(self, book: Rulebook, entry: Pending) -> Finding? {
+  site = entry.site
+  test = book.plans[site.rule].test
   match site.role {
-    :scope => verdicts.judge_scope(document, @tallies, site, test)
+    :scope => verdicts.judge_scope(@document, @tallies, site, test)
     :item => {
-      scope = @scope_of(document, site.rule, site.node)
-      verdicts.judge_item(document, @tallies, scope, site.node, test)
+      scope = Site { rule: site.rule, role: :scope, node: entry.scope }
+      verdicts.judge_item(@document, @tallies, scope, site.node, test)
     }
   }
 }
 
-fn Tracker.record(edit self, document: Document, site: Site, verdict: Finding?, shift: Shift?) {
+fn Tracker.record(
+  edit self,
+  book: Rulebook,
+  edited: Str,
+  site: Site,
+  verdict: Finding?,
+  shift: Shift?,
+) {
   outcome = @ledger.record(site, verdict)
+  plan = book.plans[site.rule]
+  depth = plan.scope.size + if site.role == :scope { 0 } else { plan.items.size }
   if outcome.cleared is some(entry) {
-    @changes.cleared.push(@describe(document.path(site.node, before: shift), site, entry))
+    var path = ""
+    @trail.write_path(edit path, @document, edited, site.node, depth, shift)
+    @changes.cleared.push(describe(book, path, site, entry))
   }
 
   if outcome.appeared is some(entry) {
-    @changes.appeared.push(@describe(document.path(site.node), site, entry))
+    var path = ""
+    @trail.write_path(edit path, @document, edited, site.node, depth, none)
+    @changes.appeared.push(describe(book, path, site, entry))
   }
 }
 
-fn Tracker.describe(self, site_path: Str, site: Site, entry: Entry<Finding>) -> Error {
+fn describe(book: Rulebook, site_path: Str, site: Site, entry: Entry<Finding>) -> Error {
   Finding { path, problem } = entry.finding
-  Error { id: entry.id, rule: @plans[site.rule].name, path: site_path + path, problem }
+  Error { id: entry.id, rule: book.plans[site.rule].name, path: site_path + path, problem }
 }
 
 pub fn Tracker.error_count(self) -> Size { @ledger.entries.size }
 
-pub fn Tracker.error(self, document: Document, id: ErrorId) -> Error? {
+pub fn Tracker.error(self, book: Rulebook, id: ErrorId) -> Error? {
   site = try @ledger.site_of(id)
-  @describe(document.path(site.node), site, @ledger.entries[site])
+  describe(book, @document.path(site.node), site, @ledger.entries[site])
 }
 
-pub fn Tracker.errors(self, document: Document) -> List<Error> {
-  var sites = @ledger.entries.map((site, _) => (document.reading_order(site.node), site))
+pub fn Tracker.errors(self, book: Rulebook) -> List<Error> {
+  var sites = @ledger.entries.map((site, _) => (@document.reading_order(site.node), site))
   sites.sort_with((a, b) => (a.0[..], a.1.rule) < (b.0[..], b.1.rule))
-  sites.map(((_, site)) => @describe(document.path(site.node), site, @ledger.entries[site]))
+  sites.map(((_, site)) => describe(book, @document.path(site.node), site, @ledger.entries[site]))
 }

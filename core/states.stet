@@ -1,0 +1,110 @@
+// A state is all the branches of the index that match a path. Each step from one state to the next
+// is worked out the first time that it's taken, and after that it's one read of a table.
+
+import hint
+import ./index { BranchId, Index, Input }
+import ./symbols { Symbol, unnamed }
+
+pub type StateId = u32
+
+// No rule reads the value, or anything inside it.
+pub const unwatched: StateId = 0
+
+// The state of the whole document.
+pub const start: StateId = 1
+
+const unknown: StateId = u32.max_value()
+
+pub type State {
+  pub readonly branches: List<BranchId>,
+  // The inputs among the branches' watches.
+  pub readonly inputs: List<Input>,
+  // Whether a change deep inside the value matters to any of those.
+  pub readonly reads_contents: Bool,
+  // The branches that match any item or member.
+  pub readonly wildcards: List<BranchId>,
+  // The branches that match an item by its position, such as the last step of /points/*/0. Another
+  // item matches each of those when the list is shifted.
+  pub readonly positions: List<Position>,
+}
+
+pub data Position { position: Size, symbol: Symbol, branch: BranchId }
+
+pub type States {
+  all: List<State> = [],
+  by_branches: Map<List<Int>, StateId> = Map(),
+  // There's a row for each state, and a column for each symbol.
+  next: List<StateId> = [],
+}
+
+pub fn States.new(watching: Index) -> States {
+  var states = States {}
+  _ = states.state_of(watching, [])
+  _ = states.state_of(watching, [index.trunk()])
+  states
+}
+
+pub inline fn States.get(self, state: StateId) -> read State { @all[state] }
+
+// Returns the state of a member.
+pub inline fn States.step(edit self, watching: Index, state: StateId, symbol: Symbol) -> StateId {
+  next = @next[Int(state) * watching.symbols.count() + symbol]
+  if next == unknown { @learn_step(watching, state, symbol) } else { next }
+}
+
+pub inline fn States.step_to_item(
+  edit self,
+  watching: Index,
+  state: StateId,
+  position: Size,
+) -> StateId {
+  symbol = @all[state].positions.first_where(named => named.position == position)?.symbol
+  @step(watching, state, symbol else unnamed)
+}
+
+fn States.learn_step(edit self, watching: Index, state: StateId, symbol: Symbol) -> StateId {
+  hint.no_inline()
+  var branches = List<BranchId>()
+  for id in @all[state].branches {
+    if watching.branch(id).wildcard is some(branch) { branches.push(branch) }
+    if watching.branch(id).branch_for(symbol) is some(branch) { branches.push(branch) }
+  }
+
+  next = @state_of(watching, branches)
+  @next[Int(state) * watching.symbols.count() + symbol] = next
+  next
+}
+
+fn States.state_of(edit self, watching: Index, take branches: List<BranchId>) -> StateId {
+  fresh = u32(@all.size)
+  state = @by_branches.get_or_insert(branches.map(id => Int(id)), fresh)
+  if state == fresh {
+    @all.push(State.new(watching, branches))
+    @next.grow_by(watching.symbols.count(), unknown)
+  }
+
+  state
+}
+
+fn State.new(watching: Index, take branches: List<BranchId>) -> State {
+  var inputs = List<Input>(), positions = List<Position>()
+  for id in branches {
+    for watch in watching.branch(id).watches {
+      if watch is :input(input) { inputs.push(input) }
+    }
+
+    for (symbol, branch) in watching.branch(id).named {
+      if watching.symbols.position(symbol) is some(position) {
+        positions.push(Position { position, symbol, branch })
+      }
+    }
+  }
+
+  State {
+    reads_contents: inputs.any(input => input.is_affected_by(:contents)),
+    wildcards: branches.filter_map(id => watching.branch(id).wildcard),
+    branches,
+    inputs,
+    positions,
+  }
+}
