@@ -9,6 +9,7 @@ pub module
 part walking, editing, replacing
 
 import json { Tree }
+import ./core/checks { Rulebook }
 import ./core/document as documents { Shift }
 import ./core/index { Aspect }
 import ./core/nodes { NodeId }
@@ -17,7 +18,7 @@ import ./core/pointer
 import ./core/rules
 import ./core/states as matching { StateId, States }
 import ./core/symbols
-import ./core/tracker { Rulebook, Tracker }
+import ./core/tracker { Tracker }
 import ./core/trail { Place }
 
 pub type Rule = rules.Rule

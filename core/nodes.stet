@@ -118,6 +118,11 @@ pub inline fn Value.fixed(self) -> Fixed? {
   Fixed { units: Int.wrap(@low), places: u8.wrap(@high) }
 }
 
+// Respells a Fixed without the zeros at its end, so that equal scalars have equal Values.
+pub inline fn Value.reduced(self) -> Value {
+  if @fixed() is some(number) { Value.of_fixed(number.reduced()) } else { self }
+}
+
 pub inline fn Value.blob(self) -> Blob { Blob { address: u32.wrap(@low), size: u8.wrap(@high) } }
 
 // These are for lists and objects.

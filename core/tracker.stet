@@ -2,11 +2,12 @@
 // and notes which verdicts that makes stale. When the edit is over, it evaluates each of those
 // once.
 
+import json { Tree }
+import ./checks { Rulebook }
 import ./document { Document, Shift }
 import ./index { Aspect, BranchId, Index, Input, Role, RuleId, Site }
 import ./ledger { Entry, ErrorId, Ledger }
 import ./nodes { NodeId }
-import ./plan { Plan }
 import ./rules { Problem }
 import ./stale { Pending, Stale }
 import ./states { State }
@@ -33,18 +34,13 @@ pub data Changes {
   evaluations: Size = 0,
 }
 
-// What stays the same from one edit to the next.
-pub data Rulebook { plans: List<Plan>, index: Index }
-
-pub fn Rulebook.new(take plans: List<Plan>) -> Rulebook {
-  Rulebook { index: Index.new(plans), plans }
-}
-
 pub type Tracker {
   pub document: Document,
   pub trail: Trail = Trail.new(),
   ledger: Ledger<Site, Finding> = Ledger.new(),
   tallies: Tallies = Tallies.new(),
+  // Room for the inputs of a custom check.
+  inputs: List<Tree?> = [],
   // These are empty between edits.
   stale: Stale,
   // Items that have started or stopped being duplicates, because of a change to another item.
@@ -53,7 +49,7 @@ pub type Tracker {
 }
 
 pub fn Tracker.new(book: Rulebook) -> Tracker {
-  Tracker { document: Document.new(book.index.symbols), stale: Stale.new(book.plans.size) }
+  Tracker { document: Document.new(book.index.symbols), stale: Stale.new(book.checks.size) }
 }
 
 // Call this once a value and all that's inside it have come to match a branch. The trail has to
@@ -152,7 +148,7 @@ inline fn Tracker.reader(self, input: Input) -> Site {
 
 // Returns the site on the trail that has a rule's tally.
 inline fn Tracker.scope_of(self, book: Rulebook, rule: RuleId) -> Site {
-  Site { rule, role: :scope, node: @trail.node(book.plans[rule].scope.size) }
+  Site { rule, role: :scope, node: @trail.node(book.checks[rule].scope_depth) }
 }
 
 // Ends the edit that the trail and `path` lead to. If it moved a list's items, `shift` says how.
@@ -165,7 +161,8 @@ pub fn Tracker.settle(edit self, book: Rulebook, path: Str, shift: Shift? = none
   if not @flipped.is_empty() {
     marked = Set.of(@stale.pending.map(entry => entry.site))
     for site in replace(edit @flipped, Set()) {
-      scope = @document.ancestor(site.node, book.plans[site.rule].items.size)
+      scope =
+        @document.ancestor(site.node, book.depth_of(site) - book.checks[site.rule].scope_depth)
       if not marked.has(site) { @stale.add(Pending { site, scope }) }
     }
   }
@@ -185,7 +182,7 @@ pub fn Tracker.settle(edit self, book: Rulebook, path: Str, shift: Shift? = none
 fn Tracker.tally(edit self, book: Rulebook, entry: Pending) {
   item = entry.site
   scope = Site { rule: item.rule, role: :scope, node: entry.scope }
-  if book.plans[item.rule].test is :unique(fields) {
+  if book.checks[item.rule].test is :unique(fields) {
     key = verdicts.key_at(@document, item.node, fields)
     @flip(item.rule, @tallies.remove_key(scope, item.node))
     if key is some(text) { @flip(item.rule, @tallies.add_key(scope, item.node, text)) }
@@ -196,7 +193,7 @@ fn Tracker.tally(edit self, book: Rulebook, entry: Pending) {
 
 fn Tracker.remove_from_tally(edit self, book: Rulebook, item: Site) {
   scope = @scope_of(book, item.rule)
-  if book.plans[item.rule].test is :unique(_) {
+  if book.checks[item.rule].test is :unique(_) {
     @flip(item.rule, @tallies.remove_key(scope, item.node))
   } else {
     @tallies.remove_term(scope, item.node)
@@ -209,14 +206,20 @@ fn Tracker.flip(edit self, rule: RuleId, item: NodeId?) {
   if not @flipped.swap_remove(site) { @flipped.add(site) }
 }
 
-fn Tracker.judge(self, book: Rulebook, entry: Pending) -> Finding? {
+fn Tracker.judge(edit self, book: Rulebook, entry: Pending) -> Finding? {
   site = entry.site
-  test = book.plans[site.rule].test
+  check = book.checks[site.rule]
   match site.role {
-    :scope => verdicts.judge_scope(@document, @tallies, site, test)
+    :scope => {
+      verdicts.check_scope(@document, @tallies, site, check, edit @inputs) catch finding {
+        return finding
+      }
+
+      none
+    }
     :item => {
       scope = Site { rule: site.rule, role: :scope, node: entry.scope }
-      verdicts.judge_item(@document, @tallies, scope, site.node, test)
+      verdicts.judge_item(@document, @tallies, scope, site.node, check)
     }
   }
 }
@@ -230,8 +233,7 @@ fn Tracker.record(
   shift: Shift?,
 ) {
   outcome = @ledger.record(site, verdict)
-  plan = book.plans[site.rule]
-  depth = plan.scope.size + if site.role == :scope { 0 } else { plan.items.size }
+  depth = book.depth_of(site)
   if outcome.cleared is some(entry) {
     var path = ""
     @trail.write_path(edit path, @document, edited, site.node, depth, shift)
@@ -246,8 +248,13 @@ fn Tracker.record(
 }
 
 fn describe(book: Rulebook, site_path: Str, site: Site, entry: Entry<Finding>) -> Error {
-  Finding { path, problem } = entry.finding
-  Error { id: entry.id, rule: book.plans[site.rule].name, path: site_path + path, problem }
+  Finding { suffix, problem } = entry.finding
+  Error {
+    id: entry.id,
+    rule: book.checks[site.rule].name,
+    path: site_path + book.suffixes[suffix],
+    problem,
+  }
 }
 
 pub fn Tracker.error_count(self) -> Size { @ledger.entries.size }

@@ -1,62 +1,66 @@
 // Evaluates one rule at one place. Whatever is read here has to be watched in index.stet, or an
 // edit to it would leave a stale verdict.
 
-import decimal { Unbounded }
+import hint
 import json { Tree }
+import ./checks { Bound, Check, Choices, Number, Route, Suffix, at_the_site }
 import ./document { Document }
+import ./fixed { Fixed }
 import ./index { Site }
-import ./nodes { NodeId }
+import ./nodes { NodeId, Value }
 import ./numbers { Amount }
-import ./plan { Bound, Field, Test, canonical }
-import ./pointer
+import ./plan { canonical }
 import ./rules { Limit, Problem }
 import ./tallies { Tallies }
 
-// The path starts at the node where the rule was evaluated, since a missing value has no node.
-pub data Finding { path: Text = "", problem: Problem }
+// The suffix starts at the node where the rule was evaluated, since a missing value has no node.
+pub data Finding { suffix: Suffix = at_the_site, problem: Problem }
 
-pub fn judge_scope(document: Document, tallies: Tallies, site: Site, test: Test) -> Finding? {
-  check_scope(document, tallies, site, test) catch finding { return finding }
-  none
-}
-
-// Fails with the first thing that's wrong.
-fn check_scope(document: Document, tallies: Tallies, site: Site, test: Test) fails Finding {
+// Fails with the first thing that's wrong. `inputs` is room for a custom check's.
+pub inline fn check_scope(
+  document: Document,
+  tallies: Tallies,
+  site: Site,
+  check: Check,
+  edit inputs: List<Tree?>,
+) fails Finding {
   scope = site.node
-  match test {
-    :required(field) => if document.find(scope, field.steps) is none { fail at(field, :missing) }
-    :kind(field, expected) => {
-      node = document.find(scope, field.steps) else return
-      if document.kind(node) != expected { fail at(field, :wrong_kind(expected)) }
+  match check.test {
+    :required(route) => if follow(document, scope, route) is none { fail at(route, :missing) }
+    :kind(route, expected) => {
+      node = follow(document, scope, route) else return
+      if document.kind(node) != expected { fail at(route, :wrong_kind(expected)) }
     }
-    :one_of(field, allowed) => {
-      node = document.find(scope, field.steps) else return
-      if not allowed.has(canonical(document.tree(node))) { fail at(field, :not_allowed) }
+    :one_of(route, choices) => {
+      node = follow(document, scope, route) else return
+      if not is_among(document, node, choices) { fail at(route, :not_allowed) }
     }
-    :number(field, bounds) => {
-      number = number_in(document, scope, field) else return
-      limit = broken_limit(document, scope, number, bounds) else return
-      fail at(field, :wrong_number(limit))
+    :number(route, bounds) => {
+      node = follow(document, scope, route) else return
+      limit = broken_limit(document, scope, number_at(document, node, route), bounds) else return
+      fail at(route, :wrong_number(limit))
     }
-    :length(field, bounds) => {
-      node = document.find(scope, field.steps) else return
-      length = length_of(document, node) else fail at(field, :has_no_length)
-      limit = broken_limit(document, scope, Unbounded.of_int(length), bounds) else return
-      fail at(field, :wrong_length(limit))
+    :length(route, bounds) => {
+      node = follow(document, scope, route) else return
+      length = length_of(document, node) else fail at(route, :has_no_length)
+      limit = broken_limit(document, scope, :small(Fixed { units: length }), bounds) else return
+      fail at(route, :wrong_length(limit))
     }
-    :custom(fields, judge) => {
-      inputs =
-        fields.map(field => document.find(scope, field.steps).map(node => document.tree(node)))
-      if judge(inputs) is some(message) { fail Finding { problem: :custom(message) } }
+    :custom(routes, judge) => {
+      gather(document, scope, routes, edit inputs)
+      message = judge(inputs[..routes.size])
+      drop_large(edit inputs[..routes.size])
+      if take message is some(text) { fail Finding { problem: :custom(text) } }
     }
     :sum(bounds) => {
-      sum = tallies.sum(site) else return  // A term can't be added, and has an error of its own.
+      // If a term can't be added, it has an error of its own.
+      sum = Number.large(tallies.sum(site) else return)
       limit = broken_limit(document, scope, sum, bounds) else return
-      fail Finding { problem: :wrong_sum("{sum}", limit) }
+      fail Finding { problem: :wrong_sum(sum.text(), limit) }
     }
     :count(bounds) => {
       count = tallies.count(site)
-      limit = broken_limit(document, scope, Unbounded.of_int(count), bounds) else return
+      limit = broken_limit(document, scope, :small(Fixed { units: count }), bounds) else return
       fail Finding { problem: :wrong_count(count, limit) }
     }
     :unique(_) => panic("a uniqueness rule is evaluated at its items")
@@ -65,15 +69,14 @@ fn check_scope(document: Document, tallies: Tallies, site: Site, test: Test) fai
 
 // Returns what a value adds to a sum, or none if it can't be added.
 pub fn term_at(document: Document, node: NodeId) -> Amount? {
-  Amount.of(number_at(document, node) catch _ { return none })
+  :number(number) = document.tree(node) else return none
+  Amount.of(try numbers.read(number.source))
 }
 
 // Returns none if the item lacks a part of its key.
-pub fn key_at(document: Document, item: NodeId, key: [Field]) -> Text? {
+pub fn key_at(document: Document, item: NodeId, key: [Route]) -> Text? {
   var parts = List<Tree>()
-  for field in key {
-    parts.push(document.tree(try document.find(item, field.steps)))
-  }
+  for route in key { parts.push(document.tree(try follow(document, item, route))) }
 
   canonical(:list(parts))
 }
@@ -84,9 +87,9 @@ pub fn judge_item(
   tallies: Tallies,
   scope: Site,
   item: NodeId,
-  test: Test,
+  check: Check,
 ) -> Finding? {
-  if test is :unique(_) {
+  if check.test is :unique(_) {
     return if tallies.is_duplicate(scope, item) { Finding { problem: :duplicate } } else { none }
   }
 
@@ -95,49 +98,94 @@ pub fn judge_item(
   Finding { problem: if is_number { :too_many_digits } else { :wrong_kind(:number) } }
 }
 
-fn at(field: Field, take problem: Problem) -> Finding {
-  Finding { path: pointer.format_path(field.steps), problem }
+pub inline fn follow(document: Document, start: NodeId, route: Route) -> NodeId? {
+  var node = start
+  for symbol in route.steps { node = try document.member(node, symbol) }
+  node
+}
+
+inline fn at(route: Route, take problem: Problem) -> Finding {
+  Finding { suffix: route.suffix, problem }
+}
+
+fn is_among(document: Document, node: NodeId, choices: Choices) -> Bool {
+  value = document.value(node)
+  if value.form() == nodes.stored_text { return choices.long_texts.has(document.spelling(node)) }
+  if value.is_stored() or value.is_container() {
+    return choices.canonical.has(canonical(document.tree(node)))
+  }
+
+  choices.small.has(value.reduced())
 }
 
 fn length_of(document: Document, node: NodeId) -> Size? {
-  if document.kind(node) is :list | :object { return document.size(node) }
-  (try document.tree(node).as_text()).char_count()
+  match document.kind(node) {
+    :list | :object => document.size(node)
+    // Each character has one byte that isn't of the form 10xxxxxx.
+    :text => document.spelling(node).count(byte => byte & 0xc0 != 0x80)
+    :null | :bool | :number => none
+  }
 }
 
-fn number_at(document: Document, node: NodeId) -> Unbounded fails Problem {
-  if document.kind(node) != :number { fail :wrong_kind(:number) }
-  :number(number) = document.tree(node) else panic("it's a number")
-  numbers.read(number.source) else fail :too_many_digits
+// Puts a custom check's inputs at the start of `inputs`. A text reuses the memory of the last one.
+fn gather(document: Document, scope: NodeId, routes: [Route], edit inputs: List<Tree?>) {
+  if inputs.size < routes.size { inputs.grow_to(routes.size, none) }
+  for at, route in routes {
+    node = follow(document, scope, route) else {
+      inputs[at] = none
+      continue
+    }
+
+    if document.kind(node) == :text and edit inputs[at] is some(:text(text)) {
+      text.clear()
+      text.add(nodes.spelled_text(document.memory, node))
+    } else {
+      inputs[at] = document.tree(node)
+    }
+  }
 }
 
-// Returns none if the field is missing.
-fn number_in(document: Document, scope: NodeId, field: Field) -> Unbounded? fails Finding {
-  node = try document.find(scope, field.steps)
-  number_at(document, node) catch problem { fail at(field, problem) }
+const max_kept_input = 1024
+
+inline fn drop_large(edit inputs: [Tree?]) {
+  for edit input in inputs {
+    is_kept = input is some(:text(text)) and text.size <= max_kept_input
+    if not is_kept { input = none }
+  }
+}
+
+inline fn number_at(document: Document, node: NodeId, route: Route) -> Number fails Finding {
+  if document.value(node).fixed() is some(small) {
+    :small(small)
+  } else {
+    large_number_at(document, node, route)
+  }
+}
+
+fn large_number_at(document: Document, node: NodeId, route: Route) -> Number fails Finding {
+  hint.no_inline()
+  if document.kind(node) != :number { fail at(route, :wrong_kind(:number)) }
+  :large(
+    numbers.read(nodes.spelled_text(document.memory, node)) else fail at(route, :too_many_digits)
+  )
 }
 
 // Returns the first limit that a number breaks. One whose bound is missing doesn't apply.
-fn broken_limit(document: Document, scope: NodeId, number: Unbounded, bounds: [Bound]) -> Limit?
+inline fn broken_limit(document: Document, scope: NodeId, number: Number, bounds: [Bound]) -> Limit?
     fails Finding {
   for bound in bounds {
-    threshold = match bound.source {
-      :constant(constant) => constant
-      :field(field) => number_in(document, scope, field) else continue
-    }
-
-    if not allows(bound.limit, number.compare(threshold)) {
-      return bound.limit.with_bound("{threshold}")
+    match bound.source {
+      :constant(threshold) => if not bound.allows(number.compare(threshold)) {
+        return bound.limit.with_bound(threshold.text())
+      }
+      :field(route) => {
+        threshold = number_at(document, follow(document, scope, route) else continue, route)
+        if not bound.allows(number.compare(threshold)) {
+          return bound.limit.with_bound(threshold.text())
+        }
+      }
     }
   }
 
   none
-}
-
-// `comparison` is negative, zero or positive, as the number is below, at or above the bound.
-table allows(limit: Limit, comparison: Int) -> Bool {
-  :at_least(_)  | _ => comparison >= 0
-  :at_most(_)   | _ => comparison <= 0
-  :more_than(_) | _ => comparison > 0
-  :less_than(_) | _ => comparison < 0
-  :exactly(_)   | _ => comparison == 0
 }

@@ -1,23 +1,26 @@
-import json { Tree }
+import ./checks { Rulebook }
 import ./document as documents
 import ./plan { compile }
-import ./rules { Check, Rule }
-import ./symbols { Symbols }
+import ./rules { Rule }
 
-fn verdict(check: Check, text: Str) -> Text {
-  var document = Document.new(Symbols.new())
+fn verdict(check: rules.Check, text: Str) -> Text {
+  book = Rulebook.new([compile(Rule { name: "rule", check })])
+  var document = Document.new(book.index.symbols), inputs = List<Tree?>()
   document.overwrite(documents.root, Tree.read_json(text) else panic("a test's JSON is valid"))
-  test = compile(Rule { name: "rule", check }).test
   site = Site { rule: 0, role: :scope, node: documents.root }
-  finding = judge_scope(document, Tallies.new(), site, test) else return "ok"
-  "{finding.path} {finding.problem}"
+  check_scope(document, Tallies.new(), site, book.checks[0], edit inputs) catch finding {
+    return "{book.suffixes[finding.suffix]} {finding.problem}"
+  }
+
+  "ok"
 }
 
 test "only `required` minds a missing value" {
   expect verdict(:required("/a/b"), each(`{}`, `{"a": {}}`, `{"a": 1}`)) == "/a/b is required"
   expect verdict(:required("/a"), `{"a": null}`) == "ok"
 
-  check: Check = each(:kind("/a", :text), :one_of("/a", []), :number("/a", []), :length("/a", []))
+  check: rules.Check =
+    each(:kind("/a", :text), :one_of("/a", []), :number("/a", []), :length("/a", []))
   expect verdict(check, `{}`) == "ok"
 }
 
@@ -46,7 +49,7 @@ test "each limit, just below, at and just above its bound" {
 }
 
 test "a bound can be another value in the scope" {
-  check: Check = :number("/sold", [:at_least("0"), :at_most("/stock")])
+  check: rules.Check = :number("/sold", [:at_least("0"), :at_most("/stock")])
   expect verdict(check, `{"sold": 3, "stock": 2.50}`) == "/sold must be at most 2.5"
   expect verdict(check, `{"sold": -1, "stock": -2}`) == "/sold must be at least 0"
   expect verdict(check, `{"sold": 3}`) == "ok"
@@ -55,15 +58,39 @@ test "a bound can be another value in the scope" {
 }
 
 test "a number with a huge exponent is compared, or else reported" {
-  check: Check = :number("", [:at_most("5")])
+  check: rules.Check = :number("", [:at_most("5")])
   expect verdict(check, "1e999999") == " must be at most 5"
   expect verdict(check, "1e-999999") == "ok"
   expect verdict(check, each("1e", "1e-") + "9".repeat(30)) == " has too many digits"
 }
 
 test "a length counts characters, items or members" {
-  check: Check = :length("", [:exactly("2")])
+  check: rules.Check = :length("", [:exactly("2")])
   expect verdict(check, each(`"éé"`, `[[1, 2, 3], 4]`, `{"a": 1, "b": 2}`)) == "ok"
   expect verdict(check, each(`"é"`, `[]`, `{}`)) == " must have a length of exactly 2"
   expect verdict(check, each(`12`, `null`)) == " must be text, a list or an object"
+}
+
+test "a choice is found however either is spelled" {
+  spellings: List<List<Text>> = [
+    ["100", "100.00", "1e2", "100.0000000000000000000000"],
+    ["0", "-0", "0.0", "0e99999999999999999999"],
+    ["0.00000001", "1e-8"],
+    ["1e30", "1000000000000000000000000000000"],
+    [`"100"`],
+    [`"a\"\n"`],
+    [`"a text that's stored"`],
+    ["true"],
+    ["null"],
+    ["[100]", "[1e2]"],
+  ]
+
+  for allowed_at, allowed in spellings {
+    for choice in allowed {
+      check: rules.Check = :one_of("", [try Tree.read_json(choice)])
+      for given_at, given in spellings {
+        expect given.all(text => (verdict(check, text) == "ok") == (given_at == allowed_at))
+      }
+    }
+  }
 }

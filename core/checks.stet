@@ -1,0 +1,165 @@
+// The rules in the form that's quickest to evaluate: with their names as symbols, and their bounds
+// as machine numbers where those can hold them.
+
+import decimal { Unbounded }
+import json { Tree }
+import ./fixed { Fixed }
+import ./index { Index, Site }
+import ./nodes { Kind, Value }
+import ./numbers
+import ./plan { Field, Plan }
+import ./pointer
+import ./rules { Limit }
+import ./symbols { Symbol, Symbols }
+
+// What stays the same from one edit to the next.
+pub data Rulebook { checks: List<Check>, index: Index, suffixes: List<Text> }
+
+// The depths are those of its scopes, and of the items that it tallies.
+pub data Check { name: Text, scope_depth: Size, item_depth: Size, test: Test }
+
+pub type Test =
+  | required(Route)
+  | kind(Route, Kind)
+  | one_of(Route, Choices)
+  | number(Route, List<Bound>)
+  | length(Route, List<Bound>)
+  | sum(List<Bound>)
+  | count(List<Bound>)
+  | unique(List<Route>)
+  | custom(List<Route>, fn([Tree?]) -> Text?)
+
+// The number of a path in `suffixes`. It leads from a site to the value that an error is about.
+pub type Suffix = u32
+
+pub const at_the_site: Suffix = 0
+
+pub data Route { steps: List<Symbol>, suffix: Suffix }
+
+// `canonical` has all of the choices. The others have those that needn't be spelled out to be
+// found.
+pub data Choices { small: Set<Value>, long_texts: Set<List<u8>>, canonical: Set<Text> }
+
+pub type Number = small(Fixed) | large(Unbounded)
+
+// `allowed` has a bit each for a number that's below, at and above the bound.
+pub data Bound { limit: Limit, allowed: u8, source: BoundSource }
+pub type BoundSource = constant(Number) | field(Route)
+
+pub fn Rulebook.new(plans: [Plan]) -> Rulebook {
+  watching = Index.new(plans)
+  var preparer = Preparer { symbols: watching.symbols, suffixes: Map.of_pairs([("", at_the_site)]) }
+  checks = plans.map(plan => Check {
+    name: plan.name,
+    scope_depth: plan.scope.size,
+    item_depth: plan.scope.size + plan.items.size,
+    test: preparer.test(plan.test),
+  })
+
+  Rulebook { checks, suffixes: preparer.suffixes.keys(), index: watching }
+}
+
+pub inline fn Rulebook.depth_of(self, site: Site) -> Size {
+  if site.role == :scope { @checks[site.rule].scope_depth } else { @checks[site.rule].item_depth }
+}
+
+type Preparer { symbols: Symbols, suffixes: Map<Text, Suffix> }
+
+fn Preparer.test(edit self, planned: plan.Test) -> Test {
+  match planned {
+    :required(field) => :required(@route(field))
+    :kind(field, expected) => :kind(@route(field), expected)
+    :one_of(field, allowed) => :one_of(@route(field), choices(allowed))
+    :number(field, bounds) => :number(@route(field), @bounds(bounds))
+    :length(field, bounds) => :length(@route(field), @bounds(bounds))
+    :sum(bounds) => :sum(@bounds(bounds))
+    :count(bounds) => :count(@bounds(bounds))
+    :unique(key) => :unique(key.map(field => @route(field)))
+    :custom(fields, judge) => :custom(fields.map(field => @route(field)), judge)
+  }
+}
+
+fn Preparer.route(edit self, field: Field) -> Route {
+  fresh = u32(@suffixes.size)
+  suffix = @suffixes.get_or_insert(pointer.format_path(field.steps), fresh)
+  Route { steps: field.steps.map(step => @symbols.find(step)), suffix }
+}
+
+fn Preparer.bounds(edit self, planned: [plan.Bound]) -> List<Bound> {
+  planned.map(bound => Bound {
+    limit: bound.limit,
+    allowed: allowed_by(bound.limit),
+    source: match bound.source {
+      :constant(number) => :constant(Number.of(number))
+      :field(field) => :field(@route(field))
+    },
+  })
+}
+
+table allowed_by(limit: Limit) -> u8 {
+  :less_than(_) => 0b001
+  :at_most(_)   => 0b011
+  :exactly(_)   => 0b010
+  :at_least(_)  => 0b110
+  :more_than(_) => 0b100
+}
+
+// `comparison` is -1, 0 or 1, as the number is below, at or above the bound.
+pub inline fn Bound.allows(self, comparison: Int) -> Bool { @allowed >> (comparison + 1) & 1 != 0 }
+
+fn choices(canonical: Set<Text>) -> Choices {
+  var small = Set<Value>(), long_texts = Set<List<u8>>()
+  for source in canonical {
+    if source.starts_with("\"") {
+      text = json.unquote(source) else panic("it's canonical JSON")
+      if Value.of_small(:text(text)) is some(value) {
+        small.add(value)
+      } else {
+        long_texts.add(copy text.bytes)
+      }
+    } else if small_key(source) is some(value) {
+      small.add(value)
+    }
+  }
+
+  Choices { small, long_texts, canonical }
+}
+
+// Given canonical JSON, returns the one Value that stands for all that equal it, unless it's a text
+// or doesn't fit in a cell.
+pub fn small_key(canonical: Str) -> Value? {
+  match canonical {
+    "null" => Value.null()
+    "true" | "false" => Value.of_small(:bool(canonical == "true"))
+    else => Value.of_fixed(try fixed.read("{try numbers.read(canonical)}"))
+  }
+}
+
+pub fn Number.of(exact: Unbounded) -> Number {
+  if fixed.read("{exact}") is some(small) { :small(small) } else { :large(exact) }
+}
+
+pub inline fn Number.compare(self, other: Number) -> Int {
+  if self is :small(left) and other is :small(right) {
+    left.compare(right)
+  } else {
+    @compare_exactly(other)
+  }
+}
+
+fn Number.compare_exactly(self, other: Number) -> Int { @exact().compare(other.exact()).sign() }
+
+fn Number.exact(self) -> Unbounded {
+  match self {
+    :small(small) => Unbounded.read(small.text()) else panic("that's how a number is written")
+    :large(large) => large
+  }
+}
+
+// Equal numbers are written the same.
+pub fn Number.text(self) -> Text {
+  match self {
+    :small(small) => small.reduced().text()
+    :large(large) => "{large}"
+  }
+}
