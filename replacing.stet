@@ -21,10 +21,7 @@ pub fn Validator.replace(edit self, path: Str, value: Tree) -> Changes fails Ref
 fn Validator.merge(edit self, depth: Size, value: Tree) -> Aspect? {
   place = @tracker.trail.place(depth)
   if @tracker.document.kind(place.node) != nodes.kind_of(value) {
-    state = @states.get(place.state)
-    for branch in state.branches { @tracker.leave_children(@book, place.node, branch) }
-    @tracker.document.overwrite(place.node, value)
-    for branch in state.branches { @tracker.enter_children(@book, place.node, branch) }
+    @tracker.overwrite(@book, @states.get(place.state), place.node, value)
     return :kind
   }
 
@@ -34,7 +31,7 @@ fn Validator.merge(edit self, depth: Size, value: Tree) -> Aspect? {
     :object(fields) => @merge_members(depth, fields)
     :null | :bool(_) | :number(_) | :text(_) => {
       if @tracker.document.is_same_scalar(place.node, value) { return none }
-      @tracker.document.overwrite(place.node, value)
+      @tracker.overwrite(@book, @states.get(place.state), place.node, value)
       return :surface
     }
   }

@@ -136,6 +136,22 @@ pub inline fn Document.close(edit self, node: NodeId, value: Tree) {
   }
 }
 
+// Returns a list's or an object's block of tallies, which starts as zeros and lasts as long as the
+// value does. Its first four bytes are its size.
+pub inline fn Document.tally_block(edit self, node: NodeId, cells: Size) -> arena.Address {
+  value = @value(node)
+  if value.tallies() != nowhere { return value.tallies() }
+
+  block = @memory.allocate(cells)
+  for cell in 0..cells {
+    @memory.bytes[offset(block) + 16 * cell..offset(block) + 16 * cell + 16].fill(0)
+  }
+
+  @memory.bytes.store_le32(offset(block), u32(cells))
+  nodes.store(edit @memory, node, value.with_tallies(block))
+  block
+}
+
 // Names
 
 // Returns none if the object has no shape.
@@ -254,6 +270,10 @@ fn Document.release_contents(edit self, node: NodeId) {
   value = @value(node)
   if value.is_stored() { @memory.discard(value.blob()) }
   if not value.is_container() { return }
+
+  if value.tallies() != nowhere {
+    @memory.free(value.tallies(), @memory.bytes.load_le32(offset(value.tallies())))
+  }
 
   if value.is_object() and value.shape() == unshaped {
     for member in @children(node) { @names.swap_remove(member) }

@@ -3,20 +3,29 @@
 
 import decimal { Unbounded }
 import json { Tree }
+import ./arena
 import ./fixed { Fixed }
 import ./index { Index, Site }
 import ./nodes { Kind, Value }
 import ./numbers
 import ./plan { Field, Plan }
-import ./pointer
+import ./pointer { PatternStep }
 import ./rules { Limit }
 import ./symbols { Symbol, Symbols }
 
 // What stays the same from one edit to the next.
 pub data Rulebook { checks: List<Check>, index: Index, suffixes: List<Text> }
 
-// The depths are those of its scopes, and of the items that it tallies.
-pub data Check { name: Text, scope_depth: Size, item_depth: Size, test: Test }
+pub data Check {
+  name: Text,
+  // How many steps lead to its scopes, and to the items that it tallies.
+  scope_depth: Size,
+  item_depth: Size,
+  test: Test,
+  // Where its tally is in a scope's block, and how large a block that scope might need.
+  tally_offset: Size = 0,
+  tally_cells: Size = 0,
+}
 
 pub type Test =
   | required(Route)
@@ -49,14 +58,60 @@ pub type BoundSource = constant(Number) | field(Route)
 pub fn Rulebook.new(plans: [Plan]) -> Rulebook {
   watching = Index.new(plans)
   var preparer = Preparer { symbols: watching.symbols, suffixes: Map.of_pairs([("", at_the_site)]) }
-  checks = plans.map(plan => Check {
+  var checks = plans.map(plan => Check {
     name: plan.name,
     scope_depth: plan.scope.size,
     item_depth: plan.scope.size + plan.items.size,
     test: preparer.test(plan.test),
   })
 
+  place_tallies(plans, edit checks)
   Rulebook { checks, suffixes: preparer.suffixes.keys(), index: watching }
+}
+
+// A block starts with its own size.
+const first_tally_offset = 4
+
+// The layouts are in tallies.stet.
+fn tally_size(check: Check) -> Size {
+  match check.test {
+    :sum(_) => 14
+    :count(_) => 4
+    else => 0
+  }
+}
+
+// Two rules get different places in the block only if one value could be the scope of both.
+fn place_tallies(plans: [Plan], edit checks: [Check]) {
+  tallying = List.filled_by(checks.size, rule => rule).filter(rule => tally_size(checks[rule]) > 0)
+  for rule in tallying {
+    checks[rule].tally_offset =
+      end_of_neighbors(plans, checks, rule, tallying.filter(other => other < rule))
+  }
+
+  for rule in tallying {
+    checks[rule].tally_cells = arena.cells_for(end_of_neighbors(plans, checks, rule, tallying))
+  }
+}
+
+fn end_of_neighbors(plans: [Plan], checks: [Check], rule: Int, others: [Int]) -> Size {
+  var end: Size = first_tally_offset
+  for other in others {
+    if may_overlap(plans[rule].scope, plans[other].scope) {
+      end = max(end, checks[other].tally_offset + tally_size(checks[other]))
+    }
+  }
+
+  end
+}
+
+fn may_overlap(a: [PatternStep], b: [PatternStep]) -> Bool {
+  if a.size != b.size { return false }
+  for at, step in a {
+    if step != b[at] and step != :wildcard and b[at] != :wildcard { return false }
+  }
+
+  true
 }
 
 pub inline fn Rulebook.depth_of(self, site: Site) -> Size {

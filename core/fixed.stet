@@ -92,3 +92,7 @@ pub inline fn Fixed.plus(self, other: Fixed) -> Fixed? {
   right = try other.units.checked_mul(powers_of_ten[places - other.places])
   Fixed { units: try left.checked_add(right), places }
 }
+
+pub inline fn Fixed.minus(self, other: Fixed) -> Fixed? {
+  @plus(Fixed { units: try 0.checked_sub(other.units), places: other.places })
+}

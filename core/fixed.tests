@@ -30,6 +30,7 @@ test "comparing and adding agree with exact numbers" (a: Fixed, b: Fixed) {
   expect a.compare(b) == exact(a).compare(exact(b)).sign()
   expect (a.reduced() == b.reduced()) == (exact(a) == exact(b))
   if a.plus(b) is some(sum) { expect exact(sum) == amount(a).plus(amount(b)).number() }
+  if a.minus(b) is some(rest) { expect exact(rest) == amount(a).minus(amount(b)).number() }
 }
 
 test "a sum fits unless it needs over 63 bits" {

@@ -12,7 +12,7 @@ pub type RuleId = u32
 // item with a unique key, is a site of its own, so that an edit to one doesn't read the others.
 pub data Site { rule: RuleId, role: Role, node: NodeId }
 
-pub type Role = scope | item
+pub type Role = scope | term | key
 
 // How much of a value a rule reads, or how much of it an edit changed. Each aspect includes those
 // before it, so an edit to something deep inside a list only matters to rules that read `contents`.
@@ -76,8 +76,8 @@ fn Index.add_rule(edit self, rule: RuleId, plan: Plan) {
     :custom(fields, _) => for field in fields { @watch_field(rule, scope, field, :contents) }
     :sum(bounds) => {
       term = @grow(scope, plan.items)
-      @branches[term].watches.push(:site(rule, :item))
-      @watch(term, rule, :item, term, :surface)
+      @branches[term].watches.push(:site(rule, :term))
+      @watch(term, rule, :term, term, :surface)
       @watch(term, rule, :scope, scope, :surface)
       @watch_bounds(rule, scope, bounds)
     }
@@ -89,10 +89,10 @@ fn Index.add_rule(edit self, rule: RuleId, plan: Plan) {
     }
     :unique(key) => {
       item = @grow(scope, plan.items)
-      @branches[item].watches.push(:site(rule, :item))
+      @branches[item].watches.push(:site(rule, :key))
       for field in key {
         part = @grow(item, field.pattern())
-        @watch(part, rule, :item, item, :contents)
+        @watch(part, rule, :key, item, :contents)
       }
     }
   }

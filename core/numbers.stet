@@ -36,6 +36,12 @@ pub fn Amount.zero() -> Amount {
   Amount { units: Integer.from_int(0), places: 0 }
 }
 
+pub fn Amount.of_units(units: Int, places: Int) -> Amount {
+  require 0 <= places <= max_added_digits
+
+  Amount { units: Integer.from_int(units), places }
+}
+
 // Returns none if the number has too many digits.
 pub fn Amount.of(number: Unbounded) -> Amount? {
   if not has_digits_within(number, max_added_digits) { return none }

@@ -2,7 +2,7 @@
 // is worked out the first time that it's taken, and after that it's one read of a table.
 
 import hint
-import ./index { BranchId, Index, Input }
+import ./index { BranchId, Index, Input, RuleId }
 import ./symbols { Symbol, unnamed }
 
 pub type StateId = u32
@@ -21,6 +21,8 @@ pub type State {
   pub readonly inputs: List<Input>,
   // Whether a change deep inside the value matters to any of those.
   pub readonly reads_contents: Bool,
+  // The sums that the value is a term of.
+  pub readonly sums: List<RuleId>,
   // The branches that match any item or member.
   pub readonly wildcards: List<BranchId>,
   // The branches that match an item by its position, such as the last step of /points/*/0. Another
@@ -102,6 +104,7 @@ fn State.new(watching: Index, take branches: List<BranchId>) -> State {
 
   State {
     reads_contents: inputs.any(input => input.is_affected_by(:contents)),
+    sums: inputs.filter(input => input.role == :term).map(input => input.rule),
     wildcards: branches.filter_map(id => watching.branch(id).wildcard),
     branches,
     inputs,

@@ -1,44 +1,157 @@
-// The running counts, totals and keys, one for each rule in each scope. A tally exists only while
-// it has something in it, so none is left behind when its scope leaves the document.
+// The running counts and totals, one for each rule in each scope. A scope's are in one block of the
+// arena, which its node points to, and each check knows its offset there:
+//
+//     a count   4 bytes
+//     a sum     8 bytes of units, 4 that count the terms, 1 of places, and 1 that says it has a Rest
+//
+// A rule whose only item is the scope itself has no tally.
 
-import decimal { Unbounded }
-import ./nodes { NodeId }
+import hint
+import ./arena
+import ./checks { Check, Number }
+import ./document { Document }
+import ./fixed { Fixed }
 import ./index { Site }
 import ./keys { Keys }
+import ./nodes { NodeId }
 import ./numbers { Amount }
-import ./total { Total }
+import ./total { Term, Total }
 
-pub type Tallies { counts: Map<Site, Size>, totals: Map<Site, Total>, keys: Map<Site, Keys> }
+const terms_offset = 8
+const places_offset = 12
+const has_rest_offset = 13
 
-pub fn Tallies.new() -> Tallies { Tallies { counts: Map(), totals: Map(), keys: Map() } }
+// The part of a Total that most sums don't have.
+type Rest { large: Amount?, unusable: Size }
 
-pub fn Tallies.count(self, scope: Site) -> Size { @counts.get(scope) else 0 }
+// Each Rest is under its tally's place in the arena, and is dropped with the sum's last term.
+pub type Tallies { rests: Map<Size, Rest> = Map(), keys: Map<Site, Keys> = Map() }
 
-pub fn Tallies.count_in(edit self, scope: Site) { @counts.get_or_insert(scope, 0) += 1 }
+pub fn Tallies.new() -> Tallies { Tallies {} }
 
-pub fn Tallies.count_out(edit self, scope: Site) {
-  @counts[scope] -= 1
-  if @counts[scope] == 0 { @counts.swap_remove(scope) }
+// Returns where a tally is in the arena, or none if its scope has never had an item.
+pub inline fn find(document: Document, scope: NodeId, check: Check) -> Size? {
+  value = document.value(scope)
+  if not value.is_container() or value.tallies() == arena.nowhere { return none }
+  arena.offset(value.tallies()) + check.tally_offset
+}
+
+pub inline fn find_or_make(edit document: Document, scope: NodeId, check: Check) -> Size {
+  arena.offset(document.tally_block(scope, check.tally_cells)) + check.tally_offset
+}
+
+pub inline fn count(document: Document, scope: NodeId, check: Check) -> Size {
+  if check.item_depth == check.scope_depth { return 1 }
+  document.memory.bytes.load_le32(find(document, scope, check) else return 0)
+}
+
+pub inline fn recount(edit document: Document, scope: NodeId, check: Check, change: Int) {
+  if check.item_depth == check.scope_depth { return }
+
+  at = find_or_make(edit document, scope, check)
+  document.memory.bytes.store_le32(at, u32(document.memory.bytes.load_le32(at) + change))
+}
+
+// Returns what a value adds to a sum.
+pub fn term_at(document: Document, node: NodeId) -> Term {
+  value = document.value(node)
+  if value.fixed() is some(small) { return :small(small) }
+  if value.kind() != :number { return :unusable }
+
+  number = numbers.read(nodes.spelled_text(document.memory, node)) else return :unusable
+  :large(Amount.of(number) else return :unusable)
 }
 
 // Returns none while there's a term that can't be added.
-pub fn Tallies.sum(self, scope: Site) -> Unbounded? {
-  total = @totals.get(scope) else return Unbounded.of_int(0)
-  (try total.amount()).number()
+pub inline fn Tallies.sum(self, document: Document, scope: NodeId, check: Check) -> Number? {
+  if check.item_depth == check.scope_depth { return sum_of_one(document, scope) }
+
+  at = find(document, scope, check) else return :small(Fixed { units: 0 })
+  if has_rest(document, at) {
+    @total(document, at).number()
+  } else {
+    :small(small_part(document, at))
+  }
 }
 
-pub fn Tallies.is_added(self, scope: Site, term: NodeId) -> Bool {
-  @totals[scope].terms[term] is not none
+fn sum_of_one(document: Document, node: NodeId) -> Number? {
+  var total = Total {}
+  total.add(term_at(document, node))
+  total.number()
 }
 
-pub fn Tallies.put_term(edit self, scope: Site, node: NodeId, take term: Amount?) {
-  @totals.get_or_insert_by(scope, () => Total.new()).put(node, term)
+// Adds a value to its scope's sum if `change` is 1, and takes it out if that's -1. Terms aren't
+// remembered, so a value has to be taken out before it changes.
+pub inline fn Tallies.change_sum(
+  edit self,
+  edit document: Document,
+  scope: NodeId,
+  check: Check,
+  node: NodeId,
+  change: Int,
+) {
+  if check.item_depth == check.scope_depth { return }
+
+  at = find_or_make(edit document, scope, check)
+  terms = u32(document.memory.bytes.load_le32(at + terms_offset) + change)
+  document.memory.bytes.store_le32(at + terms_offset, terms)
+  if terms == 0 { return @put_total(edit document, at, Total {}) }
+
+  if document.value(node).fixed() is some(term) {
+    before = small_part(document, at)
+    after = if change > 0 { before.plus(term) } else { before.minus(term) }
+    if after is some(sum) { return put_small_part(edit document, at, sum) }
+  }
+
+  @change_total(edit document, at, node, change)
 }
 
-pub fn Tallies.remove_term(edit self, scope: Site, node: NodeId) {
-  @totals[scope].remove(node)
-  if @totals[scope].terms.is_empty() { @totals.swap_remove(scope) }
+fn Tallies.change_total(edit self, edit document: Document, at: Size, node: NodeId, change: Int) {
+  hint.no_inline()
+  var total = @total(document, at)
+  if change > 0 {
+    total.add(term_at(document, node))
+  } else {
+    total.remove(term_at(document, node))
+  }
+
+  @put_total(edit document, at, total)
 }
+
+fn Tallies.total(self, document: Document, at: Size) -> Total {
+  small = small_part(document, at)
+  if not has_rest(document, at) { return Total { small } }
+  Total { small, large: @rests[at].large, unusable: @rests[at].unusable }
+}
+
+fn Tallies.put_total(edit self, edit document: Document, at: Size, take total: Total) {
+  put_small_part(edit document, at, total.small)
+  needs_rest = total.large is not none or total.unusable > 0
+  if needs_rest {
+    @rests[at] = Rest { large: total.large, unusable: total.unusable }
+  } else if has_rest(document, at) {
+    @rests.swap_remove(at)
+  }
+
+  document.memory.bytes[at + has_rest_offset] = u8(Int(needs_rest))
+}
+
+inline fn has_rest(document: Document, at: Size) -> Bool {
+  document.memory.bytes[at + has_rest_offset] != 0
+}
+
+inline fn small_part(document: Document, at: Size) -> Fixed {
+  bytes = document.memory.bytes
+  Fixed { units: Int.wrap(bytes.load_le64(at)), places: bytes[at + places_offset] }
+}
+
+inline fn put_small_part(edit document: Document, at: Size, sum: Fixed) {
+  document.memory.bytes.store_le64(at, u64.wrap(sum.units))
+  document.memory.bytes[at + places_offset] = u8(sum.places)
+}
+
+// This is for a test to see a leak.
+pub fn Tallies.count_live(self) -> Int { @rests.size }
 
 pub fn Tallies.is_duplicate(self, scope: Site, item: NodeId) -> Bool {
   @keys.get(scope) is some(keys) and keys.is_duplicate(item)

@@ -1,12 +1,33 @@
-test "a tally that's emptied leaves nothing behind" {
-  scope = Site { rule: 0, role: :scope, node: 1 }
-  var tallies = Tallies.new()
-  tallies.count_in(scope)
-  tallies.put_term(scope, 2, none)
-  expect tallies.add_key(scope, 2, "a") is none
+import json { Tree }
+import ./checks { Rulebook }
+import ./document as documents { root }
+import ./plan { compile }
+import ./rules { Rule }
 
-  tallies.count_out(scope)
-  tallies.remove_term(scope, 2)
-  expect tallies.remove_key(scope, 2) is none
-  expect tallies.counts.is_empty() and tallies.totals.is_empty() and tallies.keys.is_empty()
+test "tallies in one scope leave each other alone, and leave nothing behind" {
+  book = Rulebook.new([
+    compile(Rule { name: "sum", check: :sum("/*", []) }),
+    compile(Rule { name: "count", check: :count("/*", []) }),
+  ])
+
+  (summing, counting) = (book.checks[0], book.checks[1])
+  var document = Document.new(book.index.symbols), tallies = Tallies.new()
+  document.overwrite(root, try Tree.read_json(`[null, 1e30, 2.50, -1e30, 1]`))
+  for item in document.children(root) {
+    tallies.change_sum(edit document, root, summing, item, 1)
+    recount(edit document, root, counting, 1)
+  }
+
+  var sums = List<Text>()
+  for at, item in document.children(root) {
+    sums.push(tallies.sum(document, root, summing)?.text() else "none")
+    expect count(document, root, counting) == 5 - at
+    tallies.change_sum(edit document, root, summing, item, -1)
+    recount(edit document, root, counting, -1)
+  }
+
+  expect sums
+    == ["none", "3.5", "-999999999999999999999999999996.5", "-999999999999999999999999999999", "1"]
+  document.overwrite(root, :null)
+  expect tallies.count_live() == 0 and document.count_live() == 1
 }

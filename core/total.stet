@@ -1,45 +1,73 @@
-// The running total of one sum in one scope.
+// The running total of one sum in one scope. It's kept in a machine word for as long as its terms
+// allow, and whatever doesn't fit there is kept beside it. Nothing is ever rounded.
 
-import ./nodes { NodeId }
+import ./checks { Number }
+import ./fixed { Fixed }
 import ./numbers { Amount }
 
-// Each term is remembered, so that it can be taken out after its value has gone from the document.
-// A term is none if its value can't be added.
-pub type Total { pub readonly terms: Map<NodeId, Amount?>, sum: Amount, unusable: Size }
-  claim @sum.value() == @terms.values().sum(term => value_of(term))
-  claim @unusable == @terms.values().count(term => term is none)
+pub type Term = small(Fixed) | large(Amount) | unusable
 
-spec fn value_of(term: Amount?) -> Int {
-  if term is some(amount) { amount.value() } else { 0 }
+// The sum is `small` plus `large`. `unusable` counts the terms that can't be added.
+pub data Total { small: Fixed = Fixed { units: 0 }, large: Amount? = none, unusable: Size = 0 }
+
+spec fn Term.value(self) -> Int {
+  match self {
+    :small(small) => amount_of(small).value()
+    :large(large) => large.value()
+    :unusable => 0
+  }
 }
 
-pub fn Total.new() -> Total { Total { terms: Map(), sum: Amount.zero(), unusable: 0 } }
+spec fn Total.value(self) -> Int { amount_of(@small).value() + (@large?.value() else 0) }
 
 // Returns none while there's a term that can't be added.
-pub fn Total.amount(self) -> Amount? {
-  claim (result is none) == @terms.values().any(term => term is none)
-  claim if result is some(sum) { sum.value() == @terms.values().sum(term => value_of(term)) }
-
-  if @unusable == 0 { @sum } else { none }
+pub fn Total.number(self) -> Number? {
+  if @unusable > 0 { return none }
+  if @large is none { :small(@small) } else { :large(@amount().number()) }
 }
 
-pub fn Total.put(edit self, node: NodeId, take term: Amount?) {
-  claim @terms.has(node) and @terms[node] == old term
-  claim every other: NodeId {
-    other == node or @terms.get(other) == (old @terms).get(other)
+pub fn Total.add(edit self, term: Term) {
+  claim @value() == (old self).value() + term.value()
+  claim @unusable == old @unusable + Int(term is :unusable)
+
+  match term {
+    :small(small) => if @small.plus(small) is some(sum) {
+      @small = sum
+    } else {
+      @set(@amount().plus(amount_of(small)))
+    }
+    :large(large) => @large = if @large is some(others) { others.plus(large) } else { large }
+    :unusable => @unusable += 1
   }
-
-  @remove(node)
-  if term is some(amount) { @sum = @sum.plus(amount) } else { @unusable += 1 }
-  @terms[node] = term
 }
 
-pub fn Total.remove(edit self, node: NodeId) {
-  claim not @terms.has(node)
-  claim every other: NodeId {
-    other == node or @terms.get(other) == (old @terms).get(other)
+pub fn Total.remove(edit self, term: Term) {
+  require term is not :unusable or @unusable > 0
+  claim @value() == (old self).value() - term.value()
+  claim @unusable == old @unusable - Int(term is :unusable)
+
+  match term {
+    :small(small) => if @small.minus(small) is some(sum) {
+      @small = sum
+    } else {
+      @set(@amount().minus(amount_of(small)))
+    }
+    :large(large) => @set(@amount().minus(large))
+    :unusable => @unusable -= 1
   }
-
-  term = @terms.swap_remove(node) else return
-  if term is some(amount) { @sum = @sum.minus(amount) } else { @unusable -= 1 }
 }
+
+// Goes back to the machine word if it can, so that one odd term doesn't slow a sum for good.
+fn Total.set(edit self, take sum: Amount) {
+  if Number.of(sum.number()) is :small(small) {
+    (@small, @large) = (small, none)
+  } else {
+    (@small, @large) = (Fixed { units: 0 }, sum)
+  }
+}
+
+fn Total.amount(self) -> Amount {
+  if @large is some(large) { large.plus(amount_of(@small)) } else { amount_of(@small) }
+}
+
+fn amount_of(small: Fixed) -> Amount { Amount.of_units(small.units, small.places) }

@@ -1,24 +1,46 @@
-fn term(text: Str) -> Amount? { Amount.of(try numbers.read(text)) }
+import /tests/plain/total as plain
 
-fn Total.shown(self) -> Text? { "{(try @amount()).number()}" }
+const sources: List<Text> = [
+  "0.1", "-0.25", "7", "999999999999999999", "-999999999999999999", "0.00000000000000001",
+  "0.30000000000000004", "1e2", "1e300", "-1e300", "1e-300", "1e999999999",
+]
 
-test "a huge term leaves no trace on the small ones" {
-  var total = Total.new()
-  total.put(1, term("0.1"))
-  total.put(2, term("1e300"))
-  total.put(3, term("0.2"))
-  total.remove(2)
-  expect total.shown() == "0.3"
-  total.put(1, term("-0.2"))
-  expect total.shown() == "0"
+fn exact_term(source: Str) -> Amount? { Amount.of(try numbers.read(source)) }
+
+fn term(source: Str) -> Term {
+  if fixed.read(source) is some(small) { return :small(small) }
+  :large(exact_term(source) else return :unusable)
 }
 
-test "there's no total while a term can't be added" {
-  var total = Total.new()
-  total.put(1, none)
-  total.put(2, none)
-  total.put(1, term("4"))
-  expect total.shown() is none
-  total.remove(2)
-  expect total.shown() == "4"
+// Each step names a place, and the term that's put there if it's empty.
+test "a total agrees with the plain one, which is proved" (steps: List<(u8, u8)>) {
+  var total = Total {}, model = plain.Total.new(), held = Map<u32, Text>()
+  for (place, choice) in steps {
+    node = u32(place % 16)
+    if held.swap_remove(node) is some(source) {
+      total.remove(term(source))
+      model.remove(node)
+    } else {
+      held[node] = sources[choice % sources.size]
+      total.add(term(held[node]))
+      model.put(node, exact_term(held[node]))
+    }
+
+    expect total.number()?.text() == model.amount().map(sum => "{sum.number()}")
+  }
+}
+
+test "a sum goes back to a machine word once its odd term has gone" {
+  odd = term(each("1e300", "1e-300", "0.00000000000000001"))
+  var total = Total {}
+  total.add(odd)
+  for _ in 0..3 { total.add(term("12345.50")) }
+  total.remove(odd)
+  expect total.large is none and total.number()?.text() == "37036.5"
+}
+
+test "a sum outgrows a machine word without losing a digit" {
+  var total = Total {}
+  for _ in 0..20 { total.add(term("999999999999999999")) }
+  expect total.number()?.text() == "19999999999999999980"
 }

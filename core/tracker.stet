@@ -11,7 +11,7 @@ import ./nodes { NodeId }
 import ./rules { Problem }
 import ./stale { Pending, Stale }
 import ./states { State }
-import ./tallies { Tallies }
+import ./tallies as tallying { Tallies }
 import ./trail { Place, Trail }
 import ./verdicts { Finding }
 
@@ -59,8 +59,11 @@ pub fn Tracker.enter(edit self, book: Rulebook, node: NodeId, id: BranchId) {
   @trail.visit(branch.depth, node)
   for watch in branch.watches {
     match watch {
-      :site(rule, role) => @mark(book, Site { rule, role, node })
-      :counted(rule) => @tallies.count_in(@scope_of(book, rule))
+      :site(rule, role) => {
+        if role == :term { @change_sum(book, rule, node, 1) }
+        @mark(book, Site { rule, role, node })
+      }
+      :counted(rule) => @recount(book, rule, 1)
       :input(input) => @mark(book, @reader(input))
     }
   }
@@ -96,7 +99,7 @@ pub fn Tracker.leave(edit self, book: Rulebook, node: NodeId, id: BranchId) {
   for watch in reverse branch.watches {
     match watch {
       :site(rule, role) => @forget(book, Site { rule, role, node })
-      :counted(rule) => @tallies.count_out(@scope_of(book, rule))
+      :counted(rule) => @recount(book, rule, -1)
       :input(input) => @mark(book, @reader(input))
     }
   }
@@ -118,6 +121,31 @@ pub fn Tracker.leave_children(edit self, book: Rulebook, node: NodeId, id: Branc
   }
 }
 
+// Gives a node on the trail a value that has nothing in common with its old one.
+pub fn Tracker.overwrite(edit self, book: Rulebook, state: State, node: NodeId, value: Tree) {
+  if @document.value(node).is_container() {
+    for branch in state.branches { @leave_children(book, node, branch) }
+  }
+
+  for rule in state.sums { @change_sum(book, rule, node, -1) }
+  @document.overwrite(node, value)
+  for rule in state.sums { @change_sum(book, rule, node, 1) }
+
+  if value is :list(_) | :object(_) {
+    for branch in state.branches { @enter_children(book, node, branch) }
+  }
+}
+
+inline fn Tracker.change_sum(edit self, book: Rulebook, rule: RuleId, node: NodeId, change: Int) {
+  check = book.checks[rule]
+  @tallies.change_sum(edit @document, @trail.node(check.scope_depth), check, node, change)
+}
+
+inline fn Tracker.recount(edit self, book: Rulebook, rule: RuleId, change: Int) {
+  check = book.checks[rule]
+  tallying.recount(edit @document, @trail.node(check.scope_depth), check, change)
+}
+
 // Call this when a value on the trail has changed in place.
 pub inline fn Tracker.touch(edit self, book: Rulebook, state: State, change: Aspect) {
   for input in state.inputs {
@@ -135,7 +163,11 @@ inline fn Tracker.mark(edit self, book: Rulebook, site: Site) {
 fn Tracker.forget(edit self, book: Rulebook, site: Site) {
   _ = @stale.remove(site)
   @flipped.swap_remove(site)
-  if site.role == :item { @remove_from_tally(book, site) }
+  if site.role == :term { @change_sum(book, site.rule, site.node, -1) }
+  if site.role == :key {
+    @flip(site.rule, @tallies.remove_key(@scope_of(book, site.rule), site.node))
+  }
+
   if @ledger.record(site, none).cleared is some(entry) {
     @changes.cleared.push(describe(book, @document.path(site.node), site, entry))
   }
@@ -155,7 +187,7 @@ inline fn Tracker.scope_of(self, book: Rulebook, rule: RuleId) -> Site {
 pub fn Tracker.settle(edit self, book: Rulebook, path: Str, shift: Shift? = none) -> Changes {
   // Every tally has to be right before any verdict reads one.
   for at in 0..@stale.pending.size {
-    if @stale.pending[at].site.role == :item { @tally(book, @stale.pending[at]) }
+    if @stale.pending[at].site.role == :key { @tally(book, @stale.pending[at]) }
   }
 
   if not @flipped.is_empty() {
@@ -186,23 +218,12 @@ fn Tracker.tally(edit self, book: Rulebook, entry: Pending) {
     key = verdicts.key_at(@document, item.node, fields)
     @flip(item.rule, @tallies.remove_key(scope, item.node))
     if key is some(text) { @flip(item.rule, @tallies.add_key(scope, item.node, text)) }
-  } else {
-    @tallies.put_term(scope, item.node, verdicts.term_at(@document, item.node))
-  }
-}
-
-fn Tracker.remove_from_tally(edit self, book: Rulebook, item: Site) {
-  scope = @scope_of(book, item.rule)
-  if book.checks[item.rule].test is :unique(_) {
-    @flip(item.rule, @tallies.remove_key(scope, item.node))
-  } else {
-    @tallies.remove_term(scope, item.node)
   }
 }
 
 // Two flips in one edit cancel out, as when an item loses one twin and gains another.
 fn Tracker.flip(edit self, rule: RuleId, item: NodeId?) {
-  site = Site { rule, role: :item, node: item else return }
+  site = Site { rule, role: :key, node: item else return }
   if not @flipped.swap_remove(site) { @flipped.add(site) }
 }
 
@@ -217,7 +238,7 @@ fn Tracker.judge(edit self, book: Rulebook, entry: Pending) -> Finding? {
 
       none
     }
-    :item => {
+    :term | :key => {
       scope = Site { rule: site.rule, role: :scope, node: entry.scope }
       verdicts.judge_item(@document, @tallies, scope, site.node, check)
     }

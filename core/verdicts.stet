@@ -8,10 +8,10 @@ import ./document { Document }
 import ./fixed { Fixed }
 import ./index { Site }
 import ./nodes { NodeId, Value }
-import ./numbers { Amount }
+import ./numbers
 import ./plan { canonical }
 import ./rules { Limit, Problem }
-import ./tallies { Tallies }
+import ./tallies as tallying { Tallies }
 
 // The suffix starts at the node where the rule was evaluated, since a missing value has no node.
 pub data Finding { suffix: Suffix = at_the_site, problem: Problem }
@@ -54,23 +54,17 @@ pub inline fn check_scope(
     }
     :sum(bounds) => {
       // If a term can't be added, it has an error of its own.
-      sum = Number.large(tallies.sum(site) else return)
+      sum = tallies.sum(document, scope, check) else return
       limit = broken_limit(document, scope, sum, bounds) else return
       fail Finding { problem: :wrong_sum(sum.text(), limit) }
     }
     :count(bounds) => {
-      count = tallies.count(site)
+      count = tallying.count(document, scope, check)
       limit = broken_limit(document, scope, :small(Fixed { units: count }), bounds) else return
       fail Finding { problem: :wrong_count(count, limit) }
     }
     :unique(_) => panic("a uniqueness rule is evaluated at its items")
   }
-}
-
-// Returns what a value adds to a sum, or none if it can't be added.
-pub fn term_at(document: Document, node: NodeId) -> Amount? {
-  :number(number) = document.tree(node) else return none
-  Amount.of(try numbers.read(number.source))
 }
 
 // Returns none if the item lacks a part of its key.
@@ -93,7 +87,10 @@ pub fn judge_item(
     return if tallies.is_duplicate(scope, item) { Finding { problem: :duplicate } } else { none }
   }
 
-  if tallies.is_added(scope, item) { return none }
+  if document.value(item).fixed() is not none or tallying.term_at(document, item) is not :unusable {
+    return none
+  }
+
   is_number = document.kind(item) == :number
   Finding { problem: if is_number { :too_many_digits } else { :wrong_kind(:number) } }
 }

@@ -6,7 +6,7 @@ import ./document { NodeId }
 import ./index { Site }
 import /core/keys { Keys }
 import /core/numbers { Amount }
-import /core/total { Total }
+import ./total { Total }
 
 pub type Tallies { counts: Map<Site, Size>, totals: Map<Site, Total>, keys: Map<Site, Keys> }
 
