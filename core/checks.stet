@@ -4,9 +4,10 @@
 import decimal { Unbounded }
 import json { Tree }
 import ./arena
+import ./document { Document }
 import ./fixed { Fixed }
 import ./index { Index, Site }
-import ./nodes { Kind, Value }
+import ./nodes { Kind, NodeId, Value }
 import ./numbers
 import ./plan { Field, Plan }
 import ./pointer { PatternStep }
@@ -45,6 +46,12 @@ pub const at_the_site: Suffix = 0
 
 pub data Route { steps: List<Symbol>, suffix: Suffix }
 
+pub inline fn Route.follow(self, document: Document, start: NodeId) -> NodeId? {
+  var node = start
+  for symbol in @steps { node = try document.member(node, symbol) }
+  node
+}
+
 // `canonical` has all of the choices. The others have those that needn't be spelled out to be
 // found.
 pub data Choices { small: Set<Value>, long_texts: Set<List<u8>>, canonical: Set<Text> }
@@ -77,7 +84,8 @@ fn tally_size(check: Check) -> Size {
   match check.test {
     :sum(_) => 14
     :count(_) => 4
-    else => 0
+    :unique(_) => 8
+    :required(_) | :kind(_, _) | :one_of(_, _) | :number(_, _) | :length(_, _) | :custom(_, _) => 0
   }
 }
 

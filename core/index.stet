@@ -32,7 +32,14 @@ pub type Watch =
   | input(Input)
 
 // The value is read by the site above it that's `depth` steps from the top of the document.
-pub data Input { rule: RuleId, role: Role, depth: u32, aspect: Aspect }
+pub data Input {
+  rule: RuleId,
+  role: Role,
+  depth: u32,
+  aspect: Aspect,
+  // The value is all of that site's key.
+  is_whole_key: Bool = false,
+}
 
 pub type BranchId = index of Index.branches
 
@@ -92,7 +99,9 @@ fn Index.add_rule(edit self, rule: RuleId, plan: Plan) {
       @branches[item].watches.push(:site(rule, :key))
       for field in key {
         part = @grow(item, field.pattern())
-        @watch(part, rule, :key, item, :contents)
+        depth = @branches[item].depth
+        input = Input { rule, role: :key, depth, aspect: :contents, is_whole_key: key.size == 1 }
+        @branches[part].watches.push(:input(input))
       }
     }
   }

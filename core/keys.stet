@@ -1,89 +1,93 @@
-// Which items have which key, for one uniqueness rule in one scope. When an item comes or goes, at
-// most one other starts or stops being a duplicate, however many share its key.
+// Turns values into keys, which are the same exactly when the values are equal.
 
-import ./nodes { NodeId }
+import ./arena { Arena }
+import ./checks { Route }
+import ./document { Document }
+import ./nodes { NodeId, Value }
+import ./plan { canonical }
 
-// Nearly every key has one holder, which doesn't need a Set.
-type Holders = one(NodeId) | several(Set<NodeId>)
+// A key is a scalar that fits in a cell, or else a blob with its hash. The blob is a text's bytes,
+// or a spelling of any other key. Whoever has a key has to discard it or hand it on.
+pub type Key = Value
 
-pub type Keys { pub readonly key_of: Map<NodeId, Text>, holders: Map<Text, Holders> }
-  claim every item, key in @key_of { @holders.get(key) is some(holders) and holders.has(item) }
-  claim every key, holders in @holders {
-    match holders {
-      :one(only) => @key_of.get(only) == some(key)
-      :several(items) => items.size >= 2 and every item in items { @key_of.get(item) == some(key) }
+const spelled = nodes.stored_number
+
+inline fn mix(a: u64, b: u64) -> u64 { (a *% b) ^ a.mul_high(b) }
+
+const multiplier: u64 = 0x9e37_79b9_7f4a_7c15
+
+fn hash_of_bytes(bytes: [u8]) -> u32 {
+  var hash = u64(bytes.size) ^ 0x2545_f491_4f6c_dd1d, at = 0
+  while at + 8 < bytes.size {
+    hash = mix(hash ^ bytes.load_le64(at), multiplier)
+    at += 8
+  }
+
+  u32.wrap(mix(hash ^ bytes.last_items(8).load_le64_padded(), multiplier))
+}
+
+pub inline fn hash(key: Key) -> u32 {
+  if key.is_stored() { return u32(key.low >> 32) }
+  u32.wrap(mix(mix(key.low ^ 0x2545_f491_4f6c_dd1d, multiplier) ^ key.high, multiplier))
+}
+
+inline fn stored(form: Int, blob: arena.Blob, hashed: u32) -> Key {
+  value = Value.of_blob(form, blob)
+  Value { low: value.low | u64(hashed) << 32, high: value.high }
+}
+
+pub fn of_spelling(edit memory: Arena, spelling: [u8]) -> Key {
+  stored(spelled, memory.store(spelling), hash_of_bytes(spelling))
+}
+
+pub inline fn of_scalar(edit document: Document, node: NodeId) -> Key {
+  value = document.value(node)
+  if value.is_stored() { of_stored(edit document, node) } else { value.reduced() }
+}
+
+fn of_stored(edit document: Document, node: NodeId) -> Key {
+  value = document.value(node)
+  if value.form() == nodes.stored_text {
+    hashed = hash_of_bytes(document.spelling(node))
+    return stored(nodes.stored_text, document.memory.duplicate(value.blob()), hashed)
+  }
+
+  source = canonical(document.tree(node))
+  checks.small_key(source) else of_spelling(edit document.memory, source)
+}
+
+// Spells a key that has several parts, or is a list or an object. Returns none if a part is
+// missing.
+pub fn spelling_at(edit document: Document, item: NodeId, routes: [Route]) -> List<u8>? {
+  var spelling = List<u8>()
+  for route in routes {
+    node = try route.follow(document, item)
+    part = if document.value(node).is_container() {
+      source = canonical(document.tree(node))
+      of_spelling(edit document.memory, source)
+    } else {
+      of_scalar(edit document, node)
     }
-  }
 
-spec fn Holders.has(self, item: NodeId) -> Bool {
-  match self {
-    :one(only) => only == item
-    :several(items) => items.has(item)
-  }
-}
-
-// What it means to be a duplicate, with no table of holders.
-spec fn Keys.has_twin(self, item: NodeId) -> Bool {
-  any other, key in @key_of { other != item and @key_of.get(item) == some(key) }
-}
-
-// The item that's named is the only one, apart from the edited one, whose verdict has changed.
-spec fn only_flips(before: Keys, after: Keys, edited: NodeId, flipped: NodeId?) -> Bool {
-  flipped != some(edited) and every other: NodeId {
-    other == edited
-      or after.key_of.get(other) == before.key_of.get(other)
-        and (after.is_duplicate(other) != before.is_duplicate(other)) == (flipped == some(other))
-  }
-}
-
-pub fn Keys.new() -> Keys { Keys { key_of: Map(), holders: Map() } }
-
-pub fn Keys.is_duplicate(self, item: NodeId) -> Bool {
-  claim result == @has_twin(item)
-
-  @key_of.get(item) is some(key) and @holders[key] is :several(_)
-}
-
-// Gives a key to an item that has none. Returns the other item that this makes a duplicate, if any.
-pub fn Keys.add(edit self, item: NodeId, key: Str) -> NodeId? {
-  require not @key_of.has(item)
-  claim @key_of.get(item) == key
-  claim only_flips(old self, self, item, result)
-
-  @key_of[item] = key
-  edit holders = @holders.get(key) else {
-    @holders[key] = :one(item)
-    return none
-  }
-
-  match edit holders {
-    :one(only) => {
-      other = only
-      holders = :several(Set.of([other, item]))
-      other
+    spelling.put_le32(part.high)
+    if part.is_stored() {
+      spelling.put_le64(u64(document.memory.content(part.blob()).size))
+      spelling.extend(document.memory.content(part.blob()))
+    } else {
+      spelling.put_le64(part.low)
     }
-    :several(items) => {
-      items.add(item)
-      none
-    }
+
+    discard(edit document.memory, part)
   }
+
+  spelling
 }
 
-// Takes an item's key away. Returns the other item that's no longer a duplicate, if any.
-pub fn Keys.remove(edit self, item: NodeId) -> NodeId? {
-  claim not @key_of.has(item)
-  claim only_flips(old self, self, item, result)
+pub inline fn are_same(memory: Arena, a: Key, b: Key) -> Bool {
+  if not b.is_stored() { return a == b }
+  a.high == b.high and hash(a) == hash(b) and memory.content(a.blob()) == memory.content(b.blob())
+}
 
-  key = try @key_of.swap_remove(item)
-  :several(items) = edit @holders[key] else {
-    @holders.swap_remove(key)
-    return none
-  }
-
-  items.swap_remove(item)
-  if items.size > 1 { return none }
-
-  other = items.key_at(0)
-  @holders[key] = :one(other)
-  other
+pub inline fn discard(edit memory: Arena, key: Key) {
+  if key.is_stored() { memory.discard(key.blob()) }
 }

@@ -4,10 +4,17 @@
 // rule has moved on to another site it never comes back, and only its latest can be a repeat.
 
 import ./index { Site }
+import ./keys { Key }
 import ./nodes { NodeId }
 
-// An item is tallied in `scope`.
-pub data Pending { site: Site, scope: NodeId }
+// The rest is only for an item that has a key.
+pub data Pending {
+  site: Site,
+  scope: NodeId = 0,
+  // The key that it's recorded under, if that was a scalar.
+  old_key: Key? = none,
+  is_duplicate: Bool = false,
+}
 
 pub type Stale {
   pub pending: List<Pending> = [],
@@ -17,7 +24,7 @@ pub type Stale {
 }
 
 // A large edit's room isn't kept.
-const max_kept = 1024
+pub const max_kept = 1024
 
 pub fn Stale.new(rules: Size) -> Stale { Stale { latest: List.filled(2 * rules, 0) } }
 

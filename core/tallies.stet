@@ -3,6 +3,7 @@
 //
 //     a count   4 bytes
 //     a sum     8 bytes of units, 4 that count the terms, 1 of places, and 1 that says it has a Rest
+//     keys      8 bytes, which holders.stet describes
 //
 // A rule whose only item is the scope itself has no tally.
 
@@ -11,8 +12,6 @@ import ./arena
 import ./checks { Check, Number }
 import ./document { Document }
 import ./fixed { Fixed }
-import ./index { Site }
-import ./keys { Keys }
 import ./nodes { NodeId }
 import ./numbers { Amount }
 import ./total { Term, Total }
@@ -25,7 +24,7 @@ const has_rest_offset = 13
 type Rest { large: Amount?, unusable: Size }
 
 // Each Rest is under its tally's place in the arena, and is dropped with the sum's last term.
-pub type Tallies { rests: Map<Size, Rest> = Map(), keys: Map<Site, Keys> = Map() }
+pub type Tallies { rests: Map<Size, Rest> = Map() }
 
 pub fn Tallies.new() -> Tallies { Tallies {} }
 
@@ -152,19 +151,3 @@ inline fn put_small_part(edit document: Document, at: Size, sum: Fixed) {
 
 // This is for a test to see a leak.
 pub fn Tallies.count_live(self) -> Int { @rests.size }
-
-pub fn Tallies.is_duplicate(self, scope: Site, item: NodeId) -> Bool {
-  @keys.get(scope) is some(keys) and keys.is_duplicate(item)
-}
-
-// This and `remove_key` return the other item that started or stopped being a duplicate, if any.
-pub fn Tallies.add_key(edit self, scope: Site, item: NodeId, key: Str) -> NodeId? {
-  @keys.get_or_insert_by(scope, () => Keys.new()).add(item, key)
-}
-
-pub fn Tallies.remove_key(edit self, scope: Site, item: NodeId) -> NodeId? {
-  edit keys = try @keys.get(scope)
-  other = keys.remove(item)
-  if keys.key_of.is_empty() { @keys.swap_remove(scope) }
-  other
-}

@@ -2,10 +2,14 @@
 // and notes which verdicts that makes stale. When the edit is over, it evaluates each of those
 // once.
 
+part uniqueness
+
 import json { Tree }
-import ./checks { Rulebook }
+import ./checks { Check, Route, Rulebook }
 import ./document { Document, Shift }
+import ./holders { Holders }
 import ./index { Aspect, BranchId, Index, Input, Role, RuleId, Site }
+import ./keys { Key }
 import ./ledger { Entry, ErrorId, Ledger }
 import ./nodes { NodeId }
 import ./rules { Problem }
@@ -39,17 +43,27 @@ pub type Tracker {
   pub trail: Trail = Trail.new(),
   ledger: Ledger<Site, Finding> = Ledger.new(),
   tallies: Tallies = Tallies.new(),
+  holders: Holders = Holders.new(),
+  // The key of each item whose key isn't one scalar.
+  spellings: Map<Site, List<u8>> = Map(),
   // Room for the inputs of a custom check.
   inputs: List<Tree?> = [],
   // These are empty between edits.
   stale: Stale,
   // Items that have started or stopped being duplicates, because of a change to another item.
-  flipped: Set<Site> = Set(),
+  // Each says whether it's known to be stale already.
+  flipped: Map<Site, Bool> = Map(),
+  // For each rule, the old key of the item that's about to be marked as stale.
+  withdrawn: List<Key?>,
   changes: Changes = Changes {},
 }
 
 pub fn Tracker.new(book: Rulebook) -> Tracker {
-  Tracker { document: Document.new(book.index.symbols), stale: Stale.new(book.checks.size) }
+  Tracker {
+    document: Document.new(book.index.symbols),
+    stale: Stale.new(book.checks.size),
+    withdrawn: List.filled(book.checks.size, none),
+  }
 }
 
 // Call this once a value and all that's inside it have come to match a branch. The trail has to
@@ -100,7 +114,10 @@ pub fn Tracker.leave(edit self, book: Rulebook, node: NodeId, id: BranchId) {
     match watch {
       :site(rule, role) => @forget(book, Site { rule, role, node })
       :counted(rule) => @recount(book, rule, -1)
-      :input(input) => @mark(book, @reader(input))
+      :input(input) => {
+        if input.is_whole_key { @withdraw_key(input.rule, node) }
+        @mark(book, @reader(input))
+      }
     }
   }
 }
@@ -127,6 +144,7 @@ pub fn Tracker.overwrite(edit self, book: Rulebook, state: State, node: NodeId, 
     for branch in state.branches { @leave_children(book, node, branch) }
   }
 
+  for rule in state.keys { @withdraw_key(rule, node) }
   for rule in state.sums { @change_sum(book, rule, node, -1) }
   @document.overwrite(node, value)
   for rule in state.sums { @change_sum(book, rule, node, 1) }
@@ -154,22 +172,24 @@ pub inline fn Tracker.touch(edit self, book: Rulebook, state: State, change: Asp
 }
 
 inline fn Tracker.mark(edit self, book: Rulebook, site: Site) {
-  if not @stale.has(site) {
-    @stale.add(Pending { site, scope: @scope_of(book, site.rule).node })
-  }
+  if @stale.has(site) { return }
+  if site.role != :key { return @stale.add(Pending { site }) }
+
+  scope = @trail.node(book.checks[site.rule].scope_depth)
+  @stale.add(Pending { site, scope, old_key: @withdrawn[site.rule].take() })
 }
 
 // Nothing may refer to the site afterward, since its node's id will be used again.
 fn Tracker.forget(edit self, book: Rulebook, site: Site) {
-  _ = @stale.remove(site)
-  @flipped.swap_remove(site)
-  if site.role == :term { @change_sum(book, site.rule, site.node, -1) }
-  if site.role == :key {
-    @flip(site.rule, @tallies.remove_key(@scope_of(book, site.rule), site.node))
+  entry = @stale.remove(site)
+  match site.role {
+    :scope => {}
+    :term => @change_sum(book, site.rule, site.node, -1)
+    :key => @forget_key(book, site, entry?.old_key)
   }
 
-  if @ledger.record(site, none).cleared is some(entry) {
-    @changes.cleared.push(describe(book, @document.path(site.node), site, entry))
+  if @ledger.record(site, none).cleared is some(cleared) {
+    @changes.cleared.push(describe(book, @document.path(site.node), site, cleared))
   }
 }
 
@@ -178,30 +198,18 @@ inline fn Tracker.reader(self, input: Input) -> Site {
   Site { rule: input.rule, role: input.role, node: @trail.node(input.depth) }
 }
 
-// Returns the site on the trail that has a rule's tally.
-inline fn Tracker.scope_of(self, book: Rulebook, rule: RuleId) -> Site {
-  Site { rule, role: :scope, node: @trail.node(book.checks[rule].scope_depth) }
-}
-
 // Ends the edit that the trail and `path` lead to. If it moved a list's items, `shift` says how.
 pub fn Tracker.settle(edit self, book: Rulebook, path: Str, shift: Shift? = none) -> Changes {
-  // Every tally has to be right before any verdict reads one.
+  // Every key has to be recorded before any is judged.
   for at in 0..@stale.pending.size {
-    if @stale.pending[at].site.role == :key { @tally(book, @stale.pending[at]) }
+    if @stale.pending[at].site.role == :key { @rekey(book, at) }
   }
 
-  if not @flipped.is_empty() {
-    marked = Set.of(@stale.pending.map(entry => entry.site))
-    for site in replace(edit @flipped, Set()) {
-      scope =
-        @document.ancestor(site.node, book.depth_of(site) - book.checks[site.rule].scope_depth)
-      if not marked.has(site) { @stale.add(Pending { site, scope }) }
-    }
-  }
+  if not @flipped.is_empty() { @apply_flips() }
 
   for at in 0..@stale.pending.size {
-    entry = @stale.pending[at]
-    @record(book, path, entry.site, @judge(book, entry), shift)
+    Pending { site, is_duplicate, .. } = @stale.pending[at]
+    @record(book, path, site, @judge(book, site, is_duplicate), shift)
   }
 
   @changes.evaluations = @stale.pending.size
@@ -210,39 +218,22 @@ pub fn Tracker.settle(edit self, book: Rulebook, path: Str, shift: Shift? = none
   replace(edit @changes, Changes {})
 }
 
-// Reads a new or changed item into its scope's tally.
-fn Tracker.tally(edit self, book: Rulebook, entry: Pending) {
-  item = entry.site
-  scope = Site { rule: item.rule, role: :scope, node: entry.scope }
-  if book.checks[item.rule].test is :unique(fields) {
-    key = verdicts.key_at(@document, item.node, fields)
-    @flip(item.rule, @tallies.remove_key(scope, item.node))
-    if key is some(text) { @flip(item.rule, @tallies.add_key(scope, item.node, text)) }
-  }
-}
-
-// Two flips in one edit cancel out, as when an item loses one twin and gains another.
-fn Tracker.flip(edit self, rule: RuleId, item: NodeId?) {
-  site = Site { rule, role: :key, node: item else return }
-  if not @flipped.swap_remove(site) { @flipped.add(site) }
-}
-
-fn Tracker.judge(edit self, book: Rulebook, entry: Pending) -> Finding? {
-  site = entry.site
-  check = book.checks[site.rule]
+inline fn Tracker.judge(edit self, book: Rulebook, site: Site, is_duplicate: Bool) -> Finding? {
   match site.role {
-    :scope => {
-      verdicts.check_scope(@document, @tallies, site, check, edit @inputs) catch finding {
-        return finding
-      }
-
-      none
+    :scope => verdicts.check_scope(
+      @document,
+      @tallies,
+      site,
+      book.checks[site.rule],
+      edit @inputs,
+    ) catch finding {
+      return finding
     }
-    :term | :key => {
-      scope = Site { rule: site.rule, role: :scope, node: entry.scope }
-      verdicts.judge_item(@document, @tallies, scope, site.node, check)
-    }
+    :term => verdicts.check_term(@document, site.node) catch finding { return finding }
+    :key => if is_duplicate { return Finding { problem: :duplicate } }
   }
+
+  none
 }
 
 fn Tracker.record(

@@ -26,22 +26,22 @@ pub inline fn check_scope(
 ) fails Finding {
   scope = site.node
   match check.test {
-    :required(route) => if follow(document, scope, route) is none { fail at(route, :missing) }
+    :required(route) => if route.follow(document, scope) is none { fail at(route, :missing) }
     :kind(route, expected) => {
-      node = follow(document, scope, route) else return
+      node = route.follow(document, scope) else return
       if document.kind(node) != expected { fail at(route, :wrong_kind(expected)) }
     }
     :one_of(route, choices) => {
-      node = follow(document, scope, route) else return
+      node = route.follow(document, scope) else return
       if not is_among(document, node, choices) { fail at(route, :not_allowed) }
     }
     :number(route, bounds) => {
-      node = follow(document, scope, route) else return
+      node = route.follow(document, scope) else return
       limit = broken_limit(document, scope, number_at(document, node, route), bounds) else return
       fail at(route, :wrong_number(limit))
     }
     :length(route, bounds) => {
-      node = follow(document, scope, route) else return
+      node = route.follow(document, scope) else return
       length = length_of(document, node) else fail at(route, :has_no_length)
       limit = broken_limit(document, scope, :small(Fixed { units: length }), bounds) else return
       fail at(route, :wrong_length(limit))
@@ -67,38 +67,11 @@ pub inline fn check_scope(
   }
 }
 
-// Returns none if the item lacks a part of its key.
-pub fn key_at(document: Document, item: NodeId, key: [Route]) -> Text? {
-  var parts = List<Tree>()
-  for route in key { parts.push(document.tree(try follow(document, item, route))) }
-
-  canonical(:list(parts))
-}
-
-// An item is judged by what its scope's tally has for it.
-pub fn judge_item(
-  document: Document,
-  tallies: Tallies,
-  scope: Site,
-  item: NodeId,
-  check: Check,
-) -> Finding? {
-  if check.test is :unique(_) {
-    return if tallies.is_duplicate(scope, item) { Finding { problem: :duplicate } } else { none }
-  }
-
-  if document.value(item).fixed() is not none or tallying.term_at(document, item) is not :unusable {
-    return none
-  }
-
-  is_number = document.kind(item) == :number
-  Finding { problem: if is_number { :too_many_digits } else { :wrong_kind(:number) } }
-}
-
-pub inline fn follow(document: Document, start: NodeId, route: Route) -> NodeId? {
-  var node = start
-  for symbol in route.steps { node = try document.member(node, symbol) }
-  node
+// Fails if a value can't be added to a sum.
+pub inline fn check_term(document: Document, node: NodeId) fails Finding {
+  if document.value(node).fixed() is not none { return }
+  if document.kind(node) != :number { fail Finding { problem: :wrong_kind(:number) } }
+  if tallying.term_at(document, node) is :unusable { fail Finding { problem: :too_many_digits } }
 }
 
 inline fn at(route: Route, take problem: Problem) -> Finding {
@@ -128,7 +101,7 @@ fn length_of(document: Document, node: NodeId) -> Size? {
 fn gather(document: Document, scope: NodeId, routes: [Route], edit inputs: List<Tree?>) {
   if inputs.size < routes.size { inputs.grow_to(routes.size, none) }
   for at, route in routes {
-    node = follow(document, scope, route) else {
+    node = route.follow(document, scope) else {
       inputs[at] = none
       continue
     }
@@ -176,7 +149,7 @@ inline fn broken_limit(document: Document, scope: NodeId, number: Number, bounds
         return bound.limit.with_bound(threshold.text())
       }
       :field(route) => {
-        threshold = number_at(document, follow(document, scope, route) else continue, route)
+        threshold = number_at(document, route.follow(document, scope) else continue, route)
         if not bound.allows(number.compare(threshold)) {
           return bound.limit.with_bound(threshold.text())
         }

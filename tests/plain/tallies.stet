@@ -4,7 +4,7 @@
 import decimal { Unbounded }
 import ./document { NodeId }
 import ./index { Site }
-import /core/keys { Keys }
+import ./keys { Keys }
 import /core/numbers { Amount }
 import ./total { Total }
 
