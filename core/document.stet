@@ -81,6 +81,8 @@ pub inline fn Document.nth_child(self, node: NodeId, position: Size) -> NodeId {
   @child_at(node, position) else panic("the node has that many children")
 }
 
+pub inline fn Document.prefetch_node(self, node: NodeId) { @memory.bytes.prefetch(offset(node)) }
+
 // Starts to fetch the cells that follow a node's, which usually hold what's inside it.
 pub inline fn Document.prefetch(self, node: NodeId) {
   for line in 0..9 { @memory.bytes.prefetch(offset(node) + 64 * line) }
@@ -123,12 +125,6 @@ pub fn Document.find(self, start: NodeId, steps: [Text]) -> NodeId? {
 pub inline fn Document.parent(self, child: NodeId) -> NodeId {
   holder = nodes.holder(@memory, child)
   if nodes.is_in_rope(@memory, child) { @ropes.owner(holder) } else { holder }
-}
-
-pub fn Document.ancestor(self, node: NodeId, levels: Size) -> NodeId {
-  var ancestor = node
-  for _ in 0..levels { ancestor = @parent(ancestor) }
-  ancestor
 }
 
 pub inline fn Document.position(self, child: NodeId) -> Size {
@@ -185,18 +181,6 @@ pub inline fn Document.write_step(
   } else {
     path.add(pointer.format_path([@names[child]]))
   }
-}
-
-// Returns a key that sorts nodes as they'd be written out.
-pub fn Document.reading_order(self, node: NodeId) -> List<Int> {
-  var positions = List<Int>(), child = node
-  while child != root {
-    positions.push(@position(child))
-    child = @parent(child)
-  }
-
-  positions.reverse()
-  positions
 }
 
 // allow(may-not-terminate): each call goes one level down, and max_nesting limits the levels.

@@ -11,6 +11,7 @@ import ./holders { Holders }
 import ./index { Aspect, BranchId, Index, Input, Role, RuleId, Site }
 import ./keys { Key }
 import ./ledger { Entry, ErrorId, Ledger }
+import ./lineages { Lineages }
 import ./nodes { NodeId }
 import ./rules { Problem }
 import ./stale { Pending, Stale }
@@ -277,7 +278,12 @@ pub fn Tracker.error(self, book: Rulebook, id: ErrorId) -> Error? {
 }
 
 pub fn Tracker.errors(self, book: Rulebook) -> List<Error> {
-  var sites = @ledger.entries.map((site, _) => (@document.reading_order(site.node), site))
-  sites.sort_with((a, b) => (a.0[..], a.1.rule) < (b.0[..], b.1.rule))
-  sites.map(((_, site)) => describe(book, @document.path(site.node), site, @ledger.entries[site]))
+  sites = @ledger.entries.keys()
+  routes = Lineages.of(book, @document, sites)
+  var path = ""
+  routes.sorted_rows().map(row => {
+    path.clear()
+    routes.write_path(edit path, @document, row)
+    describe(book, path, sites[row], @ledger.entries.value_at(row))
+  })
 }
