@@ -58,13 +58,12 @@ pub type Validator { book: Rulebook, states: States, tracker: Tracker }
 // Copies a document in, and validates all of it.
 pub fn Validator.new(declared: [Rule], value: Tree) -> Validator fails BadRule | Refusal {
   book = Rulebook.new(declared.map(rule => plan.compile(rule)))
-  if not is_nested_within(value, max_nesting) { fail Refusal { path: "", reason: :too_deep } }
+  var states = States.new(book.index), tracking = Tracker.new(book)
+  tracking.load(book, edit states, value, max_nesting) catch _ {
+    fail Refusal { path: "", reason: :too_deep }
+  }
 
-  var tracking = Tracker.new(book)
-  tracking.document.overwrite(documents.root, value)
-  tracking.enter(book, documents.root, index.trunk())
-  _ = tracking.settle(book, "")
-  Validator { states: States.new(book.index), book, tracker: tracking }
+  Validator { book, states, tracker: tracking }
 }
 
 // Returns every current error. They're in the order of the values that were checked, and then of

@@ -22,6 +22,8 @@ pub data Check {
   // How many steps lead to its scopes, and to the items that it tallies.
   scope_depth: Size,
   item_depth: Size,
+  // `Index.name_ranks` of the steps to its items.
+  name_ranks: List<Size?>,
   test: Test,
   // Where its tally is in a scope's block, and how large a block that scope might need.
   tally_offset: Size = 0,
@@ -69,6 +71,7 @@ pub fn Rulebook.new(plans: [Plan]) -> Rulebook {
     name: plan.name,
     scope_depth: plan.scope.size,
     item_depth: plan.scope.size + plan.items.size,
+    name_ranks: watching.name_ranks(plan.scope + plan.items),
     test: preparer.test(plan.test),
   })
 

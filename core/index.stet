@@ -69,6 +69,23 @@ pub fn Branch.branch_for(self, symbol: Symbol) -> BranchId? {
   @named.first_where(((name, _)) => name == symbol)?.1
 }
 
+// For each step of a pattern that's in the index, returns a number that sorts it among the names
+// that its branch has, or none if it's a wildcard.
+pub fn Index.name_ranks(self, pattern: [PatternStep]) -> List<Size?> {
+  var id = trunk(), ranks = List<Size?>()
+  for step in pattern {
+    next = match step {
+      :named(name) => @branches[id].branch_for(@symbols.find(name))
+      :wildcard => @branches[id].wildcard
+    }
+
+    id = next else panic("the pattern is in the index")
+    ranks.push(if step == :wildcard { none } else { Int(id) })
+  }
+
+  ranks
+}
+
 fn Index.add_rule(edit self, rule: RuleId, plan: Plan) {
   scope = @grow(trunk(), plan.scope)
   if plan.test is not :unique(_) { @branches[scope].watches.push(:site(rule, :scope)) }

@@ -2,7 +2,7 @@
 // is worked out the first time that it's taken, and after that it's one read of a table.
 
 import hint
-import ./index { BranchId, Index, Input, RuleId }
+import ./index { BranchId, Index, Input, RuleId, Watch }
 import ./symbols { Symbol, unnamed }
 
 pub type StateId = u32
@@ -17,7 +17,8 @@ const unknown: StateId = u32.max_value()
 
 pub type State {
   pub readonly branches: List<BranchId>,
-  // The inputs among the branches' watches.
+  // The branches' watches, apart from inputs.
+  pub readonly duties: List<Watch>,
   pub readonly inputs: List<Input>,
   // Whether a change deep inside the value matters to any of those.
   pub readonly reads_contents: Bool,
@@ -91,10 +92,10 @@ fn States.state_of(edit self, watching: Index, take branches: List<BranchId>) ->
 }
 
 fn State.new(watching: Index, take branches: List<BranchId>) -> State {
-  var inputs = List<Input>(), positions = List<Position>()
+  var duties = List<Watch>(), inputs = List<Input>(), positions = List<Position>()
   for id in branches {
     for watch in watching.branch(id).watches {
-      if watch is :input(input) { inputs.push(input) }
+      if watch is :input(input) { inputs.push(input) } else { duties.push(watch) }
     }
 
     for (symbol, branch) in watching.branch(id).named {
@@ -110,6 +111,7 @@ fn State.new(watching: Index, take branches: List<BranchId>) -> State {
     keys: inputs.filter(input => input.is_whole_key).map(input => input.rule),
     wildcards: branches.filter_map(id => watching.branch(id).wildcard),
     branches,
+    duties,
     inputs,
     positions,
   }

@@ -2,11 +2,11 @@
 // and notes which verdicts that makes stale. When the edit is over, it evaluates each of those
 // once.
 
-part uniqueness
+part loading, uniqueness
 
 import json { Tree }
 import ./checks { Check, Route, Rulebook }
-import ./document { Document, Shift }
+import ./document as documents { Document, Shift, root }
 import ./holders { Holders }
 import ./index { Aspect, BranchId, Index, Input, Role, RuleId, Site }
 import ./keys { Key }
@@ -14,8 +14,9 @@ import ./ledger { Entry, ErrorId, Ledger }
 import ./lineages { Lineages }
 import ./nodes { NodeId }
 import ./rules { Problem }
+import ./shapes
 import ./stale { Pending, Stale }
-import ./states { State }
+import ./states { State, States }
 import ./tallies as tallying { Tallies }
 import ./trail { Place, Trail }
 import ./verdicts { Finding }

@@ -1,0 +1,125 @@
+// Copies a document in and validates it, in one pass. Each value is judged as soon as all that's
+// inside it has arrived, while it's still in the cache, and its tallies are allocated beside it.
+
+part of tracker
+
+pub data TooDeep {}
+
+// Call this on a new Tracker. Lists and objects may be nested `max_nesting` deep.
+pub fn Tracker.load(
+  edit self,
+  book: Rulebook,
+  edit matching: States,
+  value: Tree,
+  max_nesting: Size,
+) fails TooDeep {
+  var loader = Loader { max_nesting }
+  if value is :list(_) | :object(_) {
+    @load_container(
+      book,
+      edit matching,
+      edit loader,
+      Place { node: root, state: states.start },
+      0,
+      value,
+    )
+  } else {
+    @document.put_scalar(root, value)
+    @arrive(book, edit loader, matching.get(states.start), root)
+  }
+
+  for at in order_of_entering(book, @document, loader.sites) {
+    @record(book, "", loader.sites[at], loader.findings[at], none)
+  }
+
+  @changes = Changes {}
+}
+
+// The errors that have been found so far.
+type Loader { max_nesting: Size, sites: List<Site> = [], findings: List<Finding> = [] }
+
+fn Loader.add(edit self, site: Site, take finding: Finding) {
+  @sites.push(site)
+  @findings.push(finding)
+}
+
+// allow(may-not-terminate): each call goes one level down, and max_nesting limits the levels.
+fn Tracker.load_container(
+  edit self,
+  book: Rulebook,
+  edit matching: States,
+  edit loader: Loader,
+  place: Place,
+  depth: Size,
+  value: Tree,
+) fails TooDeep {
+  if depth == loader.max_nesting { fail TooDeep {} }
+
+  @trail.visit(depth, place.node)
+  run = @document.open(place.node, value)
+  shape = @document.value(place.node).shape()
+  for position, child in documents.children_of(value) {
+    node = @document.next_cell(place.node, run, position)
+    state = if shape != shapes.unshaped {
+      matching.step(book.index, place.state, @document.shapes.members_of(shape)[position].symbol)
+    } else if value is :object(fields) {
+      matching.step(book.index, place.state, book.index.symbols.find(fields.names[position]))
+    } else {
+      matching.step_to_item(book.index, place.state, position)
+    }
+
+    if child is :list(_) | :object(_) {
+      @load_container(book, edit matching, edit loader, Place { node, state }, depth + 1, child)
+      continue
+    }
+
+    @document.put_scalar(node, child)
+    if not matching.get(state).duties.is_empty() {
+      @trail.visit(depth + 1, node)
+      @arrive(book, edit loader, matching.get(state), node)
+    }
+  }
+
+  @document.close(place.node, value)
+  @arrive(book, edit loader, matching.get(place.state), place.node)
+}
+
+// Tallies and judges a value that's complete, and is at the end of the trail.
+fn Tracker.arrive(edit self, book: Rulebook, edit loader: Loader, state: State, node: NodeId) {
+  for duty in state.duties {
+    match duty {
+      :site(rule, :key) => @load_key(book, edit loader, Site { rule, role: :key, node })
+      :site(rule, role) => {
+        if role == :term { @change_sum(book, rule, node, 1) }
+        site = Site { rule, role, node }
+        if take @judge(book, site, false) is some(finding) { loader.add(site, finding) }
+      }
+      :counted(rule) => @recount(book, rule, 1)
+      :input(_) => {}
+    }
+  }
+}
+
+inline fn Tracker.load_key(edit self, book: Rulebook, edit loader: Loader, item: Site) {
+  check = book.checks[item.rule]
+  key = @make_key(item, check) else return
+  tally = tallying.find_or_make(edit @document, @trail.node(check.scope_depth), check)
+  addition = @holders.add(edit @document.memory, tally, item.node, key)
+  if addition.is_duplicate { loader.add(item, Finding { problem: :duplicate }) }
+  if addition.twin is some(node) {
+    loader.add(Site { ..item, node }, Finding { problem: :duplicate })
+  }
+}
+
+// The first errors get their ids in the order that `enter` would come to their sites. That takes a
+// branch's wildcard first, child by child, and then each of its names.
+fn order_of_entering(book: Rulebook, document: Document, sites: [Site]) -> List<Size> {
+  var routes = Lineages.of(book, document, sites)
+  for row, site in sites {
+    for level, rank in book.checks[site.rule].name_ranks[..book.depth_of(site)] {
+      if rank is some(named) { routes.put_after_all_positions(row, level, named) }
+    }
+  }
+
+  routes.sorted_rows()
+}
