@@ -57,7 +57,7 @@ fn main() {
   var validator = take loaded
   var editing = 0s, listing = 0s, checksum = Checksum {}, reported = 0
   for done in 0..edits by batch_size {
-    batch = List.filled_by(batch_size, _ => book.next_edit())
+    var batch = List.filled_by(batch_size, _ => book.next_edit())
     start = Clock.monotonic()
     for change in batch {
       changes = apply(edit validator, change)
@@ -68,10 +68,12 @@ fn main() {
     }
 
     edited = Clock.monotonic()
+    batch.clear()  // Freeing the edits isn't the package's work.
     editing += edited - start
     if (done + batch_size) % edits_between_listings == 0 {
+      before = Clock.monotonic()
       checksum.add_errors(validator.errors())
-      listing += Clock.monotonic() - edited
+      listing += Clock.monotonic() - before
     }
   }
 

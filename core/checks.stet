@@ -5,13 +5,13 @@ import decimal { Unbounded }
 import json { Tree }
 import ./arena
 import ./document { Document }
+import ./findings { Relation }
 import ./fixed { Fixed }
 import ./index { Index, Site }
 import ./nodes { Kind, NodeId, Value }
 import ./numbers
 import ./plan { Field, Plan }
 import ./pointer { PatternStep }
-import ./rules { Limit }
 import ./symbols { Symbol, Symbols }
 
 // What stays the same from one edit to the next.
@@ -60,8 +60,7 @@ pub data Choices { small: Set<Value>, long_texts: Set<List<u8>>, canonical: Set<
 
 pub type Number = small(Fixed) | large(Unbounded)
 
-// `allowed` has a bit each for a number that's below, at and above the bound.
-pub data Bound { limit: Limit, allowed: u8, source: BoundSource }
+pub data Bound { relation: Relation, source: BoundSource }
 pub type BoundSource = constant(Number) | field(Route)
 
 pub fn Rulebook.new(plans: [Plan]) -> Rulebook {
@@ -153,25 +152,13 @@ fn Preparer.route(edit self, field: Field) -> Route {
 
 fn Preparer.bounds(edit self, planned: [plan.Bound]) -> List<Bound> {
   planned.map(bound => Bound {
-    limit: bound.limit,
-    allowed: allowed_by(bound.limit),
+    relation: findings.relation_of(bound.limit),
     source: match bound.source {
       :constant(number) => :constant(Number.of(number))
       :field(field) => :field(@route(field))
     },
   })
 }
-
-table allowed_by(limit: Limit) -> u8 {
-  :less_than(_) => 0b001
-  :at_most(_)   => 0b011
-  :exactly(_)   => 0b010
-  :at_least(_)  => 0b110
-  :more_than(_) => 0b100
-}
-
-// `comparison` is -1, 0 or 1, as the number is below, at or above the bound.
-pub inline fn Bound.allows(self, comparison: Int) -> Bool { @allowed >> (comparison + 1) & 1 != 0 }
 
 fn choices(canonical: Set<Text>) -> Choices {
   var small = Set<Value>(), long_texts = Set<List<u8>>()
@@ -205,17 +192,7 @@ pub fn Number.of(exact: Unbounded) -> Number {
   if fixed.read("{exact}") is some(small) { :small(small) } else { :large(exact) }
 }
 
-pub inline fn Number.compare(self, other: Number) -> Int {
-  if self is :small(left) and other is :small(right) {
-    left.compare(right)
-  } else {
-    @compare_exactly(other)
-  }
-}
-
-fn Number.compare_exactly(self, other: Number) -> Int { @exact().compare(other.exact()).sign() }
-
-fn Number.exact(self) -> Unbounded {
+pub fn Number.exact(self) -> Unbounded {
   match self {
     :small(small) => Unbounded.read(small.text()) else panic("that's how a number is written")
     :large(large) => large

@@ -29,10 +29,8 @@ pub fn Tracker.load(
   }
 
   for at in order_of_entering(book, @document, loader.sites) {
-    @record(book, "", loader.sites[at], loader.findings[at], none)
+    _ = @add_error(loader.sites[at], loader.findings[at])
   }
-
-  @changes = Changes {}
 }
 
 // The errors that have been found so far.
@@ -105,10 +103,8 @@ inline fn Tracker.load_key(edit self, book: Rulebook, edit loader: Loader, item:
   key = @make_key(item, check) else return
   tally = tallying.find_or_make(edit @document, @trail.node(check.scope_depth), check)
   addition = @holders.add(edit @document.memory, tally, item.node, key)
-  if addition.is_duplicate { loader.add(item, Finding { problem: :duplicate }) }
-  if addition.twin is some(node) {
-    loader.add(Site { ..item, node }, Finding { problem: :duplicate })
-  }
+  if addition.is_duplicate { loader.add(item, Finding.of(:duplicate)) }
+  if addition.twin is some(node) { loader.add(Site { ..item, node }, Finding.of(:duplicate)) }
 }
 
 // The first errors get their ids in the order that `enter` would come to their sites. That takes a

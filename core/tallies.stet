@@ -61,8 +61,18 @@ pub fn term_at(document: Document, node: NodeId) -> Term {
   :large(Amount.of(number) else return :unusable)
 }
 
+// Returns a sum at once, if it's all in its tally.
+pub inline fn small_sum(document: Document, scope: NodeId, check: Check) -> Fixed? {
+  at = try find(document, scope, check)
+  if check.item_depth == check.scope_depth or has_rest(document, at) {
+    none
+  } else {
+    small_part(document, at)
+  }
+}
+
 // Returns none while there's a term that can't be added.
-pub inline fn Tallies.sum(self, document: Document, scope: NodeId, check: Check) -> Number? {
+pub fn Tallies.sum(self, document: Document, scope: NodeId, check: Check) -> Number? {
   if check.item_depth == check.scope_depth { return sum_of_one(document, scope) }
 
   at = find(document, scope, check) else return :small(Fixed { units: 0 })

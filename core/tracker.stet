@@ -4,13 +4,15 @@
 
 part loading, uniqueness
 
+import hint
 import json { Tree }
 import ./checks { Check, Route, Rulebook }
 import ./document as documents { Document, Shift, root }
+import ./findings { Finding }
 import ./holders { Holders }
 import ./index { Aspect, BranchId, Index, Input, Role, RuleId, Site }
 import ./keys { Key }
-import ./ledger { Entry, ErrorId, Ledger }
+import ./ledger { Entry, ErrorId, Ledger, Slot }
 import ./lineages { Lineages }
 import ./nodes { NodeId }
 import ./rules { Problem }
@@ -19,7 +21,7 @@ import ./stale { Pending, Stale }
 import ./states { State, States }
 import ./tallies as tallying { Tallies }
 import ./trail { Place, Trail }
-import ./verdicts { Finding }
+import ./verdicts
 
 // An error keeps its id until it clears, wherever it moves. No id is used twice.
 pub data Error { id: ErrorId, rule: Text, path: Text, problem: Problem }
@@ -43,7 +45,7 @@ pub data Changes {
 pub type Tracker {
   pub document: Document,
   pub trail: Trail = Trail.new(),
-  ledger: Ledger<Site, Finding> = Ledger.new(),
+  ledger: Ledger = Ledger.new(),
   tallies: Tallies = Tallies.new(),
   holders: Holders = Holders.new(),
   // The key of each item whose key isn't one scalar.
@@ -190,8 +192,9 @@ fn Tracker.forget(edit self, book: Rulebook, site: Site) {
     :key => @forget_key(book, site, entry?.old_key)
   }
 
-  if @ledger.record(site, none).cleared is some(cleared) {
-    @changes.cleared.push(describe(book, @document.path(site.node), site, cleared))
+  if @error_at(site) is some(slot) {
+    @changes.cleared.push(describe(book, @document.path(site.node), @ledger.entry(slot)))
+    @remove_error(slot)
   }
 }
 
@@ -211,12 +214,16 @@ pub fn Tracker.settle(edit self, book: Rulebook, path: Str, shift: Shift? = none
 
   for at in 0..@stale.pending.size {
     Pending { site, is_duplicate, .. } = @stale.pending[at]
-    @record(book, path, site, @judge(book, site, is_duplicate), shift)
+    if take @judge(book, site, is_duplicate) is some(finding) {
+      @record_finding(book, path, site, finding, shift)
+    } else if @error_at(site) is some(slot) {
+      @record_mending(book, path, slot, shift)
+    }
   }
 
   @changes.evaluations = @stale.pending.size
   @stale.clear()
-  @changes.cleared.sort_by(error => error.id)
+  if @changes.cleared.size > 1 { @changes.cleared.sort_by(error => error.id) }
   replace(edit @changes, Changes {})
 }
 
@@ -232,59 +239,86 @@ inline fn Tracker.judge(edit self, book: Rulebook, site: Site, is_duplicate: Boo
       return finding
     }
     :term => verdicts.check_term(@document, site.node) catch finding { return finding }
-    :key => if is_duplicate { return Finding { problem: :duplicate } }
+    :key => if is_duplicate { return Finding.of(:duplicate) }
   }
 
   none
 }
 
-fn Tracker.record(
+inline fn Tracker.error_at(self, site: Site) -> Slot? {
+  if nodes.may_have_errors(@document.memory, site.node) { @ledger.find(site) } else { none }
+}
+
+// An error that stays keeps its id, and isn't reported.
+fn Tracker.record_finding(
   edit self,
   book: Rulebook,
   edited: Str,
   site: Site,
-  verdict: Finding?,
+  take finding: Finding,
   shift: Shift?,
 ) {
-  outcome = @ledger.record(site, verdict)
-  depth = book.depth_of(site)
-  if outcome.cleared is some(entry) {
-    var path = ""
-    @trail.write_path(edit path, @document, edited, site.node, depth, shift)
-    @changes.cleared.push(describe(book, path, site, entry))
+  hint.no_inline()
+  if @error_at(site) is some(slot) {
+    if @ledger.entry(slot).finding.is_same(finding) { return }
+    @record_mending(book, edited, slot, shift)
   }
 
-  if outcome.appeared is some(entry) {
-    var path = ""
-    @trail.write_path(edit path, @document, edited, site.node, depth, none)
-    @changes.appeared.push(describe(book, path, site, entry))
-  }
+  slot = @add_error(site, finding)
+  @changes.appeared.push(@report(book, edited, @ledger.entry(slot), none))
 }
 
-fn describe(book: Rulebook, site_path: Str, site: Site, entry: Entry<Finding>) -> Error {
-  Finding { suffix, problem } = entry.finding
+fn Tracker.record_mending(edit self, book: Rulebook, edited: Str, slot: Slot, shift: Shift?) {
+  hint.no_inline()
+  @changes.cleared.push(@report(book, edited, @ledger.entry(slot), shift))
+  @remove_error(slot)
+}
+
+inline fn Tracker.add_error(edit self, site: Site, take finding: Finding) -> Slot {
+  nodes.count_error_in(edit @document.memory, site.node)
+  @ledger.add(site, finding)
+}
+
+inline fn Tracker.remove_error(edit self, slot: Slot) {
+  nodes.count_error_out(edit @document.memory, @ledger.entry(slot).site.node)
+  @ledger.remove(slot)
+}
+
+inline fn Tracker.report(self, book: Rulebook, edited: Str, entry: Entry, before: Shift?) -> Error {
+  suffix = book.suffixes[entry.finding.suffix]
+  path = @trail.path(@document, edited, entry.site.node, book.depth_of(entry.site), before, suffix)
   Error {
     id: entry.id,
-    rule: book.checks[site.rule].name,
-    path: site_path + book.suffixes[suffix],
-    problem,
+    rule: book.checks[entry.site.rule].name,
+    path,
+    problem: entry.finding.problem(),
   }
 }
 
-pub fn Tracker.error_count(self) -> Size { @ledger.entries.size }
+inline fn describe(book: Rulebook, site_path: Str, entry: Entry) -> Error {
+  path = trail.joined(site_path, book.suffixes[entry.finding.suffix])
+  Error {
+    id: entry.id,
+    rule: book.checks[entry.site.rule].name,
+    path,
+    problem: entry.finding.problem(),
+  }
+}
+
+pub fn Tracker.error_count(self) -> Size { @ledger.size }
 
 pub fn Tracker.error(self, book: Rulebook, id: ErrorId) -> Error? {
-  site = try @ledger.site_of(id)
-  describe(book, @document.path(site.node), site, @ledger.entries[site])
+  entry = @ledger.entry(try @ledger.find_id(id))
+  describe(book, @document.path(entry.site.node), entry)
 }
 
 pub fn Tracker.errors(self, book: Rulebook) -> List<Error> {
-  sites = @ledger.entries.keys()
-  routes = Lineages.of(book, @document, sites)
+  slots = @ledger.slots()
+  routes = Lineages.of(book, @document, slots.map(slot => @ledger.entry(slot).site))
   var path = ""
   routes.sorted_rows().map(row => {
     path.clear()
     routes.write_path(edit path, @document, row)
-    describe(book, path, sites[row], @ledger.entries.value_at(row))
+    describe(book, path, @ledger.entry(slots[row]))
   })
 }

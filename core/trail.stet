@@ -30,23 +30,36 @@ pub inline fn Trail.visit(edit self, depth: Size, node: NodeId) {
   }
 }
 
-// Adds the path of a node at this depth, or the path that it had before a shift. As much of it as
-// possible is copied from the edit's.
-pub fn Trail.write_path(
+// Returns the path of a node at this depth, or the path that it had before a shift, and then
+// `suffix`. As much of it as possible is copied from the edit's.
+pub inline fn Trail.path(
   self,
-  edit out: Text,
   document: Document,
   edited: Str,
   node: NodeId,
   depth: Size,
   before: Shift?,
-) {
+  suffix: Str,
+) -> Text {
   var shared = node, level = depth
   while level > @end or @node(level) != shared {
     shared = document.parent(shared)
     level -= 1
   }
 
-  out.add(edited[..@places[level].path_size])
-  if shared != node { document.write_path(edit out, shared, node, before) }
+  start_of_path = edited[..@places[level].path_size]
+  if shared == node { return joined(start_of_path, suffix) }
+
+  var path = ""
+  path.reserve(start_of_path.size + usual_step_size * (depth - level) + suffix.size)
+  path.add(start_of_path)
+  document.write_path(edit path, shared, node, before)
+  path.add(suffix)
+  path
+}
+
+const usual_step_size = 8
+
+pub inline fn joined(path: Str, suffix: Str) -> Text {
+  if suffix.is_empty() { copy path } else { path + suffix }
 }

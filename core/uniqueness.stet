@@ -85,7 +85,7 @@ fn Tracker.apply_flips(edit self) {
 
   for site, is_stale in @flipped {
     if not is_stale {
-      @stale.add(Pending { site, is_duplicate: not @ledger.entries.has(site) })
+      @stale.add(Pending { site, is_duplicate: @error_at(site) is none })
     }
   }
 

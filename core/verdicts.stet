@@ -1,20 +1,19 @@
 // Evaluates one rule at one place. Whatever is read here has to be watched in index.stet, or an
 // edit to it would leave a stale verdict.
 
+import decimal { Unbounded }
 import hint
 import json { Tree }
 import ./checks { Bound, Check, Choices, Number, Route, Suffix, at_the_site }
 import ./document { Document }
+import ./findings { Finding, Measure }
 import ./fixed { Fixed }
 import ./index { Site }
 import ./nodes { NodeId, Value }
 import ./numbers
 import ./plan { canonical }
-import ./rules { Limit, Problem }
+import ./rules { Problem }
 import ./tallies as tallying { Tallies }
-
-// The suffix starts at the node where the rule was evaluated, since a missing value has no node.
-pub data Finding { suffix: Suffix = at_the_site, problem: Problem }
 
 // Fails with the first thing that's wrong. `inputs` is room for a custom check's.
 pub inline fn check_scope(
@@ -37,31 +36,40 @@ pub inline fn check_scope(
     }
     :number(route, bounds) => {
       node = route.follow(document, scope) else return
-      limit = broken_limit(document, scope, number_at(document, node, route), bounds) else return
-      fail at(route, :wrong_number(limit))
+      if document.value(node).fixed() is some(number) {
+        check_limits(document, scope, :number, number, bounds, route.suffix)
+      } else {
+        check_exactly(
+          document,
+          scope,
+          :number,
+          exact_at(document, node, route),
+          bounds,
+          route.suffix,
+        )
+      }
     }
     :length(route, bounds) => {
       node = route.follow(document, scope) else return
       length = length_of(document, node) else fail at(route, :has_no_length)
-      limit = broken_limit(document, scope, :small(Fixed { units: length }), bounds) else return
-      fail at(route, :wrong_length(limit))
+      check_limits(document, scope, :length, Fixed { units: length }, bounds, route.suffix)
     }
     :custom(routes, judge) => {
       gather(document, scope, routes, edit inputs)
       message = judge(inputs[..routes.size])
       drop_large(edit inputs[..routes.size])
-      if take message is some(text) { fail Finding { problem: :custom(text) } }
+      if take message is some(text) { fail Finding.of(:custom(text)) }
     }
     :sum(bounds) => {
-      // If a term can't be added, it has an error of its own.
-      sum = tallies.sum(document, scope, check) else return
-      limit = broken_limit(document, scope, sum, bounds) else return
-      fail Finding { problem: :wrong_sum(sum.text(), limit) }
+      if tallying.small_sum(document, scope, check) is some(sum) {
+        check_limits(document, scope, :sum, sum, bounds, at_the_site)
+      } else {
+        check_other_sum(document, tallies, scope, check, bounds)
+      }
     }
     :count(bounds) => {
-      count = tallying.count(document, scope, check)
-      limit = broken_limit(document, scope, :small(Fixed { units: count }), bounds) else return
-      fail Finding { problem: :wrong_count(count, limit) }
+      count = Fixed { units: tallying.count(document, scope, check) }
+      check_limits(document, scope, :count, count, bounds, at_the_site)
     }
     :unique(_) => panic("a uniqueness rule is evaluated at its items")
   }
@@ -70,13 +78,11 @@ pub inline fn check_scope(
 // Fails if a value can't be added to a sum.
 pub inline fn check_term(document: Document, node: NodeId) fails Finding {
   if document.value(node).fixed() is not none { return }
-  if document.kind(node) != :number { fail Finding { problem: :wrong_kind(:number) } }
-  if tallying.term_at(document, node) is :unusable { fail Finding { problem: :too_many_digits } }
+  if document.kind(node) != :number { fail Finding.of(:wrong_kind(:number)) }
+  if tallying.term_at(document, node) is :unusable { fail Finding.of(:too_many_digits) }
 }
 
-inline fn at(route: Route, take problem: Problem) -> Finding {
-  Finding { suffix: route.suffix, problem }
-}
+inline fn at(route: Route, take problem: Problem) -> Finding { Finding.of(problem, route.suffix) }
 
 fn is_among(document: Document, node: NodeId, choices: Choices) -> Bool {
   value = document.value(node)
@@ -124,38 +130,90 @@ inline fn drop_large(edit inputs: [Tree?]) {
   }
 }
 
-inline fn number_at(document: Document, node: NodeId, route: Route) -> Number fails Finding {
-  if document.value(node).fixed() is some(small) {
-    :small(small)
-  } else {
-    large_number_at(document, node, route)
+fn check_other_sum(
+  document: Document,
+  tallies: Tallies,
+  scope: NodeId,
+  check: Check,
+  bounds: [Bound],
+) fails Finding {
+  hint.no_inline()
+
+  // If a term can't be added, it has an error of its own.
+  match tallies.sum(document, scope, check) else return {
+    :small(sum) => check_limits(document, scope, :sum, sum, bounds, at_the_site)
+    :large(sum) => check_exactly(document, scope, :sum, sum, bounds, at_the_site)
   }
 }
 
-fn large_number_at(document: Document, node: NodeId, route: Route) -> Number fails Finding {
-  hint.no_inline()
-  if document.kind(node) != :number { fail at(route, :wrong_kind(:number)) }
-  :large(
-    numbers.read(nodes.spelled_text(document.memory, node)) else fail at(route, :too_many_digits)
-  )
-}
-
-// Returns the first limit that a number breaks. One whose bound is missing doesn't apply.
-inline fn broken_limit(document: Document, scope: NodeId, number: Number, bounds: [Bound]) -> Limit?
-    fails Finding {
+// Fails with the first limit that a number breaks. One whose bound is missing doesn't apply.
+inline fn check_limits(
+  document: Document,
+  scope: NodeId,
+  measure: Measure,
+  amount: Fixed,
+  bounds: [Bound],
+  suffix: Suffix,
+) fails Finding {
   for bound in bounds {
-    match bound.source {
-      :constant(threshold) => if not bound.allows(number.compare(threshold)) {
-        return bound.limit.with_bound(threshold.text())
-      }
-      :field(route) => {
-        threshold = number_at(document, route.follow(document, scope) else continue, route)
-        if not bound.allows(number.compare(threshold)) {
-          return bound.limit.with_bound(threshold.text())
-        }
-      }
+    small = match bound.source {
+      :constant(:small(constant)) => some(constant)
+      :constant(:large(_)) => none
+      :field(route) => document.value(route.follow(document, scope) else continue).fixed()
+    }
+
+    threshold =
+      small else return check_small_exactly(document, scope, measure, amount, bounds, suffix)
+    if not bound.relation.allows(amount.compare(threshold)) {
+      fail Finding.of_breach(measure, amount, bound.relation, threshold, suffix)
     }
   }
+}
 
-  none
+fn check_small_exactly(
+  document: Document,
+  scope: NodeId,
+  measure: Measure,
+  amount: Fixed,
+  bounds: [Bound],
+  suffix: Suffix,
+) fails Finding {
+  hint.no_inline()
+  check_exactly(document, scope, measure, Number.small(amount).exact(), bounds, suffix)
+}
+
+// Does the same as `check_limits`, for numbers of any size.
+fn check_exactly(
+  document: Document,
+  scope: NodeId,
+  measure: Measure,
+  amount: Unbounded,
+  bounds: [Bound],
+  suffix: Suffix,
+) fails Finding {
+  hint.no_inline()
+  for bound in bounds {
+    threshold = match bound.source {
+      :constant(constant) => constant.exact()
+      :field(route) => exact_at(document, route.follow(document, scope) else continue, route)
+    }
+
+    if bound.relation.allows(amount.compare(threshold).sign()) { continue }
+    limit = bound.relation.limit("{threshold}")
+    problem: Problem = match measure {
+      :number => :wrong_number(limit)
+      :length => :wrong_length(limit)
+      :sum => :wrong_sum("{amount}", limit)
+      :count => :wrong_count(amount.int() else panic("a count is whole"), limit)
+    }
+
+    fail Finding.of(problem, suffix)
+  }
+}
+
+fn exact_at(document: Document, node: NodeId, route: Route) -> Unbounded fails Finding {
+  hint.no_inline()
+  if document.value(node).fixed() is some(small) { return Number.small(small).exact() }
+  if document.kind(node) != :number { fail at(route, :wrong_kind(:number)) }
+  numbers.read(nodes.spelled_text(document.memory, node)) else fail at(route, :too_many_digits)
 }

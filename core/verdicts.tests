@@ -1,7 +1,7 @@
 import ./checks { Rulebook }
 import ./document as documents
 import ./plan { compile }
-import ./rules { Rule }
+import ./rules { Limit, Rule }
 
 fn verdict(check: rules.Check, text: Str) -> Text {
   book = Rulebook.new([compile(Rule { name: "rule", check })])
@@ -9,7 +9,7 @@ fn verdict(check: rules.Check, text: Str) -> Text {
   document.overwrite(documents.root, Tree.read_json(text) else panic("a test's JSON is valid"))
   site = Site { rule: 0, role: :scope, node: documents.root }
   check_scope(document, Tallies.new(), site, book.checks[0], edit inputs) catch finding {
-    return "{book.suffixes[finding.suffix]} {finding.problem}"
+    return "{book.suffixes[finding.suffix]} {finding.problem()}"
   }
 
   "ok"

@@ -5,7 +5,7 @@
 import revalidate { Changes, Error }
 import ./document { Document, NodeId, Shift }
 import ./index { Aspect, BranchId, Index, Input, RuleId, Site }
-import /core/ledger { Entry, ErrorId, Ledger }
+import ./ledger { Entry, ErrorId, Ledger }
 import /core/plan { Plan }
 import ./tallies { Tallies }
 import ./verdicts { Finding }

@@ -1,0 +1,92 @@
+// What a rule found at a site. The usual kinds are kept as numbers, and only written out for a
+// report.
+
+import ./checks { Suffix, at_the_site }
+import ./fixed { Fixed }
+import ./rules { Limit, Problem }
+
+pub table Relation | allowed: u8 {
+  // There's a bit each for a number that's below, at and above the bound.
+  less_than        | 0b001
+  at_most          | 0b011
+  exactly          | 0b010
+  at_least         | 0b110
+  more_than        | 0b100
+}
+
+pub table relation_of(limit: Limit) -> Relation {
+  :less_than(_) => :less_than
+  :at_most(_)   => :at_most
+  :exactly(_)   => :exactly
+  :at_least(_)  => :at_least
+  :more_than(_) => :more_than
+}
+
+// `comparison` is -1, 0 or 1, as the number is below, at or above the bound.
+pub inline fn Relation.allows(self, comparison: Int) -> Bool {
+  @allowed >> (comparison + 1) & 1 != 0
+}
+
+pub fn Relation.limit(self, take bound: Text) -> Limit {
+  match self {
+    :less_than => :less_than(bound)
+    :at_most => :at_most(bound)
+    :exactly => :exactly(bound)
+    :at_least => :at_least(bound)
+    :more_than => :more_than(bound)
+  }
+}
+
+// What a limit was on.
+pub type Measure = number | length | sum | count
+
+// Both numbers are reduced. `amount` is 0 unless the problem says what it is.
+data Breach { measure: Measure, relation: Relation, amount: Fixed, bound: Fixed }
+
+type Fault = breach(Breach) | other(Problem)
+
+// The suffix starts at the node where the rule was evaluated, since a missing value has no node.
+pub type Finding { pub readonly suffix: Suffix, fault: Fault }
+
+pub inline fn Finding.of(take problem: Problem, suffix: Suffix = at_the_site) -> Finding {
+  Finding { suffix, fault: :other(problem) }
+}
+
+pub fn Finding.of_breach(
+  measure: Measure,
+  amount: Fixed,
+  relation: Relation,
+  bound: Fixed,
+  suffix: Suffix,
+) -> Finding {
+  shown = if measure is :sum | :count { amount.reduced() } else { Fixed { units: 0 } }
+  Finding {
+    suffix,
+    fault: :breach(Breach { measure, relation, amount: shown, bound: bound.reduced() }),
+  }
+}
+
+pub inline fn Finding.problem(self) -> Problem {
+  match @fault {
+    :other(problem) => problem
+    :breach(breach) => {
+      limit = breach.relation.limit(breach.bound.text())
+      match breach.measure {
+        :number => :wrong_number(limit)
+        :length => :wrong_length(limit)
+        :sum => :wrong_sum(breach.amount.text(), limit)
+        :count => :wrong_count(breach.amount.units, limit)
+      }
+    }
+  }
+}
+
+// The same problem can be kept either way, as when a bound goes from 100 to 1e2.
+pub fn Finding.is_same(self, other: Finding) -> Bool {
+  if @suffix != other.suffix { return false }
+  match (@fault, other.fault) {
+    (:breach(a), :breach(b)) => a == b
+    (:other(a), :other(b)) => a == b
+    else => @problem() == other.problem()
+  }
+}
