@@ -12,6 +12,7 @@ import ./nodes { Kind, NodeId, Value }
 import ./numbers
 import ./plan { Field, Plan }
 import ./pointer { PatternStep }
+import ./shortcuts { Shortcut }
 import ./symbols { Symbol, Symbols }
 
 // What stays the same from one edit to the next.
@@ -25,6 +26,7 @@ pub data Check {
   // `Index.name_ranks` of the steps to its items.
   name_ranks: List<Size?>,
   test: Test,
+  shortcut: Shortcut = :unavailable,
   // Where its tally is in a scope's block, and how large a block that scope might need.
   tally_offset: Size = 0,
   tally_cells: Size = 0,
@@ -74,6 +76,7 @@ pub fn Rulebook.new(plans: [Plan]) -> Rulebook {
     test: preparer.test(plan.test),
   })
 
+  for edit check in checks { check.shortcut = shortcuts.shortcut_for(check.test) }
   place_tallies(plans, edit checks)
   Rulebook { checks, suffixes: preparer.suffixes.keys(), index: watching }
 }

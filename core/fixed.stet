@@ -1,7 +1,7 @@
 // Decimal numbers that fit in a machine word, as nearly all do. They're as exact as those in
 // numbers.stet, which takes over for the rest.
 
-const max_digits = 18
+pub const max_digits = 18
 
 pub type Places = Int where 0 <= it < max_digits
 
@@ -76,6 +76,8 @@ pub fn Fixed.reduced(self) -> Fixed {
 
 // Returns -1, 0 or 1, as this number is below, at or above the other.
 pub inline fn Fixed.compare(self, other: Fixed) -> Int {
+  if @places == other.places { return Int(@units > other.units) - Int(@units < other.units) }
+
   left = i128(@units) * i128(powers_of_ten[other.places])
   right = i128(other.units) * i128(powers_of_ten[@places])
   Int(left > right) - Int(left < right)

@@ -49,6 +49,9 @@ pub type Branch {
   pub readonly watches: List<Watch> = [],
   pub readonly named: List<(Symbol, BranchId)> = [],
   pub readonly wildcard: BranchId? = none,
+  // A value that's entered as part of one at a smaller depth than this needn't be visited, since
+  // only the sites that are entered with it read it.
+  pub readonly needed_from: u32 = 0,
 }
 
 pub type Index { branches: List<Branch>, pub readonly symbols: Symbols }
@@ -60,6 +63,10 @@ pub inline fn Input.is_affected_by(self, change: Aspect) -> Bool { Int(change) <
 pub fn Index.new(plans: [Plan]) -> Index {
   var index = Index { branches: [Branch {}], symbols: Symbols.new() }
   for rule, plan in plans { index.add_rule(u32(rule), plan) }
+  for id in reverse 0..index.branches.size {
+    index.branches[id].needed_from = index.find_needed_from(BranchId(id))
+  }
+
   index
 }
 
@@ -84,6 +91,23 @@ pub fn Index.name_ranks(self, pattern: [PatternStep]) -> List<Size?> {
   }
 
   ranks
+}
+
+// A branch's own branches come after it, and have been done already.
+fn Index.find_needed_from(self, id: BranchId) -> u32 {
+  branch = @branches[id]
+  var depth = if branch.wildcard is some(next) {
+    @branches[next].needed_from
+  } else {
+    u32.max_value()
+  }
+
+  for (_, next) in branch.named { depth = min(depth, @branches[next].needed_from) }
+  for watch in branch.watches {
+    depth = min(depth, if watch is :input(input) { input.depth + 1 } else { 0 })
+  }
+
+  depth
 }
 
 fn Index.add_rule(edit self, rule: RuleId, plan: Plan) {

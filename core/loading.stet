@@ -90,7 +90,9 @@ fn Tracker.arrive(edit self, book: Rulebook, edit loader: Loader, state: State, 
       :site(rule, role) => {
         if role == :term { @change_sum(book, rule, node, 1) }
         site = Site { rule, role, node }
-        if take @judge(book, site, false) is some(finding) { loader.add(site, finding) }
+        if not @surely_passes(book, site) and take @judge(book, site) is some(finding) {
+          loader.add(site, finding)
+        }
       }
       :counted(rule) => @recount(book, rule, 1)
       :input(_) => {}

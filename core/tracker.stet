@@ -10,13 +10,14 @@ import ./checks { Check, Route, Rulebook }
 import ./document as documents { Document, Shift, root }
 import ./findings { Finding }
 import ./holders { Holders }
-import ./index { Aspect, BranchId, Index, Input, Role, RuleId, Site }
+import ./index { Aspect, Branch, BranchId, Index, Input, Role, RuleId, Site }
 import ./keys { Key }
 import ./ledger { Entry, ErrorId, Ledger, Slot }
 import ./lineages { Lineages }
 import ./nodes { NodeId }
 import ./rules { Problem }
 import ./shapes
+import ./shortcuts
 import ./stale { Pending, Stale }
 import ./states { State, States }
 import ./tallies as tallying { Tallies }
@@ -72,47 +73,68 @@ pub fn Tracker.new(book: Rulebook) -> Tracker {
 
 // Call this once a value and all that's inside it have come to match a branch. The trail has to
 // lead to its parent.
-pub fn Tracker.enter(edit self, book: Rulebook, node: NodeId, id: BranchId) {
+pub inline fn Tracker.enter(edit self, book: Rulebook, node: NodeId, id: BranchId) {
+  @enter_within(book, node, id, book.index.branch(id).depth)
+}
+
+// `top` is the depth of the value that's being entered as a whole. The sites from there down are
+// all new, so one that's plainly right has nothing to report, and needn't wait for the edit to end.
+// allow(may-not-terminate): each call takes one more step of a pattern.
+fn Tracker.enter_within(edit self, book: Rulebook, node: NodeId, id: BranchId, top: u32) {
   branch = book.index.branch(id)
   @trail.visit(branch.depth, node)
   for watch in branch.watches {
     match watch {
       :site(rule, role) => {
+        site = Site { rule, role, node }
         if role == :term { @change_sum(book, rule, node, 1) }
-        @mark(book, Site { rule, role, node })
+
+        // A tally isn't ready until its items have been entered.
+        is_ready = role == :term or book.checks[rule].tally_cells == 0
+        if is_ready and @surely_passes(book, site) {
+          @changes.evaluations += 1
+        } else {
+          @mark(book, site)
+        }
       }
       :counted(rule) => @recount(book, rule, 1)
-      :input(input) => @mark(book, @reader(input))
+      :input(input) => if input.depth < top { @mark(book, @reader(input)) }
     }
   }
 
-  @enter_children(book, node, id)
+  @enter_children(book, node, branch, top)
 }
 
-// allow(may-not-terminate): each call takes one more step of a pattern.
-pub fn Tracker.enter_children(edit self, book: Rulebook, node: NodeId, id: BranchId) {
-  if not @document.value(node).is_container() { return }
-
-  branch = book.index.branch(id)
-  if branch.wildcard is some(next) {
+inline fn Tracker.enter_children(
+  edit self,
+  book: Rulebook,
+  node: NodeId,
+  branch: Branch,
+  top: u32,
+) {
+  if branch.wildcard is some(next) and book.index.branch(next).needed_from <= top {
     for position in 0..@document.size(node) {
-      @enter(book, @document.nth_child(node, position), next)
+      @enter_within(book, @document.nth_child(node, position), next, top)
     }
   }
 
   for (symbol, next) in branch.named {
-    if @document.member(node, symbol) is some(child) { @enter(book, child, next) }
+    if book.index.branch(next).needed_from <= top
+        and @document.member(node, symbol) is some(child) {
+      @enter_within(book, child, next, top)
+    }
   }
 }
 
 // Call this before a value stops matching a branch, while it still has its path.
+// allow(may-not-terminate): each call takes one more step of a pattern.
 pub fn Tracker.leave(edit self, book: Rulebook, node: NodeId, id: BranchId) {
   branch = book.index.branch(id)
   @trail.visit(branch.depth, node)
 
   // This goes in the opposite order to `enter`, so that a site is forgotten only after its inputs
   // have made it stale for the last time.
-  @leave_children(book, node, id)
+  @leave_children(book, node, branch)
 
   for watch in reverse branch.watches {
     match watch {
@@ -126,11 +148,7 @@ pub fn Tracker.leave(edit self, book: Rulebook, node: NodeId, id: BranchId) {
   }
 }
 
-// allow(may-not-terminate): each call takes one more step of a pattern.
-pub fn Tracker.leave_children(edit self, book: Rulebook, node: NodeId, id: BranchId) {
-  if not @document.value(node).is_container() { return }
-
-  branch = book.index.branch(id)
+inline fn Tracker.leave_children(edit self, book: Rulebook, node: NodeId, branch: Branch) {
   if branch.wildcard is some(next) {
     for position in 0..@document.size(node) {
       @leave(book, @document.nth_child(node, position), next)
@@ -145,7 +163,7 @@ pub fn Tracker.leave_children(edit self, book: Rulebook, node: NodeId, id: Branc
 // Gives a node on the trail a value that has nothing in common with its old one.
 pub fn Tracker.overwrite(edit self, book: Rulebook, state: State, node: NodeId, value: Tree) {
   if @document.value(node).is_container() {
-    for branch in state.branches { @leave_children(book, node, branch) }
+    for id in state.branches { @leave_children(book, node, book.index.branch(id)) }
   }
 
   for rule in state.keys { @withdraw_key(rule, node) }
@@ -154,7 +172,10 @@ pub fn Tracker.overwrite(edit self, book: Rulebook, state: State, node: NodeId, 
   for rule in state.sums { @change_sum(book, rule, node, 1) }
 
   if value is :list(_) | :object(_) {
-    for branch in state.branches { @enter_children(book, node, branch) }
+    for id in state.branches {
+      branch = book.index.branch(id)
+      @enter_children(book, node, branch, branch.depth + 1)
+    }
   }
 }
 
@@ -184,7 +205,7 @@ inline fn Tracker.mark(edit self, book: Rulebook, site: Site) {
 }
 
 // Nothing may refer to the site afterward, since its node's id will be used again.
-fn Tracker.forget(edit self, book: Rulebook, site: Site) {
+inline fn Tracker.forget(edit self, book: Rulebook, site: Site) {
   entry = @stale.remove(site)
   match site.role {
     :scope => {}
@@ -192,10 +213,14 @@ fn Tracker.forget(edit self, book: Rulebook, site: Site) {
     :key => @forget_key(book, site, entry?.old_key)
   }
 
-  if @error_at(site) is some(slot) {
-    @changes.cleared.push(describe(book, @document.path(site.node), @ledger.entry(slot)))
-    @remove_error(slot)
-  }
+  if @error_at(site) is some(slot) { @record_leaving(book, slot) }
+}
+
+fn Tracker.record_leaving(edit self, book: Rulebook, slot: Slot) {
+  hint.no_inline()
+  entry = @ledger.entry(slot)
+  @changes.cleared.push(describe(book, @document.path(entry.site.node), entry))
+  @remove_error(slot)
 }
 
 // Returns the site on the trail that reads a value.
@@ -214,32 +239,43 @@ pub fn Tracker.settle(edit self, book: Rulebook, path: Str, shift: Shift? = none
 
   for at in 0..@stale.pending.size {
     Pending { site, is_duplicate, .. } = @stale.pending[at]
-    if take @judge(book, site, is_duplicate) is some(finding) {
+    if site.role == :key {
+      if is_duplicate {
+        @record_finding(book, path, site, Finding.of(:duplicate), shift)
+        continue
+      }
+    } else if not @surely_passes(book, site) and take @judge(book, site) is some(finding) {
       @record_finding(book, path, site, finding, shift)
-    } else if @error_at(site) is some(slot) {
-      @record_mending(book, path, slot, shift)
+      continue
     }
+
+    if @error_at(site) is some(slot) { @record_mending(book, path, slot, shift) }
   }
 
-  @changes.evaluations = @stale.pending.size
+  @changes.evaluations += @stale.pending.size
   @stale.clear()
   if @changes.cleared.size > 1 { @changes.cleared.sort_by(error => error.id) }
   replace(edit @changes, Changes {})
 }
 
-inline fn Tracker.judge(edit self, book: Rulebook, site: Site, is_duplicate: Bool) -> Finding? {
+inline fn Tracker.surely_passes(self, book: Rulebook, site: Site) -> Bool {
   match site.role {
-    :scope => verdicts.check_scope(
-      @document,
-      @tallies,
-      site,
-      book.checks[site.rule],
-      edit @inputs,
-    ) catch finding {
-      return finding
+    :scope => shortcuts.surely_passes(@document, site.node, book.checks[site.rule])
+    :term => @document.value(site.node).fixed() is not none
+    :key => false
+  }
+}
+
+// Evaluates a scope or a term in full.
+fn Tracker.judge(edit self, book: Rulebook, site: Site) -> Finding? {
+  {
+    if site.role == :term {
+      verdicts.check_term(@document, site.node)
+    } else {
+      verdicts.check_scope(@document, @tallies, site, book.checks[site.rule], edit @inputs)
     }
-    :term => verdicts.check_term(@document, site.node) catch finding { return finding }
-    :key => if is_duplicate { return Finding.of(:duplicate) }
+  } catch finding {
+    return finding
   }
 
   none

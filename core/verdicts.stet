@@ -16,7 +16,7 @@ import ./rules { Problem }
 import ./tallies as tallying { Tallies }
 
 // Fails with the first thing that's wrong. `inputs` is room for a custom check's.
-pub inline fn check_scope(
+pub fn check_scope(
   document: Document,
   tallies: Tallies,
   site: Site,
@@ -76,8 +76,7 @@ pub inline fn check_scope(
 }
 
 // Fails if a value can't be added to a sum.
-pub inline fn check_term(document: Document, node: NodeId) fails Finding {
-  if document.value(node).fixed() is not none { return }
+pub fn check_term(document: Document, node: NodeId) fails Finding {
   if document.kind(node) != :number { fail Finding.of(:wrong_kind(:number)) }
   if tallying.term_at(document, node) is :unusable { fail Finding.of(:too_many_digits) }
 }

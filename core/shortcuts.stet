@@ -1,0 +1,91 @@
+// Quick tests that a rule is met, for the usual rules on the usual values. A shortcut never finds
+// an error: when it can't say that all is well, the rule is evaluated in full.
+
+import ./checks { Bound, Check, Route, Test }
+import ./document { Document }
+import ./findings { Relation }
+import ./fixed { Fixed, Places }
+import ./nodes { NodeId }
+import ./symbols { Symbol }
+import ./tallies
+
+// A Symbol names a member of the scope.
+pub type Shortcut =
+  | unavailable
+  | has(Symbol)
+  | number_within(Symbol, Ranges)
+  | count_within(Ranges)
+  | sum_within(Ranges)
+  | sum_against(Symbol, Relation)
+
+// For each number of places, the least and the most units that meet some constant limits.
+pub type Ranges { by_places: [(Int, Int); fixed.max_digits] }
+
+pub fn shortcut_for(test: Test) -> Shortcut {
+  found: Shortcut? = match test {
+    :required(Route { steps: [symbol], .. }) => :has(symbol)
+    :number(Route { steps: [symbol], .. }, bounds) =>
+      Ranges.of(bounds).map(ranges => Shortcut.number_within(symbol, ranges))
+    :count(bounds) => Ranges.of(bounds).map(ranges => Shortcut.count_within(ranges))
+    :sum([Bound { relation, source: :field(Route { steps: [symbol], .. }) }]) =>
+      :sum_against(symbol, relation)
+    :sum(bounds) => Ranges.of(bounds).map(ranges => Shortcut.sum_within(ranges))
+    else => none
+  }
+
+  found else :unavailable
+}
+
+pub inline fn surely_passes(document: Document, scope: NodeId, check: Check) -> Bool {
+  match check.shortcut {
+    :unavailable => false
+    :has(symbol) => document.member(scope, symbol) is not none
+    :number_within(symbol, ranges) => {
+      node = document.member(scope, symbol) else return true
+      document.value(node).fixed() is some(number) and ranges.has(number)
+    }
+    :count_within(ranges) => ranges.has(Fixed { units: tallies.count(document, scope, check) })
+    :sum_within(ranges) =>
+      tallies.small_sum(document, scope, check) is some(sum) and ranges.has(sum)
+    :sum_against(symbol, relation) => {
+      sum = tallies.small_sum(document, scope, check) else return false
+      node = document.member(scope, symbol) else return true
+      document.value(node).fixed() is some(bound) and relation.allows(sum.compare(bound))
+    }
+  }
+}
+
+inline fn Ranges.has(self, number: Fixed) -> Bool {
+  (least, most) = @by_places[number.places]
+  least <= number.units <= most
+}
+
+// Returns none unless every bound is a small constant.
+fn Ranges.of(bounds: [Bound]) -> Ranges? {
+  var by_places = [(Int.min_value(), Int.max_value()); fixed.max_digits]
+  for bound in bounds {
+    :constant(:small(threshold)) = bound.source else return none
+    for places in 0..fixed.max_digits {
+      by_places[places] = narrowed(by_places[places], bound.relation, threshold, places)
+    }
+  }
+
+  Ranges { by_places }
+}
+
+fn narrowed(range: (Int, Int), relation: Relation, threshold: Fixed, places: Places) -> (Int, Int) {
+  scaled = i128(threshold.units) * i128(10.pow(places))
+  divisor = i128(10.pow(threshold.places))
+  below = scaled / divisor - i128(Int(scaled % divisor < 0))
+  above = below + i128(Int(scaled % divisor != 0))
+  var least = i128(range.0), most = i128(range.1)
+  match relation {
+    :less_than => most = min(most, above - 1)
+    :at_most => most = min(most, below)
+    :exactly => (least, most) = (max(least, above), min(most, below))
+    :at_least => least = max(least, above)
+    :more_than => least = max(least, below + 1)
+  }
+
+  if least > most { (1, 0) } else { (Int(least), Int(most)) }
+}
