@@ -8,6 +8,7 @@ pub module
 
 part walking, editing, replacing
 
+import hint
 import json { Tree }
 import ./core/checks { Rulebook }
 import ./core/document as documents { Shift }
@@ -16,6 +17,7 @@ import ./core/nodes { NodeId }
 import ./core/plan
 import ./core/pointer
 import ./core/rules
+import ./core/shapes
 import ./core/states as matching { StateId, States }
 import ./core/symbols
 import ./core/tracker { Tracker }

@@ -11,43 +11,55 @@ inline fn has_escapes(path: Str) -> Bool fails Refusal {
 
 // Makes the trail lead to the end of a well-formed path. Returns false if there's nothing there.
 fn Validator.walk(edit self, path: Str, is_escaped: Bool) -> Bool {
-  var place = @tracker.trail.place(0), depth = 0
-  while place.path_size < path.size {
-    start = place.path_size + 1
-    end = pointer.end_of_step(path, start)
-    found = if is_escaped {
-      @descend(place, pointer.unescape(path[start..end]))
+  var node = documents.root, state = matching.start, path_size: Size = 0, depth: Size = 0
+  while path_size < path.size {
+    step = pointer.step_at(path, path_size + 1)
+    parent = @tracker.document.value(node)
+    if parent.is_list() {
+      position = step.position(path) else return false
+      node = @tracker.document.child_in(parent, position) else return false
+      if parent.layout() == :rope { @tracker.document.prefetch(node) }
+      state = @states.step_to_item(@book.index, state, position)
     } else {
-      @descend(place, path[start..end])
+      is_shaped = parent.is_object() and parent.shape() != shapes.unshaped
+      symbol = if is_shaped and not is_escaped {
+        @book.index.symbols.find_step(path, step)
+      } else {
+        symbols.unnamed
+      }
+
+      if symbol == symbols.unnamed {
+        (node, state) = @find_member(
+          Place { node, state },
+          path[step.start..step.end()],
+          is_escaped,
+        ) else return false
+      } else {
+        position = @tracker.document.shapes.position_of(parent.shape(), symbol) else return false
+        node = @tracker.document.short_child(parent, position)
+        state = @states.step(@book.index, state, symbol)
+      }
     }
 
-    (node, state) = found else return false
-    place = Place { node, state, path_size: end }
+    path_size = step.end()
     depth += 1
-    @tracker.trail.set(depth, place)
+    @tracker.trail.set(depth, Place { node, state, path_size })
   }
 
   @tracker.trail.end = depth
   true
 }
 
-inline fn Validator.descend(edit self, parent: Place, step: Str) -> (NodeId, StateId)? {
-  value = @tracker.document.value(parent.node)
-  if value.is_list() {
-    position = try pointer.position(step)
-    item = try @tracker.document.child_at(parent.node, position)
-    if value.layout() == :rope { @tracker.document.prefetch(item) }
-    return (item, @states.step_to_item(@book.index, parent.state, position))
-  }
-
-  symbol = @book.index.symbols.find(step)
-  member = if symbol == symbols.unnamed {
-    try @tracker.document.child(parent.node, step)
-  } else {
-    try @tracker.document.member(parent.node, symbol)
-  }
-
-  (member, @states.step(@book.index, parent.state, symbol))
+// allow(may-not-terminate): it calls itself only once.
+fn Validator.find_member(
+  edit self,
+  object: Place,
+  step: Str,
+  is_escaped: Bool,
+) -> (NodeId, StateId)? {
+  hint.no_inline()
+  if is_escaped { return @find_member(object, pointer.unescape(step), false) }
+  (try @tracker.document.child(object.node, step), @state_of_member(object, step))
 }
 
 inline fn Validator.last_place(self) -> Place { @tracker.trail.place(@tracker.trail.end) }

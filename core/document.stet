@@ -72,9 +72,13 @@ pub inline fn Document.short_child(self, parent: Value, position: Size) -> NodeI
 
 pub inline fn Document.child_at(self, node: NodeId, position: Size) -> NodeId? {
   value = @value(node)
-  if not value.is_container() { return none }
-  if value.layout() == :rope { return @ropes.get(value.children(), position) }
-  if position < value.short_size() { @short_child(value, position) } else { none }
+  if value.is_container() { @child_in(value, position) } else { none }
+}
+
+// Does the same, given the value of a list or an object.
+pub inline fn Document.child_in(self, parent: Value, position: Size) -> NodeId? {
+  if parent.layout() == :rope { return @ropes.get(parent.children(), position) }
+  if position < parent.short_size() { @short_child(parent, position) } else { none }
 }
 
 pub inline fn Document.nth_child(self, node: NodeId, position: Size) -> NodeId {

@@ -1,6 +1,9 @@
 // Decimal numbers that fit in a machine word, as nearly all do. They're as exact as those in
 // numbers.stet, which takes over for the rest.
 
+import hint
+import ./digits
+
 pub const max_digits = 18
 
 pub type Places = Int where 0 <= it < max_digits
@@ -13,15 +16,30 @@ const powers_of_ten: List<Int> = List.filled_by(max_digits, n => 10.pow(n))
 // Reads a valid JSON number. Returns none if `text` wouldn't give back the same spelling, or it has
 // over max_digits digits.
 pub inline fn read(source: [u8]) -> Fixed? {
+  if not 1 <= source.size <= 8 or source[0] == '-' { return read_slowly(source) }
+
+  // Of the other characters in a number, an e has the bit 0x40 here, and a point has 0x10.
+  all = digits.aligned(source.load_le64_padded(), source.size)
+  if all & 0x4040_4040_4040_4040 != 0 { return none }
+  point = all & 0x1010_1010_1010_1010
+  if point == 0 { return Fixed { units: digits.value_of(all) } }
+
+  whole = all & ((point >> 4) - 1)
+  fraction = all & (0 -% (point <<% 4))
+  Fixed { units: digits.value_of(whole <<% 8 | fraction), places: 7 - point.trailing_zeros() / 8 }
+}
+
+fn read_slowly(source: [u8]) -> Fixed? {
+  hint.no_inline()
   start = Int(source.first() == '-')
   if source.size - start > max_digits + 1 { return none }
 
   // Nineteen digits fit in a u64, so this never wraps.
-  var digits: u64 = 0, places = 0
+  var units: u64 = 0, places = 0
   for at in start..source.size {
     byte = source[at]
     if byte.is_digit() {
-      digits = digits *% 10 +% u64(byte - '0')
+      units = units *% 10 +% u64(byte - '0')
     } else if byte == '.' {
       places = source.size - 1 - at
     } else {
@@ -29,12 +47,31 @@ pub inline fn read(source: [u8]) -> Fixed? {
     }
   }
 
-  if source.size - start > max_digits and places == 0 or start == 1 and digits == 0 { return none }
-  Fixed { units: if start == 1 { -Int(digits) } else { Int(digits) }, places }
+  if source.size - start > max_digits and places == 0 or start == 1 and units == 0 { return none }
+  Fixed { units: if start == 1 { -Int(units) } else { Int(units) }, places }
 }
 
 // Writes it with all of its places.
 pub fn Fixed.text(self) -> Text {
+  if not 0 <= @units < 10_000_000 or @places > 6 { return @text_slowly() }
+
+  // The first of the eight digits is a zero, so the whole part can move up to make room for a
+  // point.
+  all = digits.of(u32(@units))
+  var characters = all | digits.zeros, size = max(digits.count(all), @places + 1)
+  if @places > 0 {
+    point = 8 * (7 - @places)
+    whole = (characters >> 8) & ((u64(1) << point) - 1)
+    characters = whole | u64('.') << point | characters >> (point + 8) << (point + 8)
+    size += 1
+  }
+
+  bytes = (characters >> (8 * (8 - size))).le_bytes()
+  (bytes.ascii() else panic("it's all ASCII"))[..size].as_str()
+}
+
+fn Fixed.text_slowly(self) -> Text {
+  hint.no_inline()
   var buffer = [u8('0'); 24], at = 24
   var rest = if @units < 0 { 0 -% u64.wrap(@units) } else { u64(@units) }
   for _ in 0..@places {

@@ -37,3 +37,13 @@ test "a sum fits unless it needs over 63 bits" {
   expect (try read("0.1")).plus(try read("-0.25")) == read("-0.15")
   expect Fixed { units: Int.max_value() }.plus(each(Fixed { units: 1 }, try read("-0.1"))) is none
 }
+
+test "the quick ways to read and write agree with the slow ones" (units: u32, size: u8) {
+  for places in 0..9 {
+    number = Fixed { units: units % 10.pow(size % 9), places }
+    expect number.text() == number.text_slowly()
+    for suffix in ["", "e1", "E-1", "e+1"] {
+      expect read(number.text() + suffix) == read_slowly(number.text() + suffix)
+    }
+  }
+}

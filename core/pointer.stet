@@ -1,6 +1,8 @@
 // Reads and writes paths. A path is a JSON Pointer (RFC 6901), such as /orders/3/total, and a
 // pattern is a path in which a step may be `*`.
 
+import ./digits
+
 pub type PatternStep = wildcard | named(Text)
 
 // Returns the steps of a path, or none if it's malformed. The empty path is the whole document.
@@ -44,21 +46,43 @@ pub fn format_path(steps: [Text]) -> Text {
   path
 }
 
-// Returns where the step that starts here ends. It looks for the slash in eight bytes at a time.
-pub inline fn end_of_step(path: [u8], start: Size) -> Size {
+// A step of a path that has no escapes. `head` is its first eight bytes, padded with zeros.
+pub data Step { start: Size, size: Size, head: u64 }
+
+pub inline fn step_at(path: [u8], start: Size) -> Step {
   require start <= path.size
 
-  if path.size < 8 { return start + path[start..].find_or_end('/') }
-  var at = start
-  while at < path.size {
-    first = min(at, path.size - 8)
-    others = (path.load_le64(first) >> (8 * (at - first))) ^ 0x2f2f_2f2f_2f2f_2f2f
-    slashes = (others -% 0x0101_0101_0101_0101) & ~others & 0x8080_8080_8080_8080
-    if slashes != 0 { return at + slashes.trailing_zeros() / 8 }
-    at += 8
+  if path.size < 8 { return step_at_slowly(path, start) }
+
+  // The word is read from far enough back to be inside the path, and has slashes after its end.
+  first = min(start, path.size - 8)
+  if start - first == 8 { return Step { start, size: 0, head: 0 } }
+  others = (path.load_le64(first) ^ slashes) >> (8 * (start - first))
+  ends = (others -% 0x0101_0101_0101_0101) & ~others & 0x8080_8080_8080_8080
+  if ends == 0 {
+    return Step { start, size: 8 + path[start + 8..].find_or_end('/'), head: others ^ slashes }
   }
 
-  path.size
+  size = ends.trailing_zeros() / 8
+  Step { start, size, head: (others ^ slashes) & ((u64(1) << (8 * size)) - 1) }
+}
+
+const slashes: u64 = 0x2f2f_2f2f_2f2f_2f2f
+
+fn step_at_slowly(path: [u8], start: Size) -> Step {
+  size = path[start..].find_or_end('/')
+  Step { start, size, head: path[start..start + size].load_le64_padded() }
+}
+
+pub inline fn Step.end(self) -> Size { @start + @size }
+
+// Does the same as `position`.
+pub inline fn Step.position(self, path: Str) -> Size? {
+  if not 1 <= @size <= 8 { return position(path[@start..@end()]) }
+
+  spelled = digits.aligned(@head, @size)
+  has_zero_first = (@size > 1) & (@head & 0xff == '0')
+  if has_zero_first or not digits.are_all_digits(spelled) { none } else { digits.value_of(spelled) }
 }
 
 // Returns the list position that a step spells. Each position has one spelling, so "01" isn't one.

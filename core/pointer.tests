@@ -31,7 +31,12 @@ test "a position is plain digits" {
 
 test "a step ends at the next slash, or with the path" (letters: List<u8>) {
   path = letters.map(letter => "/.0a\u{0}\u{7f}bcdefghijk"[letter % 16] | letter & 0x80)
-  for start in 0..=path.size {
-    expect end_of_step(path, start) == start + path[start..].find_or_end('/')
-  }
+  for start in 0..=path.size { expect step_at(path, start) == step_at_slowly(path, start) }
+}
+
+test "a step's position is read as any other is" {
+  step =
+    each("", "0", "7", "00", "01", "10", "1a", "-", ":", "12345678", "02345678", "123456789", "é")
+  path = each("/", "/a longer path/") + step
+  expect step_at(path + each("", "/3"), path.size - step.size).position(path) == position(step)
 }

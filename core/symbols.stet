@@ -43,7 +43,12 @@ pub fn Symbols.text(self, symbol: Symbol) -> Str { @names[symbol].text }
 
 pub inline fn Symbols.position(self, symbol: Symbol) -> Size? { @names[symbol].position }
 
-pub inline fn Symbols.find(self, name: [u8]) -> Symbol { @slot_for(name).1 }
+pub inline fn Symbols.find(self, name: [u8]) -> Symbol { @slot_for(name, fingerprint(name)).1 }
+
+pub inline fn Symbols.find_step(self, path: [u8], step: pointer.Step) -> Symbol {
+  tail = if step.size < 8 { 0 } else { path.load_le64(step.end() - 8) }
+  @slot_for(path[step.start..step.end()], Fingerprint { head: step.head, tail, size: step.size }).1
+}
 
 // Returns the name's symbol, which is new unless it has one already.
 pub fn Symbols.add(edit self, name: Str) -> Symbol {
@@ -61,13 +66,12 @@ pub fn Symbols.add(edit self, name: Str) -> Symbol {
 }
 
 fn Symbols.file(edit self, symbol: Symbol) {
-  (at, _) = @slot_for(@text(symbol))
+  (at, _) = @slot_for(@text(symbol), fingerprint(@text(symbol)))
   @slots[at] = Slot { print: fingerprint(@text(symbol)), symbol }
 }
 
 // Returns the slot that has a name, or else the empty one where it would go, and its symbol.
-inline fn Symbols.slot_for(self, name: [u8]) -> (Size, Symbol) {
-  print = fingerprint(name)
+inline fn Symbols.slot_for(self, name: [u8], print: Fingerprint) -> (Size, Symbol) {
   var at: Size = (Int(print.hash()) * @slots.size) >> 32
   loop {
     slot = @slots[at]
