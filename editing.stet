@@ -58,7 +58,7 @@ fn insertion_point(step: Str, size: Size) -> Size? {
 }
 
 // Ends an edit that changed the last place on the trail, and so the contents of all those above it.
-fn Validator.finish(edit self, path: Str, change: Aspect, shift: Shift? = none) -> Changes {
+inline fn Validator.finish(edit self, path: Str, change: Aspect, shift: Shift? = none) -> Changes {
   for depth in 0..@tracker.trail.end {
     state = @states.get(@tracker.trail.place(depth).state)
     if state.reads_contents { @tracker.touch(@book, state, :contents) }

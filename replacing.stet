@@ -17,22 +17,35 @@ pub fn Validator.replace(edit self, path: Str, value: Tree) -> Changes fails Ref
 
 // Makes the place at a depth of the trail hold a value. Returns how much of it changed, which the
 // caller tells the tracker.
-// allow(may-not-terminate): each call goes one level down, and max_nesting limits the levels.
-fn Validator.merge(edit self, depth: Size, value: Tree) -> Aspect? {
+inline fn Validator.merge(edit self, depth: Size, value: Tree) -> Aspect? {
   place = @tracker.trail.place(depth)
-  if @tracker.document.kind(place.node) != nodes.kind_of(value) {
-    @tracker.overwrite(@book, @states.get(place.state), place.node, value)
-    return :kind
+  before = @tracker.document.value(place.node)
+  if before.is_container() or value is :list(_) | :object(_) {
+    return @merge_container(depth, value)
   }
 
+  after = nodes.pack(edit @tracker.document.memory, value)
+  if nodes.are_same(@tracker.document.memory, before, after) {
+    if after.is_stored() { @tracker.document.memory.discard(after.blob()) }
+    return none
+  }
+
+  @tracker.overwrite_scalar(@book, @states.get(place.state), place.node, after)
+  if before.kind() == after.kind() { :surface } else { :kind }
+}
+
+// This is for where the old value or the new one is a list or an object.
+// allow(may-not-terminate): each call goes one level down, and max_nesting limits the levels.
+fn Validator.merge_container(edit self, depth: Size, value: Tree) -> Aspect? {
+  place = @tracker.trail.place(depth)
+  before = @tracker.document.value(place.node)
   old_size = @tracker.document.size(place.node)
   is_changed = match value {
-    :list(items) => @merge_items(depth, items)
-    :object(fields) => @merge_members(depth, fields)
-    :null | :bool(_) | :number(_) | :text(_) => {
-      if @tracker.document.is_same_scalar(place.node, value) { return none }
+    :list(items) if before.is_list() => @merge_items(depth, items)
+    :object(fields) if before.is_object() => @merge_members(depth, fields)
+    else => {
       @tracker.overwrite(@book, @states.get(place.state), place.node, value)
-      return :surface
+      return :kind
     }
   }
 

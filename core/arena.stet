@@ -67,6 +67,12 @@ fn Arena.grow(edit self) {
   @bytes.grow_to(needed + min(needed, growth), 0)
 }
 
+// Sets address space aside for this many more cells, so that the arena needn't be moved as it grows
+// into it. It's only a guess, so it's kept modest.
+pub fn Arena.expect_cells(edit self, cells: Size) {
+  @bytes.reserve(min(cells * cell_size, 1 << 30))
+}
+
 // A block may also be freed a cell at a time.
 pub inline fn Arena.free(edit self, block: Address, cells: Size) {
   if cells > max_cells {

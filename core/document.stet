@@ -87,9 +87,18 @@ pub inline fn Document.nth_child(self, node: NodeId, position: Size) -> NodeId {
 
 pub inline fn Document.prefetch_node(self, node: NodeId) { @memory.bytes.prefetch(offset(node)) }
 
+// Starts to fetch what `parent` and `position` will read, after the node itself.
+pub inline fn Document.prefetch_holder(self, node: NodeId) {
+  holder = nodes.holder(@memory, node)
+  if nodes.is_in_rope(@memory, node) { @ropes.prefetch(holder) } else { @prefetch_node(holder) }
+}
+
+// A record of a few dozen values takes about this many cache lines.
+const prefetched_lines = 14
+
 // Starts to fetch the cells that follow a node's, which usually hold what's inside it.
 pub inline fn Document.prefetch(self, node: NodeId) {
-  for line in 0..9 { @memory.bytes.prefetch(offset(node) + 64 * line) }
+  for line in 0..prefetched_lines { @memory.bytes.prefetch(offset(node) + 64 * line) }
 }
 
 // Returns the member or the item that one step of a path leads to.
@@ -193,16 +202,6 @@ pub fn Document.tree(self, node: NodeId) -> Tree {
     :list => :list(@children(node).map(item => @tree(item)))
     :object => json.from_members(@children(node).map(member => (@name(member), @tree(member))))
     :null | :bool | :number | :text => nodes.unpack(@memory, node)
-  }
-}
-
-// Says whether a node is this scalar, spelled the same way.
-pub inline fn Document.is_same_scalar(self, node: NodeId, scalar: Tree) -> Bool {
-  value = @value(node)
-  match scalar {
-    :text(text) if value.form() == nodes.stored_text => @spelling(node) == text.bytes
-    :number(number) if value.form() == nodes.stored_number => @spelling(node) == number.source.bytes
-    else => Value.of_small(scalar) == value
   }
 }
 

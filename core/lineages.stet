@@ -16,7 +16,7 @@ pub type Lineages {
 }
 
 // The nodes are scattered in memory, so this many are being fetched at any time.
-const lookahead = 16
+const lookahead = 8
 
 pub fn Lineages.of(book: Rulebook, source: Document, sites: [Site]) -> Lineages {
   var width: Size = 1
@@ -30,16 +30,16 @@ pub fn Lineages.of(book: Rulebook, source: Document, sites: [Site]) -> Lineages 
   }
 
   // A level at a time, so that no fetch has to wait for another.
-  for level in reverse 1..width - 1 {
+  for level in reverse 0..width - 1 {
     for row in 0..sites.size {
       at = row * width + level
-      if ids.get(at + lookahead * width) is some(later) { source.prefetch_node(later) }
-      if ids[at] != arena.nowhere { ids[at - 1] = source.parent(ids[at]) }
-    }
-  }
+      if ids.get(at + 2 * lookahead * width) is some(later) { source.prefetch_node(later) }
+      if ids.get(at + lookahead * width) is some(later) { source.prefetch_holder(later) }
+      if ids[at] == arena.nowhere { continue }
 
-  for at, node in ids {
-    if node != arena.nowhere { ranks[at] = source.position(node) + 1 }
+      ranks[at] = source.position(ids[at]) + 1
+      if level > 0 { ids[at - 1] = source.parent(ids[at]) }
+    }
   }
 
   Lineages { width, nodes: ids, ranks }

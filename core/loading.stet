@@ -33,6 +33,10 @@ pub fn Tracker.load(
   }
 }
 
+// The start of a long list shows how much room the rest will need.
+const min_sampled_size = 4096
+const sample_ratio = 64
+
 // The errors that have been found so far.
 type Loader { max_nesting: Size, sites: List<Site> = [], findings: List<Finding> = [] }
 
@@ -56,7 +60,17 @@ fn Tracker.load_container(
   @trail.visit(depth, place.node)
   run = @document.open(place.node, value)
   shape = @document.value(place.node).shape()
-  for position, child in documents.children_of(value) {
+  children = documents.children_of(value)
+  sampled = if children.size >= min_sampled_size { children.size / sample_ratio } else { -1 }
+  used_before = @document.memory.used_cells
+  for position, child in children {
+    if position == sampled {
+      // The extra half is for the edits to come.
+      @document.memory.expect_cells(
+        Int(@document.memory.used_cells - used_before) * sample_ratio * 3 / 2
+      )
+    }
+
     node = @document.next_cell(place.node, run, position)
     state = if shape != shapes.unshaped {
       matching.step(book.index, place.state, @document.shapes.members_of(shape)[position].symbol)

@@ -166,6 +166,12 @@ pub inline fn pack(edit memory: Arena, scalar: Tree) -> Value {
   }
 }
 
+// Says whether two scalars are the same, and spelled the same way.
+pub inline fn are_same(memory: Arena, a: Value, b: Value) -> Bool {
+  if not b.is_stored() { return a == b }
+  a.high == b.high and memory.content(a.blob()) == memory.content(b.blob())
+}
+
 // Returns the bytes of a text, or the source of a stored number.
 pub inline fn spelling(memory: Arena, node: NodeId) -> [u8] {
   value = load(memory, node)

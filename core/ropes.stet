@@ -86,6 +86,8 @@ inline fn Ropes.locate(self, rope: Rope, position: u32) -> (u32, u32) {
 // Returns the list or the object that a leaf belongs to.
 pub inline fn Ropes.owner(self, leaf: u32) -> NodeId { @forks[@leaves[leaf].link.fork].owner }
 
+pub inline fn Ropes.prefetch(self, leaf: u32) { @leaves.prefetch(leaf) }
+
 pub fn Ropes.position(self, leaf: u32, id: NodeId) -> Size {
   var position = @leaves[leaf].ids.find(id) else panic("a node knows its leaf")
   var link = @leaves[leaf].link

@@ -14,7 +14,7 @@ import ./index { Aspect, Branch, BranchId, Index, Input, Role, RuleId, Site }
 import ./keys { Key }
 import ./ledger { Entry, ErrorId, Ledger, Slot }
 import ./lineages { Lineages }
-import ./nodes { NodeId }
+import ./nodes { NodeId, Value }
 import ./rules { Problem }
 import ./shapes
 import ./shortcuts
@@ -160,16 +160,37 @@ inline fn Tracker.leave_children(edit self, book: Rulebook, node: NodeId, branch
   }
 }
 
+// Does the same as `overwrite`, where both values are scalars and the new one has been packed.
+pub inline fn Tracker.overwrite_scalar(
+  edit self,
+  book: Rulebook,
+  state: State,
+  node: NodeId,
+  scalar: Value,
+) {
+  @before_overwriting(book, state, node)
+  @document.overwrite_scalar(node, scalar)
+  @after_overwriting(book, state, node)
+}
+
+inline fn Tracker.before_overwriting(edit self, book: Rulebook, state: State, node: NodeId) {
+  for rule in state.keys { @withdraw_key(rule, node) }
+  for rule in state.sums { @change_sum(book, rule, node, -1) }
+}
+
+inline fn Tracker.after_overwriting(edit self, book: Rulebook, state: State, node: NodeId) {
+  for rule in state.sums { @change_sum(book, rule, node, 1) }
+}
+
 // Gives a node on the trail a value that has nothing in common with its old one.
 pub fn Tracker.overwrite(edit self, book: Rulebook, state: State, node: NodeId, value: Tree) {
   if @document.value(node).is_container() {
     for id in state.branches { @leave_children(book, node, book.index.branch(id)) }
   }
 
-  for rule in state.keys { @withdraw_key(rule, node) }
-  for rule in state.sums { @change_sum(book, rule, node, -1) }
+  @before_overwriting(book, state, node)
   @document.overwrite(node, value)
-  for rule in state.sums { @change_sum(book, rule, node, 1) }
+  @after_overwriting(book, state, node)
 
   if value is :list(_) | :object(_) {
     for id in state.branches {
