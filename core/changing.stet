@@ -87,7 +87,7 @@ pub fn Document.reorder(edit self, object: NodeId, members: [NodeId]) {
   if names is some(reordered) { @rename(object, reordered) }
 }
 
-// Building a value takes `open`, then `next_cell` and its contents for each child, and `close`.
+// Building a value takes `open`, then `add_child` for each child, and `close`.
 
 // allow(may-not-terminate): each call goes one level down, and max_nesting limits the levels.
 fn Document.fill(edit self, node: NodeId, value: Tree) {
@@ -95,8 +95,8 @@ fn Document.fill(edit self, node: NodeId, value: Tree) {
 
   run = @open(node, value)
   for position, child in children_of(value) {
-    cell = @next_cell(node, run, position)
-    if child is :list(_) | :object(_) { @fill(cell, child) } else { @put_scalar(cell, child) }
+    cell = @add_child(node, run, position, child)
+    if child is :list(_) | :object(_) { @fill(cell, child) }
   }
 
   @close(node, value)
@@ -122,11 +122,28 @@ pub inline fn Document.open(edit self, node: NodeId, value: Tree) -> NodeId {
   nowhere
 }
 
-pub inline fn Document.next_cell(edit self, parent: NodeId, run: NodeId, position: Size) -> NodeId {
-  if run == nowhere { return @insert_cell(parent, position) }
+// A list or an object is left as null, for the caller to open.
+pub inline fn Document.add_child(
+  edit self,
+  parent: NodeId,
+  run: NodeId,
+  position: Size,
+  child: Tree,
+) -> NodeId {
+  value = if child is :list(_) | :object(_) {
+    Value.null()
+  } else {
+    nodes.pack(edit @memory, child)
+  }
+
+  if run == nowhere {
+    cell = @insert_cell(parent, position)
+    nodes.store(edit @memory, cell, value)
+    return cell
+  }
 
   cell = u32(run + position)
-  nodes.create(edit @memory, cell, parent, Value.null())
+  nodes.create(edit @memory, cell, parent, value)
   cell
 }
 

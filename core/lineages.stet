@@ -64,16 +64,39 @@ pub fn Lineages.sorted_rows(self) -> List<Size> {
   while end > 0 {
     var start = end - 1
     while start > 0 and sizes[start - 1..end].sum() < 63 { start -= 1 }
-    rows.sort_by_int(row => {
+    var keyed = rows.map(row => {
       var key = 0
       for column in start..end { key = key << sizes[column] | @ranks[row * @width + column] }
-      key
+      (key, row)
     })
 
+    sort_by_first(edit keyed, sizes[start..end].sum())
+    rows = keyed.map(((_, row)) => row)
     end = start
   }
 
   rows
+}
+
+const min_radix_sorted = 64
+
+// A stable radix sort, which is quicker than the library's because it knows how short the keys are.
+fn sort_by_first(edit pairs: List<(Int, Size)>, bits: Int) {
+  if pairs.size < min_radix_sorted { return pairs.sort_by_int(((key, _)) => key) }
+
+  var sorted = copy pairs
+  for shift in 0..bits by 8 {
+    var starts = [0; 256], total = 0
+    for (key, _) in pairs { starts[u8.wrap(key >> shift)] += 1 }
+    for edit start in starts { (start, total) = (total, total + start) }
+    for pair in pairs {
+      edit start = starts[u8.wrap(pair.0 >> shift)]
+      sorted[start] = pair
+      start += 1
+    }
+
+    swap(edit pairs, edit sorted)
+  }
 }
 
 pub fn Lineages.write_path(self, edit out: Text, source: Document, row: Size) {

@@ -71,7 +71,7 @@ fn Tracker.load_container(
       )
     }
 
-    node = @document.next_cell(place.node, run, position)
+    node = @document.add_child(place.node, run, position, child)
     state = if shape != shapes.unshaped {
       matching.step(book.index, place.state, @document.shapes.members_of(shape)[position].symbol)
     } else if value is :object(fields) {
@@ -85,7 +85,6 @@ fn Tracker.load_container(
       continue
     }
 
-    @document.put_scalar(node, child)
     if not matching.get(state).duties.is_empty() {
       @trail.visit(depth + 1, node)
       @arrive(book, edit loader, matching.get(state), node)
