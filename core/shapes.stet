@@ -2,7 +2,7 @@
 // one, which also says where each member that a rule reads is.
 
 import ./pointer
-import ./symbols { Fingerprint, Symbol, Symbols, fingerprint }
+import ./symbols { Fingerprint, Symbol, Symbols, fingerprint, table_width }
 
 pub type ShapeId = u16
 
@@ -33,13 +33,17 @@ pub type Shapes {
 }
 
 pub fn Shapes.new(take known: Symbols) -> Shapes {
-  Shapes { positions: List.filled(known.count(), absent), symbols: known }
+  Shapes { positions: List.filled(table_width, absent), symbols: known }
 }
 
 pub inline fn Shapes.members_of(self, shape: ShapeId) -> [Member] { @members[shape] }
 
 pub inline fn Shapes.position_of(self, shape: ShapeId, symbol: Symbol) -> u8? {
-  position = @positions[Int(shape) * @symbols.count() + symbol]
+  if symbol >= table_width {
+    return u8(try @members[shape].find_where(member => member.symbol == symbol))
+  }
+
+  position = @positions[Int(shape) * table_width + symbol]
   if position == absent { none } else { position }
 }
 
@@ -67,7 +71,7 @@ pub inline fn Shapes.shape_for(edit self, names: List<Text>) -> ShapeId {
 fn Shapes.find_or_add(edit self, names: List<Text>) -> ShapeId {
   if @by_names.get(names) is some(known) { return known }
 
-  cost = 128 + @symbols.count() + names.sum(name => 128 + 3 * name.size)
+  cost = 128 + table_width + names.sum(name => 128 + 3 * name.size)
   if @spent + cost > budget { return unshaped }
   @spent += cost
 
@@ -80,9 +84,9 @@ fn Shapes.find_or_add(edit self, names: List<Text>) -> ShapeId {
   })
 
   row = @positions.size
-  @positions.grow_by(@symbols.count(), absent)
+  @positions.grow_by(table_width, absent)
   for at, member in members {
-    if member.symbol != symbols.unnamed { @positions[row + member.symbol] = u8(at) }
+    if symbols.unnamed < member.symbol < table_width { @positions[row + member.symbol] = u8(at) }
   }
 
   @members.push(members)

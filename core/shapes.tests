@@ -1,4 +1,4 @@
-fn shapes_knowing(names: [Str]) -> Shapes {
+fn shapes_knowing(names: [Text]) -> Shapes {
   var known = Symbols.new()
   for name in names { _ = known.add(name) }
   Shapes.new(known)
@@ -23,7 +23,8 @@ test "objects share a shape only if they have the same names in the same order" 
 }
 
 test "a shape finds the members that rules name" {
-  var shapes = shapes_knowing(["a/b", "c"])
+  earlier = List.filled_by(each(0, table_width - 2, table_width), n => "{n}")
+  var shapes = shapes_knowing(earlier + ["a/b", "c"])
   shape = shapes.shape_for(["other", "a/b"])
   expect shapes.position_of(shape, shapes.symbols.find("a/b")) == 1
   expect shapes.position_of(shape, shapes.symbols.find(each("c", "other"))) is none

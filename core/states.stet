@@ -3,7 +3,7 @@
 
 import hint
 import ./index { BranchId, Index, Input, RuleId, Watch }
-import ./symbols { Symbol, unnamed }
+import ./symbols { Symbol, table_width, unnamed }
 
 pub type StateId = u32
 
@@ -31,6 +31,7 @@ pub type State {
   // The branches that match an item by its position, such as the last step of /points/*/0. Another
   // item matches each of those when the list is shifted.
   pub readonly positions: List<Position>,
+  symbol_at: Map<Size, Symbol>,
 }
 
 pub data Position { position: Size, symbol: Symbol, branch: BranchId }
@@ -40,6 +41,7 @@ pub type States {
   by_branches: Map<List<Int>, StateId> = Map(),
   // There's a row for each state, and a column for each symbol.
   next: List<StateId> = [],
+  next_by_later_symbols: Map<(StateId, Symbol), StateId> = Map(),
 }
 
 pub fn States.new(watching: Index) -> States {
@@ -53,7 +55,9 @@ pub inline fn States.get(self, state: StateId) -> read State { @all[state] }
 
 // Returns the state of a member.
 pub inline fn States.step(edit self, watching: Index, state: StateId, symbol: Symbol) -> StateId {
-  next = @next[Int(state) * watching.symbols.count() + symbol]
+  if symbol >= table_width { return @step_by_later_symbol(watching, state, symbol) }
+
+  next = @next[Int(state) * table_width + symbol]
   if next == unknown { @learn_step(watching, state, symbol) } else { next }
 }
 
@@ -63,8 +67,24 @@ pub inline fn States.step_to_item(
   state: StateId,
   position: Size,
 ) -> StateId {
-  symbol = @all[state].positions.first_where(named => named.position == position)?.symbol
-  @step(watching, state, symbol else unnamed)
+  symbol = if @all[state].positions.is_empty() {
+    unnamed
+  } else {
+    @all[state].symbol_at.get(position) else unnamed
+  }
+
+  @step(watching, state, symbol)
+}
+
+fn States.step_by_later_symbol(
+  edit self,
+  watching: Index,
+  state: StateId,
+  symbol: Symbol,
+) -> StateId {
+  hint.no_inline()
+  if @next_by_later_symbols.get((state, symbol)) is some(next) { return next }
+  @learn_step(watching, state, symbol)
 }
 
 fn States.learn_step(edit self, watching: Index, state: StateId, symbol: Symbol) -> StateId {
@@ -76,7 +96,12 @@ fn States.learn_step(edit self, watching: Index, state: StateId, symbol: Symbol)
   }
 
   next = @state_of(watching, branches)
-  @next[Int(state) * watching.symbols.count() + symbol] = next
+  if symbol < table_width {
+    @next[Int(state) * table_width + symbol] = next
+  } else {
+    @next_by_later_symbols[(state, symbol)] = next
+  }
+
   next
 }
 
@@ -85,7 +110,7 @@ fn States.state_of(edit self, watching: Index, take branches: List<BranchId>) ->
   state = @by_branches.get_or_insert(branches.map(id => Int(id)), fresh)
   if state == fresh {
     @all.push(State.new(watching, branches))
-    @next.grow_by(watching.symbols.count(), unknown)
+    @next.grow_by(table_width, unknown)
   }
 
   state
@@ -110,6 +135,7 @@ fn State.new(watching: Index, take branches: List<BranchId>) -> State {
     sums: inputs.filter(input => input.role == :term).map(input => input.rule),
     keys: inputs.filter(input => input.is_whole_key).map(input => input.rule),
     wildcards: branches.filter_map(id => watching.branch(id).wildcard),
+    symbol_at: Map.of(positions, named => (named.position, named.symbol)),
     branches,
     duties,
     inputs,

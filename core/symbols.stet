@@ -7,6 +7,10 @@ pub type Symbol = u32
 // This stands for every name that no rule uses.
 pub const unnamed: Symbol = 0
 
+// Tables that are indexed by symbol have this many columns, so that they stay small however many
+// names the rules use. Later symbols are looked up another way.
+pub const table_width = 32
+
 // A name's size, and its first and last eight bytes. That's all of most names.
 pub data Fingerprint { head: u64, tail: u64, size: Size }
 
@@ -35,9 +39,6 @@ pub type Symbols { names: List<Name>, slots: List<Slot> }
 pub fn Symbols.new() -> Symbols {
   Symbols { names: [Name { text: "", position: none }], slots: List.filled(16, Slot {}) }
 }
-
-// Includes `unnamed`.
-pub inline fn Symbols.count(self) -> Size { @names.size }
 
 pub fn Symbols.text(self, symbol: Symbol) -> Str { @names[symbol].text }
 

@@ -10,7 +10,7 @@ test "each name has a symbol of its own, and no other name has one" (
       and symbols.text(added[at]) == name
   }
 
-  expect symbols.count() == Set.of(names).size + 1
+  expect symbols.names.size == Set.of(names).size + 1
   expect (symbols.find(other) == unnamed) == not names.has(other)
 }
 

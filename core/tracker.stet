@@ -379,3 +379,8 @@ pub fn Tracker.errors(self, book: Rulebook) -> List<Error> {
     describe(book, path, @ledger.entry(slots[row]))
   })
 }
+
+// Counts all that's kept for the document's values, so that a test can see a leak.
+pub fn Tracker.count_live(self) -> Int {
+  @document.count_live() + @tallies.count_live() + @holders.count_live() + @spellings.size
+}
