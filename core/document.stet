@@ -192,7 +192,7 @@ pub inline fn Document.write_step(
   } else if value.shape() != unshaped {
     path.add(@shapes.members_of(value.shape())[position].step)
   } else {
-    path.add(pointer.format_path([@names[child]]))
+    pointer.add_step(edit path, @names[child])
   }
 }
 

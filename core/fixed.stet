@@ -11,7 +11,7 @@ pub type Places = Int where 0 <= it < max_digits
 // It stands for units / 10^places. So 2.5 and 2.50 differ by `==`, but not by `compare`.
 pub data Fixed { units: Int, places: Places = 0 }
 
-const powers_of_ten: List<Int> = List.filled_by(max_digits, n => 10.pow(n))
+pub const powers_of_ten: List<Int> = List.filled_by(max_digits, n => 10.pow(n))
 
 // Reads a valid JSON number. Returns none if `text` wouldn't give back the same spelling, or it has
 // over max_digits digits.

@@ -54,7 +54,11 @@ pub type Branch {
   pub readonly needed_from: u32 = 0,
 }
 
-pub type Index { branches: List<Branch>, pub readonly symbols: Symbols }
+pub type Index {
+  branches: List<Branch>,
+  by_name: Map<(BranchId, Symbol), BranchId> = Map(),
+  pub readonly symbols: Symbols,
+}
 
 pub fn trunk() -> BranchId { BranchId(0) }
 
@@ -72,8 +76,8 @@ pub fn Index.new(plans: [Plan]) -> Index {
 
 pub inline fn Index.branch(self, id: BranchId) -> read Branch { @branches[id] }
 
-pub fn Branch.branch_for(self, symbol: Symbol) -> BranchId? {
-  @named.first_where(((name, _)) => name == symbol)?.1
+pub fn Index.branch_for(self, parent: BranchId, symbol: Symbol) -> BranchId? {
+  @by_name.get((parent, symbol))
 }
 
 // For each step of a pattern that's in the index, returns a number that sorts it among the names
@@ -82,7 +86,7 @@ pub fn Index.name_ranks(self, pattern: [PatternStep]) -> List<Size?> {
   var id = trunk(), ranks = List<Size?>()
   for step in pattern {
     next = match step {
-      :named(name) => @branches[id].branch_for(@symbols.find(name))
+      :named(name) => @branch_for(id, @symbols.find(name))
       :wildcard => @branches[id].wildcard
     }
 
@@ -182,7 +186,7 @@ fn Index.grow(edit self, start: BranchId, pattern: [PatternStep]) -> BranchId {
     match step {
       :named(name) => {
         symbol = @symbols.add(name)
-        branch = parent.branch_for(symbol) else fresh
+        branch = @by_name.get_or_insert((branch, symbol), fresh)
         if branch == fresh { parent.named.push((symbol, fresh)) }
       }
       :wildcard => {

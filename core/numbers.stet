@@ -22,6 +22,8 @@ fn has_digits_within(number: Unbounded, limit: Int) -> Bool {
 // This many fit on each side of the point, which is more than any 64-bit float needs.
 pub const max_added_digits = big.max_decimal_digits / 2
 
+pub fn can_be_added(number: Unbounded) -> Bool { has_digits_within(number, max_added_digits) }
+
 // A number that can be added. It stands for units / 10^places.
 pub type Amount { units: Integer, places: Places }
 
@@ -44,7 +46,7 @@ pub fn Amount.of_units(units: Int, places: Int) -> Amount {
 
 // Returns none if the number has too many digits.
 pub fn Amount.of(number: Unbounded) -> Amount? {
-  if not has_digits_within(number, max_added_digits) { return none }
+  if not can_be_added(number) { return none }
 
   text = "{number}"
   written = decimal.split(text) else panic("a number is shown as it's written")

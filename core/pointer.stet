@@ -19,7 +19,7 @@ pub fn parse_pattern(pattern: Str) -> List<PatternStep>? {
     } else if step.has('*') {
       return none  // `**` or `a*` would look like a wider pattern, and silently match nothing.
     } else {
-      steps.push(:named(unescape(step.replace("~2", "*"))))
+      steps.push(:named(if step.has('~') { unescape(step.replace("~2", "*")) } else { copy step }))
     }
   }
 
@@ -38,12 +38,23 @@ fn spelled_steps(path: Str, escapes: Str = "01") -> List<Str>? {
   (try path.strip_prefix("/")).split('/').list()
 }
 
-pub fn unescape(step: Str) -> Text { step.replace("~1", "/").replace("~0", "~") }
+pub fn unescape(step: Str) -> Text {
+  if step.has('~') { step.replace("~1", "/").replace("~0", "~") } else { copy step }
+}
 
 pub fn format_path(steps: [Text]) -> Text {
   var path = ""
-  for step in steps { path.add("/{step.replace("~", "~0").replace("/", "~1")}") }
+  for step in steps { add_step(edit path, step) }
   path
+}
+
+pub fn add_step(edit path: Text, name: Str) {
+  path.push('/')
+  if name.has('~') or name.has('/') {
+    path.add(name.replace("~", "~0").replace("/", "~1"))
+  } else {
+    path.add(name)
+  }
 }
 
 // A step of a path that has no escapes. `head` is its first eight bytes, padded with zeros.

@@ -74,10 +74,7 @@ fn Ranges.of(bounds: [Bound]) -> Ranges? {
 }
 
 fn narrowed(range: (Int, Int), relation: Relation, threshold: Fixed, places: Places) -> (Int, Int) {
-  scaled = i128(threshold.units) * i128(10.pow(places))
-  divisor = i128(10.pow(threshold.places))
-  below = scaled / divisor - i128(Int(scaled % divisor < 0))
-  above = below + i128(Int(scaled % divisor != 0))
+  (below, above) = units_around(threshold, places)
   var least = i128(range.0), most = i128(range.1)
   match relation {
     :less_than => most = min(most, above - 1)
@@ -88,4 +85,16 @@ fn narrowed(range: (Int, Int), relation: Relation, threshold: Fixed, places: Pla
   }
 
   if least > most { (1, 0) } else { (Int(least), Int(most)) }
+}
+
+// Returns a number's units at other places, rounded down and rounded up.
+inline fn units_around(number: Fixed, places: Places) -> (i128, i128) {
+  if places >= number.places {
+    scaled = i128(number.units) * i128(fixed.powers_of_ten[places - number.places])
+    return (scaled, scaled)
+  }
+
+  divisor = fixed.powers_of_ten[number.places - places]
+  below = number.units.floor_div(divisor)
+  (below, below + Int(number.units % divisor != 0))
 }

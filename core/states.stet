@@ -92,7 +92,7 @@ fn States.learn_step(edit self, watching: Index, state: StateId, symbol: Symbol)
   var branches = List<BranchId>()
   for id in @all[state].branches {
     if watching.branch(id).wildcard is some(branch) { branches.push(branch) }
-    if watching.branch(id).branch_for(symbol) is some(branch) { branches.push(branch) }
+    if watching.branch_for(id, symbol) is some(branch) { branches.push(branch) }
   }
 
   next = @state_of(watching, branches)

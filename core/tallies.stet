@@ -52,7 +52,7 @@ pub inline fn recount(edit document: Document, scope: NodeId, check: Check, chan
 }
 
 // Returns what a value adds to a sum.
-pub fn term_at(document: Document, node: NodeId) -> Term {
+fn term_at(document: Document, node: NodeId) -> Term {
   value = document.value(node)
   if value.fixed() is some(small) { return :small(small) }
   if value.kind() != :number { return :unusable }

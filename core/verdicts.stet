@@ -78,7 +78,12 @@ pub fn check_scope(
 // Fails if a value can't be added to a sum.
 pub fn check_term(document: Document, node: NodeId) fails Finding {
   if document.kind(node) != :number { fail Finding.of(:wrong_kind(:number)) }
-  if tallying.term_at(document, node) is :unusable { fail Finding.of(:too_many_digits) }
+  if document.value(node).fixed() is not none { return }
+
+  number = numbers.read(nodes.spelled_text(document.memory, node))
+  if not (number is some(exact) and numbers.can_be_added(exact)) {
+    fail Finding.of(:too_many_digits)
+  }
 }
 
 inline fn at(route: Route, take problem: Problem) -> Finding { Finding.of(problem, route.suffix) }
