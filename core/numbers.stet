@@ -72,6 +72,8 @@ pub fn Amount.minus(self, other: Amount) -> Amount {
   Amount { units: @units_at(places).sub(other.units_at(places)), places }
 }
 
+pub spec fn Amount.is_same(self, other: Amount) -> Bool { @minus(other).units.is_zero() }
+
 pub fn Amount.number(self) -> Unbounded {
   Unbounded.read("{@units}e-{@places}") else panic("that's how a number is written")
 }

@@ -10,15 +10,13 @@ pub type Term = small(Fixed) | large(Amount) | unusable
 // The sum is `small` plus `large`. `unusable` counts the terms that can't be added.
 pub data Total { small: Fixed = Fixed { units: 0 }, large: Amount? = none, unusable: Size = 0 }
 
-spec fn Term.value(self) -> Int {
+spec fn Term.amount(self) -> Amount {
   match self {
-    :small(small) => amount_of(small).value()
-    :large(large) => large.value()
-    :unusable => 0
+    :small(small) => amount_of(small)
+    :large(large) => large
+    :unusable => Amount.zero()
   }
 }
-
-spec fn Total.value(self) -> Int { amount_of(@small).value() + (@large?.value() else 0) }
 
 // Returns none while there's a term that can't be added.
 pub fn Total.number(self) -> Number? {
@@ -27,7 +25,7 @@ pub fn Total.number(self) -> Number? {
 }
 
 pub fn Total.add(edit self, term: Term) {
-  claim @value() == (old self).value() + term.value()
+  tested claim @amount().minus(term.amount()).is_same((old self).amount())
   claim @unusable == old @unusable + Int(term is :unusable)
 
   match term {
@@ -43,7 +41,7 @@ pub fn Total.add(edit self, term: Term) {
 
 pub fn Total.remove(edit self, term: Term) {
   require term is not :unusable or @unusable > 0
-  claim @value() == (old self).value() - term.value()
+  tested claim @amount().plus(term.amount()).is_same((old self).amount())
   claim @unusable == old @unusable - Int(term is :unusable)
 
   match term {

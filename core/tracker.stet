@@ -79,7 +79,6 @@ pub inline fn Tracker.enter(edit self, book: Rulebook, node: NodeId, id: BranchI
 
 // `top` is the depth of the value that's being entered as a whole. The sites from there down are
 // all new, so one that's plainly right has nothing to report, and needn't wait for the edit to end.
-// allow(may-not-terminate): each call takes one more step of a pattern.
 fn Tracker.enter_within(edit self, book: Rulebook, node: NodeId, id: BranchId, top: u32) {
   branch = book.index.branch(id)
   @trail.visit(branch.depth, node)
@@ -105,6 +104,7 @@ fn Tracker.enter_within(edit self, book: Rulebook, node: NodeId, id: BranchId, t
   @enter_children(book, node, branch, top)
 }
 
+// allow(may-not-terminate): each call takes one more step of a pattern.
 inline fn Tracker.enter_children(
   edit self,
   book: Rulebook,
@@ -127,7 +127,6 @@ inline fn Tracker.enter_children(
 }
 
 // Call this before a value stops matching a branch, while it still has its path.
-// allow(may-not-terminate): each call takes one more step of a pattern.
 pub fn Tracker.leave(edit self, book: Rulebook, node: NodeId, id: BranchId) {
   branch = book.index.branch(id)
   @trail.visit(branch.depth, node)
@@ -148,6 +147,7 @@ pub fn Tracker.leave(edit self, book: Rulebook, node: NodeId, id: BranchId) {
   }
 }
 
+// allow(may-not-terminate): each call takes one more step of a pattern.
 inline fn Tracker.leave_children(edit self, book: Rulebook, node: NodeId, branch: Branch) {
   if branch.wildcard is some(next) {
     for position in 0..@document.size(node) {
