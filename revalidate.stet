@@ -8,7 +8,6 @@ pub module
 
 part walking, editing, replacing
 
-import hint
 import json { Tree }
 import ./core/checks { Rulebook }
 import ./core/document as documents { Shift }

@@ -57,7 +57,6 @@ fn Validator.find_member(
   step: Str,
   is_escaped: Bool,
 ) -> (NodeId, StateId)? {
-  hint.no_inline()
   if is_escaped { return @find_member(object, pointer.unescape(step), false) }
   (try @tracker.document.child(object.node, step), @state_of_member(object, step))
 }

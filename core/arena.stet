@@ -1,8 +1,6 @@
 // The memory that holds a document and its tallies, in cells of 16 bytes. Blocks that are allocated
 // together lie together, so a record and all that's in it take a few neighboring cache lines.
 
-import hint
-
 // The number of a cell.
 pub type Address = u32
 
@@ -62,7 +60,6 @@ inline fn Arena.extend(edit self, cells: Size) -> Address {
 }
 
 fn Arena.grow(edit self) {
-  hint.no_inline()
   needed = offset(@used_cells)
   @bytes.grow_to(needed + min(needed, growth), 0)
 }

@@ -1,7 +1,6 @@
 // Decimal numbers that fit in a machine word, as nearly all do. They're as exact as those in
 // numbers.stet, which takes over for the rest.
 
-import hint
 import ./digits
 
 pub const max_digits = 18
@@ -30,7 +29,6 @@ pub inline fn read(source: [u8]) -> Fixed? {
 }
 
 fn read_slowly(source: [u8]) -> Fixed? {
-  hint.no_inline()
   start = Int(source.first() == '-')
   if source.size - start > max_digits + 1 { return none }
 
@@ -71,7 +69,6 @@ pub fn Fixed.text(self) -> Text {
 }
 
 fn Fixed.text_slowly(self) -> Text {
-  hint.no_inline()
   var buffer = [u8('0'); 24], at = 24
   var rest = if @units < 0 { 0 -% u64.wrap(@units) } else { u64(@units) }
   for _ in 0..@places {

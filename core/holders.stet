@@ -4,7 +4,6 @@
 // The scope's tally is 8 bytes: where its entries are, how many, and how many there's room for. A
 // few are in a block of the arena, which is searched from the start. More are in a hash table.
 
-import hint
 import ./arena { Arena, nowhere, offset }
 import ./keys { Key }
 import ./nodes { NodeId, Value }
@@ -174,7 +173,6 @@ fn Holders.add_to_table(
   item: NodeId,
   key: Key,
 ) -> Addition {
-  hint.no_inline()
   if memory.bytes.load_le16(tally + size_offset) != in_table { @move_to_table(edit memory, tally) }
 
   edit table = @tables[memory.bytes.load_le32(tally)]

@@ -1,7 +1,6 @@
 // A state is all the branches of the index that match a path. Each step from one state to the next
 // is worked out the first time that it's taken, and after that it's one read of a table.
 
-import hint
 import ./index { BranchId, Index, Input, RuleId, Watch }
 import ./symbols { Symbol, table_width, unnamed }
 
@@ -82,13 +81,11 @@ fn States.step_by_later_symbol(
   state: StateId,
   symbol: Symbol,
 ) -> StateId {
-  hint.no_inline()
   if @next_by_later_symbols.get((state, symbol)) is some(next) { return next }
   @learn_step(watching, state, symbol)
 }
 
 fn States.learn_step(edit self, watching: Index, state: StateId, symbol: Symbol) -> StateId {
-  hint.no_inline()
   var branches = List<BranchId>()
   for id in @all[state].branches {
     if watching.branch(id).wildcard is some(branch) { branches.push(branch) }

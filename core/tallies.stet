@@ -7,7 +7,6 @@
 //
 // A rule whose only item is the scope itself has no tally.
 
-import hint
 import ./arena
 import ./checks { Check, Number }
 import ./document { Document }
@@ -116,7 +115,6 @@ pub inline fn Tallies.change_sum(
 }
 
 fn Tallies.change_total(edit self, edit document: Document, at: Size, node: NodeId, change: Int) {
-  hint.no_inline()
   var total = @total(document, at)
   if change > 0 {
     total.add(term_at(document, node))

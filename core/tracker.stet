@@ -4,7 +4,6 @@
 
 part loading, uniqueness
 
-import hint
 import json { Tree }
 import ./checks { Check, Route, Rulebook }
 import ./document as documents { Document, Shift, root }
@@ -238,7 +237,6 @@ inline fn Tracker.forget(edit self, book: Rulebook, site: Site) {
 }
 
 fn Tracker.record_leaving(edit self, book: Rulebook, slot: Slot) {
-  hint.no_inline()
   entry = @ledger.entry(slot)
   @changes.cleared.push(describe(book, @document.path(entry.site.node), entry))
   @remove_error(slot)
@@ -315,7 +313,6 @@ fn Tracker.record_finding(
   take finding: Finding,
   shift: Shift?,
 ) {
-  hint.no_inline()
   if @error_at(site) is some(slot) {
     if @ledger.entry(slot).finding.is_same(finding) { return }
     @record_mending(book, edited, slot, shift)
@@ -326,7 +323,6 @@ fn Tracker.record_finding(
 }
 
 fn Tracker.record_mending(edit self, book: Rulebook, edited: Str, slot: Slot, shift: Shift?) {
-  hint.no_inline()
   @changes.cleared.push(@report(book, edited, @ledger.entry(slot), shift))
   @remove_error(slot)
 }

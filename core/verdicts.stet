@@ -2,7 +2,6 @@
 // edit to it would leave a stale verdict.
 
 import decimal { Unbounded }
-import hint
 import json { Tree }
 import ./checks { Bound, Check, Choices, Number, Route, Suffix, at_the_site }
 import ./document { Document }
@@ -141,8 +140,6 @@ fn check_other_sum(
   check: Check,
   bounds: [Bound],
 ) fails Finding {
-  hint.no_inline()
-
   // If a term can't be added, it has an error of its own.
   match tallies.sum(document, scope, check) else return {
     :small(sum) => check_limits(document, scope, :sum, sum, bounds, at_the_site)
@@ -182,7 +179,6 @@ fn check_small_exactly(
   bounds: [Bound],
   suffix: Suffix,
 ) fails Finding {
-  hint.no_inline()
   check_exactly(document, scope, measure, Number.small(amount).exact(), bounds, suffix)
 }
 
@@ -195,7 +191,6 @@ fn check_exactly(
   bounds: [Bound],
   suffix: Suffix,
 ) fails Finding {
-  hint.no_inline()
   for bound in bounds {
     threshold = match bound.source {
       :constant(constant) => constant.exact()
@@ -216,7 +211,6 @@ fn check_exactly(
 }
 
 fn exact_at(document: Document, node: NodeId, route: Route) -> Unbounded fails Finding {
-  hint.no_inline()
   if document.value(node).fixed() is some(small) { return Number.small(small).exact() }
   if document.kind(node) != :number { fail at(route, :wrong_kind(:number)) }
   numbers.read(nodes.spelled_text(document.memory, node)) else fail at(route, :too_many_digits)
