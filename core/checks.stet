@@ -94,7 +94,7 @@ fn tally_size(check: Check) -> Size {
   }
 }
 
-// Two rules get different places in the block only if one value could be the scope of both.
+// Two rules get different places in the block only if one value could ever be the scope of both.
 fn place_tallies(plans: [Plan], edit checks: [Check]) {
   tallying = List.filled_by(checks.size, rule => rule).filter(rule => tally_size(checks[rule]) > 0)
   for rule in tallying {
@@ -121,7 +121,10 @@ fn end_of_neighbors(plans: [Plan], checks: [Check], rule: Int, others: [Int]) ->
 fn may_overlap(a: [PatternStep], b: [PatternStep]) -> Bool {
   if a.size != b.size { return false }
   for at, step in a {
-    if step != b[at] and step != :wildcard and b[at] != :wildcard { return false }
+    if step is :named(name) and b[at] is :named(other) and name != other {
+      // An item keeps its block when it shifts from one position to another.
+      if pointer.position(name) is none or pointer.position(other) is none { return false }
+    }
   }
 
   true

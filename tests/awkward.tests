@@ -68,7 +68,8 @@ pub fn any_value(edit rng: Rng, scalars: [Tree], levels: Int) -> Tree {
 }
 
 pub fn any_rules(edit rng: Rng, scalars: [Tree]) -> List<Rule> {
-  var rules = inventing.rules(edit rng) + inventing.rules(edit rng)
+  // With many rules, tallies share blocks and one edit makes several errors.
+  var rules = List.filled_by(pick(edit rng, [2, 2, 12]), _ => inventing.rules(edit rng)).flatten()
   for edit rule in rules {
     if rng.below(8) == 0 {
       rule.each = rule.each.replace("/a", path_of([pick(edit rng, odd_names)]).replace("*", "~2"))

@@ -54,3 +54,15 @@ test "a wrong sum moves with its scope" {
   expect summary(validator.insert("/0", parsed(`{"lines": [], "total": 0}`))) == ""
   expect listed(validator.errors()) == "/1 adds up to 1, but must add up to exactly 2"
 }
+
+test "an item that shifts to another position has room for that position's tallies" {
+  var rules: List<Rule> = [Rule { name: "first", each: "/0", check: :count("/*", [:at_most("9")]) }]
+  for bound in ["3", "4", "5"] {
+    rules.push(Rule { name: "second", each: "/1", check: :sum("/*", [:at_most(bound)]) })
+  }
+
+  var validator = Validator.new(rules, parsed("[[1, 2.5]]"))
+  expect summary(validator.insert("/0", parsed("[7]")))
+    == "+/1 adds up to 3.5, but must add up to at most 3"
+  expect validator.get("") == parsed("[[7], [1, 2.5]]")
+}
