@@ -40,3 +40,5 @@
   a path that's spelled the same.
 - An edit's reports are in order of id. Each term of a sum, and each item with a unique key, counts
   as an evaluation of its own.
+- A validator numbers its 16-byte cells in 32 bits, so it holds up to 64 GB, apart from texts of over
+  254 bytes. Past that it panics.

@@ -89,29 +89,39 @@ An edit takes time for the value that it adds, removes or replaces, and for the 
 The size of the list that it's in adds only a logarithm. But `:one_of`, `:unique`, `:unique_by` and
 `:custom` read the whole of each value that they name, so point them at small ones.
 
-test/large.stet times an order book with seven rules. On one core:
+bench/main.stet times a session over a book of 100,000 orders (2.6 million values) under 13 rules,
+with about 3,000 errors standing. On one core of a busy machine:
 
-| Values in the document | Validate it all | Replace a value | Insert or remove an order |
-|-|-|-|-|
-| 800,000 | 0.6 s | 7 µs | 15 µs |
-| 4,000,000 | 2.6 s | 7 µs | 15 µs |
+| | In all | Each |
+|-|-|-|
+| Load and validate it | 0.28 s | 0.1 µs a value |
+| 500,000 edits, and their reports | 0.58 s | 1.2 µs |
+| 100 lists of all the errors | 0.14 s | 0.4 µs an error |
 
-The larger run peaks at 1.4 GB, which includes a json.Tree of the document.
+The validator takes about 70 MB for that book, and doesn't need the json.Tree once it's loaded.
+Memory that an edit frees is used again, but most of it isn't given back until the validator goes.
+
+Numbers are quickest when they have at most 18 digits and no exponent, and objects when many have the
+same names. Others give the same answers more slowly, and bench/unusual.stet times some. Making a
+validator takes about 6 µs however small the document is.
 
 ## What's proved, and what's only tested
 
-Three parts are proved:
-- **Reports.** Given a rule's new verdict at one place, an error that stays keeps its id and isn't
-  reported. Any other difference is reported, a new error gets an id that's never been used, and no
-  other error changes.
-- **Duplicates.** Among the keys that have been recorded, an item counts as a duplicate exactly when
-  another has its key. Adding or removing a key names the one other item, if any, that this changes.
-- **Totals.** A running total is exactly the sum of the terms that are recorded in it, after any
-  series of changes.
+Little of the package is proved:
+- Adding and subtracting numbers that are too large for a machine word is exact.
+- Recording an error gives it the next id, and moves that on by one.
+- A total's count of the terms that can't be added goes up and down with those terms. Storing that
+  count between edits is only tested.
 
-The rest is only tested. That includes finding the rules that an edit affects, reading keys and
-numbers from the document, counts, limits and paths. So the three main promises are tested, and not
-proved: that the errors equal a full validation's, that a rule with unchanged inputs isn't
-evaluated, and that shifted errors aren't reported. Random edits under random rules are compared
-with a separate, plain validator (tests/model.tests). After every edit, the document, the errors,
-the reports and the exact number of evaluations have to match.
+The rest is only tested. That includes totals that fit in a machine word, finding duplicates, the
+reports, finding the rules that an edit affects, limits and paths. So the three main promises are
+tested, and not proved: that the errors equal a full validation's, that a rule with unchanged inputs
+isn't evaluated, and that shifted errors aren't reported. Random edits under random rules are
+compared with two other validators:
+- tests/model.tests validates the whole document each time. After every edit, the document, the
+  errors, the reports and the exact number of evaluations have to match.
+- tests/plain/ is the package as it was before it was tuned. Every answer has to be the same, down
+  to the ids of errors, on order books and on awkward numbers, texts and names.
+
+The plain validator's ledger of errors, duplicate keys and running totals are proved. Those proofs
+aren't about the package's own, which are each tested against them.
