@@ -3,17 +3,18 @@
 
 import json { Tree }
 import random { Rng }
-import revalidate { Changes, Error, Validator }
+import revalidate { Changes, Error, Rule, Validator }
+import ./awkward
 import ./inventing { pick }
 import ./model { Located, Step, Verdict, spelled }
 
 type Action = insert(Tree) | remove | replace(Tree)
 data Edit { path: List<Step>, action: Action }
 
-fn random_edit(edit rng: Rng, document: Tree) -> Edit {
+fn random_edit(edit rng: Rng, document: Tree, invent: fn(edit Rng, Int) -> Tree) -> Edit {
   target = pick(edit rng, model.everything(Located { path: [], value: document }))
-  fresh = inventing.value(edit rng, 3 - target.path.size)
-  child = inventing.value(edit rng, 2 - target.path.size)
+  fresh = invent(edit rng, 3 - target.path.size)
+  child = invent(edit rng, 2 - target.path.size)
   name = pick(edit rng, inventing.names)
   match (rng.below(4), target.value) {
     (0 | 1, :list(items)) => Edit {
@@ -70,82 +71,79 @@ fn Edit.moved(self, path: [Step]) -> List<Step> {
   moved
 }
 
-fn errors_in(verdicts: [Verdict]) -> List<Verdict> {
-  verdicts.filter(verdict => verdict.failure is not none)
+// A validator, beside a plain copy of its document and the full validation of that.
+type Trial {
+  rules: List<Rule>,
+  validator: Validator,
+  document: Tree,
+  verdicts: List<Verdict> = [],
+  // The validator's errors, each beside the verdict that it agrees with.
+  errors: List<(Error, Verdict)> = [],
+  used_ids: Set<Int> = Set(),
 }
 
-fn is_as_found(error: Error, verdict: Verdict) -> Bool {
-  (path, problem) = verdict.failure else return false
-  error.rule == verdict.rule
-    and error.path == spelled(verdict.site) + path
-    and error.problem == problem
+fn Trial.new(rules: List<Rule>, document: Tree) -> Trial {
+  var trial = Trial { validator: Validator.new(rules, document), rules, document }
+  trial.validate()
+  for (error, _) in trial.errors { expect trial.used_ids.add(error.id) }
+  trial
 }
 
-// Returns the validator's errors, each beside the verdict that it agrees with.
-fn checked_errors(validator: Validator, verdicts: [Verdict]) -> List<(Error, Verdict)> {
-  errors = validator.errors()
-  expected = errors_in(verdicts)
-  expect errors.size == expected.size and validator.error_count() == expected.size
+fn Trial.validate(edit self) {
+  expect @validator.get("") == @document
+  @verdicts = model.validate(@rules, @document)
+  errors = @validator.errors()
+  expected = @verdicts.filter(verdict => verdict.failure is not none)
+  expect errors.size == expected.size and @validator.error_count() == expected.size
   for at, error in errors {
-    expect is_as_found(error, expected[at]) and validator.error(error.id) == error
+    (path, problem) = expected[at].failure else panic("it has failed")
+    expect error.rule == @rules[expected[at].rule].name and error.problem == problem
+    expect error.path == spelled(expected[at].site) + path and @validator.error(error.id) == error
   }
 
-  List.filled_by(errors.size, at => (errors[at], expected[at]))
+  @errors = List.filled_by(errors.size, at => (errors[at], expected[at]))
 }
 
-fn Edit.is_same_site(self, before: Verdict, after: Verdict) -> Bool {
-  before.rule == after.rule and @moved(before.site) == after.site
-}
+fn Trial.apply(edit self, change: Edit) {
+  old_verdicts = replace(edit @verdicts, [])
+  old_errors = replace(edit @errors, [])
+  change.apply_to_tree(edit @document)
+  changes = change.apply_to_validator(edit @validator)
+  @validate()
 
-fn Edit.is_same_error(self, before: Verdict, after: Verdict) -> Bool {
-  before.failure == after.failure and @is_same_site(before, after)
-}
+  // What's left here, once the errors that stayed have been taken out, is what appeared.
+  var fresh = Map.of(@errors, ((error, after)) => ((after.rule, after.site, after.failure), error))
+  var cleared = List<Error>()
+  for (error, before) in old_errors {
+    match fresh.swap_remove((before.rule, change.moved(before.site), before.failure)) {
+      some(survivor) => expect survivor.id == error.id
+      none => cleared.push(error)
+    }
+  }
 
-fn Edit.has_same_inputs(self, before: Verdict, after: Verdict) -> Bool {
-  @is_same_site(before, after)
-    and Set.of(before.inputs.map(((path, seen)) => (@moved(path), seen))) == after.inputs
+  expect changes.cleared == cleared.sorted_by(error => error.id)
+  expect changes.appeared == fresh.values().sorted_by(error => error.id)
+  for error in changes.cleared { expect @validator.error(error.id) is none }
+  for error in changes.appeared { expect @used_ids.add(error.id) }
+
+  old_inputs = Map.of(
+    old_verdicts,
+    before => (
+      (before.rule, before.is_of_term, change.moved(before.site)),
+      Set.of(before.inputs.map(((path, seen)) => (change.moved(path), seen))),
+    ),
+  )
+
+  expect changes.evaluations == @verdicts.count(
+    after => old_inputs.get((after.rule, after.is_of_term, after.site)) != after.inputs
+  )
 }
 
 fn run_edits(seed: u64) {
   var rng = random.new(seed)
-  rules = inventing.rules(edit rng)
-  var document = inventing.value(edit rng, 3)
-  var validator = Validator.new(rules, document), verdicts = model.validate(rules, document)
-  var errors = checked_errors(validator, verdicts)
-  var used_ids = Set.of(errors.map(((error, _)) => error.id))
+  var trial = Trial.new(inventing.rules(edit rng), inventing.value(edit rng, 3))
   for _ in 0..25 {
-    change = random_edit(edit rng, document)
-    change.apply_to_tree(edit document)
-    changes = change.apply_to_validator(edit validator)
-    expect validator.get("") == document
-
-    new_verdicts = model.validate(rules, document)
-    new_errors = checked_errors(validator, new_verdicts)
-
-    var cleared = List<Error>(), appeared = List<Error>()
-    for (error, before) in errors {
-      match new_errors.first_where(((_, after)) => change.is_same_error(before, after)) {
-        some((survivor, _)) => expect survivor.id == error.id
-        none => cleared.push(error)
-      }
-    }
-
-    for (error, after) in new_errors {
-      if not errors.any(((_, before)) => change.is_same_error(before, after)) {
-        appeared.push(error)
-      }
-    }
-
-    expect changes.cleared == cleared.sorted_by(error => error.id)
-    expect changes.appeared == appeared.sorted_by(error => error.id)
-    for error in cleared { expect validator.error(error.id) is none }
-    for error in appeared { expect used_ids.add(error.id) }
-    expect changes.evaluations == new_verdicts.count(
-      after => not verdicts.any(before => change.has_same_inputs(before, after))
-    )
-
-    verdicts = new_verdicts
-    errors = new_errors
+    trial.apply(random_edit(edit rng, trial.document, inventing.value))
   }
 }
 
@@ -155,4 +153,27 @@ test "errors, reports and evaluations agree with a full validation" (seed: u64) 
 test "they agree on a fixed run of seeds too" {
   set_time_limit(120s)
   for seed in 0..400 { run_edits(u64(seed)) }
+}
+
+fn run_awkward_edits(seed: u64) {
+  var rng = random.new(seed)
+  scalars = List.filled_by(2 + rng.below(12), _ => awkward.any_scalar(edit rng))
+  var trial =
+    Trial.new(awkward.any_rules(edit rng, scalars), awkward.any_value(edit rng, scalars, 3))
+  for _ in 0..15 {
+    trial.apply(
+      random_edit(
+        edit rng,
+        trial.document,
+        (edit source, levels) => awkward.any_value(edit source, scalars, levels),
+      )
+    )
+  }
+}
+
+test "they agree on awkward numbers, texts and names" (seed: u64) { run_awkward_edits(seed) }
+
+test "they agree on a fixed run of awkward seeds" {
+  set_time_limit(120s)
+  for seed in 0..100 { run_awkward_edits(u64(seed)) }
 }

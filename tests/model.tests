@@ -1,8 +1,13 @@
 // A full validation of a plain tree, written from the README's words. It shares only the package's
-// types. Names must need no escapes, and numbers must be small, with at most one decimal place.
+// types, and has its own reading of paths, patterns and numbers.
 
 import json { Tree }
-import revalidate { Limit, Problem, Rule }
+import revalidate { Check, Limit, Problem, Rule }
+import ./exact { Exact }
+
+// These are from NOTES.md.
+const max_added_digits = 2500
+const max_compared_digits = 1_000_000_000_000_000
 
 pub type Step = member(Text) | item(Int)
 pub data Located { path: List<Step>, value: Tree }
@@ -10,8 +15,11 @@ pub data Located { path: List<Step>, value: Tree }
 // What a rule says at one place, and what it read there. Each input is a path and a description of
 // as much of the value as matters to the rule.
 pub data Verdict {
-  rule: Text,
+  // Its position among the rules, whose names may repeat.
+  rule: Size,
   site: List<Step>,
+  // A sum whose only term is its scope has two verdicts there.
+  is_of_term: Bool = false,
   inputs: Set<(List<Step>, Text)> = Set(),
   // The path goes on from the site's.
   failure: (Text, Problem)? = none,
@@ -24,7 +32,23 @@ pub fn Step.spelling(self) -> Text {
   }
 }
 
-pub fn spelled(path: [Step]) -> Text { path.map(step => "/{step.spelling()}").join("") }
+pub fn spelled(path: [Step]) -> Text { path.map(step => "/{escaped(step.spelling())}").join("") }
+
+// Names are only ever written, and never read back: a step matches the child that's written so.
+fn escaped(name: Str) -> Text {
+  var step = ""
+  for letter in name.chars {
+    match letter {
+      '~' => step.add("~0")
+      '/' => step.add("~1")
+      else => step.push_char(letter)
+    }
+  }
+
+  step
+}
+
+fn Located.step(self) -> Text { escaped(@path[@path.size - 1].spelling()) }
 
 // Returns a value and all that's inside it, as they'd be written out.
 pub fn everything(top: Located) -> List<Located> {
@@ -52,7 +76,7 @@ fn matching(start: Located, pattern: Str) -> List<Located> {
   for wanted in pattern.split('/').list()[1..] {
     found = found.flat_map(
       parent => children(parent)
-        .filter(child => wanted == "*" or wanted == child.path[child.path.size - 1].spelling())
+        .filter(child => wanted == "*" or wanted == child.step().replace("*", "~2"))
     )
   }
 
@@ -62,17 +86,18 @@ fn matching(start: Located, pattern: Str) -> List<Located> {
 pub fn validate(rules: [Rule], document: Tree) -> List<Verdict> {
   top = Located { path: [], value: document }
   var verdicts = List<Verdict>()
-  for rule in rules {
-    for scope in matching(top, rule.each) { verdicts.append(verdicts_in(rule, scope)) }
+  for at, rule in rules {
+    for scope in matching(top, rule.each) { verdicts.append(verdicts_in(at, rule.check, scope)) }
   }
 
-  paths = everything(top).map(located => located.path)
-  verdicts.sorted_by(verdict => paths.find(verdict.site) else panic("a site is in the document"))
+  var ranks = Map<List<Step>, Size>()
+  for rank, located in everything(top) { ranks[located.path] = rank }
+  verdicts.sorted_by(verdict => ranks[verdict.site])
 }
 
-fn verdicts_in(rule: Rule, scope: Located) -> List<Verdict> {
-  var verdict = Verdict { rule: rule.name, site: scope.path }, of_items = List<Verdict>()
-  match rule.check {
+fn verdicts_in(rule: Size, check: Check, scope: Located) -> List<Verdict> {
+  var verdict = Verdict { rule, site: scope.path }, of_items = List<Verdict>()
+  match check {
     :required(path) => if verdict.read(scope, path, _ => "").is_empty() {
       verdict.reject(path, :missing)
     }
@@ -80,15 +105,13 @@ fn verdicts_in(rule: Rule, scope: Located) -> List<Verdict> {
       if kind_name(value) != expected.name { verdict.reject(path, :wrong_kind(expected)) }
     }
     :one_of(path, allowed) => for value in verdict.read(scope, path, value => value.json()) {
-      if not allowed.any(other => is_same(value, other)) { verdict.reject(path, :not_allowed) }
+      if not allowed.any(other => meaning(other) == meaning(value)) { verdict.reject(path, :not_allowed) }
     }
     :number(path, limits) => {
       verdict.read_bounds(scope, limits)
       for value in verdict.read(scope, path, surface) {
-        match tenths(value) {
-          some(number) =>
-            verdict.compare(scope, number, limits, path, limit => :wrong_number(limit))
-          none => verdict.reject(path, :wrong_kind(:number))
+        if verdict.number(value, path, max_compared_digits) is some(number) {
+          verdict.compare(scope, number, limits, path, limit => :wrong_number(limit))
         }
       }
     }
@@ -97,7 +120,7 @@ fn verdicts_in(rule: Rule, scope: Located) -> List<Verdict> {
       for value in verdict.read(scope, path, surface) {
         match length(value) {
           some(size) =>
-            verdict.compare(scope, size * 10, limits, path, limit => :wrong_length(limit))
+            verdict.compare(scope, Exact.of(size), limits, path, limit => :wrong_length(limit))
           none => verdict.reject(path, :has_no_length)
         }
       }
@@ -108,17 +131,18 @@ fn verdicts_in(rule: Rule, scope: Located) -> List<Verdict> {
     }
     :sum(pattern, limits) => {
       verdict.read_bounds(scope, limits)
-      terms = verdict.read(scope, pattern, surface).map(tenths)
+      terms = verdict.read(scope, pattern, surface)
       of_items = matching(scope, pattern).map(term => term_verdict(rule, term))
-      if not terms.has(none) {
-        sum = terms.filter_map(term => term).sum()
-        verdict.compare(scope, sum, limits, "", limit => :wrong_sum(decimal_text(sum), limit))
+      if of_items.all(term => term.failure is none) {
+        var sum = Exact {}
+        for term in terms.filter_map(exact_value) { sum = sum.plus(term) }
+        verdict.compare(scope, sum, limits, "", limit => :wrong_sum(sum.shown(), limit))
       }
     }
     :count(pattern, limits) => {
       verdict.read_bounds(scope, limits)
       count = verdict.read(scope, pattern, _ => "").size
-      verdict.compare(scope, count * 10, limits, "", limit => :wrong_count(count, limit))
+      verdict.compare(scope, Exact.of(count), limits, "", limit => :wrong_count(count, limit))
     }
     :unique(pattern) => return key_verdicts(rule, matching(scope, pattern), [""])
     :unique_by(pattern, key) => return key_verdicts(rule, matching(scope, pattern), key)
@@ -127,30 +151,25 @@ fn verdicts_in(rule: Rule, scope: Located) -> List<Verdict> {
   of_items + [verdict]
 }
 
-fn term_verdict(rule: Rule, term: Located) -> Verdict {
-  var verdict = Verdict { rule: rule.name, site: term.path }
+fn term_verdict(rule: Size, term: Located) -> Verdict {
+  var verdict = Verdict { rule, site: term.path, is_of_term: true }
   _ = verdict.read(term, "", surface)
-  if term.value is not :number(_) { verdict.reject("", :wrong_kind(:number)) }
+  _ = verdict.number(term.value, "", max_added_digits)
   verdict
 }
 
-fn key_verdicts(rule: Rule, items: [Located], key: [Text]) -> List<Verdict> {
-  items.map(item => {
-    var verdict = Verdict { rule: rule.name, site: item.path }
-    for path in key { _ = verdict.read(item, path, value => value.json()) }
-    if items.any(
-      other => other.path != item.path and key.all(path => agree_at(item, other, path))
-    ) {
-      verdict.inputs.add((item.path, "has a twin"))
+fn key_verdicts(rule: Size, items: [Located], paths: [Text]) -> List<Verdict> {
+  keys = items.map(item => paths.flat_map(path => matching(item, path)).map(it => meaning(it.value)))
+  List.filled_by(items.size, at => {
+    var verdict = Verdict { rule, site: items[at].path }
+    for path in paths { _ = verdict.read(items[at], path, value => value.json()) }
+    if keys[at].size == paths.size and keys.count(other => other == keys[at]) > 1 {
+      verdict.inputs.add((items[at].path, "has a twin"))
       verdict.reject("", :duplicate)
     }
 
     verdict
   })
-}
-
-fn agree_at(a: Located, b: Located, path: Str) -> Bool {
-  matching(a, path) is [x] and matching(b, path) is [y] and is_same(x.value, y.value)
 }
 
 fn Verdict.read(edit self, start: Located, pattern: Str, part: fn(Tree) -> Text) -> List<Tree> {
@@ -167,13 +186,24 @@ fn Verdict.read_bounds(edit self, scope: Located, limits: [Limit]) {
 
 // Only the first failure counts.
 fn Verdict.reject(edit self, path: Str, problem: Problem) {
-  if @failure is none { @failure = (path, problem) }
+  if @failure is none { @failure = (path.replace("~2", "*"), problem) }
+}
+
+// Rejects a value unless it's a number with at most this many digits on each side of its point.
+fn Verdict.number(edit self, value: Tree, path: Str, max_digits: Int) -> Exact? {
+  match exact_value(value) {
+    some(number) if number.has_digits_within(max_digits) => return number
+    some(_) => @reject(path, :too_many_digits)
+    none => @reject(path, :wrong_kind(:number))
+  }
+
+  none
 }
 
 fn Verdict.compare(
   edit self,
   scope: Located,
-  number: Int,
+  number: Exact,
   limits: [Limit],
   path: Str,
   problem: fn(Limit) -> Problem,
@@ -181,13 +211,13 @@ fn Verdict.compare(
   for limit in limits {
     value = Tree.read_json(limit.bound())
       else (matching(scope, limit.bound()).first()?.value else continue)
-    bound = tenths(value) else return @reject(limit.bound(), :wrong_kind(:number))
-    shown = decimal_text(bound)
+    bound = @number(value, limit.bound(), max_compared_digits) else return
+    (shown, is_below, is_above) = (bound.shown(), number.is_below(bound), bound.is_below(number))
     match limit {
-      :at_least(_) => if number < bound { @reject(path, problem(:at_least(shown))) }
-      :at_most(_) => if number > bound { @reject(path, problem(:at_most(shown))) }
-      :more_than(_) => if number <= bound { @reject(path, problem(:more_than(shown))) }
-      :less_than(_) => if number >= bound { @reject(path, problem(:less_than(shown))) }
+      :at_least(_) => if is_below { @reject(path, problem(:at_least(shown))) }
+      :at_most(_) => if is_above { @reject(path, problem(:at_most(shown))) }
+      :more_than(_) => if not is_above { @reject(path, problem(:more_than(shown))) }
+      :less_than(_) => if not is_below { @reject(path, problem(:less_than(shown))) }
       :exactly(_) => if number != bound { @reject(path, problem(:exactly(shown))) }
     }
   }
@@ -221,17 +251,22 @@ fn length(value: Tree) -> Int? {
   }
 }
 
-fn tenths(value: Tree) -> Int? { ((try value.as_float()) * 10.0).round().to_int() }
+fn exact_value(value: Tree) -> Exact? {
+  if value is :number(number) { Exact.read(number.source) } else { none }
+}
 
-fn decimal_text(number: Int) -> Text { "{F64(number) / 10.0}" }
-
-fn is_same(a: Tree, b: Tree) -> Bool {
-  if kind_name(a) != kind_name(b) or length(a) != length(b) { return false }
-  match (a, b) {
-    (:number(_), _) => tenths(a) == tenths(b)
-    (:list(xs), :list(ys)) => List.filled_by(xs.size, at => is_same(xs[at], ys[at])).all(it => it)
-    (:object(fields), _) =>
-      fields.names.all(name => a.get(name) is some(x) and b.get(name) is some(y) and is_same(x, y))
-    else => a == b
+// Returns the same text for two values exactly when they're equal.
+fn meaning(value: Tree) -> Text {
+  match value {
+    :number(number) => Exact.read(number.source).shown()
+    :list(items) => "[{items.map(item => meaning(item)).join(",")}]"
+    :object(fields) => {
+      members = List.filled_by(
+        fields.names.size,
+        at => "{json.from_text(fields.names[at]).json()}:{meaning(fields.values[at])}",
+      )
+      "<{members.sorted().join(",")}>"
+    }
+    :null | :bool(_) | :text(_) => value.json()
   }
 }
