@@ -3,18 +3,17 @@
 
 import json { Tree }
 import random { Rng }
-import revalidate { Changes, Error, Rule, Validator }
+import revalidate { Changes, Error, Refusal, Rule, Validator, max_nesting }
+import /bench/session
 import ./awkward
+import ./helpers { nested_lists, parsed }
 import ./inventing { pick }
-import ./model { Located, Step, Verdict, spelled }
+import ./model { Edit, Located, Step, Verdict, spelled }
 
-type Action = insert(Tree) | remove | replace(Tree)
-data Edit { path: List<Step>, action: Action }
-
-fn random_edit(edit rng: Rng, document: Tree, invent: fn(edit Rng, Int) -> Tree) -> Edit {
+fn random_edit(edit rng: Rng, document: Tree) -> Edit {
   target = pick(edit rng, model.everything(Located { path: [], value: document }))
-  fresh = invent(edit rng, 3 - target.path.size)
-  child = invent(edit rng, 2 - target.path.size)
+  fresh = inventing.value(edit rng, 3 - target.path.size)
+  child = inventing.value(edit rng, 2 - target.path.size)
   name = pick(edit rng, inventing.names)
   match (rng.below(4), target.value) {
     (0 | 1, :list(items)) => Edit {
@@ -47,11 +46,19 @@ fn Edit.apply_to_tree(self, edit document: Tree) {
   }
 }
 
-fn Edit.apply_to_validator(self, edit validator: Validator) -> Changes {
+fn Edit.call(self) -> session.Edit {
   match @action {
-    :insert(value) => validator.insert(spelled(@path), value)
-    :remove => validator.remove(spelled(@path))
-    :replace(value) => validator.replace(spelled(@path), value)
+    :insert(value) => :insert(spelled(@path), value)
+    :remove => :remove(spelled(@path))
+    :replace(value) => :replace(spelled(@path), value)
+  }
+}
+
+fn make(edit validator: Validator, call: session.Edit) -> Changes fails Refusal {
+  match call {
+    :insert(path, value) => validator.insert(path, value)
+    :remove(path) => validator.remove(path)
+    :replace(path, value) => validator.replace(path, value)
   }
 }
 
@@ -104,11 +111,21 @@ fn Trial.validate(edit self) {
   @errors = List.filled_by(errors.size, at => (errors[at], expected[at]))
 }
 
-fn Trial.apply(edit self, change: Edit) {
+fn Trial.apply(edit self, call: session.Edit) {
+  (:insert(path, _) | :remove(path) | :replace(path, _)) = call
+  expect (@validator.get(path) catch _ { none })
+    == (model.find(@document, path) catch _ { none })?.value
+  change = model.resolve(@document, call) catch reason {
+    expect make(edit @validator, call) fails Refusal { path, reason }
+    expect @validator.get("") == @document
+    expect @validator.errors() == @errors.map(((error, _)) => error)
+    return
+  }
+
   old_verdicts = replace(edit @verdicts, [])
   old_errors = replace(edit @errors, [])
   change.apply_to_tree(edit @document)
-  changes = change.apply_to_validator(edit @validator)
+  changes = make(edit @validator, call)
   @validate()
 
   // What's left here, once the errors that stayed have been taken out, is what appeared.
@@ -130,7 +147,7 @@ fn Trial.apply(edit self, change: Edit) {
     old_verdicts,
     before => (
       (before.rule, before.is_of_term, change.moved(before.site)),
-      Set.of(before.inputs.map(((path, seen)) => (change.moved(path), seen))),
+      Set.of(before.inputs.map(((input, seen)) => (change.moved(input), seen))),
     ),
   )
 
@@ -142,9 +159,7 @@ fn Trial.apply(edit self, change: Edit) {
 fn run_edits(seed: u64) {
   var rng = random.new(seed)
   var trial = Trial.new(inventing.rules(edit rng), inventing.value(edit rng, 3))
-  for _ in 0..25 {
-    trial.apply(random_edit(edit rng, trial.document, inventing.value))
-  }
+  for _ in 0..25 { trial.apply(random_edit(edit rng, trial.document).call()) }
 }
 
 test "errors, reports and evaluations agree with a full validation" (seed: u64) { run_edits(seed) }
@@ -160,20 +175,62 @@ fn run_awkward_edits(seed: u64) {
   scalars = List.filled_by(2 + rng.below(12), _ => awkward.any_scalar(edit rng))
   var trial =
     Trial.new(awkward.any_rules(edit rng, scalars), awkward.any_value(edit rng, scalars, 3))
-  for _ in 0..15 {
-    trial.apply(
-      random_edit(
-        edit rng,
-        trial.document,
-        (edit source, levels) => awkward.any_value(edit source, scalars, levels),
-      )
-    )
+  for _ in 0..30 {
+    trial.apply(awkward.any_edit(edit rng, scalars, trial.document))
   }
 }
 
-test "they agree on awkward numbers, texts and names" (seed: u64) { run_awkward_edits(seed) }
+test "they agree on awkward values, names and refusals" (seed: u64) { run_awkward_edits(seed) }
 
 test "they agree on a fixed run of awkward seeds" {
   set_time_limit(120s)
   for seed in 0..100 { run_awkward_edits(u64(seed)) }
+}
+
+// Each way of spelling a path or a pattern, whether it's right or not, is made of these.
+fn spellings() -> List<Text> {
+  pieces: List<Text> = ["", "/", "/", "~", "0", "1", "2", "-", "+", "*", "a"]
+  Set.of(pieces.flat_map(a => pieces.flat_map(b => pieces.map(c => a + b + c)))).keys()
+}
+
+test "they agree on what every short path means" {
+  (start, kind) = (each("", "/", "/a/"), each(0..3))
+  document = parsed(`{"a": [0, [1]], "": {"0": 2}, "~": 3, "/": 4, "~1": 5, "*": 6, "01": 7}`)
+  rules: List<Rule> = [Rule { name: "", each: "/*", check: :count("/*", [:exactly("0")]) }]
+  fresh = Trial.new(rules, document)
+  for path in spellings().map(rest => start + rest) {
+    var trial = copy fresh
+    trial.apply(match kind {
+      0 => :insert(path, :null)
+      1 => :remove(path)
+      else => :replace(path, :null)
+    })
+  }
+}
+
+test "they agree on which rules are malformed, and on what the others match" {
+  document = parsed(`{"a": [0, 0], "": {"0": 2}, "~": 3, "/": 3, "~1": 5, "~2": 6, "*": 6, "0": 7}`)
+  (start, kind) = (each("", "/"), each(0..5))
+  for text in spellings().map(rest => start + rest) {
+    rule = match kind {
+      0 => Rule { name: "", each: text, check: :kind("", :null) }
+      1 => Rule { name: "", check: :kind(text, :null) }
+      2 => Rule { name: "", check: :unique(text) }
+      3 => Rule { name: "", check: :unique_by("/*", [text]) }
+      else => Rule { name: "", check: :sum(text, [:exactly("/" + text)]) }
+    }
+
+    if model.is_acceptable(rule) {
+      _ = Trial.new([rule], document)
+    } else {
+      expect Validator.new([rule], document) fails revalidate.BadRule { .. }
+    }
+  }
+}
+
+test "they agree on how deeply a value can be nested" {
+  value = nested_lists(max_nesting - each(0..4))
+  path = each("", "/0", "/0/0", "/0/1", "/0/0/0")
+  var trial = Trial.new([], parsed("[[1]]"))
+  trial.apply(each(session.Edit.insert(path, value), session.Edit.replace(path, value)))
 }

@@ -72,7 +72,7 @@ pub fn any_rules(edit rng: Rng, scalars: [Tree]) -> List<Rule> {
   var rules = List.filled_by(pick(edit rng, [2, 2, 12]), _ => inventing.rules(edit rng)).flatten()
   for edit rule in rules {
     if rng.below(8) == 0 {
-      rule.each = rule.each.replace("/a", path_of([pick(edit rng, odd_names)]).replace("*", "~2"))
+      rename(edit rule, "/a", path_of([pick(edit rng, odd_names)]).replace("*", "~2"))
     }
 
     if rng.below(2) == 0 { continue }
@@ -96,6 +96,22 @@ pub fn any_rules(edit rng: Rng, scalars: [Tree]) -> List<Rule> {
   })
 
   padding + rules
+}
+
+// Changes a step wherever the rule has it.
+fn rename(edit rule: Rule, step: Str, other: Str) {
+  rule.each = rule.each.replace(step, other)
+  match edit rule.check {
+    :required(path) | :kind(path, _) | :one_of(path, _) | :unique(path) =>
+      path = path.replace(step, other)
+    :number(path, limits) | :length(path, limits) | :sum(path, limits) | :count(path, limits) => {
+      path = path.replace(step, other)
+      for edit limit in limits { limit = limit.with_bound(limit.bound().replace(step, other)) }
+    }
+    :unique_by(_, paths) | :custom(paths, _) => for edit path in paths {
+      path = path.replace(step, other)
+    }
+  }
 }
 
 // Some of these are refused.

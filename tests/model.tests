@@ -2,7 +2,8 @@
 // types, and has its own reading of paths, patterns and numbers.
 
 import json { Tree }
-import revalidate { Check, Limit, Problem, Rule }
+import revalidate { Check, Limit, Problem, Reason, Rule, max_nesting }
+import /bench/session
 import ./exact { Exact }
 
 // These are from NOTES.md.
@@ -34,7 +35,7 @@ pub fn Step.spelling(self) -> Text {
 
 pub fn spelled(path: [Step]) -> Text { path.map(step => "/{escaped(step.spelling())}").join("") }
 
-// Names are only ever written, and never read back: a step matches the child that's written so.
+// A step of a path matches the child whose name or position is written that way.
 fn escaped(name: Str) -> Text {
   var step = ""
   for letter in name.chars {
@@ -81,6 +82,106 @@ fn matching(start: Located, pattern: Str) -> List<Located> {
   }
 
   found
+}
+
+// Paths and edits
+
+pub type Action = insert(Tree) | remove | replace(Tree)
+pub data Edit { path: List<Step>, action: Action }
+
+// `escapes` has the digits that may follow a ~.
+fn is_well_formed(path: Str, escapes: Str) -> Bool {
+  (path.is_empty() or path.starts_with("/"))
+    and path.split('~').list()[1..].all(rest => rest.get(0) is some(next) and escapes.has(next))
+}
+
+// Returns none if there's nothing at the path.
+pub fn find(document: Tree, path: Str) -> Located? fails Reason {
+  if not is_well_formed(path, "01") { fail :malformed_path }
+
+  var found = Located { path: [], value: document }
+  for step in path.split('/').list()[1..] {
+    found = try children(found).first_where(child => child.step() == step)
+  }
+
+  found
+}
+
+// Works out what a call asks for, or why it has to be refused.
+pub fn resolve(document: Tree, call: session.Edit) -> Edit fails Reason {
+  match call {
+    :insert(path, value) => Edit {
+      path: place_for(document, path, value),
+      action: :insert(value),
+    }
+    :remove(path) => {
+      target = find(document, path) else fail :not_found
+      if path.is_empty() { fail :whole_document }
+      Edit { path: target.path, action: :remove }
+    }
+    :replace(path, value) => {
+      target = find(document, path) else fail :not_found
+      if target.path.size + nesting(value) > max_nesting { fail :too_deep }
+      Edit { path: target.path, action: :replace(value) }
+    }
+  }
+}
+
+fn place_for(document: Tree, path: Str, value: Tree) -> List<Step> fails Reason {
+  is_taken = find(document, path) is not none
+  (above, some(last)) = path.cut_last('/') else fail :whole_document
+  parent = find(document, above) else fail :no_parent
+  if parent.path.size + 1 + nesting(value) > max_nesting { fail :too_deep }
+
+  match parent.value {
+    :list(items) => {
+      positions = List.filled_by(items.size + 1, position => "{position}")
+      position = if last == "-" { items.size } else { positions.find(last) else fail :bad_position }
+      parent.path + [Step.item(position)]
+    }
+    :object(_) if is_taken => fail :already_there
+    :object(_) => parent.path + [Step.member(unescaped(last))]
+    else => fail :no_parent
+  }
+}
+
+fn unescaped(step: Str) -> Text {
+  parts = step.split('~').list()
+  parts[0] + parts[1..].map(rest => (if rest[0] == '0' { "~" } else { "/" }) + rest[1..]).join("")
+}
+
+fn nesting(value: Tree) -> Int {
+  match value {
+    :list(items) => 1 + (items.map(item => nesting(item)).max() else 0)
+    :object(fields) => 1 + (fields.values.map(member => nesting(member)).max() else 0)
+    else => 0
+  }
+}
+
+// Rules
+
+pub fn is_acceptable(rule: Rule) -> Bool {
+  is_pattern(rule.each) and match rule.check {
+    :required(path) | :kind(path, _) | :one_of(path, _) => is_field(path)
+    :number(path, limits) | :length(path, limits) => is_field(path) and limits.all(is_limit)
+    :sum(pattern, limits) | :count(pattern, limits) => is_pattern(pattern) and limits.all(is_limit)
+    :unique(pattern) => is_pattern(pattern) and pattern.has('*')
+    :unique_by(pattern, key) =>
+      is_pattern(pattern) and pattern.has('*') and key.size > 0 and key.all(path => is_field(path))
+    :custom(paths, _) => paths.all(path => is_field(path))
+  }
+}
+
+fn is_pattern(text: Str) -> Bool {
+  is_well_formed(text, "012") and text.split('/').all(step => step == "*" or not step.has('*'))
+}
+
+fn is_field(text: Str) -> Bool { is_pattern(text) and not text.has('*') }
+
+fn is_limit(limit: Limit) -> Bool {
+  if limit.bound().starts_with("/") { return is_field(limit.bound()) }
+  json.Number.of(limit.bound()) is not none
+    and Exact.read(limit.bound()).has_digits_within(max_compared_digits)
 }
 
 pub fn validate(rules: [Rule], document: Tree) -> List<Verdict> {
