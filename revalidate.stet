@@ -9,6 +9,7 @@ pub module
 part walking, editing, replacing
 
 import json { Tree }
+import ./core/arena { Arena }
 import ./core/checks { Rulebook }
 import ./core/document as documents { Shift }
 import ./core/index { Aspect }
@@ -58,8 +59,12 @@ pub type Validator { book: Rulebook, states: States, tracker: Tracker }
 
 // Copies a document in, and validates all of it.
 pub fn Validator.new(declared: [Rule], value: Tree) -> Validator fails BadRule | Refusal {
+  Validator.within(Arena.new(), declared, value)
+}
+
+fn Validator.within(take memory: Arena, declared: [Rule], value: Tree) -> Validator {
   book = Rulebook.new(declared.map(rule => plan.compile(rule)))
-  var states = States.new(book.index), tracking = Tracker.new(book)
+  var states = States.new(book.index), tracking = Tracker.new(book, memory)
   tracking.load(book, edit states, value, max_nesting) catch _ {
     fail Refusal { path: "", reason: :too_deep }
   }

@@ -22,7 +22,7 @@ const max_blob_size = 254
 const growth = 16 * 1024
 
 pub type Arena {
-  pub bytes: List<u8> = [],
+  bytes: List<u8> = [],
   pub readonly used_cells: Address = 1,
   // The first free block of each size. Each begins with the address of the next.
   free_blocks: [Address; max_cells + 1] = [nowhere; max_cells + 1],
@@ -31,15 +31,68 @@ pub type Arena {
   free_large_blocks: Map<Size, List<Address>> = Map(),
   long_blobs: List<List<u8>> = [],
   free_long_blobs: List<u32> = [],
-}
+  is_checked: Bool = false,
+  // If it's checked, this has the block that each cell is in, or `nowhere` if that isn't live.
+  owners: List<Address> = [],
+  // A span that ends by here needs no check. That's all of the bytes, or none if it's checked, so
+  // the one test stands in for the guard that a span would have anyway.
+  trusted_size: Size = 0,
+} where trusted_size <= bytes.size
 
 pub fn Arena.new() -> Arena { Arena {} }
+
+// Makes an arena for tests, which panics at the first byte that's read or written outside a live
+// block. It leaves a gap after each block, fills it with rubbish, and never uses it again.
+pub fn Arena.checked() -> Arena { Arena { is_checked: true } }
+
+// No other module can read or write a block except through here.
+pub inline fn Arena.span(self, at: Size, size: Size) -> edit [u8] {
+  @check(at, size)
+  @bytes[at..at + size]
+}
+
+// Call this first, with the block's start, if a span may be so far into it as to miss the gap.
+pub inline fn Arena.check(self, at: Size, size: Size) {
+  if at + size > @trusted_size and not (@is_in_one_block(at, size) and at + size <= @bytes.size) {
+    panic("the arena was used outside a live block")
+  }
+}
+
+pub inline fn Arena.cell(self, address: Address) -> edit [u8] { @span(offset(address), cell_size) }
+
+pub inline fn Arena.load32(self, at: Size) -> u32 { @span(at, 4).load_le32(0) }
+pub inline fn Arena.store32(edit self, at: Size, word: u32) { @span(at, 4).store_le32(0, word) }
+
+pub inline fn Arena.prefetch(self, at: Size) { @bytes.prefetch(at) }
+
+fn Arena.is_in_one_block(self, at: Size, size: Size) -> Bool {
+  size == 0
+    or @owners.get(at / cell_size) is some(owner)
+      and owner != nowhere
+      and @owners.get((at + size - 1) / cell_size) == owner
+}
+
+fn Arena.allocate_checked(edit self, cells: Size) -> Address {
+  block = @extend(cells + 1)
+  @owners.grow_to(@used_cells, nowhere)
+  @owners[block..block + cells].fill(block)
+  @span(offset(block), cells * cell_size).fill(0xa5)
+  if cells == 1 and @free_single_cells > 0 { @free_single_cells -= 1 }
+  block
+}
+
+fn Arena.free_checked(edit self, block: Address, cells: Size) {
+  for cell in 0..cells { @check(offset(block) + cell * cell_size, cell_size) }
+  @owners[block..block + cells].fill(nowhere)
+  @free_single_cells += Int(cells == 1)
+}
 
 // Returns where a cell starts in `bytes`.
 pub inline fn offset(address: Address) -> Size { Int(address) * cell_size }
 
 // The block may hold anything.
 pub inline fn Arena.allocate(edit self, cells: Size) -> Address {
+  if @is_checked { return @allocate_checked(cells) }
   if cells > max_cells {
     return @free_large_blocks.get(cells)?.pop() else @extend(cells)
   }
@@ -62,6 +115,7 @@ inline fn Arena.extend(edit self, cells: Size) -> Address {
 fn Arena.grow(edit self) {
   needed = offset(@used_cells)
   @bytes.grow_to(needed + min(needed, growth), 0)
+  if not @is_checked { @trusted_size = @bytes.size }
 }
 
 // Sets address space aside for this many more cells, so that the arena needn't be moved as it grows
@@ -72,6 +126,7 @@ pub fn Arena.expect_cells(edit self, cells: Size) {
 
 // A block may also be freed a cell at a time.
 pub inline fn Arena.free(edit self, block: Address, cells: Size) {
+  if @is_checked { return @free_checked(block, cells) }
   if cells > max_cells {
     return @free_large_blocks.get_or_insert(cells, []).push(block)
   }
@@ -91,42 +146,55 @@ pub fn Arena.resize(edit self, block: Address, cells: Size, new_cells: Size) -> 
 
   moved = if new_cells == 0 { nowhere } else { @allocate(new_cells) }
   if cells > 0 {
-    @bytes.copy_items(offset(block), offset(moved), min(cells, new_cells) * cell_size)
+    @copy_block(block, moved, min(cells, new_cells) * cell_size)
     @free(block, cells)
   }
 
   moved
 }
 
+inline fn Arena.copy_block(edit self, source: Address, target: Address, size: Size) {
+  @check(offset(source), size)
+  @check(offset(target), size)
+  @bytes.copy_items(offset(source), offset(target), size)
+}
+
 pub fn Arena.store(edit self, content: [u8]) -> Blob {
   if content.size > max_blob_size {
-    address = @free_long_blobs.pop() else u32(@long_blobs.size)
+    address = (if @is_checked { none } else { @free_long_blobs.pop() }) else u32(@long_blobs.size)
     @long_blobs.grow_to(Int(address) + 1, [])
     @long_blobs[address] = content
     return Blob { address, size: max_blob_size + 1 }
   }
 
   address = @allocate(cells_for(content.size))
-  @bytes[offset(address)..offset(address) + content.size].copy_from(content)
+  @span(offset(address), content.size).copy_from(content)
   Blob { address, size: u8(content.size) }
 }
 
 pub fn Arena.duplicate(edit self, blob: Blob) -> Blob {
-  if blob.size > max_blob_size { return @store(copy @long_blobs[blob.address]) }
+  if blob.size > max_blob_size { return @store(copy @content(blob)) }
 
   address = @allocate(cells_for(blob.size))
-  @bytes.copy_items(offset(blob.address), offset(address), blob.size)
+  @copy_block(blob.address, address, blob.size)
   Blob { address, size: blob.size }
 }
 
 pub inline fn Arena.content(self, blob: Blob) -> [u8] {
-  if blob.size > max_blob_size { return @long_blobs[blob.address] }
-  @bytes[offset(blob.address)..offset(blob.address) + blob.size]
+  if blob.size <= max_blob_size { return @span(offset(blob.address), blob.size) }
+
+  @check_long(blob)
+  @long_blobs[blob.address]
+}
+
+inline fn Arena.check_long(self, blob: Blob) {
+  if @long_blobs[blob.address].is_empty() { panic("a blob was used after it was discarded") }
 }
 
 pub fn Arena.discard(edit self, blob: Blob) {
   if blob.size <= max_blob_size { return @free(blob.address, cells_for(blob.size)) }
 
+  @check_long(blob)
   @long_blobs[blob.address] = []
   @free_long_blobs.push(blob.address)
 }
@@ -135,7 +203,10 @@ pub inline fn cells_for(bytes: Size) -> Size { max(1, (bytes + cell_size - 1) / 
 
 // Counts the cells and the long blobs that haven't been freed, so that a test can see a leak.
 pub fn Arena.count_live(self) -> Int {
-  var live = Int(@used_cells) - 1 + @long_blobs.size - @free_long_blobs.size
+  var live = @long_blobs.size - @free_long_blobs.size
+  if @is_checked { return live + @owners.count(owner => owner != nowhere) }
+
+  live += @used_cells - 1
   for cells, blocks in @free_large_blocks { live -= cells * blocks.size }
   for cells, first in @free_blocks {
     var block = first

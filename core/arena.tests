@@ -1,7 +1,7 @@
 type Step = store(size: u16, byte: u8) | duplicate(u8) | discard(u8)
 
 test "blobs keep their bytes while others come and go" (steps: List<Step>) {
-  var arena = Arena.new(), held = List<(Blob, List<u8>)>()
+  var arena = each(Arena.new(), Arena.checked()), held = List<(Blob, List<u8>)>()
   for step in steps {
     match step {
       :store(size, byte) => {
@@ -34,9 +34,21 @@ test "a freed block is used again, whatever its size" {
 test "a resized block keeps its start" {
   var arena = Arena.new()
   var block = arena.resize(nowhere, 0, 2)
-  arena.bytes.store_le32(offset(block) + 12, 77)
+  arena.store32(offset(block) + 12, 77)
   block = arena.resize(block, 2, 3)
   block = arena.resize(block, 3, 1)
-  expect arena.bytes.load_le32(offset(block) + 12) == 77
+  expect arena.load32(offset(block) + 12) == 77
   expect arena.resize(block, 1, 0) == nowhere and arena.count_live() == 0
+}
+
+test "a checked arena notices an overrun, and a use of a freed block" {
+  var arena = Arena.checked()
+  (block, next) = (arena.allocate(2), arena.allocate(1))
+  expect arena.is_in_one_block(offset(block), 32) and arena.is_in_one_block(offset(next), 16)
+  expect not arena.is_in_one_block(offset(block) + each(1, 32), 32)
+  expect not arena.is_in_one_block(offset(block), offset(next - block) + 1)
+
+  arena.free(block + 1, 1)
+  expect arena.allocate(1) != block + 1 and not arena.is_in_one_block(offset(block + 1), 1)
+  expect arena.is_in_one_block(offset(block), 16) and arena.trusted_size == 0
 }

@@ -160,11 +160,9 @@ pub inline fn Document.tally_block(edit self, node: NodeId, cells: Size) -> aren
   if value.tallies() != nowhere { return value.tallies() }
 
   block = @memory.allocate(cells)
-  for cell in 0..cells {
-    @memory.bytes[offset(block) + 16 * cell..offset(block) + 16 * cell + 16].fill(0)
-  }
+  for cell in 0..cells { @memory.span(offset(block) + 16 * cell, 16).fill(0) }
 
-  @memory.bytes.store_le32(offset(block), u32(cells))
+  @memory.store32(offset(block), u32(cells))
   nodes.store(edit @memory, node, value.with_tallies(block))
   block
 }
@@ -231,9 +229,9 @@ fn Document.insert_cell(edit self, parent: NodeId, position: Size) -> NodeId {
 
   size = value.short_size()
   block = @as_array(value, size + 1)
-  at = offset(block) + 4 * position
-  @memory.bytes.copy_items(at, at + 4, 4 * (size - position))
-  @memory.bytes.store_le32(at, cell)
+  edit ids = @memory.span(offset(block), 4 * (size + 1))
+  ids.copy_items(4 * position, 4 * position + 4, 4 * (size - position))
+  ids.store_le32(4 * position, cell)
   @set_children(parent, :array, block, size + 1, value.shape())
   cell
 }
@@ -244,8 +242,8 @@ fn Document.remove_cell(edit self, parent: NodeId, position: Size) {
 
   size = value.short_size()
   block = @as_array(value, size)
-  at = offset(block) + 4 * position
-  @memory.bytes.copy_items(at + 4, at, 4 * (size - 1 - position))
+  edit ids = @memory.span(offset(block), 4 * size)
+  ids.copy_items(4 * position + 4, 4 * position, 4 * (size - 1 - position))
   shrunk = @memory.resize(block, cells_for_ids(size), cells_for_ids(size - 1))
   @set_children(parent, :array, shrunk, size - 1, value.shape())
 }
@@ -259,7 +257,7 @@ inline fn Document.as_array(edit self, value: Value, room: Size) -> arena.Addres
 
   block = @memory.allocate(cells_for_ids(room))
   for at in 0..size {
-    @memory.bytes.store_le32(offset(block) + 4 * at, value.children() + at)
+    @memory.store32(offset(block) + 4 * at, value.children() + at)
   }
 
   block
@@ -270,7 +268,7 @@ fn Document.lay_out(edit self, parent: NodeId, children: [NodeId], is_long: Bool
   value = @value(parent)
   if not is_long {
     block = @as_array(value, children.size)
-    for at, child in children { @memory.bytes.store_le32(offset(block) + 4 * at, child) }
+    for at, child in children { @memory.store32(offset(block) + 4 * at, child) }
     return @set_children(parent, :array, block, u8(children.size), value.shape())
   }
 
@@ -289,7 +287,7 @@ fn Document.release_contents(edit self, node: NodeId) {
   if not value.is_container() { return }
 
   if value.tallies() != nowhere {
-    @memory.free(value.tallies(), @memory.bytes.load_le32(offset(value.tallies())))
+    @memory.free(value.tallies(), @memory.load32(offset(value.tallies())))
   }
 
   if value.is_object() and value.shape() == unshaped {

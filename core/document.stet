@@ -31,8 +31,8 @@ const max_searched_members = 8
 pub data Shift { list: NodeId, first: Size, distance: Int }
 
 // The document starts as null. `known` has the names that `member` will be asked for.
-pub fn Document.new(take known: Symbols) -> Document {
-  var memory = Arena.new()
+pub fn Document.new(take known: Symbols, take empty: Arena = Arena.new()) -> Document {
+  var memory = empty
   node = memory.allocate(1)
   nodes.create(edit memory, node, nowhere, Value.null())
   Document { memory, shapes: Shapes.new(known) }
@@ -67,7 +67,7 @@ pub fn Document.children(self, node: NodeId) -> List<NodeId> {
 // Returns a child of a list or an object that isn't in a rope.
 pub inline fn Document.short_child(self, parent: Value, position: Size) -> NodeId {
   if parent.layout() == :run { return u32(parent.children() + position) }
-  @memory.bytes.load_le32(offset(parent.children()) + 4 * position)
+  @memory.load32(offset(parent.children()) + 4 * position)
 }
 
 pub inline fn Document.child_at(self, node: NodeId, position: Size) -> NodeId? {
@@ -85,7 +85,7 @@ pub inline fn Document.nth_child(self, node: NodeId, position: Size) -> NodeId {
   @child_at(node, position) else panic("the node has that many children")
 }
 
-pub inline fn Document.prefetch_node(self, node: NodeId) { @memory.bytes.prefetch(offset(node)) }
+pub inline fn Document.prefetch_node(self, node: NodeId) { @memory.prefetch(offset(node)) }
 
 // Starts to fetch what `parent` and `position` will read, after the node itself.
 pub inline fn Document.prefetch_holder(self, node: NodeId) {
@@ -98,7 +98,7 @@ const prefetched_lines = 14
 
 // Starts to fetch the cells that follow a node's, which usually hold what's inside it.
 pub inline fn Document.prefetch(self, node: NodeId) {
-  for line in 0..prefetched_lines { @memory.bytes.prefetch(offset(node) + 64 * line) }
+  for line in 0..prefetched_lines { @memory.prefetch(offset(node) + 64 * line) }
 }
 
 // Returns the member or the item that one step of a path leads to.

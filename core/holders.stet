@@ -45,10 +45,10 @@ pub inline fn Holders.add(
   item: NodeId,
   key: Key,
 ) -> Addition {
-  size = memory.bytes.load_le16(tally + size_offset)
+  size = memory.span(tally, 8).load_le16(size_offset)
   if size >= max_searched { return @add_to_table(edit memory, tally, item, key) }
 
-  var block = memory.bytes.load_le32(tally)
+  var block = memory.load32(tally)
   for cell in block..block + size {
     var entry = load(memory, cell)
     if keys.are_same(memory, entry.key(), key) {
@@ -58,14 +58,14 @@ pub inline fn Holders.add(
     }
   }
 
-  if size == memory.bytes.load_le16(tally + room_offset) {
+  if size == memory.span(tally, 8).load_le16(room_offset) {
     block = memory.resize(block, size, size + room_step)
-    memory.bytes.store_le32(tally, block)
-    memory.bytes.store_le16(tally + room_offset, size + room_step)
+    memory.store32(tally, block)
+    memory.span(tally, 8).store_le16(room_offset, size + room_step)
   }
 
   store(edit memory, block + size, Entry { low: key.low, high: key.high, holder: item })
-  memory.bytes.store_le16(tally + size_offset, size + 1)
+  memory.span(tally, 8).store_le16(size_offset, size + 1)
   Addition { is_duplicate: false }
 }
 
@@ -77,10 +77,10 @@ pub fn Holders.remove(
   item: NodeId,
   key: Key,
 ) -> NodeId? {
-  size = memory.bytes.load_le16(tally + size_offset)
+  size = memory.span(tally, 8).load_le16(size_offset)
   if size == in_table { return @remove_from_table(edit memory, tally, item, key) }
 
-  block = memory.bytes.load_le32(tally)
+  block = memory.load32(tally)
   var cell = block
   while not load(memory, cell).is_held(memory, item, key) {
     cell += 1
@@ -98,10 +98,10 @@ pub fn Holders.remove(
   keys.discard(edit memory, entry.key())
   last = load(memory, block + size - 1)
   store(edit memory, cell, last)
-  memory.bytes.store_le16(tally + size_offset, size - 1)
+  memory.span(tally, 8).store_le16(size_offset, size - 1)
   if size == 1 {
-    memory.free(block, memory.bytes.load_le16(tally + room_offset))
-    memory.bytes.store_le64(tally, 0)
+    memory.free(block, memory.span(tally, 8).load_le16(room_offset))
+    memory.span(tally, 8).store_le64(0, 0)
   }
 
   none
@@ -109,9 +109,9 @@ pub fn Holders.remove(
 
 // Starts to fetch the entries that a key will be looked for in.
 pub inline fn Holders.prefetch(self, memory: Arena, tally: Size, key: Key) {
-  if memory.bytes.load_le16(tally + size_offset) != in_table { return }
+  if memory.span(tally, 8).load_le16(size_offset) != in_table { return }
 
-  table = @tables[memory.bytes.load_le32(tally)]
+  table = @tables[memory.load32(tally)]
   table.slots.prefetch(table.home(key))
 }
 
@@ -129,8 +129,8 @@ fn Entry.join(edit self, edit memory: Arena, item: NodeId, key: Key) -> Addition
   twin = @holder
   @holder = memory.allocate(1)
   @high |= shared_bit
-  memory.bytes.store_le32(offset(@holder), 2)
-  memory.bytes.store_le32(offset(@holder) + 4, twin ^ item)
+  memory.store32(offset(@holder), 2)
+  memory.store32(offset(@holder) + 4, twin ^ item)
   Addition { is_duplicate: true, twin }
 }
 
@@ -145,20 +145,20 @@ fn Entry.leave(edit self, edit memory: Arena, item: NodeId) -> NodeId? {
 }
 
 fn change_group(edit memory: Arena, group: u32, item: NodeId, change: Int) -> (u32, u32) {
-  count = u32(memory.bytes.load_le32(offset(group)) + change)
-  ids = memory.bytes.load_le32(offset(group) + 4) ^ item
-  memory.bytes.store_le32(offset(group), count)
-  memory.bytes.store_le32(offset(group) + 4, ids)
+  count = u32(memory.load32(offset(group)) + change)
+  ids = memory.load32(offset(group) + 4) ^ item
+  memory.store32(offset(group), count)
+  memory.store32(offset(group) + 4, ids)
   (count, ids)
 }
 
 inline fn load(memory: Arena, cell: u32) -> Entry {
-  bytes = memory.bytes[offset(cell)..offset(cell) + 16]
+  bytes = memory.cell(cell)
   Entry { low: bytes.load_le64(0), high: bytes.load_le32(8), holder: bytes.load_le32(12) }
 }
 
 inline fn store(edit memory: Arena, cell: u32, entry: Entry) {
-  edit bytes = memory.bytes[offset(cell)..offset(cell) + 16]
+  edit bytes = memory.cell(cell)
   bytes.store_le64(0, entry.low)
   bytes.store_le32(8, entry.high)
   bytes.store_le32(12, entry.holder)
@@ -173,9 +173,9 @@ fn Holders.add_to_table(
   item: NodeId,
   key: Key,
 ) -> Addition {
-  if memory.bytes.load_le16(tally + size_offset) != in_table { @move_to_table(edit memory, tally) }
+  if memory.span(tally, 8).load_le16(size_offset) != in_table { @move_to_table(edit memory, tally) }
 
-  edit table = @tables[memory.bytes.load_le32(tally)]
+  edit table = @tables[memory.load32(tally)]
   var at = table.home(key)
   while table.slots[at].holder != nowhere {
     if keys.are_same(memory, table.slots[at].key(), key) {
@@ -198,7 +198,7 @@ fn Holders.remove_from_table(
   item: NodeId,
   key: Key,
 ) -> NodeId? {
-  number = memory.bytes.load_le32(tally)
+  number = memory.load32(tally)
   edit table = @tables[number]
   var at = table.home(key)
   while not table.slots[at].is_held(memory, item, key) {
@@ -214,22 +214,22 @@ fn Holders.remove_from_table(
   if table.size == 0 {
     table.slots = []
     @free_tables.push(number)
-    memory.bytes.store_le64(tally, 0)
+    memory.span(tally, 8).store_le64(0, 0)
   }
 
   none
 }
 
 fn Holders.move_to_table(edit self, edit memory: Arena, tally: Size) {
-  block = memory.bytes.load_le32(tally)
+  block = memory.load32(tally)
   var table = Table { slots: List.filled(2 * max_searched, Entry {}), size: max_searched }
   for cell in block..block + max_searched { table.place(load(memory, cell)) }
   memory.free(block, max_searched)
 
   number = @free_tables.pop() else u32(@tables.size)
   if number == @tables.size { @tables.push(table) } else { @tables[number] = table }
-  memory.bytes.store_le32(tally, number)
-  memory.bytes.store_le16(tally + size_offset, in_table)
+  memory.store32(tally, number)
+  memory.span(tally, 8).store_le16(size_offset, in_table)
 }
 
 // There are a power of two of slots.

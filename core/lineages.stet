@@ -34,7 +34,10 @@ pub fn Lineages.of(book: Rulebook, source: Document, sites: [Site]) -> Lineages 
     for row in 0..sites.size {
       at = row * width + level
       if ids.get(at + 2 * lookahead * width) is some(later) { source.prefetch_node(later) }
-      if ids.get(at + lookahead * width) is some(later) { source.prefetch_holder(later) }
+      if ids.get(at + lookahead * width) is some(later) and later != arena.nowhere {
+        source.prefetch_holder(later)
+      }
+
       if ids[at] == arena.nowhere { continue }
 
       ranks[at] = source.position(ids[at]) + 1

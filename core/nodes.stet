@@ -176,7 +176,7 @@ pub inline fn are_same(memory: Arena, a: Value, b: Value) -> Bool {
 pub inline fn spelling(memory: Arena, node: NodeId) -> [u8] {
   value = load(memory, node)
   if value.is_stored() { return memory.content(value.blob()) }
-  memory.bytes[offset(node)..offset(node) + value.form()]
+  memory.span(offset(node), value.form())
 }
 
 pub inline fn spelled_text(memory: Arena, node: NodeId) -> Str {
@@ -198,13 +198,13 @@ pub fn unpack(memory: Arena, node: NodeId) -> Tree {
 }
 
 pub inline fn load(memory: Arena, node: NodeId) -> Value {
-  cell = memory.bytes[offset(node)..offset(node) + 16]
+  cell = memory.cell(node)
   Value { low: cell.load_le64(0), high: cell.load_le32(8) & value_mask }
 }
 
 // Writes all of a new node's cell.
 pub inline fn create(edit memory: Arena, node: NodeId, parent: NodeId, value: Value) {
-  edit cell = memory.bytes[offset(node)..offset(node) + 16]
+  edit cell = memory.cell(node)
   cell.store_le64(0, value.low)
   cell.store_le32(8, value.high)
   cell.store_le32(parent_offset, parent)
@@ -212,23 +212,23 @@ pub inline fn create(edit memory: Arena, node: NodeId, parent: NodeId, value: Va
 
 // Changes a node's value, and nothing else about it.
 pub inline fn store(edit memory: Arena, node: NodeId, value: Value) {
-  edit cell = memory.bytes[offset(node)..offset(node) + 16]
+  edit cell = memory.cell(node)
   cell.store_le64(0, value.low)
   cell.store_le32(8, cell.load_le32(8) & ~value_mask | value.high)
 }
 
 pub inline fn is_in_rope(memory: Arena, node: NodeId) -> Bool {
-  memory.bytes[offset(node) + tag_offset] & in_rope_bit != 0
+  memory.cell(node)[tag_offset] & in_rope_bit != 0
 }
 
 // Returns a node's parent, or else the leaf that it's in.
 pub inline fn holder(memory: Arena, node: NodeId) -> u32 {
-  memory.bytes.load_le32(offset(node) + parent_offset)
+  memory.cell(node).load_le32(parent_offset)
 }
 
 pub inline fn set_leaf(edit memory: Arena, node: NodeId, leaf: u32) {
-  memory.bytes[offset(node) + tag_offset] |= in_rope_bit
-  memory.bytes.store_le32(offset(node) + parent_offset, leaf)
+  memory.cell(node)[tag_offset] |= in_rope_bit
+  memory.cell(node).store_le32(parent_offset, leaf)
 }
 
 // A node counts its errors, so that one with none needn't be looked up. Once the count has reached
@@ -236,7 +236,7 @@ pub inline fn set_leaf(edit memory: Arena, node: NodeId, leaf: u32) {
 const many_errors = 3
 
 inline fn error_count(memory: Arena, node: NodeId) -> u8 {
-  memory.bytes[offset(node) + tag_offset] >> error_shift & many_errors
+  memory.cell(node)[tag_offset] >> error_shift & many_errors
 }
 
 pub inline fn may_have_errors(memory: Arena, node: NodeId) -> Bool {
@@ -244,15 +244,11 @@ pub inline fn may_have_errors(memory: Arena, node: NodeId) -> Bool {
 }
 
 pub inline fn count_error_in(edit memory: Arena, node: NodeId) {
-  if error_count(memory, node) != many_errors {
-    memory.bytes[offset(node) + tag_offset] += 1 << error_shift
-  }
+  if error_count(memory, node) != many_errors { memory.cell(node)[tag_offset] += 1 << error_shift }
 }
 
 pub inline fn count_error_out(edit memory: Arena, node: NodeId) {
   require may_have_errors(memory, node)
 
-  if error_count(memory, node) != many_errors {
-    memory.bytes[offset(node) + tag_offset] -= 1 << error_shift
-  }
+  if error_count(memory, node) != many_errors { memory.cell(node)[tag_offset] -= 1 << error_shift }
 }

@@ -18,6 +18,7 @@ import ./total { Term, Total }
 const terms_offset = 8
 const places_offset = 12
 const has_rest_offset = 13
+const sum_size = 14
 
 // The part of a Total that most sums don't have.
 type Rest { large: Amount?, unusable: Size }
@@ -31,23 +32,29 @@ pub fn Tallies.new() -> Tallies { Tallies {} }
 pub inline fn find(document: Document, scope: NodeId, check: Check) -> Size? {
   value = document.value(scope)
   if not value.is_container() or value.tallies() == arena.nowhere { return none }
-  arena.offset(value.tallies()) + check.tally_offset
+  place_in(document, value.tallies(), check)
 }
 
 pub inline fn find_or_make(edit document: Document, scope: NodeId, check: Check) -> Size {
-  arena.offset(document.tally_block(scope, check.tally_cells)) + check.tally_offset
+  block = document.tally_block(scope, check.tally_cells)
+  place_in(document, block, check)
+}
+
+inline fn place_in(document: Document, block: arena.Address, check: Check) -> Size {
+  document.memory.check(arena.offset(block), check.tally_offset + 1)
+  arena.offset(block) + check.tally_offset
 }
 
 pub inline fn count(document: Document, scope: NodeId, check: Check) -> Size {
   if check.item_depth == check.scope_depth { return 1 }
-  document.memory.bytes.load_le32(find(document, scope, check) else return 0)
+  document.memory.load32(find(document, scope, check) else return 0)
 }
 
 pub inline fn recount(edit document: Document, scope: NodeId, check: Check, change: Int) {
   if check.item_depth == check.scope_depth { return }
 
   at = find_or_make(edit document, scope, check)
-  document.memory.bytes.store_le32(at, u32(document.memory.bytes.load_le32(at) + change))
+  document.memory.store32(at, u32(document.memory.load32(at) + change))
 }
 
 // Returns what a value adds to a sum.
@@ -101,8 +108,8 @@ pub inline fn Tallies.change_sum(
   if check.item_depth == check.scope_depth { return }
 
   at = find_or_make(edit document, scope, check)
-  terms = u32(document.memory.bytes.load_le32(at + terms_offset) + change)
-  document.memory.bytes.store_le32(at + terms_offset, terms)
+  terms = u32(document.memory.load32(at + terms_offset) + change)
+  document.memory.store32(at + terms_offset, terms)
   if terms == 0 { return @put_total(edit document, at, Total {}) }
 
   if document.value(node).fixed() is some(term) {
@@ -140,21 +147,22 @@ fn Tallies.put_total(edit self, edit document: Document, at: Size, take total: T
     @rests.swap_remove(at)
   }
 
-  document.memory.bytes[at + has_rest_offset] = u8(Int(needs_rest))
+  document.memory.span(at, sum_size)[has_rest_offset] = u8(Int(needs_rest))
 }
 
 inline fn has_rest(document: Document, at: Size) -> Bool {
-  document.memory.bytes[at + has_rest_offset] != 0
+  document.memory.span(at, sum_size)[has_rest_offset] != 0
 }
 
 inline fn small_part(document: Document, at: Size) -> Fixed {
-  bytes = document.memory.bytes
-  Fixed { units: Int.wrap(bytes.load_le64(at)), places: bytes[at + places_offset] }
+  bytes = document.memory.span(at, sum_size)
+  Fixed { units: Int.wrap(bytes.load_le64(0)), places: bytes[places_offset] }
 }
 
 inline fn put_small_part(edit document: Document, at: Size, sum: Fixed) {
-  document.memory.bytes.store_le64(at, u64.wrap(sum.units))
-  document.memory.bytes[at + places_offset] = u8(sum.places)
+  edit bytes = document.memory.span(at, sum_size)
+  bytes.store_le64(0, u64.wrap(sum.units))
+  bytes[places_offset] = u8(sum.places)
 }
 
 // This is for a test to see a leak.

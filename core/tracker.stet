@@ -5,6 +5,7 @@
 part loading, uniqueness
 
 import json { Tree }
+import ./arena { Arena }
 import ./checks { Check, Route, Rulebook }
 import ./document as documents { Document, Shift, root }
 import ./findings { Finding }
@@ -62,9 +63,9 @@ pub type Tracker {
   changes: Changes = Changes {},
 }
 
-pub fn Tracker.new(book: Rulebook) -> Tracker {
+pub fn Tracker.new(book: Rulebook, take memory: Arena) -> Tracker {
   Tracker {
-    document: Document.new(book.index.symbols),
+    document: Document.new(book.index.symbols, memory),
     stale: Stale.new(book.checks.size),
     withdrawn: List.filled(book.checks.size, none),
   }

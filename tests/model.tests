@@ -110,10 +110,7 @@ pub fn find(document: Tree, path: Str) -> Located? fails Reason {
 // Works out what a call asks for, or why it has to be refused.
 pub fn resolve(document: Tree, call: session.Edit) -> Edit fails Reason {
   match call {
-    :insert(path, value) => Edit {
-      path: place_for(document, path, value),
-      action: :insert(value),
-    }
+    :insert(path, value) => Edit { path: place_for(document, path, value), action: :insert(value) }
     :remove(path) => {
       target = find(document, path) else fail :not_found
       if path.is_empty() { fail :whole_document }
@@ -206,7 +203,9 @@ fn verdicts_in(rule: Size, check: Check, scope: Located) -> List<Verdict> {
       if kind_name(value) != expected.name { verdict.reject(path, :wrong_kind(expected)) }
     }
     :one_of(path, allowed) => for value in verdict.read(scope, path, value => value.json()) {
-      if not allowed.any(other => meaning(other) == meaning(value)) { verdict.reject(path, :not_allowed) }
+      if not allowed.any(other => meaning(other) == meaning(value)) {
+        verdict.reject(path, :not_allowed)
+      }
     }
     :number(path, limits) => {
       verdict.read_bounds(scope, limits)
@@ -260,7 +259,8 @@ fn term_verdict(rule: Size, term: Located) -> Verdict {
 }
 
 fn key_verdicts(rule: Size, items: [Located], paths: [Text]) -> List<Verdict> {
-  keys = items.map(item => paths.flat_map(path => matching(item, path)).map(it => meaning(it.value)))
+  keys =
+    items.map(item => paths.flat_map(path => matching(item, path)).map(it => meaning(it.value)))
   List.filled_by(items.size, at => {
     var verdict = Verdict { rule, site: items[at].path }
     for path in paths { _ = verdict.read(items[at], path, value => value.json()) }
