@@ -1,7 +1,10 @@
 // Decimal numbers that fit in a machine word, as nearly all do. They're as exact as those in
 // numbers.stet, which takes over for the rest.
 
-import ./digits
+import ./digits { byte_at }
+import ./numerals {
+  digits_after, digits_in, is_digit, is_numeral, spells, spells_plainly, value_of,
+}
 
 pub const max_digits = 18
 
@@ -10,31 +13,120 @@ pub type Places = Int where 0 <= it < max_digits
 // It stands for units / 10^places. So 2.5 and 2.50 differ by `==`, but not by `compare`.
 pub data Fixed { units: Int, places: Places = 0 }
 
+pub spec fn Fixed.value(self) -> Int { value_of(@units, @places) }
+
 pub const powers_of_ten: List<Int> = List.filled_by(max_digits, n => 10.pow(n))
+
+pub proof fn table_has_powers() {
+  claim every n in 0..max_digits { powers_of_ten[n] == pow10(n) } by { cases n }
+}
 
 // Reads a valid JSON number. Returns none if `text` wouldn't give back the same spelling, or it has
 // over max_digits digits.
 pub inline fn read(source: [u8]) -> Fixed? {
-  if not 1 <= source.size <= 8 or source[0] == '-' { return read_slowly(source) }
+  claim if is_numeral(source) and result is some(number) { spells(source, number.value()) }
+
+  is_short = 1 <= source.size <= 8 and source[0] != '-'
+  found = if is_short { read_word(source) } else { read_slowly(source) }
+  proof if is_numeral(source) and found is some(number) {
+    numerals.plain_spelling(source, number.units, number.places)
+  }
+
+  found
+}
+
+inline fn read_word(source: [u8]) -> Fixed? {
+  require 1 <= source.size <= 8, source[0] != '-'
+  claim if is_numeral(source) and result is some(number) {
+    spells_plainly(source, number.units, number.places)
+  }
+
+  all = digits.aligned(source.load_le64_padded(), source.size)
+  prove digits.is_aligned(all, source)
+  proof digits.aligned_text_has_its_number(all, source, source.size)
 
   // Of the other characters in a number, an e has the bit 0x40 here, and a point has 0x10.
-  all = digits.aligned(source.load_le64_padded(), source.size)
   if all & 0x4040_4040_4040_4040 != 0 { return none }
+  prove every at in 0..8 { byte_at(all, at) & 0x40 == 0 }
+  prove every at in 0..source.size { source[at] != 'e' and source[at] != 'E' } by {
+    prove byte_at(all, at + 8 - source.size) == source[at] ^ '0'
+  }
+
+  prove numerals.mantissa(source) == source
+  spec dot = if source.find('.') is some(at) { at + 8 - source.size } else { 8 }
+  prove if is_numeral(source) { has_point_at(all, dot) } by {
+    prove every at in 0..8 {
+      if at == dot { byte_at(all, at) == 0x1e } else { byte_at(all, at) <= 9 }
+    } by {
+      if at >= 8 - source.size {
+        prove byte_at(all, at) == source[at - (8 - source.size)] ^ '0'
+      }
+    }
+  }
+
+  without_point(all, proof_only(dot))
+}
+
+// All the bytes are digits, but for a point at `dot`. If that's 8, there's no point.
+spec fn has_point_at(all: u64, dot: Int) -> Bool {
+  0 <= dot <= 8 and every at in 0..8 {
+    if at == dot { byte_at(all, at) == 0x1e } else { byte_at(all, at) <= 9 }
+  }
+}
+
+inline fn without_point(all: u64, dot: ProofOnly<Int>) -> Fixed {
+  claim if has_point_at(all, dot) {
+    result.units == digits.number_in(all, 8) and result.places == max(7 - dot, 0)
+  }
+
   point = all & 0x1010_1010_1010_1010
-  if point == 0 { return Fixed { units: digits.value_of(all) } }
+  prove if has_point_at(all, dot) {
+    point == if dot == 8 { 0 } else { 0x10 << (8 * dot) }
+  } by {
+    cases dot
+  }
+
+  if point == 0 {
+    proof if has_point_at(all, dot) { digits.number_is_weighted(all) }
+    return Fixed { units: digits.value_of(all) }
+  }
 
   whole = all & ((point >> 4) - 1)
   fraction = all & (0 -% (point <<% 4))
-  Fixed { units: digits.value_of(whole <<% 8 | fraction), places: 7 - point.trailing_zeros() / 8 }
+  closed = whole <<% 8 | fraction
+  prove if has_point_at(all, dot) {
+    every at in 0..8 {
+      byte_at(closed, at) == byte_at(all, if at <= dot { at - 1 } else { at })
+    }
+  } by {
+    cases dot
+  }
+
+  prove if has_point_at(all, dot) { digits.weighted(closed) == digits.number_in(all, 8) } by {
+    unfold digits.number_in(all, 8) 9
+    cases dot
+  }
+
+  prove if has_point_at(all, dot) { point.trailing_zeros() / 8 == dot } by { cases dot }
+  Fixed { units: digits.value_of(closed), places: 7 - point.trailing_zeros() / 8 }
 }
 
 fn read_slowly(source: [u8]) -> Fixed? {
+  claim if is_numeral(source) and result is some(number) {
+    spells_plainly(source, number.units, number.places)
+  }
+
   start = Int(source.first() == '-')
   if source.size - start > max_digits + 1 { return none }
 
   // Nineteen digits fit in a u64, so this never wraps.
   var units: u64 = 0, places = 0
   for at in start..source.size {
+    invariant units == digits_in(source[..at]) and units < pow10(at - start)
+    invariant every before in start..at { is_digit(source[before]) or source[before] == '.' }
+    invariant places
+      == if source[..at].find_last('.') is some(point) { source.size - 1 - point } else { 0 }
+
     byte = source[at]
     if byte.is_digit() {
       units = units *% 10 +% u64(byte - '0')
@@ -51,27 +143,119 @@ fn read_slowly(source: [u8]) -> Fixed? {
 
 // Writes it with all of its places.
 pub fn Fixed.text(self) -> Text {
-  if not 0 <= @units < 10_000_000 or @places > 6 { return @text_slowly() }
+  claim spells(result, @value())
 
-  // The first of the eight digits is a zero, so the whole part can move up to make room for a
-  // point.
+  is_short = 0 <= @units < 10_000_000 and @places <= 6
+  text = if is_short { @text_of_word() } else { @text_slowly() }
+  proof numerals.plain_spelling(text, @units, @places)
+  text
+}
+
+inline fn Fixed.text_of_word(self) -> Text {
+  require 0 <= @units < 10_000_000, @places <= 6
+  claim spells_plainly(result, @units, @places)
+
   all = digits.of(u32(@units))
-  var characters = all | digits.zeros, size = max(digits.count(all), @places + 1)
-  if @places > 0 {
-    point = 8 * (7 - @places)
-    whole = (characters >> 8) & ((u64(1) << point) - 1)
-    characters = whole | u64('.') << point | characters >> (point + 8) << (point + 8)
-    size += 1
+  prove byte_at(all, 0) == 0
+  size = max(digits.count(all), @places + 1) + Int(@places > 0)
+  characters = with_point(all, @places)
+
+  spec word = characters ^ digits.zeros
+  prove every at in 0..8 - size { byte_at(word, at) == 0 }
+  text = last_characters(characters, size)
+  proof aligned_text_is_plain(word, text, @places)
+  text
+}
+
+// The first of the eight digits is a zero, so the whole part can move up to make room for a point.
+inline fn with_point(all: u64, places: Places) -> u64 {
+  require places <= 6
+  proved require digits.has_only_digits(all), byte_at(all, 0) == 0
+  spec dot = if places == 0 { 8 } else { 7 - places }
+
+  claim has_point_at(result ^ digits.zeros, dot)
+  claim digits.number_in(result ^ digits.zeros, 8) == digits.weighted(all)
+  claim every at in 0..dot {
+    byte_at(result ^ digits.zeros, at) == byte_at(all, at + Int(places > 0))
   }
 
-  bytes = (characters >> (8 * (8 - size))).le_bytes()
+  characters = all | digits.zeros
+  if places == 0 {
+    prove characters ^ digits.zeros == all
+    proof digits.number_is_weighted(all)
+    return characters
+  }
+
+  point = 8 * (7 - places)
+  whole = (characters >> 8) & ((u64(1) << point) - 1)
+  spaced = whole | u64('.') << point | characters >> (point + 8) << (point + 8)
+  spec word = spaced ^ digits.zeros
+  prove every at in 0..8 {
+    if at == 7 - places {
+      byte_at(word, at) == 0x1e
+    } else if at < 7 - places {
+      byte_at(word, at) == byte_at(all, at + 1)
+    } else {
+      byte_at(word, at) == byte_at(all, at)
+    }
+  } by bits
+
+  prove digits.number_in(word, 8) == digits.weighted(all) by {
+    unfold digits.number_in(word, 8) 9
+    cases places
+  }
+
+  spaced
+}
+
+inline fn last_characters(characters: u64, size: Int) -> Text {
+  require 1 <= size <= 8
+  claim result.size == size
+  claim every at in 0..size {
+    result[at] ^ '0' == byte_at(characters ^ digits.zeros, at + 8 - size)
+  }
+
+  moved = characters >> (8 * (8 - size))
+  prove every at in 0..8 {
+    at >= size or byte_at(moved, at) ^ '0' == byte_at(characters ^ digits.zeros, at + 8 - size)
+  } by bits
+
+  bytes = moved.le_bytes()
+  prove every at in 0..8 { bytes[at] == byte_at(moved, at) } by { cases at }
   (bytes.ascii() else panic("it's all ASCII"))[..size].as_str()
 }
 
+proof fn aligned_text_is_plain(word: u64, text: [u8], places: Int) {
+  require 0 <= places < text.size <= 8, has_point_at(word, if places == 0 { 8 } else { 7 - places })
+  require every at in 0..8 - text.size { byte_at(word, at) == 0 }
+  require every at in 0..text.size { text[at] ^ '0' == byte_at(word, at + 8 - text.size) }
+  claim spells_plainly(text, digits.number_in(word, 8), places)
+
+  prove digits.is_aligned(word, text)
+
+  digits.aligned_text_has_its_number(word, text, text.size)
+  prove every byte: u8 {
+    (byte ^ '0' <= 9) == is_digit(byte) and (byte ^ '0' == 0x1e) == (byte == '.')
+  }
+
+  prove every at in 0..text.size {
+    if places > 0 and at == text.size - 1 - places { text[at] == '.' } else { is_digit(text[at]) }
+  } by {
+    prove text[at] ^ '0' == byte_at(word, at + 8 - text.size)
+  }
+}
+
 fn Fixed.text_slowly(self) -> Text {
+  claim spells_plainly(result, @units, @places)
+
   var buffer = [u8('0'); 24], at = 24
   var rest = if @units < 0 { 0 -% u64.wrap(@units) } else { u64(@units) }
-  for _ in 0..@places {
+  spec whole = rest
+  prove whole == @units.abs()
+  for done in 0..@places {
+    invariant at == 24 - done and digits_after(rest, buffer[at..]) == whole
+    invariant every later in at..24 { is_digit(buffer[later]) }
+
     at -= 1
     buffer[at] = '0' + u8(rest % 10)
     rest /= 10
@@ -82,25 +266,39 @@ fn Fixed.text_slowly(self) -> Text {
     buffer[at] = '.'
   }
 
+  spec fraction = at
   loop {
+    invariant 0 <= at <= fraction and digits_after(rest, buffer[at..]) == whole
+    invariant every later in at..24 {
+      if @places > 0 and later == fraction { buffer[later] == '.' } else { is_digit(buffer[later]) }
+    }
+
     at -= 1
     buffer[at] = '0' + u8(rest % 10)
     rest /= 10
     if rest == 0 { break }
   }
 
+  prove digits_after(0, buffer[at..]) == whole
   if @units < 0 {
     at -= 1
     buffer[at] = '-'
   }
 
+  prove digits_after(0, buffer[at..]) == whole
+  proof numerals.digits_go_on([], buffer[at..])
   (copy buffer[at..]).into_text() else panic("it's all ASCII")
 }
 
 // Drops the zeros at the end of the fraction, so that equal numbers are `==`.
 pub fn Fixed.reduced(self) -> Fixed {
+  claim result.value() == @value() and result.is_reduced()
+
   var units = @units, places = @places
   while places > 0 and units % 10 == 0 {
+    invariant value_of(units, places) == @value()
+
+    proof numerals.more_places(units / 10, places - 1, 1)
     units /= 10
     places -= 1
   }
@@ -108,8 +306,39 @@ pub fn Fixed.reduced(self) -> Fixed {
   Fixed { units, places }
 }
 
+pub spec fn Fixed.is_reduced(self) -> Bool { @places == 0 or @units % 10 != 0 }
+
+pub proof fn reduced_numbers_are_unique(a: Fixed, b: Fixed) {
+  require a.is_reduced(), b.is_reduced()
+  claim (a == b) == (a.value() == b.value())
+
+  places = max(a.places, b.places)
+  numerals.more_places(a.units, a.places, places - a.places)
+  numerals.more_places(b.units, b.places, places - b.places)
+  numerals.same_places(
+    a.units * pow10(places - a.places),
+    b.units * pow10(places - b.places),
+    places,
+  )
+  cases places - a.places, places - b.places
+}
+
 // Returns -1, 0 or 1, as this number is below, at or above the other.
 pub inline fn Fixed.compare(self, other: Fixed) -> Int {
+  claim result == (@value() - other.value()).sign()
+
+  proof {
+    table_has_powers()
+    numerals.same_places(@units, other.units, @places)
+    numerals.more_places(@units, @places, other.places)
+    numerals.more_places(other.units, other.places, @places)
+    numerals.same_places(
+      @units * pow10(other.places),
+      other.units * pow10(@places),
+      @places + other.places,
+    )
+  }
+
   if @places == other.places { return Int(@units > other.units) - Int(@units < other.units) }
 
   left = i128(@units) * i128(powers_of_ten[other.places])
@@ -119,6 +348,9 @@ pub inline fn Fixed.compare(self, other: Fixed) -> Int {
 
 // Returns none if the sum doesn't fit.
 pub inline fn Fixed.plus(self, other: Fixed) -> Fixed? {
+  claim if result is some(sum) { sum.value() == @value() + other.value() }
+
+  proof numerals.same_places(@units, other.units, @places)
   if @places == other.places {
     return Fixed { units: try @units.checked_add(other.units), places: @places }
   }
@@ -126,9 +358,19 @@ pub inline fn Fixed.plus(self, other: Fixed) -> Fixed? {
   places = max(@places, other.places)
   left = try @units.checked_mul(powers_of_ten[places - @places])
   right = try other.units.checked_mul(powers_of_ten[places - other.places])
+  proof {
+    table_has_powers()
+    numerals.more_places(@units, @places, places - @places)
+    numerals.more_places(other.units, other.places, places - other.places)
+    numerals.same_places(left, right, places)
+  }
+
   Fixed { units: try left.checked_add(right), places }
 }
 
 pub inline fn Fixed.minus(self, other: Fixed) -> Fixed? {
+  claim if result is some(rest) { rest.value() == @value() - other.value() }
+
+  proof numerals.same_places(0, other.units, other.places)
   @plus(Fixed { units: try 0.checked_sub(other.units), places: other.places })
 }
