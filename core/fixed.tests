@@ -6,7 +6,7 @@ fn exact(number: Fixed) -> Unbounded {
   Unbounded.read("{number.units}e-{number.places}") else panic("that's how a number is written")
 }
 
-fn amount(number: Fixed) -> Amount { Amount.of(exact(number)) else panic("it's short") }
+fn amount(number: Fixed) -> Amount { Amount.of_units(number.units, number.places) }
 
 test "a number that's read is written back the same" {
   text = each("0", "0.00", "7", "-12.50", "0.00000000000000001", "-999999999999999999")

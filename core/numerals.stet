@@ -145,3 +145,81 @@ pub proof fn same_places(a: Int, b: Int, places: Int) {
   claim (value_of(a, places) == value_of(b, places)) == (a == b)
   claim value_of(0, places) == 0
 }
+
+pub proof fn only_digits(text: [u8]) {
+  require every byte in text { is_digit(byte) }
+  claim digits_in(text) == value_of_digits(text, 10)
+  decreases text.size
+
+  if text.size > 0 { only_digits(text[..text.size - 1]) }
+}
+
+pub proof fn zero_scales(exponent: Int) { claim scales_to(0, exponent, 0) }
+
+// Zeros at the end of the units can be taken from the places instead.
+pub proof fn zeros_move(units: Int, zeros: Int, places: Int) {
+  require zeros >= 0, places <= max_added_digits
+  claim value_of(units * pow10(zeros), places) == value_of(units, places - zeros)
+
+  more_places(units, places - zeros, zeros)
+}
+
+pub proof fn zeros_scale(units: Int, zeros: Int, exponent: Int) {
+  spec net = exponent + zeros
+
+  require zeros >= 0, net >= -max_added_digits
+
+  claim scales_to(
+    units * pow10(zeros),
+    exponent,
+    value_of(units * pow10(max(net, 0)), max(-net, 0)),
+  )
+
+  zeros_move(units, max(net, 0), max(-net, 0))
+  unfold value_of(units, -net)
+  unfold scales_to(units * pow10(zeros), exponent, value_of(units, -net))
+  shift = max_added_digits + exponent
+  if shift >= 0 { pow10_of_sum(zeros, shift) } else { pow10_of_sum(shift + zeros, -shift) }
+}
+
+pub spec fn signed(sign: [u8], units: Int) -> Int {
+  if sign.size == 0 { units } else { -units }
+}
+
+pub proof fn whole_number(sign: [u8], digits: [u8]) {
+  require sign == "" or sign == "-", digits.size > 0, every byte in digits { is_digit(byte) }
+  claim spells_plainly(sign + digits, signed(sign, digits_in(digits)), 0)
+
+  digits_join(sign, digits)
+  prove digits_in(sign) == 0
+}
+
+pub proof fn with_fraction(sign: [u8], whole: [u8], fraction: [u8]) {
+  require sign == "" or sign == "-", whole.size > 0, fraction.size > 0
+  require every byte in whole { is_digit(byte) }, every byte in fraction { is_digit(byte) }
+  claim spells_plainly(
+    sign + whole + "." + fraction,
+    signed(sign, digits_in(whole + fraction)),
+    fraction.size,
+  )
+
+  digits_join(sign, whole)
+  prove digits_in(sign) == 0
+  prove digits_in(sign + whole + ".") == digits_in(whole)
+  digits_join(sign + whole + ".", fraction)
+  digits_join(whole, fraction)
+}
+
+pub proof fn spelling_with_exponent(whole: [u8], units: Int, exponent: Int) {
+  require spells_plainly(whole, units, 0), exponent >= -max_added_digits
+  claim spells(whole + "e" + signed_decimal(exponent), value_of(units, -exponent))
+
+  text = whole + "e" + signed_decimal(exponent)
+  plain_numeral(whole, 0)
+  prove text[whole.size] == 'e'
+  prove mantissa(text) == whole
+  prove text[whole.size + 1..] == signed_decimal(exponent)
+  int_reads_back(exponent, 0)
+  unfold scales_to(units, exponent, value_of(units, -exponent))
+  unfold value_of(units, -exponent)
+}

@@ -63,8 +63,7 @@ fn term_at(document: Document, node: NodeId) -> Term {
   if value.fixed() is some(small) { return :small(small) }
   if value.kind() != :number { return :unusable }
 
-  number = numbers.read(nodes.spelled_text(document.memory, node)) else return :unusable
-  :large(Amount.of(number) else return :unusable)
+  :large(Amount.read(nodes.spelled_text(document.memory, node)) else return :unusable)
 }
 
 // Returns a sum at once, if it's all in its tally.

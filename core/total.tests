@@ -5,11 +5,9 @@ const sources: List<Text> = [
   "0.30000000000000004", "1e2", "1e300", "-1e300", "1e-300", "1e999999999",
 ]
 
-fn exact_term(source: Str) -> Amount? { Amount.of(try numbers.read(source)) }
-
 fn term(source: Str) -> Term {
   if fixed.read(source) is some(small) { return :small(small) }
-  :large(exact_term(source) else return :unusable)
+  :large(Amount.read(source) else return :unusable)
 }
 
 // Each step names a place, and the term that's put there if it's empty.
@@ -23,7 +21,7 @@ test "a total agrees with the plain one, which is proved" (steps: List<(u8, u8)>
     } else {
       held[node] = sources[choice % sources.size]
       total.add(term(held[node]))
-      model.put(node, exact_term(held[node]))
+      model.put(node, Amount.read(held[node]))
     }
 
     expect total.number()?.text() == model.amount().map(sum => "{sum.number()}")

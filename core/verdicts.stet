@@ -9,7 +9,7 @@ import ./findings { Finding, Measure }
 import ./fixed { Fixed }
 import ./index { Site }
 import ./nodes { NodeId, Value }
-import ./numbers
+import ./numbers { Amount }
 import ./plan { canonical }
 import ./rules { Problem }
 import ./tallies as tallying { Tallies }
@@ -79,8 +79,7 @@ pub fn check_term(document: Document, node: NodeId) fails Finding {
   if document.kind(node) != :number { fail Finding.of(:wrong_kind(:number)) }
   if document.value(node).fixed() is not none { return }
 
-  number = numbers.read(nodes.spelled_text(document.memory, node))
-  if not (number is some(exact) and numbers.can_be_added(exact)) {
+  if Amount.read(nodes.spelled_text(document.memory, node)) is none {
     fail Finding.of(:too_many_digits)
   }
 }

@@ -1,4 +1,4 @@
-fn term(text: Str) -> Amount? { Amount.of(try numbers.read(text)) }
+fn term(text: Str) -> Amount? { Amount.read(text) }
 
 fn Total.shown(self) -> Text? { "{(try @amount()).number()}" }
 

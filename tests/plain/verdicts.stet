@@ -64,7 +64,7 @@ fn check_scope(document: Document, tallies: Tallies, site: Site, test: Test) fai
 
 // Returns what a value adds to a sum, or none if it can't be added.
 pub fn term_at(document: Document, node: NodeId) -> Amount? {
-  Amount.of(number_at(document, node) catch _ { return none })
+  Amount.read("{number_at(document, node) catch _ { return none }}")
 }
 
 // Returns none if the item lacks a part of its key.
