@@ -204,11 +204,3 @@ pub fn Number.exact(self) -> Unbounded {
     :large(large) => large
   }
 }
-
-// Equal numbers are written the same.
-pub fn Number.text(self) -> Text {
-  match self {
-    :small(small) => small.reduced().text()
-    :large(large) => "{large}"
-  }
-}

@@ -69,15 +69,17 @@ pub fn Finding.of_breach(
 pub inline fn Finding.problem(self) -> Problem {
   match @fault {
     :other(problem) => problem
-    :breach(breach) => {
-      limit = breach.relation.limit(breach.bound.text())
-      match breach.measure {
-        :number => :wrong_number(limit)
-        :length => :wrong_length(limit)
-        :sum => :wrong_sum(breach.amount.text(), limit)
-        :count => :wrong_count(breach.amount.units, limit)
-      }
-    }
+    :breach(breach) =>
+      breach_problem(breach.measure, breach.amount, breach.relation.limit(breach.bound.text()))
+  }
+}
+
+pub inline fn breach_problem(measure: Measure, amount: Fixed, take limit: Limit) -> Problem {
+  match measure {
+    :number => :wrong_number(limit)
+    :length => :wrong_length(limit)
+    :sum => :wrong_sum(amount.text(), limit)
+    :count => :wrong_count(amount.units, limit)
   }
 }
 

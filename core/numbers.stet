@@ -183,8 +183,6 @@ pub fn Amount.minus(self, other: Amount) -> Amount {
   Amount { units: left.sub(right), places }
 }
 
-pub spec fn Amount.is_same(self, other: Amount) -> Bool { @minus(other).units.is_zero() }
-
 pub fn Amount.number(self) -> Unbounded {
   Unbounded.read(@text()) else panic("that's how a number is written")
 }

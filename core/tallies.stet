@@ -8,11 +8,12 @@
 // A rule whose only item is the scope itself has no tally.
 
 import ./arena
-import ./checks { Check, Number }
+import ./checks { Check }
 import ./document { Document }
 import ./fixed { Fixed }
 import ./nodes { NodeId }
 import ./numbers { Amount }
+import ./numerals
 import ./total { Term, Total }
 
 const terms_offset = 8
@@ -58,40 +59,38 @@ pub inline fn recount(edit document: Document, scope: NodeId, check: Check, chan
 }
 
 // Returns what a value adds to a sum.
-fn term_at(document: Document, node: NodeId) -> Term {
-  value = document.value(node)
-  if value.fixed() is some(small) { return :small(small) }
-  if value.kind() != :number { return :unusable }
+pub inline fn term_at(document: Document, node: NodeId) -> Term {
+  if document.value(node).fixed() is some(small) {
+    :small(small)
+  } else {
+    stored_term(document, node)
+  }
+}
 
+fn stored_term(document: Document, node: NodeId) -> Term {
+  claim if result is not :unusable and numerals.is_numeral(document.spelling(node)) {
+    numerals.spells(document.spelling(node), result.value())
+  }
+
+  if document.kind(node) != :number { return :unusable }
   :large(Amount.read(nodes.spelled_text(document.memory, node)) else return :unusable)
 }
 
 // Returns a sum at once, if it's all in its tally.
 pub inline fn small_sum(document: Document, scope: NodeId, check: Check) -> Fixed? {
   at = try find(document, scope, check)
-  if check.item_depth == check.scope_depth or has_rest(document, at) {
-    none
-  } else {
-    small_part(document, at)
-  }
+  if check.item_depth == check.scope_depth { return none }
+
+  tally = document.memory.span(at, sum_size)
+  if has_rest(tally) { none } else { small_part(tally) }
 }
 
-// Returns none while there's a term that can't be added.
-pub fn Tallies.sum(self, document: Document, scope: NodeId, check: Check) -> Number? {
-  if check.item_depth == check.scope_depth { return sum_of_one(document, scope) }
+// It's unusable while any of its terms is.
+pub fn Tallies.sum(self, document: Document, scope: NodeId, check: Check) -> Term {
+  if check.item_depth == check.scope_depth { return term_at(document, scope) }
 
   at = find(document, scope, check) else return :small(Fixed { units: 0 })
-  if has_rest(document, at) {
-    @total(document, at).number()
-  } else {
-    :small(small_part(document, at))
-  }
-}
-
-fn sum_of_one(document: Document, node: NodeId) -> Number? {
-  var total = Total {}
-  total.add(term_at(document, node))
-  total.number()
+  @sum_in(document.memory.span(at, sum_size), at)
 }
 
 // Adds a value to its scope's sum if `change` is 1, and takes it out if that's -1. Terms aren't
@@ -107,61 +106,135 @@ pub inline fn Tallies.change_sum(
   if check.item_depth == check.scope_depth { return }
 
   at = find_or_make(edit document, scope, check)
-  terms = u32(document.memory.load32(at + terms_offset) + change)
-  document.memory.store32(at + terms_offset, terms)
-  if terms == 0 { return @put_total(edit document, at, Total {}) }
-
-  if document.value(node).fixed() is some(term) {
-    before = small_part(document, at)
-    after = if change > 0 { before.plus(term) } else { before.minus(term) }
-    if after is some(sum) { return put_small_part(edit document, at, sum) }
-  }
-
-  @change_total(edit document, at, node, change)
+  term = term_at(document, node)
+  @change_tally(edit document.memory.span(at, sum_size), at, term, change > 0)
 }
 
-fn Tallies.change_total(edit self, edit document: Document, at: Size, node: NodeId, change: Int) {
-  var total = @total(document, at)
-  if change > 0 {
-    total.add(term_at(document, node))
+// One sum. Each of these is given its tally's bytes, and where they are in the arena.
+
+// The tally has just these terms in it.
+pub spec fn Tallies.has_terms(self, tally: [u8], at: Size, terms: [Term]) -> Bool {
+  @stored(tally, at) is some(total)
+    and tally.load_le32(terms_offset) == terms.size
+    and total.value() == terms.sum(term => term.value())
+    and total.unusable == terms.count(term => term is :unusable)
+}
+
+spec fn Tallies.stored(self, tally: [u8], at: Size) -> Total? {
+  if tally.size != sum_size or tally[places_offset] >= fixed.max_digits { return none }
+
+  small = Fixed { units: Int.wrap(tally.load_le64(0)), places: tally[places_offset] }
+  if tally[has_rest_offset] == 0 { return Total { small } }
+  rest = try @rests.get(at)
+  Total { small, large: rest.large, unusable: rest.unusable }
+}
+
+pub proof fn new_tally_has_no_terms(tallies: Tallies, tally: [u8], at: Size) {
+  require tally.size == sum_size, every byte in tally { byte == 0 }
+  claim tallies.has_terms(tally, at, [])
+
+  numerals.same_places(0, 0, 0)
+}
+
+fn Tallies.sum_in(self, tally: [u8], at: Size) -> Term {
+  claim every terms: List<Term> {
+    if @has_terms(tally, at, terms) {
+      (result is :unusable) == terms.any(term => term is :unusable)
+        and (result is :unusable or result.value() == terms.sum(term => term.value()))
+    }
+  }
+
+  @total(tally, at).sum()
+}
+
+inline fn Tallies.change_tally(edit self, edit tally: [u8], at: Size, term: Term, is_added: Bool) {
+  // The total is the sum of its terms, whichever have come and gone.
+  claim every terms: List<Term> {
+    if is_added and (old self).has_terms(old tally, at, terms) {
+      @has_terms(tally, at, terms + [term])
+    }
+  }
+
+  claim every terms: List<Term> {
+    every gone, leaving in terms {
+      if not is_added and leaving == term and (old self).has_terms(old tally, at, terms) {
+        @has_terms(tally, at, terms.without(gone))
+      }
+    }
+  }
+
+  claim every other: Size { other == at or @rests.get(other) == (old @rests).get(other) }
+
+  count = u32(Int(tally.load_le32(terms_offset)) + if is_added { 1 } else { -1 })
+  if count == 0 {
+    proof numerals.same_places(0, 0, 0)
+    @put_total(edit tally, at, Total {})
   } else {
-    total.remove(term_at(document, node))
+    @change_total(edit tally, at, term, is_added)
   }
 
-  @put_total(edit document, at, total)
+  tally.store_le32(terms_offset, count)
 }
 
-fn Tallies.total(self, document: Document, at: Size) -> Total {
-  small = small_part(document, at)
-  if not has_rest(document, at) { return Total { small } }
+inline fn Tallies.change_total(edit self, edit tally: [u8], at: Size, term: Term, is_added: Bool) {
+  spec change = if is_added { 1 } else { -1 }
+
+  claim if (old self).stored(old tally, at) is some(before) {
+    @stored(tally, at) is some(after)
+      and after.value() == before.value() + change * term.value()
+      and after.unusable == before.unusable + change * Int(term is :unusable)
+  }
+
+  claim every other: Size { other == at or @rests.get(other) == (old @rests).get(other) }
+
+  if term is :small(small) {
+    part = small_part(tally)
+    if (if is_added { part.plus(small) } else { part.minus(small) }) is some(sum) {
+      return put_small_part(edit tally, sum)
+    }
+  }
+
+  @change_rest(edit tally, at, term, is_added)
+}
+
+fn Tallies.change_rest(edit self, edit tally: [u8], at: Size, term: Term, is_added: Bool) {
+  var total = @total(tally, at)
+  if is_added { total.add(term) } else { total.remove(term) }
+  @put_total(edit tally, at, total)
+}
+
+fn Tallies.total(self, tally: [u8], at: Size) -> Total {
+  claim if @stored(tally, at) is some(total) { result == total }
+
+  small = small_part(tally)
+  if not has_rest(tally) { return Total { small } }
   Total { small, large: @rests[at].large, unusable: @rests[at].unusable }
 }
 
-fn Tallies.put_total(edit self, edit document: Document, at: Size, take total: Total) {
-  put_small_part(edit document, at, total.small)
+fn Tallies.put_total(edit self, edit tally: [u8], at: Size, take total: Total) {
+  claim if tally.size == sum_size { @stored(tally, at) == total }
+  claim every other: Size { other == at or @rests.get(other) == (old @rests).get(other) }
+
+  put_small_part(edit tally, total.small)
   needs_rest = total.large is not none or total.unusable > 0
   if needs_rest {
     @rests[at] = Rest { large: total.large, unusable: total.unusable }
-  } else if has_rest(document, at) {
+  } else if has_rest(tally) {
     @rests.swap_remove(at)
   }
 
-  document.memory.span(at, sum_size)[has_rest_offset] = u8(Int(needs_rest))
+  tally[has_rest_offset] = u8(Int(needs_rest))
 }
 
-inline fn has_rest(document: Document, at: Size) -> Bool {
-  document.memory.span(at, sum_size)[has_rest_offset] != 0
+inline fn has_rest(tally: [u8]) -> Bool { tally[has_rest_offset] != 0 }
+
+inline fn small_part(tally: [u8]) -> Fixed {
+  Fixed { units: Int.wrap(tally.load_le64(0)), places: tally[places_offset] }
 }
 
-inline fn small_part(document: Document, at: Size) -> Fixed {
-  bytes = document.memory.span(at, sum_size)
-  Fixed { units: Int.wrap(bytes.load_le64(0)), places: bytes[places_offset] }
-}
-
-inline fn put_small_part(edit document: Document, at: Size, sum: Fixed) {
-  edit bytes = document.memory.span(at, sum_size)
-  bytes.store_le64(0, u64.wrap(sum.units))
-  bytes[places_offset] = u8(sum.places)
+inline fn put_small_part(edit tally: [u8], sum: Fixed) {
+  tally.store_le64(0, u64.wrap(sum.units))
+  tally[places_offset] = u8(sum.places)
 }
 
 // This is for a test to see a leak.

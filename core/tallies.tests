@@ -20,7 +20,12 @@ test "tallies in one scope leave each other alone, and leave nothing behind" {
 
   var sums = List<Text>()
   for at, item in document.children(root) {
-    sums.push(tallies.sum(document, root, summing)?.text() else "none")
+    sums.push(match tallies.sum(document, root, summing) {
+      :small(small) => small.reduced().text()
+      :large(large) => large.text()
+      :unusable => "none"
+    })
+
     expect count(document, root, counting) == 5 - at
     tallies.change_sum(edit document, root, summing, item, -1)
     recount(edit document, root, counting, -1)

@@ -10,6 +10,14 @@ fn term(source: Str) -> Term {
   :large(Amount.read(source) else return :unusable)
 }
 
+fn Total.shown(self) -> Text? {
+  match @sum() {
+    :small(small) => small.reduced().text()
+    :large(large) => large.text()
+    :unusable => none
+  }
+}
+
 // Each step names a place, and the term that's put there if it's empty.
 test "a total agrees with the plain one, which is proved" (steps: List<(u8, u8)>) {
   var total = Total {}, model = plain.Total.new(), held = Map<u32, Text>()
@@ -24,7 +32,7 @@ test "a total agrees with the plain one, which is proved" (steps: List<(u8, u8)>
       model.put(node, Amount.read(held[node]))
     }
 
-    expect total.number()?.text() == model.amount().map(sum => "{sum.number()}")
+    expect total.shown() == model.amount().map(sum => "{sum.number()}")
   }
 }
 
@@ -34,11 +42,11 @@ test "a sum goes back to a machine word once its odd term has gone" {
   total.add(odd)
   for _ in 0..3 { total.add(term("12345.50")) }
   total.remove(odd)
-  expect total.large is none and total.number()?.text() == "37036.5"
+  expect total.large is none and total.shown() == "37036.5"
 }
 
 test "a sum outgrows a machine word without losing a digit" {
   var total = Total {}
   for _ in 0..20 { total.add(term("999999999999999999")) }
-  expect total.number()?.text() == "19999999999999999980"
+  expect total.shown() == "19999999999999999980"
 }

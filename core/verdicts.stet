@@ -9,9 +9,9 @@ import ./findings { Finding, Measure }
 import ./fixed { Fixed }
 import ./index { Site }
 import ./nodes { NodeId, Value }
-import ./numbers { Amount }
+import ./numbers
 import ./plan { canonical }
-import ./rules { Problem }
+import ./rules { Limit, Problem }
 import ./tallies as tallying { Tallies }
 
 // Fails with the first thing that's wrong. `inputs` is room for a custom check's.
@@ -38,14 +38,8 @@ pub fn check_scope(
       if document.value(node).fixed() is some(number) {
         check_limits(document, scope, :number, number, bounds, route.suffix)
       } else {
-        check_exactly(
-          document,
-          scope,
-          :number,
-          exact_at(document, node, route),
-          bounds,
-          route.suffix,
-        )
+        limit = broken_limit(document, scope, exact_at(document, node, route), bounds) else return
+        fail at(route, :wrong_number(limit))
       }
     }
     :length(route, bounds) => {
@@ -77,11 +71,7 @@ pub fn check_scope(
 // Fails if a value can't be added to a sum.
 pub fn check_term(document: Document, node: NodeId) fails Finding {
   if document.kind(node) != :number { fail Finding.of(:wrong_kind(:number)) }
-  if document.value(node).fixed() is not none { return }
-
-  if Amount.read(nodes.spelled_text(document.memory, node)) is none {
-    fail Finding.of(:too_many_digits)
-  }
+  if tallying.term_at(document, node) is :unusable { fail Finding.of(:too_many_digits) }
 }
 
 inline fn at(route: Route, take problem: Problem) -> Finding { Finding.of(problem, route.suffix) }
@@ -139,10 +129,13 @@ fn check_other_sum(
   check: Check,
   bounds: [Bound],
 ) fails Finding {
-  // If a term can't be added, it has an error of its own.
-  match tallies.sum(document, scope, check) else return {
+  match tallies.sum(document, scope, check) {
     :small(sum) => check_limits(document, scope, :sum, sum, bounds, at_the_site)
-    :large(sum) => check_exactly(document, scope, :sum, sum, bounds, at_the_site)
+    :large(sum) => if broken_limit(document, scope, sum.number(), bounds) is some(limit) {
+      fail Finding.of(:wrong_sum(sum.text(), limit))
+    }
+    // A term that can't be added has an error of its own.
+    :unusable => {}
   }
 }
 
@@ -178,35 +171,25 @@ fn check_small_exactly(
   bounds: [Bound],
   suffix: Suffix,
 ) fails Finding {
-  check_exactly(document, scope, measure, Number.small(amount).exact(), bounds, suffix)
+  limit = broken_limit(document, scope, Number.small(amount).exact(), bounds) else return
+  fail Finding.of(findings.breach_problem(measure, amount.reduced(), limit), suffix)
 }
 
-// Does the same as `check_limits`, for numbers of any size.
-fn check_exactly(
-  document: Document,
-  scope: NodeId,
-  measure: Measure,
-  amount: Unbounded,
-  bounds: [Bound],
-  suffix: Suffix,
-) fails Finding {
+// Returns the first limit that a number of any size breaks. Fails if its bound isn't a number.
+fn broken_limit(document: Document, scope: NodeId, amount: Unbounded, bounds: [Bound]) -> Limit?
+    fails Finding {
   for bound in bounds {
     threshold = match bound.source {
       :constant(constant) => constant.exact()
       :field(route) => exact_at(document, route.follow(document, scope) else continue, route)
     }
 
-    if bound.relation.allows(amount.compare(threshold).sign()) { continue }
-    limit = bound.relation.limit("{threshold}")
-    problem: Problem = match measure {
-      :number => :wrong_number(limit)
-      :length => :wrong_length(limit)
-      :sum => :wrong_sum("{amount}", limit)
-      :count => :wrong_count(amount.int() else panic("a count is whole"), limit)
+    if not bound.relation.allows(amount.compare(threshold).sign()) {
+      return bound.relation.limit("{threshold}")
     }
-
-    fail Finding.of(problem, suffix)
   }
+
+  none
 }
 
 fn exact_at(document: Document, node: NodeId, route: Route) -> Unbounded fails Finding {
