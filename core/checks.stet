@@ -18,19 +18,20 @@ import ./symbols { Symbol, Symbols }
 // What stays the same from one edit to the next.
 pub data Rulebook { checks: List<Check>, index: Index, suffixes: List<Text> }
 
-pub data Check {
-  name: Text,
+pub type Check {
+  pub readonly name: Text,
   // How many steps lead to its scopes, and to the items that it tallies.
-  scope_depth: Size,
-  item_depth: Size,
+  pub readonly scope_depth: Size,
+  pub readonly item_depth: Size,
   // `Index.name_ranks` of the steps to its items.
-  name_ranks: List<Size?>,
-  test: Test,
-  shortcut: Shortcut = :unavailable,
+  pub readonly name_ranks: List<Size?>,
+  pub readonly test: Test,
+  pub readonly shortcut: Shortcut,
   // Where its tally is in a scope's block, and how large a block that scope might need.
-  tally_offset: Size = 0,
-  tally_cells: Size = 0,
+  pub readonly tally_offset: Size = 0,
+  pub readonly tally_cells: Size = 0,
 }
+  claim @shortcut.stands_for(@test)
 
 pub type Test =
   | required(Route)
@@ -68,15 +69,18 @@ pub type BoundSource = constant(Number) | field(Route)
 pub fn Rulebook.new(plans: [Plan]) -> Rulebook {
   watching = Index.new(plans)
   var preparer = Preparer { symbols: watching.symbols, suffixes: Map.of_pairs([("", at_the_site)]) }
-  var checks = plans.map(plan => Check {
-    name: plan.name,
-    scope_depth: plan.scope.size,
-    item_depth: plan.scope.size + plan.items.size,
-    name_ranks: watching.name_ranks(plan.scope + plan.items),
-    test: preparer.test(plan.test),
+  var checks = plans.map(plan => {
+    test = preparer.test(plan.test)
+    Check {
+      name: plan.name,
+      scope_depth: plan.scope.size,
+      item_depth: plan.scope.size + plan.items.size,
+      name_ranks: watching.name_ranks(plan.scope + plan.items),
+      shortcut: shortcuts.shortcut_for(test),
+      test,
+    }
   })
 
-  for edit check in checks { check.shortcut = shortcuts.shortcut_for(check.test) }
   place_tallies(plans, edit checks)
   Rulebook { checks, suffixes: preparer.suffixes.keys(), index: watching }
 }

@@ -3,6 +3,7 @@
 
 import ./checks { Suffix, at_the_site }
 import ./fixed { Fixed }
+import ./numerals
 import ./rules { Limit, Problem }
 
 pub table Relation | allowed: u8 {
@@ -20,6 +21,23 @@ pub table relation_of(limit: Limit) -> Relation {
   :exactly(_)   => :exactly
   :at_least(_)  => :at_least
   :more_than(_) => :more_than
+}
+
+// What a limit means.
+pub spec fn Relation.holds(self, number: Int, bound: Int) -> Bool {
+  match self {
+    :less_than => number < bound
+    :at_most => number <= bound
+    :exactly => number == bound
+    :at_least => number >= bound
+    :more_than => number > bound
+  }
+}
+
+pub inline fn Relation.is_met(self, number: Fixed, bound: Fixed) -> Bool {
+  claim result == @holds(number.value(), bound.value())
+
+  @allows(number.compare(bound))
 }
 
 // `comparison` is -1, 0 or 1, as the number is below, at or above the bound.
@@ -59,6 +77,9 @@ pub fn Finding.of_breach(
   bound: Fixed,
   suffix: Suffix,
 ) -> Finding {
+  claim result.suffix == suffix
+  claim if measure == :sum { result.shows_sum(amount.value()) }
+
   shown = if measure is :sum | :count { amount.reduced() } else { Fixed { units: 0 } }
   Finding {
     suffix,
@@ -66,7 +87,25 @@ pub fn Finding.of_breach(
   }
 }
 
+// Says that its problem is a wrong sum, and gives the sum as this.
+pub spec fn Finding.shows_sum(self, value: Int) -> Bool {
+  match @fault {
+    :other(problem) => problem is :wrong_sum(sum, _) and numerals.spells(sum, value)
+    :breach(breach) => breach.measure == :sum and breach.amount.value() == value
+  }
+}
+
+pub spec fn Finding.is_unusable_number(self) -> Bool {
+  @fault is :other(:wrong_kind(:number) | :too_many_digits)
+}
+
 pub inline fn Finding.problem(self) -> Problem {
+  claim every value: numerals.Value {
+    if @shows_sum(value.units) {
+      result is :wrong_sum(sum, _) and numerals.spells(sum, value.units)
+    }
+  }
+
   match @fault {
     :other(problem) => problem
     :breach(breach) =>

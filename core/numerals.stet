@@ -11,6 +11,9 @@ pub spec fn value_of(units: Int, places: Int) -> Int {
   units * pow10(max_added_digits - places)
 }
 
+// This lets a claim be about every value, where an Int would only cover 64 bits.
+pub spec data Value { units: Int }
+
 pub spec fn is_digit(byte: u8) -> Bool { '0' <= byte <= '9' }
 
 // The whole number that a text's digits make, if all else is skipped.

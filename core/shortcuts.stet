@@ -6,6 +6,7 @@ import ./document { Document }
 import ./findings { Relation }
 import ./fixed { Fixed, Places }
 import ./nodes { NodeId }
+import ./numerals { value_of }
 import ./symbols { Symbol }
 import ./tallies
 
@@ -21,7 +22,38 @@ pub type Shortcut =
 // For each number of places, the least and the most units that meet some constant limits.
 pub type Ranges { by_places: [(Int, Int); fixed.max_digits] }
 
+// Says that a shortcut was made from a test.
+pub spec fn Shortcut.stands_for(self, test: Test) -> Bool {
+  match self {
+    :unavailable => true
+    :has(symbol) => test is :required(route) and route.steps == [symbol]
+    :number_within(symbol, ranges) =>
+      test is :number(route, bounds) and route.steps == [symbol] and ranges.keeps_to(bounds)
+    :count_within(ranges) => test is :count(bounds) and ranges.keeps_to(bounds)
+    :sum_within(ranges) => test is :sum(bounds) and ranges.keeps_to(bounds)
+    :sum_against(symbol, relation) => test is :sum([bound])
+      and bound.relation == relation
+      and bound.source is :field(route)
+      and route.steps == [symbol]
+  }
+}
+
+// Each number in the ranges meets all of the bounds.
+spec fn Ranges.keeps_to(self, bounds: [Bound]) -> Bool {
+  every bound in bounds {
+    bound.source is :constant(:small(threshold)) and every number: Fixed {
+      if is_within(@by_places[number.places], number.units) {
+        bound.relation.holds(number.value(), threshold.value())
+      }
+    }
+  }
+}
+
+spec fn is_within(range: (Int, Int), units: Int) -> Bool { range.0 <= units <= range.1 }
+
 pub fn shortcut_for(test: Test) -> Shortcut {
+  claim result.stands_for(test)
+
   found: Shortcut? = match test {
     :required(Route { steps: [symbol], .. }) => :has(symbol)
     :number(Route { steps: [symbol], .. }, bounds) =>
@@ -50,7 +82,7 @@ pub inline fn surely_passes(document: Document, scope: NodeId, check: Check) -> 
     :sum_against(symbol, relation) => {
       sum = tallies.small_sum(document, scope, check) else return false
       node = document.member(scope, symbol) else return true
-      document.value(node).fixed() is some(bound) and relation.allows(sum.compare(bound))
+      document.value(node).fixed() is some(bound) and relation.is_met(sum, bound)
     }
   }
 }
@@ -62,10 +94,23 @@ inline fn Ranges.has(self, number: Fixed) -> Bool {
 
 // Returns none unless every bound is a small constant.
 fn Ranges.of(bounds: [Bound]) -> Ranges? {
+  claim if result is some(ranges) { ranges.keeps_to(bounds) }
+
   var by_places = [(Int.min_value(), Int.max_value()); fixed.max_digits]
-  for bound in bounds {
+  for at, bound in bounds {
+    invariant Ranges { by_places }.keeps_to(bounds[..at])
+
     :constant(:small(threshold)) = bound.source else return none
+    spec before = by_places
     for places in 0..fixed.max_digits {
+      invariant every later in places..fixed.max_digits { by_places[later] == before[later] }
+      invariant every number: Fixed {
+        if number.places < places and is_within(by_places[number.places], number.units) {
+          is_within(before[number.places], number.units)
+            and bound.relation.holds(number.value(), threshold.value())
+        }
+      }
+
       by_places[places] = narrowed(by_places[places], bound.relation, threshold, places)
     }
   }
@@ -74,6 +119,11 @@ fn Ranges.of(bounds: [Bound]) -> Ranges? {
 }
 
 fn narrowed(range: (Int, Int), relation: Relation, threshold: Fixed, places: Places) -> (Int, Int) {
+  claim every units: Int {
+    is_within(result, units)
+      == (is_within(range, units) and relation.holds(value_of(units, places), threshold.value()))
+  }
+
   (below, above) = units_around(threshold, places)
   var least = i128(range.0), most = i128(range.1)
   match relation {
@@ -89,12 +139,36 @@ fn narrowed(range: (Int, Int), relation: Relation, threshold: Fixed, places: Pla
 
 // Returns a number's units at other places, rounded down and rounded up.
 inline fn units_around(number: Fixed, places: Places) -> (i128, i128) {
+  claim every units: Int {
+    (value_of(units, places) <= number.value()) == (units <= result.0)
+      and (value_of(units, places) >= number.value()) == (units >= result.1)
+  }
+
+  proof fixed.table_has_powers()
   if places >= number.places {
     scaled = i128(number.units) * i128(fixed.powers_of_ten[places - number.places])
+    prove every units: Int {
+      (value_of(units, places) <= number.value()) == (units <= scaled)
+        and (value_of(units, places) >= number.value()) == (units >= scaled)
+    } by {
+      numerals.more_places(number.units, number.places, places - number.places)
+      numerals.same_places(units, scaled, places)
+    }
+
     return (scaled, scaled)
   }
 
   divisor = fixed.powers_of_ten[number.places - places]
   below = number.units.floor_div(divisor)
-  (below, below + Int(number.units % divisor != 0))
+  above = below + Int(number.units % divisor != 0)
+  prove every units: Int {
+    (value_of(units, places) <= number.value()) == (units <= below)
+      and (value_of(units, places) >= number.value()) == (units >= above)
+  } by {
+    numerals.more_places(units, places, number.places - places)
+    numerals.same_places(units * divisor, number.units, number.places)
+    cases number.places - places
+  }
+
+  (below, above)
 }

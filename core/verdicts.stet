@@ -12,6 +12,7 @@ import ./nodes { NodeId, Value }
 import ./numbers
 import ./plan { canonical }
 import ./rules { Limit, Problem }
+import ./shortcuts
 import ./tallies as tallying { Tallies }
 
 // Fails with the first thing that's wrong. `inputs` is room for a custom check's.
@@ -22,6 +23,15 @@ pub fn check_scope(
   check: Check,
   edit inputs: List<Tree?>,
 ) fails Finding {
+  // A shortcut passes only what the full rule would.
+  claim if shortcuts.surely_passes(document, site.node, check) returns true { succeeds }
+
+  // The sum that's shown is the tally's.
+  claim if check.test is :sum(_) and fails finding {
+    finding.is_unusable_number()
+      or finding.shows_sum(tallies.sum(document, site.node, check).value())
+  }
+
   scope = site.node
   match check.test {
     :required(route) => if route.follow(document, scope) is none { fail at(route, :missing) }
@@ -70,6 +80,12 @@ pub fn check_scope(
 
 // Fails if a value can't be added to a sum.
 pub fn check_term(document: Document, node: NodeId) fails Finding {
+  // A term has an error of its own exactly when it keeps its sum from being judged.
+  claim fails == (tallying.term_at(document, node) is :unusable)
+
+  // That's the shortcut for a term.
+  claim if document.value(node).fixed() is not none { succeeds }
+
   if document.kind(node) != :number { fail Finding.of(:wrong_kind(:number)) }
   if tallying.term_at(document, node) is :unusable { fail Finding.of(:too_many_digits) }
 }
@@ -129,6 +145,10 @@ fn check_other_sum(
   check: Check,
   bounds: [Bound],
 ) fails Finding {
+  claim if fails finding {
+    finding.is_unusable_number() or finding.shows_sum(tallies.sum(document, scope, check).value())
+  }
+
   match tallies.sum(document, scope, check) {
     :small(sum) => check_limits(document, scope, :sum, sum, bounds, at_the_site)
     :large(sum) => if broken_limit(document, scope, sum.number(), bounds) is some(limit) {
@@ -148,19 +168,49 @@ inline fn check_limits(
   bounds: [Bound],
   suffix: Suffix,
 ) fails Finding {
+  claim if every bound in bounds { is_met(bound, small_bound(document, scope, bound), amount) } {
+    succeeds
+  }
+
+  claim if succeeds
+      and every bound in bounds { small_bound(document, scope, bound) is not :large } {
+    every bound in bounds { is_met(bound, small_bound(document, scope, bound), amount) }
+  }
+
+  claim if fails finding and measure == :sum {
+    finding.is_unusable_number() or finding.shows_sum(amount.value())
+  }
+
   for bound in bounds {
-    small = match bound.source {
-      :constant(:small(constant)) => some(constant)
-      :constant(:large(_)) => none
-      :field(route) => document.value(route.follow(document, scope) else continue).fixed()
+    threshold = match small_bound(document, scope, bound) {
+      :small(small) => small
+      :missing => continue
+      :large => return check_small_exactly(document, scope, measure, amount, bounds, suffix)
     }
 
-    threshold =
-      small else return check_small_exactly(document, scope, measure, amount, bounds, suffix)
-    if not bound.relation.allows(amount.compare(threshold)) {
+    if not bound.relation.is_met(amount, threshold) {
       fail Finding.of_breach(measure, amount, bound.relation, threshold, suffix)
     }
   }
+}
+
+// `large` is any value that isn't a number in a machine word.
+type SmallBound = small(Fixed) | large | missing
+
+inline fn small_bound(document: Document, scope: NodeId, bound: Bound) -> SmallBound {
+  match bound.source {
+    :constant(:small(constant)) => :small(constant)
+    :constant(:large(_)) => :large
+    :field(route) => {
+      node = route.follow(document, scope) else return :missing
+      :small(document.value(node).fixed() else return :large)
+    }
+  }
+}
+
+spec fn is_met(bound: Bound, found: SmallBound, amount: Fixed) -> Bool {
+  found is :missing
+    or found is :small(small) and bound.relation.holds(amount.value(), small.value())
 }
 
 fn check_small_exactly(
