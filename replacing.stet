@@ -5,6 +5,8 @@ part of revalidate
 
 // Replaces the value at a path. The path "" is the whole document.
 pub fn Validator.replace(edit self, path: Str, value: Tree) -> Changes fails Refusal {
+  claim if succeeds { @has_reported(result, old self) }
+
   if not @walk(path, has_escapes(path)) { fail Refusal { path, reason: :not_found } }
   depth = @tracker.trail.end
   if value is :list(_) | :object(_) and not is_nested_within(value, max_nesting - depth) {
@@ -13,6 +15,10 @@ pub fn Validator.replace(edit self, path: Str, value: Tree) -> Changes fails Ref
 
   change = @merge(depth, value) else return Changes {}
   @finish(path, change)
+}
+
+spec fn Validator.has_same_errors(self, before: Validator) -> Bool {
+  identical(@tracker.journal, before.tracker.journal)
 }
 
 // Makes the place at a depth of the trail hold a value. Returns how much of it changed, which the
@@ -37,6 +43,8 @@ inline fn Validator.merge(edit self, depth: Size, value: Tree) -> Aspect? {
 // This is for where the old value or the new one is a list or an object.
 // allow(may-not-terminate): each call goes one level down, and max_nesting limits the levels.
 fn Validator.merge_container(edit self, depth: Size, value: Tree) -> Aspect? {
+  claim result is not none or @has_same_errors(old self)
+
   place = @tracker.trail.place(depth)
   before = @tracker.document.value(place.node)
   old_size = @tracker.document.size(place.node)
@@ -68,12 +76,16 @@ inline fn Validator.merge_child(edit self, depth: Size, child: Place, value: Tre
 
 // Items are added and removed only at the end, so no other item's path changes.
 fn Validator.merge_items(edit self, depth: Size, items: [Tree]) -> Bool {
+  claim result or @has_same_errors(old self)
+
   list = @tracker.trail.place(depth)
   old_size = @tracker.document.size(list.node)
   for position in reverse items.size..old_size { @remove_item(list, position) }
 
   var is_changed = items.size != old_size
   for position, value in items {
+    invariant is_changed or @has_same_errors(old self)
+
     if position >= old_size {
       @insert_item(list, position, value)
       continue
@@ -88,6 +100,8 @@ fn Validator.merge_items(edit self, depth: Size, items: [Tree]) -> Bool {
 }
 
 fn Validator.merge_members(edit self, depth: Size, fields: json.Fields) -> Bool {
+  claim result or @has_same_errors(old self)
+
   object = @tracker.trail.place(depth)
   before = @tracker.document.value(object.node)
   if not @tracker.document.shapes.has_names(before.shape(), fields.names) {
@@ -96,6 +110,8 @@ fn Validator.merge_members(edit self, depth: Size, fields: json.Fields) -> Bool 
 
   var is_changed = false
   for position, value in fields.values {
+    invariant is_changed or @has_same_errors(old self)
+
     node = @tracker.document.short_child(before, position)
     symbol = @tracker.document.shapes.members_of(before.shape())[position].symbol
     state = @states.step(@book.index, object.state, symbol)
@@ -107,9 +123,13 @@ fn Validator.merge_members(edit self, depth: Size, fields: json.Fields) -> Bool 
 
 // This is for an object that has no shape, or whose names are changing.
 fn Validator.merge_other_members(edit self, depth: Size, fields: json.Fields) -> Bool {
+  claim result or @has_same_errors(old self)
+
   object = @tracker.trail.place(depth)
   var is_changed = false, members = List<NodeId>()
   for at, name in fields.names {
+    invariant is_changed or @has_same_errors(old self)
+
     if @tracker.document.child(object.node, name) is some(node) {
       members.push(node)
       state = @state_of_member(object, name)

@@ -13,6 +13,7 @@ import ./core/arena { Arena }
 import ./core/checks { Rulebook }
 import ./core/document as documents { Shift }
 import ./core/index { Aspect }
+import ./core/journal
 import ./core/nodes { NodeId }
 import ./core/plan
 import ./core/pointer
@@ -30,9 +31,9 @@ pub type Kind = nodes.Kind
 pub type BadRule = plan.BadRule
 pub type Mistake = plan.Mistake
 
-pub type Error = tracker.Error
+pub type Error = journal.Error
 pub type Problem = rules.Problem
-pub type Changes = tracker.Changes
+pub type Changes = journal.Changes
 
 // Values are walked by recursion, so the stack limits how deeply they can be nested.
 pub const max_nesting = 1000
@@ -56,9 +57,33 @@ pub Refusal is Shown {
 
 // A document, its rules and its current errors.
 pub type Validator { book: Rulebook, states: States, tracker: Tracker }
+  claim every pub method {
+    // An edit that's refused changes nothing.
+    if fails {
+      @tracker.holds_the_same_as(old @tracker)
+    } else {
+      not (old self).is_settled() or @is_settled()
+    }
+  }
+
+// A validator starts this way, and each edit leaves it so.
+spec fn Validator.is_settled(self) -> Bool { @tracker.journal.is_settled() }
+
+// The changes name each error that appeared or cleared since `before`, and no other.
+spec fn Validator.has_reported(self, changes: Changes, before: Validator) -> Bool {
+  if before.is_settled() {
+    journal.is_report(
+      changes,
+      journal.snapshot(before.tracker.journal.ledger),
+      journal.snapshot(@tracker.journal.ledger),
+    )
+  }
+}
 
 // Copies a document in, and validates all of it.
 pub fn Validator.new(declared: [Rule], value: Tree) -> Validator fails BadRule | Refusal {
+  claim if succeeds { result.is_settled() }
+
   Validator.within(Arena.new(), declared, value)
 }
 
@@ -76,10 +101,22 @@ fn Validator.within(take memory: Arena, declared: [Rule], value: Tree) -> Valida
 // the rules.
 pub fn Validator.errors(self) -> List<Error> { @tracker.errors(@book) }
 
-pub fn Validator.error_count(self) -> Size { @tracker.error_count() }
+pub fn Validator.error_count(self) -> Size {
+  claim result == @tracker.journal.ledger.records.size()
+
+  @tracker.error_count()
+}
 
 // Returns an error with the path that it has now, or none if it has cleared.
-pub fn Validator.error(self, id: Int) -> Error? { @tracker.error(@book, id) }
+pub fn Validator.error(self, id: Int) -> Error? {
+  claim match @tracker.journal.ledger.records.get(id) {
+    some(record) =>
+      result is some(error) and error.id == id and error.problem == record.finding.problem()
+    none => result is none
+  }
+
+  @tracker.error(@book, id)
+}
 
 // Returns a copy of the value at a path. The path "" is the whole document.
 pub fn Validator.get(self, path: Str) -> Tree? fails Refusal {

@@ -13,6 +13,8 @@ pub fn Tracker.load(
   value: Tree,
   max_nesting: Size,
 ) fails TooDeep {
+  claim if succeeds { @journal.is_settled() }
+
   var loader = Loader { max_nesting }
   if value is :list(_) | :object(_) {
     @load_container(
@@ -28,9 +30,13 @@ pub fn Tracker.load(
     @arrive(book, edit loader, matching.get(states.start), root)
   }
 
+  var first = Ledger.new()
   for at in order_of_entering(book, @document, loader.sites) {
-    _ = @add_error(loader.sites[at], loader.findings[at])
+    nodes.count_error_in(edit @document.memory, loader.sites[at].node)
+    _ = first.add(loader.sites[at], loader.findings[at])
   }
+
+  @journal = Journal.new(first)
 }
 
 // The start of a long list shows how much room the rest will need.

@@ -11,11 +11,11 @@ import ./document as documents { Document, Shift, root }
 import ./findings { Finding }
 import ./holders { Holders }
 import ./index { Aspect, Branch, BranchId, Index, Input, Role, RuleId, Site }
+import ./journal as reporting { Changes, Error, Journal }
 import ./keys { Key }
 import ./ledger { Entry, ErrorId, Ledger, Slot }
 import ./lineages { Lineages }
 import ./nodes { NodeId, Value }
-import ./rules { Problem }
 import ./shapes
 import ./shortcuts
 import ./stale { Pending, Stale }
@@ -24,29 +24,10 @@ import ./tallies as tallying { Tallies }
 import ./trail { Place, Trail }
 import ./verdicts
 
-// An error keeps its id until it clears, wherever it moves. No id is used twice.
-pub data Error { id: ErrorId, rule: Text, path: Text, problem: Problem }
-
-pub Error is Shown {
-  fn text(self) -> Text {
-    "{if @path.is_empty() { "the document" } else { @path }} {@problem} ({@rule})"
-  }
-}
-
-// What one edit did to the errors. Both lists are in order of id.
-pub data Changes {
-  // These have their paths from after the edit.
-  appeared: List<Error> = [],
-  // These have their paths from before it.
-  cleared: List<Error> = [],
-  // How many times a rule was evaluated.
-  evaluations: Size = 0,
-}
-
 pub type Tracker {
   pub document: Document,
   pub trail: Trail = Trail.new(),
-  ledger: Ledger = Ledger.new(),
+  pub readonly journal: Journal = Journal.new(Ledger.new()),
   tallies: Tallies = Tallies.new(),
   holders: Holders = Holders.new(),
   // The key of each item whose key isn't one scalar.
@@ -60,7 +41,11 @@ pub type Tracker {
   flipped: Map<Site, Bool> = Map(),
   // For each rule, the old key of the item that's about to be marked as stale.
   withdrawn: List<Key?>,
-  changes: Changes = Changes {},
+}
+
+// Only the trail differs, which each edit lays anew.
+pub spec fn Tracker.holds_the_same_as(self, other: Tracker) -> Bool {
+  identical(Tracker { ..self, trail: other.trail }, other)
 }
 
 pub fn Tracker.new(book: Rulebook, take memory: Arena) -> Tracker {
@@ -91,7 +76,7 @@ fn Tracker.enter_within(edit self, book: Rulebook, node: NodeId, id: BranchId, t
         // A tally isn't ready until its items have been entered.
         is_ready = role == :term or book.checks[rule].tally_cells == 0
         if is_ready and @surely_passes(book, site) {
-          @changes.evaluations += 1
+          @journal.count_evaluation()
         } else {
           @mark(book, site)
         }
@@ -238,9 +223,12 @@ inline fn Tracker.forget(edit self, book: Rulebook, site: Site) {
 }
 
 fn Tracker.record_leaving(edit self, book: Rulebook, slot: Slot) {
-  entry = @ledger.entry(slot)
-  @changes.cleared.push(describe(book, @document.path(entry.site.node), entry))
-  @remove_error(slot)
+  entry = @journal.ledger.entry(slot)
+  @clear_error(
+    book,
+    slot,
+    trail.joined(@document.path(entry.site.node), book.suffixes[entry.finding.suffix]),
+  )
 }
 
 // Returns the site on the trail that reads a value.
@@ -259,6 +247,7 @@ pub fn Tracker.settle(edit self, book: Rulebook, path: Str, shift: Shift? = none
 
   for at in 0..@stale.pending.size {
     Pending { site, is_duplicate, .. } = @stale.pending[at]
+    @journal.count_evaluation()
     if site.role == :key {
       if is_duplicate {
         @record_finding(book, path, site, Finding.of(:duplicate), shift)
@@ -272,10 +261,8 @@ pub fn Tracker.settle(edit self, book: Rulebook, path: Str, shift: Shift? = none
     if @error_at(site) is some(slot) { @record_mending(book, path, slot, shift) }
   }
 
-  @changes.evaluations += @stale.pending.size
   @stale.clear()
-  if @changes.cleared.size > 1 { @changes.cleared.sort_by(error => error.id) }
-  replace(edit @changes, Changes {})
+  @journal.report()
 }
 
 inline fn Tracker.surely_passes(self, book: Rulebook, site: Site) -> Bool {
@@ -302,7 +289,7 @@ fn Tracker.judge(edit self, book: Rulebook, site: Site) -> Finding? {
 }
 
 inline fn Tracker.error_at(self, site: Site) -> Slot? {
-  if nodes.may_have_errors(@document.memory, site.node) { @ledger.find(site) } else { none }
+  if nodes.may_have_errors(@document.memory, site.node) { @journal.ledger.find(site) } else { none }
 }
 
 // An error that stays keeps its id, and isn't reported.
@@ -315,65 +302,58 @@ fn Tracker.record_finding(
   shift: Shift?,
 ) {
   if @error_at(site) is some(slot) {
-    if @ledger.entry(slot).finding.is_same(finding) { return }
+    if @journal.ledger.entry(slot).finding.is_same(finding) { return }
     @record_mending(book, edited, slot, shift)
   }
 
-  slot = @add_error(site, finding)
-  @changes.appeared.push(@report(book, edited, @ledger.entry(slot), none))
+  path = @path_of(book, edited, site, finding, none)
+  nodes.count_error_in(edit @document.memory, site.node)
+  @journal.add(site, finding, book.checks[site.rule].name, path)
 }
 
 fn Tracker.record_mending(edit self, book: Rulebook, edited: Str, slot: Slot, shift: Shift?) {
-  @changes.cleared.push(@report(book, edited, @ledger.entry(slot), shift))
-  @remove_error(slot)
+  entry = @journal.ledger.entry(slot)
+  @clear_error(book, slot, @path_of(book, edited, entry.site, entry.finding, shift))
 }
 
-inline fn Tracker.add_error(edit self, site: Site, take finding: Finding) -> Slot {
-  nodes.count_error_in(edit @document.memory, site.node)
-  @ledger.add(site, finding)
+inline fn Tracker.clear_error(edit self, book: Rulebook, slot: Slot, take path: Text) {
+  site = @journal.ledger.entry(slot).site
+  nodes.count_error_out(edit @document.memory, site.node)
+  @journal.clear(slot, book.checks[site.rule].name, path)
 }
 
-inline fn Tracker.remove_error(edit self, slot: Slot) {
-  nodes.count_error_out(edit @document.memory, @ledger.entry(slot).site.node)
-  @ledger.remove(slot)
-}
-
-inline fn Tracker.report(self, book: Rulebook, edited: Str, entry: Entry, before: Shift?) -> Error {
-  suffix = book.suffixes[entry.finding.suffix]
-  path = @trail.path(@document, edited, entry.site.node, book.depth_of(entry.site), before, suffix)
-  Error {
-    id: entry.id,
-    rule: book.checks[entry.site.rule].name,
-    path,
-    problem: entry.finding.problem(),
-  }
+inline fn Tracker.path_of(
+  self,
+  book: Rulebook,
+  edited: Str,
+  site: Site,
+  finding: Finding,
+  before: Shift?,
+) -> Text {
+  suffix = book.suffixes[finding.suffix]
+  @trail.path(@document, edited, site.node, book.depth_of(site), before, suffix)
 }
 
 inline fn describe(book: Rulebook, site_path: Str, entry: Entry) -> Error {
   path = trail.joined(site_path, book.suffixes[entry.finding.suffix])
-  Error {
-    id: entry.id,
-    rule: book.checks[entry.site.rule].name,
-    path,
-    problem: entry.finding.problem(),
-  }
+  reporting.describe(entry, book.checks[entry.site.rule].name, path)
 }
 
-pub fn Tracker.error_count(self) -> Size { @ledger.size }
+pub fn Tracker.error_count(self) -> Size { @journal.ledger.size }
 
 pub fn Tracker.error(self, book: Rulebook, id: ErrorId) -> Error? {
-  entry = @ledger.entry(try @ledger.find_id(id))
+  entry = @journal.ledger.entry(try @journal.ledger.find_id(id))
   describe(book, @document.path(entry.site.node), entry)
 }
 
 pub fn Tracker.errors(self, book: Rulebook) -> List<Error> {
-  slots = @ledger.slots()
-  routes = Lineages.of(book, @document, slots.map(slot => @ledger.entry(slot).site))
+  slots = @journal.ledger.slots()
+  routes = Lineages.of(book, @document, slots.map(slot => @journal.ledger.entry(slot).site))
   var path = ""
   routes.sorted_rows().map(row => {
     path.clear()
     routes.write_path(edit path, @document, row)
-    describe(book, path, @ledger.entry(slots[row]))
+    describe(book, path, @journal.ledger.entry(slots[row]))
   })
 }
 

@@ -7,8 +7,6 @@ import random { Rng }
 import revalidate { Changes, Refusal, Rule, Validator, path_of }
 import /bench/session { Edit, Session }
 import ./awkward { any_edit, any_rules, any_scalar, any_value }
-import ./helpers { parsed }
-import ./inventing { pick }
 import ./plain/plain
 
 type Pair { fast: Validator, plain: plain.Validator }
