@@ -5,7 +5,7 @@ part of revalidate
 
 // Inserts an item into a list, or adds a member to an object. A last step of "-" is a list's end.
 pub fn Validator.insert(edit self, path: Str, value: Tree) -> Changes fails Refusal {
-  claim if succeeds { @has_reported(result, old self) }
+  claim if succeeds { @has_reported(result, old self) and has_counted(result) }
 
   is_escaped = has_escapes(path)
   (above, some(last)) = path.cut_last('/') else fail Refusal { path, reason: :whole_document }
@@ -37,7 +37,7 @@ pub fn Validator.insert(edit self, path: Str, value: Tree) -> Changes fails Refu
 
 // Removes a list's item or an object's member.
 pub fn Validator.remove(edit self, path: Str) -> Changes fails Refusal {
-  claim if succeeds { @has_reported(result, old self) }
+  claim if succeeds { @has_reported(result, old self) and has_counted(result) }
 
   if not @walk(path, has_escapes(path)) { fail Refusal { path, reason: :not_found } }
   if @tracker.trail.end == 0 { fail Refusal { path, reason: :whole_document } }

@@ -5,7 +5,7 @@ part of revalidate
 
 // Replaces the value at a path. The path "" is the whole document.
 pub fn Validator.replace(edit self, path: Str, value: Tree) -> Changes fails Refusal {
-  claim if succeeds { @has_reported(result, old self) }
+  claim if succeeds { @has_reported(result, old self) and has_counted(result) }
 
   if not @walk(path, has_escapes(path)) { fail Refusal { path, reason: :not_found } }
   depth = @tracker.trail.end

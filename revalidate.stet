@@ -80,6 +80,16 @@ spec fn Validator.has_reported(self, changes: Changes, before: Validator) -> Boo
   }
 }
 
+// Once a document is loaded, a shortcut is only tried by the two methods that count evaluations.
+claim never uses Tracker.surely_passes except [
+  Tracker.load,
+  Tracker.evaluate_stale,
+  Tracker.passes_on_entering,
+]
+
+// No rule was run without being counted.
+spec fn has_counted(changes: Changes) -> Bool { tracker.full_evaluations() <= changes.evaluations }
+
 // Copies a document in, and validates all of it.
 pub fn Validator.new(declared: [Rule], value: Tree) -> Validator fails BadRule | Refusal {
   claim if succeeds { result.is_settled() }

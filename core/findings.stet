@@ -65,6 +65,15 @@ type Fault = breach(Breach) | other(Problem)
 
 // The suffix starts at the node where the rule was evaluated, since a missing value has no node.
 pub type Finding { pub readonly suffix: Suffix, fault: Fault }
+  claim @fault is not :breach(breach) or breach.is_reduced()
+
+spec fn Breach.is_reduced(self) -> Bool {
+  @bound.is_reduced() and match @measure {
+    :number | :length => @amount == Fixed { units: 0 }
+    :sum => @amount.is_reduced()
+    :count => @amount.places == 0
+  }
+}
 
 pub inline fn Finding.of(take problem: Problem, suffix: Suffix = at_the_site) -> Finding {
   Finding { suffix, fault: :other(problem) }
@@ -80,7 +89,12 @@ pub fn Finding.of_breach(
   claim result.suffix == suffix
   claim if measure == :sum { result.shows_sum(amount.value()) }
 
-  shown = if measure is :sum | :count { amount.reduced() } else { Fixed { units: 0 } }
+  shown = match measure {
+    :number | :length => Fixed { units: 0 }
+    :sum => amount.reduced()
+    :count => Fixed { units: amount.units }
+  }
+
   Finding {
     suffix,
     fault: :breach(Breach { measure, relation, amount: shown, bound: bound.reduced() }),
@@ -124,9 +138,20 @@ pub inline fn breach_problem(measure: Measure, amount: Fixed, take limit: Limit)
 
 // The same problem can be kept either way, as when a bound goes from 100 to 1e2.
 pub fn Finding.is_same(self, other: Finding) -> Bool {
+  claim if @problem() returns mine and other.problem() returns theirs {
+    result == (@suffix == other.suffix and mine == theirs)
+  }
+
   if @suffix != other.suffix { return false }
   match (@fault, other.fault) {
-    (:breach(a), :breach(b)) => a == b
+    (:breach(a), :breach(b)) => {
+      proof {
+        fixed.reduced_texts_are_unique(a.bound, b.bound)
+        fixed.reduced_texts_are_unique(a.amount, b.amount)
+      }
+
+      a == b
+    }
     (:other(a), :other(b)) => a == b
     else => @problem() == other.problem()
   }

@@ -323,6 +323,17 @@ pub proof fn reduced_numbers_are_unique(a: Fixed, b: Fixed) {
   cases places - a.places, places - b.places
 }
 
+pub proof fn reduced_texts_are_unique(a: Fixed, b: Fixed) {
+  claim if a.is_reduced() and b.is_reduced() and a != b {
+    every text: List<u8> { not (spells(text, a.value()) and spells(text, b.value())) }
+  } by {
+    reduced_numbers_are_unique(a, b)
+    prove every text: List<u8> { not (spells(text, a.value()) and spells(text, b.value())) } by {
+      numerals.one_value(text, a.value(), b.value())
+    }
+  }
+}
+
 // Returns -1, 0 or 1, as this number is below, at or above the other.
 pub inline fn Fixed.compare(self, other: Fixed) -> Int {
   claim result == (@value() - other.value()).sign()

@@ -23,6 +23,15 @@ pub type Aspect =
   | surface
   | contents
 
+pub spec fn Aspect.includes(self, other: Aspect) -> Bool {
+  match self {
+    :presence => other is :presence
+    :kind => other is :presence | :kind
+    :surface => other is not :contents
+    :contents => true
+  }
+}
+
 // What a matching value means to a rule.
 pub type Watch =
   // The rule is evaluated here.

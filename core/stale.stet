@@ -30,6 +30,10 @@ pub fn Stale.new(rules: Size) -> Stale { Stale { latest: List.filled(2 * rules, 
 
 inline fn slot_of(site: Site) -> Size { 2 * Int(site.rule) + Int(site.role != :scope) }
 
+pub spec fn Stale.includes(self, site: Site) -> Bool {
+  any entry in @pending { entry.site == site }
+}
+
 pub inline fn Stale.has(self, site: Site) -> Bool {
   @pending.get(@latest[slot_of(site)])?.site == site
 }
@@ -42,6 +46,10 @@ pub inline fn Stale.add(edit self, entry: Pending) {
 
 // The last site takes its place.
 pub inline fn Stale.remove(edit self, site: Site) -> Pending? {
+  claim every other: Site {
+    other == site or @includes(other) == (old self).includes(other)
+  }
+
   if not @has(site) { return none }
 
   at = @latest[slot_of(site)]

@@ -75,11 +75,7 @@ fn Tracker.enter_within(edit self, book: Rulebook, node: NodeId, id: BranchId, t
 
         // A tally isn't ready until its items have been entered.
         is_ready = role == :term or book.checks[rule].tally_cells == 0
-        if is_ready and @surely_passes(book, site) {
-          @journal.count_evaluation()
-        } else {
-          @mark(book, site)
-        }
+        if not (is_ready and @passes_on_entering(book, site)) { @mark(book, site) }
       }
       :counted(rule) => @recount(book, rule, 1)
       :input(input) => if input.depth < top { @mark(book, @reader(input)) }
@@ -87,6 +83,14 @@ fn Tracker.enter_within(edit self, book: Rulebook, node: NodeId, id: BranchId, t
   }
 
   @enter_children(book, node, branch, top)
+}
+
+inline fn Tracker.passes_on_entering(edit self, book: Rulebook, site: Site) -> Bool {
+  claim @journal.changes.evaluations == old @journal.changes.evaluations + Int(result)
+
+  if not @surely_passes(book, site) { return false }
+  @journal.count_evaluation()
+  true
 }
 
 // allow(may-not-terminate): each call takes one more step of a pattern.
@@ -197,12 +201,35 @@ inline fn Tracker.recount(edit self, book: Rulebook, rule: RuleId, change: Int) 
 
 // Call this when a value on the trail has changed in place.
 pub inline fn Tracker.touch(edit self, book: Rulebook, state: State, change: Aspect) {
-  for input in state.inputs {
+  // The sites that become stale are just those that read the part of the value that changed.
+  claim every site: Site {
+    @stale.includes(site)
+      == ((old @stale).includes(site) or @is_read_by(state.inputs, change, site))
+  }
+
+  for at, input in state.inputs {
+    invariant every site: Site {
+      @stale.includes(site)
+        == ((old @stale).includes(site) or @is_read_by(state.inputs[..at], change, site))
+    }
+
     if input.is_affected_by(change) { @mark(book, @reader(input)) }
   }
 }
 
+spec fn Tracker.is_read_by(self, inputs: [Input], change: Aspect, site: Site) -> Bool {
+  any input in inputs {
+    input.aspect.includes(change)
+      and (site.rule, site.role) == (input.rule, input.role)
+      and @trail.has(input.depth, site.node)
+  }
+}
+
 inline fn Tracker.mark(edit self, book: Rulebook, site: Site) {
+  claim every other: Site {
+    @stale.includes(other) == ((old @stale).includes(other) or other == site)
+  }
+
   if @stale.has(site) { return }
   if site.role != :key { return @stale.add(Pending { site }) }
 
@@ -238,6 +265,8 @@ inline fn Tracker.reader(self, input: Input) -> Site {
 
 // Ends the edit that the trail and `path` lead to. If it moved a list's items, `shift` says how.
 pub fn Tracker.settle(edit self, book: Rulebook, path: Str, shift: Shift? = none) -> Changes {
+  claim full_evaluations() <= result.evaluations
+
   // Every key has to be recorded before any is judged.
   for at in 0..@stale.pending.size {
     if @stale.pending[at].site.role == :key { @rekey(book, at) }
@@ -245,24 +274,58 @@ pub fn Tracker.settle(edit self, book: Rulebook, path: Str, shift: Shift? = none
 
   if not @flipped.is_empty() { @apply_flips() }
 
+  @evaluate_stale(book, path, shift)
+  @stale.clear()
+  @journal.report()
+}
+
+inline fn Tracker.evaluate_stale(edit self, book: Rulebook, edited: Str, shift: Shift?) {
+  spec pending = old @stale.pending
+
+  // Only what's stale is evaluated, and each of those is counted.
+  claim before Tracker.judge(_, _, site) { (old @stale).includes(site) }
+  claim full_evaluations() <= pending.size
+  claim @journal.changes.evaluations == old @journal.changes.evaluations + pending.size
+
+  // Every other error stays as it is, however far the edit has shifted it.
+  claim every id, record in old @journal.ledger.records {
+    (old @stale).includes(record.site) or @journal.ledger.records.get(id) == record
+  }
+
+  claim every id, record in @journal.ledger.records {
+    (old @stale).includes(record.site) or (old @journal.ledger.records).get(id) == record
+  }
+
   for at in 0..@stale.pending.size {
+    invariant full_evaluations() <= at
+    invariant @journal.changes.evaluations == old @journal.changes.evaluations + at
+    invariant every id, record in old @journal.ledger.records {
+      @stale.includes(record.site) or @journal.ledger.records.get(id) == record
+    }
+
+    invariant every id, record in @journal.ledger.records {
+      @stale.includes(record.site) or (old @journal.ledger.records).get(id) == record
+    }
+
     Pending { site, is_duplicate, .. } = @stale.pending[at]
     @journal.count_evaluation()
     if site.role == :key {
       if is_duplicate {
-        @record_finding(book, path, site, Finding.of(:duplicate), shift)
+        @record_finding(book, edited, site, Finding.of(:duplicate), shift)
         continue
       }
     } else if not @surely_passes(book, site) and take @judge(book, site) is some(finding) {
-      @record_finding(book, path, site, finding, shift)
+      @record_finding(book, edited, site, finding, shift)
       continue
     }
 
-    if @error_at(site) is some(slot) { @record_mending(book, path, slot, shift) }
+    @record_passing(book, edited, site, shift)
   }
+}
 
-  @stale.clear()
-  @journal.report()
+// How many times a rule has really been run, whatever the journal has counted.
+pub spec fn full_evaluations() -> Int {
+  verdicts.check_scope.calls.size + verdicts.check_term.calls.size
 }
 
 inline fn Tracker.surely_passes(self, book: Rulebook, site: Site) -> Bool {
@@ -301,6 +364,15 @@ fn Tracker.record_finding(
   take finding: Finding,
   shift: Shift?,
 ) {
+  claim @differs_only_at(site, old self)
+  claim any _, record in @journal.ledger.records {
+    record.site == site and (record.finding == finding or record.finding.is_same(finding))
+  }
+
+  claim every _, record in old @journal.ledger.records {
+    if record.site == site and record.finding.is_same(finding) { identical(@journal, old @journal) }
+  }
+
   if @error_at(site) is some(slot) {
     if @journal.ledger.entry(slot).finding.is_same(finding) { return }
     @record_mending(book, edited, slot, shift)
@@ -309,6 +381,27 @@ fn Tracker.record_finding(
   path = @path_of(book, edited, site, finding, none)
   nodes.count_error_in(edit @document.memory, site.node)
   @journal.add(site, finding, book.checks[site.rule].name, path)
+}
+
+inline fn Tracker.record_passing(
+  edit self,
+  book: Rulebook,
+  edited: Str,
+  site: Site,
+  shift: Shift?,
+) {
+  claim @differs_only_at(site, old self)
+  claim if nodes.may_have_errors(old @document.memory, site.node) {
+    every _, record in @journal.ledger.records { record.site != site }
+  }
+
+  if @error_at(site) is some(slot) { @record_mending(book, edited, slot, shift) }
+}
+
+spec fn Tracker.differs_only_at(self, site: Site, before: Tracker) -> Bool {
+  (now, then) = (@journal.ledger.records, before.journal.ledger.records)
+  (every id, record in then { record.site == site or now.get(id) == record })
+    and every id, record in now { record.site == site or then.get(id) == record }
 }
 
 fn Tracker.record_mending(edit self, book: Rulebook, edited: Str, slot: Slot, shift: Shift?) {

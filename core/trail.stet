@@ -17,6 +17,8 @@ pub inline fn Trail.place(self, depth: Size) -> Place { @places[depth] }
 
 pub inline fn Trail.node(self, depth: Size) -> NodeId { @places[depth].node }
 
+pub spec fn Trail.has(self, depth: Size, node: NodeId) -> Bool { @places.get(depth)?.node == node }
+
 pub inline fn Trail.set(edit self, depth: Size, place: Place) {
   if depth == @places.size { @places.push(place) } else { @places[depth] = place }
 }
