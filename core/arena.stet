@@ -45,6 +45,15 @@ pub fn Arena.new() -> Arena { Arena {} }
 // block. It leaves a gap after each block, fills it with rubbish, and never uses it again.
 pub fn Arena.checked() -> Arena { Arena { is_checked: true } }
 
+pub spec fn Arena.contents(self) -> [u8] { @bytes }
+
+// No byte that was outside a block has changed.
+pub spec fn Arena.differs_only_in(self, block: Address, cells: Size, before: Arena) -> Bool {
+  @bytes.size >= before.bytes.size and every at, byte in before.bytes {
+    block <= at / cell_size < block + cells or @bytes[at] == byte
+  }
+}
+
 // No other module can read or write a block except through here.
 pub inline fn Arena.span(self, at: Size, size: Size) -> edit [u8] {
   @check(at, size)
@@ -92,6 +101,8 @@ pub inline fn offset(address: Address) -> Size { Int(address) * cell_size }
 
 // The block may hold anything.
 pub inline fn Arena.allocate(edit self, cells: Size) -> Address {
+  claim @differs_only_in(result, cells, old self)
+
   if @is_checked { return @allocate_checked(cells) }
   if cells > max_cells {
     return @free_large_blocks.get(cells)?.pop() else @extend(cells)
@@ -126,6 +137,8 @@ pub fn Arena.expect_cells(edit self, cells: Size) {
 
 // A block may also be freed a cell at a time.
 pub inline fn Arena.free(edit self, block: Address, cells: Size) {
+  claim cells == 0 or @differs_only_in(block, cells, old self)
+
   if @is_checked { return @free_checked(block, cells) }
   if cells > max_cells {
     return @free_large_blocks.get_or_insert(cells, []).push(block)
@@ -142,10 +155,21 @@ pub inline fn Arena.prefers_single_cells(self) -> Bool { @free_single_cells > @u
 
 // Moves the start of a block to a new one of another size.
 pub fn Arena.resize(edit self, block: Address, cells: Size, new_cells: Size) -> Address {
+  claim @contents().size >= (old self).contents().size
+  claim every at in 0..min(cells, new_cells) * cell_size {
+    if (old self).contents().get(offset(block) + at) is some(byte) {
+      @contents().get(offset(result) + at) == byte
+    }
+  }
+
   if new_cells == cells { return block }
 
   moved = if new_cells == 0 { nowhere } else { @allocate(new_cells) }
   if cells > 0 {
+    if moved < block + cells and block < moved + new_cells {
+      panic("a new block is apart from the live ones")
+    }
+
     @copy_block(block, moved, min(cells, new_cells) * cell_size)
     @free(block, cells)
   }
@@ -180,7 +204,15 @@ pub fn Arena.duplicate(edit self, blob: Blob) -> Blob {
   Blob { address, size: blob.size }
 }
 
+pub spec fn Arena.bytes_of(self, blob: Blob) -> [u8] {
+  if blob.size > max_blob_size { return @long_blobs.get(blob.address) else [] }
+  start = Int(blob.address) * cell_size
+  if start + blob.size <= @bytes.size { @bytes[start..start + blob.size] } else { [] }
+}
+
 pub inline fn Arena.content(self, blob: Blob) -> [u8] {
+  claim result == @bytes_of(blob)
+
   if blob.size <= max_blob_size { return @span(offset(blob.address), blob.size) }
 
   @check_long(blob)

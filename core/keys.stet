@@ -12,6 +12,18 @@ pub type Key = Value
 
 const spelled = nodes.stored_number
 
+// What a key stands for, wherever its blob is. `word` is a stored key's hash, or else its payload.
+pub spec data Meaning { high: u32, word: u64, content: [u8] = [] }
+
+pub spec fn meaning(memory: Arena, key: Key) -> Meaning {
+  if not key.is_stored() { return Meaning { high: key.high, word: key.low } }
+  Meaning { high: key.high, word: key.low >> 32, content: memory.bytes_of(key.blob()) }
+}
+
+pub proof fn same_keys_have_one_hash(memory: Arena, a: Key, b: Key) {
+  claim meaning(memory, a) != meaning(memory, b) or hash(a) == hash(b)
+}
+
 inline fn mix(a: u64, b: u64) -> u64 { (a *% b) ^ a.mul_high(b) }
 
 const multiplier: u64 = 0x9e37_79b9_7f4a_7c15
@@ -84,6 +96,8 @@ pub fn spelling_at(edit document: Document, item: NodeId, routes: [Route]) -> Li
 }
 
 pub inline fn are_same(memory: Arena, a: Key, b: Key) -> Bool {
+  claim result == (meaning(memory, a) == meaning(memory, b))
+
   if not b.is_stored() { return a == b }
   a.high == b.high and hash(a) == hash(b) and memory.content(a.blob()) == memory.content(b.blob())
 }

@@ -1,0 +1,283 @@
+// The keys of one uniqueness rule in one scope, each with its holder.
+//
+// The scope's tally is 8 bytes: where its entries are, how many, and how many there's room for. A
+// few are in a block of the arena, which is searched from the start. More are in a hash table. Each
+// method is told where the tally is in the arena.
+
+import ./arena { Address, Arena, nowhere, offset }
+import ./keys { Key }
+import ./slots { Entry, Table, have_gained, is_found }
+
+const tally_size = 8
+
+const max_searched = 16
+const room_step = 4
+
+// In place of a size, this says that the entries are in a table.
+const in_table = u16.max_value()
+
+// `start` is the block, or the number of the table.
+data Header { start: u32 = nowhere, size: u16 = 0, room: u16 = 0 }
+
+pub type KeySets { tables: List<Table?> = [], free_tables: List<u32> = [] }
+
+pub fn KeySets.new() -> KeySets { KeySets {} }
+
+spec fn header_in(bytes: [u8], tally: Size) -> Header {
+  if tally + tally_size > bytes.size { return Header {} }
+  Header {
+    start: bytes.load_le32(tally),
+    size: bytes.load_le16(tally + 4),
+    room: bytes.load_le16(tally + 6),
+  }
+}
+
+spec fn entry_in(bytes: [u8], cell: Int) -> Entry {
+  if not 0 <= 16 * cell <= bytes.size - 16 { return Entry {} }
+  Entry {
+    low: bytes.load_le64(16 * cell),
+    high: bytes.load_le32(16 * cell + 8),
+    holder: bytes.load_le32(16 * cell + 12),
+  }
+}
+
+spec fn block_in(bytes: [u8], header: Header) -> [Entry] {
+  claim result.size == header.size
+  claim every at in 0..header.size { result[at] == entry_in(bytes, header.start + at) }
+
+  range_list(0, header.size).map(at => entry_in(bytes, header.start + at))
+}
+
+// Some of these may be free slots.
+pub spec fn KeySets.entries(self, memory: Arena, tally: Size) -> [Entry] {
+  header = header_in(memory.contents(), tally)
+  if header.size != in_table { return block_in(memory.contents(), header) }
+  if @tables.get(header.start) is some(some(table)) { table.slots } else { [] }
+}
+
+// A tally of zeros is sound, and each method keeps it so.
+pub spec fn KeySets.is_sound(self, memory: Arena, tally: Size) -> Bool {
+  bytes = memory.contents()
+  header = header_in(bytes, tally)
+  tally + tally_size <= bytes.size
+    and if header.size == in_table {
+      @tables.get(header.start) is some(some(_))
+    } else {
+      header.size <= header.room
+        and header.size <= max_searched
+        and 16 * (Int(header.start) + header.room) <= bytes.size
+        and (header.room == 0
+          or tally + tally_size <= 16 * Int(header.start)
+          or 16 * (Int(header.start) + header.room) <= tally)
+        and every entry in block_in(bytes, header) { entry.is_used() }
+    }
+}
+
+pub proof fn new_tally_is_empty(sets: KeySets, memory: Arena, tally: Size) {
+  require tally + tally_size <= memory.contents().size
+  require every at in tally..tally + tally_size { memory.contents()[at] == 0 }
+  claim sets.is_sound(memory, tally) and sets.entries(memory, tally).size == 0
+}
+
+// Returns where the entry that has a key is.
+pub inline fn KeySets.find(self, memory: Arena, tally: Size, key: Key) -> Size? {
+  claim if @is_sound(memory, tally) { is_found(memory, @entries(memory, tally), key, result) }
+
+  header = load_header(memory, tally)
+  if header.size == in_table { return @table(header).find(memory, key) }
+
+  for at in 0..Int(header.size) {
+    invariant is_found(memory, block_in(memory.contents(), header)[..at], key, none)
+
+    if keys.are_same(memory, load(memory, header.start, at).key(), key) { return at }
+  }
+
+  none
+}
+
+pub inline fn KeySets.get(self, memory: Arena, tally: Size, at: Size) -> Entry {
+  claim if @entries(memory, tally).get(at) is some(entry) { result == entry }
+
+  header = load_header(memory, tally)
+  if header.size == in_table { @table(header).slots[at] } else { load(memory, header.start, at) }
+}
+
+pub fn KeySets.set_holder(edit self, edit memory: Arena, tally: Size, at: Size, holder: u32) {
+  require holder != nowhere
+  spec before = (old self).entries(old memory, tally)
+
+  claim if (old self).is_sound(old memory, tally) and at < before.size {
+    @is_sound(memory, tally)
+      and @entries(memory, tally) == before.with_item_at(at, Entry { ..before[at], holder })
+  }
+
+  header = load_header(memory, tally)
+  if header.size == in_table { return @table(header).set_holder(at, holder) }
+  entry = load(memory, header.start, at)
+  store(edit memory, header.start, at, Entry { ..entry, holder })
+}
+
+pub inline fn KeySets.insert(edit self, edit memory: Arena, tally: Size, entry: Entry) {
+  require entry.holder != nowhere
+  claim if (old self).is_sound(old memory, tally) {
+    @is_sound(memory, tally)
+      and have_gained(@entries(memory, tally), (old self).entries(old memory, tally), entry)
+  }
+
+  var header = load_header(memory, tally)
+  if header.size >= max_searched { return @insert_in_table(edit memory, tally, entry) }
+
+  spec (before, was_sound) = (block_in(memory.contents(), header), @is_sound(memory, tally))
+  if header.size == header.room { header = enlarged(edit memory, tally, header) }
+  store(edit memory, header.start, header.size, entry)
+  header.size += 1
+  store_header(edit memory, tally, header)
+  prove if was_sound { block_in(memory.contents(), header) == before + [entry] }
+}
+
+// Moves a full block's entries to a larger one.
+fn enlarged(edit memory: Arena, tally: Size, full: Header) -> Header {
+  claim result.size == full.size and result.room > full.size
+  claim tally + tally_size <= 16 * Int(result.start)
+    or 16 * (Int(result.start) + result.room) <= tally
+  claim 16 * (Int(result.start) + result.room) <= memory.contents().size
+  claim memory.contents().size >= (old memory).contents().size
+  claim if 16 * (Int(full.start) + full.size) <= (old memory).contents().size {
+    every at in 0..full.size {
+      entry_in(memory.contents(), result.start + at)
+        == entry_in((old memory).contents(), full.start + at)
+    }
+  }
+
+  room = full.size + room_step
+  start = memory.resize(full.start, full.size, room)
+  if offset(start) < tally + tally_size and tally < offset(start) + 16 * Int(room) {
+    panic("a new block is apart from the live ones")
+  }
+
+  memory.check(offset(start), 16 * Int(room))
+  Header { start, size: full.size, room }
+}
+
+fn KeySets.insert_in_table(edit self, edit memory: Arena, tally: Size, entry: Entry) {
+  require entry.holder != nowhere
+  claim if (old self).is_sound(old memory, tally) {
+    @is_sound(memory, tally)
+      and have_gained(@entries(memory, tally), (old self).entries(old memory, tally), entry)
+  }
+
+  if load_header(memory, tally).size != in_table { @move_to_table(edit memory, tally) }
+  @table(load_header(memory, tally)).insert(entry)
+}
+
+fn KeySets.move_to_table(edit self, edit memory: Arena, tally: Size) {
+  claim @is_sound(memory, tally) and header_in(memory.contents(), tally).size == in_table
+  claim slots.are_the_same(
+    @entries(memory, tally),
+    block_in((old memory).contents(), header_in((old memory).contents(), tally)),
+  )
+
+  header = load_header(memory, tally)
+  entries = List.filled_by(header.size, at => load(memory, header.start, at))
+  prove entries == block_in(memory.contents(), header)
+  table = Table.of(entries, 2 * max_searched)
+  memory.free(header.start, header.room)
+
+  number = @free_tables.pop() else u32(@tables.size)
+  if number == @tables.size { @tables.push(table) } else { @tables[number] = table }
+  store_header(edit memory, tally, Header { start: number, size: in_table })
+}
+
+// The last entry to go takes its block or its table with it.
+pub inline fn KeySets.remove(edit self, edit memory: Arena, tally: Size, at: Size) {
+  spec before = (old self).entries(old memory, tally)
+
+  claim if (old self).is_sound(old memory, tally) and at < before.size {
+    @is_sound(memory, tally) and have_gained(before, @entries(memory, tally), before[at])
+  }
+
+  spec was_sound = @is_sound(memory, tally) and at < before.size
+  var header = load_header(memory, tally)
+  if header.size == in_table {
+    @table(header).remove(at)
+    if @table(header).size > 0 { return }
+    prove every entry in @table(header).slots { not entry.is_used() }
+    @tables[header.start] = none
+    @free_tables.push(header.start)
+    header = Header {}
+  } else if header.size == 1 {
+    memory.free(header.start, header.room)
+    header = Header {}
+  } else {
+    header.size -= 1
+    last = load(memory, header.start, header.size)
+    store(edit memory, header.start, at, last)
+  }
+
+  store_header(edit memory, tally, header)
+  prove if was_sound and header.size > 0 {
+    block_in(memory.contents(), header) == before.swap_removed(at)
+  }
+}
+
+// Starts to fetch the entries that a key will be looked for in.
+pub inline fn KeySets.prefetch(self, memory: Arena, tally: Size, key: Key) {
+  header = load_header(memory, tally)
+  if header.size == in_table { @table(header).prefetch(key) }
+}
+
+inline fn KeySets.table(self, header: Header) -> edit Table {
+  @tables[header.start] else panic("a table was used after it was dropped")
+}
+
+inline fn load_header(memory: Arena, tally: Size) -> Header {
+  claim result == header_in(memory.contents(), tally)
+
+  bytes = memory.span(tally, tally_size)
+  Header { start: bytes.load_le32(0), size: bytes.load_le16(4), room: bytes.load_le16(6) }
+}
+
+inline fn store_header(edit memory: Arena, tally: Size, header: Header) {
+  claim header_in(memory.contents(), tally) == header
+    and tally + tally_size <= memory.contents().size
+  claim memory.contents().size == (old memory).contents().size
+  claim every cell: Int {
+    if 16 * cell + 16 <= tally or tally + tally_size <= 16 * cell {
+      entry_in(memory.contents(), cell) == entry_in((old memory).contents(), cell)
+    }
+  }
+
+  edit bytes = memory.span(tally, tally_size)
+  bytes.store_le32(0, header.start)
+  bytes.store_le16(4, header.size)
+  bytes.store_le16(6, header.room)
+}
+
+inline fn load(memory: Arena, block: Address, at: Size) -> Entry {
+  claim result == entry_in(memory.contents(), block + at)
+
+  bytes = memory.span(offset(block) + 16 * at, 16)
+  Entry { low: bytes.load_le64(0), high: bytes.load_le32(8), holder: bytes.load_le32(12) }
+}
+
+inline fn store(edit memory: Arena, block: Address, at: Size, entry: Entry) {
+  claim memory.contents().size == (old memory).contents().size
+  claim every cell: Int {
+    entry_in(memory.contents(), cell)
+      == if cell == block + at { entry } else { entry_in((old memory).contents(), cell) }
+  }
+
+  claim every tally: Size {
+    if tally + tally_size <= 16 * (block + at) or 16 * (block + at + 1) <= tally {
+      header_in(memory.contents(), tally) == header_in((old memory).contents(), tally)
+    }
+  }
+
+  edit bytes = memory.span(offset(block) + 16 * at, 16)
+  bytes.store_le64(0, entry.low)
+  bytes.store_le32(8, entry.high)
+  bytes.store_le32(12, entry.holder)
+}
+
+// This is for a test to see a leak.
+pub fn KeySets.count_live(self) -> Int { @tables.size - @free_tables.size }
