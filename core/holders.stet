@@ -1,39 +1,96 @@
 // Which items have which key, for one uniqueness rule in one scope. When an item comes or goes, at
 // most one other starts or stops being a duplicate, however many share its key.
-//
-// The scope's tally is 8 bytes: where its entries are, how many, and how many there's room for. A
-// few are in a block of the arena, which is searched from the start. More are in a hash table.
 
-import ./arena { Arena, nowhere, offset }
-import ./keys { Key }
+import ./arena { Arena, nowhere }
+import ./keys { Key, Meaning }
+import ./keysets { KeySets }
 import ./nodes { NodeId, Value }
+import ./slots { Entry, have_gained }
 
-const size_offset = 4
-const room_offset = 6
+// In place of an entry's holder, this says that it has a Group. No node has this id.
+const several = u32.max_value()
 
-const max_searched = 16
-const room_step = 4
+// The items that share a key. The sum of their ids is enough to name the last one that's left.
+data Group { size: Size, sum: u64 }
 
-// In place of a size, this says that the entries are in a table.
-const in_table = u16.max_value()
-
-// A key and the item that has it. If several do, `high` has `shared_bit`, and `holder` is a cell
-// with their number and the exclusive or of their ids. That's enough to name the last one that's
-// left.
-data Entry { low: u64 = 0, high: u32 = 0, holder: u32 = nowhere }
-
-const shared_bit: u32 = 1 << 31
-
-inline fn Entry.key(self) -> Key { Value { low: @low, high: @high & ~shared_bit } }
-inline fn Entry.is_shared(self) -> Bool { @high & shared_bit != 0 }
-
-// An entry is in the first free slot from the one that its hash picks.
-type Table { slots: List<Entry> = [], size: Size = 0 }
-
-pub type Holders { tables: List<Table> = [], free_tables: List<u32> = [] }
+// A Group is under its tally's place in the arena, and its entry's key.
+pub type Holders { sets: KeySets = KeySets.new(), groups: Map<(Size, Key), Group> = Map() }
 
 // `twin` is the other item that this made a duplicate, if any.
 pub data Addition { is_duplicate: Bool, twin: NodeId? = none }
+
+// `twin` is the other item that's no longer a duplicate. `unheld` is an entry's key that has gone.
+data Removal { twin: NodeId? = none, unheld: Key? = none }
+
+// What claims say that a tally stands for: a plain list of the items, each with its key.
+pub spec data Held { item: NodeId, key: Meaning }
+pub spec data Items { all: [Held] }
+
+spec fn Items.count(self, key: Meaning) -> Int { @all.count(held => held.key == key) }
+
+spec fn Items.sum(self, key: Meaning) -> Int {
+  @all.sum(held => if held.key == key { Int(held.item) } else { 0 })
+}
+
+// The item that has a key, if just one does.
+spec fn Items.is_only_holder(self, key: Meaning, holder: NodeId?) -> Bool {
+  match holder {
+    some(item) => @count(key) == 1 and @all.has(Held { item, key })
+    none => @count(key) != 1
+  }
+}
+
+// The tally has just these items. Stored keys are read from `blobs`, which is the arena as it was
+// before the call that's being described.
+spec fn Holders.has(self, memory: Arena, tally: Size, blobs: Arena, items: Items) -> Bool {
+  @sets.is_sound(memory, tally)
+    and stand_for(@sets.entries(memory, tally), @groups, tally, blobs, items)
+}
+
+spec fn stand_for(
+  entries: [Entry],
+  groups: Map<(Size, Key), Group>,
+  tally: Size,
+  blobs: Arena,
+  items: Items,
+) -> Bool {
+  opaque
+  (every held in items.all {
+    nowhere < held.item < several
+      and any entry in entries { entry.is_used() and meaning_of(blobs, entry) == held.key }
+  })
+    and are_distinct(entries, blobs)
+    and every entry in entries {
+      not entry.is_used()
+        or is_counted(entry, groups.get((tally, key_of(entry))), meaning_of(blobs, entry), items)
+    }
+}
+
+spec fn are_distinct(entries: [Entry], blobs: Arena) -> Bool {
+  every entry in entries {
+    not entry.is_used()
+      or entries.count_of(entry) == 1 and every other in entries {
+        not other.is_used()
+          or other == entry
+          or meaning_of(blobs, other) != meaning_of(blobs, entry)
+      }
+  }
+}
+
+spec fn is_counted(entry: Entry, group: Group?, key: Meaning, items: Items) -> Bool {
+  if entry.holder != several {
+    return items.count(key) == 1 and items.sum(key) == entry.holder
+  }
+
+  group is some(found)
+    and found.size >= 2
+    and items.count(key) == found.size
+    and items.sum(key) == found.sum
+}
+
+spec fn key_of(entry: Entry) -> Key { Value { low: entry.low, high: entry.high } }
+
+spec fn meaning_of(blobs: Arena, entry: Entry) -> Meaning { keys.meaning(blobs, key_of(entry)) }
 
 pub fn Holders.new() -> Holders { Holders {} }
 
@@ -45,28 +102,9 @@ pub inline fn Holders.add(
   item: NodeId,
   key: Key,
 ) -> Addition {
-  size = memory.span(tally, 8).load_le16(size_offset)
-  if size >= max_searched { return @add_to_table(edit memory, tally, item, key) }
-
-  var block = memory.load32(tally)
-  for cell in block..block + size {
-    var entry = load(memory, cell)
-    if keys.are_same(memory, entry.key(), key) {
-      addition = entry.join(edit memory, item, key)
-      store(edit memory, cell, entry)
-      return addition
-    }
-  }
-
-  if size == memory.span(tally, 8).load_le16(room_offset) {
-    block = memory.resize(block, size, size + room_step)
-    memory.store32(tally, block)
-    memory.span(tally, 8).store_le16(room_offset, size + room_step)
-  }
-
-  store(edit memory, block + size, Entry { low: key.low, high: key.high, holder: item })
-  memory.span(tally, 8).store_le16(size_offset, size + 1)
-  Addition { is_duplicate: false }
+  addition = @record(edit memory, tally, item, key)
+  if addition.is_duplicate { keys.discard(edit memory, key) }
+  addition
 }
 
 // Takes away the key that an item has. Returns the other item that's no longer a duplicate, if any.
@@ -77,194 +115,341 @@ pub fn Holders.remove(
   item: NodeId,
   key: Key,
 ) -> NodeId? {
-  size = memory.span(tally, 8).load_le16(size_offset)
-  if size == in_table { return @remove_from_table(edit memory, tally, item, key) }
-
-  block = memory.load32(tally)
-  var cell = block
-  while not load(memory, cell).is_held(memory, item, key) {
-    cell += 1
-    if cell == block + size { panic("an item's key was added") }
-  }
-
-  var entry = load(memory, cell)
+  removal = @erase(edit memory, tally, item, key)
   keys.discard(edit memory, key)
-  if entry.is_shared() {
-    twin = entry.leave(edit memory, item)
-    store(edit memory, cell, entry)
-    return twin
-  }
-
-  keys.discard(edit memory, entry.key())
-  last = load(memory, block + size - 1)
-  store(edit memory, cell, last)
-  memory.span(tally, 8).store_le16(size_offset, size - 1)
-  if size == 1 {
-    memory.free(block, memory.span(tally, 8).load_le16(room_offset))
-    memory.span(tally, 8).store_le64(0, 0)
-  }
-
-  none
+  if removal.unheld is some(unheld) { keys.discard(edit memory, unheld) }
+  removal.twin
 }
 
-// Starts to fetch the entries that a key will be looked for in.
-pub inline fn Holders.prefetch(self, memory: Arena, tally: Size, key: Key) {
-  if memory.span(tally, 8).load_le16(size_offset) != in_table { return }
-
-  table = @tables[memory.load32(tally)]
-  table.slots.prefetch(table.home(key))
-}
-
-inline fn Entry.is_held(self, memory: Arena, item: NodeId, key: Key) -> Bool {
-  if @is_shared() { keys.are_same(memory, @key(), key) } else { @holder == item }
-}
-
-fn Entry.join(edit self, edit memory: Arena, item: NodeId, key: Key) -> Addition {
-  keys.discard(edit memory, key)
-  if @is_shared() {
-    _ = change_group(edit memory, @holder, item, 1)
-    return Addition { is_duplicate: true }
-  }
-
-  twin = @holder
-  @holder = memory.allocate(1)
-  @high |= shared_bit
-  memory.store32(offset(@holder), 2)
-  memory.store32(offset(@holder) + 4, twin ^ item)
-  Addition { is_duplicate: true, twin }
-}
-
-fn Entry.leave(edit self, edit memory: Arena, item: NodeId) -> NodeId? {
-  (count, others) = change_group(edit memory, @holder, item, -1)
-  if count > 1 { return none }
-
-  memory.free(@holder, 1)
-  @holder = others
-  @high &= ~shared_bit
-  others
-}
-
-fn change_group(edit memory: Arena, group: u32, item: NodeId, change: Int) -> (u32, u32) {
-  count = u32(memory.load32(offset(group)) + change)
-  ids = memory.load32(offset(group) + 4) ^ item
-  memory.store32(offset(group), count)
-  memory.store32(offset(group) + 4, ids)
-  (count, ids)
-}
-
-inline fn load(memory: Arena, cell: u32) -> Entry {
-  bytes = memory.cell(cell)
-  Entry { low: bytes.load_le64(0), high: bytes.load_le32(8), holder: bytes.load_le32(12) }
-}
-
-inline fn store(edit memory: Arena, cell: u32, entry: Entry) {
-  edit bytes = memory.cell(cell)
-  bytes.store_le64(0, entry.low)
-  bytes.store_le32(8, entry.high)
-  bytes.store_le32(12, entry.holder)
-}
-
-// Tables
-
-fn Holders.add_to_table(
+inline fn Holders.record(
   edit self,
   edit memory: Arena,
   tally: Size,
   item: NodeId,
   key: Key,
 ) -> Addition {
-  if memory.span(tally, 8).load_le16(size_offset) != in_table { @move_to_table(edit memory, tally) }
+  require nowhere < item < several
+  spec meant = keys.meaning(old memory, key)
 
-  edit table = @tables[memory.load32(tally)]
-  var at = table.home(key)
-  while table.slots[at].holder != nowhere {
-    if keys.are_same(memory, table.slots[at].key(), key) {
-      return table.slots[at].join(edit memory, item, key)
+  // An item is a duplicate exactly when another has its key, and only a lone holder becomes one.
+  claim every items: Items {
+    if (old self).has(old memory, tally, old memory, items) {
+      @has(memory, tally, old memory, Items { all: items.all + [Held { item, key: meant }] })
+        and result.is_duplicate == items.all.any(other => other.key == meant)
+        and items.is_only_holder(meant, result.twin)
     }
-
-    at = table.after(at)
   }
 
-  table.slots[at] = Entry { low: key.low, high: key.high, holder: item }
-  table.size += 1
-  if table.size * 3 > table.slots.size * 2 { table.grow() }
-  Addition { is_duplicate: false }
+  spec (start, blobs) = (self, memory)
+  spec before = @sets.entries(memory, tally)
+  at = @sets.find(memory, tally, key) else {
+    entry = Entry { low: key.low, high: key.high, holder: item }
+    @sets.insert(edit memory, tally, entry)
+    prove every items: Items {
+      if start.has(blobs, tally, blobs, items) {
+        @has(memory, tally, blobs, Items { all: items.all + [Held { item, key: meant }] })
+          and items.count(meant) == 0
+      }
+    } by {
+      first_holder(before, @sets.entries(memory, tally), @groups, tally, blobs, items, entry)
+    }
+
+    return Addition { is_duplicate: false }
+  }
+
+  entry = @sets.get(memory, tally, at)
+  twin = @join(edit memory, tally, at, entry, item)
+  prove every items: Items {
+    if start.has(blobs, tally, blobs, items) {
+      @has(memory, tally, blobs, Items { all: items.all + [Held { item, key: meant }] })
+        and items.count(meant) > 0
+        and items.is_only_holder(meant, twin)
+    }
+  } by {
+    grown = Items { all: items.all + [Held { item, key: meant }] }
+    found_entry(before, start.groups, tally, blobs, items, at)
+    only_holder(items, meant)
+    other_holders(before, start.groups, @groups, tally, blobs, items, grown, at, several)
+  }
+
+  Addition { is_duplicate: true, twin }
 }
 
-fn Holders.remove_from_table(
+fn Holders.join(
+  edit self,
+  edit memory: Arena,
+  tally: Size,
+  at: Size,
+  entry: Entry,
+  item: NodeId,
+) -> NodeId? {
+  if entry.holder == several {
+    edit group = @groups[(tally, entry.key())]
+    group = Group { size: group.size + 1, sum: group.sum + item }
+    return none
+  }
+
+  @groups[(tally, entry.key())] = Group { size: 2, sum: u64(entry.holder) + item }
+  @sets.set_holder(edit memory, tally, at, several)
+  entry.holder
+}
+
+inline fn Holders.erase(
   edit self,
   edit memory: Arena,
   tally: Size,
   item: NodeId,
   key: Key,
-) -> NodeId? {
-  number = memory.load32(tally)
-  edit table = @tables[number]
-  var at = table.home(key)
-  while not table.slots[at].is_held(memory, item, key) {
-    if table.slots[at].holder == nowhere { panic("an item's key was added") }
-    at = table.after(at)
+) -> Removal {
+  spec meant = keys.meaning(old memory, key)
+
+  // Only an item that's left alone with the key stops being a duplicate.
+  claim every items: Items {
+    every gone, held in items.all {
+      if held == Held { item, key: meant }
+          and (old self).has(old memory, tally, old memory, items) {
+        rest = Items { all: items.all.without(gone) }
+        @has(memory, tally, old memory, rest) and rest.is_only_holder(meant, result.twin)
+      }
+    }
   }
 
-  keys.discard(edit memory, key)
-  if table.slots[at].is_shared() { return table.slots[at].leave(edit memory, item) }
-
-  keys.discard(edit memory, table.slots[at].key())
-  table.vacate(at)
-  if table.size == 0 {
-    table.slots = []
-    @free_tables.push(number)
-    memory.span(tally, 8).store_le64(0, 0)
-  }
-
-  none
-}
-
-fn Holders.move_to_table(edit self, edit memory: Arena, tally: Size) {
-  block = memory.load32(tally)
-  var table = Table { slots: List.filled(2 * max_searched, Entry {}), size: max_searched }
-  for cell in block..block + max_searched { table.place(load(memory, cell)) }
-  memory.free(block, max_searched)
-
-  number = @free_tables.pop() else u32(@tables.size)
-  if number == @tables.size { @tables.push(table) } else { @tables[number] = table }
-  memory.store32(tally, number)
-  memory.span(tally, 8).store_le16(size_offset, in_table)
-}
-
-// There are a power of two of slots.
-inline fn Table.home(self, key: Key) -> Size { Int(keys.hash(key)) & (@slots.size - 1) }
-inline fn Table.after(self, at: Size) -> Size { (at + 1) & (@slots.size - 1) }
-
-inline fn Table.place(edit self, entry: Entry) {
-  var at = @home(entry.key())
-  while @slots[at].holder != nowhere { at = @after(at) }
-  @slots[at] = entry
-}
-
-fn Table.grow(edit self) {
-  doubled = List.filled(2 * @slots.size, Entry {})
-  for entry in replace(edit @slots, doubled) {
-    if entry.holder != nowhere { @place(entry) }
-  }
-}
-
-// Moves back each later entry that couldn't be found across the gap.
-fn Table.vacate(edit self, slot: Size) {
-  mask = @slots.size - 1
-  var gap = slot, at = @after(slot)
-  while @slots[at].holder != nowhere {
-    if (at - @home(@slots[at].key())) & mask >= (at - gap) & mask {
-      @slots[gap] = @slots[at]
-      gap = at
+  spec (start, blobs) = (self, memory)
+  spec before = @sets.entries(memory, tally)
+  at = @sets.find(memory, tally, key) else panic("an item's key was added")
+  entry = @sets.get(memory, tally, at)
+  if entry.holder != several {
+    if entry.holder != item { panic("an item's key was added") }
+    @sets.remove(edit memory, tally, at)
+    prove every items: Items {
+      every gone, held in items.all {
+        if held == Held { item, key: meant } and start.has(blobs, tally, blobs, items) {
+          rest = Items { all: items.all.without(gone) }
+          @has(memory, tally, blobs, rest) and rest.count(meant) == 0
+        }
+      }
+    } by {
+      last_holder(before, @sets.entries(memory, tally), @groups, tally, blobs, items, at, gone)
     }
 
-    at = @after(at)
+    return Removal { unheld: entry.key() }
   }
 
-  @slots[gap] = Entry {}
-  @size -= 1
+  twin = @leave(edit memory, tally, at, entry, item)
+  prove every items: Items {
+    every gone, held in items.all {
+      if held == Held { item, key: meant } and start.has(blobs, tally, blobs, items) {
+        rest = Items { all: items.all.without(gone) }
+        @has(memory, tally, blobs, rest) and rest.is_only_holder(meant, twin)
+      }
+    }
+  } by {
+    rest = Items { all: items.all.without(gone) }
+    found_entry(before, start.groups, tally, blobs, items, at)
+    one_fewer(items, gone)
+    only_holder(rest, meant)
+    other_holders(before, start.groups, @groups, tally, blobs, items, rest, at, twin else several)
+  }
+
+  Removal { twin }
+}
+
+fn Holders.leave(
+  edit self,
+  edit memory: Arena,
+  tally: Size,
+  at: Size,
+  entry: Entry,
+  item: NodeId,
+) -> NodeId? {
+  edit group = @groups[(tally, entry.key())]
+  group = Group { size: group.size - 1, sum: group.sum - item }
+  if group.size > 1 { return none }
+
+  last = u32(group.sum)
+  @groups.swap_remove((tally, entry.key()))
+  @sets.set_holder(edit memory, tally, at, last)
+  last
+}
+
+// Starts to fetch the entries that a key will be looked for in.
+pub inline fn Holders.prefetch(self, memory: Arena, tally: Size, key: Key) {
+  @sets.prefetch(memory, tally, key)
 }
 
 // This is for a test to see a leak.
-pub fn Holders.count_live(self) -> Int { @tables.size - @free_tables.size }
+pub fn Holders.count_live(self) -> Int { @sets.count_live() + @groups.size }
+
+// Lemmas
+
+pub proof fn new_tally_has_no_items(holders: Holders, memory: Arena, tally: Size) {
+  require tally + 8 <= memory.contents().size
+  require every at in tally..tally + 8 { memory.contents()[at] == 0 }
+  claim holders.has(memory, tally, memory, Items { all: [] })
+
+  keysets.new_tally_is_empty(holders.sets, memory, tally)
+}
+
+proof fn only_holder(items: Items, key: Meaning) {
+  claim if items.count(key) == 0 { items.sum(key) == 0 }
+  claim if items.count(key) == 1 {
+    any held in items.all { held.key == key and held.item == items.sum(key) }
+  }
+
+  decreases items.all.size
+
+  if items.all.size > 0 {
+    only_holder(Items { all: items.all[..items.all.size - 1] }, key)
+  }
+}
+
+proof fn one_fewer(items: Items, gone: Int) {
+  spec rest = Items { all: items.all.without(gone) }
+
+  require 0 <= gone < items.all.size
+
+  claim every key: Meaning {
+    is_its = key == items.all[gone].key
+    rest.count(key) == items.count(key) - Int(is_its)
+      and rest.sum(key) == items.sum(key) - if is_its { Int(items.all[gone].item) } else { 0 }
+  }
+}
+
+proof fn found_entry(
+  entries: [Entry],
+  groups: Map<(Size, Key), Group>,
+  tally: Size,
+  blobs: Arena,
+  items: Items,
+  at: Int,
+) {
+  require stand_for(entries, groups, tally, blobs, items),
+    0 <= at < entries.size,
+    entries[at].is_used()
+  claim is_counted(
+    entries[at],
+    groups.get((tally, key_of(entries[at]))),
+    meaning_of(blobs, entries[at]),
+    items,
+  )
+  claim every held in items.all { nowhere < held.item < several }
+}
+
+proof fn first_holder(
+  before: [Entry],
+  after: [Entry],
+  groups: Map<(Size, Key), Group>,
+  tally: Size,
+  blobs: Arena,
+  items: Items,
+  added: Entry,
+) {
+  spec key = meaning_of(blobs, added)
+
+  require stand_for(before, groups, tally, blobs, items), have_gained(after, before, added)
+  require nowhere < added.holder < several
+  require every entry in before { not entry.is_used() or meaning_of(blobs, entry) != key }
+
+  claim items.count(key) == 0
+  claim stand_for(after, groups, tally, blobs, Items {
+    all: items.all + [Held { item: added.holder, key }],
+  })
+
+  unfold stand_for(before, groups, tally, blobs, items)
+  prove every held in items.all { held.key != key }
+  only_holder(items, key)
+  members(after, before, added)
+  prove before.count_of(added) == 0
+  prove are_distinct(after, blobs)
+}
+
+proof fn members(after: [Entry], before: [Entry], added: Entry) {
+  require have_gained(after, before, added), added.is_used()
+  claim after.has(added) and every entry in before { not entry.is_used() or after.has(entry) }
+  claim every entry in after { not entry.is_used() or entry == added or before.has(entry) }
+
+  prove after.count_of(added) > 0
+  prove every entry in before { not entry.is_used() or after.count_of(entry) > 0 }
+  prove every entry in after {
+    not entry.is_used() or entry == added or before.count_of(entry) > 0
+  }
+}
+
+proof fn last_holder(
+  before: [Entry],
+  after: [Entry],
+  groups: Map<(Size, Key), Group>,
+  tally: Size,
+  blobs: Arena,
+  items: Items,
+  at: Int,
+  gone: Int,
+) {
+  spec rest = Items { all: items.all.without(gone) }
+
+  require stand_for(before, groups, tally, blobs, items),
+    0 <= at < before.size,
+    0 <= gone < items.all.size
+  require have_gained(before, after, before[at]), nowhere < before[at].holder < several
+  require items.all[gone].key == meaning_of(blobs, before[at])
+
+  claim rest.count(items.all[gone].key) == 0 and stand_for(after, groups, tally, blobs, rest)
+
+  unfold stand_for(before, groups, tally, blobs, items)
+  one_fewer(items, gone)
+  members(before, after, before[at])
+  prove after.count_of(before[at]) == 0
+  prove every entry in after {
+    not entry.is_used() or before.has(entry) and meaning_of(blobs, entry) != items.all[gone].key
+  }
+
+  prove rest.count(items.all[gone].key) == 0
+  prove every held in rest.all { items.all.has(held) and held.key != items.all[gone].key }
+  prove are_distinct(after, blobs)
+}
+
+// An entry stays, and the items that have its key change.
+proof fn other_holders(
+  entries: [Entry],
+  groups: Map<(Size, Key), Group>,
+  regrouped: Map<(Size, Key), Group>,
+  tally: Size,
+  blobs: Arena,
+  items: Items,
+  changed: Items,
+  at: Int,
+  holder: u32,
+) {
+  spec (key, place) = (meaning_of(blobs, entries[at]), (tally, key_of(entries[at])))
+  spec updated = Entry { ..entries[at], holder }
+
+  require 0 <= at < entries.size, entries[at].is_used(), holder != nowhere
+  require stand_for(entries, groups, tally, blobs, items)
+  require every other: (Size, Key) { other == place or regrouped.get(other) == groups.get(other) }
+  require every held in changed.all {
+    items.all.has(held) or held.key == key and nowhere < held.item < several
+  }
+
+  require every other: Meaning {
+    other == key
+      or changed.count(other) == items.count(other) and changed.sum(other) == items.sum(other)
+  }
+
+  require is_counted(updated, regrouped.get(place), key, changed)
+
+  claim stand_for(entries.with_item_at(at, updated), regrouped, tally, blobs, changed)
+
+  after = entries.with_item_at(at, updated)
+  unfold stand_for(entries, groups, tally, blobs, items)
+  prove entries.without(at).count_of(entries[at]) == 0
+  prove every other, entry in entries { other == at or entry != entries[at] }
+  prove every other, entry in entries {
+    other == at or not entry.is_used() or meaning_of(blobs, entry) != key
+  }
+
+  prove updated == entries[at] or entries.count_of(updated) == 0
+  prove are_distinct(after, blobs)
+  prove every other, entry in entries {
+    after[other].is_used() == entry.is_used() and key_of(after[other]) == key_of(entry)
+  }
+}

@@ -14,7 +14,7 @@ fn key_for(edit memory: Arena, number: Int) -> Key {
 test "holders agree with the plain ones, which are proved" (seed: u64) {
   var rng = random.new(seed), memory = Arena.new(), holders = Holders.new()
   var model = plain.Keys.new(), held = Map<NodeId, Int>()
-  tally = offset(memory.allocate(1))
+  tally = arena.offset(memory.allocate(1))
   for variety in [3, 18, 200, 6] {
     for step in 0..300 {
       item = u32(1 + rng.below(100))
