@@ -18,6 +18,9 @@ pub data Blob { address: Address, size: u8 }
 
 const max_blob_size = 254
 
+// The `size` of the Blob that has these bytes.
+pub spec fn size_tag(content: [u8]) -> u8 { u8(min(content.size, max_blob_size + 1)) }
+
 // The arena grows by this much at a time, so that it never touches memory that it doesn't need.
 const growth = 16 * 1024
 
@@ -166,15 +169,19 @@ pub fn Arena.resize(edit self, block: Address, cells: Size, new_cells: Size) -> 
 
   moved = if new_cells == 0 { nowhere } else { @allocate(new_cells) }
   if cells > 0 {
-    if moved < block + cells and block < moved + new_cells {
-      panic("a new block is apart from the live ones")
-    }
-
+    if new_cells > 0 { check_apart(moved, new_cells, block, cells) }
     @copy_block(block, moved, min(cells, new_cells) * cell_size)
     @free(block, cells)
   }
 
   moved
+}
+
+// The claims rest on this, since nothing proves that no block is freed twice.
+inline fn check_apart(fresh: Address, fresh_cells: Size, live: Address, live_cells: Size) {
+  if fresh < live + live_cells and live < fresh + fresh_cells {
+    panic("a new block is apart from the live ones")
+  }
 }
 
 inline fn Arena.copy_block(edit self, source: Address, target: Address, size: Size) {
@@ -184,6 +191,8 @@ inline fn Arena.copy_block(edit self, source: Address, target: Address, size: Si
 }
 
 pub fn Arena.store(edit self, content: [u8]) -> Blob {
+  claim @bytes_of(result) == content and result.size == size_tag(content)
+
   if content.size > max_blob_size {
     address = (if @is_checked { none } else { @free_long_blobs.pop() }) else u32(@long_blobs.size)
     @long_blobs.grow_to(Int(address) + 1, [])
@@ -197,9 +206,14 @@ pub fn Arena.store(edit self, content: [u8]) -> Blob {
 }
 
 pub fn Arena.duplicate(edit self, blob: Blob) -> Blob {
+  claim if (old self).content(blob) returns content {
+    @bytes_of(result) == content and result.size == size_tag(content)
+  }
+
   if blob.size > max_blob_size { return @store(copy @content(blob)) }
 
   address = @allocate(cells_for(blob.size))
+  check_apart(address, cells_for(blob.size), blob.address, cells_for(blob.size))
   @copy_block(blob.address, address, blob.size)
   Blob { address, size: blob.size }
 }

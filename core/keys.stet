@@ -1,5 +1,6 @@
 // Turns values into keys, which are the same exactly when the values are equal.
 
+import json { Tree }
 import ./arena { Arena }
 import ./checks { Route }
 import ./document { Document }
@@ -22,6 +23,24 @@ pub spec fn meaning(memory: Arena, key: Key) -> Meaning {
 
 pub proof fn same_keys_have_one_hash(memory: Arena, a: Key, b: Key) {
   claim meaning(memory, a) != meaning(memory, b) or hash(a) == hash(b)
+}
+
+// Two scalars that fit in cells have the same key exactly when they're equal.
+pub proof fn small_keys_are_exact(memory: Arena, a: Tree, b: Tree) {
+  require nodes.is_valid(a), nodes.is_valid(b)
+  claim if Value.of_small(a) is some(x) and Value.of_small(b) is some(y) {
+    are_same(memory, x.reduced(), y.reduced()) == nodes.are_equal(a, b)
+  }
+
+  if Value.of_small(a) is some(x) and Value.of_small(b) is some(y) {
+    nodes.reduced_cells_are_unique(a, b, x.reduced(), y.reduced())
+  }
+}
+
+// What a stored key stands for. It has all of its bytes, so two are the same exactly when their
+// forms and bytes are, and none is the same as a key that isn't stored.
+pub spec fn Meaning.is_stored(self, form: u32, content: [u8], hashed: u32) -> Bool {
+  self == Meaning { high: form <<% 24 | arena.size_tag(content), word: hashed, content }
 }
 
 inline fn mix(a: u64, b: u64) -> u64 { (a *% b) ^ a.mul_high(b) }
@@ -49,6 +68,8 @@ inline fn stored(form: Int, blob: arena.Blob, hashed: u32) -> Key {
 }
 
 pub fn of_spelling(edit memory: Arena, spelling: [u8]) -> Key {
+  claim meaning(memory, result).is_stored(spelled, spelling, hash_of_bytes(spelling))
+
   stored(spelled, memory.store(spelling), hash_of_bytes(spelling))
 }
 
@@ -58,6 +79,12 @@ pub inline fn of_scalar(edit document: Document, node: NodeId) -> Key {
 }
 
 fn of_stored(edit document: Document, node: NodeId) -> Key {
+  spec text = (old document).spelling(node)
+
+  claim if (old document).value(node).form() == nodes.stored_text {
+    meaning(document.memory, result).is_stored(nodes.stored_text, text, hash_of_bytes(text))
+  }
+
   value = document.value(node)
   if value.form() == nodes.stored_text {
     hashed = hash_of_bytes(document.spelling(node))
@@ -81,18 +108,58 @@ pub fn spelling_at(edit document: Document, item: NodeId, routes: [Route]) -> Li
       of_scalar(edit document, node)
     }
 
-    spelling.put_le32(part.high)
-    if part.is_stored() {
-      spelling.put_le64(u64(document.memory.content(part.blob()).size))
-      spelling.extend(document.memory.content(part.blob()))
-    } else {
-      spelling.put_le64(part.low)
-    }
-
+    add_part(edit spelling, document.memory, part)
     discard(edit document.memory, part)
   }
 
   spelling
+}
+
+inline fn add_part(edit spelling: List<u8>, memory: Arena, part: Key) {
+  claim spelling[..(old spelling).size] == old spelling
+  claim is_part(spelling[(old spelling).size..], meaning(memory, part), part.is_stored())
+
+  spelling.put_le32(part.high)
+  if part.is_stored() {
+    spelling.put_le64(u64(memory.content(part.blob()).size))
+    spelling.extend(memory.content(part.blob()))
+  } else {
+    spelling.put_le64(part.low)
+  }
+}
+
+spec fn is_part(bytes: [u8], part: Meaning, is_stored: Bool) -> Bool {
+  bytes.size >= 12
+    and bytes.load_le32(0) == part.high
+    and bytes.load_le64(4) == (if is_stored { part.content.size } else { Int(part.word) })
+    and bytes[12..] == part.content
+}
+
+// So the parts of a key can't run together: two spellings are the same only if each part is.
+pub proof fn parts_keep_apart(
+  memory: Arena,
+  a: Key,
+  b: Key,
+  first: [u8],
+  other: [u8],
+  rest: [u8],
+  others: [u8],
+) {
+  require is_part(first, meaning(memory, a), a.is_stored()),
+    is_part(other, meaning(memory, b), b.is_stored())
+  require first + rest == other + others
+  claim first == other and rest == others
+  claim a.high == b.high and meaning(memory, a).content == meaning(memory, b).content
+  claim a.is_stored() or a == b
+
+  prove every at in 0..12 {
+    first[at] == (first + rest)[at] and other[at] == (other + others)[at]
+  }
+
+  prove first[..12] == other[..12]
+  prove first.size == other.size
+  prove first == (first + rest)[..first.size] and other == (other + others)[..other.size]
+  prove rest == (first + rest)[first.size..] and others == (other + others)[other.size..]
 }
 
 pub inline fn are_same(memory: Arena, a: Key, b: Key) -> Bool {

@@ -6,7 +6,9 @@
 
 import json { Tree }
 import ./arena { Address, Arena, Blob, offset }
+import ./digits
 import ./fixed { Fixed }
+import ./numerals
 
 // A value keeps its cell for as long as it's in the document.
 pub type NodeId = Address
@@ -86,19 +88,56 @@ pub inline fn Value.container(
   packed(form, children, u32(shape) << 8 | size)
 }
 
+// The cell has this scalar, and nothing else.
+pub spec fn Value.holds(self, scalar: Tree) -> Bool {
+  match scalar {
+    :text(text) => @has_text(text)
+    :number(number) => @has_number(number.source)
+    :null => self == packed(null_form)
+    :bool(is_true) => self == packed(if is_true { true_form } else { false_form })
+    :list(_) | :object(_) => false
+  }
+}
+
+spec fn Value.has_text(self, text: [u8]) -> Bool {
+  text.size <= max_inline_size
+    and @high >> form_shift == text.size
+    and every at in 0..max_inline_size { @payload(at) == (text.get(at) else 0) }
+}
+
+spec fn Value.payload(self, at: Int) -> u8 {
+  if at < 8 { digits.byte_at(@low, at) } else { digits.byte_at(@high, at - 8) }
+}
+
+spec fn Value.has_number(self, source: [u8]) -> Bool {
+  @number() is some(number) and numerals.spells(source, number.value())
+}
+
+pub spec fn Value.number(self) -> Fixed? {
+  places = @high - (fixed_number << form_shift)
+  if 0 <= places < fixed.max_digits { Fixed { units: Int.wrap(@low), places } } else { none }
+}
+
+inline fn Value.of_text(text: [u8]) -> Value {
+  require text.size <= max_inline_size
+  claim result.has_text(text)
+
+  rest = if text.size > 8 { text.load_le32(text.size - 4) >> (8 * (12 - text.size)) } else { 0 }
+  prove rest < 1 << 24
+      and every at in 0..3 { digits.byte_at(rest, at) == (text.get(8 + at) else 0) } by {
+    cases text.size
+  }
+
+  packed(text.size, text.load_le64_padded(), rest)
+}
+
 // Returns none for a value that needs more than a cell.
 pub inline fn Value.of_small(scalar: Tree) -> Value? {
-  match scalar {
-    :text(text) => {
-      if text.size > max_inline_size { return none }
-      rest = if text.size > 8 {
-        text.bytes.load_le32(text.size - 4) >> (8 * (12 - text.size))
-      } else {
-        0
-      }
+  claim if result is some(value) and is_valid(scalar) { value.holds(scalar) }
+  claim if scalar is :text(text) { (result is none) == (text.size > max_inline_size) }
 
-      packed(text.size, text.bytes.load_le64_padded(), rest)
-    }
+  match scalar {
+    :text(text) => if text.size > max_inline_size { none } else { Value.of_text(text) }
     :number(number) => Value.of_fixed(try fixed.read(number.source))
     :null => Value.null()
     :bool(is_true) => packed(if is_true { true_form } else { false_form })
@@ -120,7 +159,66 @@ pub inline fn Value.fixed(self) -> Fixed? {
 
 // Respells a Fixed without the zeros at its end, so that equal scalars have equal Values.
 pub inline fn Value.reduced(self) -> Value {
+  claim every scalar: Tree {
+    if @holds(scalar) { result.holds(scalar) and result.is_reduced() }
+  }
+
   if @fixed() is some(number) { Value.of_fixed(number.reduced()) } else { self }
+}
+
+pub spec fn Value.is_reduced(self) -> Bool { @number() is not some(number) or number.is_reduced() }
+
+// A json.Number can't be made from any other text, but no claim of its own says so.
+pub spec fn is_valid(scalar: Tree) -> Bool {
+  scalar is not :number(number) or numerals.is_numeral(number.source)
+}
+
+// What it means for two scalars to be equal.
+pub spec fn are_equal(a: Tree, b: Tree) -> Bool {
+  match (a, b) {
+    (:number(x), :number(y)) => any value: numerals.Value {
+      numerals.spells(x.source, value.units) and numerals.spells(y.source, value.units)
+    }
+    (:text(x), :text(y)) => x == y
+    (:bool(x), :bool(y)) => x == y
+    (:null, :null) => true
+    else => false
+  }
+}
+
+pub proof fn reduced_cells_are_unique(a: Tree, b: Tree, cell: Value, other: Value) {
+  require cell.holds(a), cell.is_reduced(), other.holds(b), other.is_reduced()
+  claim (cell == other) == are_equal(a, b)
+
+  if a is :text(x) and b is :text(y) {
+    if x == y {
+      prove every at in 0..max_inline_size { cell.payload(at) == other.payload(at) }
+      same_payloads(cell, other)
+    } else if cell == other {
+      prove every at in 0..x.size { x[at] == cell.payload(at) and y[at] == other.payload(at) }
+    }
+  }
+
+  if a is :number(x)
+      and b is :number(y)
+      and cell.number() is some(m)
+      and other.number() is some(n) {
+    fixed.reduced_numbers_are_unique(m, n)
+    value = numerals.Value { units: m.value() }
+    prove numerals.spells(x.source, value.units)
+    prove every it: numerals.Value {
+      if numerals.spells(x.source, it.units) and numerals.spells(y.source, it.units) { m == n }
+    } by {
+      numerals.one_value(x.source, it.units, m.value())
+      numerals.one_value(y.source, it.units, n.value())
+    }
+  }
+}
+
+proof fn same_payloads(a: Value, b: Value) {
+  require a.high >> form_shift == b.high >> form_shift
+  require every at in 0..max_inline_size { a.payload(at) == b.payload(at) }
+  claim a == b by bits
 }
 
 pub inline fn Value.blob(self) -> Blob { Blob { address: u32.wrap(@low), size: u8.wrap(@high) } }
@@ -158,6 +256,14 @@ pub inline fn kind_of(value: Tree) -> Kind {
 
 // The caller frees a Value that's stored.
 pub inline fn pack(edit memory: Arena, scalar: Tree) -> Value {
+  claim match scalar {
+    :text(text) if result.is_stored() =>
+      result.form() == stored_text and memory.bytes_of(result.blob()) == text
+    :number(number) if result.is_stored() =>
+      result.form() == stored_number and memory.bytes_of(result.blob()) == number.source
+    else => not is_valid(scalar) or result.holds(scalar)
+  }
+
   if Value.of_small(scalar) is some(small) { return small }
   match scalar {
     :text(text) => Value.of_blob(stored_text, memory.store(text))
@@ -212,6 +318,9 @@ pub inline fn create(edit memory: Arena, node: NodeId, parent: NodeId, value: Va
 
 // Changes a node's value, and nothing else about it.
 pub inline fn store(edit memory: Arena, node: NodeId, value: Value) {
+  claim value.high > value_mask or load(memory, node) == value
+  claim value.high > value_mask or error_count(memory, node) == error_count(old memory, node)
+
   edit cell = memory.cell(node)
   cell.store_le64(0, value.low)
   cell.store_le32(8, cell.load_le32(8) & ~value_mask | value.high)
