@@ -54,7 +54,7 @@ test "a long run of edits at one spot splits forks, and then drops them" {
   halves = each(0, 1, 2)  // The spot is the front, the middle or the end.
   var trial = Trial.new()
   for _ in 0..16_000 { trial.insert(trial.model.size * halves / 2) }
-  expect not trial.ropes.forks[trial.rope].has_leaves
+  expect not trial.ropes.forest.forks[trial.rope].has_leaves
   trial.expect_same()
 
   while not trial.model.is_empty() {
@@ -72,8 +72,8 @@ test "a rope can be three forks tall, and is all freed" {
   var trial = Trial.new(), rng = random.new(1)
   for at in 0..450_000 { trial.insert(at) }
   for _ in 0..300 { trial.insert(440_000 + rng.below(100)) }
-  top = trial.ropes.forks[trial.rope]
-  expect not trial.ropes.forks[top.children[0]].has_leaves
+  top = trial.ropes.forest.forks[trial.rope]
+  expect not trial.ropes.forest.forks[top.children[0]].has_leaves
   trial.expect_same()
   trial.ropes.destroy(trial.rope)
   expect trial.ropes.count_live() == 0
