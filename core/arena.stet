@@ -237,7 +237,7 @@ inline fn Arena.check_long(self, blob: Blob) {
   if @long_blobs[blob.address].is_empty() { panic("a blob was used after it was discarded") }
 }
 
-pub fn Arena.discard(edit self, blob: Blob) {
+pub inline fn Arena.discard(edit self, blob: Blob) {
   if blob.size <= max_blob_size { return @free(blob.address, cells_for(blob.size)) }
 
   @check_long(blob)

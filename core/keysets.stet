@@ -86,10 +86,13 @@ pub inline fn KeySets.find(self, memory: Arena, tally: Size, key: Key) -> Size? 
   header = load_header(memory, tally)
   if header.size == in_table { return @table(header).find(memory, key) }
 
+  block = memory.span(offset(header.start), 16 * Int(header.size))
   for at in 0..Int(header.size) {
     invariant is_found(memory, block_in(memory.contents(), header)[..at], key, none)
 
-    if keys.are_same(memory, load(memory, header.start, at).key(), key) { return at }
+    held = Key { low: block.load_le64(16 * at), high: block.load_le32(16 * at + 8) }
+    prove held == entry_in(memory.contents(), header.start + at).key()
+    if keys.are_same(memory, held, key) { return at }
   }
 
   none

@@ -102,7 +102,7 @@ fn is_among(document: Document, node: NodeId, choices: Choices) -> Bool {
   choices.small.has(value.reduced())
 }
 
-fn length_of(document: Document, node: NodeId) -> Size? {
+inline fn length_of(document: Document, node: NodeId) -> Size? {
   match document.kind(node) {
     :list | :object => document.size(node)
     // Each character has one byte that isn't of the form 10xxxxxx.
