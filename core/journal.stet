@@ -100,13 +100,19 @@ pub inline fn Journal.add(
 
   claim @ledger.records == (old @ledger.records).with_entry(id, Record { site, finding })
   claim every _, record in old @ledger.records { record.site != site }
+  claim @changes.appeared
+    == old @changes.appeared + [Error { id, rule, path, problem: finding.problem() }]
 
   slot = @ledger.add(site, finding)
   @changes.appeared.push(describe(@ledger.entry(slot), rule, path))
 }
 
 pub inline fn Journal.clear(edit self, slot: Slot, rule: Str, take path: Text) {
-  claim @ledger.records == (old @ledger.records).without((old @ledger).entry(slot).id)
+  spec gone = (old @ledger).entry(slot)
+
+  claim @ledger.records == (old @ledger.records).without(gone.id)
+  claim @changes.cleared
+    == old @changes.cleared + [Error { id: gone.id, rule, path, problem: gone.finding.problem() }]
 
   if @ledger.entry(slot).id >= @first_new_id {
     panic("an edit doesn't clear an error that it made")

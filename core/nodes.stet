@@ -153,6 +153,8 @@ pub inline fn Value.is_list(self) -> Bool { first_list <= @form() < first_object
 pub inline fn Value.is_object(self) -> Bool { @form() >= first_object }
 
 pub inline fn Value.fixed(self) -> Fixed? {
+  claim @number() is none or result == @number()
+
   if @form() != fixed_number { return none }
   Fixed { units: Int.wrap(@low), places: u8.wrap(@high) }
 }

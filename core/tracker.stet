@@ -284,7 +284,7 @@ inline fn Tracker.evaluate_stale(edit self, book: Rulebook, edited: Str, shift: 
 
   // Only what's stale is evaluated, and each of those is counted.
   claim before Tracker.judge(_, _, site) { (old @stale).includes(site) }
-  claim full_evaluations() <= pending.size
+  claim full_evaluations() <= pending.size and Tracker.surely_passes.calls.size <= pending.size
   claim @journal.changes.evaluations == old @journal.changes.evaluations + pending.size
 
   // Every other error stays as it is, however far the edit has shifted it.
@@ -297,7 +297,7 @@ inline fn Tracker.evaluate_stale(edit self, book: Rulebook, edited: Str, shift: 
   }
 
   for at in 0..@stale.pending.size {
-    invariant full_evaluations() <= at
+    invariant full_evaluations() <= at and Tracker.surely_passes.calls.size <= at
     invariant @journal.changes.evaluations == old @journal.changes.evaluations + at
     invariant every id, record in old @journal.ledger.records {
       @stale.includes(record.site) or @journal.ledger.records.get(id) == record
