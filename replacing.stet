@@ -84,8 +84,6 @@ fn Validator.merge_items(edit self, depth: Size, items: [Tree]) -> Bool {
 
   var is_changed = items.size != old_size
   for position, value in items {
-    invariant is_changed or @has_same_errors(old self)
-
     if position >= old_size {
       @insert_item(list, position, value)
       continue
@@ -110,8 +108,6 @@ fn Validator.merge_members(edit self, depth: Size, fields: json.Fields) -> Bool 
 
   var is_changed = false
   for position, value in fields.values {
-    invariant is_changed or @has_same_errors(old self)
-
     node = @tracker.document.short_child(before, position)
     symbol = @tracker.document.shapes.members_of(before.shape())[position].symbol
     state = @states.step(@book.index, object.state, symbol)
@@ -128,8 +124,6 @@ fn Validator.merge_other_members(edit self, depth: Size, fields: json.Fields) ->
   object = @tracker.trail.place(depth)
   var is_changed = false, members = List<NodeId>()
   for at, name in fields.names {
-    invariant is_changed or @has_same_errors(old self)
-
     if @tracker.document.child(object.node, name) is some(node) {
       members.push(node)
       state = @state_of_member(object, name)

@@ -114,8 +114,6 @@ fn place_tallies(plans: [Plan], edit checks: [Check]) {
   tallying = rules_with_tallies(checks)
   spec start = checks
   for at, rule in tallying {
-    invariant checks.size == start.size
-      and every i, check in checks { tally_size(check) == tally_size(start[i]) }
     invariant every done in 0..at { checks[tallying[done]].tally_offset >= first_tally_offset }
     invariant every done in 0..at {
       every earlier in 0..done {
@@ -130,10 +128,6 @@ fn place_tallies(plans: [Plan], edit checks: [Check]) {
 
   spec placed = checks
   for at, rule in tallying {
-    invariant checks.size == placed.size and every i, check in checks {
-      tally_size(check) == tally_size(placed[i]) and check.tally_offset == placed[i].tally_offset
-    }
-
     invariant every done in 0..at {
       every other in tallying {
         if may_share_block(plans, placed, tallying[done], other) {

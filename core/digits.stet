@@ -36,8 +36,6 @@ pub spec fn weighted(word: u64) -> Int {
 pub proof fn number_is_weighted(word: u64) {
   require has_only_digits(word)
   claim number_in(word, 8) == weighted(word)
-
-  unfold number_in(word, 8) 9
 }
 
 // The text is the end of the word, as digits, and all before it is zeros.
@@ -54,7 +52,6 @@ pub proof fn aligned_text_has_its_number(word: u64, text: [u8], size: Int) {
 
   if 8 - text.size + size > 0 {
     aligned_text_has_its_number(word, text, size - 1)
-    prove if size > 0 { byte_at(word, 7 - text.size + size) == text[size - 1] ^ '0' }
     prove every byte: u8 {
       (byte ^ '0' <= 9) == numerals.is_digit(byte) and (byte ^ '0' > 9 or byte ^ '0' == byte - 48)
     }
@@ -94,16 +91,9 @@ inline fn split_fours(fours: u64) -> u64 {
   spec (low, high) = (Int(u32.wrap(fours)), Int(fours >> 32))
   prove fours == low + high * 4_294_967_296
   product = fours *% 10_486
-  prove product == low * 10_486 + high * 10_486 * 4_294_967_296
-  prove u32.wrap(product) == low * 10_486 and product >> 32 == high * 10_486
   hundreds = (product >> 20) & 0x0000_007f_0000_007f
-  prove hundreds
-    == (Int(u32.wrap(product)) >> 20) % 128 + ((product >> 52) % 128) * 4_294_967_296 by bits
   prove hundreds == low / 100 + (high / 100) * 4_294_967_296
   rests = fours -% hundreds *% 100
-  prove rests == low % 100 + (high % 100) * 4_294_967_296
-  prove u32.wrap(hundreds) == low / 100 and hundreds >> 32 == high / 100
-  prove u32.wrap(rests) == low % 100 and rests >> 32 == high % 100
   proof interleaving(hundreds, rests)
   hundreds | rests <<% 16
 }
@@ -139,8 +129,6 @@ pub inline fn aligned(characters: u64, size: Int) -> u64 {
   claim every at in 0..8 {
     byte_at(result, at)
       == if at < 8 - size { 0 } else { byte_at(characters, at - (8 - size)) ^ '0' }
-  } by {
-    cases size
   }
 
   (characters ^ zeros) <<% (8 * (8 - size))

@@ -18,7 +18,7 @@ pub spec fn Fixed.value(self) -> Int { value_of(@units, @places) }
 pub const powers_of_ten: List<Int> = List.filled_by(max_digits, n => 10.pow(n))
 
 pub proof fn table_has_powers() {
-  claim every n in 0..max_digits { powers_of_ten[n] == pow10(n) } by { cases n }
+  claim every n in 0..max_digits { powers_of_ten[n] == pow10(n) }
 }
 
 // Reads a valid JSON number. Returns none if `text` wouldn't give back the same spelling, or it has
@@ -42,15 +42,12 @@ inline fn read_word(source: [u8]) -> Fixed? {
   }
 
   all = digits.aligned(source.load_le64_padded(), source.size)
-  prove digits.is_aligned(all, source)
   proof digits.aligned_text_has_its_number(all, source, source.size)
 
   // Of the other characters in a number, an e has the bit 0x40 here, and a point has 0x10.
   if all & 0x4040_4040_4040_4040 != 0 { return none }
   prove every at in 0..8 { byte_at(all, at) & 0x40 == 0 }
-  prove every at in 0..source.size { source[at] != 'e' and source[at] != 'E' } by {
-    prove byte_at(all, at + 8 - source.size) == source[at] ^ '0'
-  }
+  prove every at in 0..source.size { source[at] != 'e' and source[at] != 'E' }
 
   prove numerals.mantissa(source) == source
   spec dot = if source.find('.') is some(at) { at + 8 - source.size } else { 8 }
@@ -82,8 +79,6 @@ inline fn without_point(all: u64, dot: ProofOnly<Int>) -> Fixed {
   point = all & 0x1010_1010_1010_1010
   prove if has_point_at(all, dot) {
     point == if dot == 8 { 0 } else { 0x10 << (8 * dot) }
-  } by {
-    cases dot
   }
 
   if point == 0 {
@@ -98,16 +93,13 @@ inline fn without_point(all: u64, dot: ProofOnly<Int>) -> Fixed {
     every at in 0..8 {
       byte_at(closed, at) == byte_at(all, if at <= dot { at - 1 } else { at })
     }
-  } by {
-    cases dot
   }
 
   prove if has_point_at(all, dot) { digits.weighted(closed) == digits.number_in(all, 8) } by {
     unfold digits.number_in(all, 8) 9
-    cases dot
   }
 
-  prove if has_point_at(all, dot) { point.trailing_zeros() / 8 == dot } by { cases dot }
+  prove if has_point_at(all, dot) { point.trailing_zeros() / 8 == dot }
   Fixed { units: digits.value_of(closed), places: 7 - point.trailing_zeros() / 8 }
 }
 
@@ -123,7 +115,6 @@ fn read_slowly(source: [u8]) -> Fixed? {
   var units: u64 = 0, places = 0
   for at in start..source.size {
     invariant units == digits_in(source[..at]) and units < pow10(at - start)
-    invariant every before in start..at { is_digit(source[before]) or source[before] == '.' }
     invariant places
       == if source[..at].find_last('.') is some(point) { source.size - 1 - point } else { 0 }
 
@@ -156,12 +147,10 @@ inline fn Fixed.text_of_word(self) -> Text {
   claim spells_plainly(result, @units, @places)
 
   all = digits.of(u32(@units))
-  prove byte_at(all, 0) == 0
   size = max(digits.count(all), @places + 1) + Int(@places > 0)
   characters = with_point(all, @places)
 
   spec word = characters ^ digits.zeros
-  prove every at in 0..8 - size { byte_at(word, at) == 0 }
   text = last_characters(characters, size)
   proof aligned_text_is_plain(word, text, @places)
   text
@@ -182,7 +171,6 @@ inline fn with_point(all: u64, places: Places) -> u64 {
   characters = all | digits.zeros
   if places == 0 {
     prove characters ^ digits.zeros == all
-    proof digits.number_is_weighted(all)
     return characters
   }
 
@@ -200,10 +188,7 @@ inline fn with_point(all: u64, places: Places) -> u64 {
     }
   } by bits
 
-  prove digits.number_in(word, 8) == digits.weighted(all) by {
-    unfold digits.number_in(word, 8) 9
-    cases places
-  }
+  prove digits.number_in(word, 8) == digits.weighted(all)
 
   spaced
 }
@@ -216,12 +201,8 @@ inline fn last_characters(characters: u64, size: Int) -> Text {
   }
 
   moved = characters >> (8 * (8 - size))
-  prove every at in 0..8 {
-    at >= size or byte_at(moved, at) ^ '0' == byte_at(characters ^ digits.zeros, at + 8 - size)
-  } by bits
 
   bytes = moved.le_bytes()
-  prove every at in 0..8 { bytes[at] == byte_at(moved, at) } by { cases at }
   (bytes.ascii() else panic("it's all ASCII"))[..size].as_str()
 }
 
@@ -251,7 +232,6 @@ fn Fixed.text_slowly(self) -> Text {
   var buffer = [u8('0'); 24], at = 24
   var rest = if @units < 0 { 0 -% u64.wrap(@units) } else { u64(@units) }
   spec whole = rest
-  prove whole == @units.abs()
   for done in 0..@places {
     invariant at == 24 - done and digits_after(rest, buffer[at..]) == whole
     invariant every later in at..24 { is_digit(buffer[later]) }
@@ -279,13 +259,11 @@ fn Fixed.text_slowly(self) -> Text {
     if rest == 0 { break }
   }
 
-  prove digits_after(0, buffer[at..]) == whole
   if @units < 0 {
     at -= 1
     buffer[at] = '-'
   }
 
-  prove digits_after(0, buffer[at..]) == whole
   proof numerals.digits_go_on([], buffer[at..])
   (copy buffer[at..]).into_text() else panic("it's all ASCII")
 }
@@ -298,7 +276,6 @@ pub fn Fixed.reduced(self) -> Fixed {
   while places > 0 and units % 10 == 0 {
     invariant value_of(units, places) == @value()
 
-    proof numerals.more_places(units / 10, places - 1, 1)
     units /= 10
     places -= 1
   }
@@ -315,12 +292,6 @@ pub proof fn reduced_numbers_are_unique(a: Fixed, b: Fixed) {
   places = max(a.places, b.places)
   numerals.more_places(a.units, a.places, places - a.places)
   numerals.more_places(b.units, b.places, places - b.places)
-  numerals.same_places(
-    a.units * pow10(places - a.places),
-    b.units * pow10(places - b.places),
-    places,
-  )
-  cases places - a.places, places - b.places
 }
 
 pub proof fn reduced_texts_are_unique(a: Fixed, b: Fixed) {
@@ -328,9 +299,6 @@ pub proof fn reduced_texts_are_unique(a: Fixed, b: Fixed) {
     every text: List<u8> { not (spells(text, a.value()) and spells(text, b.value())) }
   } by {
     reduced_numbers_are_unique(a, b)
-    prove every text: List<u8> { not (spells(text, a.value()) and spells(text, b.value())) } by {
-      numerals.one_value(text, a.value(), b.value())
-    }
   }
 }
 
@@ -340,14 +308,8 @@ pub inline fn Fixed.compare(self, other: Fixed) -> Int {
 
   proof {
     table_has_powers()
-    numerals.same_places(@units, other.units, @places)
     numerals.more_places(@units, @places, other.places)
     numerals.more_places(other.units, other.places, @places)
-    numerals.same_places(
-      @units * pow10(other.places),
-      other.units * pow10(@places),
-      @places + other.places,
-    )
   }
 
   if @places == other.places { return Int(@units > other.units) - Int(@units < other.units) }
@@ -361,7 +323,6 @@ pub inline fn Fixed.compare(self, other: Fixed) -> Int {
 pub inline fn Fixed.plus(self, other: Fixed) -> Fixed? {
   claim if result is some(sum) { sum.value() == @value() + other.value() }
 
-  proof numerals.same_places(@units, other.units, @places)
   if @places == other.places {
     return Fixed { units: try @units.checked_add(other.units), places: @places }
   }
@@ -382,6 +343,5 @@ pub inline fn Fixed.plus(self, other: Fixed) -> Fixed? {
 pub inline fn Fixed.minus(self, other: Fixed) -> Fixed? {
   claim if result is some(rest) { rest.value() == @value() - other.value() }
 
-  proof numerals.same_places(0, other.units, other.places)
   @plus(Fixed { units: try 0.checked_sub(other.units), places: other.places })
 }

@@ -286,8 +286,6 @@ pub proof fn new_tally_has_no_items(holders: Holders, memory: Arena, tally: Size
   require tally + 8 <= memory.contents().size
   require every at in tally..tally + 8 { memory.contents()[at] == 0 }
   claim holders.has(memory, tally, memory, Items { all: [] })
-
-  keysets.new_tally_is_empty(holders.sets, memory, tally)
 }
 
 proof fn only_holder(items: Items, key: Meaning) {
@@ -356,23 +354,14 @@ proof fn first_holder(
   })
 
   unfold stand_for(before, groups, tally, blobs, items)
-  prove every held in items.all { held.key != key }
   only_holder(items, key)
   members(after, before, added)
-  prove before.count_of(added) == 0
-  prove are_distinct(after, blobs)
 }
 
 proof fn members(after: [Entry], before: [Entry], added: Entry) {
   require have_gained(after, before, added), added.is_used()
   claim after.has(added) and every entry in before { not entry.is_used() or after.has(entry) }
   claim every entry in after { not entry.is_used() or entry == added or before.has(entry) }
-
-  prove after.count_of(added) > 0
-  prove every entry in before { not entry.is_used() or after.count_of(entry) > 0 }
-  prove every entry in after {
-    not entry.is_used() or entry == added or before.count_of(entry) > 0
-  }
 }
 
 proof fn last_holder(
@@ -395,10 +384,8 @@ proof fn last_holder(
 
   claim rest.count(items.all[gone].key) == 0 and stand_for(after, groups, tally, blobs, rest)
 
-  unfold stand_for(before, groups, tally, blobs, items)
   one_fewer(items, gone)
   members(before, after, before[at])
-  prove after.count_of(before[at]) == 0
   prove every entry in after {
     not entry.is_used() or before.has(entry) and meaning_of(blobs, entry) != items.all[gone].key
   }
@@ -439,17 +426,8 @@ proof fn other_holders(
 
   claim stand_for(entries.with_item_at(at, updated), regrouped, tally, blobs, changed)
 
-  after = entries.with_item_at(at, updated)
-  unfold stand_for(entries, groups, tally, blobs, items)
   prove entries.without(at).count_of(entries[at]) == 0
   prove every other, entry in entries { other == at or entry != entries[at] }
-  prove every other, entry in entries {
-    other == at or not entry.is_used() or meaning_of(blobs, entry) != key
-  }
 
   prove updated == entries[at] or entries.count_of(updated) == 0
-  prove are_distinct(after, blobs)
-  prove every other, entry in entries {
-    after[other].is_used() == entry.is_used() and key_of(after[other]) == key_of(entry)
-  }
 }

@@ -21,10 +21,6 @@ pub spec fn meaning(memory: Arena, key: Key) -> Meaning {
   Meaning { high: key.high, word: key.low >> 32, content: memory.bytes_of(key.blob()) }
 }
 
-pub proof fn same_keys_have_one_hash(memory: Arena, a: Key, b: Key) {
-  claim meaning(memory, a) != meaning(memory, b) or hash(a) == hash(b)
-}
-
 // Two scalars that fit in cells have the same key exactly when they're equal.
 pub proof fn small_keys_are_exact(memory: Arena, a: Tree, b: Tree) {
   require nodes.is_valid(a), nodes.is_valid(b)
@@ -151,15 +147,6 @@ pub proof fn parts_keep_apart(
   claim first == other and rest == others
   claim a.high == b.high and meaning(memory, a).content == meaning(memory, b).content
   claim a.is_stored() or a == b
-
-  prove every at in 0..12 {
-    first[at] == (first + rest)[at] and other[at] == (other + others)[at]
-  }
-
-  prove first[..12] == other[..12]
-  prove first.size == other.size
-  prove first == (first + rest)[..first.size] and other == (other + others)[..other.size]
-  prove rest == (first + rest)[first.size..] and others == (other + others)[other.size..]
 }
 
 pub inline fn are_same(memory: Arena, a: Key, b: Key) -> Bool {

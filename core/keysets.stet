@@ -91,7 +91,6 @@ pub inline fn KeySets.find(self, memory: Arena, tally: Size, key: Key) -> Size? 
     invariant is_found(memory, block_in(memory.contents(), header)[..at], key, none)
 
     held = Key { low: block.load_le64(16 * at), high: block.load_le32(16 * at + 8) }
-    prove held == entry_in(memory.contents(), header.start + at).key()
     if keys.are_same(memory, held, key) { return at }
   }
 

@@ -211,7 +211,7 @@ pub fn Ledger.remove(edit self, slot: Slot) {
 
   if @entries[slot].id == cleared_id { panic("an error clears only once") }
 
-  spec (was, first) = (@entries, @chains)
+  spec was = @entries
   prove every other, its in was { its.id != was[slot].id or other == slot }
   @records = proof_only(@records.without(@entries[slot].id))
   chain = chain_of(@entries[slot].site, @chains.size)
@@ -227,14 +227,8 @@ pub fn Ledger.remove(edit self, slot: Slot) {
     }
 
     @entries[before].next = @entries[slot].next
-    prove every other, its in was {
-      its.id == cleared_id or its.next != slot or other == before
-    } by {
-      prove its.id == cleared_id or its.next != slot or its.id == was[before].id
-    }
   }
 
-  prove every head in @chains { head != slot }
   prove every its in @entries { its.id == cleared_id or its.next != slot }
 
   edit entry = @entries[slot]
@@ -242,10 +236,7 @@ pub fn Ledger.remove(edit self, slot: Slot) {
   entry.finding = Finding.of(:missing)
   @vacant.push(slot)
   @size -= 1
-  prove every at, head in @chains { is_newest(@entries, @chains.size, at, @next_id, head) } by {
-    prove is_newest(was, @chains.size, at, @next_id, first[at])
-    prove is_newest(was, @chains.size, chain, was[slot].id, was[slot].next)
-  }
+  prove every at, head in @chains { is_newest(@entries, @chains.size, at, @next_id, head) }
 
   prove every at, its in @entries {
     if its.id != cleared_id {
@@ -270,14 +261,8 @@ fn Ledger.weed(edit self) {
   }
 
   @entries = @log.map(((_, slot)) => @entries[slot])
-  for slot in 0..@log.size {
-    invariant @log.size == before.size
-    invariant every at, (id, its) in @log { id == before[at].0 and (at >= slot or its == at) }
+  for slot in 0..@log.size { @log[slot].1 = u32(slot) }
 
-    @log[slot].1 = u32(slot)
-  }
-
-  prove every at, (id, _) in before { @entries[at].id == id }
   prove every id, _ in @records {
     any entry in @entries { entry.id == id }
   }
@@ -285,10 +270,6 @@ fn Ledger.weed(edit self) {
   @vacant = []
   @chains =
     chained(edit @entries, @log, max(min_chains, 4 << u64(@size).bit_width()), proof_only(@next_id))
-  prove every at, (id, _) in before { @entries[at].id == id }
-  prove every id, _ in @records {
-    any entry in @entries { entry.id == id }
-  }
 }
 
 // Links the entries into this many chains, and returns the first of each.
@@ -317,9 +298,6 @@ fn chained(
   for at, (id, slot) in log {
     invariant chains.size == count
       and are_chained(entries, chains, if at < log.size { log[at].0 } else { end })
-    invariant every i, entry in entries {
-      entry.id == (old entries)[i].id and entry.record() == (old entries)[i].record()
-    }
 
     if entries[slot].id != id { continue }
     chain = chain_of(entries[slot].site, count)

@@ -123,10 +123,6 @@ inline fn Value.of_text(text: [u8]) -> Value {
   claim result.has_text(text)
 
   rest = if text.size > 8 { text.load_le32(text.size - 4) >> (8 * (12 - text.size)) } else { 0 }
-  prove rest < 1 << 24
-      and every at in 0..3 { digits.byte_at(rest, at) == (text.get(8 + at) else 0) } by {
-    cases text.size
-  }
 
   packed(text.size, text.load_le64_padded(), rest)
 }
@@ -195,9 +191,6 @@ pub proof fn reduced_cells_are_unique(a: Tree, b: Tree, cell: Value, other: Valu
   if a is :text(x) and b is :text(y) {
     if x == y {
       prove every at in 0..max_inline_size { cell.payload(at) == other.payload(at) }
-      same_payloads(cell, other)
-    } else if cell == other {
-      prove every at in 0..x.size { x[at] == cell.payload(at) and y[at] == other.payload(at) }
     }
   }
 
@@ -212,15 +205,8 @@ pub proof fn reduced_cells_are_unique(a: Tree, b: Tree, cell: Value, other: Valu
       if numerals.spells(x.source, it.units) and numerals.spells(y.source, it.units) { m == n }
     } by {
       numerals.one_value(x.source, it.units, m.value())
-      numerals.one_value(y.source, it.units, n.value())
     }
   }
-}
-
-proof fn same_payloads(a: Value, b: Value) {
-  require a.high >> form_shift == b.high >> form_shift
-  require every at in 0..max_inline_size { a.payload(at) == b.payload(at) }
-  claim a == b by bits
 }
 
 pub inline fn Value.blob(self) -> Blob { Blob { address: u32.wrap(@low), size: u8.wrap(@high) } }

@@ -29,7 +29,6 @@ pub spec fn Amount.value(self) -> Int { value_of(@units.value(), @places) }
 pub fn Amount.zero() -> Amount {
   claim result.value() == 0
 
-  proof numerals.same_places(0, 0, 0)
   Amount { units: Integer.from_int(0), places: 0 }
 }
 
@@ -47,10 +46,7 @@ pub fn Amount.read(source: Str) -> Amount? {
   end = source.bytes.find_where(byte => byte == 'e' or byte == 'E') else source.size
   plain = source.bytes[..end]
   (digits, zeros) = significant(plain)
-  if digits.is_empty() {
-    proof numerals.zero_scales((numerals.exponent_in(source) else 0) - numerals.places_in(plain))
-    return Amount.zero()
-  }
+  if digits.is_empty() { return Amount.zero() }
 
   written = if end == source.size { 0 } else { try source[end + 1..].to_int() }
   places = if plain.find('.') is some(point) { end - 1 - point } else { 0 }
@@ -74,7 +70,6 @@ fn significant(text: [u8]) -> (Text, Size) {
 
   var digits = "", zeros: Size = 0
   for at, byte in text {
-    invariant every kept in digits.bytes { is_digit(kept) }
     invariant digits_in(digits) * pow10(zeros) == digits_in(text[..at])
 
     if byte == '0' {
@@ -96,7 +91,6 @@ inline fn add_zeros(edit text: Text, count: Size) {
   spec before = text
   for done in 0..count {
     invariant text == before + repeated_byte('0', done)
-    invariant digits_in(text) == digits_in(before) * pow10(done)
 
     text.push('0')
   }
@@ -116,15 +110,7 @@ pub fn Amount.text(self) -> Text {
     numerals.only_digits(all)
   }
 
-  if digits.is_empty() {
-    proof {
-      numerals.plain_spelling("0", 0, 0)
-      numerals.same_places(0, 0, 0)
-      numerals.same_places(0, 0, @places)
-    }
-
-    return "0"
-  }
+  if digits.is_empty() { return "0" }
 
   exponent = zeros - @places
   spec units = if @units.negative { -digits_in(digits) } else { digits_in(digits) }
@@ -144,7 +130,6 @@ pub fn Amount.text(self) -> Text {
     proof {
       numerals.whole_number(text, whole)
       numerals.plain_spelling(text + whole, units * pow10(exponent), 0)
-      numerals.more_places(units, -exponent, exponent)
     }
 
     return text + whole
@@ -156,11 +141,7 @@ pub fn Amount.text(self) -> Text {
   padded.add(digits)
   point = padded.size + exponent
   (whole, fraction) = (padded[..point], padded[point..])
-  proof {
-    numerals.with_fraction(text, whole, fraction)
-    prove whole + fraction == padded
-    numerals.plain_spelling(text + whole + "." + fraction, units, -exponent)
-  }
+  proof numerals.with_fraction(text, whole, fraction)
 
   "{text}{whole}.{fraction}"
 }

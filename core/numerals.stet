@@ -86,8 +86,6 @@ pub proof fn plain_numeral(text: [u8], places: Int) {
   require is_plain(text, places)
   claim mantissa(text) == text and places_in(text) == places and exponent_in(text) == 0
   claim is_numeral(text)
-
-  prove if places > 0 { text[text.size - 1 - places] == '.' }
 }
 
 pub proof fn plain_spelling(text: [u8], units: Int, places: Int) {
@@ -95,8 +93,6 @@ pub proof fn plain_spelling(text: [u8], units: Int, places: Int) {
   claim spells(text, value_of(units, places))
 
   plain_numeral(text, places)
-  unfold scales_to(units, -places, value_of(units, places))
-  unfold value_of(units, places)
 }
 
 // A text has only one value.
@@ -125,19 +121,12 @@ pub proof fn digits_go_on(front: [u8], back: [u8]) {
   claim digits_in(front + back) == digits_after(digits_in(front), back)
   decreases back.size
 
-  if back.size > 0 {
-    digits_go_on(front + [back[0]], back[1..])
-    prove front + [back[0]] + back[1..] == front + back
-  }
+  if back.size > 0 { digits_go_on(front + [back[0]], back[1..]) }
 }
 
 pub proof fn more_places(units: Int, places: Int, extra: Int) {
   require extra >= 0, places + extra <= max_added_digits
   claim value_of(units * pow10(extra), places + extra) == value_of(units, places)
-
-  pow10_of_sum(extra, max_added_digits - places - extra)
-  unfold value_of(units * pow10(extra), places + extra)
-  unfold value_of(units, places)
 }
 
 // At the same places, values add and compare as their units do.
@@ -157,14 +146,10 @@ pub proof fn only_digits(text: [u8]) {
   if text.size > 0 { only_digits(text[..text.size - 1]) }
 }
 
-pub proof fn zero_scales(exponent: Int) { claim scales_to(0, exponent, 0) }
-
 // Zeros at the end of the units can be taken from the places instead.
 pub proof fn zeros_move(units: Int, zeros: Int, places: Int) {
   require zeros >= 0, places <= max_added_digits
   claim value_of(units * pow10(zeros), places) == value_of(units, places - zeros)
-
-  more_places(units, places - zeros, zeros)
 }
 
 pub proof fn zeros_scale(units: Int, zeros: Int, exponent: Int) {
@@ -179,8 +164,6 @@ pub proof fn zeros_scale(units: Int, zeros: Int, exponent: Int) {
   )
 
   zeros_move(units, max(net, 0), max(-net, 0))
-  unfold value_of(units, -net)
-  unfold scales_to(units * pow10(zeros), exponent, value_of(units, -net))
   shift = max_added_digits + exponent
   if shift >= 0 { pow10_of_sum(zeros, shift) } else { pow10_of_sum(shift + zeros, -shift) }
 }
@@ -192,9 +175,6 @@ pub spec fn signed(sign: [u8], units: Int) -> Int {
 pub proof fn whole_number(sign: [u8], digits: [u8]) {
   require sign == "" or sign == "-", digits.size > 0, every byte in digits { is_digit(byte) }
   claim spells_plainly(sign + digits, signed(sign, digits_in(digits)), 0)
-
-  digits_join(sign, digits)
-  prove digits_in(sign) == 0
 }
 
 pub proof fn with_fraction(sign: [u8], whole: [u8], fraction: [u8]) {
@@ -207,22 +187,12 @@ pub proof fn with_fraction(sign: [u8], whole: [u8], fraction: [u8]) {
   )
 
   digits_join(sign, whole)
-  prove digits_in(sign) == 0
   prove digits_in(sign + whole + ".") == digits_in(whole)
-  digits_join(sign + whole + ".", fraction)
-  digits_join(whole, fraction)
 }
 
 pub proof fn spelling_with_exponent(whole: [u8], units: Int, exponent: Int) {
   require spells_plainly(whole, units, 0), exponent >= -max_added_digits
   claim spells(whole + "e" + signed_decimal(exponent), value_of(units, -exponent))
 
-  text = whole + "e" + signed_decimal(exponent)
   plain_numeral(whole, 0)
-  prove text[whole.size] == 'e'
-  prove mantissa(text) == whole
-  prove text[whole.size + 1..] == signed_decimal(exponent)
-  int_reads_back(exponent, 0)
-  unfold scales_to(units, exponent, value_of(units, -exponent))
-  unfold value_of(units, -exponent)
 }

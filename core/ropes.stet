@@ -75,16 +75,15 @@ pub fn Ropes.position(self, leaf: u32, id: NodeId) -> Size {
   var link = start.link
   loop {
     invariant @forest.has_fork(link.fork) and link.slot < @forest.forks[link.fork].size
+
+    // The position is within the child that the climb has come from.
     invariant @forest.child_items(@forest.forks[link.fork], link.slot).get(position) == id
     invariant @forest.forks[link.fork].owner == @forest.forks[start.link.fork].owner
 
     fork = @forest.forks[link.fork]
     position += fork.start_of(link.slot)
     prove fork.items.get(position) == id
-    if fork.link.fork == no_fork {
-      prove @items(link.fork) == fork.items
-      return position
-    }
+    if fork.link.fork == no_fork { return position }
 
     link = fork.link
   }

@@ -97,9 +97,7 @@ fn Ranges.of(bounds: [Bound]) -> Ranges? {
   claim if result is some(ranges) { ranges.keeps_to(bounds) }
 
   var by_places = [(Int.min_value(), Int.max_value()); fixed.max_digits]
-  for at, bound in bounds {
-    invariant Ranges { by_places }.keeps_to(bounds[..at])
-
+  for bound in bounds {
     :constant(:small(threshold)) = bound.source else return none
     spec before = by_places
     for places in 0..fixed.max_digits {
@@ -167,7 +165,6 @@ inline fn units_around(number: Fixed, places: Places) -> (i128, i128) {
   } by {
     numerals.more_places(units, places, number.places - places)
     numerals.same_places(units * divisor, number.units, number.places)
-    cases number.places - places
   }
 
   (below, above)

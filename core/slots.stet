@@ -87,12 +87,6 @@ pub inline fn Table.find(self, memory: Arena, key: Key) -> Size? {
     at = after(at, @slots.size)
   }
 
-  prove every entry in @slots {
-    not has_key(memory, entry, key) or home(entry.key(), @slots.size) == start
-  } by {
-    keys.same_keys_have_one_hash(memory, entry.key(), key)
-  }
-
   none
 }
 
@@ -115,15 +109,8 @@ inline fn Table.place(edit self, entry: Entry) {
   require entry.holder != nowhere
   claim have_gained(@slots, old @slots, entry)
 
-  spec start = home(entry.key(), @slots.size)
   var at: Size = home(entry.key(), @slots.size)
-  while @slots[at].holder != nowhere {
-    invariant at < @slots.size and every passed, other in @slots {
-      if is_between(start, passed, at) { other.is_used() }
-    }
-
-    at = after(at, @slots.size)
-  }
+  while @slots[at].holder != nowhere { at = after(at, @slots.size) }
 
   @slots[at] = entry
   @size += 1
@@ -140,9 +127,7 @@ pub fn Table.of(entries: [Entry], slots: Size) -> Table {
   claim are_the_same(result.slots, entries)
 
   var table = Table.new(slots)
-  for at, entry in entries {
-    invariant are_the_same(table.slots, entries[..at])
-
+  for entry in entries {
     if entry.holder != nowhere { table.place(entry) }
   }
 
@@ -154,15 +139,12 @@ pub fn Table.remove(edit self, slot: Size) {
   require @slots[slot].holder != nowhere
   claim have_gained(old @slots, @slots, (old @slots)[slot])
 
-  spec before = @slots
   count = @slots.size
   var gap = slot, at = after(slot, count)
   @slots[gap] = Entry {}
   @size -= 1
   while @slots[at].holder != nowhere {
-    invariant @slots.size == count and gap < count and at < count and not @slots[gap].is_used()
-    invariant have_gained(before, @slots, before[slot])
-    invariant @size == @slots.count(entry => entry.is_used())
+    // Only the gap can stop a search, and only for an entry that hasn't been looked at yet.
     invariant every place, entry in @slots {
       every passed, other in @slots {
         if entry.is_used() and is_between(home(entry.key(), count), passed, place) {

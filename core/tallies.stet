@@ -132,8 +132,6 @@ spec fn Tallies.stored(self, tally: [u8], at: Size) -> Total? {
 pub proof fn new_tally_has_no_terms(tallies: Tallies, tally: [u8], at: Size) {
   require tally.size == sum_size, every byte in tally { byte == 0 }
   claim tallies.has_terms(tally, at, [])
-
-  numerals.same_places(0, 0, 0)
 }
 
 fn Tallies.sum_in(self, tally: [u8], at: Size) -> Term {

@@ -68,10 +68,10 @@ fn Total.set(edit self, take sum: Amount) {
 
   text = sum.text()
   if fixed.read(text) is some(small) {
+    // Both are what the text spells.
     proof numerals.one_value(text, small.value(), sum.value())
     (@small, @large) = (small, none)
   } else {
-    proof numerals.same_places(0, 0, 0)
     (@small, @large) = (Fixed { units: 0 }, sum)
   }
 }

@@ -207,12 +207,7 @@ pub inline fn Tracker.touch(edit self, book: Rulebook, state: State, change: Asp
       == ((old @stale).includes(site) or @is_read_by(state.inputs, change, site))
   }
 
-  for at, input in state.inputs {
-    invariant every site: Site {
-      @stale.includes(site)
-        == ((old @stale).includes(site) or @is_read_by(state.inputs[..at], change, site))
-    }
-
+  for input in state.inputs {
     if input.is_affected_by(change) { @mark(book, @reader(input)) }
   }
 }
@@ -298,14 +293,6 @@ inline fn Tracker.evaluate_stale(edit self, book: Rulebook, edited: Str, shift: 
 
   for at in 0..@stale.pending.size {
     invariant full_evaluations() <= at and Tracker.surely_passes.calls.size <= at
-    invariant @journal.changes.evaluations == old @journal.changes.evaluations + at
-    invariant every id, record in old @journal.ledger.records {
-      @stale.includes(record.site) or @journal.ledger.records.get(id) == record
-    }
-
-    invariant every id, record in @journal.ledger.records {
-      @stale.includes(record.site) or (old @journal.ledger.records).get(id) == record
-    }
 
     Pending { site, is_duplicate, .. } = @stale.pending[at]
     @journal.count_evaluation()

@@ -162,7 +162,6 @@ inline fn Fork.slot_of(self, position: u32) -> Int {
 
   var group = 0
   for k in 0..7 {
-    invariant 0 <= group <= k
     invariant if @is_counted() {
       @start(8 * group) <= position and (group == k or position < @ends[8 * group + 7])
     }
@@ -172,7 +171,6 @@ inline fn Fork.slot_of(self, position: u32) -> Int {
 
   var slot = 8 * group
   for k in 0..7 {
-    invariant 8 * group <= slot <= 8 * group + k
     invariant if @is_counted() {
       @start(slot) <= position and (slot == 8 * group + k or position < @ends[slot])
     }
@@ -192,7 +190,6 @@ fn Forest.collect(self, at: u32, edit ids: List<NodeId>) {
   for slot in 0..Int(fork.size) {
     invariant ids == old ids + fork.below[..fork.start(slot)]
 
-    prove @is_in_place(at, slot)
     child = fork.children[slot]
     if fork.has_leaves {
       ids.extend(@leaves[child].ids[..@leaves[child].size])

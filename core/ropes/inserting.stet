@@ -17,12 +17,9 @@ fn Forest.insert(edit self, edit memory: Arena, rope: Rope, position: u32, id: N
   @promise(rope, proof_only(inserted(@forks[rope].items, position, id)))
   var fork = rope, rest = position
   loop {
-    invariant @is_sound()
-      and @is_settled_except(fork)
-      and @has_fork(fork)
-      and @forks[fork].link.fork != fork
+    // Only this fork is out of step: the one above has counted the id, and its children haven't.
+    invariant @is_busy_at(fork)
     invariant @forks[fork].size < fork_capacity and @forks[fork].below.size + 1 < unused_end
-    invariant rest <= @forks[fork].below.size and is_appended == (rest == @forks[fork].below.size)
     invariant @forks[fork].items == inserted(@forks[fork].below, rest, id)
     invariant @keeps_ropes_of(old self, rope)
       and @items(rope) == inserted((old self).forks[rope].items, position, id)
@@ -79,7 +76,6 @@ inline fn Forest.slot_with_room(
 
   slot = if is_appended { Int(@forks[at].size) - 1 } else { @forks[at].slot_of(position) }
   child = @forks[at].children[slot]
-  prove @is_in_place(at, slot)
   if @forks[at].has_leaves {
     if @leaves[child].size < leaf_capacity { return slot }
     @split_leaf(edit memory, at, slot, if is_appended { leaf_fill } else { leaf_capacity / 2 })
@@ -97,18 +93,8 @@ inline fn Fork.count_in(edit self, slot: Int, position: ProofOnly<u32>, id: Proo
     @below.size + 1 < unused_end
   claim @differs_only_at(old self, slot, inserted((old self).part(slot), position, id))
 
-  spec before = self
   @recount(slot, 1)
   @below = @items
-  prove every at in 0..=fork_capacity {
-    at > @size
-      or @start(at) == before.start(at) + Int(at > slot) and before.start(at) <= before.below.size
-  }
-
-  prove @is_counted()
-  prove every at in 0..slot { @part(at) == before.part(at) }
-  prove every at in slot + 1..@size { @part(at) == before.part(at) }
-  prove @part(slot) == inserted(before.part(slot), position, id)
 }
 
 inline fn Forest.insert_in_leaf(edit self, at: u32, slot: Int, position: u32, id: NodeId) {
@@ -122,12 +108,9 @@ inline fn Forest.insert_in_leaf(edit self, at: u32, slot: Int, position: u32, id
     == inserted(@forks[at].below, @forks[at].start(slot) + position, id)
   claim @is_sound() and @is_settled_except(no_fork) and @keeps_ropes_of(old self, no_fork)
 
-  spec before = self
-  prove @is_in_place(at, slot)
   child = @forks[at].children[slot]
   @forks[at].count_in(slot, proof_only(position), proof_only(id))
   @leaves[child].insert(position, id)
-  proof one_child_changed(before, self, at, slot)
 }
 
 inline fn Leaf.insert(edit self, position: u32, id: NodeId) {
@@ -180,15 +163,8 @@ fn Forest.add_first_leaf(edit self, rope: Rope) {
     and @keeps_ropes_of(old self, no_fork)
     and @forks[rope].size == 1
 
-  spec before = self
   leaf = @add_leaf(Leaf { link: Link { fork: rope } })
   @forks[rope].adopt_only_child(leaf, true)
-  prove every i, fork in @forks { fork.link.fork == freed or @is_whole(i) } by {
-    prove before.is_whole(i)
-    prove every s in 0..fork_capacity { s >= fork.size or @is_in_place(i, s) } by {
-      if i != rope { prove before.is_in_place(i, s) }
-    }
-  }
 }
 
 inline fn Fork.adopt_only_child(edit self, child: u32, is_leaf: Bool) {
@@ -378,7 +354,6 @@ inline fn Fork.split_off(edit self, kept: Int) -> Fork {
   @size = u16(kept)
   @below = proof_only(@below[..middle])
   @items = @below
-  prove every at in 0..=half.size { half.start(at) == before.start(at + kept) - middle }
   half
 }
 

@@ -31,12 +31,8 @@ proof fn one_child_changed(before: Forest, after: Forest, at: u32, slot: Int) {
 
   claim after.is_sound() and after.keeps_ropes_of(before, no_fork)
 
-  prove before.is_in_place(at, slot)
   prove every i, other in after.forks { other.link.fork == freed or after.is_whole(i) } by {
     prove before.is_whole(i)
-    prove every s in 0..fork_capacity { s >= other.size or after.is_in_place(i, s) } by {
-      prove before.is_in_place(i, s)
-    }
   }
 }
 

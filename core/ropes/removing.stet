@@ -36,18 +36,8 @@ inline fn Fork.count_out(edit self, slot: Int, position: ProofOnly<u32>) {
   proved require @items == @below.without(@start(slot) + position)
   claim @differs_only_at(old self, slot, (old self).part(slot).without(position))
 
-  spec before = self
   @recount(slot, -1)
   @below = @items
-  prove every at in 0..=fork_capacity {
-    at > @size
-      or @start(at) == before.start(at) - Int(at > slot) and before.start(at) <= before.below.size
-  }
-
-  prove @is_counted()
-  prove every at in 0..slot { @part(at) == before.part(at) }
-  prove every at in slot + 1..@size { @part(at) == before.part(at) }
-  prove @part(slot) == before.part(slot).without(position)
 }
 
 inline fn Forest.remove_from_leaf(edit self, at: u32, slot: Int, position: u32) {
@@ -58,12 +48,9 @@ inline fn Forest.remove_from_leaf(edit self, at: u32, slot: Int, position: u32) 
   proved require @forks[at].items == @forks[at].below.without(@forks[at].start(slot) + position)
   claim @is_sound() and @is_settled_except(no_fork) and @keeps_ropes_of(old self, no_fork)
 
-  spec before = self
-  prove @is_in_place(at, slot)
   child = @forks[at].children[slot]
   @forks[at].count_out(slot, proof_only(position))
   @leaves[child].remove(position)
-  proof one_child_changed(before, self, at, slot)
 }
 
 inline fn Leaf.remove(edit self, position: u32) {
@@ -125,21 +112,10 @@ inline fn Fork.disown(edit self, slot: Int) {
   count = @ends[slot] - @start_of(slot)
   @size -= 1
   @children.copy_items(slot + 1, slot, @size - slot)
-  for at in slot..Int(@size) {
-    invariant every s in 0..fork_capacity {
-      @ends[s] == if slot <= s < at { before.ends[s + 1] - count } else { before.ends[s] }
-    }
-
-    @ends[at] = @ends[at + 1] - count
-  }
+  for at in slot..Int(@size) { @ends[at] = @ends[at + 1] - count }
 
   @ends[@size] = unused_end
   @below = @items
-  prove every at in 0..=@size {
-    @start(at) == if at <= slot { before.start(at) } else { before.start(at + 1) - count }
-  }
-
-  prove @is_counted()
 }
 
 // Frees a child, and all that's below it.
@@ -228,13 +204,7 @@ fn Forest.destroy(edit self, rope: Rope) {
     @drop_child(rope, last)
   }
 
-  spec before = self
   @forks[rope].link = Link { fork: freed }
   @free_forks.push(rope)
-  prove every i, fork in @forks { fork.link.fork == freed or @is_whole(i) } by {
-    prove before.is_whole(i)
-    prove every s in 0..fork_capacity { s >= fork.size or @is_in_place(i, s) } by {
-      prove before.is_in_place(i, s)
-    }
-  }
+  prove every i, fork in @forks { fork.link.fork == freed or @is_whole(i) }
 }
