@@ -44,8 +44,8 @@ pub type Arena {
 
 pub fn Arena.new() -> Arena { Arena {} }
 
-// Makes an arena for tests, which panics at the first byte that's read or written outside a live
-// block. It leaves a gap after each block, fills it with rubbish, and never uses it again.
+// Makes an arena for tests, which panics at the first read or write outside a live block. Each
+// block starts full of rubbish, has a gap after it, and is never used again once it's freed.
 pub fn Arena.checked() -> Arena { Arena { is_checked: true } }
 
 pub spec fn Arena.contents(self) -> [u8] { @bytes }

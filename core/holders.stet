@@ -1,6 +1,8 @@
 // Which items have which key, for one uniqueness rule in one scope. When an item comes or goes, at
 // most one other starts or stops being a duplicate, however many share its key.
 
+part holders/lemmas
+
 import ./arena { Arena, nowhere }
 import ./keys { Key, Meaning }
 import ./keysets { KeySets }
@@ -23,8 +25,8 @@ pub data Addition { is_duplicate: Bool, twin: NodeId? = none }
 data Removal { twin: NodeId? = none, unheld: Key? = none }
 
 // What claims say that a tally stands for: a plain list of the items, each with its key.
-pub spec data Held { item: NodeId, key: Meaning }
-pub spec data Items { all: [Held] }
+spec data Held { item: NodeId, key: Meaning }
+spec data Items { all: [Held] }
 
 spec fn Items.count(self, key: Meaning) -> Int { @all.count(held => held.key == key) }
 
@@ -280,154 +282,8 @@ pub inline fn Holders.prefetch(self, memory: Arena, tally: Size, key: Key) {
 // This is for a test to see a leak.
 pub fn Holders.count_live(self) -> Int { @sets.count_live() + @groups.size }
 
-// Lemmas
-
 pub proof fn new_tally_has_no_items(holders: Holders, memory: Arena, tally: Size) {
   require tally + 8 <= memory.contents().size
   require every at in tally..tally + 8 { memory.contents()[at] == 0 }
   claim holders.has(memory, tally, memory, Items { all: [] })
-}
-
-proof fn only_holder(items: Items, key: Meaning) {
-  claim if items.count(key) == 0 { items.sum(key) == 0 }
-  claim if items.count(key) == 1 {
-    any held in items.all { held.key == key and held.item == items.sum(key) }
-  }
-
-  decreases items.all.size
-
-  if items.all.size > 0 {
-    only_holder(Items { all: items.all[..items.all.size - 1] }, key)
-  }
-}
-
-proof fn one_fewer(items: Items, gone: Int) {
-  spec rest = Items { all: items.all.without(gone) }
-
-  require 0 <= gone < items.all.size
-
-  claim every key: Meaning {
-    is_its = key == items.all[gone].key
-    rest.count(key) == items.count(key) - Int(is_its)
-      and rest.sum(key) == items.sum(key) - if is_its { Int(items.all[gone].item) } else { 0 }
-  }
-}
-
-proof fn found_entry(
-  entries: [Entry],
-  groups: Map<(Size, Key), Group>,
-  tally: Size,
-  blobs: Arena,
-  items: Items,
-  at: Int,
-) {
-  require stand_for(entries, groups, tally, blobs, items),
-    0 <= at < entries.size,
-    entries[at].is_used()
-  claim is_counted(
-    entries[at],
-    groups.get((tally, key_of(entries[at]))),
-    meaning_of(blobs, entries[at]),
-    items,
-  )
-  claim every held in items.all { nowhere < held.item < several }
-}
-
-proof fn first_holder(
-  before: [Entry],
-  after: [Entry],
-  groups: Map<(Size, Key), Group>,
-  tally: Size,
-  blobs: Arena,
-  items: Items,
-  added: Entry,
-) {
-  spec key = meaning_of(blobs, added)
-
-  require stand_for(before, groups, tally, blobs, items), have_gained(after, before, added)
-  require nowhere < added.holder < several
-  require every entry in before { not entry.is_used() or meaning_of(blobs, entry) != key }
-
-  claim items.count(key) == 0
-  claim stand_for(after, groups, tally, blobs, Items {
-    all: items.all + [Held { item: added.holder, key }],
-  })
-
-  unfold stand_for(before, groups, tally, blobs, items)
-  only_holder(items, key)
-  members(after, before, added)
-}
-
-proof fn members(after: [Entry], before: [Entry], added: Entry) {
-  require have_gained(after, before, added), added.is_used()
-  claim after.has(added) and every entry in before { not entry.is_used() or after.has(entry) }
-  claim every entry in after { not entry.is_used() or entry == added or before.has(entry) }
-}
-
-proof fn last_holder(
-  before: [Entry],
-  after: [Entry],
-  groups: Map<(Size, Key), Group>,
-  tally: Size,
-  blobs: Arena,
-  items: Items,
-  at: Int,
-  gone: Int,
-) {
-  spec rest = Items { all: items.all.without(gone) }
-
-  require stand_for(before, groups, tally, blobs, items),
-    0 <= at < before.size,
-    0 <= gone < items.all.size
-  require have_gained(before, after, before[at]), nowhere < before[at].holder < several
-  require items.all[gone].key == meaning_of(blobs, before[at])
-
-  claim rest.count(items.all[gone].key) == 0 and stand_for(after, groups, tally, blobs, rest)
-
-  one_fewer(items, gone)
-  members(before, after, before[at])
-  prove every entry in after {
-    not entry.is_used() or before.has(entry) and meaning_of(blobs, entry) != items.all[gone].key
-  }
-
-  prove rest.count(items.all[gone].key) == 0
-  prove every held in rest.all { items.all.has(held) and held.key != items.all[gone].key }
-  prove are_distinct(after, blobs)
-}
-
-// An entry stays, and the items that have its key change.
-proof fn other_holders(
-  entries: [Entry],
-  groups: Map<(Size, Key), Group>,
-  regrouped: Map<(Size, Key), Group>,
-  tally: Size,
-  blobs: Arena,
-  items: Items,
-  changed: Items,
-  at: Int,
-  holder: u32,
-) {
-  spec (key, place) = (meaning_of(blobs, entries[at]), (tally, key_of(entries[at])))
-  spec updated = Entry { ..entries[at], holder }
-
-  require 0 <= at < entries.size, entries[at].is_used(), holder != nowhere
-  require stand_for(entries, groups, tally, blobs, items)
-  require every other: (Size, Key) { other == place or regrouped.get(other) == groups.get(other) }
-  require every held in changed.all {
-    items.all.has(held) or held.key == key and nowhere < held.item < several
-  }
-
-  require every other: Meaning {
-    other == key
-      or changed.count(other) == items.count(other) and changed.sum(other) == items.sum(other)
-  }
-
-  require is_counted(updated, regrouped.get(place), key, changed)
-
-  claim stand_for(entries.with_item_at(at, updated), regrouped, tally, blobs, changed)
-
-  prove entries.without(at).count_of(entries[at]) == 0
-  prove every other, entry in entries { other == at or entry != entries[at] }
-
-  prove updated == entries[at] or entries.count_of(updated) == 0
 }

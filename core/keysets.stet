@@ -55,7 +55,8 @@ pub spec fn KeySets.entries(self, memory: Arena, tally: Size) -> [Entry] {
   if @tables.get(header.start) is some(some(table)) { table.slots } else { [] }
 }
 
-// A tally of zeros is sound, and each method keeps it so.
+// A tally of zeros is sound, and each method keeps it so, as long as nothing else writes to it or
+// to its block.
 pub spec fn KeySets.is_sound(self, memory: Arena, tally: Size) -> Bool {
   bytes = memory.contents()
   header = header_in(bytes, tally)
