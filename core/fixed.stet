@@ -128,6 +128,7 @@ fn read_slowly(source: [u8]) -> Fixed? {
     }
   }
 
+  if places >= max_digits { return none }
   if source.size - start > max_digits and places == 0 or start == 1 and units == 0 { return none }
   Fixed { units: if start == 1 { -Int(units) } else { Int(units) }, places }
 }

@@ -17,6 +17,7 @@ test "one that wouldn't be, or is too long, is left to the slow path" {
   expect read(each("-0", "-0.00", "1e2", "1.5E-3", "1" + "0".repeat(18), "0." + "1".repeat(18)))
     is none
   expect read(each("9".repeat(19), "9".repeat(20), "-" + "9".repeat(19))) is none
+  expect read("." + "9".repeat(18)) is none
 }
 
 test "it's written as an exact number is" (number: Fixed) {
