@@ -26,6 +26,11 @@ pub fn check_scope(
   // A shortcut passes only what the full rule would.
   claim if shortcuts.surely_passes(document, site.node, check) returns true { succeeds }
 
+  // A sum isn't judged while one of its terms can't be added.
+  claim if check.test is :sum(_) and tallies.sum(document, site.node, check) returns :unusable {
+    succeeds
+  }
+
   // The sum that's shown is the tally's.
   claim if check.test is :sum(_) and fails finding {
     finding.is_unusable_number()
