@@ -30,6 +30,8 @@
   judged until that's mended.
 - A term with over 2,500 digits on either side of its point can't be added, and is reported in the
   same way. A number that's only compared can have up to 10^15.
+- A problem shows a number with no zeros at the end of its fraction, and with an exponent in place of
+  a run of over 20 zeros at either end, as in `15e29` or `1e-22`.
 - A step such as `0` in a rule names a list's position or an object's member. The rule stays at that
   position when the list shifts, and takes the item that arrives there as a changed input.
 - A rule is refused if it has a step such as `**` or `a*`, a `*` in a path that has to name one

@@ -95,8 +95,8 @@ with about 3,000 errors standing. On one core of a busy machine:
 | | In all | Each |
 |-|-|-|
 | Load and validate it | 0.28 s | 0.1 µs a value |
-| 500,000 edits, and their reports | 0.58 s | 1.2 µs |
-| 100 lists of all the errors | 0.14 s | 0.4 µs an error |
+| 500,000 edits, and their reports | 0.65 s | 1.3 µs |
+| 100 lists of all the errors | 0.16 s | 0.5 µs an error |
 
 The validator takes about 70 MB for that book, and doesn't need the json.Tree once it's loaded.
 Memory that an edit frees is used again, but most of it isn't given back until the validator goes.
@@ -107,21 +107,54 @@ validator takes about 6 µs however small the document is.
 
 ## What's proved, and what's only tested
 
-Little of the package is proved:
-- Adding and subtracting numbers that are too large for a machine word is exact.
-- Recording an error gives it the next id, and moves that on by one.
-- A total's count of the terms that can't be added goes up and down with those terms. Storing that
-  count between edits is only tested.
+These proofs are about the code that callers run, and about calls that return. None says that a call
+doesn't panic.
 
-The rest is only tested. That includes totals that fit in a machine word, finding duplicates, the
-reports, finding the rules that an edit affects, limits and paths. So the three main promises are
-tested, and not proved: that the errors equal a full validation's, that a rule with unchanged inputs
-isn't evaluated, and that shifted errors aren't reported. Random edits under random rules are
-compared with two other validators:
-- tests/model.tests validates the whole document each time. After every edit, the document, the
-  errors, the reports and the exact number of evaluations have to match.
+### Proved of `insert`, `remove` and `replace`
+- An edit reports each error that came into or went out of the validator's record, once, and no
+  other. One that stays keeps its id and its problem, and a new one has an id that nothing has had.
+  `error(id)` and `error_count()` agree with that record. Paths, rule names, the order of a report
+  and the list that `errors()` returns are only tested.
+- A refused edit changes neither the document nor its errors. Which edits are refused is only tested.
+- `evaluations` is never less than the number of rules that were run in full. Shortcuts are only
+  tried by the two functions that do the counting.
+
+### The three promises
+Each is proved in part, and as a whole is only tested. An edit marks the places where a rule has to
+be evaluated again as *stale*, and **that it marks just the right ones is only tested.** What's
+proved is the last step of that: given the rules that read a changed value, it marks just those that
+read the part that changed.
+
+| Promise | Proved | Only tested |
+|-|-|-|
+| The errors are a full validation's | A shortcut passes only what the full rule would. Recording a finding makes it that place's error. Limits, totals and duplicates are below. | The other checks, loading, the document's own edits, and that each verdict gets recorded. Clearing an error relies on its value's count of errors, which is only tested too. |
+| A rule with unchanged inputs isn't evaluated | Only what's stale is run in full, and there are no more runs than marks. | That nothing is marked twice. |
+| A shifted error isn't reported | Evaluating leaves alone every error that isn't at a stale place, however it has shifted, and one that's found again. | The path that it then has. |
+
+### Proved of the parts
+Each of these is about one part. That the rest of the package hands it the right values, and leaves
+its memory alone, is only tested.
+
+| Part | Proved | Only tested |
+|-|-|-|
+| Numbers | One that's read into a machine word, or read as a term of any size, has the value that its text spells. So does the text that either is written as. Adding and subtracting are exact. | Which numbers fit in a word or can be added, and that a number comes back spelled as it was. |
+| Limits | A number in a machine word meets bounds in machine words exactly when their values say so. | Comparing larger numbers, and reading a rule's limits. |
+| Totals | A total is the sum of the terms that have been added and not removed, in a machine word or beyond one. It isn't judged while a term can't be added, and a wrong sum's error shows that total. | Counts. |
+| Keys | Two scalars that fit in a cell have the same key exactly when they're equal, and so do two longer texts. The parts of a key can't run together. | The keys of lists, objects, and numbers that don't fit in a word as they're spelled. |
+| Duplicates | An item that's given a key is a duplicate exactly when another has that key. Another item starts or stops being one exactly when it was, or is left, the only holder. | Turning that into errors, and that a long key's bytes are kept while it's held. |
+| Lists and objects of over 64 | Inserting and removing keep the others in order, and leave other lists alone. Finding an item by its position, or listing them all, agrees with that order. | Shorter ones, and that an item knows which list and leaf it's in, which its path is worked out from. |
+| Tallies | Two rules that could ever tally the same value, even after a shift, get separate bytes, and its block has room for both. | That every other block is large enough. |
+
+Some of those proofs rest on a rule that's checked on every call, and panics if it's broken: a place
+has at most one error, an edit doesn't clear an error that it made, a block doesn't overlap the one
+that it's copied from or its own tally, and a long list isn't used while it's freed.
+
+### Tests
+- tests/model.tests validates the whole document after each random edit under random rules. It has
+  its own reading of rules, paths and numbers, and sees awkward values, odd names, malformed rules and
+  refused edits. The document, the errors, the reports, the refusals and the exact number of
+  evaluations have to match.
 - tests/plain/ is the package as it was before it was tuned. Every answer has to be the same, down
-  to the ids of errors, on order books and on awkward numbers, texts and names.
-
-The plain validator's ledger of errors, duplicate keys and running totals are proved. Those proofs
-aren't about the package's own, which are each tested against them.
+  to the ids of errors. Its own claims are only about itself.
+- revalidate.tests makes random edits in a checked arena, which panics at any use of a freed block or
+  of a cell beyond a block's end, whether or not an answer would change. It also looks for leaks.
