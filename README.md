@@ -146,8 +146,9 @@ its memory alone, is only tested.
 | Tallies | Two rules that could ever tally the same value, even after a shift, get separate bytes, and its block has room for both. | That every other block is large enough. |
 
 Some of those proofs rest on a rule that's checked on every call, and panics if it's broken: a place
-has at most one error, an edit doesn't clear an error that it made, a block doesn't overlap the one
-that it's copied from or its own tally, and a long list isn't used while it's freed.
+has at most one error, an edit doesn't clear an error that it made, a table of keys has each key
+once, a block doesn't overlap the one that it's copied from or its own tally, and a long list isn't
+used while it's freed.
 
 ### Tests
 - tests/model.tests validates the whole document after each random edit under random rules. It has
@@ -158,3 +159,4 @@ that it's copied from or its own tally, and a long list isn't used while it's fr
   to the ids of errors. Its own claims are only about itself.
 - revalidate.tests makes random edits in a checked arena, which panics at any use of a freed block or
   of a cell beyond a block's end, whether or not an answer would change. It also looks for leaks.
+- test/colliding.stet checks that keys which were picked to collide take about as long as others.

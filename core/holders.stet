@@ -6,8 +6,8 @@ part holders/lemmas
 import ./arena { Arena, nowhere }
 import ./keys { Key, Meaning }
 import ./keysets { KeySets }
+import ./keytables { Entry, have_gained }
 import ./nodes { NodeId, Value }
-import ./slots { Entry, have_gained }
 
 // In place of an entry's holder, this says that it has a Group. No node has this id.
 const several = u32.max_value()
@@ -45,7 +45,7 @@ spec fn Items.is_only_holder(self, key: Meaning, holder: NodeId?) -> Bool {
 // The tally has just these items. Stored keys are read from `blobs`, which is the arena as it was
 // before the call that's being described.
 spec fn Holders.has(self, memory: Arena, tally: Size, blobs: Arena, items: Items) -> Bool {
-  @sets.is_sound(memory, tally)
+  @sets.is_sound(memory, tally, blobs)
     and stand_for(@sets.entries(memory, tally), @groups, tally, blobs, items)
 }
 
@@ -58,24 +58,19 @@ spec fn stand_for(
 ) -> Bool {
   opaque
   (every held in items.all {
-    nowhere < held.item < several
-      and any entry in entries { entry.is_used() and meaning_of(blobs, entry) == held.key }
+    nowhere < held.item < several and any entry in entries { entry.meaning(blobs) == held.key }
   })
     and are_distinct(entries, blobs)
     and every entry in entries {
-      not entry.is_used()
-        or is_counted(entry, groups.get((tally, key_of(entry))), meaning_of(blobs, entry), items)
+      is_counted(entry, groups.get((tally, key_of(entry))), entry.meaning(blobs), items)
     }
 }
 
 spec fn are_distinct(entries: [Entry], blobs: Arena) -> Bool {
   every entry in entries {
-    not entry.is_used()
-      or entries.count_of(entry) == 1 and every other in entries {
-        not other.is_used()
-          or other == entry
-          or meaning_of(blobs, other) != meaning_of(blobs, entry)
-      }
+    entries.count_of(entry) == 1 and every other in entries {
+      other == entry or other.meaning(blobs) != entry.meaning(blobs)
+    }
   }
 }
 
@@ -91,8 +86,6 @@ spec fn is_counted(entry: Entry, group: Group?, key: Meaning, items: Items) -> B
 }
 
 spec fn key_of(entry: Entry) -> Key { Value { low: entry.low, high: entry.high } }
-
-spec fn meaning_of(blobs: Arena, entry: Entry) -> Meaning { keys.meaning(blobs, key_of(entry)) }
 
 pub fn Holders.new() -> Holders { Holders {} }
 
@@ -272,11 +265,6 @@ fn Holders.leave(
   @groups.swap_remove((tally, entry.key()))
   @sets.set_holder(edit memory, tally, at, last)
   last
-}
-
-// Starts to fetch the entries that a key will be looked for in.
-pub inline fn Holders.prefetch(self, memory: Arena, tally: Size, key: Key) {
-  @sets.prefetch(memory, tally, key)
 }
 
 // This is for a test to see a leak.

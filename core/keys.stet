@@ -43,6 +43,8 @@ inline fn mix(a: u64, b: u64) -> u64 { (a *% b) ^ a.mul_high(b) }
 
 const multiplier: u64 = 0x9e37_79b9_7f4a_7c15
 
+// This only saves comparing most unequal keys byte by byte. Anyone can make it collide, so it
+// mustn't decide where a key goes in a table.
 fn hash_of_bytes(bytes: [u8]) -> u32 {
   var hash = u64(bytes.size) ^ 0x2545_f491_4f6c_dd1d, at = 0
   while at + 8 < bytes.size {
@@ -53,10 +55,7 @@ fn hash_of_bytes(bytes: [u8]) -> u32 {
   u32.wrap(mix(hash ^ bytes.last_items(8).load_le64_padded(), multiplier))
 }
 
-pub inline fn hash(key: Key) -> u32 {
-  if key.is_stored() { return u32(key.low >> 32) }
-  u32.wrap(mix(mix(key.low ^ 0x2545_f491_4f6c_dd1d, multiplier) ^ key.high, multiplier))
-}
+pub inline fn stored_hash(key: Key) -> u32 { u32(key.low >> 32) }
 
 inline fn stored(form: Int, blob: arena.Blob, hashed: u32) -> Key {
   value = Value.of_blob(form, blob)
@@ -153,7 +152,9 @@ pub inline fn are_same(memory: Arena, a: Key, b: Key) -> Bool {
   claim result == (meaning(memory, a) == meaning(memory, b))
 
   if not b.is_stored() { return a == b }
-  a.high == b.high and hash(a) == hash(b) and memory.content(a.blob()) == memory.content(b.blob())
+  a.high == b.high
+    and stored_hash(a) == stored_hash(b)
+    and memory.content(a.blob()) == memory.content(b.blob())
 }
 
 pub inline fn discard(edit memory: Arena, key: Key) {

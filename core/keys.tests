@@ -1,6 +1,7 @@
 import json { Tree }
 import ./checks { Rulebook }
 import ./document as documents { root }
+import ./keytables { Entry, Table }
 import ./plan { compile }
 import ./rules { Rule }
 import ./symbols
@@ -30,9 +31,10 @@ test "two scalars have the same key exactly when they're equal" {
   }
 
   for (row, key) in found {
+    table = Table.of(document.memory, [Entry { low: key.low, high: key.high, holder: root }])
     for (other_row, other) in found {
       expect are_same(document.memory, key, other) == (row == other_row)
-      if row == other_row { expect hash(key) == hash(other) }
+      expect (table.find(document.memory, other) is not none) == (row == other_row)
     }
   }
 }

@@ -6,7 +6,7 @@
 
 import ./arena { Address, Arena, nowhere, offset }
 import ./keys { Key }
-import ./slots { Entry, Table, have_gained, is_found }
+import ./keytables { Entry, Table, have_gained, is_found }
 
 const tally_size = 8
 
@@ -33,7 +33,7 @@ spec fn header_in(bytes: [u8], tally: Size) -> Header {
 }
 
 spec fn entry_in(bytes: [u8], cell: Int) -> Entry {
-  if not 0 <= 16 * cell <= bytes.size - 16 { return Entry {} }
+  if not 0 <= 16 * cell <= bytes.size - 16 { return Entry { low: 0, high: 0, holder: nowhere } }
   Entry {
     low: bytes.load_le64(16 * cell),
     high: bytes.load_le32(16 * cell + 8),
@@ -48,21 +48,20 @@ spec fn block_in(bytes: [u8], header: Header) -> [Entry] {
   range_list(0, header.size).map(at => entry_in(bytes, header.start + at))
 }
 
-// Some of these may be free slots.
 pub spec fn KeySets.entries(self, memory: Arena, tally: Size) -> [Entry] {
   header = header_in(memory.contents(), tally)
   if header.size != in_table { return block_in(memory.contents(), header) }
-  if @tables.get(header.start) is some(some(table)) { table.slots } else { [] }
+  if @tables.get(header.start) is some(some(table)) { table.entries() } else { [] }
 }
 
 // A tally of zeros is sound, and each method keeps it so, as long as nothing else writes to it or
-// to its block.
-pub spec fn KeySets.is_sound(self, memory: Arena, tally: Size) -> Bool {
+// to its block. Stored keys are read from `blobs`.
+pub spec fn KeySets.is_sound(self, memory: Arena, tally: Size, blobs: Arena) -> Bool {
   bytes = memory.contents()
   header = header_in(bytes, tally)
   tally + tally_size <= bytes.size
     and if header.size == in_table {
-      @tables.get(header.start) is some(some(_))
+      @tables.get(header.start) is some(some(table)) and table.is_sound(blobs)
     } else {
       header.size <= header.room
         and header.size <= max_searched
@@ -70,19 +69,20 @@ pub spec fn KeySets.is_sound(self, memory: Arena, tally: Size) -> Bool {
         and (header.room == 0
           or tally + tally_size <= 16 * Int(header.start)
           or 16 * (Int(header.start) + header.room) <= tally)
-        and every entry in block_in(bytes, header) { entry.is_used() }
     }
 }
 
 pub proof fn new_tally_is_empty(sets: KeySets, memory: Arena, tally: Size) {
   require tally + tally_size <= memory.contents().size
   require every at in tally..tally + tally_size { memory.contents()[at] == 0 }
-  claim sets.is_sound(memory, tally) and sets.entries(memory, tally).size == 0
+  claim sets.is_sound(memory, tally, memory) and sets.entries(memory, tally).size == 0
 }
 
 // Returns where the entry that has a key is.
 pub inline fn KeySets.find(self, memory: Arena, tally: Size, key: Key) -> Size? {
-  claim if @is_sound(memory, tally) { is_found(memory, @entries(memory, tally), key, result) }
+  claim if @is_sound(memory, tally, memory) {
+    is_found(memory, @entries(memory, tally), key, result)
+  }
 
   header = load_header(memory, tally)
   if header.size == in_table { return @table(header).find(memory, key) }
@@ -102,15 +102,14 @@ pub inline fn KeySets.get(self, memory: Arena, tally: Size, at: Size) -> Entry {
   claim if @entries(memory, tally).get(at) is some(entry) { result == entry }
 
   header = load_header(memory, tally)
-  if header.size == in_table { @table(header).slots[at] } else { load(memory, header.start, at) }
+  if header.size == in_table { @table(header).get(at) } else { load(memory, header.start, at) }
 }
 
 pub fn KeySets.set_holder(edit self, edit memory: Arena, tally: Size, at: Size, holder: u32) {
-  require holder != nowhere
   spec before = (old self).entries(old memory, tally)
 
-  claim if (old self).is_sound(old memory, tally) and at < before.size {
-    @is_sound(memory, tally)
+  claim if (old self).is_sound(old memory, tally, old memory) and at < before.size {
+    @is_sound(memory, tally, old memory)
       and @entries(memory, tally) == before.with_item_at(at, Entry { ..before[at], holder })
   }
 
@@ -121,16 +120,15 @@ pub fn KeySets.set_holder(edit self, edit memory: Arena, tally: Size, at: Size, 
 }
 
 pub inline fn KeySets.insert(edit self, edit memory: Arena, tally: Size, entry: Entry) {
-  require entry.holder != nowhere
-  claim if (old self).is_sound(old memory, tally) {
-    @is_sound(memory, tally)
+  claim if (old self).is_sound(old memory, tally, old memory) {
+    @is_sound(memory, tally, old memory)
       and have_gained(@entries(memory, tally), (old self).entries(old memory, tally), entry)
   }
 
   var header = load_header(memory, tally)
   if header.size >= max_searched { return @insert_in_table(edit memory, tally, entry) }
 
-  spec (before, was_sound) = (block_in(memory.contents(), header), @is_sound(memory, tally))
+  spec (before, was_sound) = (block_in(memory.contents(), header), @is_sound(memory, tally, memory))
   if header.size == header.room { header = enlarged(edit memory, tally, header) }
   store(edit memory, header.start, header.size, entry)
   header.size += 1
@@ -163,27 +161,18 @@ fn enlarged(edit memory: Arena, tally: Size, full: Header) -> Header {
 }
 
 fn KeySets.insert_in_table(edit self, edit memory: Arena, tally: Size, entry: Entry) {
-  require entry.holder != nowhere
-  claim if (old self).is_sound(old memory, tally) {
-    @is_sound(memory, tally)
+  claim if (old self).is_sound(old memory, tally, old memory) {
+    @is_sound(memory, tally, old memory)
       and have_gained(@entries(memory, tally), (old self).entries(old memory, tally), entry)
   }
 
-  if load_header(memory, tally).size != in_table { @move_to_table(edit memory, tally) }
-  @table(load_header(memory, tally)).insert(entry)
-}
-
-fn KeySets.move_to_table(edit self, edit memory: Arena, tally: Size) {
-  claim @is_sound(memory, tally) and header_in(memory.contents(), tally).size == in_table
-  claim slots.are_the_same(
-    @entries(memory, tally),
-    block_in((old memory).contents(), header_in((old memory).contents(), tally)),
-  )
-
   header = load_header(memory, tally)
+  if header.size == in_table { return @table(header).insert(memory, entry) }
+
+  // The block is full, so its entries move to a new table.
   entries = List.filled_by(header.size, at => load(memory, header.start, at))
   prove entries == block_in(memory.contents(), header)
-  table = Table.of(entries, 2 * max_searched)
+  table = Table.of(memory, entries + [entry])
   memory.free(header.start, header.room)
 
   number = @free_tables.pop() else u32(@tables.size)
@@ -195,16 +184,16 @@ fn KeySets.move_to_table(edit self, edit memory: Arena, tally: Size) {
 pub inline fn KeySets.remove(edit self, edit memory: Arena, tally: Size, at: Size) {
   spec before = (old self).entries(old memory, tally)
 
-  claim if (old self).is_sound(old memory, tally) and at < before.size {
-    @is_sound(memory, tally) and have_gained(before, @entries(memory, tally), before[at])
+  claim if (old self).is_sound(old memory, tally, old memory) and at < before.size {
+    @is_sound(memory, tally, old memory)
+      and have_gained(before, @entries(memory, tally), before[at])
   }
 
-  spec was_sound = @is_sound(memory, tally) and at < before.size
+  spec was_sound = @is_sound(memory, tally, memory) and at < before.size
   var header = load_header(memory, tally)
   if header.size == in_table {
     @table(header).remove(at)
-    if @table(header).size > 0 { return }
-    prove every entry in @table(header).slots { not entry.is_used() }
+    if not @table(header).is_empty() { return }
     @tables[header.start] = none
     @free_tables.push(header.start)
     header = Header {}
@@ -221,12 +210,6 @@ pub inline fn KeySets.remove(edit self, edit memory: Arena, tally: Size, at: Siz
   prove if was_sound and header.size > 0 {
     block_in(memory.contents(), header) == before.swap_removed(at)
   }
-}
-
-// Starts to fetch the entries that a key will be looked for in.
-pub inline fn KeySets.prefetch(self, memory: Arena, tally: Size, key: Key) {
-  header = load_header(memory, tally)
-  if header.size == in_table { @table(header).prefetch(key) }
 }
 
 inline fn KeySets.table(self, header: Header) -> edit Table {

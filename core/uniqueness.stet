@@ -44,7 +44,6 @@ fn Tracker.rekey(edit self, book: Rulebook, at: Size) {
   tally = tallying.find_or_make(edit @document, scope, check)
   old_key = @take_old_key(item, withdrawn)
   new_key = @make_key(item, check)
-  if new_key is some(key) { @holders.prefetch(@document.memory, tally, key) }
   if old_key is some(key) {
     @flip(item.rule, @holders.remove(edit @document.memory, tally, item.node, key))
   }

@@ -1,5 +1,6 @@
 // Fails if keys that were picked to collide take much longer than ordinary ones. Whoever writes a
-// document can search for such keys if they know the hash, and these are for the one in keys.stet.
+// document can search for such keys if they know the hash. These are for the multiply-and-fold one
+// in keys.stet, which is the sort that's tempting to use for a faster table.
 
 import json { Tree }
 import revalidate { Rule, Validator }

@@ -35,13 +35,11 @@ proof fn found_entry(
   items: Items,
   at: Int,
 ) {
-  require stand_for(entries, groups, tally, blobs, items),
-    0 <= at < entries.size,
-    entries[at].is_used()
+  require stand_for(entries, groups, tally, blobs, items), 0 <= at < entries.size
   claim is_counted(
     entries[at],
     groups.get((tally, key_of(entries[at]))),
-    meaning_of(blobs, entries[at]),
+    entries[at].meaning(blobs),
     items,
   )
   claim every held in items.all { nowhere < held.item < several }
@@ -56,11 +54,11 @@ proof fn first_holder(
   items: Items,
   added: Entry,
 ) {
-  spec key = meaning_of(blobs, added)
+  spec key = added.meaning(blobs)
 
   require stand_for(before, groups, tally, blobs, items), have_gained(after, before, added)
   require nowhere < added.holder < several
-  require every entry in before { not entry.is_used() or meaning_of(blobs, entry) != key }
+  require every entry in before { entry.meaning(blobs) != key }
 
   claim items.count(key) == 0
   claim stand_for(after, groups, tally, blobs, Items {
@@ -73,9 +71,9 @@ proof fn first_holder(
 }
 
 proof fn members(after: [Entry], before: [Entry], added: Entry) {
-  require have_gained(after, before, added), added.is_used()
-  claim after.has(added) and every entry in before { not entry.is_used() or after.has(entry) }
-  claim every entry in after { not entry.is_used() or entry == added or before.has(entry) }
+  require have_gained(after, before, added)
+  claim after.has(added) and every entry in before { after.has(entry) }
+  claim every entry in after { entry == added or before.has(entry) }
 }
 
 proof fn last_holder(
@@ -94,14 +92,14 @@ proof fn last_holder(
     0 <= at < before.size,
     0 <= gone < items.all.size
   require have_gained(before, after, before[at]), nowhere < before[at].holder < several
-  require items.all[gone].key == meaning_of(blobs, before[at])
+  require items.all[gone].key == before[at].meaning(blobs)
 
   claim rest.count(items.all[gone].key) == 0 and stand_for(after, groups, tally, blobs, rest)
 
   one_fewer(items, gone)
   members(before, after, before[at])
   prove every entry in after {
-    not entry.is_used() or before.has(entry) and meaning_of(blobs, entry) != items.all[gone].key
+    before.has(entry) and entry.meaning(blobs) != items.all[gone].key
   }
 
   prove rest.count(items.all[gone].key) == 0
@@ -121,10 +119,10 @@ proof fn other_holders(
   at: Int,
   holder: u32,
 ) {
-  spec (key, place) = (meaning_of(blobs, entries[at]), (tally, key_of(entries[at])))
+  spec (key, place) = (entries[at].meaning(blobs), (tally, key_of(entries[at])))
   spec updated = Entry { ..entries[at], holder }
 
-  require 0 <= at < entries.size, entries[at].is_used(), holder != nowhere
+  require 0 <= at < entries.size
   require stand_for(entries, groups, tally, blobs, items)
   require every other: (Size, Key) { other == place or regrouped.get(other) == groups.get(other) }
   require every held in changed.all {
