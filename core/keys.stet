@@ -69,6 +69,16 @@ pub fn of_spelling(edit memory: Arena, spelling: [u8]) -> Key {
 }
 
 pub inline fn of_scalar(edit document: Document, node: NodeId) -> Key {
+  // However a scalar is spelled, the key is the one cell that stands for all that equal it.
+  claim every scalar: Tree {
+    if (old document).value(node).holds(scalar) { result.holds(scalar) and result.is_reduced() }
+  }
+
+  claim if (old document).value(node).form() == nodes.stored_text {
+    text = (old document).spelling(node)
+    meaning(document.memory, result).is_stored(nodes.stored_text, text, hash_of_bytes(text))
+  }
+
   value = document.value(node)
   if value.is_stored() { of_stored(edit document, node) } else { value.reduced() }
 }
