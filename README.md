@@ -113,8 +113,8 @@ doesn't panic.
 ### Proved of `insert`, `remove` and `replace`
 - An edit reports each error that came into or went out of the validator's record, once, and no
   other. One that stays keeps its id and its problem, and a new one has an id that nothing has had.
-  `error(id)` and `error_count()` agree with that record. Paths, rule names, the order of a report
-  and the list that `errors()` returns are only tested.
+  `error(id)` and `error_count()` agree with that record. Paths, rule names, a report's problems
+  and its order, and the list that `errors()` returns are only tested.
 - A refused edit changes neither the document nor its errors. Which edits are refused is only tested.
 - `evaluations` is never less than the number of rules that were run in full. Shortcuts are only
   tried by the two functions that do the counting.
@@ -141,9 +141,9 @@ its memory alone, is only tested.
 | Limits | A number in a machine word meets bounds in machine words exactly when their values say so. | Comparing larger numbers, and reading a rule's limits. |
 | Totals | A total is the sum of the terms that have been added and not removed, in a machine word or beyond one. It isn't judged while a term can't be added, and a wrong sum's error shows that total. | Counts. |
 | Keys | Two scalars that fit in a cell have the same key exactly when they're equal, and so do two longer texts. The parts of a key can't run together. | The keys of lists, objects, and numbers that don't fit in a word as they're spelled. |
-| Duplicates | An item that's given a key is a duplicate exactly when another has that key. Another item starts or stops being one exactly when it was, or is left, the only holder. | Turning that into errors, and that a long key's bytes are kept while it's held. |
+| Duplicates | An item that's given a key is a duplicate exactly when another has that key. Another item starts or stops being one exactly when it was, or is left, the only holder. | Turning that into errors, that one scope's keys stay apart from another's, and that a long key's bytes are kept while it's held. |
 | Lists and objects of over 64 | Inserting and removing keep the others in order, and leave other lists alone. Finding an item by its position, or listing them all, agrees with that order. | Shorter ones, and that an item knows which list and leaf it's in, which its path is worked out from. |
-| Tallies | Two rules that could ever tally the same value, even after a shift, get separate bytes, and its block has room for both. | That every other block is large enough. |
+| Tallies | Two rules that could ever tally the same value, even after a shift, are given separate bytes, and its block has room for both. | That a tally uses only the bytes that it's given, and that every other block is large enough. |
 
 Some of those proofs rest on a rule that's checked on every call, and panics if it's broken: a place
 has at most one error, an edit doesn't clear an error that it made, a table of keys has each key
