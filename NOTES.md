@@ -1,13 +1,19 @@
 # Notes
 
 ## Open questions about the spec
-- **Is an error still the same one when its numbers change?** A wrong sum says what the items add
-  up to. When that changes and is still wrong, the old error clears and a new one appears, so that
-  an editor never shows a stale total. A value that goes from one bad value to another, for the same
-  reason, keeps its error.
+- **Is an error still the same one when its numbers change?** A wrong sum or count says what it
+  is, and a broken limit says its bound. When one of those changes and is still wrong, the old error
+  clears and a new one appears, so that an editor never shows a stale number. A value that goes from
+  one bad value to another, for the same reason, keeps its error.
 - **Which of two equal keys is the error?** Both are, so the answer doesn't depend on their order.
 - **Does replacing a whole list count as inserting into it?** No. A replacement is compared with the
   old value path by path. Only `insert` and `remove` shift errors.
+- **Should a limit whose bound is missing be an error?** It isn't: the limit doesn't apply. So
+  removing `/total` clears a wrong sum, and a misspelled bound checks nothing, unless there's a
+  `:required` rule for it too.
+- **Does a rule that names a position follow its item?** No. It stays at that position when the list
+  shifts, and is evaluated again even if the item that arrives is equal. If that item is its scope,
+  the old error clears and a new one appears, even with the same path and problem.
 
 ## What must always hold
 1. The errors that I see are exactly those that checking the whole document would find.
@@ -20,8 +26,7 @@
 
 ## Other rules
 - A rule has at most one error in each place. Of several broken limits, it reports the first.
-- A limit whose bound is a missing value doesn't apply. If the bound isn't a number, the error is at
-  the bound.
+- If a limit's bound isn't a number, the error is at the bound.
 - Null is a value: it meets `:required`, isn't a number, and can be a duplicate.
 - An item that lacks a part of its `:unique_by` key is never a duplicate.
 - Values are equal whatever the order of their members. Text is compared exactly, and its length is
@@ -32,8 +37,7 @@
   same way. A number that's only compared can have up to 10^15.
 - A problem shows a number with no zeros at the end of its fraction, and with an exponent in place of
   a run of over 20 zeros at either end, as in `15e29` or `1e-22`.
-- A step such as `0` in a rule names a list's position or an object's member. The rule stays at that
-  position when the list shifts, and takes the item that arrives there as a changed input.
+- A step such as `0` in a rule names a list's position or an object's member.
 - A rule is refused if it has a step such as `**` or `a*`, a `*` in a path that has to name one
   value, a uniqueness pattern with no `*`, or an empty key. No pattern matches at any depth.
 - `insert` refuses a member that's already there, and `replace` refuses one that isn't.
@@ -43,4 +47,5 @@
 - An edit's reports are in order of id. Each term of a sum, and each item with a unique key, counts
   as an evaluation of its own.
 - A validator numbers its 16-byte cells in 32 bits, so it holds up to 64 GB, apart from texts of over
-  254 bytes. Past that it panics.
+  254 bytes. Past that it panics. So does a `:one_of`, `:unique` or `:unique_by` rule on a list or an
+  object that's over 1 GiB as JSON.

@@ -71,7 +71,7 @@ orders, and `each: "/orders/*"` with `:unique("/lines/*/sku")` looks within each
 | `insert(path, tree)` | Inserts a list's item or adds an object's member. A last step of `-` appends to a list. |
 | `remove(path)` | Removes an item or a member. |
 | `replace(path, tree)` | Replaces a value. Only the parts that differ count as changed. |
-| `errors()`, `error_count()` | The current errors, in the document's order, or how many there are. |
+| `errors()`, `error_count()` | The current errors, or how many there are. |
 | `error(id)` | One error with the path that it has now, or none if it has cleared. |
 | `get(path)` | A copy of a value. |
 | `path_of(steps)`, `steps_of(path)` | Join and split a path. Use them for names that come from data. |
@@ -81,13 +81,18 @@ nothing. An `Error` has an `id`, its `rule`'s name, a `path` and a `problem`. On
 its path from before the edit. Paths shift without being reported, so keep errors by their ids, and
 ask `error(id)` for the path when you show one.
 
+`errors()` goes through the scopes in the document's order, and through each one's rules in yours.
+So a rule on the whole document has its error first, even if that's about the last member. A
+duplicate, or a term that can't be added, is listed where that item is.
+
 Lists and objects can be nested 1,000 deep.
 
 ## Speed
 
 An edit takes time for the value that it adds, removes or replaces, and for the rules that read it.
 The size of the list that it's in adds only a logarithm. But `:one_of`, `:unique`, `:unique_by` and
-`:custom` read the whole of each value that they name, so point them at small ones.
+`:custom` read the whole of each value that they name, so point them at small ones. And a rule that
+names a position, as in `/sheets/0/rows/*`, starts afresh whenever another item shifts into it.
 
 bench/main.stet times a session over a book of 100,000 orders (2.6 million values) under 13 rules,
 with about 3,000 errors standing. On one core of a busy machine:
