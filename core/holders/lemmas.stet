@@ -96,14 +96,9 @@ proof fn last_holder(
 
   claim rest.count(items.all[gone].key) == 0 and stand_for(after, groups, tally, blobs, rest)
 
-  one_fewer(items, gone)
   members(before, after, before[at])
-  prove every entry in after {
-    before.has(entry) and entry.meaning(blobs) != items.all[gone].key
-  }
 
   prove rest.count(items.all[gone].key) == 0
-  prove every held in rest.all { items.all.has(held) and held.key != items.all[gone].key }
   prove are_distinct(after, blobs)
 }
 
