@@ -1,19 +1,11 @@
 # Notes
 
 ## Open questions about the spec
-- **Is an error still the same one when its numbers change?** A wrong sum or count says what it
-  is, and a broken limit says its bound. When one of those changes and is still wrong, the old error
-  clears and a new one appears, so that an editor never shows a stale number. A value that goes from
-  one bad value to another, for the same reason, keeps its error.
-- **Which of two equal keys is the error?** Both are, so the answer doesn't depend on their order.
-- **Does replacing a whole list count as inserting into it?** No. A replacement is compared with the
-  old value path by path. Only `insert` and `remove` shift errors.
-- **Should a limit whose bound is missing be an error?** It isn't: the limit doesn't apply. So
-  removing `/total` clears a wrong sum, and a misspelled bound checks nothing, unless there's a
-  `:required` rule for it too.
-- **Does a rule that names a position follow its item?** No. It stays at that position when the list
-  shifts, and is evaluated again even if the item that arrives is equal. If that item is its scope,
-  the old error clears and a new one appears, even with the same path and problem.
+- **Is a list or an object that has a null inside it a key?** It is. A key's "parts" are taken to be
+  its values at a keyed rule's paths, so `[1, null]` has to match a target like any other value.
+- **May adding a spare target evaluate a referrer that the same edit adds or changes?** It does, as
+  when a new value is both. Rule 9 is taken to be about the other referrers, since rule 7 needs this
+  one to be checked.
 
 ## What must always hold
 1. The errors that I see are exactly those that checking the whole document would find.
@@ -23,12 +15,36 @@
    as new.
 5. A total is exact, however many edits it has been through.
 6. An edit does just what I asked, and one that's refused changes nothing.
+7. After any edits, a referrer with a key has an error exactly when no target in its scope has that
+   key.
+8. The questions agree with each other and with the errors. A is among B's referrers exactly when B
+   is among A's targets, and a referrer with a key has no targets under a rule exactly when it has
+   that rule's error.
+9. Adding or removing a target whose key another target in its scope has evaluates no referrer.
 
 ## Other rules
 - A rule has at most one error in each place. Of several broken limits, it reports the first.
+- A wrong sum or count says what it is, and a broken limit says its bound. When one of those changes
+  and is still wrong, the old error clears and a new one appears. A value that goes from one bad
+  value to another, for the same reason, keeps its error. So does a referrer that goes from one
+  unknown key to another.
 - If a limit's bound isn't a number, the error is at the bound.
+- A limit whose bound is missing doesn't apply. So removing `/total` clears a wrong sum, and a
+  misspelled bound checks nothing, unless there's a `:required` rule for it too.
 - Null is a value: it meets `:required`, isn't a number, and can be a duplicate.
+- Of two equal keys under a uniqueness rule, both have the error.
 - An item that lacks a part of its `:unique_by` key is never a duplicate.
+- A reference's key that's null, or has a null or missing part, is no key. Such a referrer has no
+  error, and such a target serves nobody. Other keys are equal just as for uniqueness.
+- A referrer whose key no target has "refers to nothing", also when there are no targets at all. Any
+  one target is enough, and a value may serve itself. Only the states before and after an edit count.
+- A referrer or a target is evaluated only when it's new or its key was edited, and a referrer also
+  when its key lost its last target or gained its first.
+- The errors that appear because keys lost their last targets get their ids in the document's order,
+  after the edit's other new errors.
+- A value's targets, or its referrers, are listed over all reference rules, in the document's order
+  and then the rules'. There are none if it hasn't that role or has no key. A path that's malformed
+  or isn't in the document is refused, but `""` can be asked about.
 - Values are equal whatever the order of their members. Text is compared exactly, and its length is
   in Unicode code points.
 - A sum with no terms is 0. A term that isn't a number has an error of its own, and the sum isn't
@@ -38,14 +54,20 @@
 - A problem shows a number with no zeros at the end of its fraction, and with an exponent in place of
   a run of over 20 zeros at either end, as in `15e29` or `1e-22`.
 - A step such as `0` in a rule names a list's position or an object's member.
+- A rule that names a position stays there when the list shifts, and is evaluated again even if the
+  item that arrives is equal. If that item is its scope or its referrer, the old error clears and a
+  new one appears, even with the same path and problem.
 - A rule is refused if it has a step such as `**` or `a*`, a `*` in a path that has to name one
-  value, a uniqueness pattern with no `*`, or an empty key. No pattern matches at any depth.
+  value, a uniqueness pattern with no `*`, an empty key, or two keys with different numbers of paths.
+  A reference's patterns need no `*`. No pattern matches at any depth.
 - `insert` refuses a member that's already there, and `replace` refuses one that isn't.
 - Members keep their order. A new one goes last, and a replacement brings its own order.
+- A replacement is compared with the old value path by path, even for a whole list. Only `insert` and
+  `remove` shift errors.
 - Replacing a list by an object, or the reverse, clears the errors inside it, even if one appears at
   a path that's spelled the same.
-- An edit's reports are in order of id. Each term of a sum, and each item with a unique key, counts
-  as an evaluation of its own.
+- An edit's reports are in order of id. Each term of a sum, each item with a unique key, each
+  referrer and each target counts as an evaluation of its own.
 - A validator numbers its 16-byte cells in 32 bits, so it holds up to 64 GB, apart from texts of over
-  254 bytes. Past that it panics. So does a `:one_of`, `:unique` or `:unique_by` rule on a list or an
+  254 bytes. Past that it panics. So does a `:one_of`, uniqueness or reference rule on a list or an
   object that's over 1 GiB as JSON.
