@@ -8,11 +8,12 @@ import ./symbols { Symbol, Symbols }
 
 pub type RuleId = u32
 
-// One place where a rule is evaluated, which has at most one error. Each term of a sum, and each
-// item with a unique key, is a site of its own, so that an edit to one doesn't read the others.
+// One place where a rule is evaluated, which has at most one error. Each term of a sum, each item
+// with a unique key, each referrer and each target is a site of its own, so that an edit to one
+// doesn't read the others.
 pub data Site { rule: RuleId, role: Role, node: NodeId }
 
-pub type Role = scope | term | key
+pub type Role = scope | term | key | referrer | target
 
 // How much of a value a rule reads, or how much of it an edit changed. Each aspect includes those
 // before it, so an edit to something deep inside a list only matters to rules that read `contents`.

@@ -3,7 +3,7 @@
 // An edit goes through the document depth first, and a site only reads what's inside it. So once a
 // rule has moved on to another site it never comes back, and only its latest can be a repeat.
 
-import ./index { Site }
+import ./index { Role, Site }
 import ./keys { Key }
 import ./nodes { NodeId }
 
@@ -26,9 +26,9 @@ pub type Stale {
 // A large edit's room isn't kept.
 pub const max_kept = 1024
 
-pub fn Stale.new(rules: Size) -> Stale { Stale { latest: List.filled(2 * rules, 0) } }
+pub fn Stale.new(rules: Size) -> Stale { Stale { latest: List.filled(Role.all.size * rules, 0) } }
 
-inline fn slot_of(site: Site) -> Size { 2 * Int(site.rule) + Int(site.role != :scope) }
+inline fn slot_of(site: Site) -> Size { Role.all.size * Int(site.rule) + Int(site.role) }
 
 pub spec fn Stale.includes(self, site: Site) -> Bool {
   any entry in @pending { entry.site == site }

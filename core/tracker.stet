@@ -16,6 +16,7 @@ import ./keys { Key }
 import ./ledger { Entry, ErrorId, Ledger, Slot }
 import ./lineages { Lineages }
 import ./nodes { NodeId, Value }
+import ./references { References }
 import ./shapes
 import ./shortcuts
 import ./stale { Pending, Stale }
@@ -32,6 +33,7 @@ pub type Tracker {
   holders: Holders = Holders.new(),
   // The key of each item whose key isn't one scalar.
   spellings: Map<Site, List<u8>> = Map(),
+  references: References = References.new(),
   // Room for the inputs of a custom check.
   inputs: List<Tree?> = [],
   // These are empty between edits.
@@ -239,6 +241,7 @@ inline fn Tracker.forget(edit self, book: Rulebook, site: Site) {
     :scope => {}
     :term => @change_sum(book, site.rule, site.node, -1)
     :key => @forget_key(book, site, entry?.old_key)
+    :referrer | :target => @references.remove(site)
   }
 
   if @error_at(site) is some(slot) { @record_leaving(book, slot) }
@@ -319,7 +322,7 @@ inline fn Tracker.surely_passes(self, book: Rulebook, site: Site) -> Bool {
   match site.role {
     :scope => shortcuts.surely_passes(@document, site.node, book.checks[site.rule])
     :term => @document.value(site.node).fixed() is not none
-    :key => false
+    :key | :referrer | :target => false
   }
 }
 
@@ -439,5 +442,9 @@ pub fn Tracker.errors(self, book: Rulebook) -> List<Error> {
 
 // Counts all that's kept for the document's values, so that a test can see a leak.
 pub fn Tracker.count_live(self) -> Int {
-  @document.count_live() + @tallies.count_live() + @holders.count_live() + @spellings.size
+  @document.count_live()
+    + @tallies.count_live()
+    + @holders.count_live()
+    + @spellings.size
+    + @references.count_live()
 }
