@@ -7,7 +7,7 @@ import ./arena
 import ./document { Document }
 import ./findings { Relation }
 import ./fixed { Fixed }
-import ./index { Index, Site }
+import ./index { Index, RuleId, Site }
 import ./nodes { Kind, NodeId, Value }
 import ./numbers
 import ./plan { Field, Plan }
@@ -16,13 +16,19 @@ import ./shortcuts { Shortcut }
 import ./symbols { Symbol, Symbols }
 
 // What stays the same from one edit to the next.
-pub data Rulebook { checks: List<Check>, index: Index, suffixes: List<Text> }
+pub data Rulebook {
+  checks: List<Check>,
+  index: Index,
+  suffixes: List<Text>,
+  reference_rules: List<RuleId>,
+}
 
 pub type Check {
   pub readonly name: Text,
-  // How many steps lead to its scopes, and to the items that it tallies.
+  // How many steps lead to its scopes, to its items or referrers, and to its targets.
   pub readonly scope_depth: Size,
   pub readonly item_depth: Size,
+  target_depth: Size,
   // `Index.name_ranks` of the steps to its items.
   pub readonly name_ranks: List<Size?>,
   pub readonly test: Test,
@@ -42,6 +48,7 @@ pub type Test =
   | sum(List<Bound>)
   | count(List<Bound>)
   | unique(List<Route>)
+  | reference(key: List<Route>, target_key: List<Route>)
   | custom(List<Route>, fn([Tree?]) -> Text?)
 
 // The number of a path in `suffixes`. It leads from a site to the value that an error is about.
@@ -75,6 +82,8 @@ pub fn Rulebook.new(plans: [Plan]) -> Rulebook {
       name: plan.name,
       scope_depth: plan.scope.size,
       item_depth: plan.scope.size + plan.items.size,
+      target_depth: plan.scope.size
+        + if plan.test is :reference(_, steps, _) { steps.size } else { 0 },
       name_ranks: watching.name_ranks(plan.scope + plan.items),
       shortcut: shortcuts.shortcut_for(test),
       test,
@@ -82,7 +91,12 @@ pub fn Rulebook.new(plans: [Plan]) -> Rulebook {
   })
 
   place_tallies(plans, edit checks)
-  Rulebook { checks, suffixes: preparer.suffixes.keys(), index: watching }
+  var reference_rules = List<RuleId>()
+  for rule, plan in plans {
+    if plan.test is :reference(_, _, _) { reference_rules.push(u32(rule)) }
+  }
+
+  Rulebook { checks, suffixes: preparer.suffixes.keys(), index: watching, reference_rules }
 }
 
 // A block starts with its own size.
@@ -94,6 +108,7 @@ fn tally_size(check: Check) -> Size {
     :sum(_) => 14
     :count(_) => 4
     :unique(_) => 8
+    :reference(_, _) => 0
     :required(_) | :kind(_, _) | :one_of(_, _) | :number(_, _) | :length(_, _) | :custom(_, _) => 0
   }
 }
@@ -210,7 +225,11 @@ fn may_overlap(a: [PatternStep], b: [PatternStep]) -> Bool {
 }
 
 pub inline fn Rulebook.depth_of(self, site: Site) -> Size {
-  if site.role == :scope { @checks[site.rule].scope_depth } else { @checks[site.rule].item_depth }
+  match site.role {
+    :scope => @checks[site.rule].scope_depth
+    :term | :key | :referrer => @checks[site.rule].item_depth
+    :target => @checks[site.rule].target_depth
+  }
 }
 
 type Preparer { symbols: Symbols, suffixes: Map<Text, Suffix> }
@@ -225,6 +244,8 @@ fn Preparer.test(edit self, planned: plan.Test) -> Test {
     :sum(bounds) => :sum(@bounds(bounds))
     :count(bounds) => :count(@bounds(bounds))
     :unique(key) => :unique(key.map(field => @route(field)))
+    :reference(key, _, target_key) =>
+      :reference(key.map(field => @route(field)), target_key.map(field => @route(field)))
     :custom(fields, judge) => :custom(fields.map(field => @route(field)), judge)
   }
 }

@@ -126,7 +126,10 @@ fn Index.find_needed_from(self, id: BranchId) -> u32 {
 
 fn Index.add_rule(edit self, rule: RuleId, plan: Plan) {
   scope = @grow(trunk(), plan.scope)
-  if plan.test is not :unique(_) { @branches[scope].watches.push(:site(rule, :scope)) }
+  if plan.test is not :unique(_) | :reference(_, _, _) {
+    @branches[scope].watches.push(:site(rule, :scope))
+  }
+
   match plan.test {
     :required(field) => @watch_field(rule, scope, field, :presence)
     :kind(field, _) => @watch_field(rule, scope, field, :kind)
@@ -159,6 +162,17 @@ fn Index.add_rule(edit self, rule: RuleId, plan: Plan) {
         @branches[part].watches.push(:input(input))
       }
     }
+    :reference(key, targets, target_key) => {
+      @watch_key(rule, :referrer, @grow(scope, plan.items), key)
+      @watch_key(rule, :target, @grow(scope, targets), target_key)
+    }
+  }
+}
+
+fn Index.watch_key(edit self, rule: RuleId, role: Role, item: BranchId, key: [Field]) {
+  @branches[item].watches.push(:site(rule, role))
+  for field in key {
+    @watch(@grow(item, field.pattern()), rule, role, item, :contents)
   }
 }
 

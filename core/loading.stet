@@ -30,6 +30,12 @@ pub fn Tracker.load(
     @arrive(book, edit loader, matching.get(states.start), root)
   }
 
+  // A target may come after its referrers, so they're judged last.
+  _ = @references.take_flipped()
+  for site in replace(edit loader.referrers, []) {
+    if take @judge(book, site) is some(finding) { loader.add(site, finding) }
+  }
+
   var first = Ledger.new()
   for at in order_of_entering(book, @document, loader.sites) {
     nodes.count_error_in(edit @document.memory, loader.sites[at].node)
@@ -43,8 +49,13 @@ pub fn Tracker.load(
 const min_sampled_size = 4096
 const sample_ratio = 64
 
-// The errors that have been found so far.
-type Loader { max_nesting: Size, sites: List<Site> = [], findings: List<Finding> = [] }
+// The errors that have been found so far, and the referrers that have yet to be judged.
+type Loader {
+  max_nesting: Size,
+  sites: List<Site> = [],
+  findings: List<Finding> = [],
+  referrers: List<Site> = [],
+}
 
 fn Loader.add(edit self, site: Site, take finding: Finding) {
   @sites.push(site)
@@ -106,6 +117,11 @@ fn Tracker.arrive(edit self, book: Rulebook, edit loader: Loader, state: State, 
   for duty in state.duties {
     match duty {
       :site(rule, :key) => @load_key(book, edit loader, Site { rule, role: :key, node })
+      :site(rule, role) if role is :referrer | :target => {
+        site = Site { rule, role, node }
+        @record_reference(book, site, @trail.node(book.checks[rule].scope_depth))
+        if role == :referrer { loader.referrers.push(site) }
+      }
       :site(rule, role) => {
         if role == :term { @change_sum(book, rule, node, 1) }
         site = Site { rule, role, node }

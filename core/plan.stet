@@ -7,7 +7,7 @@ import ./numbers
 import ./pointer { PatternStep }
 import ./rules { Check, Limit, Rule }
 
-// `items` leads from the scope to the values that are tallied, if the test has any.
+// `items` leads from the scope to the values that are tallied, or the referrers, if there are any.
 pub data Plan { name: Text, scope: List<PatternStep>, items: List<PatternStep>, test: Test }
 
 pub type Test =
@@ -19,6 +19,7 @@ pub type Test =
   | sum(List<Bound>)
   | count(List<Bound>)
   | unique(List<Field>)
+  | reference(key: List<Field>, targets: List<PatternStep>, target_key: List<Field>)
   | custom(List<Field>, fn([Tree?]) -> Text?)
 
 // One value that a rule reads. Its path starts at the place where the rule is evaluated.
@@ -58,7 +59,7 @@ pub fn compile(rule: Rule) -> Plan fails BadRule {
 
 fn plan_for(rule: Rule) -> Plan fails Mistake {
   items = match rule.check {
-    :sum(text, _) | :count(text, _) => pattern(text)
+    :sum(text, _) | :count(text, _) | :refers(text, _) => pattern(text)
     :unique(text) | :unique_by(text, _) => pattern_for_many(text)
     :required(_) | :kind(_, _) | :one_of(_, _) | :number(_, _) | :length(_, _) | :custom(_, _) => []
   }
@@ -78,6 +79,7 @@ fn test_for(check: Check) -> Test fails Mistake {
     :unique(_) => :unique([field("")])
     :unique_by(_, []) => fail :empty_key
     :unique_by(_, key) => :unique(key.map(path => field(path)))
+    :refers(_, targets) => :reference([field("")], pattern(targets), [field("")])
     :custom(inputs, judge) => :custom(inputs.map(path => field(path)), judge)
   }
 }

@@ -23,6 +23,8 @@ pub type Check =
   | unique(pattern: Text)
   // No two matches may be equal at all of these paths. One that lacks any of them is left out.
   | unique_by(pattern: Text, key: List<Text>)
+  // Each match of `pattern` is a referrer, and has to equal a match of `targets`, unless it's null.
+  | refers(pattern: Text, targets: Text)
   // The function is given the value at each path, or none if it's missing. It returns a message if
   // something is wrong.
   | custom(inputs: List<Text>, judge: fn([Tree?]) -> Text?)
@@ -42,6 +44,7 @@ pub type Problem =
   | wrong_sum(sum: Text, limit: Limit)
   | wrong_count(count: Size, limit: Limit)
   | duplicate
+  | no_target
   | custom(message: Text)
 
 pub fn Limit.bound(self) -> Str {
@@ -86,6 +89,7 @@ pub Problem is Shown {
       :wrong_sum(sum, limit) => "adds up to {sum}, but must add up to {limit}"
       :wrong_count(count, limit) => "has {count}, but must have {limit}"
       :duplicate => "isn't unique"
+      :no_target => "refers to nothing"
       :custom(message) => message
     }
   }

@@ -7,7 +7,7 @@ import ./index { Role, Site }
 import ./keys { Key }
 import ./nodes { NodeId }
 
-// The rest is only for an item that has a key.
+// `scope` is only for a site that can have a key, and the rest only for a uniqueness rule's.
 pub data Pending {
   site: Site,
   scope: NodeId = 0,

@@ -2,7 +2,7 @@
 // and notes which verdicts that makes stale. When the edit is over, it evaluates each of those
 // once.
 
-part loading, uniqueness
+part loading, referring, uniqueness
 
 import json { Tree }
 import ./arena { Arena }
@@ -16,7 +16,7 @@ import ./keys { Key }
 import ./ledger { Entry, ErrorId, Ledger, Slot }
 import ./lineages { Lineages }
 import ./nodes { NodeId, Value }
-import ./references { References }
+import ./references { Name, References }
 import ./shapes
 import ./shortcuts
 import ./stale { Pending, Stale }
@@ -228,7 +228,7 @@ inline fn Tracker.mark(edit self, book: Rulebook, site: Site) {
   }
 
   if @stale.has(site) { return }
-  if site.role != :key { return @stale.add(Pending { site }) }
+  if site.role is :scope | :term { return @stale.add(Pending { site }) }
 
   scope = @trail.node(book.checks[site.rule].scope_depth)
   @stale.add(Pending { site, scope, old_key: @withdrawn[site.rule].take() })
@@ -271,6 +271,7 @@ pub fn Tracker.settle(edit self, book: Rulebook, path: Str, shift: Shift? = none
   }
 
   if not @flipped.is_empty() { @apply_flips() }
+  if not book.reference_rules.is_empty() { @update_references(book) }
 
   @evaluate_stale(book, path, shift)
   @stale.clear()
@@ -315,7 +316,9 @@ inline fn Tracker.evaluate_stale(edit self, book: Rulebook, edited: Str, shift: 
 
 // How many times a rule has really been run, whatever the journal has counted.
 pub spec fn full_evaluations() -> Int {
-  verdicts.check_scope.calls.size + verdicts.check_term.calls.size
+  verdicts.check_scope.calls.size
+    + verdicts.check_term.calls.size
+    + verdicts.check_referrer.calls.size
 }
 
 inline fn Tracker.surely_passes(self, book: Rulebook, site: Site) -> Bool {
@@ -326,13 +329,16 @@ inline fn Tracker.surely_passes(self, book: Rulebook, site: Site) -> Bool {
   }
 }
 
-// Evaluates a scope or a term in full.
+// Evaluates a site in full. A target has nothing left to check, once it's been recorded.
 fn Tracker.judge(edit self, book: Rulebook, site: Site) -> Finding? {
   {
-    if site.role == :term {
-      verdicts.check_term(@document, site.node)
-    } else {
-      verdicts.check_scope(@document, @tallies, site, book.checks[site.rule], edit @inputs)
+    match site.role {
+      :scope =>
+        verdicts.check_scope(@document, @tallies, site, book.checks[site.rule], edit @inputs)
+      :term => verdicts.check_term(@document, site.node)
+      :referrer => verdicts.check_referrer(@references, site)
+      :target => {}
+      :key => panic("a duplicate is found as its key is recorded")
     }
   } catch finding {
     return finding

@@ -11,6 +11,7 @@ import ./index { Site }
 import ./nodes { NodeId, Value }
 import ./numbers
 import ./plan { canonical }
+import ./references { References }
 import ./rules { Limit, Problem }
 import ./shortcuts
 import ./tallies as tallying { Tallies }
@@ -80,7 +81,12 @@ pub fn check_scope(
       check_limits(document, scope, :count, count, bounds, at_the_site)
     }
     :unique(_) => panic("a uniqueness rule is evaluated at its items")
+    :reference(_, _) => panic("a reference rule is evaluated at its referrers and targets")
   }
+}
+
+pub fn check_referrer(references: References, referrer: Site) fails Finding {
+  if references.is_dangling(referrer) { fail Finding.of(:no_target) }
 }
 
 // Fails if a value can't be added to a sum.

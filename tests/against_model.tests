@@ -146,13 +146,13 @@ fn Trial.apply(edit self, call: session.Edit) {
   old_inputs = Map.of(
     old_verdicts,
     before => (
-      (before.rule, before.is_of_term, change.moved(before.site)),
+      (before.rule, before.role, change.moved(before.site)),
       Set.of(before.inputs.map(((input, seen)) => (change.moved(input), seen))),
     ),
   )
 
   expect changes.evaluations == @verdicts.count(
-    after => old_inputs.get((after.rule, after.is_of_term, after.site)) != after.inputs
+    after => old_inputs.get((after.rule, after.role, after.site)) != after.inputs
   )
 }
 

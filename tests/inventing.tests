@@ -60,7 +60,7 @@ pub fn rules(edit rng: Rng) -> List<Rule> {
 fn check(edit rng: Rng) -> Check {
   field = path(edit rng, pick(edit rng, [0, 1, 1, 2]))
   items = pattern(edit rng, 1 + rng.below(2))
-  match rng.below(12) {
+  match rng.below(14) {
     0 => :required(field)
     1 => :kind(field, pick(edit rng, Kind.all))
     2 => :one_of(field, List.filled_by(4, _ => value(edit rng, 1)))
@@ -70,8 +70,13 @@ fn check(edit rng: Rng) -> Check {
     6 | 7 => :unique(pattern_for_many(edit rng))
     8 => :unique_by(pattern_for_many(edit rng), [field, path(edit rng, rng.below(2))])
     9 => :custom([field, path(edit rng, 1)], quote_inputs)
-    else => :sum(items, limits(edit rng))
+    10 | 11 => :sum(items, limits(edit rng))
+    else => reference(edit rng)
   }
+}
+
+fn reference(edit rng: Rng) -> Check {
+  :refers(pattern(edit rng, rng.below(4)), pattern(edit rng, rng.below(4)))
 }
 
 // Any change to an input changes this message, so none can go unnoticed.

@@ -13,14 +13,16 @@ const max_compared_digits = 1_000_000_000_000_000
 pub type Step = member(Text) | item(Int)
 pub data Located { path: List<Step>, value: Tree }
 
+// A rule has two verdicts at a sum's scope that's its only term, and at a referrer that's a target.
+pub type Role = term | referrer | target | other
+
 // What a rule says at one place, and what it read there. Each input is a path and a description of
 // as much of the value as matters to the rule.
 pub data Verdict {
   // Its position among the rules, whose names may repeat.
   rule: Size,
   site: List<Step>,
-  // A sum whose only term is its scope has two verdicts there.
-  is_of_term: Bool = false,
+  role: Role = :other,
   inputs: Set<(List<Step>, Text)> = Set(),
   // The path goes on from the site's.
   failure: (Text, Problem)? = none,
@@ -165,6 +167,7 @@ pub fn is_acceptable(rule: Rule) -> Bool {
     :unique(pattern) => is_pattern(pattern) and pattern.has('*')
     :unique_by(pattern, key) =>
       is_pattern(pattern) and pattern.has('*') and key.size > 0 and key.all(path => is_field(path))
+    :refers(pattern, targets) => is_pattern(pattern) and is_pattern(targets)
     :custom(paths, _) => paths.all(path => is_field(path))
   }
 }
@@ -246,13 +249,15 @@ fn verdicts_in(rule: Size, check: Check, scope: Located) -> List<Verdict> {
     }
     :unique(pattern) => return key_verdicts(rule, matching(scope, pattern), [""])
     :unique_by(pattern, key) => return key_verdicts(rule, matching(scope, pattern), key)
+    :refers(pattern, targets) =>
+      return reference_verdicts(rule, scope, pattern, [""], targets, [""])
   }
 
   of_items + [verdict]
 }
 
 fn term_verdict(rule: Size, term: Located) -> Verdict {
-  var verdict = Verdict { rule, site: term.path, is_of_term: true }
+  var verdict = Verdict { rule, site: term.path, role: :term }
   _ = verdict.read(term, "", surface)
   _ = verdict.number(term.value, "", max_added_digits)
   verdict
@@ -271,6 +276,41 @@ fn key_verdicts(rule: Size, items: [Located], paths: [Text]) -> List<Verdict> {
 
     verdict
   })
+}
+
+fn reference_verdicts(
+  rule: Size,
+  scope: Located,
+  pattern: Str,
+  key: [Text],
+  targets: Str,
+  target_key: [Text],
+) -> List<Verdict> {
+  var verdicts = List<Verdict>(), offered = List<List<Text>>()
+  for target in matching(scope, targets) {
+    var verdict = Verdict { rule, site: target.path, role: :target }
+    if verdict.read_key(target, target_key) is some(parts) { offered.push(parts) }
+    verdicts.push(verdict)
+  }
+
+  for referrer in matching(scope, pattern) {
+    var verdict = Verdict { rule, site: referrer.path, role: :referrer }
+    if verdict.read_key(referrer, key) is some(parts) and not offered.has(parts) {
+      verdict.inputs.add((referrer.path, "has no target"))
+      verdict.reject("", :no_target)
+    }
+
+    verdicts.push(verdict)
+  }
+
+  verdicts
+}
+
+// Returns none if a part is null or missing.
+fn Verdict.read_key(edit self, item: Located, paths: [Text]) -> List<Text>? {
+  parts = paths.flat_map(path => @read(item, path, value => value.json()))
+  if parts.size < paths.size or parts.any(part => part is :null) { return none }
+  parts.map(part => meaning(part))
 }
 
 fn Verdict.read(edit self, start: Located, pattern: Str, part: fn(Tree) -> Text) -> List<Tree> {

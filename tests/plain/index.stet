@@ -11,7 +11,7 @@ pub type RuleId = u32
 // item with a unique key, is a site of its own, so that an edit to one doesn't read the others.
 pub data Site { rule: RuleId, role: Role, node: NodeId }
 
-pub type Role = scope | item
+pub type Role = scope | item | referrer | target
 
 // How much of a value a rule reads, or how much of it an edit changed. Each aspect includes those
 // before it, so an edit to something deep inside a list only matters to rules that read `contents`.
@@ -89,7 +89,10 @@ pub fn Index.wildcards(self, branches: [BranchId]) -> List<BranchId> {
 
 fn Index.add_rule(edit self, rule: RuleId, plan: Plan) {
   scope = @grow(trunk(), plan.scope)
-  if plan.test is not :unique(_) { @branches[scope].watches.push(:site(rule, :scope)) }
+  if plan.test is not :unique(_) | :reference(_, _, _) {
+    @branches[scope].watches.push(:site(rule, :scope))
+  }
+
   match plan.test {
     :required(field) => @watch_field(rule, scope, field, :presence)
     :kind(field, _) => @watch_field(rule, scope, field, :kind)
@@ -112,14 +115,19 @@ fn Index.add_rule(edit self, rule: RuleId, plan: Plan) {
       @watch(item, Input { rule, role: :scope, levels: plan.items.size, aspect: :presence })
       @watch_bounds(rule, scope, bounds)
     }
-    :unique(key) => {
-      item = @grow(scope, plan.items)
-      @branches[item].watches.push(:site(rule, :item))
-      for field in key {
-        part = @grow(item, field.pattern())
-        @watch(part, Input { rule, role: :item, levels: field.steps.size, aspect: :contents })
-      }
+    :unique(key) => @watch_key(rule, :item, @grow(scope, plan.items), key)
+    :reference(key, targets, target_key) => {
+      @watch_key(rule, :referrer, @grow(scope, plan.items), key)
+      @watch_key(rule, :target, @grow(scope, targets), target_key)
     }
+  }
+}
+
+fn Index.watch_key(edit self, rule: RuleId, role: Role, item: BranchId, key: [Field]) {
+  @branches[item].watches.push(:site(rule, role))
+  for field in key {
+    part = @grow(item, field.pattern())
+    @watch(part, Input { rule, role, levels: field.steps.size, aspect: :contents })
   }
 }
 

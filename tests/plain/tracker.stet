@@ -4,17 +4,24 @@
 
 import revalidate { Changes, Error }
 import ./document { Document, NodeId, Shift }
-import ./index { Aspect, BranchId, Index, Input, RuleId, Site }
+import ./index { Aspect, BranchId, Index, Input, Role, RuleId, Site }
 import ./ledger { Entry, ErrorId, Ledger }
 import /core/plan { Plan }
 import ./tallies { Tallies }
 import ./verdicts { Finding }
+
+// A reference's key, under one rule in one scope.
+data Name { rule: RuleId, scope: NodeId, key: Text }
 
 pub type Tracker {
   plans: List<Plan>,
   pub readonly index: Index,
   ledger: Ledger<Site, Finding> = Ledger.new(),
   tallies: Tallies = Tallies.new(),
+  // The referrers and targets that have keys.
+  names: Map<Site, Name> = Map(),
+  // The names that targets had at the end of the latest edit.
+  served: Set<Name> = Set(),
   // These are empty between edits.
   stale: Set<Site> = Set(),
   // Items that have started or stopped being duplicates, because of a change to another item.
@@ -83,6 +90,7 @@ pub fn Tracker.touch(
 fn Tracker.forget(edit self, document: Document, site: Site) {
   @stale.swap_remove(site)
   @flipped.swap_remove(site)
+  @names.swap_remove(site)
   if site.role == :item { @remove_from_tally(document, site) }
   @record(document, site, none, none)
 }
@@ -122,13 +130,40 @@ pub fn Tracker.settle(edit self, document: Document, shift: Shift? = none) -> Ch
   // Every tally has to be right before any verdict reads one.
   for site in stale {
     if site.role == :item { @tally(document, site) }
+    if site.role is :referrer | :target { @rename(document, site) }
   }
 
   stale.add_all(replace(edit @flipped, Set()))
+  before = replace(edit @served, Set.of(@sites_in(:target).map(site => copy @names[site])))
+  flipped =
+    @sites_in(:referrer).filter(site => before.has(@names[site]) != @served.has(@names[site]))
+  stale.extend(in_order(document, flipped))
   for site in stale { @record(document, site, @judge(document, site), shift) }
   @changes.evaluations = stale.size
   @changes.cleared.sort_by(error => error.id)
   replace(edit @changes, Changes {})
+}
+
+// Reads the key of a new or changed referrer or target.
+fn Tracker.rename(edit self, document: Document, site: Site) {
+  plan = @plans[site.rule]
+  :reference(key, targets, target_key) = plan.test else panic("it's a reference rule")
+  (fields, levels) = if site.role == :target {
+    (target_key, targets.size)
+  } else {
+    (key, plan.items.size)
+  }
+
+  @names.swap_remove(site)
+  @names[site] = Name {
+    rule: site.rule,
+    scope: document.ancestor(site.node, levels),
+    key: verdicts.reference_key_at(document, site.node, fields) else return,
+  }
+}
+
+fn Tracker.sites_in(self, role: Role) -> List<Site> {
+  @names.keys().filter(site => site.role == role)
 }
 
 // Reads a new or changed item into its scope's tally.
@@ -166,6 +201,10 @@ fn Tracker.judge(self, document: Document, site: Site) -> Finding? {
       scope = @scope_of(document, site.rule, site.node)
       verdicts.judge_item(document, @tallies, scope, site.node, test)
     }
+    :referrer if @names.get(site) is some(name) and not @served.has(name) => Finding {
+      problem: :no_target,
+    }
+    :referrer | :target => none
   }
 }
 
@@ -193,7 +232,13 @@ pub fn Tracker.error(self, document: Document, id: ErrorId) -> Error? {
 }
 
 pub fn Tracker.errors(self, document: Document) -> List<Error> {
-  var sites = @ledger.entries.map((site, _) => (document.reading_order(site.node), site))
-  sites.sort_with((a, b) => (a.0[..], a.1.rule) < (b.0[..], b.1.rule))
-  sites.map(((_, site)) => @describe(document.path(site.node), site, @ledger.entries[site]))
+  in_order(document, @ledger.entries.keys())
+    .map(site => @describe(document.path(site.node), site, @ledger.entries[site]))
+}
+
+// Sorts sites by the document's order, and then by the rules'.
+fn in_order(document: Document, sites: [Site]) -> List<Site> {
+  var ranked = sites.map(site => (document.reading_order(site.node), site))
+  ranked.sort_with((a, b) => (a.0[..], a.1.rule) < (b.0[..], b.1.rule))
+  ranked.map(((_, site)) => site)
 }

@@ -59,6 +59,7 @@ fn check_scope(document: Document, tallies: Tallies, site: Site, test: Test) fai
       fail Finding { problem: :wrong_count(count, limit) }
     }
     :unique(_) => panic("a uniqueness rule is evaluated at its items")
+    :reference(_, _, _) => panic("a reference rule is evaluated at its referrers and targets")
   }
 }
 
@@ -75,6 +76,15 @@ pub fn key_at(document: Document, item: NodeId, key: [Field]) -> Text? {
   }
 
   canonical(:list(parts))
+}
+
+// Does the same for a referrer or a target, whose key can't have a part that's null.
+pub fn reference_key_at(document: Document, item: NodeId, key: [Field]) -> Text? {
+  for field in key {
+    if document.kind(try document.find(item, field.steps)) == :null { return none }
+  }
+
+  key_at(document, item, key)
 }
 
 // An item is judged by what its scope's tally has for it.

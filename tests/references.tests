@@ -1,0 +1,91 @@
+import revalidate { BadRule, Changes, Rule, Validator }
+import ./helpers { listed, parsed, summary }
+
+const order_book = `
+  {"products": [{"sku": "tea"}, {"sku": "jam"}],
+   "orders": [{"lines": [{"sku": "tea"}, {"sku": "oil"}]},
+              {"lines": [{"sku": "tea"}, {"sku": null}, {}]}]}
+  `
+
+const employees = `
+  [{"id": 1, "boss": 1.0}, {"id": 2, "boss": 1}, {"id": 3, "boss": "1"}, {"id": null, "boss": null}]
+  `
+
+fn book() -> Validator {
+  rule = Rule { name: "known", check: :refers("/orders/*/lines/*/sku", "/products/*/sku") }
+  Validator.new([rule], parsed(order_book))
+}
+
+fn staff() -> Validator {
+  Validator.new([Rule { name: "boss", check: :refers("/*/boss", "/*/id") }], parsed(employees))
+}
+
+fn paths(errors: [revalidate.Error]) -> List<Text> { errors.map(error => error.path) }
+
+test "an unknown key keeps its error until a target has it" {
+  var validator = book()
+  errors = validator.errors()
+  expect errors.map(error => "{error}") == ["/orders/0/lines/1/sku refers to nothing (known)"]
+  expect summary(validator.replace("/orders/0/lines/1/sku", parsed(`"ink"`))) == ""
+  expect validator.errors() == errors
+  expect validator.insert("/products/-", parsed(`{"sku": "ink"}`))
+    == Changes { cleared: errors, evaluations: 2 }
+}
+
+test "a key's last target leaves errors on all its referrers, which then shift" {
+  var validator = book()
+  expect paths(validator.remove("/products/0").appeared)
+    == ["/orders/0/lines/0/sku", "/orders/1/lines/0/sku"]
+
+  ids = validator.errors().map(error => error.id)
+  expect validator.insert("/orders/0", parsed(`{"lines": []}`)) == Changes {}
+  expect paths(validator.errors())
+    == ["/orders/1/lines/0/sku", "/orders/1/lines/1/sku", "/orders/2/lines/0/sku"]
+  expect validator.errors().map(error => error.id) == ids
+  expect validator.remove("/products") == Changes {}
+}
+
+test "a spare target comes and goes without evaluating a referrer" {
+  var validator = book()
+  expect validator.insert("/products/-", parsed(`{"sku": "tea"}`)) == Changes { evaluations: 1 }
+  expect validator.remove("/products/0") == Changes {}
+}
+
+test "only the states before and after an edit count" {
+  var validator = book()
+  expect validator.replace("/products", parsed(`[{"sku": "jam"}, {"sku": "tea"}]`))
+    == Changes { evaluations: 2 }
+
+  changes = validator.replace("/products/1/sku", parsed(`"oil"`))
+  expect paths(changes.cleared) == ["/orders/0/lines/1/sku"]
+  expect paths(changes.appeared) == ["/orders/0/lines/0/sku", "/orders/1/lines/0/sku"]
+}
+
+test "a value may serve itself, and null is no key" {
+  var validator = staff()
+  [older] = validator.errors() else panic("there's one error")
+  expect older.path == "/2/boss"
+  expect summary(validator.remove("/0")) == "+/0/boss refers to nothing"
+  expect validator.error(older.id)?.path == "/1/boss"
+}
+
+test "lists and objects are keys, even with a null inside" {
+  validator = Validator.new(
+    [Rule { name: "", check: :refers("/uses/*", "/has/*") }],
+    parsed(`{"uses": [{"a": 1, "b": null}, [null], [2]], "has": [{"b": null, "a": 1e0}, 2]}`),
+  )
+
+  expect paths(validator.errors()) == ["/uses/1", "/uses/2"]
+}
+
+test "a pattern needs no star, but has to be well formed" {
+  document = parsed(`{"default": "kg", "units": ["g"]}`)
+  validator = Validator.new([Rule { name: "", check: :refers("/default", "/units/*") }], document)
+  expect listed(validator.errors()) == "/default refers to nothing"
+
+  check = each(revalidate.Check.refers("/default", "/**"), :refers("/**", "/units/*"))
+  expect Validator.new([Rule { name: "", check }], document) fails BadRule {
+    mistake: :malformed_pattern("/**"),
+    ..,
+  }
+}
