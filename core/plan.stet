@@ -38,6 +38,7 @@ pub type Mistake =
   | malformed_bound(Text)
   | no_wildcard(Text)
   | empty_key
+  | unequal_keys
 
 pub BadRule is Shown {
   fn text(self) -> Text {
@@ -47,6 +48,7 @@ pub BadRule is Shown {
       :malformed_bound(text) => "the bound \"{text}\" is neither a number nor a path"
       :no_wildcard(text) => "\"{text}\" has no *, so it could never match a duplicate"
       :empty_key => "the key needs at least one path"
+      :unequal_keys => "the referrers' key and the targets' need the same number of paths"
     }
 
     "rule \"{@rule}\": {reason}"
@@ -59,7 +61,7 @@ pub fn compile(rule: Rule) -> Plan fails BadRule {
 
 fn plan_for(rule: Rule) -> Plan fails Mistake {
   items = match rule.check {
-    :sum(text, _) | :count(text, _) | :refers(text, _) => pattern(text)
+    :sum(text, _) | :count(text, _) | :refers(text, _) | :refers_by(text, _, _, _) => pattern(text)
     :unique(text) | :unique_by(text, _) => pattern_for_many(text)
     :required(_) | :kind(_, _) | :one_of(_, _) | :number(_, _) | :length(_, _) | :custom(_, _) => []
   }
@@ -77,9 +79,13 @@ fn test_for(check: Check) -> Test fails Mistake {
     :sum(_, limits) => :sum(limits.map(limit => bound(limit)))
     :count(_, limits) => :count(limits.map(limit => bound(limit)))
     :unique(_) => :unique([field("")])
-    :unique_by(_, []) => fail :empty_key
-    :unique_by(_, key) => :unique(key.map(path => field(path)))
+    :unique_by(_, paths) => :unique(key(paths))
     :refers(_, targets) => :reference([field("")], pattern(targets), [field("")])
+    :refers_by(_, paths, targets, target_paths) => {
+      test = Test.reference(key(paths), pattern(targets), key(target_paths))
+      if paths.size != target_paths.size { fail :unequal_keys }
+      test
+    }
     :custom(inputs, judge) => :custom(inputs.map(path => field(path)), judge)
   }
 }
@@ -102,6 +108,11 @@ fn field(path: Str) -> Field fails Mistake {
   }
 
   Field { steps }
+}
+
+fn key(paths: [Text]) -> List<Field> fails Mistake {
+  if paths.is_empty() { fail :empty_key }
+  paths.map(path => field(path))
 }
 
 fn bound(limit: Limit) -> Bound fails Mistake {

@@ -25,6 +25,9 @@ pub type Check =
   | unique_by(pattern: Text, key: List<Text>)
   // Each match of `pattern` is a referrer, and has to equal a match of `targets`, unless it's null.
   | refers(pattern: Text, targets: Text)
+  // The same, where a match's key is its values at some paths. One that has a null or nothing at
+  // any of them is left out.
+  | refers_by(pattern: Text, key: List<Text>, targets: Text, target_key: List<Text>)
   // The function is given the value at each path, or none if it's missing. It returns a message if
   // something is wrong.
   | custom(inputs: List<Text>, judge: fn([Tree?]) -> Text?)

@@ -170,6 +170,19 @@ test "they agree on a fixed run of seeds too" {
   for seed in 0..400 { run_edits(u64(seed)) }
 }
 
+fn run_reference_edits(seed: u64) {
+  var rng = random.new(seed)
+  var trial = Trial.new(inventing.reference_rules(edit rng), inventing.value(edit rng, 3))
+  for _ in 0..25 { trial.apply(random_edit(edit rng, trial.document).call()) }
+}
+
+test "they agree on references" (seed: u64) { run_reference_edits(seed) }
+
+test "they agree on a fixed run of references" {
+  set_time_limit(120s)
+  for seed in 0..400 { run_reference_edits(u64(seed)) }
+}
+
 fn run_awkward_edits(seed: u64) {
   var rng = random.new(seed)
   scalars = List.filled_by(2 + rng.below(12), _ => awkward.any_scalar(edit rng))
@@ -210,13 +223,16 @@ test "they agree on what every short path means" {
 
 test "they agree on which rules are malformed, and on what the others match" {
   document = parsed(`{"a": [0, 0], "": {"0": 2}, "~": 3, "/": 3, "~1": 5, "~2": 6, "*": 6, "0": 7}`)
-  (start, kind) = (each("", "/"), each(0..5))
+  (start, kind) = (each("", "/"), each(0..8))
   for text in spellings().map(rest => start + rest) {
     rule = match kind {
       0 => Rule { name: "", each: text, check: :kind("", :null) }
       1 => Rule { name: "", check: :kind(text, :null) }
       2 => Rule { name: "", check: :unique(text) }
       3 => Rule { name: "", check: :unique_by("/*", [text]) }
+      4 => Rule { name: "", check: :refers(text, "/a/*") }
+      5 => Rule { name: "", check: :refers_by("/*", [text], text, [""]) }
+      6 => Rule { name: "", check: :refers_by(text, [""], "/*", [text]) }
       else => Rule { name: "", check: :sum(text, [:exactly("/" + text)]) }
     }
 

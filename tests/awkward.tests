@@ -85,7 +85,7 @@ pub fn any_rules(edit rng: Rng, scalars: [Tree]) -> List<Rule> {
       :unique_by(_, key) => key.truncate(1)
       :required(path) => if rng.below(2) == 0 { rule.check = :sum(copy path, [:at_most("1")]) }
       :kind(path, _) => if rng.below(2) == 0 { rule.check = :count(copy path, [:exactly("0")]) }
-      :unique(_) | :refers(_, _) | :custom(_, _) => {}
+      :unique(_) | :refers(_, _) | :refers_by(_, _, _, _) | :custom(_, _) => {}
     }
   }
 
@@ -111,6 +111,10 @@ fn rename(edit rule: Rule, step: Str, other: Str) {
     :refers(pattern, targets) => {
       pattern = pattern.replace(step, other)
       targets = targets.replace(step, other)
+    }
+    :refers_by(_, key, _, target_key) => {
+      for edit path in key { path = path.replace(step, other) }
+      for edit path in target_key { path = path.replace(step, other) }
     }
     :unique_by(_, paths) | :custom(paths, _) => for edit path in paths {
       path = path.replace(step, other)

@@ -57,6 +57,13 @@ pub fn rules(edit rng: Rng) -> List<Rule> {
   })
 }
 
+pub fn reference_rules(edit rng: Rng) -> List<Rule> {
+  List.filled_by(1 + rng.below(4), at => {
+    scope = pattern(edit rng, pick(edit rng, [0, 0, 1, 2]))
+    Rule { name: "rule {at}", each: scope, check: reference(edit rng) }
+  })
+}
+
 fn check(edit rng: Rng) -> Check {
   field = path(edit rng, pick(edit rng, [0, 1, 1, 2]))
   items = pattern(edit rng, 1 + rng.below(2))
@@ -76,7 +83,21 @@ fn check(edit rng: Rng) -> Check {
 }
 
 fn reference(edit rng: Rng) -> Check {
-  :refers(pattern(edit rng, rng.below(4)), pattern(edit rng, rng.below(4)))
+  if rng.below(2) == 0 {
+    return :refers(pattern(edit rng, rng.below(4)), pattern(edit rng, rng.below(4)))
+  }
+
+  parts = 1 + rng.below(2)
+  :refers_by(
+    pattern(edit rng, rng.below(3)),
+    key(edit rng, parts),
+    pattern(edit rng, rng.below(3)),
+    key(edit rng, parts),
+  )
+}
+
+fn key(edit rng: Rng, parts: Int) -> List<Text> {
+  List.filled_by(parts, _ => path(edit rng, pick(edit rng, [0, 1, 1, 1, 2])))
 }
 
 // Any change to an input changes this message, so none can go unnoticed.

@@ -168,6 +168,11 @@ pub fn is_acceptable(rule: Rule) -> Bool {
     :unique_by(pattern, key) =>
       is_pattern(pattern) and pattern.has('*') and key.size > 0 and key.all(path => is_field(path))
     :refers(pattern, targets) => is_pattern(pattern) and is_pattern(targets)
+    :refers_by(pattern, key, targets, target_key) => is_pattern(pattern)
+      and is_pattern(targets)
+      and key.size > 0
+      and key.size == target_key.size
+      and (key + target_key).all(path => is_field(path))
     :custom(paths, _) => paths.all(path => is_field(path))
   }
 }
@@ -251,6 +256,8 @@ fn verdicts_in(rule: Size, check: Check, scope: Located) -> List<Verdict> {
     :unique_by(pattern, key) => return key_verdicts(rule, matching(scope, pattern), key)
     :refers(pattern, targets) =>
       return reference_verdicts(rule, scope, pattern, [""], targets, [""])
+    :refers_by(pattern, key, targets, target_key) =>
+      return reference_verdicts(rule, scope, pattern, key, targets, target_key)
   }
 
   of_items + [verdict]

@@ -1,4 +1,4 @@
-import revalidate { BadRule, Changes, Rule, Validator }
+import revalidate { BadRule, Changes, Check, Error, Mistake, Rule, Validator }
 import ./helpers { listed, parsed, summary }
 
 const order_book = `
@@ -11,6 +11,12 @@ const employees = `
   [{"id": 1, "boss": 1.0}, {"id": 2, "boss": 1}, {"id": 3, "boss": "1"}, {"id": null, "boss": null}]
   `
 
+const shop_records = `
+  {"shops": [{"stock": [{"sku": "hat", "fit": "S"}, {"sku": "cap", "fit": "L"}],
+              "sales": [{"item": "hat", "size": "S"}, {"item": "hat", "size": "L"}, {"item": "hat"}]},
+             {"sales": [{"item": "hat", "size": "S"}]}]}
+  `
+
 fn book() -> Validator {
   rule = Rule { name: "known", check: :refers("/orders/*/lines/*/sku", "/products/*/sku") }
   Validator.new([rule], parsed(order_book))
@@ -20,7 +26,12 @@ fn staff() -> Validator {
   Validator.new([Rule { name: "boss", check: :refers("/*/boss", "/*/id") }], parsed(employees))
 }
 
-fn paths(errors: [revalidate.Error]) -> List<Text> { errors.map(error => error.path) }
+fn shops() -> Validator {
+  check: Check = :refers_by("/sales/*", ["/item", "/size"], "/stock/*", ["/sku", "/fit"])
+  Validator.new([Rule { name: "stocked", each: "/shops/*", check }], parsed(shop_records))
+}
+
+fn paths(errors: [Error]) -> List<Text> { errors.map(error => error.path) }
 
 test "an unknown key keeps its error until a target has it" {
   var validator = book()
@@ -83,9 +94,34 @@ test "a pattern needs no star, but has to be well formed" {
   validator = Validator.new([Rule { name: "", check: :refers("/default", "/units/*") }], document)
   expect listed(validator.errors()) == "/default refers to nothing"
 
-  check = each(revalidate.Check.refers("/default", "/**"), :refers("/**", "/units/*"))
+  check = each(Check.refers("/default", "/**"), :refers("/**", "/units/*"))
   expect Validator.new([Rule { name: "", check }], document) fails BadRule {
     mistake: :malformed_pattern("/**"),
     ..,
+  }
+}
+
+test "a key of several parts needs a target in its own scope, once it's complete" {
+  var validator = shops()
+  expect paths(validator.errors()) == ["/shops/0/sales/1", "/shops/1/sales/0"]
+  expect summary(validator.insert("/shops/0/sales/2/size", parsed(`"L"`)))
+    == "+/shops/0/sales/2 refers to nothing"
+  expect summary(validator.replace("/shops/0/stock/1/sku", parsed(`"hat"`)))
+    == "-/shops/0/sales/1 refers to nothing; -/shops/0/sales/2 refers to nothing"
+}
+
+test "a key's paths have to pair up, and each has to name one value" {
+  cases: List<(List<Text>, List<Text>, Mistake)> = [
+    (["/a", "/b"], ["/a"], :unequal_keys),
+    (["/a"], ["/a", "/b"], :unequal_keys),
+    ([], [], :empty_key),
+    (["/a"], [], :empty_key),
+    (["/tags/*"], ["/a"], :wildcard_in_path("/tags/*")),
+    (["/a"], ["/tags/*"], :wildcard_in_path("/tags/*")),
+  ]
+
+  for (key, target_key, mistake) in cases {
+    rule = Rule { name: "r", check: :refers_by("/*", key, "/*", target_key) }
+    expect Validator.new([rule], :null) fails BadRule { rule: "r", mistake }
   }
 }
