@@ -34,6 +34,7 @@ pub type Mistake = plan.Mistake
 pub type Error = journal.Error
 pub type Problem = rules.Problem
 pub type Changes = journal.Changes
+pub type Link = tracker.Link
 
 // Values are walked by recursion, so the stack limits how deeply they can be nested.
 pub const max_nesting = 1000
@@ -131,6 +132,22 @@ pub fn Validator.error(self, id: Int) -> Error? {
 // Returns a copy of the value at a path. The path "" is the whole document.
 pub fn Validator.get(self, path: Str) -> Tree? fails Refusal {
   @tracker.document.tree(try @tracker.document.find(documents.root, steps_of(path)))
+}
+
+// Returns the targets of the referrer at a path, under every reference rule. They're in the
+// document's order, and then the rules'.
+pub fn Validator.targets_of(self, path: Str) -> List<Link> fails Refusal {
+  @tracker.links(@book, @node_at(path), :referrer)
+}
+
+// Returns the referrers of the target at a path, in the same order.
+pub fn Validator.referrers_of(self, path: Str) -> List<Link> fails Refusal {
+  @tracker.links(@book, @node_at(path), :target)
+}
+
+fn Validator.node_at(self, path: Str) -> NodeId fails Refusal {
+  @tracker.document.find(documents.root, steps_of(path))
+    else fail Refusal { path, reason: :not_found }
 }
 
 // Makes a path from names and positions. Use it for names from data, which may have a / or a ~.

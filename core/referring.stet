@@ -4,6 +4,9 @@
 
 part of tracker
 
+// A referrer or a target, with the name of the rule that makes it one.
+pub data Link { rule: Text, path: Text }
+
 // Records a site that isn't recorded yet, unless it has no key.
 fn Tracker.record_reference(edit self, book: Rulebook, site: Site, scope: NodeId) {
   :reference(referrer_key, target_key) =
@@ -38,4 +41,19 @@ fn Tracker.update_references(edit self, book: Rulebook) {
   for row in Lineages.of(book, @document, flipped).sorted_rows() {
     @stale.add(Pending { site: flipped[row] })
   }
+}
+
+// Returns a value's targets if `role` is :referrer, and its referrers if that's :target.
+pub fn Tracker.links(self, book: Rulebook, node: NodeId, role: Role) -> List<Link> {
+  var sites = List<Site>()
+  for rule in book.reference_rules {
+    sites.extend(@references.counterparts(Site { rule, role, node }))
+  }
+
+  routes = Lineages.of(book, @document, sites)
+  routes.sorted_rows().map(row => {
+    var path = ""
+    routes.write_path(edit path, @document, row)
+    Link { rule: book.checks[sites[row].rule].name, path }
+  })
 }

@@ -3,7 +3,7 @@
 
 import json { Tree }
 import random { Rng }
-import revalidate { Changes, Error, Refusal, Rule, Validator, max_nesting }
+import revalidate { Changes, Error, Link, Refusal, Rule, Validator, max_nesting }
 import /bench/session
 import ./awkward
 import ./helpers { nested_lists, parsed }
@@ -109,12 +109,45 @@ fn Trial.validate(edit self) {
   }
 
   @errors = List.filled_by(errors.size, at => (errors[at], expected[at]))
+  @ask_about_references()
+}
+
+// The verdicts are in the document's order and then the rules', which is that of an answer.
+fn Trial.ask_about_references(self) {
+  var targets = Map<List<Step>, List<Link>>(), referrers = Map<List<Step>, List<Link>>()
+  var users = Map<(Size, List<Step>), List<List<Step>>>()
+  for verdict in @verdicts {
+    for target in verdict.targets {
+      referrers.get_or_insert(target, []).push(@link_to(verdict))
+      users.get_or_insert((verdict.rule, target), []).push(verdict.site)
+    }
+  }
+
+  for verdict in @verdicts.filter(verdict => verdict.role == :target) {
+    for user in users.get((verdict.rule, verdict.site)) else continue {
+      targets.get_or_insert(user, []).push(@link_to(verdict))
+    }
+  }
+
+  for site in Set.of(@verdicts.map(verdict => verdict.site)) {
+    expect @validator.targets_of(spelled(site)) == (targets.get(site) else [])
+    expect @validator.referrers_of(spelled(site)) == (referrers.get(site) else [])
+  }
+}
+
+fn Trial.link_to(self, verdict: Verdict) -> Link {
+  Link { rule: @rules[verdict.rule].name, path: spelled(verdict.site) }
 }
 
 fn Trial.apply(edit self, call: session.Edit) {
   (:insert(path, _) | :remove(path) | :replace(path, _)) = call
   expect (@validator.get(path) catch _ { none })
     == (model.find(@document, path) catch _ { none })?.value
+  _ = model.resolve(@document, :replace(path, :null)) catch reason {
+    expect @validator.targets_of(path) fails Refusal { path, reason }
+    expect @validator.referrers_of(path) fails Refusal { path, reason }
+  }
+
   change = model.resolve(@document, call) catch reason {
     expect make(edit @validator, call) fails Refusal { path, reason }
     expect @validator.get("") == @document

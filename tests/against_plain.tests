@@ -19,6 +19,11 @@ fn Pair.new(rules: [Rule], document: Tree) -> Pair {
 }
 
 fn Pair.apply(edit self, change: Edit) {
+  (:insert(edited, _) | :remove(edited) | :replace(edited, _)) = change
+  expect (@fast.targets_of(edited) catch _ { none }) == (@plain.targets_of(edited) catch _ { none })
+  expect (@fast.referrers_of(edited) catch _ { none })
+    == (@plain.referrers_of(edited) catch _ { none })
+
   answer = Answer.done(match change {
     :insert(path, value) => @fast.insert(path, value)
     :remove(path) => @fast.remove(path)

@@ -26,6 +26,8 @@ pub data Verdict {
   inputs: Set<(List<Step>, Text)> = Set(),
   // The path goes on from the site's.
   failure: (Text, Problem)? = none,
+  // A referrer's targets.
+  targets: List<List<Step>> = [],
 }
 
 pub fn Step.spelling(self) -> Text {
@@ -293,18 +295,21 @@ fn reference_verdicts(
   targets: Str,
   target_key: [Text],
 ) -> List<Verdict> {
-  var verdicts = List<Verdict>(), offered = List<List<Text>>()
+  var verdicts = List<Verdict>(), offered = List<(List<Text>, List<Step>)>()
   for target in matching(scope, targets) {
     var verdict = Verdict { rule, site: target.path, role: :target }
-    if verdict.read_key(target, target_key) is some(parts) { offered.push(parts) }
+    if verdict.read_key(target, target_key) is some(parts) { offered.push((parts, target.path)) }
     verdicts.push(verdict)
   }
 
   for referrer in matching(scope, pattern) {
     var verdict = Verdict { rule, site: referrer.path, role: :referrer }
-    if verdict.read_key(referrer, key) is some(parts) and not offered.has(parts) {
-      verdict.inputs.add((referrer.path, "has no target"))
-      verdict.reject("", :no_target)
+    if verdict.read_key(referrer, key) is some(parts) {
+      verdict.targets = offered.filter(((its, _)) => its == parts).map(((_, path)) => path)
+      if verdict.targets.is_empty() {
+        verdict.inputs.add((referrer.path, "has no target"))
+        verdict.reject("", :no_target)
+      }
     }
 
     verdicts.push(verdict)

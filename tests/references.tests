@@ -1,4 +1,4 @@
-import revalidate { BadRule, Changes, Check, Error, Mistake, Rule, Validator }
+import revalidate { BadRule, Changes, Check, Error, Link, Mistake, Refusal, Rule, Validator }
 import ./helpers { listed, parsed, summary }
 
 const order_book = `
@@ -124,4 +124,41 @@ test "a key's paths have to pair up, and each has to name one value" {
     rule = Rule { name: "r", check: :refers_by("/*", key, "/*", target_key) }
     expect Validator.new([rule], :null) fails BadRule { rule: "r", mistake }
   }
+}
+
+fn places(links: [Link]) -> List<Text> { links.map(link => link.path) }
+
+test "the questions follow the edits" {
+  var validator = book()
+  _ = validator.insert("/products/-", parsed(`{"sku": "tea"}`))
+  expect validator.targets_of("/orders/1/lines/0/sku") == [
+    Link { rule: "known", path: "/products/0/sku" },
+    Link { rule: "known", path: "/products/2/sku" },
+  ]
+
+  _ = validator.remove("/products/0")
+  expect places(validator.referrers_of("/products/1/sku"))
+    == ["/orders/0/lines/0/sku", "/orders/1/lines/0/sku"]
+  expect validator.referrers_of(each("/products/0/sku", "/products/1", "")).is_empty()
+  expect validator.referrers_of("/products/2/sku") fails Refusal { reason: :not_found, .. }
+  expect validator.targets_of("products") fails Refusal { reason: :malformed_path, .. }
+}
+
+test "the questions keep to keys, roles and scopes" {
+  expect places(staff().referrers_of("/0/id")) == ["/0/boss", "/1/boss"]
+  expect staff().targets_of(each("/3/boss", "/2/boss", "/0/id")).is_empty()
+  expect places(shops().targets_of("/shops/0/sales/0")) == ["/shops/0/stock/0"]
+}
+
+test "an answer is in the document's order, and then the rules'" {
+  validator = Validator.new(
+    [
+      Rule { name: "late", check: :refers("/use", "/b/*") },
+      Rule { name: "any", check: :refers("/use", "/*/*") },
+    ],
+    parsed(`{"use": 1, "a": [1], "b": [1]}`),
+  )
+
+  expect validator.targets_of("/use").map(link => "{link.path} {link.rule}")
+    == ["/a/0 any", "/b/0 late", "/b/0 any"]
 }

@@ -4,7 +4,7 @@
 part editing, replacing
 
 import json { Tree }
-import revalidate { BadRule, Changes, Error, Refusal, Rule, max_nesting }
+import revalidate { BadRule, Changes, Error, Link, Refusal, Rule, max_nesting }
 import /core/nodes { kind_of }
 import /core/plan
 import /core/pointer
@@ -38,6 +38,18 @@ pub fn Validator.error(self, id: Int) -> Error? { @tracker.error(@document, id) 
 // Returns a copy of the value at a path. The path "" is the whole document.
 pub fn Validator.get(self, path: Str) -> Tree? fails Refusal {
   @document.tree(try @document.find(documents.root, steps_of(path)))
+}
+
+pub fn Validator.targets_of(self, path: Str) -> List<Link> fails Refusal {
+  @tracker.links(@document, @node_at(path), :referrer)
+}
+
+pub fn Validator.referrers_of(self, path: Str) -> List<Link> fails Refusal {
+  @tracker.links(@document, @node_at(path), :target)
+}
+
+fn Validator.node_at(self, path: Str) -> NodeId fails Refusal {
+  @document.find(documents.root, steps_of(path)) else fail Refusal { path, reason: :not_found }
 }
 
 fn steps_of(path: Str) -> List<Text> fails Refusal {

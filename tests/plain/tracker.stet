@@ -2,7 +2,7 @@
 // and notes which verdicts that makes stale. When the edit is over, it evaluates each of those
 // once.
 
-import revalidate { Changes, Error }
+import revalidate { Changes, Error, Link }
 import ./document { Document, NodeId, Shift }
 import ./index { Aspect, BranchId, Index, Input, Role, RuleId, Site }
 import ./ledger { Entry, ErrorId, Ledger }
@@ -234,6 +234,14 @@ pub fn Tracker.error(self, document: Document, id: ErrorId) -> Error? {
 pub fn Tracker.errors(self, document: Document) -> List<Error> {
   in_order(document, @ledger.entries.keys())
     .map(site => @describe(document.path(site.node), site, @ledger.entries[site]))
+}
+
+// Returns the sites in the other role that have any of the names that a value has in this one.
+pub fn Tracker.links(self, document: Document, node: NodeId, role: Role) -> List<Link> {
+  own = @sites_in(role).filter(site => site.node == node).map(site => copy @names[site])
+  others = @names.keys().filter(site => site.role != role and own.has(@names[site]))
+  in_order(document, others)
+    .map(site => Link { rule: @plans[site.rule].name, path: document.path(site.node) })
 }
 
 // Sorts sites by the document's order, and then by the rules'.
