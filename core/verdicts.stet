@@ -86,6 +86,8 @@ pub fn check_scope(
 }
 
 pub fn check_referrer(references: References, referrer: Site) fails Finding {
+  claim fails == references.dangles(referrer)
+
   if references.is_dangling(referrer) { fail Finding.of(:no_target) }
 }
 
