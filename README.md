@@ -54,6 +54,8 @@ that's the whole document. The paths and patterns in a check start at the scope.
 | `:count(pattern, limits)` | The number of matches is within the limits. | The scope |
 | `:unique(pattern)` | No two matches are equal. | Each duplicate |
 | `:unique_by(pattern, paths)` | No two matches are equal at all of these paths. | Each duplicate |
+| `:refers(pattern, targets)` | Each match equals some match of `targets`. | Each that doesn't |
+| `:refers_by(pattern, paths, targets, paths)` | The same, comparing each one's values at its paths, in order. | Each that doesn't |
 | `:custom(paths, judge)` | Your `fn([json.Tree?]) -> Text?`, given those values, returns no message. | The scope |
 
 A limit is `:at_least`, `:at_most`, `:more_than`, `:less_than` or `:exactly`. Its bound is a number,
@@ -62,6 +64,12 @@ exact decimals, so 0.1 and 0.2 add up to 0.3, and 1 equals 1.0.
 
 A pattern may cross any number of lists. So `:unique("/orders/*/lines/*/sku")` looks across all the
 orders, and `each: "/orders/*"` with `:unique("/lines/*/sku")` looks within each one.
+
+In a reference rule, such as `:refers("/orders/*/lines/*/sku", "/products/*/sku")`, a match of the
+first pattern is a *referrer*, and one of the second is a *target*. A referrer "refers to nothing" if
+no target in its scope has its key. Errors appear on all of a key's referrers when it loses its last
+target, and clear when it gains its first. A key that's null, or has a null or nothing at one of its
+paths, is no key: that referrer has no error, and that target serves nobody.
 
 ## Calls
 
@@ -73,6 +81,8 @@ orders, and `each: "/orders/*"` with `:unique("/lines/*/sku")` looks within each
 | `replace(path, tree)` | Replaces a value. Only the parts that differ count as changed. |
 | `errors()`, `error_count()` | The current errors, or how many there are. |
 | `error(id)` | One error with the path that it has now, or none if it has cleared. |
+| `targets_of(path)` | The targets of the referrer that's there, for "go to". |
+| `referrers_of(path)` | The referrers of the target that's there, for "where is this used?". |
 | `get(path)` | A copy of a value. |
 | `path_of(steps)`, `steps_of(path)` | Join and split a path. Use them for names that come from data. |
 
@@ -83,16 +93,25 @@ ask `error(id)` for the path when you show one.
 
 `errors()` goes through the scopes in the document's order, and through each one's rules in yours.
 So a rule on the whole document has its error first, even if that's about the last member. A
-duplicate, or a term that can't be added, is listed where that item is.
+duplicate, a referrer, or a term that can't be added, is listed where that item is.
+
+`targets_of` and `referrers_of` return a `Link { rule, path }` for each one, over all reference rules,
+in the document's order and then the rules'. There are none for a value that hasn't that role, or has
+no key. A path that's malformed or isn't in the document fails with a `Refusal`.
 
 Lists and objects can be nested 1,000 deep.
 
 ## Speed
 
 An edit takes time for the value that it adds, removes or replaces, and for the rules that read it.
-The size of the list that it's in adds only a logarithm. But `:one_of`, `:unique`, `:unique_by` and
-`:custom` read the whole of each value that they name, so point them at small ones. And a rule that
-names a position, as in `/sheets/0/rows/*`, starts afresh whenever another item shifts into it.
+The size of the list that it's in adds only a logarithm. But `:one_of`, `:custom`, and uniqueness and
+reference rules read the whole of each value that they name, so point them at small ones. And a rule
+that names a position, as in `/sheets/0/rows/*`, starts afresh whenever another item shifts into it.
+
+A key's referrers are only visited when it loses its last target or gains its first, and a question
+takes time for its answer. test/references.stet has 500,000 referrers and 5,000 targets. They load in
+about 0.4 s, and adding or removing a spare target for a key with 100,000 referrers takes under 1 µs.
+Allow about 60 bytes for each referrer or target, and 300 for each different key in a scope.
 
 bench/main.stet times a session over a book of 100,000 orders (2.6 million values) under 13 rules,
 with about 3,000 errors standing. On one core of a busy machine:
@@ -132,7 +151,7 @@ read the part that changed.
 
 | Promise | Proved | Only tested |
 |-|-|-|
-| The errors are a full validation's | A shortcut passes only what the full rule would. Recording a finding makes it that place's error. Limits, totals and duplicates are below. | The other checks, loading, the document's own edits, and that each verdict gets recorded. Clearing an error relies on its value's count of errors, which is only tested too. |
+| The errors are a full validation's | A shortcut passes only what the full rule would. Recording a finding makes it that place's error. Limits, totals, duplicates and references are below. | The other checks, loading, the document's own edits, and that each verdict gets recorded. Clearing an error relies on its value's count of errors, which is only tested too. |
 | A rule with unchanged inputs isn't evaluated | Only what's stale is run in full, and there are no more runs than marks. | That nothing is marked twice. |
 | A shifted error isn't reported | Evaluating leaves alone every error that isn't at a stale place, however it has shifted, and one that's found again. | The path that it then has. |
 
@@ -147,21 +166,23 @@ its memory alone, is only tested.
 | Totals | A total is the sum of the terms that have been added and not removed, in a machine word or beyond one. It isn't judged while a term can't be added, and a wrong sum's error shows that total. | Counts. |
 | Keys | Two scalars that fit in a cell have the same key exactly when they're equal, and so do two longer texts. The parts of a key can't run together. | The keys of lists, objects, and numbers that don't fit in a word as they're spelled. |
 | Duplicates | An item that's given a key is a duplicate exactly when another has that key. Another item starts or stops being one exactly when it was, or is left, the only holder. | Turning that into errors, that one scope's keys stay apart from another's, and that a long key's bytes are kept while it's held. |
+| References | In the table of recorded keys, a referrer fails exactly when it has a key that no target has under that rule and scope. Recording or removing one site flags just the other referrers whose verdicts that changes, and a spare target flags none. The table lists each of a referrer's targets or a target's referrers once, and those lists agree with each other and with the verdict. | That each value is recorded under its rule, its scope and its current key, and that null is no key. Turning verdicts and flags into errors and evaluations, and the lists into the sorted paths of `targets_of` and `referrers_of`. |
 | Lists and objects of over 64 | Inserting and removing keep the others in order, and leave other lists alone. Finding an item by its position, or listing them all, agrees with that order. | Shorter ones, and that an item knows which list and leaf it's in, which its path is worked out from. |
 | Tallies | Two rules that could ever tally the same value, even after a shift, are given separate bytes, and its block has room for both. | That a tally uses only the bytes that it's given, and that every other block is large enough. |
 
 Some of those proofs rest on a rule that's checked on every call, and panics if it's broken: a place
 has at most one error, an edit doesn't clear an error that it made, a table of keys has each key
-once, a block doesn't overlap the one that it's copied from or its own tally, and a long list isn't
-used while it's freed.
+once, a referrer or a target isn't recorded twice, a block doesn't overlap the one that it's copied
+from or its own tally, and a long list isn't used while it's freed.
 
 ### Tests
 - tests/model.tests validates the whole document after each random edit under random rules. It has
   its own reading of rules, paths and numbers, and sees awkward values, odd names, malformed rules and
-  refused edits. The document, the errors, the reports, the refusals and the exact number of
-  evaluations have to match.
-- tests/plain/ is the package as it was before it was tuned. Every answer has to be the same, down
-  to the ids of errors. Its own claims are only about itself.
+  refused edits. The document, the errors, the reports, the refusals, the answers about references
+  and the exact number of evaluations have to match.
+- tests/plain/ is the package as it was before it was tuned, with references found by a search. Every
+  answer has to be the same, down to the ids of errors. Its own claims are only about itself.
 - revalidate.tests makes random edits in a checked arena, which panics at any use of a freed block or
   of a cell beyond a block's end, whether or not an answer would change. It also looks for leaks.
 - test/colliding.stet checks that keys which were picked to collide take about as long as others.
+- test/references.stet checks that small edits and short answers stay quick in a large book.
