@@ -1,11 +1,10 @@
 # Notes
 
 ## Open questions about the spec
-- **Is a list or an object that has a null inside it a key?** It is. A key's "parts" are taken to be
-  its values at a keyed rule's paths, so `[1, null]` has to match a target like any other value.
-- **May adding a spare target evaluate a referrer that the same edit adds or changes?** It does, as
-  when a new value is both. Rule 9 is taken to be about the other referrers, since rule 7 needs this
-  one to be checked.
+- **Is a move quiet under a rule that depends on the list's order?** It can't be, or the errors
+  wouldn't be a full validation's (rule 1). So a rule that names a position from the item's old one
+  to its new one is evaluated again, as after an insertion, and so is one that reads the whole list.
+  That takes the time that those rules take, and what they find is reported.
 
 ## What must always hold
 1. The errors that I see are exactly those that checking the whole document would find.
@@ -20,7 +19,10 @@
 8. The questions agree with each other and with the errors. A is among B's referrers exactly when B
    is among A's targets, and a referrer with a key has no targets under a rule exactly when it has
    that rule's error.
-9. Adding or removing a target whose key another target in its scope has evaluates no referrer.
+9. Adding or removing a target whose key another target in its scope has evaluates no referrer, other
+   than one that the same edit adds or changes.
+10. A move leaves the document as removing the item and inserting it at that position would.
+11. Moving an item, and moving it back, gives the document that I began with.
 
 ## Other rules
 - A rule has at most one error in each place. Of several broken limits, it reports the first.
@@ -36,6 +38,8 @@
 - An item that lacks a part of its `:unique_by` key is never a duplicate.
 - A reference's key that's null, or has a null or missing part, is no key. Such a referrer has no
   error, and such a target serves nobody. Other keys are equal just as for uniqueness.
+- A key's parts are its values at a keyed rule's paths. So a list or an object with a null inside,
+  such as `[1, null]`, is a key.
 - A referrer whose key no target has "refers to nothing", also when there are no targets at all. Any
   one target is enough, and a value may serve itself. Only the states before and after an edit count.
 - A referrer or a target is evaluated only when it's new or its key was edited, and a referrer also
@@ -56,14 +60,19 @@
 - A step such as `0` in a rule names a list's position or an object's member.
 - A rule that names a position stays there when the list shifts, and is evaluated again even if the
   item that arrives is equal. If that item is its scope or its referrer, the old error clears and a
-  new one appears, even with the same path and problem.
+  new one appears, even with the same path and problem. A move shifts only the positions from the
+  item's old one to its new one.
+- A move changes a list for the rules that read all of it, unless the item passes only exact copies
+  of itself, with the same spellings and the same order of members.
+- A move's path is judged before its position, so an object's member is refused as one whatever the
+  position. A negative position is outside the list.
 - A rule is refused if it has a step such as `**` or `a*`, a `*` in a path that has to name one
   value, a uniqueness pattern with no `*`, an empty key, or two keys with different numbers of paths.
   A reference's patterns need no `*`. No pattern matches at any depth.
 - `insert` refuses a member that's already there, and `replace` refuses one that isn't.
 - Members keep their order. A new one goes last, and a replacement brings its own order.
-- A replacement is compared with the old value path by path, even for a whole list. Only `insert` and
-  `remove` shift errors.
+- A replacement is compared with the old value path by path, even for a whole list. Only `insert`,
+  `remove` and `move` shift errors.
 - Replacing a list by an object, or the reverse, clears the errors inside it, even if one appears at
   a path that's spelled the same.
 - An edit's reports are in order of id. Each term of a sum, each item with a unique key, each
