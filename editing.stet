@@ -20,7 +20,7 @@ pub fn Validator.insert(edit self, path: Str, value: Tree) -> Changes fails Refu
       position = insertion_point(last, @tracker.document.size(parent.node))
         else fail Refusal { path, reason: :bad_position }
       @insert_item(parent, position, value)
-      @finish(path, :surface, Shift { list: parent.node, first: position + 1, distance: 1 })
+      @finish(path, :surface, Shift { list: parent.node, inserted_at: position })
     }
     :object => {
       name = pointer.unescape(last)
@@ -52,7 +52,7 @@ pub fn Validator.remove(edit self, path: Str) -> Changes fails Refusal {
 
   position = pointer.position(path[parent.path_size + 1..]) else panic("it led to an item")
   @remove_item(parent, position)
-  @finish(path, :surface, Shift { list: parent.node, first: position, distance: -1 })
+  @finish(path, :surface, Shift { list: parent.node, removed_at: position })
 }
 
 fn insertion_point(step: Str, size: Size) -> Size? {

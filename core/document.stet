@@ -26,9 +26,16 @@ pub const root: NodeId = 1
 // Most objects are small, and searching one costs less than a table for it would.
 const max_searched_members = 8
 
-// How an insertion or a removal moved a list's items: those that are now at `first` or later were
-// each moved by `distance`.
-pub data Shift { list: NodeId, first: Size, distance: Int }
+// How an edit shifted a list's items: it took one out, or put one in, or did both to the same one.
+pub data Shift { list: NodeId, removed_at: Size? = none, inserted_at: Size? = none }
+
+// Returns where the item that's now at a position was before, unless that item is new.
+inline fn Shift.old_position(self, position: Size) -> Int {
+  if position == @inserted_at { return @removed_at else position }
+
+  between = position - Int(@inserted_at is some(at) and position > at)
+  between + Int(@removed_at is some(at) and between >= at)
+}
 
 // The document starts as null. `known` has the names that `member` will be asked for.
 pub fn Document.new(take known: Symbols, take empty: Arena = Arena.new()) -> Document {
@@ -170,9 +177,9 @@ pub fn Document.write_path(self, edit path: Text, start: NodeId, node: NodeId, b
 
   parent = @parent(node)
   @write_path(edit path, start, parent, before)
-  var position: Int = @position(node)
-  if before is some(shift) and shift.list == parent and position >= shift.first {
-    position -= shift.distance
+  position = match before {
+    some(shift) if shift.list == parent => shift.old_position(@position(node))
+    else => @position(node)
   }
 
   @write_step(edit path, parent, node, position)

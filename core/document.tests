@@ -26,11 +26,11 @@ test "an item keeps its id when another is inserted or removed before it" {
   b = try document.at("/1")
   _ = document.insert_item(root, 1, parsed(`"new"`))
   expect document.path(b) == "/2"
-  expect document.path(b, before: Shift { list: root, first: 2, distance: 1 }) == "/1"
+  expect document.path(b, before: Shift { list: root, inserted_at: 1 }) == "/1"
 
   document.remove(root, 0)
   expect document.path(b) == "/1" and document.tree(root) == parsed(`["new", "b"]`)
-  expect document.path(b, before: Shift { list: root, first: 0, distance: -1 }) == "/2"
+  expect document.path(b, before: Shift { list: root, removed_at: 0 }) == "/2"
 }
 
 test "members keep their order as an object grows large and shrinks" (toggles: List<u8>) {
