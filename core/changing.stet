@@ -1,4 +1,4 @@
-// Adds values to a document, and removes them.
+// Adds values to a document, moves them and removes them.
 
 part of document
 
@@ -71,6 +71,21 @@ pub fn Document.remove(edit self, parent: NodeId, position: Size) {
 
   @release_contents(child)
   @memory.free(child, 1)
+}
+
+// Moves a list's item from one position to another. Every value keeps its id.
+pub fn Document.move_item(edit self, list: NodeId, start: Size, end: Size) {
+  require @kind(list) == :list
+
+  value = @value(list)
+  if value.layout() == :rope {
+    return @ropes.move(edit @memory, value.children(), start, end)
+  }
+
+  var items = @children(list)
+  item = items.remove(start)
+  items.insert(end, item)
+  @lay_out(list, items, is_long: false)
 }
 
 // Puts all of an object's members in this order.

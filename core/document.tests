@@ -33,6 +33,27 @@ test "an item keeps its id when another is inserted or removed before it" {
   expect document.path(b, before: Shift { list: root, removed_at: 0 }) == "/2"
 }
 
+test "a move keeps every item's id, and each knows its old path" (moves: List<(u8, u8)>) {
+  size = each(1, 2, 5, 64, 65, 256)
+  var document = Document.new(Symbols.new(), Arena.checked())
+  document.overwrite(root, :list(List.filled_by(size, n => json.from_int(n))))
+  for (first, second) in moves.first_items(10) {
+    (start, end) = (Int(first) % size, Int(second) % size)
+    before = document.children(root)
+    document.move_item(root, start, end)
+    after = document.children(root)
+    expect after[end] == before[start]
+    expect after[..end] + after[end + 1..] == before[..start] + before[start + 1..]
+
+    shift = Shift { list: root, removed_at: start, inserted_at: end }
+    for at, item in after { expect document.path(item) == "/{at}" }
+    for at, item in before { expect document.path(item, before: shift) == "/{at}" }
+  }
+
+  document.overwrite(root, :null)
+  expect document.count_live() == 1
+}
+
 test "members keep their order as an object grows large and shrinks" (toggles: List<u8>) {
   // Past 64 members it loses its shape, and once shapes have run out it never has one.
   (names, is_out_of_shapes) = each((16, false), (80, false), (16, true))

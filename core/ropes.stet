@@ -124,6 +124,12 @@ pub fn Ropes.remove(edit self, rope: Rope, position: Size) {
   @forest.remove(rope, u32(position))
 }
 
+pub fn Ropes.move(edit self, edit memory: Arena, rope: Rope, start: Size, end: Size) {
+  id = @get(rope, start) else panic("there's an id at that position")
+  @remove(rope, start)
+  @insert(edit memory, rope, end, id)
+}
+
 spec fn inserted(items: [NodeId], position: Int, id: NodeId) -> [NodeId] {
   if 0 <= position <= items.size { items[..position] + [id] + items[position..] } else { items }
 }

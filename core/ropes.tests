@@ -24,6 +24,12 @@ fn Trial.remove(edit self, position: Size) {
   @memory.free(@model.remove(position), 1)
 }
 
+fn Trial.move(edit self, start: Size, end: Size) {
+  @ropes.move(edit @memory, @rope, start, end)
+  id = @model.remove(start)
+  @model.insert(end, id)
+}
+
 fn Trial.expect_same(self) {
   var ids = List<NodeId>()
   @ropes.collect(@rope, edit ids)
@@ -65,6 +71,21 @@ test "a long run of edits at one spot splits forks, and then drops them" {
   expect trial.ropes.count_live() == 1
   trial.insert(0)
   trial.expect_same()
+}
+
+test "moving ids from one end to the other doesn't make a rope keep growing" {
+  size = 8000
+  (start, end) = each((0, size - 1), (size - 1, 0))
+  var trial = Trial.new(), live = List<Int>()
+  for at in 0..size { trial.insert(at) }
+  for _ in 0..4 {
+    for _ in 0..size { trial.move(start, end) }
+    trial.expect_same()
+    live.push(trial.ropes.count_live())
+  }
+
+  // A leaf that's split keeps at least half of its ids.
+  expect live.all(count => count < 2 * size / leaf_capacity + 10)
 }
 
 test "a rope can be three forks tall, and is all freed" {
