@@ -1,5 +1,5 @@
-// Insertions and removals. Each checks all that could refuse it, and then changes the document and
-// tells the tracker which values came, went or changed.
+// Insertions, removals and moves. Each checks all that could refuse it, and then changes the
+// document and tells the tracker which values came, went or changed.
 
 part of revalidate
 
@@ -55,6 +55,32 @@ pub fn Validator.remove(edit self, path: Str) -> Changes fails Refusal {
   @finish(path, :surface, Shift { list: parent.node, removed_at: position })
 }
 
+// Moves a list's item, so that it has this position afterward. Errors go with their items.
+pub fn Validator.move(edit self, path: Str, position: Int) -> Changes fails Refusal {
+  claim if succeeds { @has_reported(result, old self) and has_counted(result) }
+
+  if not @walk(path, has_escapes(path)) { fail Refusal { path, reason: :not_found } }
+  if @tracker.trail.end == 0 { fail Refusal { path, reason: :whole_document } }
+
+  item = @last_place().node
+  @tracker.trail.end -= 1
+  list = @last_place()
+  if @tracker.document.kind(list.node) == :object { fail Refusal { path, reason: :object_member } }
+  if not 0 <= position < @tracker.document.size(list.node) {
+    fail Refusal { path, reason: :outside_list }
+  }
+
+  start = @tracker.document.position(item)
+  if start == position { return Changes {} }
+
+  // An item matches the same wildcards wherever it is, so those rules aren't told.
+  (first, last) = (min(start, position), max(start, position))
+  @leave_named_items(list, first, last)
+  @tracker.document.move_item(list.node, start, position)
+  @enter_named_items(list, first, last)
+  @finish(path, :contents, Shift { list: list.node, removed_at: start, inserted_at: position })
+}
+
 fn insertion_point(step: Str, size: Size) -> Size? {
   if step == "-" { return size }
   position = try pointer.position(step)
@@ -87,19 +113,21 @@ fn Validator.remove_item(edit self, list: Place, position: Size) {
   @enter_named_items(list, position)
 }
 
-// This and the next are for the items from `first` on that a rule names by their positions.
-inline fn Validator.enter_named_items(edit self, list: Place, first: Size) {
+const to_the_end = Int.max_value()
+
+// This and the next are for the items from `first` to `last` that a rule names by their positions.
+inline fn Validator.enter_named_items(edit self, list: Place, first: Size, last: Int = to_the_end) {
   for named in @states.get(list.state).positions {
-    if named.position >= first
+    if first <= named.position <= last
         and @tracker.document.child_at(list.node, named.position) is some(item) {
       @tracker.enter(@book, item, named.branch)
     }
   }
 }
 
-inline fn Validator.leave_named_items(edit self, list: Place, first: Size) {
+inline fn Validator.leave_named_items(edit self, list: Place, first: Size, last: Int = to_the_end) {
   for named in @states.get(list.state).positions {
-    if named.position >= first
+    if first <= named.position <= last
         and @tracker.document.child_at(list.node, named.position) is some(item) {
       @tracker.leave(@book, item, named.branch)
     }

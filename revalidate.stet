@@ -50,6 +50,8 @@ pub table Reason | description: Str {
   already_there  | "is already in the document"
   whole_document | "is the whole document, which can only be replaced"
   too_deep       | "would nest lists and objects more deeply than max_nesting allows"
+  object_member  | "is an object's member, and only a list's item can be moved"
+  outside_list   | "can't be moved to a position that's outside its list"
 }
 
 pub Refusal is Shown {
