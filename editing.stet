@@ -78,7 +78,23 @@ pub fn Validator.move(edit self, path: Str, position: Int) -> Changes fails Refu
   @leave_named_items(list, first, last)
   @tracker.document.move_item(list.node, start, position)
   @enter_named_items(list, first, last)
-  @finish(path, :contents, Shift { list: list.node, removed_at: start, inserted_at: position })
+
+  // Passing only copies of itself changes nothing for a rule that reads the whole list. Comparing
+  // them takes time for their size, so it's only done if there's such a rule.
+  shift = Shift { list: list.node, removed_at: start, inserted_at: position }
+  if @is_last_place_read_whole() and @tracker.document.are_copies(list.node, first, last) {
+    return @tracker.settle(@book, path, shift)
+  }
+
+  @finish(path, :contents, shift)
+}
+
+fn Validator.is_last_place_read_whole(self) -> Bool {
+  for depth in 0..=@tracker.trail.end {
+    if @states.get(@tracker.trail.place(depth).state).reads_contents { return true }
+  }
+
+  false
 }
 
 fn insertion_point(step: Str, size: Size) -> Size? {

@@ -212,6 +212,16 @@ pub fn Document.tree(self, node: NodeId) -> Tree {
   }
 }
 
+// Says whether a list's items from `first` to `last` are all the same, and spelled the same way.
+pub fn Document.are_copies(self, list: NodeId, first: Size, last: Size) -> Bool {
+  original = @tree(@nth_child(list, first))
+  for position in first + 1..=last {
+    if @tree(@nth_child(list, position)) != original { return false }
+  }
+
+  true
+}
+
 // Counts all that's allocated, so that a test can see a leak. A document that's null has 1.
 pub fn Document.count_live(self) -> Int {
   @memory.count_live() + @ropes.count_live() + @names.size + @directories.size

@@ -134,3 +134,12 @@ test "a rule that reads a whole list sees its new order" {
   changes = validator.move("/0/route/0", 1)
   expect listed(changes.appeared) == "/0 isn't unique; /1 isn't unique" and changes.evaluations == 2
 }
+
+test "it isn't evaluated when an item passes only exact copies of itself" {
+  rule = Rule { name: "fixed", check: :one_of(each("", "/0"), [:null]) }
+  objects = `{"a": 1, "b": 2}, {"b": 2, "a": 1}`
+  var validator = Validator.new([rule], parsed("[[[1], [1], [1], [1.0], {objects}]]"))
+  expect validator.move("/0/0", 2) == Changes {} and validator.move("/0/2", 1) == Changes {}
+  expect validator.move("/0/0", 3) == Changes { evaluations: 1 }
+  expect validator.move("/0/5", 4) == Changes { evaluations: 1 }
+}
