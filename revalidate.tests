@@ -1,12 +1,13 @@
 import random
 import /bench/session { Edit, Session }
-import ./tests/awkward { any_edit, any_rules, any_scalar, any_value }
+import ./tests/awkward { any_edit, any_move, any_rules, any_scalar, any_value }
 
 fn Validator.apply(edit self, change: Edit) -> Changes? {
   match change {
     :insert(path, value) => @insert(path, value)
     :remove(path) => @remove(path)
     :replace(path, value) => @replace(path, value)
+    :move(path, position) => @move(path, position)
   } catch _ {
     return none
   }
@@ -26,8 +27,9 @@ fn run_checked_edits(seed: u64) {
   (declared, document) = (any_rules(edit rng, scalars), any_value(edit rng, scalars, 3))
   var usual = Validator.new(declared, document)
   var checked = Validator.within(Arena.checked(), declared, document)
-  for _ in 0..30 {
-    change = any_edit(edit rng, scalars, usual.get("") else panic("there's a document"))
+  for step in 0..40 {
+    now = usual.get("") else panic("there's a document")
+    change = if step % 4 == 1 { any_move(edit rng, now) } else { any_edit(edit rng, scalars, now) }
     expect checked.apply(change) == usual.apply(change)
   }
 
@@ -75,6 +77,7 @@ test "an item's tallies stay inside its block wherever it shifts to" (seed: u64)
     item = Tree.list(List.filled_by(rng.below(4), _ => json.from_int(rng.below(3))))
     path = "/{rng.below(4)}"
     _ = checked.apply(if rng.below(3) == 0 { :remove(path) } else { :insert(path, item) })
+    _ = checked.apply(:move("/{rng.below(4)}", rng.below(4)))
   }
 
   checked.expect_no_leak()

@@ -33,6 +33,7 @@ fn apply(edit validator: Validator, change: Edit) -> Changes {
     :insert(path, value) => validator.insert(path, value)
     :remove(path) => validator.remove(path)
     :replace(path, value) => validator.replace(path, value)
+    :move(path, position) => validator.move(path, position)
   }
 }
 

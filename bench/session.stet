@@ -4,7 +4,7 @@ import json { Tree }
 import random { Rng }
 import revalidate { Rule }
 
-pub type Edit = insert(Text, Tree) | remove(Text) | replace(Text, Tree)
+pub type Edit = insert(Text, Tree) | remove(Text) | replace(Text, Tree) | move(Text, Int)
 
 data Line { sku: Int, quantity: Int, cents: Int }
 data Order { id: Int, status: Text, note: Text, cents: Int, lines: List<Line> }

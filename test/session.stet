@@ -22,6 +22,7 @@ fn main() {
       :insert(path, value) => fast.insert(path, value) == slow.insert(path, value)
       :remove(path) => fast.remove(path) == slow.remove(path)
       :replace(path, value) => fast.replace(path, value) == slow.replace(path, value)
+      :move(path, position) => fast.move(path, position) == slow.move(path, position)
     }
 
     if not is_same { fail Different { edit_number } }

@@ -3,7 +3,7 @@
 
 import json { Tree }
 import random { Rng }
-import revalidate { Changes, Error, Link, Refusal, Rule, Validator, max_nesting }
+import revalidate { Changes, Check, Error, Link, Refusal, Rule, Validator, max_nesting }
 import /bench/session
 import ./awkward
 import ./helpers { nested_lists, parsed }
@@ -37,6 +37,10 @@ fn Edit.apply_to_tree(self, edit document: Tree) {
   steps = @path.map(step => step.spelling())
   path = steps.map(step => step[..])
   match (@action, @path.last()) {
+    (:move(position), _) => {
+      item = document.remove_at(path) else panic("the item is there")
+      Edit { path: @destination(position), action: :insert(item) }.apply_to_tree(edit document)
+    }
     (:remove, _) => expect document.remove_at(path) is not none
     (:insert(value), some(:item(position))) => _ = document.edit_at(path[..path.size - 1], list => {
       if edit list is :list(items) { items.insert(position, value) }
@@ -46,11 +50,16 @@ fn Edit.apply_to_tree(self, edit document: Tree) {
   }
 }
 
+fn Edit.destination(self, position: Int) -> List<Step> {
+  @path[..@path.size - 1] + [Step.item(position)]
+}
+
 fn Edit.call(self) -> session.Edit {
   match @action {
     :insert(value) => :insert(spelled(@path), value)
     :remove => :remove(spelled(@path))
     :replace(value) => :replace(spelled(@path), value)
+    :move(position) => :move(spelled(@path), position)
   }
 }
 
@@ -59,11 +68,18 @@ fn make(edit validator: Validator, call: session.Edit) -> Changes fails Refusal 
     :insert(path, value) => validator.insert(path, value)
     :remove(path) => validator.remove(path)
     :replace(path, value) => validator.replace(path, value)
+    :move(path, position) => validator.move(path, position)
   }
 }
 
 // Returns where the edit moves a value. One that's removed goes to a path that nothing has.
 fn Edit.moved(self, path: [Step]) -> List<Step> {
+  if @action is :move(position) {
+    if path.first_items(@path.size) == @path { return @destination(position) + path[@path.size..] }
+    closed_up = Edit { path: @path, action: :remove }.moved(path)
+    return Edit { path: @destination(position), action: :insert(:null) }.moved(closed_up)
+  }
+
   if @action is :remove and path.first_items(@path.size) == @path { return [:item(-1)] }
 
   var moved = copy path
@@ -140,7 +156,7 @@ fn Trial.link_to(self, verdict: Verdict) -> Link {
 }
 
 fn Trial.apply(edit self, call: session.Edit) {
-  (:insert(path, _) | :remove(path) | :replace(path, _)) = call
+  (:insert(path, _) | :remove(path) | :replace(path, _) | :move(path, _)) = call
   expect (@validator.get(path) catch _ { none })
     == (model.find(@document, path) catch _ { none })?.value
   _ = model.resolve(@document, :replace(path, :null)) catch reason {
@@ -189,10 +205,17 @@ fn Trial.apply(edit self, call: session.Edit) {
   )
 }
 
+fn Trial.make_random_edits(edit self, edit rng: Rng) {
+  for step in 0..25 {
+    if step % 3 == 0 { @apply(awkward.any_move(edit rng, @document)) }
+    @apply(random_edit(edit rng, @document).call())
+  }
+}
+
 fn run_edits(seed: u64) {
   var rng = random.new(seed)
   var trial = Trial.new(inventing.rules(edit rng), inventing.value(edit rng, 3))
-  for _ in 0..25 { trial.apply(random_edit(edit rng, trial.document).call()) }
+  trial.make_random_edits(edit rng)
 }
 
 test "errors, reports and evaluations agree with a full validation" (seed: u64) { run_edits(seed) }
@@ -206,7 +229,7 @@ test "they agree on a fixed run of seeds too" {
 fn run_reference_edits(seed: u64) {
   var rng = random.new(seed)
   var trial = Trial.new(inventing.reference_rules(edit rng), inventing.value(edit rng, 3))
-  for _ in 0..25 { trial.apply(random_edit(edit rng, trial.document).call()) }
+  trial.make_random_edits(edit rng)
 }
 
 test "they agree on references" (seed: u64) { run_reference_edits(seed) }
@@ -221,7 +244,8 @@ fn run_awkward_edits(seed: u64) {
   scalars = List.filled_by(2 + rng.below(12), _ => awkward.any_scalar(edit rng))
   var trial =
     Trial.new(awkward.any_rules(edit rng, scalars), awkward.any_value(edit rng, scalars, 3))
-  for _ in 0..30 {
+  for step in 0..30 {
+    if step % 3 == 0 { trial.apply(awkward.any_move(edit rng, trial.document)) }
     trial.apply(awkward.any_edit(edit rng, scalars, trial.document))
   }
 }
@@ -233,6 +257,38 @@ test "they agree on a fixed run of awkward seeds" {
   for seed in 0..100 { run_awkward_edits(u64(seed)) }
 }
 
+// Random rules seldom name a position, and then only one of the first three.
+fn run_moves(seed: u64) {
+  var rng = random.new(seed), rules = inventing.rules(edit rng)
+  for edit rule in rules { awkward.rename(edit rule, "/a", "/{rng.below(5)}") }
+  for _ in 0..3 {
+    (here, there) = ("/{rng.below(5)}", "/{rng.below(5)}")
+    check: Check = match rng.below(5) {
+      0 => :refers("/*/*", "{there}/*")
+      1 => :refers(here, there)
+      2 => :unique("{here}/*")
+      3 => :sum("{here}/*", [:at_most(there)])
+      else => :unique_by("/*", [here])
+    }
+
+    rules.push(Rule { name: "{rules.size}", check })
+  }
+
+  choices = List.filled_by(4, _ => inventing.value(edit rng, 2))
+  var trial = Trial.new(rules, :list(List.filled_by(5, _ => pick(edit rng, choices))))
+  for _ in 0..10 {
+    trial.apply(:move("/{rng.below(5)}", rng.below(5)))
+    trial.apply(awkward.any_move(edit rng, trial.document))
+  }
+}
+
+test "they agree on moves among equal items and named positions" (seed: u64) { run_moves(seed) }
+
+test "they agree on a fixed run of moves" {
+  set_time_limit(120s)
+  for seed in 0..200 { run_moves(u64(seed)) }
+}
+
 // Each way of spelling a path or a pattern, whether it's right or not, is made of these.
 fn spellings() -> List<Text> {
   pieces: List<Text> = ["", "/", "/", "~", "0", "1", "2", "-", "+", "*", "a"]
@@ -240,7 +296,7 @@ fn spellings() -> List<Text> {
 }
 
 test "they agree on what every short path means" {
-  (start, kind) = (each("", "/", "/a/"), each(0..3))
+  (start, kind) = (each("", "/", "/a/"), each(0..4))
   document = parsed(`{"a": [0, [1]], "": {"0": 2}, "~": 3, "/": 4, "~1": 5, "*": 6, "01": 7}`)
   rules: List<Rule> = [Rule { name: "", each: "/*", check: :count("/*", [:exactly("0")]) }]
   fresh = Trial.new(rules, document)
@@ -249,6 +305,7 @@ test "they agree on what every short path means" {
     trial.apply(match kind {
       0 => :insert(path, :null)
       1 => :remove(path)
+      2 => :move(path, 1)
       else => :replace(path, :null)
     })
   }

@@ -6,7 +6,7 @@ import json { Tree }
 import random { Rng }
 import revalidate { Changes, Refusal, Rule, Validator, path_of }
 import /bench/session { Edit, Session }
-import ./awkward { any_edit, any_rules, any_scalar, any_value }
+import ./awkward { any_edit, any_move, any_rules, any_scalar, any_value }
 import ./plain/plain
 
 type Pair { fast: Validator, plain: plain.Validator }
@@ -19,7 +19,7 @@ fn Pair.new(rules: [Rule], document: Tree) -> Pair {
 }
 
 fn Pair.apply(edit self, change: Edit) {
-  (:insert(edited, _) | :remove(edited) | :replace(edited, _)) = change
+  (:insert(edited, _) | :remove(edited) | :replace(edited, _) | :move(edited, _)) = change
   expect (@fast.targets_of(edited) catch _ { none }) == (@plain.targets_of(edited) catch _ { none })
   expect (@fast.referrers_of(edited) catch _ { none })
     == (@plain.referrers_of(edited) catch _ { none })
@@ -28,6 +28,7 @@ fn Pair.apply(edit self, change: Edit) {
     :insert(path, value) => @fast.insert(path, value)
     :remove(path) => @fast.remove(path)
     :replace(path, value) => @fast.replace(path, value)
+    :move(path, position) => @fast.move(path, position)
   }) catch refusal {
     Answer.refused(refusal)
   }
@@ -36,6 +37,7 @@ fn Pair.apply(edit self, change: Edit) {
     :insert(path, value) => @plain.insert(path, value)
     :remove(path) => @plain.remove(path)
     :replace(path, value) => @plain.replace(path, value)
+    :move(path, position) => @plain.move(path, position)
   }) catch refusal {
     Answer.refused(refusal)
   }
@@ -70,8 +72,16 @@ fn run_awkward_edits(seed: u64) {
   var rng = random.new(seed)
   scalars = List.filled_by(2 + rng.below(12), _ => any_scalar(edit rng))
   var pair = Pair.new(any_rules(edit rng, scalars), any_value(edit rng, scalars, 3))
-  for _ in 0..30 {
-    pair.apply(any_edit(edit rng, scalars, pair.plain.get("") else panic("there's a document")))
+  for step in 0..40 {
+    document = pair.plain.get("") else panic("there's a document")
+    pair.apply(
+      if step % 4 == 1 {
+        any_move(edit rng, document)
+      } else {
+        any_edit(edit rng, scalars, document)
+      }
+    )
+
     pair.expect_same()
   }
 }

@@ -7,6 +7,7 @@ import revalidate { Rule, path_of }
 import /bench/session { Edit }
 import ./helpers { parsed }
 import ./inventing { pick }
+import ./model { Located }
 
 const numbers: List<Text> = [
   "0", "-0", "0.00", "-0.0", "1", "1.0", "10e-1", "1.0000000000000000000000", "2", "2.50", "-2.5",
@@ -99,7 +100,7 @@ pub fn any_rules(edit rng: Rng, scalars: [Tree]) -> List<Rule> {
 }
 
 // Changes a step wherever the rule has it.
-fn rename(edit rule: Rule, step: Str, other: Str) {
+pub fn rename(edit rule: Rule, step: Str, other: Str) {
   rule.each = rule.each.replace(step, other)
   match edit rule.check {
     :required(path) | :kind(path, _) | :one_of(path, _) | :unique(path) =>
@@ -152,4 +153,16 @@ pub fn any_edit(edit rng: Rng, scalars: [Tree], document: Tree) -> Edit {
     (4, :list(_) | :object(_)) => :replace(path, inventing.variation(edit rng, target))
     else => :replace(path, value)
   }
+}
+
+// Most of these move an item of a list that has several. The rest may be refused.
+pub fn any_move(edit rng: Rng, document: Tree) -> Edit {
+  values = model.everything(Located { path: [], value: document })
+  lists = values.filter(it => it.value is :list(items) and items.size > 1)
+  if lists.is_empty() or rng.below(8) == 0 {
+    return :move(model.spelled(pick(edit rng, values).path), rng.below(7) - 1)
+  }
+
+  items = model.children(pick(edit rng, lists))
+  :move(model.spelled(pick(edit rng, items).path), rng.below(items.size))
 }

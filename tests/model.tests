@@ -16,8 +16,8 @@ pub data Located { path: List<Step>, value: Tree }
 // A rule has two verdicts at a sum's scope that's its only term, and at a referrer that's a target.
 pub type Role = term | referrer | target | other
 
-// What a rule says at one place, and what it read there. Each input is a path and a description of
-// as much of the value as matters to the rule.
+// What a rule says at one place, and what it read there. Each input is a path, and a description of
+// what the rule calls it and of as much of the value as matters.
 pub data Verdict {
   // Its position among the rules, whose names may repeat.
   rule: Size,
@@ -90,7 +90,7 @@ fn matching(start: Located, pattern: Str) -> List<Located> {
 
 // Paths and edits
 
-pub type Action = insert(Tree) | remove | replace(Tree)
+pub type Action = insert(Tree) | remove | replace(Tree) | move(Int)
 pub data Edit { path: List<Step>, action: Action }
 
 // `escapes` has the digits that may follow a ~.
@@ -124,6 +124,13 @@ pub fn resolve(document: Tree, call: session.Edit) -> Edit fails Reason {
       target = find(document, path) else fail :not_found
       if target.path.size + nesting(value) > max_nesting { fail :too_deep }
       Edit { path: target.path, action: :replace(value) }
+    }
+    :move(path, position) => {
+      target = find(document, path) else fail :not_found
+      (above, some(_)) = path.cut_last('/') else fail :whole_document
+      some(:list(items)) = find(document, above)?.value else fail :object_member
+      if position < 0 or position >= items.size { fail :outside_list }
+      Edit { path: target.path, action: :move(position) }
     }
   }
 }
@@ -327,7 +334,7 @@ fn Verdict.read_key(edit self, item: Located, paths: [Text]) -> List<Text>? {
 
 fn Verdict.read(edit self, start: Located, pattern: Str, part: fn(Tree) -> Text) -> List<Tree> {
   found = matching(start, pattern)
-  for input in found { @inputs.add((input.path, part(input.value))) }
+  for input in found { @inputs.add((input.path, "{pattern}: {part(input.value)}")) }
   found.map(input => input.value)
 }
 

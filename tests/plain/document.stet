@@ -18,8 +18,8 @@ pub type Document { nodes: List<Node> = [] }
 
 pub const root: NodeId = 0
 
-// The items that are now at `first` or later were each moved by `distance`.
-pub data Shift { list: NodeId, first: Size, distance: Int }
+// A list's items as they were before an edit.
+pub data Shift { list: NodeId, items: List<NodeId> }
 
 pub fn Document.new(value: Tree) -> Document {
   var document = Document {}
@@ -74,9 +74,9 @@ pub fn Document.path(self, node: NodeId, before: Shift? = none) -> Text {
     if @kind(parent) == :object {
       steps.push(@name(child))
     } else {
-      var position: Int = @position(child)
-      if before is some(shift) and shift.list == parent and position >= shift.first {
-        position -= shift.distance
+      position = match before {
+        some(shift) if shift.list == parent => shift.items.find(child) else panic("it was there")
+        else => @position(child)
       }
 
       steps.push("{position}")
@@ -127,8 +127,8 @@ pub fn Document.remove(edit self, child: NodeId) {
   @nodes[parent].children.retain(other => other != child)
 }
 
-pub fn Document.reorder(edit self, object: NodeId, members: [NodeId]) {
-  @nodes[object].children = members
+pub fn Document.reorder(edit self, parent: NodeId, children: [NodeId]) {
+  @nodes[parent].children = children
 }
 
 // allow(may-not-terminate): each call goes one level down, and max_nesting limits the levels.

@@ -1,5 +1,5 @@
-// Insertions and removals. Each checks all that could refuse it, and then changes the document and
-// tells the tracker which values came, went or changed.
+// Insertions, removals and moves. Each checks all that could refuse it, and then changes the
+// document and tells the tracker which values came, went or changed.
 
 part of plain
 
@@ -20,8 +20,9 @@ pub fn Validator.insert(edit self, path: Str, value: Tree) -> Changes fails Refu
     :list => {
       position = insertion_point(last, @document.size(parent.node))
         else fail Refusal { path, reason: :bad_position }
+      shift = Shift { list: parent.node, items: @document.children(parent.node) }
       @insert_item(parent, position, value)
-      @finish(trail, :surface, Shift { list: parent.node, first: position + 1, distance: 1 })
+      @finish(trail, :surface, shift)
     }
     :object => {
       if @document.child(parent.node, last) is not none {
@@ -47,9 +48,34 @@ pub fn Validator.remove(edit self, path: Str) -> Changes fails Refusal {
     return @finish(trail, :surface)
   }
 
-  position = @document.position(child)
-  @remove_item(parent, position)
-  @finish(trail, :surface, Shift { list: parent.node, first: position, distance: -1 })
+  shift = Shift { list: parent.node, items: @document.children(parent.node) }
+  @remove_item(parent, @document.position(child))
+  @finish(trail, :surface, shift)
+}
+
+// Moves a list's item, so that it has this position afterward.
+pub fn Validator.move(edit self, path: Str, position: Int) -> Changes fails Refusal {
+  var trail = @trail(steps_of(path)) else fail Refusal { path, reason: :not_found }
+  if trail.size == 1 { fail Refusal { path, reason: :whole_document } }
+
+  item = trail.remove(trail.size - 1).node
+  list = trail[trail.size - 1]
+  if @document.kind(list.node) == :object { fail Refusal { path, reason: :object_member } }
+
+  shift = Shift { list: list.node, items: @document.children(list.node) }
+  if shift.items.get(position) is none { fail Refusal { path, reason: :outside_list } }
+
+  var items = shift.items.filter(other => other != item)
+  items.insert(position, item)
+  named = @tracker.index.positions_from(list.branches, 0)
+    .filter(((at, _)) => items.get(at) != shift.items.get(at))
+
+  before = @document.tree(list.node)
+  @leave_items(list.node, named)
+  @document.reorder(list.node, items)
+  @enter_items(list.node, named)
+  if @document.tree(list.node) == before { return @tracker.settle(@document, shift) }
+  @finish(trail, :contents, shift)
 }
 
 fn insertion_point(step: Str, size: Size) -> Size? {
