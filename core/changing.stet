@@ -82,10 +82,15 @@ pub fn Document.move_item(edit self, list: NodeId, start: Size, end: Size) {
     return @ropes.move(edit @memory, value.children(), start, end)
   }
 
-  var items = @children(list)
+  @lay_out(list, with_item_moved(@children(list), start, end), is_long: false)
+}
+
+fn with_item_moved(take items: List<NodeId>, start: Size, end: Size) -> List<NodeId> {
+  claim result == ropes.moved(old items, start, end)
+
   item = items.remove(start)
   items.insert(end, item)
-  @lay_out(list, items, is_long: false)
+  items
 }
 
 // Puts all of an object's members in this order.

@@ -31,10 +31,26 @@ pub data Shift { list: NodeId, removed_at: Size? = none, inserted_at: Size? = no
 
 // Returns where the item that's now at a position was before, unless that item is new.
 inline fn Shift.old_position(self, position: Size) -> Int {
+  claim every items: List<NodeId>, fresh: NodeId {
+    if @applied(items, fresh)?.get(position) is some(item) {
+      item == fresh or items.get(result) == item
+    }
+  }
+
   if position == @inserted_at { return @removed_at else position }
 
   between = position - Int(@inserted_at is some(at) and position > at)
   between + Int(@removed_at is some(at) and between >= at)
+}
+
+// A list's items once the edit is over, or none if they lack its positions. It may add `fresh`.
+spec fn Shift.applied(self, items: [NodeId], fresh: NodeId) -> [NodeId]? {
+  match (@removed_at, @inserted_at) {
+    (some(start), some(end)) if max(start, end) < items.size => ropes.moved(items, start, end)
+    (some(start), none) if start < items.size => items.without(start)
+    (none, some(end)) if end <= items.size => ropes.inserted(items, end, fresh)
+    else => none
+  }
 }
 
 // The document starts as null. `known` has the names that `member` will be asked for.

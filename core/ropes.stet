@@ -125,13 +125,34 @@ pub fn Ropes.remove(edit self, rope: Rope, position: Size) {
 }
 
 pub fn Ropes.move(edit self, edit memory: Arena, rope: Rope, start: Size, end: Size) {
+  claim (old self).items(rope) is some(before)
+    and max(start, end) < before.size
+    and @items(rope) == moved(before, start, end)
+  claim @forest.keeps_ropes_of(old @forest, rope)
+
   id = @get(rope, start) else panic("there's an id at that position")
   @remove(rope, start)
   @insert(edit memory, rope, end, id)
 }
 
-spec fn inserted(items: [NodeId], position: Int, id: NodeId) -> [NodeId] {
+pub spec fn inserted(items: [NodeId], position: Int, id: NodeId) -> [NodeId] {
   if 0 <= position <= items.size { items[..position] + [id] + items[position..] } else { items }
+}
+
+// A move is a removal and then an insertion.
+pub spec fn moved(items: [NodeId], start: Int, end: Int) -> [NodeId] {
+  if 0 <= start < items.size { inserted(items.without(start), end, items[start]) } else { items }
+}
+
+// Dragging an item loses none, doubles none, and doesn't disturb the others' order.
+pub proof fn a_move_is_harmless(items: [NodeId], start: Size, end: Size) {
+  spec after = moved(items, start, end)
+
+  require start < items.size, end < items.size
+
+  claim after.size == items.size and after[end] == items[start]
+  claim after.without(end) == items.without(start)
+  claim moved(after, end, start) == items
 }
 
 // Counts the leaves and forks that are in use, so that a test can see a leak.
