@@ -1,7 +1,7 @@
 # revalidate
 
 Keeps a large JSON document's errors current while it's being edited. You declare rules over path
-patterns. After each insertion, removal or replacement, only the rules whose inputs changed are
+patterns. After each insertion, removal, replacement or move, only the rules whose inputs changed are
 evaluated again, and you're told which errors appeared and which cleared.
 
 Add it with `stet add PATH/TO/THIS/FOLDER local/revalidate`.
@@ -79,6 +79,7 @@ paths, is no key: that referrer has no error, and that target serves nobody.
 | `insert(path, tree)` | Inserts a list's item or adds an object's member. A last step of `-` appends to a list. |
 | `remove(path)` | Removes an item or a member. |
 | `replace(path, tree)` | Replaces a value. Only the parts that differ count as changed. |
+| `move(path, position)` | Moves a list's item, so that it has that position afterward: from 0 to one less than the list's size. |
 | `errors()`, `error_count()` | The current errors, or how many there are. |
 | `error(id)` | One error with the path that it has now, or none if it has cleared. |
 | `targets_of(path)` | The targets of the referrer that's there, for "go to". |
@@ -90,6 +91,12 @@ An edit returns `Changes { appeared, cleared, evaluations }`, or fails with a `R
 nothing. An `Error` has an `id`, its `rule`'s name, a `path` and a `problem`. One that cleared has
 its path from before the edit. Paths shift without being reported, so keep errors by their ids, and
 ask `error(id)` for the path when you show one.
+
+A move is quiet. The errors of the item, and of those that it passes, go with their items and keep
+their ids, and nothing is evaluated or reported. The exceptions are the rules that depend on the
+order: one that names a position that the move shifts, and one that reads the whole list, as a
+`:custom` rule on it does. A move is refused as a removal would be, and also for an `:object_member`
+or a position that's `:outside_list`.
 
 `errors()` goes through the scopes in the document's order, and through each one's rules in yours.
 So a rule on the whole document has its error first, even if that's about the last member. A
@@ -107,6 +114,9 @@ An edit takes time for the value that it adds, removes or replaces, and for the 
 The size of the list that it's in adds only a logarithm. But `:one_of`, `:custom`, and uniqueness and
 reference rules read the whole of each value that they name, so point them at small ones. And a rule
 that names a position, as in `/sheets/0/rows/*`, starts afresh whenever another item shifts into it.
+
+Apart from such rules, a move takes no time for the size of its item, or for how far it goes. In
+test/moves.stet, one across 100,000 orders takes about 0.25 µs.
 
 A key's referrers are only visited when it loses its last target or gains its first, and a question
 takes time for its answer. test/references.stet has 500,000 referrers and 5,000 targets. They load in
@@ -134,7 +144,7 @@ validator takes about 6 µs however small the document is.
 These proofs are about the code that callers run, and about calls that return. None says that a call
 doesn't panic.
 
-### Proved of `insert`, `remove` and `replace`
+### Proved of `insert`, `remove`, `replace` and `move`
 - An edit reports each error that came into or went out of the validator's record, once, and no
   other. One that stays keeps its id and its problem, and a new one has an id that nothing has had.
   `error(id)` and `error_count()` agree with that record. Paths, rule names, a report's problems
@@ -168,6 +178,7 @@ its memory alone, is only tested.
 | Duplicates | An item that's given a key is a duplicate exactly when another has that key. Another item starts or stops being one exactly when it was, or is left, the only holder. | Turning that into errors, that one scope's keys stay apart from another's, and that a long key's bytes are kept while it's held. |
 | References | In the table of recorded keys, a referrer fails exactly when it has a key that no target has under that rule and scope. Recording or removing one site flags just the other referrers whose verdicts that changes, and a spare target flags none. The table lists each of a referrer's targets or a target's referrers once, and those lists agree with each other and with the verdict. | That each value is recorded under its rule, its scope and its current key, and that null is no key. Turning verdicts and flags into errors and evaluations, and the lists into the sorted paths of `targets_of` and `referrers_of`. |
 | Lists and objects of over 64 | Inserting and removing keep the others in order, and leave other lists alone. Finding an item by its position, or listing them all, agrees with that order. | Shorter ones, and that an item knows which list and leaf it's in, which its path is worked out from. |
+| Moves | The new order of a list's items is the one that a removal and then an insertion would give. It has the item at its new position and the others in their old order, and moving back restores the old order. The position that an item had before a move, an insertion or a removal is worked out rightly. | Reading and storing the order of a list of up to 64, that nothing else in the document changes, and that a move is quiet. |
 | Tallies | Two rules that could ever tally the same value, even after a shift, are given separate bytes, and its block has room for both. | That a tally uses only the bytes that it's given, and that every other block is large enough. |
 
 Some of those proofs rest on a rule that's checked on every call, and panics if it's broken: a place
@@ -185,4 +196,5 @@ from or its own tally, and a long list isn't used while it's freed.
 - revalidate.tests makes random edits in a checked arena, which panics at any use of a freed block or
   of a cell beyond a block's end, whether or not an answer would change. It also looks for leaks.
 - test/colliding.stet checks that keys which were picked to collide take about as long as others.
-- test/references.stet checks that small edits and short answers stay quick in a large book.
+- test/references.stet checks that small edits and short answers stay quick in a large book, and
+  test/moves.stet that moves do.
