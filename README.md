@@ -141,50 +141,51 @@ validator takes about 6 µs however small the document is.
 
 ## What's proved, and what's only tested
 
-These proofs are about the code that callers run, and about calls that return. None says that a call
-doesn't panic.
+The reports of edits are proved, and so are many of the parts that find errors. **That the errors as
+a whole are right, and that an edit changes the document as you asked, are only tested.** The proofs
+are about the code that callers run, but none says that a call doesn't panic.
 
 ### Proved of `insert`, `remove`, `replace` and `move`
-- An edit reports each error that came into or went out of the validator's record, once, and no
-  other. One that stays keeps its id and its problem, and a new one has an id that nothing has had.
-  `error(id)` and `error_count()` agree with that record. Paths, rule names, a report's problems
-  and its order, and the list that `errors()` returns are only tested.
+- An edit reports each error that it added to the validator or took out, once, and no other. One that
+  stays keeps its id and its problem, and a new one has an id that nothing has had. `error(id)` and
+  `error_count()` agree with the errors that the validator holds. Paths, rule names, a report's
+  problems and its order, and the list that `errors()` returns are only tested.
 - A refused edit changes neither the document nor its errors. Which edits are refused is only tested.
-- `evaluations` is never less than the number of rules that were run in full. Shortcuts are only
-  tried by the two functions that do the counting.
+- `evaluations` is never less than the number of checks that were run in full. That leaves out the
+  work on keys, which is all that a uniqueness rule does, and most of what a reference rule does.
 
 ### The three promises
-Each is proved in part, and as a whole is only tested. An edit marks the places where a rule has to
-be evaluated again as *stale*, and **that it marks just the right ones is only tested.** What's
-proved is the last step of that: given the rules that read a changed value, it marks just those that
-read the part that changed.
+An edit drops the errors of the values that it removes, marks the places where a rule has to be
+evaluated again, and then evaluates those. **That it drops and marks just the right ones is only
+tested,** so each promise is proved only in part.
 
 | Promise | Proved | Only tested |
 |-|-|-|
-| The errors are a full validation's | A shortcut passes only what the full rule would. Recording a finding makes it that place's error. Limits, totals, duplicates and references are below. | The other checks, loading, the document's own edits, and that each verdict gets recorded. Clearing an error relies on its value's count of errors, which is only tested too. |
-| A rule with unchanged inputs isn't evaluated | Only what's stale is run in full, and there are no more runs than marks. | That nothing is marked twice. |
-| A shifted error isn't reported | Evaluating leaves alone every error that isn't at a stale place, however it has shifted, and one that's found again. | The path that it then has. |
+| The errors are a full validation's | The quick check for a common rule passes only what the full rule would. Recording what a rule found makes it that place's error. Limits, totals, duplicates and references are below. | The other checks, loading, that all that's found gets recorded, and that a mended error clears. |
+| A rule with unchanged inputs isn't evaluated | Given the rules that read a changed value, just those that read the part that changed are marked. The last step evaluates only marked places, with no more runs than marks. | Finding the rules that read a value, and that nothing is marked twice. |
+| A shifted error isn't reported | The last step leaves alone an error that isn't at a marked place, and one that's found again. | That shifting an item neither drops nor marks its errors, and the paths that they then have. |
 
 ### Proved of the parts
-Each of these is about one part. That the rest of the package hands it the right values, and leaves
-its memory alone, is only tested.
+Each of these is about one part alone. **That the rest of the package calls it, hands it the right
+values, uses its answer and leaves its memory alone is only tested.** A *small* number is one that's
+kept in a machine word, as most are that have up to 18 digits and no exponent.
 
 | Part | Proved | Only tested |
 |-|-|-|
-| Numbers | One that's read into a machine word, or read as a term of any size, has the value that its text spells. So does the text that either is written as. Adding and subtracting are exact. | Which numbers fit in a word or can be added, and that a number comes back spelled as it was. |
-| Limits | A number in a machine word meets bounds in machine words exactly when their values say so. | Comparing larger numbers, and reading a rule's limits. |
-| Totals | A total is the sum of the terms that have been added and not removed, in a machine word or beyond one. It isn't judged while a term can't be added, and a wrong sum's error shows that total. | Counts. |
-| Keys | Two scalars that fit in a cell have the same key exactly when they're equal, and so do two longer texts. The parts of a key can't run together. | The keys of lists, objects, and numbers that don't fit in a word as they're spelled. |
-| Duplicates | An item that's given a key is a duplicate exactly when another has that key. Another item starts or stops being one exactly when it was, or is left, the only holder. | Turning that into errors, that one scope's keys stay apart from another's, and that a long key's bytes are kept while it's held. |
-| References | In the table of recorded keys, a referrer fails exactly when it has a key that no target has under that rule and scope. Recording or removing one site flags just the other referrers whose verdicts that changes, and a spare target flags none. The table lists each of a referrer's targets or a target's referrers once, and those lists agree with each other and with the verdict. | That each value is recorded under its rule, its scope and its current key, and that null is no key. Turning verdicts and flags into errors and evaluations, and the lists into the sorted paths of `targets_of` and `referrers_of`. |
-| Lists and objects of over 64 | Inserting and removing keep the others in order, and leave other lists alone. Finding an item by its position, or listing them all, agrees with that order. | Shorter ones, and that an item knows which list and leaf it's in, which its path is worked out from. |
-| Moves | The new order of a list's items is the one that a removal and then an insertion would give. It has the item at its new position and the others in their old order, and moving back restores the old order. The position that an item had before a move, an insertion or a removal is worked out rightly. | Reading and storing the order of a list of up to 64, that nothing else in the document changes, and that a move is quiet. |
-| Tallies | Two rules that could ever tally the same value, even after a shift, are given separate bytes, and its block has room for both. | That a tally uses only the bytes that it's given, and that every other block is large enough. |
+| Numbers | A small number, or any term of a sum, is read and written with exactly its value. Adding and subtracting are exact. | Which numbers are small or can be added, and that a number comes back spelled as it was. |
+| Limits | A small number meets small bounds exactly when their values say so. | Comparing other numbers, reading a rule's limits, and finding a bound in the document. |
+| Totals | A total of any size is the sum of the terms that have been added and not removed. It isn't judged while a term can't be added, and a wrong sum's error shows that total. | Counts. |
+| Keys | Two texts, small numbers, booleans or nulls have the same key exactly when they're equal. The parts of a key can't run together. | The keys of lists, objects and other numbers, and that a key with several paths has a part for each. |
+| Duplicates | An item that's given a key is a duplicate exactly when another has that key. The only holder of a key becomes a duplicate when a second comes, and stops being one when it's alone again. | Turning that into errors, that one scope's keys stay apart from another's, and that a long key's bytes are kept while it's held. |
+| References | Among the keys that have been recorded, a referrer fails exactly when no target has its key under that rule and scope. Adding or removing a target flags just the referrers whose answers change, so a spare one flags none. The lists of a referrer's targets and a target's referrers have each one once, and agree with each other and with which referrers fail. | That each value is recorded under its rule, its scope and its current key, and that null is no key. Turning the answers into errors and evaluations, and the lists into the sorted paths of `targets_of` and `referrers_of`. |
+| Lists and objects of over 64 | Inserting and removing keep the others in order, and leave other lists alone. Finding an item by its position, or listing them all, agrees with that order. | Shorter ones, keeping the order as one grows past 64, finding a member by its name, and working out an item's path. |
+| Moves | The step that reorders a list gives the order that a removal and then an insertion would. The item is at its new position, the others keep their order, and moving back restores the old order. Given where an item left or arrived, each other item's old position is worked out rightly. | That `move` gives that step the list and the positions that you asked for, and so that it leaves the right document. Also storing the order of a list of up to 64, and that a move is quiet. |
+| Room for running counts, sums and keys | Two rules that could ever have the same scope, even after a shift, are given separate bytes there, with room for both. | That a rule uses only the bytes that it's given, and that all other memory is large enough. |
 
 Some of those proofs rest on a rule that's checked on every call, and panics if it's broken: a place
 has at most one error, an edit doesn't clear an error that it made, a table of keys has each key
-once, a referrer or a target isn't recorded twice, a block doesn't overlap the one that it's copied
-from or its own tally, and a long list isn't used while it's freed.
+once, a referrer or a target isn't recorded twice, a new block of memory doesn't overlap the ones
+that it's made from or for, and a long list isn't used once it's freed.
 
 ### Tests
 - tests/model.tests validates the whole document after each random edit under random rules. It has
