@@ -1,6 +1,7 @@
 // The current errors. Each is kept under the site that it was found at and not under its path, so
 // an error that moves is still the same error.
 
+import cost
 import ./findings { Finding }
 import ./index { Site }
 
@@ -46,6 +47,11 @@ pub type Ledger {
   claim are_stored(@entries, @log, @records) and every (id, _) in @log { id < @next_id }
   claim are_chained(@entries, @chains, @next_id)
   claim are_vacant(@entries, @vacant)
+  // Errors that have cleared don't pile up.
+  claim @entries.size <= max_entries(@size)
+
+// A ledger with this many errors has no more entries than this, counting the vacant ones.
+inline fn max_entries(errors: Size) -> Int { 4 * errors + min_chains }
 
 // The entries and the log have just these records.
 spec fn are_stored(
@@ -166,6 +172,9 @@ pub fn Ledger.slots(self) -> List<Slot> {
   claim every later in 0..result.size {
     every earlier in 0..later { result[earlier] < result[later] }
   }
+
+  // It takes time for the errors that there are now, however many there have been.
+  claim cost.steps() <= 10 * @size + 50
 
   var slots = List<Slot>()
   slots.reserve(@size)
