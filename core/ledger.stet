@@ -7,7 +7,7 @@ import ./index { Site }
 
 pub type ErrorId = Int
 
-// Where an error is kept. It's only good until the next one is added.
+// Where an error is kept. It's only good until the next one is added or removed.
 pub type Slot = u32
 
 const no_slot: Slot = u32.max_value()
@@ -193,7 +193,7 @@ pub fn Ledger.add(edit self, site: Site, take finding: Finding) -> Slot {
   claim @records == (old @records).with_entry(old @next_id, Record { site, finding })
   claim every _, record in old @records { record.site != site }
 
-  if @log.size > 2 * @size + min_chains { @weed() }
+  if @log.size > 2 * @size + min_chains { weed(edit @log, @entries) }
   if 2 * @size >= @chains.size {
     @chains = chained(edit @entries, @log, 2 * @chains.size, proof_only(@next_id))
   }
@@ -255,30 +255,44 @@ pub fn Ledger.remove(edit self, slot: Slot) {
     prove is_newest(was, @chains.size, chain_of(its.site, @chains.size), its.id, was[at].next)
     prove is_newest(was, @chains.size, chain, was[slot].id, was[slot].next)
   }
+
+  if @entries.size > max_entries(@size) {
+    close_up(edit @entries, edit @log, @records)
+    @vacant = []
+    count = max(min_chains, 4 << u64(@size).bit_width())
+    @chains = chained(edit @entries, @log, count, proof_only(@next_id))
+  }
 }
 
-// Drops the cleared ids from the log, and closes the entries up if most of them are vacant.
-fn Ledger.weed(edit self) {
-  claim identical(@records, old @records) and @next_id == old @next_id
+// Drops the cleared ids from the log.
+inline fn weed(edit log: List<(ErrorId, Slot)>, entries: [Entry]) {
+  log.retain(((id, slot)) => entries[slot].id == id)
+}
 
-  @log.retain(((id, slot)) => @entries[slot].id == id)
-  if @entries.size <= 4 * @log.size + min_chains { return }
+// Drops the vacant entries, which gives the others new slots.
+fn close_up(
+  edit entries: List<Entry>,
+  edit log: List<(ErrorId, Slot)>,
+  records: ProofOnly<SpecMap<ErrorId, Record>>,
+) {
+  proved require are_stored(entries, log, records), not records.has(cleared_id)
+  claim are_stored(entries, log, records) and entries.size <= records.size()
+  claim every (id, _) in log { records.has(id) }
 
-  spec before = @log
-  prove every id, _ in @records {
+  weed(edit log, entries)
+  spec before = log
+  prove every id, _ in records {
     any (logged, _) in before { logged == id }
   }
 
-  @entries = @log.map(((_, slot)) => @entries[slot])
-  for slot in 0..@log.size { @log[slot].1 = u32(slot) }
+  proof pigeonhole(before, logged => logged.0, records.keys())
+  proof pigeonhole_in_range(before, logged => Int(logged.1), 0, entries.size)
+  entries = log.map(((_, slot)) => entries[slot])
+  for slot in 0..log.size { log[slot].1 = u32(slot) }
 
-  prove every id, _ in @records {
-    any entry in @entries { entry.id == id }
+  prove every id, _ in records {
+    any entry in entries { entry.id == id }
   }
-
-  @vacant = []
-  @chains =
-    chained(edit @entries, @log, max(min_chains, 4 << u64(@size).bit_width()), proof_only(@next_id))
 }
 
 // Links the entries into this many chains, and returns the first of each.
