@@ -2,10 +2,12 @@
 // names than for others of the same length.
 
 import json { Tree }
+import random
 import revalidate { Error, Rule, Validator }
 import unix
 
 const allowed_ratio = 3
+const tries = 4
 
 data Wrong { what: Text }
 
@@ -36,31 +38,35 @@ fn remove_and_restore(edit validator: Validator, name: Str) {
   insist(validator.insert(path, json.from_int(1)).cleared == removal.appeared, "the error clears")
 }
 
-// Returns the best of three tries at loading the forms, and at editing each field of one.
+// Loads the forms, and edits each field of one.
 fn times_of(names: [Text], forms: Size) -> Times {
   rules = names.map(name => Rule { name, each: "/*", check: :required("/{name}") })
   form = json.from_members(names.map(name => (name[..], json.from_int(1))))
   document = Tree.list(List.filled(forms, form))
-  var loading = 1h, editing = 1h
-  for _ in 0..3 {
-    start = busy_time()
-    var validator = Validator.new(rules, document)
-    loaded = busy_time()
-    insist(validator.error_count() == 0, "every form is filled")
-    for name in names { remove_and_restore(edit validator, name) }
-    editing = min(editing, busy_time() - loaded)
-    loading = min(loading, loaded - start)
-  }
-
-  Times { loading, editing }
+  start = busy_time()
+  var validator = Validator.new(rules, document)
+  loaded = busy_time()
+  insist(validator.error_count() == 0, "every form is filled")
+  for name in names { remove_and_restore(edit validator, name) }
+  Times { loading: loaded - start, editing: busy_time() - loaded }
 }
 
 fn are_alike(times: [Duration]) -> Bool {
   times.all(taken => times.all(other => taken < other * allowed_ratio))
 }
 
+// Each set's best try counts. They take turns, so that a busy spell doesn't spoil all of one's
+// tries.
 fn compare(sets: [List<Text>], forms: Size) {
-  times = sets.map(names => times_of(names, forms))
+  var times = List.filled(sets.size, Times { loading: 1h, editing: 1h })
+  for _ in 0..tries {
+    for at, edit best in times {
+      taken = times_of(sets[at], forms)
+      best.loading = min(best.loading, taken.loading)
+      best.editing = min(best.editing, taken.editing)
+    }
+  }
+
   for at, Times { loading, editing } in times {
     Console.print("{sets[at].last() else ""}: load {loading}, edits {editing}")
   }
@@ -84,4 +90,48 @@ fn compare_questions() {
   compare([numbered(half + half, "", fields), numbered(half, half, fields)], 50)
 }
 
-fn main() { compare_questions() }
+const drawn_fields = 2000
+const drawn_forms = 10
+
+// Makes names that are the same but for their letters at four places.
+fn differing_at(places: [Int], size: Size) -> List<Text> {
+  List.filled_by(drawn_fields, number => {
+    var name = List.filled(size, u8('_'))
+    for digit, place in places { name[place] = u8('a' + number / 7.pow(digit) % 7) }
+    name.into_text() else panic("it's ASCII")
+  })
+}
+
+// The names differ at four places in a row, or else at any four.
+fn compare_drawn_names() {
+  var rng = random.new(1)
+  for size in [7, 8, 12, 16, 17, 24, 40, 100, 300] {
+    var places = List.filled_by(size, place => place)
+    var sets: List<List<Text>> = [differing_at(places.last_items(4), size)]
+    for _ in 0..3 {
+      start = rng.below(size - 3)
+      sets.push(differing_at([start, start + 1, start + 2, start + 3], size))
+      rng.shuffle(edit places)
+      sets.push(differing_at(places[..4], size))
+    }
+
+    compare(sets, drawn_forms)
+  }
+}
+
+// Whoever knows a hash can search for names that crowd one end of its table. These do so for the
+// one in symbols.stet.
+fn compare_picked_names() {
+  ordinary = List.filled_by(100 * drawn_fields, number => number.zero_pad(7))
+  picked = ordinary.filter(name => {
+    ((name.bytes.load_le64_padded() +% 7) *% 0x9e37_79b9_7f4a_7c15) >> 58 == 0
+  })
+
+  compare([copy ordinary[..drawn_fields], copy picked[..drawn_fields]], drawn_forms)
+}
+
+fn main() {
+  compare_picked_names()
+  compare_drawn_names()
+  compare_questions()
+}
