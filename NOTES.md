@@ -24,6 +24,7 @@
 10. A move leaves the document as removing the item and inserting it at that position would.
 11. Moving an item, and moving it back, gives the document that I began with.
 12. Listing the errors takes time for those that there are now, not for those that have come and gone.
+13. Names of the same length are about equally quick, wherever they differ.
 
 ## Other rules
 - A rule has at most one error in each place. Of several broken limits, it reports the first.

@@ -33,8 +33,10 @@ type Name { text: Text, position: Size? }
 
 data Slot { print: Fingerprint = fingerprint(""), symbol: Symbol = unnamed }
 
-// `slots` is a hash table that's mostly empty, so a search nearly always ends at once.
-pub type Symbols { names: List<Name>, slots: List<Slot> }
+// Each name has one slot that it can be in, and most slots are empty, so a search nearly always
+// ends there. Any number of names may want the same slot, as long ones do that differ only in the
+// middle, so all but the first of them are in a Map.
+pub type Symbols { names: List<Name>, slots: List<Slot>, displaced: Map<List<u8>, Symbol> = Map() }
 
 pub fn Symbols.new() -> Symbols {
   Symbols { names: [Name { text: "", position: none }], slots: List.filled(16, Slot {}) }
@@ -44,11 +46,15 @@ pub fn Symbols.text(self, symbol: Symbol) -> Str { @names[symbol].text }
 
 pub inline fn Symbols.position(self, symbol: Symbol) -> Size? { @names[symbol].position }
 
-pub inline fn Symbols.find(self, name: [u8]) -> Symbol { @slot_for(name, fingerprint(name)).1 }
+pub inline fn Symbols.find(self, name: [u8]) -> Symbol { @find_printed(name, fingerprint(name)) }
 
 pub inline fn Symbols.find_step(self, path: [u8], step: pointer.Step) -> Symbol {
   tail = if step.size < 8 { 0 } else { path.load_le64(step.end() - 8) }
-  @slot_for(path[step.start..step.end()], Fingerprint { head: step.head, tail, size: step.size }).1
+  @find_printed(path[step.start..step.end()], Fingerprint {
+    head: step.head,
+    tail,
+    size: step.size,
+  })
 }
 
 // Returns the name's symbol, which is new unless it has one already.
@@ -59,6 +65,7 @@ pub fn Symbols.add(edit self, name: Str) -> Symbol {
   @names.push(Name { text: name, position: pointer.position(name) })
   if @names.size * 8 > @slots.size {
     @slots = List.filled(@slots.size * 2, Slot {})
+    @displaced.clear()
     for symbol in 1..@names.size - 1 { @file(u32(symbol)) }
   }
 
@@ -67,20 +74,27 @@ pub fn Symbols.add(edit self, name: Str) -> Symbol {
 }
 
 fn Symbols.file(edit self, symbol: Symbol) {
-  (at, _) = @slot_for(@text(symbol), fingerprint(@text(symbol)))
-  @slots[at] = Slot { print: fingerprint(@text(symbol)), symbol }
-}
-
-// Returns the slot that has a name, or else the empty one where it would go, and its symbol.
-inline fn Symbols.slot_for(self, name: [u8], print: Fingerprint) -> (Size, Symbol) {
-  var at: Size = (Int(print.hash()) * @slots.size) >> 32
-  loop {
-    slot = @slots[at]
-    if slot.print == print and (name.size <= max_printed_size or @text(slot.symbol).bytes == name) {
-      return (at, slot.symbol)
-    }
-
-    if slot.symbol == unnamed { return (at, unnamed) }
-    at = (at + 1) & (@slots.size - 1)
+  name = @names[symbol].text.bytes
+  print = fingerprint(name)
+  at = @slot_for(print)
+  if @slots[at].symbol == unnamed {
+    @slots[at] = Slot { print, symbol }
+  } else {
+    @displaced[name] = symbol
   }
 }
+
+inline fn Symbols.slot_for(self, print: Fingerprint) -> Size {
+  (Int(print.hash()) * @slots.size) >> 32
+}
+
+inline fn Symbols.find_printed(self, name: [u8], print: Fingerprint) -> Symbol {
+  slot = @slots[@slot_for(print)]
+  if slot.print == print and (name.size <= max_printed_size or @text(slot.symbol).bytes == name) {
+    return slot.symbol
+  }
+
+  if slot.symbol == unnamed { unnamed } else { @find_displaced(name) }
+}
+
+fn Symbols.find_displaced(self, name: [u8]) -> Symbol { @displaced.get(name) else unnamed }

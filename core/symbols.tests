@@ -31,3 +31,15 @@ test "names that differ only in the middle, or by a zero byte, are told apart" {
 
   expect symbols.position(symbols.find("12")) == 12 and symbols.position(symbols.find("a")) is none
 }
+
+test "names that want the same slot keep their symbols as the table grows" {
+  names = List.filled_by(300, number => "the same {number.zero_pad(3)} the same")
+  var symbols = Symbols.new()
+  for name in names[..200] { _ = symbols.add(name) }
+  for at, name in names {
+    expected = if at < 200 { at + 1 } else { unnamed }
+    path = "/{name}/next"
+    expect symbols.find(name) == expected
+    expect symbols.find_step(path, pointer.step_at(path, 1)) == expected
+  }
+}
