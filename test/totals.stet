@@ -2,12 +2,16 @@
 // takes time for the square of the number of rules.
 
 import json { Tree }
+import random { Rng }
 import revalidate { Check, Rule, Validator }
 
 const sheets = 16_000
 
 // A workbook takes about a tenth of this.
 const allowed_time = 1s
+
+// Sums take under twice as long to prepare as limits. Comparing each pair takes 50 times or more.
+const allowed_ratio = 10
 
 data Wrong { what: Text }
 
@@ -25,17 +29,22 @@ fn rules_for(steps: [Text], check: Check) -> List<Rule> {
   steps.map(step => Rule { name: step, each: "/sheets/{step}", check })
 }
 
-// The best of three tries counts.
-fn load_in_time(name: Str, rules: [Rule], document: Tree) {
+// Returns the best of three tries.
+fn time_to_load(rules: [Rule], document: Tree) -> Duration {
   var best = 1h
   for _ in 0..3 {
     start = Clock.monotonic()
-    insist(Validator.new(rules, document).error_count() == 0, "{name} has no errors")
+    insist(Validator.new(rules, document).error_count() == 0, "there are no errors")
     best = min(best, Clock.monotonic() - start)
   }
 
-  Console.print("{name}: {best}")
-  insist(best < allowed_time, "{name} was slow")
+  best
+}
+
+fn load_in_time(name: Str, rules: [Rule], document: Tree) {
+  taken = time_to_load(rules, document)
+  Console.print("{name}: {taken}")
+  insist(taken < allowed_time, "{name} was slow")
 }
 
 fn move_a_sheet(take rules: List<Rule>, document: Tree) {
@@ -74,4 +83,32 @@ fn load_workbooks() {
   move_a_sheet(rules_for(positions, checks[0].1), by_position)
 }
 
-fn main() { load_workbooks() }
+// Each rule will have its own number in place of a #, which makes a name or a position.
+fn any_template(edit rng: Rng, depth: Size) -> Text {
+  steps: List<Text> = ["/*", "/a", "/b", "/0", "/s#", "/#"]
+  var template = List.filled_by(depth, _ => steps[rng.below(steps.size)])
+  template[rng.below(depth)] = if rng.below(2) == 0 { "/s#" } else { "/#" }
+  template.join("")
+}
+
+// The rules take turns among the templates.
+fn prepare_in_time(templates: [Text]) {
+  scopes = List.filled_by(sheets, at => templates[at % templates.size].replace("#", "{at}"))
+  limits = scopes.map(each => Rule { name: "", each, check: :number("/a", [:at_most("1")]) })
+  sums = scopes.map(each => Rule { name: "", each, check: :sum("/*", [:at_most("1")]) })
+  (usual, taken) = (time_to_load(limits, :list([])), time_to_load(sums, :list([])))
+  Console.print("{templates.join(" ")}: {usual} for limits, {taken} for sums")
+  insist(taken < usual * allowed_ratio, "the sums were slow")
+}
+
+fn main() {
+  var rng = random.new(1)
+  for _ in 0..20 {
+    depth = 1 + rng.below(5)
+    prepare_in_time(List.filled_by(1 + rng.below(4), _ => any_template(edit rng, depth)))
+  }
+
+  prepare_in_time(["/s#/a", "/*/s#"])
+  prepare_in_time(["/one/scope/for/all"])
+  load_workbooks()
+}
