@@ -25,6 +25,8 @@
 11. Moving an item, and moving it back, gives the document that I began with.
 12. Listing the errors takes time for those that there are now, not for those that have come and gone.
 13. Names of the same length are about equally quick, wherever they differ.
+14. When each rule has a scope of its own, making a validator takes time and memory in proportion to
+    the number of rules.
 
 ## Other rules
 - A rule has at most one error in each place. Of several broken limits, it reports the first.

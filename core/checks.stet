@@ -10,8 +10,9 @@ import ./fixed { Fixed }
 import ./index { Index, RuleId, Site }
 import ./nodes { Kind, NodeId, Value }
 import ./numbers
+import ./placing
 import ./plan { Field, Plan }
-import ./pointer { PatternStep }
+import ./pointer
 import ./shortcuts { Shortcut }
 import ./symbols { Symbol, Symbols }
 
@@ -99,9 +100,6 @@ pub fn Rulebook.new(plans: [Plan]) -> Rulebook {
   Rulebook { checks, suffixes: preparer.suffixes.keys(), index: watching, reference_rules }
 }
 
-// A block starts with its own size.
-const first_tally_offset = 4
-
 // The layouts are in tallies.stet.
 fn tally_size(check: Check) -> Size {
   match check.test {
@@ -113,116 +111,33 @@ fn tally_size(check: Check) -> Size {
   }
 }
 
-// Two rules get different places in the block only if one value could ever be the scope of both.
 fn place_tallies(plans: [Plan], edit checks: [Check]) {
-  // Whichever of the rules makes a value's block, it has room for the other's tally.
+  require plans.size == checks.size
   claim every rule, check in checks {
     every other, neighbor in checks {
-      if may_share_block(plans, checks, rule, other) {
-        first_tally_offset <= neighbor.tally_offset
-          and tally_end(neighbor) <= check.tally_cells * arena.cell_size
-          and (other >= rule or tally_end(neighbor) <= check.tally_offset)
+      if tally_size(check) > 0 and tally_size(neighbor) > 0 {
+        // Whichever of the rules makes a value's block, it has room for the other's tally.
+        (if placing.may_share(plans, rule, other, :ever) {
+          placing.first_offset <= neighbor.tally_offset
+            and tally_end(neighbor) <= check.tally_cells * arena.cell_size
+        })
+          and if rule != other and placing.may_share(plans, rule, other, :now) {
+            tally_end(neighbor) <= check.tally_offset or tally_end(check) <= neighbor.tally_offset
+          }
       }
     }
   }
 
-  tallying = rules_with_tallies(checks)
-  spec start = checks
-  for at, rule in tallying {
-    invariant every done in 0..at { checks[tallying[done]].tally_offset >= first_tally_offset }
-    invariant every done in 0..at {
-      every earlier in 0..done {
-        if may_share_block(plans, start, tallying[done], tallying[earlier]) {
-          tally_end(checks[tallying[earlier]]) <= checks[tallying[done]].tally_offset
-        }
-      }
-    }
-
-    checks[rule].tally_offset = end_of_neighbors(plans, checks, rule, tallying[..at])
-  }
-
-  spec placed = checks
-  for at, rule in tallying {
-    invariant every done in 0..at {
-      every other in tallying {
-        if may_share_block(plans, placed, tallying[done], other) {
-          tally_end(placed[other]) <= checks[tallying[done]].tally_cells * arena.cell_size
-        }
-      }
-    }
-
-    checks[rule].tally_cells = arena.cells_for(end_of_neighbors(plans, checks, rule, tallying))
+  sizes = checks.map(check => tally_size(check))
+  tallying = List.filled_by(checks.size, rule => rule).filter(rule => sizes[rule] > 0)
+  places = placing.place(plans, sizes, tallying)
+  for rule in tallying {
+    checks[rule].tally_offset = places.ends[rule] - sizes[rule]
+    checks[rule].tally_cells = arena.cells_for(places.block_sizes[rule])
   }
 }
 
-fn rules_with_tallies(checks: [Check]) -> List<Int> {
-  claim every rule in result { 0 <= rule < checks.size }
-  claim every rule, check in checks { tally_size(check) == 0 or result.has(rule) }
-  claim every later in 0..result.size {
-    every earlier in 0..later { result[earlier] < result[later] }
-  }
-
-  var found = List<Int>()
-  for rule, check in checks {
-    if tally_size(check) > 0 { found.push(rule) }
-  }
-
-  found
-}
-
-spec fn may_share_block(plans: [Plan], checks: [Check], a: Int, b: Int) -> Bool {
-  0 <= a < min(plans.size, checks.size)
-    and 0 <= b < min(plans.size, checks.size)
-    and tally_size(checks[a]) > 0
-    and tally_size(checks[b]) > 0
-    and may_overlap(plans[a].scope, plans[b].scope)
-}
-
-inline fn tally_end(check: Check) -> Int { check.tally_offset + tally_size(check) }
-
-fn end_of_neighbors(plans: [Plan], checks: [Check], rule: Int, others: [Int]) -> Size {
-  claim result >= first_tally_offset
-  claim every other in others {
-    if may_share_block(plans, checks, rule, other) { tally_end(checks[other]) <= result }
-  }
-
-  var end: Size = first_tally_offset
-  for other in others {
-    if may_overlap(plans[rule].scope, plans[other].scope) {
-      end = max(end, tally_end(checks[other]))
-    }
-  }
-
-  end
-}
-
-// Says whether the value at a path might match a pattern, now or after its lists have shifted. An
-// item keeps its block when it goes from one position to another.
-spec fn may_come_to_match(path: [Text], pattern: [PatternStep]) -> Bool {
-  path.size == pattern.size and every at, step in pattern {
-    match step {
-      :wildcard => true
-      :named(name) => name == path[at] or is_position(name) and is_position(path[at])
-    }
-  }
-}
-
-fn is_position(name: Str) -> Bool { pointer.position(name) is not none }
-
-fn may_overlap(a: [PatternStep], b: [PatternStep]) -> Bool {
-  claim every path: List<Text> {
-    if may_come_to_match(path, a) and may_come_to_match(path, b) { result }
-  }
-
-  if a.size != b.size { return false }
-  for at, step in a {
-    if step is :named(name) and b[at] is :named(other) and name != other {
-      if not is_position(name) or not is_position(other) { return false }
-    }
-  }
-
-  true
-}
+spec fn tally_end(check: Check) -> Int { check.tally_offset + tally_size(check) }
 
 pub inline fn Rulebook.depth_of(self, site: Site) -> Size {
   match site.role {

@@ -46,3 +46,8 @@ test "a cell needs room for its row's rule and its column's, in whatever order t
   rng.shuffle(edit scopes)
   expect largest_block(scopes) == largest_block([["a"], ["a"]])
 }
+
+test "scopes that are far longer than any path can still be placed" {
+  scope: List<Text> = List.filled(50_000, "a")
+  expect largest_block([scope, scope]) == largest_block([["a"], ["a"]])
+}

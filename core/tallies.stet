@@ -5,7 +5,8 @@
 //     a sum     8 bytes of units, 4 that count the terms, 1 of places, and 1 that says it has a Rest
 //     keys      8 bytes, which holders.stet describes
 //
-// A rule whose only item is the scope itself has no tally.
+// A rule whose only item is the scope itself has no tally. One with no items has to be all zeros,
+// since another rule may take its bytes over when the scope shifts.
 
 import ./arena
 import ./checks { Check }

@@ -4,9 +4,10 @@
 
 import json { Tree }
 import random { Rng }
-import revalidate { Changes, Refusal, Rule, Validator, path_of }
+import revalidate { Changes, Check, Refusal, Rule, Validator, path_of }
 import /bench/session { Edit, Session }
 import ./awkward { any_edit, any_move, any_rules, any_scalar, any_value }
+import ./helpers { parsed }
 import ./plain/plain
 
 type Pair { fast: Validator, plain: plain.Validator }
@@ -92,4 +93,44 @@ test "they agree on awkward values" (seed: u64) { run_awkward_edits(seed) }
 test "they agree on a fixed run of seeds too" {
   set_time_limit(120s)
   for seed in 0..300 { run_awkward_edits(u64(seed)) }
+}
+
+fn any_rows(edit rng: Rng) -> Tree {
+  // Some of these can't be added, or don't fit in a tally or in a cell.
+  values = ["1", "2", "0.25", "1e30", "null", `"a text that's stored"`, "[1]"]
+  size = if rng.below(8) == 0 { 20 } else { rng.below(4) }
+  :list(List.filled_by(size, at => {
+    if rng.below(4) < size / 8 { json.from_int(at) } else { parsed(values[rng.below(values.size)]) }
+  }))
+}
+
+fn any_sheets(edit rng: Rng) -> Tree { :list(List.filled_by(3, _ => any_rows(edit rng))) }
+
+// Rules at different positions keep their tallies in the same bytes of an item's block.
+test "they agree as items shift between rules that tally them in different ways" (seed: u64) {
+  var rng = random.new(seed)
+  steps = ["0", "1", "2", "*"]
+  checks: List<Check> = [:sum("/*", [:at_most("2")]), :count("/*", [:at_most("1")]), :unique("/*")]
+  rules = List.filled_by(4 + rng.below(12), number => Rule {
+    name: "{number}",
+    each: "/{steps[rng.below(4)]}/{steps[rng.below(4)]}",
+    check: checks[rng.below(3)],
+  })
+
+  var pair = Pair.new(rules, :list(List.filled_by(3, _ => any_sheets(edit rng))))
+  for _ in 0..40 {
+    book = "/{rng.below(3)}"
+    sheet = "{book}/{rng.below(3)}"
+    pair.apply(match rng.below(8) {
+      0 => :insert(book, any_sheets(edit rng))
+      1 => :insert(sheet, any_rows(edit rng))
+      2 => :remove(book)
+      3 => :remove(sheet)
+      4 => :move(book, rng.below(3))
+      5 | 6 => :move(sheet, rng.below(3))
+      else => :replace(sheet, any_rows(edit rng))
+    })
+
+    pair.expect_same()
+  }
 }
