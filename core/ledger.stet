@@ -280,13 +280,8 @@ fn close_up(
   claim every (id, _) in log { records.has(id) }
 
   weed(edit log, entries)
-  spec before = log
-  prove every id, _ in records {
-    any (logged, _) in before { logged == id }
-  }
-
-  proof pigeonhole(before, logged => logged.0, records.keys())
-  proof pigeonhole_in_range(before, logged => Int(logged.1), 0, entries.size)
+  proof pigeonhole(log, logged => logged.0, records.keys())
+  proof pigeonhole_in_range(log, logged => Int(logged.1), 0, entries.size)
   entries = log.map(((_, slot)) => entries[slot])
   for slot in 0..log.size { log[slot].1 = u32(slot) }
 
