@@ -38,30 +38,38 @@ pub spec fn may_share(plans: [Plan], a: Int, b: Int, when: When) -> Bool {
     }
   }
 
-  overlap_from(plans, a, b, 0, when)
+  are_peers(plans, a, b) and every level in 0..plans[a].scope.size {
+    overlap_at(plans[a].scope, plans[b].scope, level, when)
+  }
 }
 
-// The scopes are equally long, and no step from `level` on keeps them apart.
-spec fn overlap_from(plans: [Plan], a: Int, b: Int, level: Size, when: When) -> Bool {
-  0 <= a < plans.size
-    and 0 <= b < plans.size
-    and plans[a].scope.size == plans[b].scope.size
-    and every at in level..plans[a].scope.size {
-      (step, other) = (plans[a].scope[at], plans[b].scope[at])
-      step == :wildcard or other == :wildcard or label(step, when) == label(other, when)
-    }
+// Both are rules, and their scopes are equally long.
+spec fn are_peers(plans: [Plan], a: Int, b: Int) -> Bool {
+  0 <= a < plans.size and 0 <= b < plans.size and plans[a].scope.size == plans[b].scope.size
 }
 
-// No two of the rules that overlap from `level` on have a byte in common.
-pub spec fn are_apart(
+spec fn overlap_at(a: [PatternStep], b: [PatternStep], level: Int, when: When) -> Bool {
+  if 0 <= level < min(a.size, b.size) {
+    a[level] == :wildcard or b[level] == :wildcard or label(a[level], when) == label(b[level], when)
+  }
+}
+
+// Their scopes' steps at these levels don't keep two rules apart.
+spec fn overlap(plans: [Plan], a: Int, b: Int, levels: [Int], when: When) -> Bool {
+  are_peers(plans, a, b)
+    and every level in levels { overlap_at(plans[a].scope, plans[b].scope, level, when) }
+}
+
+// If two rules overlap at these levels, their tallies have no byte in common.
+spec fn are_apart(
   plans: [Plan],
   sizes: [Size],
   ends: [Int],
   a: Int,
   b: Int,
-  level: Size,
+  levels: [Int],
 ) -> Bool {
-  if a != b and overlap_from(plans, a, b, level, :now) and plans.size == sizes.size == ends.size {
+  if a != b and overlap(plans, a, b, levels, :now) and plans.size == sizes.size == ends.size {
     ends[a] <= ends[b] - sizes[b] or ends[b] <= ends[a] - sizes[a]
   }
 }
@@ -90,7 +98,11 @@ pub fn place(plans: [Plan], sizes: [Size], rules: [Int]) -> Places {
   claim result.ends.size == plans.size and result.block_sizes.size == plans.size
   claim every rule in rules { result.ends[rule] - sizes[rule] >= first_offset }
   claim every a in rules {
-    every b in rules { are_apart(plans, sizes, result.ends, a, b, 0) }
+    every b in rules {
+      if a != b and may_share(plans, a, b, :now) {
+        result.ends[a] <= result.ends[b] - sizes[b] or result.ends[b] <= result.ends[a] - sizes[a]
+      }
+    }
   }
 
   claim every a in rules {
@@ -110,30 +122,32 @@ pub fn place(plans: [Plan], sizes: [Size], rules: [Int]) -> Places {
     invariant every a in rules {
       if not _rest.has(plans[a].scope.size) {
         ends[a] - sizes[a] >= first_offset and every b in rules {
-          are_apart(plans, sizes, ends, a, b, 0)
+          (not may_share(plans, a, b, :now) or are_apart(plans, sizes, ends, a, b, []))
             and (not may_share(plans, a, b, :ever) or ends[b] <= block_sizes[a])
         }
       }
     }
 
-    compared = min(depth, max_compared_steps)
-    stack(plans, sizes, group, 0, compared, edit floors, edit ends)
-    raise(plans, :ever, group, group, 0, compared, ends, edit block_sizes)
+    // The steps with the fewest wildcards go first, since they split the rules up soonest.
+    levels = List
+      .filled_by(min(depth, max_compared_steps), level => level)
+      .sorted_by(level => group.count(rule => plans[rule].scope[level] == :wildcard))
+    stack(plans, sizes, group, levels, edit floors, edit ends)
+    raise(plans, :ever, group, group, levels, ends, edit block_sizes)
   }
 
   Places { ends, block_sizes }
 }
 
-// Places some rules' tallies, each at its floor or above. Only their scopes' steps from `level` to
-// `depth` are compared. Those with a wildcard go lowest, so that the many with names can lie side
+// Places some rules' tallies, each at its floor or above. Only their scopes' steps at `levels` are
+// compared. Those with a wildcard go lowest, so that the many with names can lie side
 // by side above them.
 // allow(may-not-terminate): each call takes one more step of the scopes.
 fn stack(
   plans: [Plan],
   sizes: [Size],
   rules: [Int],
-  level: Size,
-  depth: Size,
+  levels: [Int],
   edit floors: [Int],
   edit ends: [Int],
 ) {
@@ -142,16 +156,16 @@ fn stack(
   claim every rule, end in ends { rules.has(rule) or end == (old ends)[rule] }
   claim every rule in rules { ends[rule] - sizes[rule] >= (old floors)[rule] }
   claim every a in rules {
-    every b in rules { are_apart(plans, sizes, ends, a, b, level) }
+    every b in rules { are_apart(plans, sizes, ends, a, b, levels) }
   }
 
-  if level == depth or rules.size <= 1 {
+  if levels.is_empty() or rules.size <= 1 {
     var top = 0
     for at, rule in rules {
       invariant every other, end in ends { rules.has(other) or end == (old ends)[other] }
       invariant every a in rules[..at] {
         floors[a] + sizes[a] <= ends[a] <= top
-          and every b in rules[..at] { are_apart(plans, sizes, ends, a, b, level) }
+          and every b in rules[..at] { are_apart(plans, sizes, ends, a, b, levels) }
       }
 
       top = max(top, floors[rule]) + sizes[rule]
@@ -161,10 +175,11 @@ fn stack(
     return
   }
 
+  level = levels[0]
   wild = rules.filter(rule => plans[rule].scope[level] == :wildcard)
   named = rules.filter(rule => plans[rule].scope[level] != :wildcard)
-  stack(plans, sizes, wild, level + 1, depth, edit floors, edit ends)
-  raise(plans, :now, named, wild, level + 1, depth, ends, edit floors)
+  stack(plans, sizes, wild, levels[1..], edit floors, edit ends)
+  raise(plans, :now, named, wild, levels[1..], ends, edit floors)
 
   spec (raised, below) = (floors, ends)
   groups = named.group_by(rule => label(plans[rule].scope[level], :now))
@@ -174,36 +189,35 @@ fn stack(
     invariant every a in named {
       if not _rest.has(label(plans[a].scope[level], :now)) {
         ends[a] - sizes[a] >= raised[a]
-          and every b in named { are_apart(plans, sizes, ends, a, b, level) }
+          and every b in named { are_apart(plans, sizes, ends, a, b, levels) }
       }
     }
 
     spec earlier = ends
-    stack(plans, sizes, group, level + 1, depth, edit floors, edit ends)
+    stack(plans, sizes, group, levels[1..], edit floors, edit ends)
     prove every a in named { group.has(a) == (label(plans[a].scope[level], :now) == key) }
     prove every a in group {
-      every b in named { are_apart(plans, sizes, ends, a, b, level) }
+      every b in named { are_apart(plans, sizes, ends, a, b, levels) }
     }
 
     prove every a in named {
       every b in named {
-        if not group.has(a) and are_apart(plans, sizes, earlier, a, b, level) {
-          are_apart(plans, sizes, ends, a, b, level)
+        if not group.has(a) and are_apart(plans, sizes, earlier, a, b, levels) {
+          are_apart(plans, sizes, ends, a, b, levels)
         }
       }
     }
   }
 }
 
-// Raises each rule's floor to the ends of those `others` that it overlaps, from `level` to `depth`.
+// Raises each rule's floor to the ends of those `others` that it overlaps at `levels`.
 // allow(may-not-terminate): each call takes one more step of the scopes.
 fn raise(
   plans: [Plan],
   when: When,
   rules: [Int],
   others: [Int],
-  level: Size,
-  depth: Size,
+  levels: [Int],
   ends: [Int],
   edit floors: [Int],
 ) {
@@ -212,19 +226,19 @@ fn raise(
   claim every rule, floor in floors { floor >= (old floors)[rule] }
   claim every rule in rules {
     every other in others {
-      if overlap_from(plans, rule, other, level, when) { ends[other] <= floors[rule] }
+      if overlap(plans, rule, other, levels, when) { ends[other] <= floors[rule] }
     }
   }
 
-  if rules.is_empty() or others.is_empty() { return }
-  if level == depth {
-    var top = 0
-    for at, other in others {
-      invariant every done in others[..at] { ends[done] <= top }
+  var top = 0
+  for at, other in others {
+    invariant every done in others[..at] { ends[done] <= top }
 
-      top = max(top, ends[other])
-    }
+    top = max(top, ends[other])
+  }
 
+  if rules.all(rule => floors[rule] >= top) { return }
+  if levels.is_empty() {
     for at, rule in rules {
       invariant every other, floor in floors { floor >= (old floors)[other] }
       invariant every done in rules[..at] { floors[done] >= top }
@@ -235,11 +249,12 @@ fn raise(
     return
   }
 
+  level = levels[0]
   wild = rules.filter(rule => plans[rule].scope[level] == :wildcard)
   named = rules.filter(rule => plans[rule].scope[level] != :wildcard)
   wild_others = others.filter(other => plans[other].scope[level] == :wildcard)
-  raise(plans, when, wild, others, level + 1, depth, ends, edit floors)
-  raise(plans, when, named, wild_others, level + 1, depth, ends, edit floors)
+  raise(plans, when, wild, others, levels[1..], ends, edit floors)
+  raise(plans, when, named, wild_others, levels[1..], ends, edit floors)
 
   spec raised = floors
   other_groups = others.group_by(other => label(plans[other].scope[level], when))
@@ -249,13 +264,13 @@ fn raise(
     invariant every rule in named {
       if not _rest.has(label(plans[rule].scope[level], when)) {
         every other in others {
-          if overlap_from(plans, rule, other, level, when) { ends[other] <= floors[rule] }
+          if overlap(plans, rule, other, levels, when) { ends[other] <= floors[rule] }
         }
       }
     }
 
     if other_groups.get(key) is some(alike) {
-      raise(plans, when, group, alike, level + 1, depth, ends, edit floors)
+      raise(plans, when, group, alike, levels[1..], ends, edit floors)
     }
   }
 }

@@ -91,13 +91,18 @@ fn any_template(edit rng: Rng, depth: Size) -> Text {
   template.join("")
 }
 
+// Each number has wildcards at different steps.
+fn wildcards_for(number: Int) -> Text {
+  number.to_radix(2, 12).replace("0", "/a").replace("1", "/*")
+}
+
 // The rules take turns among the templates.
 fn prepare_in_time(templates: [Text]) {
   scopes = List.filled_by(sheets, at => templates[at % templates.size].replace("#", "{at}"))
   limits = scopes.map(each => Rule { name: "", each, check: :number("/a", [:at_most("1")]) })
   sums = scopes.map(each => Rule { name: "", each, check: :sum("/*", [:at_most("1")]) })
   (usual, taken) = (time_to_load(limits, :list([])), time_to_load(sums, :list([])))
-  Console.print("{templates.join(" ")}: {usual} for limits, {taken} for sums")
+  Console.print("{templates.first_items(4).join(" ")}: {usual} for limits, {taken} for sums")
   insist(taken < usual * allowed_ratio, "the sums were slow")
 }
 
@@ -110,5 +115,7 @@ fn main() {
 
   prepare_in_time(["/s#/a", "/*/s#"])
   prepare_in_time(["/one/scope/for/all"])
+  prepare_in_time(List.filled_by(4096, number => "{wildcards_for(number)}/s#"))
+  prepare_in_time(List.filled_by(4096, number => "/#{wildcards_for(number)}"))
   load_workbooks()
 }
