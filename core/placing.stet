@@ -4,8 +4,8 @@
 // its block when it shifts, so the block also needs room for the rules at any other position. But
 // those can use the same bytes, since a rule's tally is back to zeros once the item has left it.
 //
-// There may be many thousands of rules, so they're sorted into groups a step at a time, and never
-// compared pair by pair.
+// There may be many thousands of rules, so they're split into groups by one step of their scopes at
+// a time. A level is a step's place in a scope.
 
 import ./plan { Plan }
 import ./pointer { PatternStep }
@@ -128,10 +128,7 @@ pub fn place(plans: [Plan], sizes: [Size], rules: [Int]) -> Places {
       }
     }
 
-    // The steps with the fewest wildcards go first, since they split the rules up soonest.
-    levels = List
-      .filled_by(min(depth, max_compared_steps), level => level)
-      .sorted_by(level => group.count(rule => plans[rule].scope[level] == :wildcard))
+    levels = levels_to_compare(plans, group, min(depth, max_compared_steps))
     stack(plans, sizes, group, levels, edit floors, edit ends)
     raise(plans, :ever, group, group, levels, ends, edit block_sizes)
   }
@@ -139,9 +136,17 @@ pub fn place(plans: [Plan], sizes: [Size], rules: [Int]) -> Places {
   Places { ends, block_sizes }
 }
 
+// Those where the fewest scopes have a wildcard go first, since they split the rules up soonest.
+fn levels_to_compare(plans: [Plan], rules: [Int], depth: Size) -> List<Int> {
+  wildcards =
+    List.filled_by(depth, level => { rules.count(rule => plans[rule].scope[level] == :wildcard) })
+
+  List.filled_by(depth, level => level).sorted_by(level => wildcards[level])
+}
+
 // Places some rules' tallies, each at its floor or above. Only their scopes' steps at `levels` are
-// compared. Those with a wildcard go lowest, so that the many with names can lie side
-// by side above them.
+// compared. Rules with a wildcard go lowest, so that the many with names can lie side by side above
+// them.
 // allow(may-not-terminate): each call takes one more step of the scopes.
 fn stack(
   plans: [Plan],
