@@ -123,6 +123,11 @@ takes time for its answer. test/references.stet has 500,000 referrers and 5,000 
 about 0.4 s, and adding or removing a spare target for a key with 100,000 referrers takes under 1 µs.
 Allow about 60 bytes for each referrer or target, and 300 for each different key in a scope.
 
+`errors()` takes time for the errors that there are now, however many have cleared. Names of the same
+length are about equally quick, wherever they differ. When each rule has a scope of its own, making a
+validator takes time and memory in proportion to the number of rules: in test/totals.stet, 16,000
+sheets with a sum each load in about 0.04 s and under 100 MB.
+
 bench/main.stet times a session over a book of 100,000 orders (2.6 million values) under 13 rules,
 with about 3,000 errors standing. On one core of a busy machine:
 
@@ -180,7 +185,8 @@ kept in a machine word, as most are that have up to 18 digits and no exponent.
 | References | Among the keys that have been recorded, a referrer fails exactly when no target has its key under that rule and scope. Adding or removing a target flags just the referrers whose answers change, so a spare one flags none. The lists of a referrer's targets and a target's referrers have each one once, and agree with each other and with which referrers fail. | That each value is recorded under its rule, its scope and its current key, and that null is no key. Turning the answers into errors and evaluations, and the lists into the sorted paths of `targets_of` and `referrers_of`. |
 | Lists and objects of over 64 | Inserting and removing keep the others in order, and leave other lists alone. Finding an item by its position, or listing them all, agrees with that order. | Shorter ones, keeping the order as one grows past 64, finding a member by its name, and working out an item's path. |
 | Moves | The step that reorders a list gives the order that a removal and then an insertion would. The item is at its new position, the others keep their order, and moving back restores the old order. Given where an item left or arrived, each other item's old position is worked out rightly. | That `move` gives that step the list and the positions that you asked for, and so that it leaves the right document. Also storing the order of a list of up to 64, and that a move is quiet. |
-| Room for running counts, sums and keys | Two rules that could ever have the same scope, even after a shift, are given separate bytes there, with room for both. | That a rule uses only the bytes that it's given, and that all other memory is large enough. |
+| Room for running counts, sums and keys | Two rules that could have the same scope at once are given separate bytes there. A scope has room for every rule that it could come under, even after a shift. | That a rule uses only the bytes that it's given, and leaves them empty for the next when its scope shifts. That this room is no larger than it needs to be, and that all other memory is large enough. |
+| Listing the errors | Gathering the current errors takes steps in proportion to their number, however many have cleared. | The time to sort them and write their paths. |
 
 Some of those proofs rest on a rule that's checked on every call, and panics if it's broken: a place
 has at most one error, an edit doesn't clear an error that it made, a table of keys has each key
@@ -199,3 +205,6 @@ that it's made from or for, and a long list isn't used once it's freed.
 - test/colliding.stet checks that keys which were picked to collide take about as long as others.
 - test/references.stet checks that small edits and short answers stay quick in a large book, and
   test/moves.stet that moves do.
+- test/listing.stet times lists of the errors after up to a million have cleared, test/names.stet
+  compares names that differ in different places, and test/totals.stet times 16,000 totals under many
+  kinds of scope.
