@@ -1,10 +1,7 @@
 # Notes
 
 ## Open questions about the spec
-- **Is a move quiet under a rule that depends on the list's order?** It can't be, or the errors
-  wouldn't be a full validation's (rule 1). So a rule that names a position from the item's old one
-  to its new one is evaluated again, as after an insertion, and so is one that reads the whole list.
-  That takes the time that those rules take, and what they find is reported.
+None.
 
 ## What must always hold
 1. The errors that I see are exactly those that checking the whole document would find.
@@ -23,7 +20,8 @@
    than one that the same edit adds or changes.
 10. A move leaves the document as removing the item and inserting it at that position would.
 11. Moving an item, and moving it back, gives the document that I began with.
-12. Listing the errors takes time for those that there are now, not for those that have come and gone.
+12. Listing the errors takes time for those that there are now, not for those that have come and
+    gone.
 13. Names of the same length are about equally quick, wherever they differ.
 14. When each rule has a scope of its own, making a validator takes time and memory in proportion to
     the number of rules.
@@ -66,6 +64,8 @@
   item that arrives is equal. If that item is its scope or its referrer, the old error clears and a
   new one appears, even with the same path and problem. A move shifts only the positions from the
   item's old one to its new one.
+- A move isn't quiet under a rule that names a position that it shifts, or that reads the whole list.
+  That rule is evaluated again, which takes its usual time, and what it finds is reported.
 - A move changes a list for the rules that read all of it, unless the item passes only exact copies
   of itself, with the same spellings and the same order of members.
 - A move's path is judged before its position, so an object's member is refused as one whatever the

@@ -108,6 +108,37 @@ no key. A path that's malformed or isn't in the document fails with a `Refusal`.
 
 Lists and objects can be nested 1,000 deep.
 
+## What to watch for
+
+**A wrong document can look valid,** so try each rule on a document that should fail it.
+- A limit whose bound is missing or misspelled doesn't apply. Add a `:required` rule for the bound.
+- A bound is looked for only inside the scope, so under `each: "/lines/*"`, `/stock` is the line's.
+  Choose a scope that holds both values, or compare them in a `:custom` rule on one that does.
+- A rule whose pattern matches nothing checks nothing. The whole document is `""`, and `/` is a
+  member with an empty name. `/lines/*` matches nothing once that list has become a text, so add
+  `:required` and `:kind` rules for the list.
+- An item that lacks a part of its key isn't checked by that rule. Add a `:required` rule for each
+  part, and under a reference rule a `:kind` rule too, since a null part counts as missing there.
+
+**Duplicates.**
+- Two nulls are duplicates. If a unique member is optional, leave it out and don't set it to null.
+- Two Unicode spellings of "é", as one code point and as `e` with an accent, aren't duplicates.
+  Normalize text, to NFC for example, before it goes in.
+
+**Ids.**
+- Replacing a whole list doesn't follow items that have shifted, so their errors get new ids. To keep
+  the ids, use `insert`, `remove` and `move`.
+- A copy of a validator gives out the same ids as its original. After an undo that goes back to a
+  copy, an id that you've seen may name another error. Forget your ids then and call `errors()` again,
+  or undo by making the opposite edit.
+
+**Sizes.**
+- Objects cost more from their 65th member on, even if all have the same names. 100,000 with 65
+  members took four times as long to load as ones with 64, and 600 MB more. If you have many, group
+  their members into smaller objects.
+- A key of over 1 GiB as JSON ends the program, and so does such a value under `:one_of`. Use small
+  values such as ids for keys, and limit the size of what you accept before it goes in.
+
 ## Speed
 
 An edit takes time for the value that it adds, removes or replaces, and for the rules that read it.
