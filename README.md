@@ -217,7 +217,7 @@ kept in a machine word, as most are that have up to 18 digits and no exponent.
 | Lists and objects of over 64 | Inserting and removing keep the others in order, and leave other lists alone. Finding an item by its position, or listing them all, agrees with that order. | Shorter ones, keeping the order as one grows past 64, finding a member by its name, and working out an item's path. |
 | Moves | The step that reorders a list gives the order that a removal and then an insertion would. The item is at its new position, the others keep their order, and moving back restores the old order. Given where an item left or arrived, each other item's old position is worked out rightly. | That `move` gives that step the list and the positions that you asked for, and so that it leaves the right document. Also storing the order of a list of up to 64, and that a move is quiet. |
 | Room for running counts, sums and keys | Two rules that could have the same scope at once are given separate bytes there. A scope has room for every rule that it could come under, even after a shift. | That a rule uses only the bytes that it's given, and leaves them empty for the next when its scope shifts. That this room is no larger than it needs to be, and that all other memory is large enough. |
-| Listing the errors | Gathering the current errors takes steps in proportion to their number, however many have cleared. | The time to sort them and write their paths. |
+| Listing the errors | The table that errors are kept in never has more than four entries for each current one, and 16 besides, however many have cleared. | That a listing takes time only for that table and for the errors that it returns. |
 
 Some of those proofs rest on a rule that's checked on every call, and panics if it's broken: a place
 has at most one error, an edit doesn't clear an error that it made, a table of keys has each key

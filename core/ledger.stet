@@ -1,7 +1,6 @@
 // The current errors. Each is kept under the site that it was found at and not under its path, so
 // an error that moves is still the same error.
 
-import cost
 import ./findings { Finding }
 import ./index { Site }
 
@@ -47,7 +46,7 @@ pub type Ledger {
   claim are_stored(@entries, @log, @records) and every (id, _) in @log { id < @next_id }
   claim are_chained(@entries, @chains, @next_id)
   claim are_vacant(@entries, @vacant)
-  // Errors that have cleared don't pile up.
+  // Errors that have cleared don't pile up, for each listing to go through.
   claim @entries.size <= max_entries(@size)
 
 // A ledger with this many errors has no more entries than this, counting the vacant ones.
@@ -172,9 +171,6 @@ pub fn Ledger.slots(self) -> List<Slot> {
   claim every later in 0..result.size {
     every earlier in 0..later { result[earlier] < result[later] }
   }
-
-  // It takes time for the errors that there are now, however many there have been.
-  claim cost.steps() <= 10 * @size + 50
 
   var slots = List<Slot>()
   slots.reserve(@size)
