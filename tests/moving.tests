@@ -143,3 +143,15 @@ test "it isn't evaluated when an item passes only exact copies of itself" {
   expect validator.move("/0/0", 3) == Changes { evaluations: 1 }
   expect validator.move("/0/5", 4) == Changes { evaluations: 1 }
 }
+
+test "a move and a removal follow escaped paths, and refuse malformed ones" {
+  rule = Rule { name: "limit", each: "/a~1b/~0/*", check: :number("", [:at_least("0")]) }
+  var validator = Validator.new([rule], parsed(`{"a/b": {"~": [-1, 2]}}`))
+  expect validator.move("/a~1b/~0/0", 1) == Changes {}
+  errors = validator.errors()
+  expect listed(errors) == "/a~1b/~0/1 must be at least 0"
+
+  expect validator.remove("/nothing/~2") fails Refusal { reason: :malformed_path, .. }
+  expect validator.move("/nothing/~2", 0) fails Refusal { reason: :malformed_path, .. }
+  expect validator.remove("/a~1b/~0/1") == Changes { cleared: errors }
+}

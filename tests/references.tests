@@ -162,3 +162,19 @@ test "an answer is in the document's order, and then the rules'" {
   expect validator.targets_of("/use").map(link => "{link.path} {link.rule}")
     == ["/a/0 any", "/b/0 late", "/b/0 any"]
 }
+
+test "one edit can mend a duplicate target and a referrer" {
+  var validator = Validator.new(
+    [
+      Rule { name: "once", check: :unique("/products/*") },
+      Rule { name: "known", check: :refers("/lines/*", "/products/*") },
+    ],
+    parsed(`{"products": ["tea", "tea"], "lines": ["tea", "jam"]}`),
+  )
+
+  errors = validator.errors()
+  expect paths(errors) == ["/products/0", "/products/1", "/lines/1"]
+  expect validator.replace("/products/0", parsed(`"jam"`))
+    == Changes { cleared: errors, evaluations: 4 }
+  expect places(validator.targets_of("/lines/0")) == ["/products/1"]
+}

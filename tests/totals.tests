@@ -66,3 +66,42 @@ test "an item that shifts to another position has room for that position's talli
     == "+/1 adds up to 3.5, but must add up to at most 3"
   expect validator.get("") == parsed("[[7], [1, 2.5]]")
 }
+
+test "lists that move between a sum, a uniqueness rule and a count start afresh under each" {
+  var validator = Validator.new(
+    [
+      Rule { name: "sum", each: "/0", check: :sum("/*", [:at_most("2")]) },
+      Rule { name: "once", each: "/1", check: :unique("/*") },
+      Rule { name: "count", each: "/2", check: :count("/*", [:at_most("1")]) },
+    ],
+    parsed(`[[1e30, "x"], [5, 5], [7]]`),
+  )
+
+  first = validator.errors()
+  expect listed(first) == "/0/1 must be a number; /1/0 isn't unique; /1/1 isn't unique"
+
+  away = validator.move("/0", 2)
+  expect away.cleared == first
+  expect listed(away.appeared)
+    == "/0 adds up to 10, but must add up to at most 2; /2 has 2, but must have at most 1"
+
+  back = validator.move("/2", 0)
+  expect back.cleared == away.appeared and listed(back.appeared) == listed(first)
+  expect back.appeared.map(error => error.id) == [6, 7, 8]
+}
+
+test "a scope can be its own only match" {
+  var validator = Validator.new(
+    [
+      Rule { name: "sum", each: "/*", check: :sum("", [:at_most("2")]) },
+      Rule { name: "count", each: "/*", check: :count("", [:exactly("1")]) },
+    ],
+    parsed(`[1, 3, "x"]`),
+  )
+
+  expect listed(validator.errors())
+    == "/1 adds up to 3, but must add up to at most 2; /2 must be a number"
+
+  changes = validator.replace("/2", parsed("2"))
+  expect summary(changes) == "-/2 must be a number" and changes.evaluations == 2
+}

@@ -51,3 +51,25 @@ test "a key of several parts counts only when it's complete" {
   expect listed(validator.errors()) == "/0 isn't unique; /3 isn't unique"
   expect validator.remove("/0/row").cleared.size == 2
 }
+
+test "items that each get a new twin keep their errors" {
+  var validator = unique_items("[1, 1, 2, 3]")
+  standing = validator.errors()
+  changes = validator.replace("", parsed("[2, 1, 2, 1]"))
+  expect summary(changes) == "+/3 isn't unique; +/2 isn't unique" and changes.evaluations == 3
+  expect validator.errors()[..2] == standing
+}
+
+test "a key that goes from a scalar to a list leaves one twin and finds another" {
+  var validator = Validator.new(
+    [Rule { name: "once", check: :unique("/*/k") }],
+    parsed(`[{"k": 1}, {"k": [1]}, {"k": 1.0}]`),
+  )
+
+  standing = validator.errors()
+  expect listed(standing) == "/0/k isn't unique; /2/k isn't unique"
+
+  changes = validator.replace("/0/k", parsed("[1.0]"))
+  expect summary(changes) == "-/2/k isn't unique; +/1/k isn't unique" and changes.evaluations == 3
+  expect validator.errors()[0] == standing[0]
+}
