@@ -47,7 +47,7 @@ pub data Input {
   role: Role,
   depth: u32,
   aspect: Aspect,
-  // The value is all of that site's key.
+  // The value is all of that site's key, under a uniqueness rule.
   is_whole_key: Bool = false,
 }
 
@@ -152,16 +152,7 @@ fn Index.add_rule(edit self, rule: RuleId, plan: Plan) {
       @watch(item, rule, :scope, scope, :presence)
       @watch_bounds(rule, scope, bounds)
     }
-    :unique(key) => {
-      item = @grow(scope, plan.items)
-      @branches[item].watches.push(:site(rule, :key))
-      for field in key {
-        part = @grow(item, field.pattern())
-        depth = @branches[item].depth
-        input = Input { rule, role: :key, depth, aspect: :contents, is_whole_key: key.size == 1 }
-        @branches[part].watches.push(:input(input))
-      }
-    }
+    :unique(key) => @watch_key(rule, :key, @grow(scope, plan.items), key)
     :reference(key, targets, target_key) => {
       @watch_key(rule, :referrer, @grow(scope, plan.items), key)
       @watch_key(rule, :target, @grow(scope, targets), target_key)
@@ -171,8 +162,11 @@ fn Index.add_rule(edit self, rule: RuleId, plan: Plan) {
 
 fn Index.watch_key(edit self, rule: RuleId, role: Role, item: BranchId, key: [Field]) {
   @branches[item].watches.push(:site(rule, role))
+  is_whole_key = role == :key and key.size == 1
+  input = Input { rule, role, depth: @branches[item].depth, aspect: :contents, is_whole_key }
   for field in key {
-    @watch(@grow(item, field.pattern()), rule, role, item, :contents)
+    part = @grow(item, field.pattern())
+    @branches[part].watches.push(:input(input))
   }
 }
 

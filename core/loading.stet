@@ -137,9 +137,8 @@ fn Tracker.arrive(edit self, book: Rulebook, edit loader: Loader, state: State, 
 
 inline fn Tracker.load_key(edit self, book: Rulebook, edit loader: Loader, item: Site) {
   check = book.checks[item.rule]
-  key = @make_key(item, check) else return
   tally = tallying.find_or_make(edit @document, @trail.node(check.scope_depth), check)
-  addition = @holders.add(edit @document.memory, tally, item.node, key)
+  addition = @uniqueness.add(edit @document, check, tally, item)
   if addition.is_duplicate { loader.add(item, Finding.of(:duplicate)) }
   if addition.twin is some(node) { loader.add(Site { ..item, node }, Finding.of(:duplicate)) }
 }

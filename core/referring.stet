@@ -25,7 +25,7 @@ fn Tracker.record_reference(edit self, book: Rulebook, site: Site, scope: NodeId
 // has lost its last target or gained its first.
 fn Tracker.update_references(edit self, book: Rulebook) {
   for at in 0..@stale.pending.size {
-    Pending { site, scope, .. } = @stale.pending[at]
+    Pending { site, stage: :edited(scope) } = @stale.pending[at] else continue
     if site.role is :referrer | :target { @references.remove(site) }
     if site.role == :target { @record_reference(book, site, scope) }
   }
@@ -33,7 +33,7 @@ fn Tracker.update_references(edit self, book: Rulebook) {
   // The referrers that are stale already aren't recorded just now, so none is made stale twice.
   flipped = @references.take_flipped()
   for at in 0..@stale.pending.size {
-    Pending { site, scope, .. } = @stale.pending[at]
+    Pending { site, stage: :edited(scope) } = @stale.pending[at] else continue
     if site.role == :referrer { @record_reference(book, site, scope) }
   }
 

@@ -4,17 +4,20 @@
 // rule has moved on to another site it never comes back, and only its latest can be a repeat.
 
 import ./index { Role, Site }
-import ./keys { Key }
 import ./nodes { NodeId }
 
-// `scope` is only for a site that can have a key, and the rest only for a uniqueness rule's.
-pub data Pending {
-  site: Site,
-  scope: NodeId = 0,
-  // The key that it's recorded under, if that was a scalar.
-  old_key: Key? = none,
-  is_duplicate: Bool = false,
-}
+pub data Pending { site: Site, stage: Stage = :ready }
+
+// How far a site is from its verdict.
+pub type Stage =
+  // It only has to be judged.
+  | ready
+  // It's new or its key was edited, so it first has to be recorded under that key in this scope.
+  | edited(scope: NodeId)
+  // uniqueness.stet takes its items on through these two. The first says how one stood just after
+  // it was recorded.
+  | recorded(was_duplicate: Bool, had_flipped: Bool)
+  | decided(is_duplicate: Bool)
 
 pub type Stale {
   pub pending: List<Pending> = [],
@@ -44,21 +47,21 @@ pub inline fn Stale.add(edit self, entry: Pending) {
   @pending.push(entry)
 }
 
-// The last site takes its place.
-pub inline fn Stale.remove(edit self, site: Site) -> Pending? {
+// This is for a site that's leaving the document. The last one takes its place. Each rule's sites
+// keep their order, since those after this one are all on the way up from it, and so have different
+// rules or roles.
+pub inline fn Stale.remove(edit self, site: Site) {
   claim every other: Site {
     other == site or @includes(other) == (old self).includes(other)
   }
 
-  if not @has(site) { return none }
+  if not @has(site) { return }
 
   at = @latest[slot_of(site)]
-  removed = @pending.swap_remove(at)
+  _ = @pending.swap_remove(at)
   if @pending.get(at) is some(moved) and @latest[slot_of(moved.site)] == @pending.size {
     @latest[slot_of(moved.site)] = at
   }
-
-  removed
 }
 
 pub inline fn Stale.clear(edit self) {

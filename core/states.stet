@@ -23,8 +23,8 @@ pub type State {
   pub readonly reads_contents: Bool,
   // The sums that the value is a term of.
   pub readonly sums: List<RuleId>,
-  // The uniqueness rules that the value is a whole key for.
-  pub readonly keys: List<RuleId>,
+  // The inputs for which the value is a whole key.
+  pub readonly keys: List<Input>,
   // The branches that match any item or member.
   pub readonly wildcards: List<BranchId>,
   // The branches that match an item by its position, such as the last step of /points/*/0. Another
@@ -130,7 +130,7 @@ fn State.new(watching: Index, take branches: List<BranchId>) -> State {
   State {
     reads_contents: inputs.any(input => input.is_affected_by(:contents)),
     sums: inputs.filter(input => input.role == :term).map(input => input.rule),
-    keys: inputs.filter(input => input.is_whole_key).map(input => input.rule),
+    keys: inputs.filter(input => input.is_whole_key),
     wildcards: branches.filter_map(id => watching.branch(id).wildcard),
     symbol_at: Map.of(positions, named => (named.position, named.symbol)),
     branches,

@@ -2,27 +2,27 @@
 // and notes which verdicts that makes stale. When the edit is over, it evaluates each of those
 // once.
 
-part loading, referring, uniqueness
+part loading, referring
 
 import json { Tree }
 import ./arena { Arena }
-import ./checks { Check, Route, Rulebook }
+import ./checks { Rulebook }
 import ./document as documents { Document, Shift, root }
 import ./findings { Finding }
-import ./holders { Holders }
 import ./index { Aspect, Branch, BranchId, Index, Input, Role, RuleId, Site }
 import ./journal as reporting { Changes, Error, Journal }
-import ./keys { Key }
+import ./keys
 import ./ledger { Entry, ErrorId, Ledger, Slot }
 import ./lineages { Lineages }
 import ./nodes { NodeId, Value }
 import ./references { Name, References }
 import ./shapes
 import ./shortcuts
-import ./stale { Pending, Stale }
+import ./stale { Pending, Stage, Stale }
 import ./states { State, States }
 import ./tallies as tallying { Tallies }
 import ./trail { Place, Trail }
+import ./uniqueness { Uniqueness }
 import ./verdicts
 
 pub type Tracker {
@@ -30,19 +30,12 @@ pub type Tracker {
   pub trail: Trail = Trail.new(),
   pub readonly journal: Journal = Journal.new(Ledger.new()),
   tallies: Tallies = Tallies.new(),
-  holders: Holders = Holders.new(),
-  // The key of each item whose key isn't one scalar.
-  spellings: Map<Site, List<u8>> = Map(),
+  uniqueness: Uniqueness,
   references: References = References.new(),
   // Room for the inputs of a custom check.
   inputs: List<Tree?> = [],
-  // These are empty between edits.
+  // This is empty between edits.
   stale: Stale,
-  // Items that have started or stopped being duplicates, because of a change to another item.
-  // Each says whether it's known to be stale already.
-  flipped: Map<Site, Bool> = Map(),
-  // For each rule, the old key of the item that's about to be marked as stale.
-  withdrawn: List<Key?>,
 }
 
 // Only the trail differs, which each edit lays anew.
@@ -53,8 +46,8 @@ pub spec fn Tracker.holds_the_same_as(self, other: Tracker) -> Bool {
 pub fn Tracker.new(book: Rulebook, take memory: Arena) -> Tracker {
   Tracker {
     document: Document.new(book.index.symbols, memory),
+    uniqueness: Uniqueness.new(book.checks.size),
     stale: Stale.new(book.checks.size),
-    withdrawn: List.filled(book.checks.size, none),
   }
 }
 
@@ -131,7 +124,10 @@ pub fn Tracker.leave(edit self, book: Rulebook, node: NodeId, id: BranchId) {
       :site(rule, role) => @forget(book, Site { rule, role, node })
       :counted(rule) => @recount(book, rule, -1)
       :input(input) => {
-        if input.is_whole_key { @withdraw_key(input.rule, node) }
+        if input.is_whole_key {
+          @uniqueness.keep_old_key(edit @document, @reader(input), node)
+        }
+
         @mark(book, @reader(input))
       }
     }
@@ -165,7 +161,10 @@ pub inline fn Tracker.overwrite_scalar(
 }
 
 inline fn Tracker.before_overwriting(edit self, book: Rulebook, state: State, node: NodeId) {
-  for rule in state.keys { @withdraw_key(rule, node) }
+  for input in state.keys {
+    @uniqueness.keep_old_key(edit @document, @reader(input), node)
+  }
+
   for rule in state.sums { @change_sum(book, rule, node, -1) }
 }
 
@@ -228,19 +227,25 @@ inline fn Tracker.mark(edit self, book: Rulebook, site: Site) {
   }
 
   if @stale.has(site) { return }
-  if site.role is :scope | :term { return @stale.add(Pending { site }) }
 
-  scope = @trail.node(book.checks[site.rule].scope_depth)
-  @stale.add(Pending { site, scope, old_key: @withdrawn[site.rule].take() })
+  stage: Stage = match site.role {
+    :scope | :term => :ready
+    :key | :referrer | :target => :edited(@trail.node(book.checks[site.rule].scope_depth))
+  }
+
+  @stale.add(Pending { site, stage })
 }
 
 // Nothing may refer to the site afterward, since its node's id will be used again.
 inline fn Tracker.forget(edit self, book: Rulebook, site: Site) {
-  entry = @stale.remove(site)
+  @stale.remove(site)
   match site.role {
     :scope => {}
     :term => @change_sum(book, site.rule, site.node, -1)
-    :key => @forget_key(book, site, entry?.old_key)
+    :key => {
+      check = book.checks[site.rule]
+      @uniqueness.remove(edit @document, check, @trail.node(check.scope_depth), site)
+    }
     :referrer | :target => @references.remove(site)
   }
 
@@ -266,11 +271,7 @@ pub fn Tracker.settle(edit self, book: Rulebook, path: Str, shift: Shift? = none
   claim full_evaluations() <= result.evaluations
 
   // Every key has to be recorded before any is judged.
-  for at in 0..@stale.pending.size {
-    if @stale.pending[at].site.role == :key { @rekey(book, at) }
-  }
-
-  if not @flipped.is_empty() { @apply_flips() }
+  @uniqueness.update(book, edit @document, edit @stale)
   if not book.reference_rules.is_empty() { @update_references(book) }
 
   @evaluate_stale(book, path, shift)
@@ -282,7 +283,7 @@ inline fn Tracker.evaluate_stale(edit self, book: Rulebook, edited: Str, shift: 
   spec pending = old @stale.pending
 
   // Only what's stale is evaluated, and each of those is counted.
-  claim before Tracker.judge(_, _, site) { (old @stale).includes(site) }
+  claim before Tracker.judge(_, _, site, _) { (old @stale).includes(site) }
   claim full_evaluations() <= pending.size and Tracker.surely_passes.calls.size <= pending.size
   claim @journal.changes.evaluations == old @journal.changes.evaluations + pending.size
 
@@ -298,19 +299,13 @@ inline fn Tracker.evaluate_stale(edit self, book: Rulebook, edited: Str, shift: 
   for at in 0..@stale.pending.size {
     invariant full_evaluations() <= at and Tracker.surely_passes.calls.size <= at
 
-    Pending { site, is_duplicate, .. } = @stale.pending[at]
+    Pending { site, stage } = @stale.pending[at]
     @journal.count_evaluation()
-    if site.role == :key {
-      if is_duplicate {
-        @record_finding(book, edited, site, Finding.of(:duplicate), shift)
-        continue
-      }
-    } else if not @surely_passes(book, site) and take @judge(book, site) is some(finding) {
+    if not @surely_passes(book, site, stage) and take @judge(book, site, stage) is some(finding) {
       @record_finding(book, edited, site, finding, shift)
-      continue
+    } else {
+      @record_passing(book, edited, site, shift)
     }
-
-    @record_passing(book, edited, site, shift)
   }
 }
 
@@ -321,16 +316,17 @@ pub spec fn full_evaluations() -> Int {
     + verdicts.check_referrer.calls.size
 }
 
-inline fn Tracker.surely_passes(self, book: Rulebook, site: Site) -> Bool {
+inline fn Tracker.surely_passes(self, book: Rulebook, site: Site, stage: Stage = :ready) -> Bool {
   match site.role {
     :scope => shortcuts.surely_passes(@document, site.node, book.checks[site.rule])
     :term => @document.value(site.node).fixed() is not none
-    :key | :referrer | :target => false
+    :key => stage is :decided(false)
+    :referrer | :target => false
   }
 }
 
 // Evaluates a site in full. A target has nothing left to check, once it's been recorded.
-fn Tracker.judge(edit self, book: Rulebook, site: Site) -> Finding? {
+fn Tracker.judge(edit self, book: Rulebook, site: Site, stage: Stage = :ready) -> Finding? {
   {
     match site.role {
       :scope =>
@@ -338,7 +334,7 @@ fn Tracker.judge(edit self, book: Rulebook, site: Site) -> Finding? {
       :term => verdicts.check_term(@document, site.node)
       :referrer => verdicts.check_referrer(@references, site)
       :target => {}
-      :key => panic("a duplicate is found as its key is recorded")
+      :key => uniqueness.check_item(stage)
     }
   } catch finding {
     return finding
@@ -450,7 +446,6 @@ pub fn Tracker.errors(self, book: Rulebook) -> List<Error> {
 pub fn Tracker.count_live(self) -> Int {
   @document.count_live()
     + @tallies.count_live()
-    + @holders.count_live()
-    + @spellings.size
+    + @uniqueness.count_live()
     + @references.count_live()
 }
