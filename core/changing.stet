@@ -174,7 +174,7 @@ pub inline fn Document.close(edit self, node: NodeId, value: Tree) {
 }
 
 // Returns a list's or an object's block of tallies, which starts as zeros and lasts as long as the
-// value does. Its first four bytes are its size.
+// value does.
 pub inline fn Document.tally_block(edit self, node: NodeId, cells: Size) -> arena.Address {
   value = @value(node)
   if value.tallies() != nowhere { return value.tallies() }
@@ -182,9 +182,13 @@ pub inline fn Document.tally_block(edit self, node: NodeId, cells: Size) -> aren
   block = @memory.allocate(cells)
   for cell in 0..cells { @memory.span(offset(block) + 16 * cell, 16).fill(0) }
 
-  @memory.store32(offset(block), u32(cells))
+  @tally_header(block).store_le32(0, u32(cells))
   nodes.store(edit @memory, node, value.with_tallies(block))
   block
+}
+
+inline fn Document.tally_header(self, block: arena.Address) -> edit [u8] {
+  @memory.span(offset(block), tally_layout.header_size)
 }
 
 // Names
@@ -307,7 +311,7 @@ fn Document.release_contents(edit self, node: NodeId) {
   if not value.is_container() { return }
 
   if value.tallies() != nowhere {
-    @memory.free(value.tallies(), @memory.load32(offset(value.tallies())))
+    @memory.free(value.tallies(), @tally_header(value.tallies()).load_le32(0))
   }
 
   if value.is_object() and value.shape() == unshaped {

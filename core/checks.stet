@@ -15,6 +15,7 @@ import ./plan { Field, Plan }
 import ./pointer
 import ./shortcuts { Shortcut }
 import ./symbols { Symbol, Symbols }
+import ./tally_layout
 
 // What stays the same from one edit to the next.
 pub data Rulebook {
@@ -34,7 +35,9 @@ pub type Check {
   pub readonly name_ranks: List<Size?>,
   pub readonly test: Test,
   pub readonly shortcut: Shortcut,
-  // Where its tally is in a scope's block, and how large a block that scope might need.
+  // How many bytes its tally has, where they are in a scope's block, and how large a block that
+  // scope might need.
+  tally_size: Size,
   pub readonly tally_offset: Size = 0,
   pub readonly tally_cells: Size = 0,
 }
@@ -86,6 +89,7 @@ pub fn Rulebook.new(plans: [Plan]) -> Rulebook {
       target_depth: plan.scope.size
         + if plan.test is :reference(_, steps, _) { steps.size } else { 0 },
       name_ranks: watching.name_ranks(plan.scope + plan.items),
+      tally_size: tally_size_for(plan),
       shortcut: shortcuts.shortcut_for(test),
       test,
     }
@@ -100,13 +104,17 @@ pub fn Rulebook.new(plans: [Plan]) -> Rulebook {
   Rulebook { checks, suffixes: preparer.suffixes.keys(), index: watching, reference_rules }
 }
 
-// The layouts are in tallies.stet.
-fn tally_size(check: Check) -> Size {
-  match check.test {
-    :sum(_) => 14
-    :count(_) => 4
-    :unique(_) => 8
-    :reference(_, _) => 0
+pub inline fn Check.has_tally(self) -> Bool { @tally_size > 0 }
+
+fn tally_size_for(planned: Plan) -> Size {
+  // A scope that's its own only item has nothing to keep running.
+  if planned.items.is_empty() { return 0 }
+
+  match planned.test {
+    :sum(_) => tally_layout.sum_size
+    :count(_) => tally_layout.count_size
+    :unique(_) => tally_layout.keys_size
+    :reference(_, _, _) => 0
     :required(_) | :kind(_, _) | :one_of(_, _) | :number(_, _) | :length(_, _) | :custom(_, _) => 0
   }
 }
@@ -115,10 +123,10 @@ fn place_tallies(plans: [Plan], edit checks: [Check]) {
   require plans.size == checks.size
   claim every rule, check in checks {
     every other, neighbor in checks {
-      if tally_size(check) > 0 and tally_size(neighbor) > 0 {
+      if check.has_tally() and neighbor.has_tally() {
         // Whichever of the rules makes a value's block, it has room for the other's tally.
         (if placing.may_share(plans, rule, other, :ever) {
-          placing.first_offset <= neighbor.tally_offset
+          tally_layout.header_size <= neighbor.tally_offset
             and tally_end(neighbor) <= check.tally_cells * arena.cell_size
         })
           and if rule != other and placing.may_share(plans, rule, other, :now) {
@@ -128,7 +136,7 @@ fn place_tallies(plans: [Plan], edit checks: [Check]) {
     }
   }
 
-  sizes = checks.map(check => tally_size(check))
+  sizes = checks.map(check => check.tally_size)
   tallying = List.filled_by(checks.size, rule => rule).filter(rule => sizes[rule] > 0)
   places = placing.place(plans, sizes, tallying)
   for rule in tallying {
@@ -137,7 +145,7 @@ fn place_tallies(plans: [Plan], edit checks: [Check]) {
   }
 }
 
-spec fn tally_end(check: Check) -> Int { check.tally_offset + tally_size(check) }
+spec fn tally_end(check: Check) -> Int { check.tally_offset + check.tally_size }
 
 pub inline fn Rulebook.depth_of(self, site: Site) -> Size {
   match site.role {

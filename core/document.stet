@@ -10,6 +10,7 @@ import ./pointer
 import ./ropes { Ropes }
 import ./shapes { ShapeId, Shapes, unshaped }
 import ./symbols { Symbol, Symbols }
+import ./tally_layout
 
 pub type Document {
   pub memory: Arena,

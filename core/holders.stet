@@ -8,6 +8,7 @@ import ./keys { Key, Meaning }
 import ./keysets { KeySets }
 import ./keytables { Entry, have_gained }
 import ./nodes { NodeId, Value }
+import ./tally_layout
 
 // In place of an entry's holder, this says that it has a Group. No node has this id.
 const several = u32.max_value()
@@ -271,7 +272,7 @@ fn Holders.leave(
 pub fn Holders.count_live(self) -> Int { @sets.count_live() + @groups.size }
 
 pub proof fn new_tally_has_no_items(holders: Holders, memory: Arena, tally: Size) {
-  require tally + 8 <= memory.contents().size
-  require every at in tally..tally + 8 { memory.contents()[at] == 0 }
+  require tally + tally_layout.keys_size <= memory.contents().size
+  require every at in tally..tally + tally_layout.keys_size { memory.contents()[at] == 0 }
   claim holders.has(memory, tally, memory, Items { all: [] })
 }

@@ -33,6 +33,12 @@ pub spec fn Aspect.includes(self, other: Aspect) -> Bool {
   }
 }
 
+// Whether a value is coming to match a branch, or ceasing to.
+pub table Direction | sign: Int {
+  entering          | 1
+  leaving           | -1
+}
+
 // What a matching value means to a rule.
 pub type Watch =
   // The rule is evaluated here.

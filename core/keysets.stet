@@ -1,14 +1,13 @@
 // The keys of one uniqueness rule in one scope, each with its holder.
 //
-// The scope's tally is 8 bytes: where its entries are, how many, and how many there's room for. A
-// few are in a block of the arena, which is searched from the start. More are in a hash table. Each
-// method is told where the tally is in the arena.
+// The scope's tally is a Header, whose bytes tally_layout.stet describes. A few entries are in a
+// block of the arena, which is searched from the start. More are in a hash table. Each method is
+// told where the tally is in the arena.
 
 import ./arena { Address, Arena, nowhere, offset }
 import ./keys { Key }
 import ./keytables { Entry, Table, have_gained, is_found }
-
-const tally_size = 8
+import ./tally_layout { keys_count_at, keys_room_at, keys_size, keys_start_at }
 
 const max_searched = 16
 const room_step = 4
@@ -24,11 +23,11 @@ pub type KeySets { tables: List<Table?> = [], free_tables: List<u32> = [] }
 pub fn KeySets.new() -> KeySets { KeySets {} }
 
 spec fn header_in(bytes: [u8], tally: Size) -> Header {
-  if tally + tally_size > bytes.size { return Header {} }
+  if tally + keys_size > bytes.size { return Header {} }
   Header {
-    start: bytes.load_le32(tally),
-    size: bytes.load_le16(tally + 4),
-    room: bytes.load_le16(tally + 6),
+    start: bytes.load_le32(tally + keys_start_at),
+    size: bytes.load_le16(tally + keys_count_at),
+    room: bytes.load_le16(tally + keys_room_at),
   }
 }
 
@@ -59,7 +58,7 @@ pub spec fn KeySets.entries(self, memory: Arena, tally: Size) -> [Entry] {
 pub spec fn KeySets.is_sound(self, memory: Arena, tally: Size, blobs: Arena) -> Bool {
   bytes = memory.contents()
   header = header_in(bytes, tally)
-  tally + tally_size <= bytes.size
+  tally + keys_size <= bytes.size
     and if header.size == in_table {
       @tables.get(header.start) is some(some(table)) and table.is_sound(blobs)
     } else {
@@ -67,14 +66,14 @@ pub spec fn KeySets.is_sound(self, memory: Arena, tally: Size, blobs: Arena) -> 
         and header.size <= max_searched
         and 16 * (Int(header.start) + header.room) <= bytes.size
         and (header.room == 0
-          or tally + tally_size <= 16 * Int(header.start)
+          or tally + keys_size <= 16 * Int(header.start)
           or 16 * (Int(header.start) + header.room) <= tally)
     }
 }
 
 pub proof fn new_tally_is_empty(sets: KeySets, memory: Arena, tally: Size) {
-  require tally + tally_size <= memory.contents().size
-  require every at in tally..tally + tally_size { memory.contents()[at] == 0 }
+  require tally + keys_size <= memory.contents().size
+  require every at in tally..tally + keys_size { memory.contents()[at] == 0 }
   claim sets.is_sound(memory, tally, memory) and sets.entries(memory, tally).size == 0
 }
 
@@ -139,7 +138,7 @@ pub inline fn KeySets.insert(edit self, edit memory: Arena, tally: Size, entry: 
 // Moves a full block's entries to a larger one.
 fn enlarged(edit memory: Arena, tally: Size, full: Header) -> Header {
   claim result.size == full.size and result.room > full.size
-  claim tally + tally_size <= 16 * Int(result.start)
+  claim tally + keys_size <= 16 * Int(result.start)
     or 16 * (Int(result.start) + result.room) <= tally
   claim 16 * (Int(result.start) + result.room) <= memory.contents().size
   claim memory.contents().size >= (old memory).contents().size
@@ -152,7 +151,7 @@ fn enlarged(edit memory: Arena, tally: Size, full: Header) -> Header {
 
   room = full.size + room_step
   start = memory.resize(full.start, full.size, room)
-  if offset(start) < tally + tally_size and tally < offset(start) + 16 * Int(room) {
+  if offset(start) < tally + keys_size and tally < offset(start) + 16 * Int(room) {
     panic("a new block is apart from the live ones")
   }
 
@@ -219,24 +218,28 @@ inline fn KeySets.table(self, header: Header) -> edit Table {
 inline fn load_header(memory: Arena, tally: Size) -> Header {
   claim result == header_in(memory.contents(), tally)
 
-  bytes = memory.span(tally, tally_size)
-  Header { start: bytes.load_le32(0), size: bytes.load_le16(4), room: bytes.load_le16(6) }
+  bytes = memory.span(tally, keys_size)
+  Header {
+    start: bytes.load_le32(keys_start_at),
+    size: bytes.load_le16(keys_count_at),
+    room: bytes.load_le16(keys_room_at),
+  }
 }
 
 inline fn store_header(edit memory: Arena, tally: Size, header: Header) {
   claim header_in(memory.contents(), tally) == header
-    and tally + tally_size <= memory.contents().size
+    and tally + keys_size <= memory.contents().size
   claim memory.contents().size == (old memory).contents().size
   claim every cell: Int {
-    if 16 * cell + 16 <= tally or tally + tally_size <= 16 * cell {
+    if 16 * cell + 16 <= tally or tally + keys_size <= 16 * cell {
       entry_in(memory.contents(), cell) == entry_in((old memory).contents(), cell)
     }
   }
 
-  edit bytes = memory.span(tally, tally_size)
-  bytes.store_le32(0, header.start)
-  bytes.store_le16(4, header.size)
-  bytes.store_le16(6, header.room)
+  edit bytes = memory.span(tally, keys_size)
+  bytes.store_le32(keys_start_at, header.start)
+  bytes.store_le16(keys_count_at, header.size)
+  bytes.store_le16(keys_room_at, header.room)
 }
 
 inline fn load(memory: Arena, block: Address, at: Size) -> Entry {
@@ -254,7 +257,7 @@ inline fn store(edit memory: Arena, block: Address, at: Size, entry: Entry) {
   }
 
   claim every tally: Size {
-    if tally + tally_size <= 16 * (block + at) or 16 * (block + at + 1) <= tally {
+    if tally + keys_size <= 16 * (block + at) or 16 * (block + at + 1) <= tally {
       header_in(memory.contents(), tally) == header_in((old memory).contents(), tally)
     }
   }

@@ -9,7 +9,7 @@ test "a set agrees with a Map as it grows into a table, and leaves nothing behin
   var sets = KeySets.new()
   var model = Map<Int, u32>()
   tally = offset(memory.allocate(1))
-  memory.span(tally, tally_size).fill(0)
+  memory.span(tally, keys_size).fill(0)
   variety = 1 + rng.below(100)
   toggled = List.filled_by(200, _ => rng.below(variety))
   for step, number in toggled + toggled {

@@ -123,13 +123,13 @@ fn Tracker.arrive(edit self, book: Rulebook, edit loader: Loader, state: State, 
         if role == :referrer { loader.referrers.push(site) }
       }
       :site(rule, role) => {
-        if role == :term { @change_sum(book, rule, node, 1) }
+        if role == :term { @change_sum(book, rule, node, :entering) }
         site = Site { rule, role, node }
         if not @surely_passes(book, site) and take @judge(book, site) is some(finding) {
           loader.add(site, finding)
         }
       }
-      :counted(rule) => @recount(book, rule, 1)
+      :counted(rule) => @recount(book, rule, :entering)
       :input(_) => {}
     }
   }

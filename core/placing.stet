@@ -9,9 +9,7 @@
 
 import ./plan { Plan }
 import ./pointer { PatternStep }
-
-// A block starts with its own size.
-pub const first_offset = 4
+import ./tally_layout { header_size }
 
 // Each step that's compared takes a level of the stack. No document is nested more deeply than
 // this, so nothing is lost by taking the later steps to overlap.
@@ -96,7 +94,7 @@ pub data Places { ends: List<Int>, block_sizes: List<Int> }
 pub fn place(plans: [Plan], sizes: [Size], rules: [Int]) -> Places {
   proved require sizes.size == plans.size, are_rules(plans, rules)
   claim result.ends.size == plans.size and result.block_sizes.size == plans.size
-  claim every rule in rules { result.ends[rule] - sizes[rule] >= first_offset }
+  claim every rule in rules { result.ends[rule] - sizes[rule] >= header_size }
   claim every a in rules {
     every b in rules {
       if a != b and may_share(plans, a, b, :now) {
@@ -111,17 +109,17 @@ pub fn place(plans: [Plan], sizes: [Size], rules: [Int]) -> Places {
     }
   }
 
-  var floors = List.filled(plans.size, first_offset), ends = List.filled(plans.size, 0)
+  var floors = List.filled(plans.size, header_size), ends = List.filled(plans.size, 0)
   var block_sizes = List.filled(plans.size, 0)
   by_depth = rules.group_by(rule => plans[rule].scope.size)
   for depth, group in by_depth {
     invariant floors.size == plans.size
       and ends.size == plans.size
       and block_sizes.size == plans.size
-    invariant every floor in floors { floor >= first_offset }
+    invariant every floor in floors { floor >= header_size }
     invariant every a in rules {
       if not _rest.has(plans[a].scope.size) {
-        ends[a] - sizes[a] >= first_offset and every b in rules {
+        ends[a] - sizes[a] >= header_size and every b in rules {
           (not may_share(plans, a, b, :now) or are_apart(plans, sizes, ends, a, b, []))
             and (not may_share(plans, a, b, :ever) or ends[b] <= block_sizes[a])
         }

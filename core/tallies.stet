@@ -1,26 +1,18 @@
-// The running counts and totals, one for each rule in each scope. A scope's are in one block of the
-// arena, which its node points to, and each check knows its offset there:
+// The running counts and totals, one for each rule in each scope. A scope's node points to their
+// block, whose bytes tally_layout.stet describes.
 //
-//     a count   4 bytes
-//     a sum     8 bytes of units, 4 that count the terms, 1 of places, and 1 that says it has a Rest
-//     keys      8 bytes, which holders.stet describes
-//
-// A rule whose only item is the scope itself has no tally. One with no items has to be all zeros,
-// since another rule may take its bytes over when the scope shifts.
+// A sum or a count whose only item is the scope itself has no tally, and is read from the document.
 
 import ./arena
 import ./checks { Check }
 import ./document { Document }
 import ./fixed { Fixed }
+import ./index { Direction }
 import ./nodes { NodeId }
 import ./numbers { Amount }
 import ./numerals
+import ./tally_layout { sum_has_rest_at, sum_places_at, sum_size, sum_terms_at, sum_units_at }
 import ./total { Term, Total }
-
-const terms_offset = 8
-const places_offset = 12
-const has_rest_offset = 13
-const sum_size = 14
 
 // The part of a Total that most sums don't have.
 type Rest { large: Amount?, unusable: Size }
@@ -48,15 +40,15 @@ inline fn place_in(document: Document, block: arena.Address, check: Check) -> Si
 }
 
 pub inline fn count(document: Document, scope: NodeId, check: Check) -> Size {
-  if check.item_depth == check.scope_depth { return 1 }
+  if not check.has_tally() { return 1 }
   document.memory.load32(find(document, scope, check) else return 0)
 }
 
-pub inline fn recount(edit document: Document, scope: NodeId, check: Check, change: Int) {
-  if check.item_depth == check.scope_depth { return }
+pub inline fn recount(edit document: Document, scope: NodeId, check: Check, direction: Direction) {
+  if not check.has_tally() { return }
 
   at = find_or_make(edit document, scope, check)
-  document.memory.store32(at, u32(document.memory.load32(at) + change))
+  document.memory.store32(at, u32(document.memory.load32(at) + direction.sign))
 }
 
 // Returns what a value adds to a sum.
@@ -79,36 +71,36 @@ fn stored_term(document: Document, node: NodeId) -> Term {
 
 // Returns a sum at once, if it's all in its tally.
 pub inline fn small_sum(document: Document, scope: NodeId, check: Check) -> Fixed? {
-  at = try find(document, scope, check)
-  if check.item_depth == check.scope_depth { return none }
+  if not check.has_tally() { return none }
 
+  at = try find(document, scope, check)
   tally = document.memory.span(at, sum_size)
   if has_rest(tally) { none } else { small_part(tally) }
 }
 
 // It's unusable while any of its terms is.
 pub fn Tallies.sum(self, document: Document, scope: NodeId, check: Check) -> Term {
-  if check.item_depth == check.scope_depth { return term_at(document, scope) }
+  if not check.has_tally() { return term_at(document, scope) }
 
   at = find(document, scope, check) else return :small(Fixed { units: 0 })
   @sum_in(document.memory.span(at, sum_size), at)
 }
 
-// Adds a value to its scope's sum if `change` is 1, and takes it out if that's -1. Terms aren't
-// remembered, so a value has to be taken out before it changes.
+// Adds a value to its scope's sum, or takes it out. Terms aren't remembered, so a value has to be
+// taken out before it changes.
 pub inline fn Tallies.change_sum(
   edit self,
   edit document: Document,
   scope: NodeId,
   check: Check,
   node: NodeId,
-  change: Int,
+  direction: Direction,
 ) {
-  if check.item_depth == check.scope_depth { return }
+  if not check.has_tally() { return }
 
   at = find_or_make(edit document, scope, check)
   term = term_at(document, node)
-  @change_tally(edit document.memory.span(at, sum_size), at, term, change > 0)
+  @change_tally(edit document.memory.span(at, sum_size), at, term, direction)
 }
 
 // One sum. Each of these is given its tally's bytes, and where they are in the arena.
@@ -116,16 +108,16 @@ pub inline fn Tallies.change_sum(
 // The tally has just these terms in it.
 pub spec fn Tallies.has_terms(self, tally: [u8], at: Size, terms: [Term]) -> Bool {
   @stored(tally, at) is some(total)
-    and tally.load_le32(terms_offset) == terms.size
+    and tally.load_le32(sum_terms_at) == terms.size
     and total.value() == terms.sum(term => term.value())
     and total.unusable == terms.count(term => term is :unusable)
 }
 
 spec fn Tallies.stored(self, tally: [u8], at: Size) -> Total? {
-  if tally.size != sum_size or tally[places_offset] >= fixed.max_digits { return none }
+  if tally.size != sum_size or tally[sum_places_at] >= fixed.max_digits { return none }
 
-  small = Fixed { units: Int.wrap(tally.load_le64(0)), places: tally[places_offset] }
-  if tally[has_rest_offset] == 0 { return Total { small } }
+  small = Fixed { units: Int.wrap(tally.load_le64(sum_units_at)), places: tally[sum_places_at] }
+  if tally[sum_has_rest_at] == 0 { return Total { small } }
   rest = try @rests.get(at)
   Total { small, large: rest.large, unusable: rest.unusable }
 }
@@ -146,17 +138,23 @@ fn Tallies.sum_in(self, tally: [u8], at: Size) -> Term {
   @total(tally, at).sum()
 }
 
-inline fn Tallies.change_tally(edit self, edit tally: [u8], at: Size, term: Term, is_added: Bool) {
+inline fn Tallies.change_tally(
+  edit self,
+  edit tally: [u8],
+  at: Size,
+  term: Term,
+  direction: Direction,
+) {
   // The total is the sum of its terms, whichever have come and gone.
   claim every terms: List<Term> {
-    if is_added and (old self).has_terms(old tally, at, terms) {
+    if direction == :entering and (old self).has_terms(old tally, at, terms) {
       @has_terms(tally, at, terms + [term])
     }
   }
 
   claim every terms: List<Term> {
     every gone, leaving in terms {
-      if not is_added and leaving == term and (old self).has_terms(old tally, at, terms) {
+      if direction == :leaving and leaving == term and (old self).has_terms(old tally, at, terms) {
         @has_terms(tally, at, terms.without(gone))
       }
     }
@@ -164,41 +162,45 @@ inline fn Tallies.change_tally(edit self, edit tally: [u8], at: Size, term: Term
 
   claim every other: Size { other == at or @rests.get(other) == (old @rests).get(other) }
 
-  count = u32(Int(tally.load_le32(terms_offset)) + if is_added { 1 } else { -1 })
+  count = u32(Int(tally.load_le32(sum_terms_at)) + direction.sign)
   if count == 0 {
     proof numerals.same_places(0, 0, 0)
     @put_total(edit tally, at, Total {})
   } else {
-    @change_total(edit tally, at, term, is_added)
+    @change_total(edit tally, at, term, direction)
   }
 
-  tally.store_le32(terms_offset, count)
+  tally.store_le32(sum_terms_at, count)
 }
 
-inline fn Tallies.change_total(edit self, edit tally: [u8], at: Size, term: Term, is_added: Bool) {
-  spec change = if is_added { 1 } else { -1 }
-
+inline fn Tallies.change_total(
+  edit self,
+  edit tally: [u8],
+  at: Size,
+  term: Term,
+  direction: Direction,
+) {
   claim if (old self).stored(old tally, at) is some(before) {
     @stored(tally, at) is some(after)
-      and after.value() == before.value() + change * term.value()
-      and after.unusable == before.unusable + change * Int(term is :unusable)
+      and after.value() == before.value() + direction.sign * term.value()
+      and after.unusable == before.unusable + direction.sign * Int(term is :unusable)
   }
 
   claim every other: Size { other == at or @rests.get(other) == (old @rests).get(other) }
 
   if term is :small(small) {
     part = small_part(tally)
-    if (if is_added { part.plus(small) } else { part.minus(small) }) is some(sum) {
+    if (if direction == :entering { part.plus(small) } else { part.minus(small) }) is some(sum) {
       return put_small_part(edit tally, sum)
     }
   }
 
-  @change_rest(edit tally, at, term, is_added)
+  @change_rest(edit tally, at, term, direction)
 }
 
-fn Tallies.change_rest(edit self, edit tally: [u8], at: Size, term: Term, is_added: Bool) {
+fn Tallies.change_rest(edit self, edit tally: [u8], at: Size, term: Term, direction: Direction) {
   var total = @total(tally, at)
-  if is_added { total.add(term) } else { total.remove(term) }
+  if direction == :entering { total.add(term) } else { total.remove(term) }
   @put_total(edit tally, at, total)
 }
 
@@ -222,18 +224,18 @@ fn Tallies.put_total(edit self, edit tally: [u8], at: Size, take total: Total) {
     @rests.swap_remove(at)
   }
 
-  tally[has_rest_offset] = u8(Int(needs_rest))
+  tally[sum_has_rest_at] = u8(Int(needs_rest))
 }
 
-inline fn has_rest(tally: [u8]) -> Bool { tally[has_rest_offset] != 0 }
+inline fn has_rest(tally: [u8]) -> Bool { tally[sum_has_rest_at] != 0 }
 
 inline fn small_part(tally: [u8]) -> Fixed {
-  Fixed { units: Int.wrap(tally.load_le64(0)), places: tally[places_offset] }
+  Fixed { units: Int.wrap(tally.load_le64(sum_units_at)), places: tally[sum_places_at] }
 }
 
 inline fn put_small_part(edit tally: [u8], sum: Fixed) {
-  tally.store_le64(0, u64.wrap(sum.units))
-  tally[places_offset] = u8(sum.places)
+  tally.store_le64(sum_units_at, u64.wrap(sum.units))
+  tally[sum_places_at] = u8(sum.places)
 }
 
 // This is for a test to see a leak.

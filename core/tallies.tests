@@ -14,8 +14,8 @@ test "tallies in one scope leave each other alone, and leave nothing behind" {
   var document = Document.new(book.index.symbols), tallies = Tallies.new()
   document.overwrite(root, try Tree.read_json(`[null, 1e30, 2.50, -1e30, 1]`))
   for item in document.children(root) {
-    tallies.change_sum(edit document, root, summing, item, 1)
-    recount(edit document, root, counting, 1)
+    tallies.change_sum(edit document, root, summing, item, :entering)
+    recount(edit document, root, counting, :entering)
   }
 
   var sums = List<Text>()
@@ -27,8 +27,8 @@ test "tallies in one scope leave each other alone, and leave nothing behind" {
     })
 
     expect count(document, root, counting) == 5 - at
-    tallies.change_sum(edit document, root, summing, item, -1)
-    recount(edit document, root, counting, -1)
+    tallies.change_sum(edit document, root, summing, item, :leaving)
+    recount(edit document, root, counting, :leaving)
   }
 
   expect sums

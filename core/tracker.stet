@@ -9,7 +9,7 @@ import ./arena { Arena }
 import ./checks { Rulebook }
 import ./document as documents { Document, Shift, root }
 import ./findings { Finding }
-import ./index { Aspect, Branch, BranchId, Index, Input, Role, RuleId, Site }
+import ./index { Aspect, Branch, BranchId, Direction, Index, Input, Role, RuleId, Site }
 import ./journal as reporting { Changes, Error, Journal }
 import ./keys
 import ./ledger { Entry, ErrorId, Ledger, Slot }
@@ -66,13 +66,13 @@ fn Tracker.enter_within(edit self, book: Rulebook, node: NodeId, id: BranchId, t
     match watch {
       :site(rule, role) => {
         site = Site { rule, role, node }
-        if role == :term { @change_sum(book, rule, node, 1) }
+        if role == :term { @change_sum(book, rule, node, :entering) }
 
         // A tally isn't ready until its items have been entered.
-        is_ready = role == :term or book.checks[rule].tally_cells == 0
+        is_ready = role == :term or not book.checks[rule].has_tally()
         if not (is_ready and @passes_on_entering(book, site)) { @mark(book, site) }
       }
-      :counted(rule) => @recount(book, rule, 1)
+      :counted(rule) => @recount(book, rule, :entering)
       :input(input) => if input.depth < top { @mark(book, @reader(input)) }
     }
   }
@@ -122,7 +122,7 @@ pub fn Tracker.leave(edit self, book: Rulebook, node: NodeId, id: BranchId) {
   for watch in reverse branch.watches {
     match watch {
       :site(rule, role) => @forget(book, Site { rule, role, node })
-      :counted(rule) => @recount(book, rule, -1)
+      :counted(rule) => @recount(book, rule, :leaving)
       :input(input) => {
         if input.is_whole_key {
           @uniqueness.keep_old_key(edit @document, @reader(input), node)
@@ -165,11 +165,11 @@ inline fn Tracker.before_overwriting(edit self, book: Rulebook, state: State, no
     @uniqueness.keep_old_key(edit @document, @reader(input), node)
   }
 
-  for rule in state.sums { @change_sum(book, rule, node, -1) }
+  for rule in state.sums { @change_sum(book, rule, node, :leaving) }
 }
 
 inline fn Tracker.after_overwriting(edit self, book: Rulebook, state: State, node: NodeId) {
-  for rule in state.sums { @change_sum(book, rule, node, 1) }
+  for rule in state.sums { @change_sum(book, rule, node, :entering) }
 }
 
 // Gives a node on the trail a value that has nothing in common with its old one.
@@ -190,14 +190,20 @@ pub fn Tracker.overwrite(edit self, book: Rulebook, state: State, node: NodeId, 
   }
 }
 
-inline fn Tracker.change_sum(edit self, book: Rulebook, rule: RuleId, node: NodeId, change: Int) {
+inline fn Tracker.change_sum(
+  edit self,
+  book: Rulebook,
+  rule: RuleId,
+  node: NodeId,
+  direction: Direction,
+) {
   check = book.checks[rule]
-  @tallies.change_sum(edit @document, @trail.node(check.scope_depth), check, node, change)
+  @tallies.change_sum(edit @document, @trail.node(check.scope_depth), check, node, direction)
 }
 
-inline fn Tracker.recount(edit self, book: Rulebook, rule: RuleId, change: Int) {
+inline fn Tracker.recount(edit self, book: Rulebook, rule: RuleId, direction: Direction) {
   check = book.checks[rule]
-  tallying.recount(edit @document, @trail.node(check.scope_depth), check, change)
+  tallying.recount(edit @document, @trail.node(check.scope_depth), check, direction)
 }
 
 // Call this when a value on the trail has changed in place.
@@ -241,7 +247,7 @@ inline fn Tracker.forget(edit self, book: Rulebook, site: Site) {
   @stale.remove(site)
   match site.role {
     :scope => {}
-    :term => @change_sum(book, site.rule, site.node, -1)
+    :term => @change_sum(book, site.rule, site.node, :leaving)
     :key => {
       check = book.checks[site.rule]
       @uniqueness.remove(edit @document, check, @trail.node(check.scope_depth), site)
