@@ -8,7 +8,7 @@ import ./keys { Key, Meaning }
 import ./keysets { KeySets }
 import ./keytables { Entry, have_gained }
 import ./nodes { NodeId, Value }
-import ./tally_layout
+import ./tally_layout { is_zeroed, keys_size }
 
 // In place of an entry's holder, this says that it has a Group. No node has this id.
 const several = u32.max_value()
@@ -198,6 +198,7 @@ inline fn Holders.erase(
   key: Key,
 ) -> Removal {
   spec meant = keys.meaning(old memory, key)
+  spec alone = Items { all: [Held { item, key: meant }] }
 
   // Only an item that's left alone with the key stops being a duplicate.
   claim every items: Items {
@@ -208,6 +209,11 @@ inline fn Holders.erase(
         @has(memory, tally, old memory, rest) and rest.is_only_holder(meant, result.twin)
       }
     }
+  }
+
+  // The last item leaves nothing behind for the next rule that's given these bytes.
+  claim if (old self).has(old memory, tally, old memory, alone) {
+    is_zeroed(memory.contents(), tally, keys_size)
   }
 
   spec (start, blobs) = (self, memory)
@@ -228,7 +234,15 @@ inline fn Holders.erase(
       last_holder(before, @sets.entries(memory, tally), @groups, tally, blobs, items, at, gone)
     }
 
+    proof no_entries(@sets.entries(memory, tally), @groups, tally, blobs, Items {
+      all: alone.all.without(0),
+    })
+
     return Removal { unheld: entry.key() }
+  }
+
+  prove not start.has(blobs, tally, blobs, alone) by {
+    found_entry(before, start.groups, tally, blobs, alone, at)
   }
 
   twin = @leave(edit memory, tally, at, entry, item)
@@ -272,7 +286,6 @@ fn Holders.leave(
 pub fn Holders.count_live(self) -> Int { @sets.count_live() + @groups.size }
 
 pub proof fn new_tally_has_no_items(holders: Holders, memory: Arena, tally: Size) {
-  require tally + tally_layout.keys_size <= memory.contents().size
-  require every at in tally..tally + tally_layout.keys_size { memory.contents()[at] == 0 }
+  require is_zeroed(memory.contents(), tally, keys_size)
   claim holders.has(memory, tally, memory, Items { all: [] })
 }

@@ -7,7 +7,7 @@
 import ./arena { Address, Arena, nowhere, offset }
 import ./keys { Key }
 import ./keytables { Entry, Table, have_gained, is_found }
-import ./tally_layout { keys_count_at, keys_room_at, keys_size, keys_start_at }
+import ./tally_layout { is_zeroed, keys_count_at, keys_room_at, keys_size, keys_start_at }
 
 const max_searched = 16
 const room_step = 4
@@ -72,8 +72,7 @@ pub spec fn KeySets.is_sound(self, memory: Arena, tally: Size, blobs: Arena) -> 
 }
 
 pub proof fn new_tally_is_empty(sets: KeySets, memory: Arena, tally: Size) {
-  require tally + keys_size <= memory.contents().size
-  require every at in tally..tally + keys_size { memory.contents()[at] == 0 }
+  require is_zeroed(memory.contents(), tally, keys_size)
   claim sets.is_sound(memory, tally, memory) and sets.entries(memory, tally).size == 0
 }
 
@@ -186,6 +185,10 @@ pub inline fn KeySets.remove(edit self, edit memory: Arena, tally: Size, at: Siz
   claim if (old self).is_sound(old memory, tally, old memory) and at < before.size {
     @is_sound(memory, tally, old memory)
       and have_gained(before, @entries(memory, tally), before[at])
+  }
+
+  claim if (old self).is_sound(old memory, tally, old memory) and at < before.size {
+    @entries(memory, tally).size > 0 or is_zeroed(memory.contents(), tally, keys_size)
   }
 
   spec was_sound = @is_sound(memory, tally, memory) and at < before.size

@@ -11,7 +11,9 @@ import ./index { Direction }
 import ./nodes { NodeId }
 import ./numbers { Amount }
 import ./numerals
-import ./tally_layout { sum_has_rest_at, sum_places_at, sum_size, sum_terms_at, sum_units_at }
+import ./tally_layout {
+  is_zeroed, sum_has_rest_at, sum_places_at, sum_size, sum_terms_at, sum_units_at,
+}
 import ./total { Term, Total }
 
 // The part of a Total that most sums don't have.
@@ -123,7 +125,7 @@ spec fn Tallies.stored(self, tally: [u8], at: Size) -> Total? {
 }
 
 pub proof fn new_tally_has_no_terms(tallies: Tallies, tally: [u8], at: Size) {
-  require tally.size == sum_size, every byte in tally { byte == 0 }
+  require tally.size == sum_size, is_zeroed(tally, 0, sum_size)
   claim tallies.has_terms(tally, at, [])
 }
 
@@ -158,6 +160,11 @@ inline fn Tallies.change_tally(
         @has_terms(tally, at, terms.without(gone))
       }
     }
+  }
+
+  // The last term leaves nothing behind for the next rule that's given these bytes.
+  claim if direction == :leaving and (old self).has_terms(old tally, at, [term]) {
+    is_zeroed(tally, 0, sum_size)
   }
 
   claim every other: Size { other == at or @rests.get(other) == (old @rests).get(other) }

@@ -23,3 +23,7 @@ pub const keys_start_at = 0
 pub const keys_count_at = keys_start_at + 4
 pub const keys_room_at = keys_count_at + 2
 pub const keys_size = keys_room_at + 2
+
+pub spec fn is_zeroed(bytes: [u8], tally: Int, size: Int) -> Bool {
+  0 <= tally and tally + size <= bytes.size and every at in tally..tally + size { bytes[at] == 0 }
+}

@@ -102,6 +102,22 @@ proof fn last_holder(
   prove are_distinct(after, blobs)
 }
 
+proof fn no_entries(
+  entries: [Entry],
+  groups: Map<(Size, Key), Group>,
+  tally: Size,
+  blobs: Arena,
+  items: Items,
+) {
+  claim if stand_for(entries, groups, tally, blobs, items) and items.all.size == 0 {
+    entries.size == 0
+  }
+
+  if stand_for(entries, groups, tally, blobs, items) and entries.size > 0 {
+    found_entry(entries, groups, tally, blobs, items, 0)
+  }
+}
+
 // An entry stays, and the items that have its key change.
 proof fn other_holders(
   entries: [Entry],
