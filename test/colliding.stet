@@ -4,6 +4,7 @@
 
 import json { Tree }
 import revalidate { Rule, Validator }
+import /tests/support/scripts { Wrong }
 
 const size = 30_000
 
@@ -12,8 +13,6 @@ const allowed_ratio = 10
 
 const seed: u64 = 0x2545_f491_4f6c_dd1d
 const multiplier: u64 = 0x9e37_79b9_7f4a_7c15
-
-data Wrong { what: Text }
 
 fn mixed(word: u64) -> u64 { (word *% multiplier) ^ word.mul_high(multiplier) }
 

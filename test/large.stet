@@ -6,10 +6,9 @@
 import json { Tree }
 import random
 import revalidate { Changes, Rule, Validator }
+import /tests/support/scripts { Wrong, size_argument }
 
 const edits_of_each_kind = 20_000
-
-data Wrong { what: Text }
 
 fn rules() -> List<Rule> {
   [
@@ -53,12 +52,7 @@ fn load(document: Tree) -> Validator {
 fn described(validator: Validator) -> List<Text> { validator.errors().map(error => "{error}") }
 
 fn main() {
-  size = if Env.args() is [count] {
-    count.to_int() else fail Wrong { what: "the size" }
-  } else {
-    50_000
-  }
-
+  size = size_argument(50_000)
   var rng = random.new(1)
   var validator =
     load(json.from_members([("orders", :list(List.filled_by(size, id => order(id))))]))

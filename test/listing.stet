@@ -3,20 +3,15 @@
 
 import json { Tree }
 import revalidate { Error, Rule, Validator }
+import /tests/support/catalog { lines_in_order, products }
+import /tests/support/scripts { insist }
 
-const products = 5000
 const orders = 100_000
 const items = 1_000_000
 
 // The lists take under a millisecond. Going through the cleared errors in each would take seconds.
 const lists = 2000
 const allowed_time = 100ms
-
-data Wrong { what: Text }
-
-fn insist(is_right: Bool, what: Str) fails Wrong {
-  if not is_right { fail Wrong { what } }
-}
 
 fn time_lists(name: Str, validator: Validator, expected: [Error]) {
   start = Clock.monotonic()
@@ -29,30 +24,16 @@ fn time_lists(name: Str, validator: Validator, expected: [Error]) {
   insist(taken < allowed_time, "listing was slow after {name}")
 }
 
-fn with_sku(product: Int) -> Tree {
-  json.from_members([("sku", json.from_text("product {product}"))])
-}
-
-fn order(number: Int) -> Tree {
-  lines = List.filled_by(5, line => with_sku((5 * number + line) % products))
-  json.from_members([("lines", :list(lines))])
-}
-
 fn load_book() -> Validator {
-  book = json.from_members([
-    ("products", :list(List.filled_by(products, product => with_sku(product)))),
-    ("orders", :list(List.filled_by(orders, number => order(number)))),
-  ])
-
-  rule = Rule { name: "known", check: :refers("/orders/*/lines/*/sku", "/products/*/sku") }
-  Validator.new([rule], book)
+  book = catalog.book(orders, (order, line) => (lines_in_order * order + line) % products)
+  Validator.new([catalog.known_skus()], book)
 }
 
 fn cut_and_restore_products(edit validator: Validator, new_errors: Size) {
-  catalog = validator.get("/products") else panic("the book has products")
+  cut = validator.get("/products") else panic("the book has products")
   appeared = validator.remove("/products").appeared
   insist(appeared.size == new_errors, "each line loses its product")
-  insist(validator.insert("/products", catalog).cleared == appeared, "just those errors clear")
+  insist(validator.insert("/products", cut).cleared == appeared, "just those errors clear")
 }
 
 fn list_in_books() {

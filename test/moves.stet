@@ -5,28 +5,18 @@
 
 import json { Tree }
 import revalidate { Changes, Rule, Validator }
+import /tests/support/catalog { lines_in_order, products }
+import /tests/support/scripts { insist, size_argument }
 
-const products = 5000
 const rounds = 10_000
 
 // The moves take a small part of this.
 const allowed_time = 1s
 
-data Wrong { what: Text }
-
-fn with_sku(product: Int) -> Tree {
-  json.from_members([("sku", json.from_text("product {product}"))])
-}
-
-// Every first line names product 0, and each hundredth order's last line names no product.
-fn order(number: Int) -> Tree {
-  var others = List.filled_by(4, line => with_sku(1 + (4 * number + line) % (products - 1)))
-  if number % 100 == 99 { others[3] = with_sku(products) }
-  json.from_members([("lines", :list([with_sku(0)] + others))])
-}
-
-fn insist(is_right: Bool, what: Str) fails Wrong {
-  if not is_right { fail Wrong { what } }
+// Each hundredth order's last line names no product.
+fn product_for(order: Int, line: Int) -> Int {
+  is_unknown = order % 100 == 99 and line == lines_in_order - 1
+  if is_unknown { products } else { catalog.popular_first(order, line) }
 }
 
 fn move_quietly(edit validator: Validator, path: Str, position: Int) {
@@ -40,8 +30,7 @@ fn stop_clock(name: Str, start: MonotonicTime, allowed: Duration) {
 }
 
 fn drag_rows(book: Tree, orders: Size) {
-  rule = Rule { name: "known", check: :refers("/orders/*/lines/*/sku", "/products/*/sku") }
-  var validator = Validator.new([rule], book)
+  var validator = Validator.new([catalog.known_skus()], book)
   errors = validator.errors()
   insist(errors.size == orders / 100, "each hundredth order has an error")
 
@@ -65,17 +54,8 @@ fn drag_whole_books(book: Tree) {
 }
 
 fn main() {
-  orders = if Env.args() is [count] {
-    Size.of(count.to_int() else -1) else fail Wrong { what: "the size" }
-  } else {
-    100_000
-  }
-
-  book = json.from_members([
-    ("products", :list(List.filled_by(products, product => with_sku(product)))),
-    ("orders", :list(List.filled_by(orders, number => order(number)))),
-  ])
-
+  orders = size_argument(100_000)
+  book = catalog.book(orders, product_for)
   drag_rows(book, orders)
   drag_whole_books(book)
 }

@@ -5,17 +5,12 @@ import json { Tree }
 import random
 import revalidate { Error, Rule, Validator }
 import unix
+import /tests/support/scripts { insist }
 
 const allowed_ratio = 3
 const tries = 4
 
-data Wrong { what: Text }
-
 data Times { loading: Duration, editing: Duration }
-
-fn insist(is_right: Bool, what: Str) fails Wrong {
-  if not is_right { fail Wrong { what } }
-}
 
 // Unlike the clock, this leaves out the time that's given to the scripts that run beside this one.
 fn busy_time() -> Duration {

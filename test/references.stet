@@ -3,41 +3,21 @@
 //
 // Its one argument is the number of orders.
 
-import json { Tree }
 import revalidate { Changes, Refusal, Rule, Validator }
+import /tests/support/catalog { products, with_sku }
+import /tests/support/scripts { insist, size_argument }
 
-const products = 5000
 const rounds = 10_000
 
 // The rounds take a few milliseconds. Going through product 0's lines in each would take minutes.
 const allowed_time = 1s
 
-data Wrong { what: Text }
-
-fn with_sku(product: Int) -> Tree {
-  json.from_members([("sku", json.from_text("product {product}"))])
-}
-
-fn order(number: Int) -> Tree {
-  others = List.filled_by(4, line => with_sku(1 + (4 * number + line) % (products - 1)))
-  json.from_members([("lines", :list([with_sku(0)] + others))])
-}
-
 fn load(orders: Size) -> Validator {
-  book = json.from_members([
-    ("products", :list(List.filled_by(products, product => with_sku(product)))),
-    ("orders", :list(List.filled_by(orders, number => order(number)))),
-  ])
-
-  rule = Rule { name: "known", check: :refers("/orders/*/lines/*/sku", "/products/*/sku") }
+  book = catalog.book(orders, catalog.popular_first)
   start = Clock.monotonic()
-  validator = Validator.new([rule], book)
+  validator = Validator.new([catalog.known_skus()], book)
   Console.print("validate it all: {Clock.monotonic() - start}")
   validator
-}
-
-fn insist(is_right: Bool, what: Str) fails Wrong {
-  if not is_right { fail Wrong { what } }
 }
 
 fn time_rounds(name: Str, is_right: fn(Int) -> Bool fails Refusal) {
@@ -50,12 +30,7 @@ fn time_rounds(name: Str, is_right: fn(Int) -> Bool fails Refusal) {
 }
 
 fn main() {
-  orders = if Env.args() is [count] {
-    count.to_int() else fail Wrong { what: "the size" }
-  } else {
-    100_000
-  }
-
+  orders = size_argument(100_000)
   var validator = load(orders)
   insist(validator.error_count() == 0, "every line has its product")
 

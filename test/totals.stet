@@ -4,6 +4,7 @@
 import json { Tree }
 import random { Rng }
 import revalidate { Check, Rule, Validator }
+import /tests/support/scripts { insist }
 
 const sheets = 16_000
 
@@ -12,12 +13,6 @@ const allowed_time = 1s
 
 // Sums take under twice as long to prepare as limits. Comparing each pair takes 50 times or more.
 const allowed_ratio = 10
-
-data Wrong { what: Text }
-
-fn insist(is_right: Bool, what: Str) fails Wrong {
-  if not is_right { fail Wrong { what } }
-}
 
 fn sheet() -> Tree {
   Tree.read_json(`{"rows": [1, 2, 3]}`) else panic("it's valid JSON")
