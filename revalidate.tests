@@ -1,16 +1,11 @@
 import random
-import /bench/session { Edit, Session }
+import /bench/session { Session }
 import ./tests/awkward { any_edit, any_move, any_rules, any_scalar, any_value }
+import ./tests/support/edits { Edit }
 
+// Returns none if the edit is refused.
 fn Validator.apply(edit self, change: Edit) -> Changes? {
-  match change {
-    :insert(path, value) => @insert(path, value)
-    :remove(path) => @remove(path)
-    :replace(path, value) => @replace(path, value)
-    :move(path, position) => @move(path, position)
-  } catch _ {
-    return none
-  }
+  change.apply(edit self) catch _ { none }
 }
 
 // The arena is freed by hand, so nothing else would notice a block that's been forgotten.

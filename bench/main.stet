@@ -4,8 +4,8 @@
 //
 // Its arguments are the number of orders and the number of edits.
 
-import revalidate { Changes, Error, Validator }
-import ./session { Edit, Session }
+import revalidate { Error, Validator }
+import ./session { Session }
 
 const edits_between_listings = 5000
 
@@ -25,15 +25,6 @@ fn Checksum.add_errors(edit self, errors: [Error]) {
     @add(Int.wrap(error.path.bytes.last_items(8).load_le64_padded()))
     @add(Int.wrap(error.path.bytes.first_items(16).last_items(8).load_le64_padded()))
     if error.problem is :wrong_sum(sum, _) { @add(Int.wrap(sum.bytes.load_le64_padded())) }
-  }
-}
-
-fn apply(edit validator: Validator, change: Edit) -> Changes {
-  match change {
-    :insert(path, value) => validator.insert(path, value)
-    :remove(path) => validator.remove(path)
-    :replace(path, value) => validator.replace(path, value)
-    :move(path, position) => validator.move(path, position)
   }
 }
 
@@ -61,7 +52,7 @@ fn main() {
     var batch = List.filled_by(batch_size, _ => book.next_edit())
     start = Clock.monotonic()
     for change in batch {
-      changes = apply(edit validator, change)
+      changes = change.apply(edit validator)
       checksum.add_errors(changes.appeared)
       checksum.add_errors(changes.cleared)
       checksum.add(changes.evaluations)

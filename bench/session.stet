@@ -3,8 +3,7 @@
 import json { Tree }
 import random { Rng }
 import revalidate { Rule }
-
-pub type Edit = insert(Text, Tree) | remove(Text) | replace(Text, Tree) | move(Text, Int)
+import /tests/support/edits { Edit }
 
 data Line { sku: Int, quantity: Int, cents: Int }
 data Order { id: Int, status: Text, note: Text, cents: Int, lines: List<Line> }

@@ -18,14 +18,8 @@ fn main() {
   for edit_number in 0..edits {
     if edit_number % 5000 == 0 and fast.errors() != slow.errors() { fail Different { edit_number } }
 
-    is_same = match book.next_edit() {
-      :insert(path, value) => fast.insert(path, value) == slow.insert(path, value)
-      :remove(path) => fast.remove(path) == slow.remove(path)
-      :replace(path, value) => fast.replace(path, value) == slow.replace(path, value)
-      :move(path, position) => fast.move(path, position) == slow.move(path, position)
-    }
-
-    if not is_same { fail Different { edit_number } }
+    change = book.next_edit()
+    if change.apply(edit fast) != slow.apply(change) { fail Different { edit_number } }
   }
 
   if fast.errors() != slow.errors() or fast.get("") != book.document() {

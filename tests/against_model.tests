@@ -4,42 +4,42 @@
 import json { Tree }
 import random { Rng }
 import revalidate { Changes, Check, Error, Link, Refusal, Rule, Validator, max_nesting }
-import /bench/session
 import ./awkward
 import ./helpers { nested_lists, parsed }
 import ./inventing { pick }
-import ./model { Edit, Located, Step, Verdict, spelled }
+import ./model { Located, Resolved, Step, Verdict, spelled }
+import ./support/edits { Edit }
 
-fn random_edit(edit rng: Rng, document: Tree) -> Edit {
+fn random_edit(edit rng: Rng, document: Tree) -> Resolved {
   target = pick(edit rng, model.everything(Located { path: [], value: document }))
   fresh = inventing.value(edit rng, 3 - target.path.size)
   child = inventing.value(edit rng, 2 - target.path.size)
   name = pick(edit rng, inventing.names)
   match (rng.below(4), target.value) {
-    (0 | 1, :list(items)) => Edit {
+    (0 | 1, :list(items)) => Resolved {
       path: target.path + [Step.item(rng.below(items.size + 1))],
       action: :insert(child),
     }
-    (0 | 1, :object(_)) if target.value.get(name) is none => Edit {
+    (0 | 1, :object(_)) if target.value.get(name) is none => Resolved {
       path: target.path + [Step.member(name)],
       action: :insert(child),
     }
-    (2, _) if not target.path.is_empty() => Edit { path: target.path, action: :remove }
-    (3, :list(_) | :object(_)) => Edit {
+    (2, _) if not target.path.is_empty() => Resolved { path: target.path, action: :remove }
+    (3, :list(_) | :object(_)) => Resolved {
       path: target.path,
       action: :replace(inventing.variation(edit rng, target.value)),
     }
-    else => Edit { path: target.path, action: :replace(fresh) }
+    else => Resolved { path: target.path, action: :replace(fresh) }
   }
 }
 
-fn Edit.apply_to_tree(self, edit document: Tree) {
+fn Resolved.apply_to_tree(self, edit document: Tree) {
   steps = @path.map(step => step.spelling())
   path = steps.map(step => step[..])
   match (@action, @path.last()) {
     (:move(position), _) => {
       item = document.remove_at(path) else panic("the item is there")
-      Edit { path: @destination(position), action: :insert(item) }.apply_to_tree(edit document)
+      Resolved { path: @destination(position), action: :insert(item) }.apply_to_tree(edit document)
     }
     (:remove, _) => expect document.remove_at(path) is not none
     (:insert(value), some(:item(position))) => _ = document.edit_at(path[..path.size - 1], list => {
@@ -50,11 +50,11 @@ fn Edit.apply_to_tree(self, edit document: Tree) {
   }
 }
 
-fn Edit.destination(self, position: Int) -> List<Step> {
+fn Resolved.destination(self, position: Int) -> List<Step> {
   @path[..@path.size - 1] + [Step.item(position)]
 }
 
-fn Edit.call(self) -> session.Edit {
+fn Resolved.call(self) -> Edit {
   match @action {
     :insert(value) => :insert(spelled(@path), value)
     :remove => :remove(spelled(@path))
@@ -63,21 +63,12 @@ fn Edit.call(self) -> session.Edit {
   }
 }
 
-fn make(edit validator: Validator, call: session.Edit) -> Changes fails Refusal {
-  match call {
-    :insert(path, value) => validator.insert(path, value)
-    :remove(path) => validator.remove(path)
-    :replace(path, value) => validator.replace(path, value)
-    :move(path, position) => validator.move(path, position)
-  }
-}
-
 // Returns where the edit moves a value. One that's removed goes to a path that nothing has.
-fn Edit.moved(self, path: [Step]) -> List<Step> {
+fn Resolved.moved(self, path: [Step]) -> List<Step> {
   if @action is :move(position) {
     if path.first_items(@path.size) == @path { return @destination(position) + path[@path.size..] }
-    closed_up = Edit { path: @path, action: :remove }.moved(path)
-    return Edit { path: @destination(position), action: :insert(:null) }.moved(closed_up)
+    closed_up = Resolved { path: @path, action: :remove }.moved(path)
+    return Resolved { path: @destination(position), action: :insert(:null) }.moved(closed_up)
   }
 
   if @action is :remove and path.first_items(@path.size) == @path { return [:item(-1)] }
@@ -155,8 +146,8 @@ fn Trial.link_to(self, verdict: Verdict) -> Link {
   Link { rule: @rules[verdict.rule].name, path: spelled(verdict.site) }
 }
 
-fn Trial.apply(edit self, call: session.Edit) {
-  (:insert(path, _) | :remove(path) | :replace(path, _) | :move(path, _)) = call
+fn Trial.apply(edit self, call: Edit) {
+  path = call.path()
   expect (@validator.get(path) catch _ { none })
     == (model.find(@document, path) catch _ { none })?.value
   _ = model.resolve(@document, :replace(path, :null)) catch reason {
@@ -165,7 +156,7 @@ fn Trial.apply(edit self, call: session.Edit) {
   }
 
   change = model.resolve(@document, call) catch reason {
-    expect make(edit @validator, call) fails Refusal { path, reason }
+    expect call.apply(edit @validator) fails Refusal { path, reason }
     expect @validator.get("") == @document
     expect @validator.errors() == @errors.map(((error, _)) => error)
     return
@@ -174,7 +165,7 @@ fn Trial.apply(edit self, call: session.Edit) {
   old_verdicts = replace(edit @verdicts, [])
   old_errors = replace(edit @errors, [])
   change.apply_to_tree(edit @document)
-  changes = make(edit @validator, call)
+  changes = call.apply(edit @validator)
   @validate()
 
   // What's left here, once the errors that stayed have been taken out, is what appeared.
@@ -338,5 +329,5 @@ test "they agree on how deeply a value can be nested" {
   value = nested_lists(max_nesting - each(0..4))
   path = each("", "/0", "/0/0", "/0/1", "/0/0/0")
   var trial = Trial.new([], parsed("[[1]]"))
-  trial.apply(each(session.Edit.insert(path, value), session.Edit.replace(path, value)))
+  trial.apply(each(Edit.insert(path, value), Edit.replace(path, value)))
 }

@@ -5,10 +5,11 @@
 import json { Tree }
 import random { Rng }
 import revalidate { Changes, Check, Refusal, Rule, Validator, path_of }
-import /bench/session { Edit, Session }
+import /bench/session { Session }
 import ./awkward { any_edit, any_move, any_rules, any_scalar, any_value }
 import ./helpers { parsed }
 import ./plain/plain
+import ./support/edits { Edit }
 
 type Pair { fast: Validator, plain: plain.Validator }
 type Answer = done(Changes) | refused(Refusal)
@@ -20,29 +21,13 @@ fn Pair.new(rules: [Rule], document: Tree) -> Pair {
 }
 
 fn Pair.apply(edit self, change: Edit) {
-  (:insert(edited, _) | :remove(edited) | :replace(edited, _) | :move(edited, _)) = change
+  edited = change.path()
   expect (@fast.targets_of(edited) catch _ { none }) == (@plain.targets_of(edited) catch _ { none })
   expect (@fast.referrers_of(edited) catch _ { none })
     == (@plain.referrers_of(edited) catch _ { none })
 
-  answer = Answer.done(match change {
-    :insert(path, value) => @fast.insert(path, value)
-    :remove(path) => @fast.remove(path)
-    :replace(path, value) => @fast.replace(path, value)
-    :move(path, position) => @fast.move(path, position)
-  }) catch refusal {
-    Answer.refused(refusal)
-  }
-
-  expected = Answer.done(match change {
-    :insert(path, value) => @plain.insert(path, value)
-    :remove(path) => @plain.remove(path)
-    :replace(path, value) => @plain.replace(path, value)
-    :move(path, position) => @plain.move(path, position)
-  }) catch refusal {
-    Answer.refused(refusal)
-  }
-
+  answer = Answer.done(change.apply(edit @fast)) catch refusal { Answer.refused(refusal) }
+  expected = Answer.done(@plain.apply(change)) catch refusal { Answer.refused(refusal) }
   expect answer == expected
 }
 

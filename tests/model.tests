@@ -3,8 +3,8 @@
 
 import json { Tree }
 import revalidate { Check, Limit, Problem, Reason, Rule, max_nesting }
-import /bench/session
 import ./exact { Exact }
+import ./support/edits { Edit }
 
 // These are from NOTES.md.
 const max_added_digits = 2500
@@ -91,7 +91,9 @@ fn matching(start: Located, pattern: Str) -> List<Located> {
 // Paths and edits
 
 pub type Action = insert(Tree) | remove | replace(Tree) | move(Int)
-pub data Edit { path: List<Step>, action: Action }
+
+// An Edit that's been accepted, with its path as the steps that it takes in the document.
+pub data Resolved { path: List<Step>, action: Action }
 
 // `escapes` has the digits that may follow a ~.
 fn is_well_formed(path: Str, escapes: Str) -> Bool {
@@ -112,25 +114,28 @@ pub fn find(document: Tree, path: Str) -> Located? fails Reason {
 }
 
 // Works out what a call asks for, or why it has to be refused.
-pub fn resolve(document: Tree, call: session.Edit) -> Edit fails Reason {
+pub fn resolve(document: Tree, call: Edit) -> Resolved fails Reason {
   match call {
-    :insert(path, value) => Edit { path: place_for(document, path, value), action: :insert(value) }
+    :insert(path, value) => Resolved {
+      path: place_for(document, path, value),
+      action: :insert(value),
+    }
     :remove(path) => {
       target = find(document, path) else fail :not_found
       if path.is_empty() { fail :whole_document }
-      Edit { path: target.path, action: :remove }
+      Resolved { path: target.path, action: :remove }
     }
     :replace(path, value) => {
       target = find(document, path) else fail :not_found
       if target.path.size + nesting(value) > max_nesting { fail :too_deep }
-      Edit { path: target.path, action: :replace(value) }
+      Resolved { path: target.path, action: :replace(value) }
     }
     :move(path, position) => {
       target = find(document, path) else fail :not_found
       (above, some(_)) = path.cut_last('/') else fail :whole_document
       some(:list(items)) = find(document, above)?.value else fail :object_member
       if position < 0 or position >= items.size { fail :outside_list }
-      Edit { path: target.path, action: :move(position) }
+      Resolved { path: target.path, action: :move(position) }
     }
   }
 }

@@ -8,6 +8,7 @@ import revalidate { BadRule, Changes, Error, Link, Refusal, Rule, max_nesting }
 import /core/nodes { kind_of }
 import /core/plan
 import /core/pointer
+import /tests/support/edits { Edit }
 import ./document as documents { Document, NodeId, Shift }
 import ./index { Aspect, BranchId }
 import ./tracker { Tracker }
@@ -24,6 +25,15 @@ pub fn Validator.new(declared: [Rule], value: Tree) -> Validator fails BadRule |
   tracking.enter(document, documents.root, index.trunk())
   _ = tracking.settle(document)
   Validator { document, tracker: tracking }
+}
+
+pub fn Validator.apply(edit self, change: Edit) -> Changes fails Refusal {
+  match change {
+    :insert(path, value) => @insert(path, value)
+    :remove(path) => @remove(path)
+    :replace(path, value) => @replace(path, value)
+    :move(path, position) => @move(path, position)
+  }
 }
 
 // Returns every current error. They're in the order of the values that were checked, and then of
