@@ -2,10 +2,9 @@
 
 import json { Tree }
 import revalidate { Rule, Validator }
+import /tests/support/trees { parsed }
 
 const size = 50_000
-
-fn parsed(text: Str) -> Tree { Tree.read_json(text) else panic("it's valid JSON") }
 
 fn list_of(item: fn(Int) -> Text) -> Tree { :list(List.filled_by(size, n => parsed(item(n)))) }
 

@@ -1,6 +1,5 @@
 import json { Sample }
-
-fn parsed(text: Str) -> Tree { Tree.read_json(text) else panic("a test's JSON is valid") }
+import /tests/support/trees { parsed }
 
 fn holding(value: Tree) -> Document {
   var document = Document.new(Symbols.new())

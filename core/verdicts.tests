@@ -2,11 +2,12 @@ import ./checks { Rulebook }
 import ./document as documents
 import ./plan { compile }
 import ./rules { Limit, Rule }
+import /tests/support/trees { parsed }
 
 fn verdict(check: rules.Check, text: Str) -> Text {
   book = Rulebook.new([compile(Rule { name: "rule", check })])
   var document = Document.new(book.index.symbols), inputs = List<Tree?>()
-  document.overwrite(documents.root, Tree.read_json(text) else panic("a test's JSON is valid"))
+  document.overwrite(documents.root, parsed(text))
   site = Site { rule: 0, role: :scope, node: documents.root }
   check_scope(document, Tallies.new(), site, book.checks[0], edit inputs) catch finding {
     return "{book.suffixes[finding.suffix]} {finding.problem()}"

@@ -7,6 +7,7 @@ import json { Tree }
 import random
 import revalidate { Changes, Rule, Validator }
 import /tests/support/scripts { Wrong, size_argument }
+import /tests/support/trees { parsed }
 
 const edits_of_each_kind = 20_000
 
@@ -24,8 +25,7 @@ fn rules() -> List<Rule> {
 
 fn order(id: Int) -> Tree {
   lines = ["a", "b", "c", "d"].map(sku => `{"price": 2.25, "sku": "` + sku + `"}`).join(",")
-  Tree.read_json("\{\"id\": {id}, \"total\": 9, \"lines\": [{lines}]}")
-    else panic("it's valid JSON")
+  parsed("\{\"id\": {id}, \"total\": 9, \"lines\": [{lines}]}")
 }
 
 fn time_edits(

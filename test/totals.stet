@@ -5,6 +5,7 @@ import json { Tree }
 import random { Rng }
 import revalidate { Check, Rule, Validator }
 import /tests/support/scripts { insist }
+import /tests/support/trees { parsed }
 
 const sheets = 16_000
 
@@ -14,9 +15,7 @@ const allowed_time = 1s
 // Sums take under twice as long to prepare as limits. Comparing each pair takes 50 times or more.
 const allowed_ratio = 10
 
-fn sheet() -> Tree {
-  Tree.read_json(`{"rows": [1, 2, 3]}`) else panic("it's valid JSON")
-}
+fn sheet() -> Tree { parsed(`{"rows": [1, 2, 3]}`) }
 
 fn workbook(contents: Tree) -> Tree { json.from_members([("sheets", contents)]) }
 

@@ -5,10 +5,11 @@ import json { Tree }
 import random { Rng }
 import revalidate { Changes, Check, Error, Link, Refusal, Rule, Validator, max_nesting }
 import ./awkward
-import ./helpers { nested_lists, parsed }
+import ./helpers { nested_lists }
 import ./inventing { pick }
 import ./model { Located, Resolved, Step, Verdict, spelled }
 import ./support/edits { Edit }
+import ./support/trees { parsed }
 
 fn random_edit(edit rng: Rng, document: Tree) -> Resolved {
   target = pick(edit rng, model.everything(Located { path: [], value: document }))

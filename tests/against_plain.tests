@@ -7,9 +7,9 @@ import random { Rng }
 import revalidate { Changes, Check, Refusal, Rule, Validator, path_of }
 import /bench/session { Session }
 import ./awkward { any_edit, any_move, any_rules, any_scalar, any_value }
-import ./helpers { parsed }
 import ./plain/plain
 import ./support/edits { Edit }
+import ./support/trees { parsed }
 
 type Pair { fast: Validator, plain: plain.Validator }
 type Answer = done(Changes) | refused(Refusal)

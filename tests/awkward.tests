@@ -4,10 +4,10 @@
 import json { Tree }
 import random { Rng }
 import revalidate { Rule, path_of }
-import ./helpers { parsed }
 import ./inventing { pick }
 import ./model { Located }
 import ./support/edits { Edit }
+import ./support/trees { parsed }
 
 const numbers: List<Text> = [
   "0", "-0", "0.00", "-0.0", "1", "1.0", "10e-1", "1.0000000000000000000000", "2", "2.50", "-2.5",

@@ -1,6 +1,7 @@
 import json { Tree }
 import revalidate { Rule, Validator }
-import ./helpers { parsed, summary }
+import ./helpers { summary }
+import ./support/trees { parsed }
 
 fn in_order(dates: [Tree?]) -> Text? {
   if (try dates[0]?.as_text()) <= (try dates[1]?.as_text()) {

@@ -1,7 +1,9 @@
 import json { Tree }
-import revalidate { Changes, Error }
+import revalidate { Changes, Error, Link }
 
-pub fn parsed(text: Str) -> Tree { Tree.read_json(text) else panic("a test's JSON is valid") }
+pub fn error_paths(errors: [Error]) -> List<Text> { errors.map(error => error.path) }
+
+pub fn link_paths(links: [Link]) -> List<Text> { links.map(link => link.path) }
 
 pub fn listed(errors: [Error]) -> Text {
   errors.map(error => "{error.path} {error.problem}").join("; ")

@@ -1,5 +1,6 @@
 import revalidate { Reason, Refusal, Rule, Validator, max_nesting }
-import ./helpers { listed, nested_lists, parsed, summary }
+import ./helpers { listed, nested_lists, summary }
+import ./support/trees { parsed }
 
 fn people(text: Str) -> Validator {
   rule = Rule { name: "named", each: "/people/*", check: :required("/name") }

@@ -4,7 +4,7 @@
 import json { Tree }
 import random { Rng }
 import revalidate { Check, Kind, Limit, Rule }
-import ./helpers { parsed }
+import ./support/trees { parsed }
 
 pub const names: List<Text> = ["a", "b", "0", "1"]
 const scalars: List<Text> = ["1", "1.0", "2", "0.1", "0.2", "-0.3", "1", "2", `"é"`, "null", "true"]

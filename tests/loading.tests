@@ -1,5 +1,6 @@
 import revalidate { BadRule, Refusal, Rule, Validator, max_nesting }
-import ./helpers { listed, nested_lists, parsed }
+import ./helpers { listed, nested_lists }
+import ./support/trees { parsed }
 
 test "a new validator has all of the document's errors, in order" {
   validator = Validator.new(

@@ -1,6 +1,7 @@
 import json { Tree }
 import revalidate { Changes, Error, Link, Reason, Refusal, Rule, Validator }
-import ./helpers { listed, parsed, summary }
+import ./helpers { link_paths, listed, summary }
+import ./support/trees { parsed }
 
 const invoice_text = `
   {"products": [{"sku": "tea"}, {"sku": "jam"}],
@@ -23,19 +24,19 @@ fn quantities(validator: Validator) -> List<Int?> {
   List.filled_by(3, line => validator.get("/lines/{line}/qty")?.as_int())
 }
 
-fn places(errors: [Error]) -> Text { errors.map(error => "{error.path} ({error.rule})").join(" ") }
-
-fn paths(links: [Link]) -> List<Text> { links.map(link => link.path) }
+fn paths_and_rules(errors: [Error]) -> Text {
+  errors.map(error => "{error.path} ({error.rule})").join(" ")
+}
 
 test "errors go with their items, and keep their ids" {
   var validator = invoice()
   errors = validator.errors()
-  expect places(errors)
+  expect paths_and_rules(errors)
     == " (total) /lines/0/qty (qty) /lines/0/sku (once) /lines/1/sku (known) /lines/2/sku (once)"
 
   expect validator.move("/lines/0", 2) == Changes {}
   expect quantities(validator) == [2, 3, -1]
-  expect places(validator.errors())
+  expect paths_and_rules(validator.errors())
     == " (total) /lines/0/sku (known) /lines/1/sku (once) /lines/2/qty (qty) /lines/2/sku (once)"
   expect validator.errors().map(error => error.id) == [0, 3, 4, 1, 2].map(at => errors[at].id)
   expect validator.error(errors[1].id)?.path == "/lines/2/qty"
@@ -47,10 +48,10 @@ test "later edits find the items where they've moved to" {
   expect quantities(validator) == [3, -1, 2]
 
   mending = validator.replace("/lines/1/qty", parsed("0"))
-  expect places(mending.cleared) == " (total)" and mending.appeared.is_empty()
+  expect paths_and_rules(mending.cleared) == " (total)" and mending.appeared.is_empty()
 
   removal = validator.remove("/lines/0")
-  expect places(removal.cleared.sorted_by(error => error.path[..]))
+  expect paths_and_rules(removal.cleared.sorted_by(error => error.path[..]))
     == "/lines/0/sku (once) /lines/1/sku (once)"
   expect removal.appeared.map(error => "{error}")
     == ["the document adds up to 2, but must add up to exactly 5 (total)"]
@@ -60,8 +61,8 @@ test "the questions give the new paths, in the new order" {
   var validator = invoice()
   expect validator.move("/products/0", 1) == Changes {}
   expect validator.move("/lines/1", 0) == Changes {}
-  expect paths(validator.targets_of("/lines/1/sku")) == ["/products/1/sku"]
-  expect paths(validator.referrers_of("/products/1/sku")) == ["/lines/1/sku", "/lines/2/sku"]
+  expect link_paths(validator.targets_of("/lines/1/sku")) == ["/products/1/sku"]
+  expect link_paths(validator.referrers_of("/products/1/sku")) == ["/lines/1/sku", "/lines/2/sku"]
   expect validator.referrers_of("/products/0/sku").is_empty()
 }
 

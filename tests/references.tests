@@ -1,5 +1,6 @@
 import revalidate { BadRule, Changes, Check, Error, Link, Mistake, Refusal, Rule, Validator }
-import ./helpers { listed, parsed, summary }
+import ./helpers { error_paths, link_paths, listed, summary }
+import ./support/trees { parsed }
 
 const order_book = `
   {"products": [{"sku": "tea"}, {"sku": "jam"}],
@@ -31,8 +32,6 @@ fn shops() -> Validator {
   Validator.new([Rule { name: "stocked", each: "/shops/*", check }], parsed(shop_records))
 }
 
-fn paths(errors: [Error]) -> List<Text> { errors.map(error => error.path) }
-
 test "an unknown key keeps its error until a target has it" {
   var validator = book()
   errors = validator.errors()
@@ -45,12 +44,12 @@ test "an unknown key keeps its error until a target has it" {
 
 test "a key's last target leaves errors on all its referrers, which then shift" {
   var validator = book()
-  expect paths(validator.remove("/products/0").appeared)
+  expect error_paths(validator.remove("/products/0").appeared)
     == ["/orders/0/lines/0/sku", "/orders/1/lines/0/sku"]
 
   ids = validator.errors().map(error => error.id)
   expect validator.insert("/orders/0", parsed(`{"lines": []}`)) == Changes {}
-  expect paths(validator.errors())
+  expect error_paths(validator.errors())
     == ["/orders/1/lines/0/sku", "/orders/1/lines/1/sku", "/orders/2/lines/0/sku"]
   expect validator.errors().map(error => error.id) == ids
   expect validator.remove("/products") == Changes {}
@@ -68,8 +67,8 @@ test "only the states before and after an edit count" {
     == Changes { evaluations: 2 }
 
   changes = validator.replace("/products/1/sku", parsed(`"oil"`))
-  expect paths(changes.cleared) == ["/orders/0/lines/1/sku"]
-  expect paths(changes.appeared) == ["/orders/0/lines/0/sku", "/orders/1/lines/0/sku"]
+  expect error_paths(changes.cleared) == ["/orders/0/lines/1/sku"]
+  expect error_paths(changes.appeared) == ["/orders/0/lines/0/sku", "/orders/1/lines/0/sku"]
 }
 
 test "a value may serve itself, and null is no key" {
@@ -86,7 +85,7 @@ test "lists and objects are keys, even with a null inside" {
     parsed(`{"uses": [{"a": 1, "b": null}, [null], [2]], "has": [{"b": null, "a": 1e0}, 2]}`),
   )
 
-  expect paths(validator.errors()) == ["/uses/1", "/uses/2"]
+  expect error_paths(validator.errors()) == ["/uses/1", "/uses/2"]
 }
 
 test "a pattern needs no star, but has to be well formed" {
@@ -103,7 +102,7 @@ test "a pattern needs no star, but has to be well formed" {
 
 test "a key of several parts needs a target in its own scope, once it's complete" {
   var validator = shops()
-  expect paths(validator.errors()) == ["/shops/0/sales/1", "/shops/1/sales/0"]
+  expect error_paths(validator.errors()) == ["/shops/0/sales/1", "/shops/1/sales/0"]
   expect summary(validator.insert("/shops/0/sales/2/size", parsed(`"L"`)))
     == "+/shops/0/sales/2 refers to nothing"
   expect summary(validator.replace("/shops/0/stock/1/sku", parsed(`"hat"`)))
@@ -126,8 +125,6 @@ test "a key's paths have to pair up, and each has to name one value" {
   }
 }
 
-fn places(links: [Link]) -> List<Text> { links.map(link => link.path) }
-
 test "the questions follow the edits" {
   var validator = book()
   _ = validator.insert("/products/-", parsed(`{"sku": "tea"}`))
@@ -137,7 +134,7 @@ test "the questions follow the edits" {
   ]
 
   _ = validator.remove("/products/0")
-  expect places(validator.referrers_of("/products/1/sku"))
+  expect link_paths(validator.referrers_of("/products/1/sku"))
     == ["/orders/0/lines/0/sku", "/orders/1/lines/0/sku"]
   expect validator.referrers_of(each("/products/0/sku", "/products/1", "")).is_empty()
   expect validator.referrers_of("/products/2/sku") fails Refusal { reason: :not_found, .. }
@@ -145,9 +142,9 @@ test "the questions follow the edits" {
 }
 
 test "the questions keep to keys, roles and scopes" {
-  expect places(staff().referrers_of("/0/id")) == ["/0/boss", "/1/boss"]
+  expect link_paths(staff().referrers_of("/0/id")) == ["/0/boss", "/1/boss"]
   expect staff().targets_of(each("/3/boss", "/2/boss", "/0/id")).is_empty()
-  expect places(shops().targets_of("/shops/0/sales/0")) == ["/shops/0/stock/0"]
+  expect link_paths(shops().targets_of("/shops/0/sales/0")) == ["/shops/0/stock/0"]
 }
 
 test "an answer is in the document's order, and then the rules'" {
@@ -173,8 +170,8 @@ test "one edit can mend a duplicate target and a referrer" {
   )
 
   errors = validator.errors()
-  expect paths(errors) == ["/products/0", "/products/1", "/lines/1"]
+  expect error_paths(errors) == ["/products/0", "/products/1", "/lines/1"]
   expect validator.replace("/products/0", parsed(`"jam"`))
     == Changes { cleared: errors, evaluations: 4 }
-  expect places(validator.targets_of("/lines/0")) == ["/products/1"]
+  expect link_paths(validator.targets_of("/lines/0")) == ["/products/1"]
 }

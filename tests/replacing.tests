@@ -1,6 +1,7 @@
 import json { Sample }
 import revalidate { Changes, Refusal, Rule, Validator, max_nesting }
-import ./helpers { listed, nested_lists, parsed, summary }
+import ./helpers { listed, nested_lists, summary }
+import ./support/trees { parsed }
 
 fn scores(text: Str) -> Validator {
   rule = Rule { name: "score", each: "/*", check: :number("/score", [:at_most("10")]) }

@@ -1,5 +1,6 @@
 import revalidate { Rule, Validator }
-import ./helpers { listed, parsed, summary }
+import ./helpers { listed, summary }
+import ./support/trees { parsed }
 
 fn invoices(text: Str) -> Validator {
   rule = Rule { name: "total", each: "/*", check: :sum("/lines/*", [:exactly("/total")]) }

@@ -1,5 +1,6 @@
 import revalidate { Rule, Validator }
-import ./helpers { listed, parsed, summary }
+import ./helpers { error_paths, listed, summary }
+import ./support/trees { parsed }
 
 fn unique_items(text: Str) -> Validator {
   Validator.new([Rule { name: "once", check: :unique("/*") }], parsed(text))
@@ -17,7 +18,7 @@ test "every holder of a repeated key has an error, until one is left" {
 
 test "keys are compared by value" {
   validator = unique_items(`[1, "1", 1.0, {"a": 1, "b": 2}, {"b": 2, "a": 1}, [1], null, null]`)
-  expect validator.errors().map(error => error.path) == ["/0", "/2", "/3", "/4", "/6", "/7"]
+  expect error_paths(validator.errors()) == ["/0", "/2", "/3", "/4", "/6", "/7"]
 }
 
 test "one more of many equal keys evaluates only itself" {
@@ -36,8 +37,8 @@ test "a key is unique within its scope, across any lists there" {
   document = parsed("[[1, 2], [2, 3, 3]]")
   within = Validator.new([Rule { name: "once", each: "/*", check: :unique("/*") }], document)
   across = Validator.new([Rule { name: "once", check: :unique("/*/*") }], document)
-  expect within.errors().map(error => error.path) == ["/1/1", "/1/2"]
-  expect across.errors().map(error => error.path) == ["/0/1", "/1/0", "/1/1", "/1/2"]
+  expect error_paths(within.errors()) == ["/1/1", "/1/2"]
+  expect error_paths(across.errors()) == ["/0/1", "/1/0", "/1/1", "/1/2"]
 }
 
 test "a key of several parts counts only when it's complete" {
