@@ -20,7 +20,8 @@ pub fn Validator.insert(edit self, path: Str, value: Tree) -> Changes fails Refu
       position = insertion_point(last, @tracker.document.size(parent.node))
         else fail Refusal { path, reason: :bad_position }
       @insert_item(parent, position, value)
-      @finish(path, :surface, Shift { list: parent.node, inserted_at: position })
+      @tracker.trail.shift = Shift { list: parent.node, inserted_at: position }
+      @finish(:surface)
     }
     :object => {
       name = pointer.unescape(last)
@@ -29,7 +30,7 @@ pub fn Validator.insert(edit self, path: Str, value: Tree) -> Changes fails Refu
       }
 
       _ = @add_member(parent, name, value)
-      @finish(path, :surface)
+      @finish(:surface)
     }
     :null | :bool | :number | :text => fail Refusal { path, reason: :no_parent }
   }
@@ -47,12 +48,13 @@ pub fn Validator.remove(edit self, path: Str) -> Changes fails Refusal {
   parent = @last_place()
   if @tracker.document.kind(parent.node) == :object {
     @remove_member(parent, child)
-    return @finish(path, :surface)
+    return @finish(:surface)
   }
 
   position = pointer.position(path[parent.path_size + 1..]) else panic("it led to an item")
   @remove_item(parent, position)
-  @finish(path, :surface, Shift { list: parent.node, removed_at: position })
+  @tracker.trail.shift = Shift { list: parent.node, removed_at: position }
+  @finish(:surface)
 }
 
 // Moves a list's item, so that it has this position afterward. Errors go with their items.
@@ -77,16 +79,16 @@ pub fn Validator.move(edit self, path: Str, position: Int) -> Changes fails Refu
   (first, last) = (min(start, position), max(start, position))
   @leave_named_items(list, first, last)
   @tracker.document.move_item(list.node, start, position)
+  @tracker.trail.shift = Shift { list: list.node, removed_at: start, inserted_at: position }
   @enter_named_items(list, first, last)
 
   // Passing only copies of itself changes nothing for a rule that reads the whole list. Comparing
   // them takes time for their size, so it's only done if there's such a rule.
-  shift = Shift { list: list.node, removed_at: start, inserted_at: position }
   if @is_last_place_read_whole() and @tracker.document.are_copies(list.node, first, last) {
-    return @tracker.settle(@book, path, shift)
+    return @tracker.settle(@book)
   }
 
-  @finish(path, :contents, shift)
+  @finish(:contents)
 }
 
 fn Validator.is_last_place_read_whole(self) -> Bool {
@@ -104,14 +106,14 @@ fn insertion_point(step: Str, size: Size) -> Size? {
 }
 
 // Ends an edit that changed the last place on the trail, and so the contents of all those above it.
-inline fn Validator.finish(edit self, path: Str, change: Aspect, shift: Shift? = none) -> Changes {
+inline fn Validator.finish(edit self, change: Aspect) -> Changes {
   for depth in 0..@tracker.trail.end {
     state = @states.get(@tracker.trail.place(depth).state)
     if state.reads_contents { @tracker.touch(@book, state, :contents) }
   }
 
   @tracker.touch(@book, @states.get(@last_place().state), change)
-  @tracker.settle(@book, path, shift)
+  @tracker.settle(@book)
 }
 
 fn Validator.insert_item(edit self, list: Place, position: Size, value: Tree) {

@@ -14,7 +14,7 @@ pub fn Validator.replace(edit self, path: Str, value: Tree) -> Changes fails Ref
   }
 
   change = @merge(depth, value) else return Changes {}
-  @finish(path, change)
+  @finish(change)
 }
 
 spec fn Validator.has_same_errors(self, before: Validator) -> Bool {

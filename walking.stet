@@ -46,7 +46,7 @@ fn Validator.walk(edit self, path: Str, is_escaped: Bool) -> Bool {
     @tracker.trail.set(depth, Place { node, state, path_size })
   }
 
-  @tracker.trail.end = depth
+  @tracker.trail.start_edit(path, depth)
   true
 }
 

@@ -155,6 +155,12 @@ pub inline fn Rulebook.depth_of(self, site: Site) -> Size {
   }
 }
 
+// An error's path is its site's, and then the steps to the value that it's about.
+pub inline fn Rulebook.error_path(self, site_path: Str, suffix: Suffix) -> Text {
+  steps = @suffixes[suffix]
+  if steps.is_empty() { copy site_path } else { site_path + steps }
+}
+
 type Preparer { symbols: Symbols, suffixes: Map<Text, Suffix> }
 
 fn Preparer.test(edit self, planned: plan.Test) -> Test {

@@ -6,7 +6,7 @@ part loading, referring
 
 import json { Tree }
 import ./arena { Arena }
-import ./checks { Rulebook }
+import ./checks { Rulebook, Suffix }
 import ./document as documents { Document, Shift, root }
 import ./findings { Finding }
 import ./index { Aspect, Branch, BranchId, Direction, Index, Input, Role, RuleId, Site }
@@ -32,8 +32,9 @@ pub type Tracker {
   tallies: Tallies = Tallies.new(),
   uniqueness: Uniqueness,
   references: References = References.new(),
-  // Room for the inputs of a custom check.
+  // Room for the inputs of a custom check, and for the path of a site.
   inputs: List<Tree?> = [],
+  site_path: Text = "",
   // This is empty between edits.
   stale: Stale,
 }
@@ -255,16 +256,7 @@ inline fn Tracker.forget(edit self, book: Rulebook, site: Site) {
     :referrer | :target => @references.remove(site)
   }
 
-  if @error_at(site) is some(slot) { @record_leaving(book, slot) }
-}
-
-fn Tracker.record_leaving(edit self, book: Rulebook, slot: Slot) {
-  entry = @journal.ledger.entry(slot)
-  @clear_error(
-    book,
-    slot,
-    trail.joined(@document.path(entry.site.node), book.suffixes[entry.finding.suffix]),
-  )
+  if @error_at(site) is some(slot) { @clear_error(book, slot) }
 }
 
 // Returns the site on the trail that reads a value.
@@ -272,20 +264,20 @@ inline fn Tracker.reader(self, input: Input) -> Site {
   Site { rule: input.rule, role: input.role, node: @trail.node(input.depth) }
 }
 
-// Ends the edit that the trail and `path` lead to. If it moved a list's items, `shift` says how.
-pub fn Tracker.settle(edit self, book: Rulebook, path: Str, shift: Shift? = none) -> Changes {
+// Ends the edit that the trail leads to.
+pub fn Tracker.settle(edit self, book: Rulebook) -> Changes {
   claim full_evaluations() <= result.evaluations
 
   // Every key has to be recorded before any is judged.
   @uniqueness.update(book, edit @document, edit @stale)
   if not book.reference_rules.is_empty() { @update_references(book) }
 
-  @evaluate_stale(book, path, shift)
+  @evaluate_stale(book)
   @stale.clear()
   @journal.report()
 }
 
-inline fn Tracker.evaluate_stale(edit self, book: Rulebook, edited: Str, shift: Shift?) {
+inline fn Tracker.evaluate_stale(edit self, book: Rulebook) {
   spec pending = old @stale.pending
 
   // Only what's stale is evaluated, and each of those is counted.
@@ -308,9 +300,9 @@ inline fn Tracker.evaluate_stale(edit self, book: Rulebook, edited: Str, shift: 
     Pending { site, stage } = @stale.pending[at]
     @journal.count_evaluation()
     if not @surely_passes(book, site, stage) and take @judge(book, site, stage) is some(finding) {
-      @record_finding(book, edited, site, finding, shift)
+      @record_finding(book, site, finding)
     } else {
-      @record_passing(book, edited, site, shift)
+      @record_passing(book, site)
     }
   }
 }
@@ -354,14 +346,7 @@ inline fn Tracker.error_at(self, site: Site) -> Slot? {
 }
 
 // An error that stays keeps its id, and isn't reported.
-fn Tracker.record_finding(
-  edit self,
-  book: Rulebook,
-  edited: Str,
-  site: Site,
-  take finding: Finding,
-  shift: Shift?,
-) {
+fn Tracker.record_finding(edit self, book: Rulebook, site: Site, take finding: Finding) {
   claim @differs_only_at(site, old self)
   claim any _, record in @journal.ledger.records {
     record.site == site and (record.finding == finding or record.finding.is_same(finding))
@@ -373,27 +358,21 @@ fn Tracker.record_finding(
 
   if @error_at(site) is some(slot) {
     if @journal.ledger.entry(slot).finding.is_same(finding) { return }
-    @record_mending(book, edited, slot, shift)
+    @clear_error(book, slot)
   }
 
-  path = @path_of(book, edited, site, finding, none)
+  path = @error_path(book, site, finding.suffix)
   nodes.count_error_in(edit @document.memory, site.node)
   @journal.add(site, finding, book.checks[site.rule].name, path)
 }
 
-inline fn Tracker.record_passing(
-  edit self,
-  book: Rulebook,
-  edited: Str,
-  site: Site,
-  shift: Shift?,
-) {
+inline fn Tracker.record_passing(edit self, book: Rulebook, site: Site) {
   claim @differs_only_at(site, old self)
   claim if nodes.may_have_errors(old @document.memory, site.node) {
     every _, record in @journal.ledger.records { record.site != site }
   }
 
-  if @error_at(site) is some(slot) { @record_mending(book, edited, slot, shift) }
+  if @error_at(site) is some(slot) { @clear_error(book, slot) }
 }
 
 spec fn Tracker.differs_only_at(self, site: Site, before: Tracker) -> Bool {
@@ -402,31 +381,29 @@ spec fn Tracker.differs_only_at(self, site: Site, before: Tracker) -> Bool {
     and every id, record in now { record.site == site or then.get(id) == record }
 }
 
-fn Tracker.record_mending(edit self, book: Rulebook, edited: Str, slot: Slot, shift: Shift?) {
+// It's reported with the path that it had before the edit.
+fn Tracker.clear_error(edit self, book: Rulebook, slot: Slot) {
   entry = @journal.ledger.entry(slot)
-  @clear_error(book, slot, @path_of(book, edited, entry.site, entry.finding, shift))
-}
-
-inline fn Tracker.clear_error(edit self, book: Rulebook, slot: Slot, take path: Text) {
-  site = @journal.ledger.entry(slot).site
+  site = entry.site
+  path = @error_path(book, site, entry.finding.suffix, before: @trail.shift)
   nodes.count_error_out(edit @document.memory, site.node)
   @journal.clear(slot, book.checks[site.rule].name, path)
 }
 
-inline fn Tracker.path_of(
-  self,
+inline fn Tracker.error_path(
+  edit self,
   book: Rulebook,
-  edited: Str,
   site: Site,
-  finding: Finding,
-  before: Shift?,
+  suffix: Suffix,
+  before: Shift? = none,
 ) -> Text {
-  suffix = book.suffixes[finding.suffix]
-  @trail.path(@document, edited, site.node, book.depth_of(site), before, suffix)
+  @site_path.clear()
+  @trail.write_path(edit @site_path, @document, site.node, book.depth_of(site), before)
+  book.error_path(@site_path, suffix)
 }
 
 inline fn describe(book: Rulebook, site_path: Str, entry: Entry) -> Error {
-  path = trail.joined(site_path, book.suffixes[entry.finding.suffix])
+  path = book.error_path(site_path, entry.finding.suffix)
   reporting.describe(entry, book.checks[entry.site.rule].name, path)
 }
 

@@ -1,4 +1,5 @@
-// The values from the top of the document down to the one that's being worked on.
+// The values from the top of the document down to the one that's being worked on, and the paths
+// that values have before and after the edit.
 
 import ./document { Document, Shift, root }
 import ./nodes { NodeId }
@@ -9,7 +10,13 @@ pub data Place { node: NodeId, state: StateId, path_size: Size = 0 }
 
 // There's a place for each depth. Those up to `end` are on the edit's path, and stay as they are
 // until it's over. Those below are set by whatever goes down there.
-pub type Trail { places: List<Place> = [Place { node: root, state: start }], pub end: Size = 0 }
+pub type Trail {
+  places: List<Place> = [Place { node: root, state: start }],
+  pub end: Size = 0,
+  edit_path: Text = "",
+  // How the edit has shifted a list's items, once it has.
+  pub shift: Shift? = none,
+}
 
 pub fn Trail.new() -> Trail { Trail {} }
 
@@ -32,36 +39,29 @@ pub inline fn Trail.visit(edit self, depth: Size, node: NodeId) {
   }
 }
 
-// Returns the path of a node at this depth, or the path that it had before a shift, and then
-// `suffix`. As much of it as possible is copied from the edit's.
-pub inline fn Trail.path(
+// Starts an edit, whose path leads through the places that have been set down to this depth.
+pub inline fn Trail.start_edit(edit self, path: Str, depth: Size) {
+  @edit_path.clear()
+  @edit_path.add(path)
+  (@end, @shift) = (depth, none)
+}
+
+// Adds the path of a node at this depth, or the one that it had before a shift. As much as possible
+// is copied from the edit's, since finding a position in a long list is slow.
+pub inline fn Trail.write_path(
   self,
+  edit out: Text,
   document: Document,
-  edited: Str,
   node: NodeId,
   depth: Size,
   before: Shift?,
-  suffix: Str,
-) -> Text {
+) {
   var shared = node, level = depth
   while level > @end or @node(level) != shared {
     shared = document.parent(shared)
     level -= 1
   }
 
-  start_of_path = edited[..@places[level].path_size]
-  if shared == node { return joined(start_of_path, suffix) }
-
-  var path = ""
-  path.reserve(start_of_path.size + usual_step_size * (depth - level) + suffix.size)
-  path.add(start_of_path)
-  document.write_path(edit path, shared, node, before)
-  path.add(suffix)
-  path
-}
-
-const usual_step_size = 8
-
-pub inline fn joined(path: Str, suffix: Str) -> Text {
-  if suffix.is_empty() { copy path } else { path + suffix }
+  out.add(@edit_path[..@places[level].path_size])
+  if shared != node { document.write_path(edit out, shared, node, before) }
 }
