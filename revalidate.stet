@@ -14,6 +14,7 @@ import ./core/checks { Rulebook }
 import ./core/document as documents { Shift }
 import ./core/index { Aspect }
 import ./core/journal
+import ./core/listing
 import ./core/nodes { NodeId }
 import ./core/plan
 import ./core/pointer
@@ -112,12 +113,14 @@ fn Validator.within(take memory: Arena, declared: [Rule], value: Tree) -> Valida
 
 // Returns every current error. They're in the order of the values that were checked, and then of
 // the rules.
-pub fn Validator.errors(self) -> List<Error> { @tracker.errors(@book) }
+pub fn Validator.errors(self) -> List<Error> {
+  listing.errors(@book, @tracker.document, @tracker.journal.ledger)
+}
 
 pub fn Validator.error_count(self) -> Size {
   claim result == @tracker.journal.ledger.records.size()
 
-  @tracker.error_count()
+  @tracker.journal.ledger.size
 }
 
 // Returns an error with the path that it has now, or none if it has cleared.
@@ -128,7 +131,7 @@ pub fn Validator.error(self, id: Int) -> Error? {
     none => result is none
   }
 
-  @tracker.error(@book, id)
+  listing.error(@book, @tracker.document, @tracker.journal.ledger, id)
 }
 
 // Returns a copy of the value at a path. The path "" is the whole document.
