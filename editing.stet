@@ -7,9 +7,9 @@ part of revalidate
 pub fn Validator.insert(edit self, path: Str, value: Tree) -> Changes fails Refusal {
   claim if succeeds { @has_reported(result, old self) and has_counted(result) }
 
-  is_escaped = has_escapes(path)
+  checked = check_path(path)
   (above, some(last)) = path.cut_last('/') else fail Refusal { path, reason: :whole_document }
-  if not @walk(above, is_escaped) { fail Refusal { path, reason: :no_parent } }
+  if not @walk(CheckedPath { ..checked, text: above }) { fail Refusal { path, reason: :no_parent } }
   if not is_nested_within(value, max_nesting - @tracker.trail.end - 1) {
     fail Refusal { path, reason: :too_deep }
   }
@@ -40,18 +40,13 @@ pub fn Validator.insert(edit self, path: Str, value: Tree) -> Changes fails Refu
 pub fn Validator.remove(edit self, path: Str) -> Changes fails Refusal {
   claim if succeeds { @has_reported(result, old self) and has_counted(result) }
 
-  if not @walk(path, has_escapes(path)) { fail Refusal { path, reason: :not_found } }
-  if @tracker.trail.end == 0 { fail Refusal { path, reason: :whole_document } }
-
-  child = @last_place().node
-  @tracker.trail.end -= 1
-  parent = @last_place()
+  (parent, child) = @walk_to_parent(path)
   if @tracker.document.kind(parent.node) == :object {
     @remove_member(parent, child)
     return @finish(:surface)
   }
 
-  position = pointer.position(path[parent.path_size + 1..]) else panic("it led to an item")
+  position = position_in(parent, path)
   @remove_item(parent, position)
   @tracker.trail.shift = Shift { list: parent.node, removed_at: position }
   @finish(:surface)
@@ -61,26 +56,21 @@ pub fn Validator.remove(edit self, path: Str) -> Changes fails Refusal {
 pub fn Validator.move(edit self, path: Str, position: Int) -> Changes fails Refusal {
   claim if succeeds { @has_reported(result, old self) and has_counted(result) }
 
-  if not @walk(path, has_escapes(path)) { fail Refusal { path, reason: :not_found } }
-  if @tracker.trail.end == 0 { fail Refusal { path, reason: :whole_document } }
-
-  item = @last_place().node
-  @tracker.trail.end -= 1
-  list = @last_place()
+  (list, _) = @walk_to_parent(path)
   if @tracker.document.kind(list.node) == :object { fail Refusal { path, reason: :object_member } }
   if not 0 <= position < @tracker.document.size(list.node) {
     fail Refusal { path, reason: :outside_list }
   }
 
-  start = @tracker.document.position(item)
+  start = position_in(list, path)
   if start == position { return Changes {} }
 
   // An item matches the same wildcards wherever it is, so those rules aren't told.
   (first, last) = (min(start, position), max(start, position))
-  @leave_named_items(list, first, last)
+  @track_named_items(:leaving, list, first, last)
   @tracker.document.move_item(list.node, start, position)
   @tracker.trail.shift = Shift { list: list.node, removed_at: start, inserted_at: position }
-  @enter_named_items(list, first, last)
+  @track_named_items(:entering, list, first, last)
 
   // Passing only copies of itself changes nothing for a rule that reads the whole list. Comparing
   // them takes time for their size, so it's only done if there's such a rule.
@@ -117,37 +107,38 @@ inline fn Validator.finish(edit self, change: Aspect) -> Changes {
 }
 
 fn Validator.insert_item(edit self, list: Place, position: Size, value: Tree) {
-  @leave_named_items(list, position)
+  @track_named_items(:leaving, list, position)
   item = @tracker.document.insert_item(list.node, position, value)
-  @enter_named_items(list, position)
+  @track_named_items(:entering, list, position)
   for branch in @states.get(list.state).wildcards { @tracker.enter(@book, item, branch) }
 }
 
 fn Validator.remove_item(edit self, list: Place, position: Size) {
-  @leave_named_items(list, position)
+  @track_named_items(:leaving, list, position)
   item = @tracker.document.nth_child(list.node, position)
   for branch in @states.get(list.state).wildcards { @tracker.leave(@book, item, branch) }
   @tracker.document.remove(list.node, position)
-  @enter_named_items(list, position)
+  @track_named_items(:entering, list, position)
 }
 
 const to_the_end = Int.max_value()
 
-// This and the next are for the items from `first` to `last` that a rule names by their positions.
-inline fn Validator.enter_named_items(edit self, list: Place, first: Size, last: Int = to_the_end) {
+// Rules that name the positions from `first` to `last` get other items when those shift. So the
+// items there have to leave those rules before the shift, and enter them after it.
+inline fn Validator.track_named_items(
+  edit self,
+  direction: Direction,
+  list: Place,
+  first: Size,
+  last: Int = to_the_end,
+) {
   for named in @states.get(list.state).positions {
     if first <= named.position <= last
         and @tracker.document.child_at(list.node, named.position) is some(item) {
-      @tracker.enter(@book, item, named.branch)
-    }
-  }
-}
-
-inline fn Validator.leave_named_items(edit self, list: Place, first: Size, last: Int = to_the_end) {
-  for named in @states.get(list.state).positions {
-    if first <= named.position <= last
-        and @tracker.document.child_at(list.node, named.position) is some(item) {
-      @tracker.leave(@book, item, named.branch)
+      match direction {
+        :entering => @tracker.enter(@book, item, named.branch)
+        :leaving => @tracker.leave(@book, item, named.branch)
+      }
     }
   }
 }

@@ -7,7 +7,7 @@ part of revalidate
 pub fn Validator.replace(edit self, path: Str, value: Tree) -> Changes fails Refusal {
   claim if succeeds { @has_reported(result, old self) and has_counted(result) }
 
-  if not @walk(path, has_escapes(path)) { fail Refusal { path, reason: :not_found } }
+  if not @walk(check_path(path)) { fail Refusal { path, reason: :not_found } }
   depth = @tracker.trail.end
   if value is :list(_) | :object(_) and not is_nested_within(value, max_nesting - depth) {
     fail Refusal { path, reason: :too_deep }

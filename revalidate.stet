@@ -12,7 +12,7 @@ import json { Tree }
 import ./core/arena { Arena }
 import ./core/checks { Rulebook }
 import ./core/document as documents { Shift }
-import ./core/index { Aspect }
+import ./core/index { Aspect, Direction }
 import ./core/journal
 import ./core/listing
 import ./core/nodes { NodeId }

@@ -12,7 +12,7 @@ pub data Place { node: NodeId, state: StateId, path_size: Size = 0 }
 // until it's over. Those below are set by whatever goes down there.
 pub type Trail {
   places: List<Place> = [Place { node: root, state: start }],
-  pub end: Size = 0,
+  pub readonly end: Size = 0,
   edit_path: Text = "",
   // How the edit has shifted a list's items, once it has.
   pub shift: Shift? = none,
@@ -44,6 +44,15 @@ pub inline fn Trail.start_edit(edit self, path: Str, depth: Size) {
   @edit_path.clear()
   @edit_path.add(path)
   (@end, @shift) = (depth, none)
+}
+
+// Makes the trail end one place sooner. Returns the node that it leaves, or none if it's at the
+// top.
+pub inline fn Trail.step_back(edit self) -> NodeId? {
+  if @end == 0 { return none }
+
+  @end -= 1
+  @node(@end + 1)
 }
 
 // Adds the path of a node at this depth, or the one that it had before a shift. As much as possible
