@@ -26,11 +26,11 @@ inline fn Validator.walk_to_parent(edit self, path: Str) -> (Place, NodeId) fail
 // Reads an item's position from the end of its path, since the document would have to search for
 // it.
 inline fn position_in(list: Place, path: Str) -> Size {
-  pointer.step_at(path, list.path_size + 1).position(path) else panic("the path led to an item")
+  pointer.position(path[list.path_size + 1..]) else panic("the path led to an item")
 }
 
 // Makes the trail lead to the end of a path. Returns false if there's nothing there.
-fn Validator.walk(edit self, checked: CheckedPath) -> Bool {
+inline fn Validator.walk(edit self, checked: CheckedPath) -> Bool {
   CheckedPath { text: path, has_escapes } = checked
   var node = documents.root, state = matching.start, path_size: Size = 0, depth: Size = 0
   while path_size < path.size {

@@ -22,6 +22,7 @@ pub data Rulebook {
   checks: List<Check>,
   index: Index,
   suffixes: List<Text>,
+  has_uniqueness_rules: Bool,
   reference_rules: List<RuleId>,
 }
 
@@ -101,7 +102,13 @@ pub fn Rulebook.new(plans: [Plan]) -> Rulebook {
     if plan.test is :reference(_, _, _) { reference_rules.push(u32(rule)) }
   }
 
-  Rulebook { checks, suffixes: preparer.suffixes.keys(), index: watching, reference_rules }
+  Rulebook {
+    checks,
+    suffixes: preparer.suffixes.keys(),
+    index: watching,
+    has_uniqueness_rules: plans.any(plan => plan.test is :unique(_)),
+    reference_rules,
+  }
 }
 
 pub inline fn Check.has_tally(self) -> Bool { @tally_size > 0 }

@@ -104,7 +104,7 @@ pub inline fn Holders.add(
 }
 
 // Takes away the key that an item has. Returns the other item that's no longer a duplicate, if any.
-pub fn Holders.remove(
+pub inline fn Holders.remove(
   edit self,
   edit memory: Arena,
   tally: Size,

@@ -124,7 +124,8 @@ pub inline fn KeySets.insert(edit self, edit memory: Arena, tally: Size, entry: 
   }
 
   var header = load_header(memory, tally)
-  if header.size >= max_searched { return @insert_in_table(edit memory, tally, entry) }
+  if header.size == in_table { return @table(header).insert(memory, entry) }
+  if header.size >= max_searched { return @insert_in_new_table(edit memory, tally, entry) }
 
   spec (before, was_sound) = (block_in(memory.contents(), header), @is_sound(memory, tally, memory))
   if header.size == header.room { header = enlarged(edit memory, tally, header) }
@@ -158,16 +159,15 @@ fn enlarged(edit memory: Arena, tally: Size, full: Header) -> Header {
   Header { start, size: full.size, room }
 }
 
-fn KeySets.insert_in_table(edit self, edit memory: Arena, tally: Size, entry: Entry) {
+// This is for a block that's full, whose entries move to the table too.
+fn KeySets.insert_in_new_table(edit self, edit memory: Arena, tally: Size, entry: Entry) {
+  proved require header_in(memory.contents(), tally).size != in_table
   claim if (old self).is_sound(old memory, tally, old memory) {
     @is_sound(memory, tally, old memory)
       and have_gained(@entries(memory, tally), (old self).entries(old memory, tally), entry)
   }
 
   header = load_header(memory, tally)
-  if header.size == in_table { return @table(header).insert(memory, entry) }
-
-  // The block is full, so its entries move to a new table.
   entries = List.filled_by(header.size, at => load(memory, header.start, at))
   prove entries == block_in(memory.contents(), header)
   table = Table.of(memory, entries + [entry])

@@ -185,13 +185,10 @@ inline fn Tracker.mark(edit self, book: Rulebook, site: Site) {
   }
 
   if @stale.has(site) { return }
+  if site.role is :scope | :term { return @stale.add(Pending { site }) }
 
-  stage: Stage = match site.role {
-    :scope | :term => :ready
-    :key | :referrer | :target => :edited(@trail.node(book.checks[site.rule].scope_depth))
-  }
-
-  @stale.add(Pending { site, stage })
+  scope = @trail.node(book.checks[site.rule].scope_depth)
+  @stale.add(Pending { site, stage: :edited(scope) })
 }
 
 // Nothing may refer to the site afterward, since its node's id will be used again.

@@ -7,7 +7,7 @@ inline fn Tracker.error_at(self, site: Site) -> Slot? {
 }
 
 // An error that stays keeps its id, and isn't reported.
-fn Tracker.record_finding(edit self, book: Rulebook, site: Site, take finding: Finding) {
+inline fn Tracker.record_finding(edit self, book: Rulebook, site: Site, take finding: Finding) {
   claim @differs_only_at(site, old self)
   claim any _, record in @journal.ledger.records {
     record.site == site and (record.finding == finding or record.finding.is_same(finding))

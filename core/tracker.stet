@@ -57,7 +57,7 @@ pub fn Tracker.settle(edit self, book: Rulebook) -> Changes {
   claim full_evaluations() <= result.evaluations
 
   // Every key has to be recorded before any is judged.
-  @uniqueness.update(book, edit @document, edit @stale)
+  if book.has_uniqueness_rules { @uniqueness.update(book, edit @document, edit @stale) }
   if not book.reference_rules.is_empty() { @update_references(book) }
 
   @evaluate_stale(book)

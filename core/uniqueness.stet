@@ -63,7 +63,7 @@ pub inline fn Uniqueness.keep_old_key(
 }
 
 // Takes out an item that's leaving, just after its key has left.
-pub fn Uniqueness.remove(
+pub inline fn Uniqueness.remove(
   edit self,
   edit document: Document,
   check: Check,
@@ -149,7 +149,7 @@ inline fn Uniqueness.decide(edit self, edit sites: Stale) {
 
   // A large edit's room isn't kept.
   if sites.pending.size > max_kept {
-    for edit kept in @old_keys { kept.shrink_to_fit() }
+    for entry in sites.pending { @old_keys[entry.site.rule] = Deque() }
   }
 }
 
