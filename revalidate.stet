@@ -20,7 +20,7 @@ import ./core/plan
 import ./core/pointer
 import ./core/rules
 import ./core/shapes
-import ./core/states as matching { StateId, States }
+import ./core/states { StateId, States, root_state }
 import ./core/symbols
 import ./core/tracker { Tracker }
 import ./core/trail { Place }

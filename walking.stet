@@ -32,7 +32,7 @@ inline fn position_in(list: Place, path: Str) -> Size {
 // Makes the trail lead to the end of a path. Returns false if there's nothing there.
 inline fn Validator.walk(edit self, checked: CheckedPath) -> Bool {
   CheckedPath { text: path, has_escapes } = checked
-  var node = documents.root, state = matching.start, path_size: Size = 0, depth: Size = 0
+  var node = documents.root, state = root_state, path_size: Size = 0, depth: Size = 0
   while path_size < path.size {
     step = pointer.step_at(path, path_size + 1)
     parent = @tracker.document.value(node)

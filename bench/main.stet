@@ -1,6 +1,6 @@
-// Times the editing session that TICKET.md describes. Only the calls to the package are timed, and
-// the reading of what they return. The checksum covers every error, so two builds should agree on
-// it.
+// Times the editing session that session.stet makes up. Only the calls to the package are timed,
+// and the reading of what they return. The checksum covers every error, so two builds should agree
+// on it.
 //
 // Its arguments are the number of orders and the number of edits.
 

@@ -1,9 +1,9 @@
 import ./plan { compile }
 import ./rules { Rule }
-import ./states { States, start }
+import ./states { States, root_state }
 
 fn Index.watches_at(self, steps: [Str]) -> List<Watch> {
-  var states = States.new(self), state = start
+  var states = States.new(self), state = root_state
   for step in steps { state = states.step(self, state, @symbols.find(step)) }
   states.get(state).branches.flat_map(id => copy @branch(id).watches)
 }

@@ -11,7 +11,9 @@ import ./plan { canonical }
 // or a spelling of any other key. Whoever has a key has to discard it or hand it on.
 pub type Key = Value
 
-const spelled = nodes.stored_number
+// A cell has only two forms for a blob, and a spelling mustn't be the same key as a text with those
+// bytes. The other form is free here, since a stored number is spelled before it becomes a key.
+const spelled_form = nodes.stored_number
 
 // What a key stands for, wherever its blob is. `word` is a stored key's hash, or else its payload.
 pub spec data Meaning { high: u32, word: u64, content: [u8] = [] }
@@ -63,9 +65,9 @@ inline fn stored(form: Int, blob: arena.Blob, hashed: u32) -> Key {
 }
 
 pub fn of_spelling(edit memory: Arena, spelling: [u8]) -> Key {
-  claim meaning(memory, result).is_stored(spelled, spelling, hash_of_bytes(spelling))
+  claim meaning(memory, result).is_stored(spelled_form, spelling, hash_of_bytes(spelling))
 
-  stored(spelled, memory.store(spelling), hash_of_bytes(spelling))
+  stored(spelled_form, memory.store(spelling), hash_of_bytes(spelling))
 }
 
 pub inline fn of_scalar(edit document: Document, node: NodeId) -> Key {

@@ -6,28 +6,23 @@ part of tracker
 pub data TooDeep {}
 
 // Call this on a new Tracker. Lists and objects may be nested `max_nesting` deep.
-pub fn Tracker.load(
-  edit self,
-  book: Rulebook,
-  edit matching: States,
-  value: Tree,
-  max_nesting: Size,
-) fails TooDeep {
+pub fn Tracker.load(edit self, book: Rulebook, edit states: States, value: Tree, max_nesting: Size)
+    fails TooDeep {
   claim if succeeds { @journal.is_settled() }
 
   var loader = Loader { max_nesting }
   if value is :list(_) | :object(_) {
     @load_container(
       book,
-      edit matching,
+      edit states,
       edit loader,
-      Place { node: root, state: states.start },
+      Place { node: root, state: root_state },
       0,
       value,
     )
   } else {
     @document.put_scalar(root, value)
-    @arrive(book, edit loader, matching.get(states.start), root)
+    @arrive(book, edit loader, states.get(root_state), root)
   }
 
   // A target may come after its referrers, so they're judged last.
@@ -66,7 +61,7 @@ fn Loader.add(edit self, site: Site, take finding: Finding) {
 fn Tracker.load_container(
   edit self,
   book: Rulebook,
-  edit matching: States,
+  edit states: States,
   edit loader: Loader,
   place: Place,
   depth: Size,
@@ -90,26 +85,26 @@ fn Tracker.load_container(
 
     node = @document.add_child(place.node, run, position, child)
     state = if shape != shapes.unshaped {
-      matching.step(book.index, place.state, @document.shapes.members_of(shape)[position].symbol)
+      states.step(book.index, place.state, @document.shapes.members_of(shape)[position].symbol)
     } else if value is :object(fields) {
-      matching.step(book.index, place.state, book.index.symbols.find(fields.names[position]))
+      states.step(book.index, place.state, book.index.symbols.find(fields.names[position]))
     } else {
-      matching.step_to_item(book.index, place.state, position)
+      states.step_to_item(book.index, place.state, position)
     }
 
     if child is :list(_) | :object(_) {
-      @load_container(book, edit matching, edit loader, Place { node, state }, depth + 1, child)
+      @load_container(book, edit states, edit loader, Place { node, state }, depth + 1, child)
       continue
     }
 
-    if not matching.get(state).duties.is_empty() {
+    if not states.get(state).duties.is_empty() {
       @trail.visit(depth + 1, node)
-      @arrive(book, edit loader, matching.get(state), node)
+      @arrive(book, edit loader, states.get(state), node)
     }
   }
 
   @document.close(place.node, value)
-  @arrive(book, edit loader, matching.get(place.state), place.node)
+  @arrive(book, edit loader, states.get(place.state), place.node)
 }
 
 // Tallies and judges a value that's complete, and is at the end of the trail.
@@ -146,12 +141,12 @@ inline fn Tracker.load_key(edit self, book: Rulebook, edit loader: Loader, item:
 // The first errors get their ids in the order that `enter` would come to their sites. That takes a
 // branch's wildcard first, child by child, and then each of its names.
 fn order_of_entering(book: Rulebook, document: Document, sites: [Site]) -> List<Size> {
-  var routes = Lineages.of(book, document, sites)
+  var lineages = Lineages.of(book, document, sites)
   for row, site in sites {
     for level, rank in book.checks[site.rule].name_ranks[..book.depth_of(site)] {
-      if rank is some(named) { routes.put_after_all_positions(row, level, named) }
+      if rank is some(named) { lineages.put_after_all_positions(row, level, named) }
     }
   }
 
-  routes.sorted_rows()
+  lineages.sorted_rows()
 }

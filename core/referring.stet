@@ -50,10 +50,10 @@ pub fn Tracker.links(self, book: Rulebook, node: NodeId, role: Role) -> List<Lin
     sites.extend(@references.counterparts(Site { rule, role, node }))
   }
 
-  routes = Lineages.of(book, @document, sites)
-  routes.sorted_rows().map(row => {
+  lineages = Lineages.of(book, @document, sites)
+  lineages.sorted_rows().map(row => {
     var path = ""
-    routes.write_path(edit path, @document, row)
+    lineages.write_path(edit path, @document, row)
     Link { rule: book.checks[sites[row].rule].name, path }
   })
 }

@@ -10,7 +10,7 @@ pub type StateId = u32
 pub const unwatched: StateId = 0
 
 // The state of the whole document.
-pub const start: StateId = 1
+pub const root_state: StateId = 1
 
 const unknown: StateId = u32.max_value()
 

@@ -1,6 +1,6 @@
-// Keeps the errors current. It's told of each value that enters the document, leaves it or changes,
-// and notes which verdicts that makes stale. When the edit is over, it evaluates each of those
-// once.
+// Keeps the errors current. As an edit changes the document, marking.stet notes which sites that
+// makes stale. When it's over, `settle` records their keys, evaluating.stet judges each of them
+// once, and recording.stet turns the verdicts into errors.
 
 part loading, marking, referring, evaluating, recording
 
@@ -19,7 +19,7 @@ import ./references { Name, References }
 import ./shapes
 import ./shortcuts
 import ./stale { Pending, Stage, Stale }
-import ./states { State, States }
+import ./states { State, States, root_state }
 import ./tallies as tallying { Tallies }
 import ./trail { Place, Trail }
 import ./uniqueness { Uniqueness }

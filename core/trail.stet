@@ -3,7 +3,7 @@
 
 import ./document { Document, Shift, root }
 import ./nodes { NodeId }
-import ./states { StateId, start }
+import ./states { StateId, root_state }
 
 // `path_size` is how much of the edit's path leads here.
 pub data Place { node: NodeId, state: StateId, path_size: Size = 0 }
@@ -11,7 +11,7 @@ pub data Place { node: NodeId, state: StateId, path_size: Size = 0 }
 // There's a place for each depth. Those up to `end` are on the edit's path, and stay as they are
 // until it's over. Those below are set by whatever goes down there.
 pub type Trail {
-  places: List<Place> = [Place { node: root, state: start }],
+  places: List<Place> = [Place { node: root, state: root_state }],
   pub readonly end: Size = 0,
   edit_path: Text = "",
   // How the edit has shifted a list's items, once it has.

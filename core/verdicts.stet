@@ -186,7 +186,7 @@ inline fn check_limits(
   }
 
   claim if succeeds
-      and every bound in bounds { small_bound(document, scope, bound) is not :large } {
+      and every bound in bounds { small_bound(document, scope, bound) is not :other } {
     every bound in bounds { is_met(bound, small_bound(document, scope, bound), amount) }
   }
 
@@ -198,7 +198,7 @@ inline fn check_limits(
     threshold = match small_bound(document, scope, bound) {
       :small(small) => small
       :missing => continue
-      :large => return check_small_exactly(document, scope, measure, amount, bounds, suffix)
+      :other => return check_small_exactly(document, scope, measure, amount, bounds, suffix)
     }
 
     if not bound.relation.is_met(amount, threshold) {
@@ -207,16 +207,16 @@ inline fn check_limits(
   }
 }
 
-// `large` is any value that isn't a number in a machine word.
-type SmallBound = small(Fixed) | large | missing
+// `other` is a number that isn't in a machine word, or a value that isn't a number.
+type SmallBound = small(Fixed) | other | missing
 
 inline fn small_bound(document: Document, scope: NodeId, bound: Bound) -> SmallBound {
   match bound.source {
     :constant(:small(constant)) => :small(constant)
-    :constant(:large(_)) => :large
+    :constant(:large(_)) => :other
     :field(route) => {
       node = route.follow(document, scope) else return :missing
-      :small(document.value(node).fixed() else return :large)
+      :small(document.value(node).fixed() else return :other)
     }
   }
 }

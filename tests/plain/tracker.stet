@@ -86,7 +86,7 @@ pub fn Tracker.touch(
   }
 }
 
-// Nothing may refer to the site afterward, since its node's id will be used again.
+// Drops all that's kept for a site that its rule no longer matches, and clears its error.
 fn Tracker.forget(edit self, document: Document, site: Site) {
   @stale.swap_remove(site)
   @flipped.swap_remove(site)
