@@ -241,7 +241,7 @@ inline fn Holders.erase(
     return Removal { unheld: entry.key() }
   }
 
-  prove not start.has(blobs, tally, blobs, alone) by {
+  prove if start.has(blobs, tally, blobs, alone) { entry.holder != several } by {
     found_entry(before, start.groups, tally, blobs, alone, at)
   }
 
