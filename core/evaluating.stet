@@ -20,8 +20,6 @@ inline fn Tracker.evaluate_stale(edit self, book: Rulebook) {
   }
 
   for at in 0..@stale.pending.size {
-    invariant full_evaluations() <= at and Tracker.surely_passes.calls.size <= at
-
     Pending { site, stage } = @stale.pending[at]
     @journal.count_evaluation()
     if not @surely_passes(book, site, stage) and take @judge(book, site, stage) is some(finding) {

@@ -47,7 +47,6 @@ inline fn read_word(source: [u8]) -> Fixed? {
   // Of the other characters in a number, an e has the bit 0x40 here, and a point has 0x10.
   if all & 0x4040_4040_4040_4040 != 0 { return none }
   prove every at in 0..8 { byte_at(all, at) & 0x40 == 0 }
-  prove every at in 0..source.size { source[at] != 'e' and source[at] != 'E' }
 
   prove numerals.mantissa(source) == source
   spec dot = if source.find('.') is some(at) { at + 8 - source.size } else { 8 }
@@ -335,7 +334,6 @@ pub inline fn Fixed.plus(self, other: Fixed) -> Fixed? {
     table_has_powers()
     numerals.more_places(@units, @places, places - @places)
     numerals.more_places(other.units, other.places, places - other.places)
-    numerals.same_places(left, right, places)
   }
 
   Fixed { units: try left.checked_add(right), places }

@@ -241,9 +241,8 @@ inline fn Holders.erase(
     return Removal { unheld: entry.key() }
   }
 
-  prove if start.has(blobs, tally, blobs, alone) { entry.holder != several } by {
-    found_entry(before, start.groups, tally, blobs, alone, at)
-  }
+  // The last item can't get this far, since it shares its key with nobody.
+  prove if start.has(blobs, tally, blobs, alone) { entry.holder != several }
 
   twin = @leave(edit memory, tally, at, entry, item)
   prove every items: Items {

@@ -199,12 +199,8 @@ pub proof fn reduced_cells_are_unique(a: Tree, b: Tree, cell: Value, other: Valu
       and cell.number() is some(m)
       and other.number() is some(n) {
     fixed.reduced_numbers_are_unique(m, n)
-    value = numerals.Value { units: m.value() }
-    prove numerals.spells(x.source, value.units)
     prove every it: numerals.Value {
       if numerals.spells(x.source, it.units) and numerals.spells(y.source, it.units) { m == n }
-    } by {
-      numerals.one_value(x.source, it.units, m.value())
     }
   }
 }

@@ -101,7 +101,6 @@ fn Ranges.of(bounds: [Bound]) -> Ranges? {
     :constant(:small(threshold)) = bound.source else return none
     spec before = by_places
     for places in 0..fixed.max_digits {
-      invariant every later in places..fixed.max_digits { by_places[later] == before[later] }
       invariant every number: Fixed {
         if number.places < places and is_within(by_places[number.places], number.units) {
           is_within(before[number.places], number.units)

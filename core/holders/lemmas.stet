@@ -112,10 +112,6 @@ proof fn no_entries(
   claim if stand_for(entries, groups, tally, blobs, items) and items.all.size == 0 {
     entries.size == 0
   }
-
-  if stand_for(entries, groups, tally, blobs, items) and entries.size > 0 {
-    found_entry(entries, groups, tally, blobs, items, 0)
-  }
 }
 
 // An entry stays, and the items that have its key change.
