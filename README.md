@@ -1,10 +1,22 @@
 # revalidate
 
-Keeps a large JSON document's errors current while it's being edited. You declare rules over path
-patterns. After each insertion, removal, replacement or move, only the rules whose inputs changed are
-evaluated again, and you're told which errors appeared and which cleared.
+This package keeps a large JSON document's errors current while it's being edited. It's for an editor
+that can't check the whole document again after every keystroke. You declare rules over path patterns,
+such as limits, unique keys, totals and references. After each insertion, removal, replacement or move,
+only the rules whose inputs changed are evaluated again, and you're told which errors appeared and
+which cleared.
 
-Add it with `stet add PATH/TO/THIS/FOLDER local/revalidate`.
+## Getting started
+
+Make a program, and add the package to it.
+
+```sh
+stet new orders tool empty
+cd orders
+stet add PATH/TO/THIS/FOLDER local/revalidate
+```
+
+Put this in src/main.stet.
 
 ```stet
 import json
@@ -26,13 +38,19 @@ fn main() {
   for error in validator.errors() { Console.print("now: {error}") }
 }
 ```
+
+Then `stet run` prints this.
+
 ```text
 cleared: the document adds up to -5, but must add up to exactly 5 (total)
 now: /lines/1/price must be at least 0 (price)
 ```
 
-The price's error moved from line 0 to line 1, and wasn't reported again. demo/main.stet is a longer
-example.
+The price's error moved from line 0 to line 1, and wasn't reported again.
+
+In this package's own folder, `stet run demo/main.stet` runs a longer example. `stet test` runs the
+tests, and `stet test --scripts` also runs the scripts in test/, which try large documents.
+`stet prove` checks the proofs.
 
 ## Rules
 
@@ -177,65 +195,57 @@ validator takes about 6 µs however small the document is.
 
 ## What's proved, and what's only tested
 
-The reports of edits are proved, and so are many of the parts that find errors. **That the errors as
-a whole are right, and that an edit changes the document as you asked, are only tested.** The proofs
-are about the code that callers run, but none says that a call doesn't panic.
+**That the errors as a whole are right, and that an edit changes the document as you asked, are only
+tested.** The proofs cover an edit's report, and many of the steps that find errors. They're about the
+code that you run, but none says that a call doesn't panic.
 
-### Proved of `insert`, `remove`, `replace` and `move`
-- An edit reports each error that it added to the validator or took out, once, and no other. One that
-  stays keeps its id and its problem, and a new one has an id that nothing has had. `error(id)` and
-  `error_count()` agree with the errors that the validator holds. Paths, rule names, a report's
-  problems and its order, and the list that `errors()` returns are only tested.
+### Proved of every edit
+- An edit reports each error that it added or took out, once, and no other. An error that stays keeps
+  its id and its problem, and a new one gets an id that nothing has had. `error(id)` and
+  `error_count()` agree with that. The paths, the rule names, a report's problems and its order, and
+  the list from `errors()` are only tested.
 - A refused edit changes neither the document nor its errors. Which edits are refused is only tested.
 - `evaluations` is never less than the number of checks that were run in full. That leaves out the
-  work on keys, which is all that a uniqueness rule does, and most of what a reference rule does.
+  work of comparing keys, under uniqueness and reference rules.
 
-### The three promises
-An edit drops the errors of the values that it removes, marks the places where a rule has to be
-evaluated again, and then evaluates those. **That it drops and marks just the right ones is only
-tested,** so each promise is proved only in part.
+### Proved of single steps
+**That an edit takes these steps, gives them the right values, uses their answers and leaves their
+memory alone is only tested.** A *small* number here is one that fits in a machine word, as most do
+that have up to 18 digits and no exponent.
 
-| Promise | Proved | Only tested |
-|-|-|-|
-| The errors are a full validation's | The quick check for a common rule passes only what the full rule would. Recording what a rule found makes it that place's error. Limits, totals, duplicates and references are below. | The other checks, loading, that all that's found gets recorded, and that a mended error clears. |
-| A rule with unchanged inputs isn't evaluated | Given the rules that read a changed value, just those that read the part that changed are marked. The last step evaluates only marked places, with no more runs than marks. | Finding the rules that read a value, and that nothing is marked twice. |
-| A shifted error isn't reported | The last step leaves alone an error that isn't at a marked place, and one that's found again. | That shifting an item neither drops nor marks its errors, and the paths that they then have. |
+- Of the rules that are found to read a changed value, just those that read the part that changed are
+  picked to be evaluated. Evaluating them leaves every other error alone, and also one that's found
+  again. Finding those rules, evaluating each only once, clearing a mended error and keeping quiet
+  about a shifted one are only tested.
+- A small number meets small bounds exactly when their values say so, and the quick way of checking a
+  common rule passes only what the full rule would. Other comparisons, counts and the other checks
+  are only tested.
+- A total of any size is exactly the sum of the terms that were added and not removed. It isn't judged
+  while a term can't be added, and a wrong sum's error shows it.
+- An item is a duplicate exactly when another has been given the same key. Two texts, small numbers,
+  booleans or nulls are the same key exactly when they're equal, and a key's parts can't run together.
+  Other kinds of key, and keeping scopes apart, are only tested.
+- Among the keys that were found, a referrer refers to nothing exactly when no target has its key, and
+  a spare target disturbs no referrer. The lists of targets and of referrers agree with that and with
+  each other. Finding the keys, and the paths that you're given, are only tested.
+- In a list or an object of over 64, inserting or removing keeps the others in order. A move works out
+  the order that a removal and an insertion would, and moving back restores it. Storing the order of a
+  shorter one is only tested.
+- Rules that share a scope get separate memory for their totals, counts and keys, and a scope has
+  enough wherever it shifts to. Taking out a sum's last term, or a uniqueness rule's last item, leaves
+  that memory blank for the next rule. That a count does so too, and that a rule stays inside its
+  memory, are only tested.
+- The table of errors never has more than four entries for each current error, plus 16, however many
+  have cleared.
 
-### Proved of the parts
-Each of these is about one part alone. **That the rest of the package calls it, hands it the right
-values, uses its answer and leaves its memory alone is only tested.** A *small* number is one that's
-kept in a machine word, as most are that have up to 18 digits and no exponent.
+Some of those proofs rest on rules that are checked on every call, and panic if they're broken. For
+example, a rule has at most one error in a place, and an edit doesn't clear an error that it made.
 
-| Part | Proved | Only tested |
-|-|-|-|
-| Numbers | A small number, or any term of a sum, is read and written with exactly its value. Adding and subtracting are exact. | Which numbers are small or can be added, and that a number comes back spelled as it was. |
-| Limits | A small number meets small bounds exactly when their values say so. | Comparing other numbers, reading a rule's limits, and finding a bound in the document. |
-| Totals | A total of any size is the sum of the terms that have been added and not removed. It isn't judged while a term can't be added, and a wrong sum's error shows that total. | Counts. |
-| Keys | Two texts, small numbers, booleans or nulls have the same key exactly when they're equal. The parts of a key can't run together. | The keys of lists, objects and other numbers, and that a key with several paths has a part for each. |
-| Duplicates | An item that's given a key is a duplicate exactly when another has that key. The only holder of a key becomes a duplicate when a second comes, and stops being one when it's alone again. | Turning that into errors, that one scope's keys stay apart from another's, and that a long key's bytes are kept while it's held. |
-| References | Among the keys that have been recorded, a referrer fails exactly when no target has its key under that rule and scope. Adding or removing a target flags just the referrers whose answers change, so a spare one flags none. The lists of a referrer's targets and a target's referrers have each one once, and agree with each other and with which referrers fail. | That each value is recorded under its rule, its scope and its current key, and that null is no key. Turning the answers into errors and evaluations, and the lists into the sorted paths of `targets_of` and `referrers_of`. |
-| Lists and objects of over 64 | Inserting and removing keep the others in order, and leave other lists alone. Finding an item by its position, or listing them all, agrees with that order. | Shorter ones, keeping the order as one grows past 64, finding a member by its name, and working out an item's path. |
-| Moves | The step that reorders a list gives the order that a removal and then an insertion would. The item is at its new position, the others keep their order, and moving back restores the old order. Given where an item left or arrived, each other item's old position is worked out rightly. | That `move` gives that step the list and the positions that you asked for, and so that it leaves the right document. Also storing the order of a list of up to 64, and that a move is quiet. |
-| Room for running counts, sums and keys | Two rules that could have the same scope at once are given separate bytes there. A scope has room for every rule that it could come under, even after a shift. | That a rule uses only the bytes that it's given, and leaves them empty for the next when its scope shifts. That this room is no larger than it needs to be, and that all other memory is large enough. |
-| Listing the errors | The table that errors are kept in never has more than four entries for each current one, and 16 besides, however many have cleared. | That a listing takes time only for that table and for the errors that it returns. |
-
-Some of those proofs rest on a rule that's checked on every call, and panics if it's broken: a place
-has at most one error, an edit doesn't clear an error that it made, a table of keys has each key
-once, a referrer or a target isn't recorded twice, a new block of memory doesn't overlap the ones
-that it's made from or for, and a long list isn't used once it's freed.
-
-### Tests
-- tests/model.tests validates the whole document after each random edit under random rules. It has
-  its own reading of rules, paths and numbers, and sees awkward values, odd names, malformed rules and
-  refused edits. The document, the errors, the reports, the refusals, the answers about references
-  and the exact number of evaluations have to match.
-- tests/plain/ is the package as it was before it was tuned, with references found by a search. Every
-  answer has to be the same, down to the ids of errors. Its own claims are only about itself.
-- revalidate.tests makes random edits in a checked arena, which panics at any use of a freed block or
-  of a cell beyond a block's end, whether or not an answer would change. It also looks for leaks.
-- test/colliding.stet checks that keys which were picked to collide take about as long as others.
-- test/references.stet checks that small edits and short answers stay quick in a large book, and
-  test/moves.stet that moves do.
-- test/listing.stet times lists of the errors after up to a million have cleared, test/names.stet
-  compares names that differ in different places, and test/totals.stet times 16,000 totals under many
-  kinds of scope.
+### Tested
+- After each of many random edits under random rules, the document, the errors, the report, any
+  refusal, the answers about references and the number of evaluations have to match a separate
+  validation of the whole document (tests/model.tests).
+- Every answer, down to the ids of errors, has to match a slow and simple validator's (tests/plain/).
+- Random edits mustn't leak memory, overrun it or use it once it's freed (revalidate.tests).
+- No speed is proved. The scripts in test/ check that edits, moves, questions and listings stay quick
+  in large documents, and so do colliding keys, look-alike names and many thousands of totals.
