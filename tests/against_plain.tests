@@ -119,3 +119,36 @@ test "they agree as items shift between rules that tally them in different ways"
     pair.expect_same()
   }
 }
+
+fn any_keyed_items(edit rng: Rng) -> Tree {
+  keys = ["1", "2", `"a text that's stored"`, "[]", "[1]", "[2, 1]", "[[1], 2]", `{"0": 1}`]
+  :list(List.filled_by(3 + rng.below(3), _ => {
+    var item = json.from_members([])
+    for name in ["j", "k"] {
+      if rng.below(3) > 0 { _ = item.put(name, parsed(keys[rng.below(keys.size)])) }
+    }
+
+    item
+  }))
+}
+
+// An old key is matched to its item by their order, which the sites that leave mustn't disturb.
+test "they agree when one edit changes and removes many items' keys" (seed: u64) {
+  var rng = random.new(seed)
+  paths = ["/j", "/k", "/k/0", "/k/1"]
+  rules = List.filled_by(3 + rng.below(6), number => {
+    (name, path) = ("{number}", paths[rng.below(paths.size)])
+    match rng.below(4) {
+      0 => Rule { name, each: "/*{path}", check: :sum("/*", [:at_most("1")]) }
+      1 => Rule { name, check: :unique("/*{path}") }
+      else => Rule { name, check: :unique_by("/*", [path]) }
+    }
+  })
+
+  var pair = Pair.new(rules, any_keyed_items(edit rng))
+  for _ in 0..20 {
+    pair.apply(:replace("", any_keyed_items(edit rng)))
+    pair.apply(:move("/{rng.below(3)}/k/0", 1))
+    pair.expect_same()
+  }
+}
