@@ -9,11 +9,11 @@ const size = 50_000
 fn list_of(item: fn(Int) -> Text) -> Tree { :list(List.filled_by(size, n => parsed(item(n)))) }
 
 // Each edit is given a scattered position, and a number that's never been used.
-fn time(
+fn time<E>(
   name: Str,
   rules: [Rule],
   document: Tree,
-  edit_once: fn(edit Validator, Int, Int) -> revalidate.Changes fails revalidate.Refusal,
+  edit_once: fn(edit Validator, Int, Int) -> revalidate.Changes fails E,
 ) {
   start = Clock.monotonic()
   var validator = Validator.new(rules, document), evaluations = 0

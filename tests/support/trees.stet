@@ -2,4 +2,6 @@
 
 import json { Tree }
 
-pub fn parsed(text: Str) -> Tree { Tree.read_json(text) else panic("a test's JSON is valid") }
+pub data NotJson { text: Text }
+
+pub fn parsed(text: Str) -> Tree fails NotJson { Tree.read_json(text) else fail NotJson { text } }
